@@ -1,0 +1,29 @@
+// Long multiplication, which beats a transform while one operand is short.
+
+// Sets `product` to `a * b`. It is fastest when `a` is the shorter.
+pub fn multiply(a: [u64], b: [u64], edit product: [u64]) {
+  require product.size == a.size + b.size
+
+  product[..b.size].fill(0)
+  for at, word in a {
+    product[at + b.size] = add_multiple(edit product[at..at + b.size], b, word)
+  }
+}
+
+// Adds `words * factor` to `sum`, and returns the word that's carried out.
+fn add_multiple(edit sum: [u64], words: [u64], factor: u64) -> u64 {
+  require sum.size == words.size
+
+  var carry: u64 = 0
+  for at, word in words {
+    low = word *% factor
+    with_sum = low +% sum[at]
+    with_carry = with_sum +% carry
+
+    // (2^64 - 1)^2 + 2 * (2^64 - 1) is 2^128 - 1, so the high word can't overflow.
+    carry = word.mul_high(factor) + u64(with_sum < low) + u64(with_carry < with_sum)
+    sum[at] = with_carry
+  }
+
+  carry
+}

@@ -1,0 +1,43 @@
+// The plain version that the package is compared with, and operands to try. Nothing here calls the
+// package.
+
+import random
+
+// Multiplies as on paper, with digits of 32 bits so that no step can overflow.
+pub fn product(a: [u64], b: [u64]) -> List<u64> {
+  xs = halves(a)
+  ys = halves(b)
+  var digits = List.filled(xs.size + ys.size, u64(0))
+  for i, x in xs {
+    var carry: u64 = 0
+    for j, y in ys {
+      total = digits[i + j] + x * y + carry
+      digits[i + j] = total & 0xffff_ffff
+      carry = total >> 32
+    }
+
+    digits[i + ys.size] = carry
+  }
+
+  List.filled_by(a.size + b.size, at => digits[2 * at] | (digits[2 * at + 1] << 32))
+}
+
+fn halves(words: [u64]) -> List<u64> { words.flat_map(word => [word & 0xffff_ffff, word >> 32]) }
+
+// `ones` gives the largest column sums, `top_bit` the smallest, and `runs` long carries.
+pub type Pattern = ones | noise | runs | top_bit | zeros
+
+pub fn operand(pattern: Pattern, size: Size, seed: Int = 1) -> List<u64> {
+  var rng = random.new(seed), words = List<u64>()
+  for at in 0..size {
+    words.push(match pattern {
+      :ones => u64.max_value()
+      :noise => (u64(rng.below(1 << 32)) << 32) | u64(rng.below(1 << 32))
+      :runs => if rng.below(8) == 0 { u64(rng.below(2)) } else { u64.max_value() }
+      :top_bit => if at == size - 1 { u64(1) << 63 } else { 0 }
+      :zeros => 0
+    })
+  }
+
+  words
+}
