@@ -1,0 +1,56 @@
+// Exact arithmetic modulo a prime, on eight residues at a time.
+//
+// A residue is a whole number that's held in a float, because vector units multiply floats of 53
+// bits much faster than integers of that size. It may be negative, and needn't be fully reduced.
+// Comments give its magnitude as a multiple of the prime p. As p < 2^49, sums are exact up to 16p.
+
+import ./primes { PrimeIndex, primes }
+
+pub const lanes = 8
+
+pub data Row { lane: [F64; lanes] }
+
+pub Row is vector
+
+pub const zero_row = Row { lane: [0.0; lanes] }
+
+pub inline fn Row.filled(x: F64) -> Row { Row { lane: [x; lanes] } }
+
+// Returns `self * by + plus`, rounded once.
+pub inline fn Row.mul_add(self, by: Row, plus: Row) -> Row {
+  var lane = [0.0; lanes]
+  for k in 0..lanes { lane[k] = @lane[k].mul_add(by.lane[k], plus.lane[k]) }
+  Row { lane }
+}
+
+// This is the operator `*`.
+pub inline fn Row.times(self, by: Row) -> Row {
+  var lane = [0.0; lanes]
+  for k in 0..lanes { lane[k] = @lane[k] * by.lane[k] }
+  Row { lane }
+}
+
+// 1.5 * 2^52. The floats around it are 1 apart, so adding it to a number of magnitude under 2^51
+// rounds that number to a whole one.
+pub const rounder = 6_755_399_441_055_744.0
+
+pub data Modulus { p: F64, reciprocal: F64 }
+
+pub fn Modulus.of(prime: PrimeIndex) -> Modulus {
+  Modulus { p: F64(primes[prime]), reciprocal: 1.0 / F64(primes[prime]) }
+}
+
+// Takes the nearest multiple of p from `x`. For x up to 16p the result is within 1 of 0.5p or less,
+// and for x up to 2p^2 it's at most 0.625p.
+pub inline fn Modulus.reduce(self, x: Row) -> Row {
+  quotient = x.mul_add(Row.filled(@reciprocal), Row.filled(rounder)) - Row.filled(rounder)
+  (-quotient).mul_add(Row.filled(@p), x)
+}
+
+// Returns `a * b` modulo p. If the product is c * p^2, then c has to be under 4, or the quotient is
+// too large to round. The result is at most (0.5 + c / 8) * p.
+pub inline fn Modulus.multiply(self, a: Row, b: Row) -> Row {
+  rounded = a * b
+  lost = a.mul_add(b, -rounded)
+  @reduce(rounded) + lost
+}

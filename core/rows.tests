@@ -1,0 +1,52 @@
+import random
+
+// Returns whole numbers of either sign, up to `limit` times the prime. Half are close to the limit.
+pub fn any_row(edit rng: random.Rng, prime: PrimeIndex, limit: F64) -> Row {
+  most = whole(limit * F64(primes[prime]))
+  var row = zero_row
+  for k in 0..lanes {
+    magnitude = most - rng.below(if k % 2 == 0 { most } else { 1000 })
+    row.lane[k] = F64(if rng.below(2) == 0 { magnitude } else { -magnitude })
+  }
+
+  row
+}
+
+fn whole(x: F64) -> Int { x.to_int() else panic("{x} is out of range") }
+
+pub fn residue(x: F64, prime: PrimeIndex) -> Int {
+  if x != x.floor() { panic("{x} isn't a whole number") }
+  whole(x).floor_mod(primes[prime])
+}
+
+pub fn is_within(row: Row, limit: F64, prime: PrimeIndex) -> Bool {
+  row.lane.all(x => x.abs() <= limit * F64(primes[prime]) + 1.0)
+}
+
+test "a product is exact and small, up to the largest operands" (seed: Int, prime: PrimeIndex) {
+  var rng = random.new(seed)
+  for (a_limit, b_limit) in [(0.5, 0.5), (7.4, 0.54), (3.2, 0.72), (1.999, 1.999)] {
+    for _ in 0..50 {
+      a = any_row(edit rng, prime, a_limit)
+      b = any_row(edit rng, prime, b_limit)
+      product = Modulus.of(prime).multiply(a, b)
+      expect is_within(product, 0.5 + a_limit * b_limit / 8.0, prime)
+      for k in 0..lanes {
+        exact = i128(residue(a.lane[k], prime)) * residue(b.lane[k], prime)
+        expect residue(product.lane[k], prime) == exact % primes[prime]
+      }
+    }
+  }
+}
+
+test "reducing keeps the residue, and leaves half the prime" (seed: Int, prime: PrimeIndex) {
+  var rng = random.new(seed)
+  for limit in [0.5, 1.5, 15.5, 16.0] {
+    x = any_row(edit rng, prime, limit)
+    reduced = Modulus.of(prime).reduce(x)
+    expect is_within(reduced, 0.5, prime)
+    for k in 0..lanes {
+      expect residue(reduced.lane[k], prime) == residue(x.lane[k], prime)
+    }
+  }
+}
