@@ -54,6 +54,9 @@ pub inline fn Twiddles.of_block(self, block: Int) -> Twiddles {
   spread
 }
 
+// Returns root(1), which is a square root of -1.
+pub inline fn Roots.quarter_turn(self) -> Row { Row.filled(@first.rows[0].lane[1]) }
+
 fn Roots.of(prime: PrimeIndex, direction: Direction) -> Roots {
   bit_roots = roots_of_bits(prime, direction)
   var first = Twiddles {}
