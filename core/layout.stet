@@ -1,0 +1,177 @@
+// Decides whether a way of cutting up a product is exact.
+//
+// One operand, the *factor*, is transformed whole. The other is taken a *slice* at a time. Both are
+// cut into *pieces*, and a *column* is the sum of the products of pieces that have the same place
+// value. A transform only finds the columns modulo its primes and its length, so both have to be
+// large enough. A Layout can't be made unless they are.
+
+import ./primes { PrimeCount, max_log_length, prime_bits, primes }
+import ./transform { min_log_length }
+
+// Even two primes hold any column of 29-bit pieces, so narrower ones gain nothing. Even seven can't
+// hold one product of two pieces of more than 171 bits.
+pub const min_piece_bits = 24
+pub const max_piece_bits = 171
+
+// The longest transform has room for two operands of this many words, which is 4 TiB each.
+pub const max_factor_words = 1 << 39
+
+pub type PieceBits = Int where min_piece_bits <= it <= max_piece_bits
+pub type LogLength = Int where min_log_length <= it <= max_log_length
+pub type FactorWords = Int where 0 <= it <= max_factor_words
+
+// The transform has 2^log_length columns.
+pub data Shape { piece_bits: PieceBits, primes: PrimeCount, log_length: LogLength }
+
+pub type Refusal = transform_too_short | primes_too_small
+
+pub Refusal is Shown {
+  fn text(self) -> Text {
+    match self {
+      :transform_too_short =>
+        "the transform has no room for the factor and a word of the other operand"
+      :primes_too_small => "the primes can't hold the largest possible column sum"
+    }
+  }
+}
+
+pub type Layout {
+  pub readonly shape: Shape,
+  pub readonly factor_words: FactorWords,
+  pub readonly slice_words: Int where 1 <= it <= 1 << 41,
+}
+  // The primes hold the largest column, with the room to spare that recombining needs.
+  claim 10 * largest_column(@shape, @factor_words, @slice_words) <= 7 * capacity(@shape.primes)
+
+  // The last column comes before the transform wraps around.
+  claim pieces_in(@factor_words, @shape) + pieces_in(@slice_words, @shape) - 1
+    <= 1 << @shape.log_length
+
+// Takes the longest slices that fit beside the factor.
+pub fn Layout.new(shape: Shape, factor_words: FactorWords) -> Layout fails Refusal {
+  claim if succeeds {
+    result.shape == shape and result.factor_words == factor_words
+  }
+
+  factor_pieces = shape.pieces(factor_words)
+  room = shape.length() - max(factor_pieces - 1, 0)
+  if room * shape.piece_bits < 64 { fail :transform_too_short }
+
+  slice_words = room * shape.piece_bits / 64
+  terms = min(factor_pieces, shape.pieces(slice_words))
+  if shape.piece_bits > widest_piece(shape.primes, terms) { fail :primes_too_small }
+
+  proof columns_fit(terms, shape.piece_bits, shape.primes)
+  Layout { shape, factor_words, slice_words }
+}
+
+// Returns the most bits that a piece may have if a column adds up `terms` products. Such a column
+// has at most one bit less than the primes have between them.
+pub fn widest_piece(count: PrimeCount, terms: Size) -> Int {
+  (prime_bits * count - 1 - max(terms - 1, 0).bit_width()) / 2
+}
+
+pub fn Shape.length(self) -> Int { 1 << @log_length }
+
+// Returns how many pieces a number of this many words is cut into.
+pub fn Shape.pieces(self, words: Size) -> Int {
+  claim result == pieces_in(words, self)
+
+  (64 * words + @piece_bits - 1) / @piece_bits
+}
+
+// The fewest pieces that have as many bits as the words do.
+pub spec fn pieces_in(words: Int, shape: Shape) -> Int { (64 * words).ceil_div(shape.piece_bits) }
+
+// When every bit is set, the fullest column has a product for each piece of the shorter operand.
+pub spec fn largest_column(shape: Shape, a_words: Int, b_words: Int) -> Int {
+  largest_piece = two_to(shape.piece_bits) - 1
+  min(pieces_in(a_words, shape), pieces_in(b_words, shape)) * (largest_piece * largest_piece)
+}
+
+// The product of the first `count` primes. Residues tell apart all the numbers below it.
+pub spec fn capacity(count: Int) -> Int {
+  if count <= 0 or count > primes.size { 1 } else { capacity(count - 1) * primes[count - 1] }
+}
+
+pub spec fn two_to(n: Int) -> Int {
+  claim result >= 1
+
+  if n <= 0 { 1 } else { 2 * two_to(n - 1) }
+}
+
+// Whatever the operands are, no column that a layout allows is too large for its primes. `xs` and
+// `ys` are the pieces of the factor and of a slice that meet in the column.
+pub proof fn no_column_is_lost(layout: Layout, xs: [Int], ys: [Int]) {
+  require xs.size == ys.size
+  require xs.size <= pieces_in(layout.factor_words, layout.shape)
+  require ys.size <= pieces_in(layout.slice_words, layout.shape)
+  require every x in xs { 0 <= x < two_to(layout.shape.piece_bits) }
+  require every y in ys { 0 <= y < two_to(layout.shape.piece_bits) }
+
+  claim column(xs, ys) % capacity(layout.shape.primes) == column(xs, ys)
+
+  column_is_bounded(xs, ys, two_to(layout.shape.piece_bits) - 1)
+  primes_are_large(layout.shape.primes)
+  prove 0 <= column(xs, ys) <= largest_column(layout.shape, layout.factor_words, layout.slice_words)
+}
+
+pub spec fn column(xs: [Int], ys: [Int]) -> Int {
+  if xs.is_empty() or ys.is_empty() { 0 } else { xs[0] * ys[0] + column(xs[1..], ys[1..]) }
+}
+
+proof fn column_is_bounded(xs: [Int], ys: [Int], most: Int) {
+  require xs.size == ys.size, every x in xs { 0 <= x <= most }, every y in ys { 0 <= y <= most }
+
+  claim 0 <= column(xs, ys) <= xs.size * (most * most)
+
+  if not xs.is_empty() {
+    column_is_bounded(xs[1..], ys[1..], most)
+    prove 0 <= xs[0] * ys[0] <= most * most
+  }
+}
+
+proof fn columns_fit(terms: Size, bits: PieceBits, count: PrimeCount) {
+  require bits <= widest_piece(count, terms)
+
+  claim 10 * (terms * ((two_to(bits) - 1) * (two_to(bits) - 1))) <= 7 * capacity(count)
+
+  spec term_bits = max(terms - 1, 0).bit_width()
+  spec column_bits = prime_bits * count - 1
+  shift_is_power(term_bits)
+  prove terms <= two_to(term_bits)
+  powers_multiply(bits, bits)
+  powers_multiply(term_bits, 2 * bits)
+  powers_grow(term_bits + 2 * bits, column_bits)
+  prove (two_to(bits) - 1) * (two_to(bits) - 1) <= two_to(2 * bits)
+  prove terms * ((two_to(bits) - 1) * (two_to(bits) - 1)) <= two_to(term_bits) * two_to(2 * bits)
+  primes_are_large(count)
+}
+
+proof fn primes_are_large(count: PrimeCount) {
+  claim 10 * two_to(prime_bits * count - 1) <= 7 * capacity(count) by { cases count }
+}
+
+proof fn powers_multiply(a: Int, b: Int) {
+  require a >= 0, b >= 0
+
+  claim two_to(a + b) == two_to(a) * two_to(b)
+
+  if a > 0 { powers_multiply(a - 1, b) }
+}
+
+proof fn powers_grow(a: Int, b: Int) {
+  require 0 <= a <= b
+
+  claim two_to(a) <= two_to(b)
+
+  if a < b { powers_grow(a, b - 1) }
+}
+
+proof fn shift_is_power(n: Int) {
+  require 0 <= n <= 62
+
+  claim 1 << n == two_to(n)
+
+  if n > 0 { shift_is_power(n - 1) }
+}
