@@ -6,6 +6,7 @@
 // large enough. A Layout can't be made unless they are.
 
 import ./primes { PrimeCount, max_log_length, prime_bits, primes }
+import ./rows { lanes }
 import ./transform { min_log_length }
 
 // Even two primes hold any column of 29-bit pieces, so narrower ones gain nothing. Even seven can't
@@ -72,6 +73,8 @@ pub fn widest_piece(count: PrimeCount, terms: Size) -> Int {
 }
 
 pub fn Shape.length(self) -> Int { 1 << @log_length }
+
+pub fn Shape.rows(self) -> Int { @length() / lanes }
 
 // Returns how many pieces a number of this many words is cut into.
 pub fn Shape.pieces(self, words: Size) -> Int {
