@@ -1,0 +1,202 @@
+// Rebuilds a product from the residues of its columns, by the Chinese remainder theorem and a carry
+// pass.
+//
+// Let P be the product of the primes, and call P / p the *cofactor* of p. If each residue of a
+// column has been divided by its cofactor, the column is the sum of residue * cofactor, less some
+// multiple of P. That sum is worked out a digit at a time, on the same grid of digits as the
+// pieces, so that neighboring columns line up and only the carry pass has to be serial.
+
+import ./digits { Digits, batch_pieces, batch_rows, digit_at, max_piece_digits }
+import ./layout { Shape }
+import ./primes { PrimeCount, PrimeIndex, max_primes, prime_bits, primes }
+import ./rows { Modulus, Row, lanes, rounder, zero_row }
+import ./schoolbook
+
+// P has at most this many digits, so a column reaches no more pieces than that past its own.
+const max_column_digits = 16
+
+// P has at most six words, and `digit_at` needs one more.
+type Wide = [u64; 7]
+
+type Basis { product: Wide, cofactors: [Wide; max_primes], inverses: [F64; max_primes] }
+
+const bases: List<Basis> = List.filled_by(max_primes + 1, count => Basis.of(count))
+
+// One digit of P and of each cofactor. Past the cofactors' last digit, `terms` is 0.
+type Place {
+  product: F64 = 0.0,
+  cofactors: [F64; max_primes] = [0.0; max_primes],
+  terms: Int where 0 <= it <= max_primes = 0,
+}
+
+// `sums[j][i]` is digit j of piece i of a batch, before carrying. It may be negative, and its
+// magnitude is under 2^56. The pieces past the batch's end belong to the next one.
+type Sums = [[Int; batch_pieces + max_column_digits]; max_piece_digits]
+
+// Returns the scale to give a factor's spectrum, so that a convolution leaves what `add_columns`
+// needs. It divides by the cofactor and the length, and is at most 0.54p.
+pub fn scale(shape: Shape, prime: PrimeIndex) -> F64 {
+  over_length = F64(-((primes[prime] - 1) >> shape.log_length))
+  over_cofactor = bases[shape.primes].inverses[prime]
+  Modulus.of(prime).multiply(Row.filled(over_length), Row.filled(over_cofactor)).lane[0]
+}
+
+// Adds each column, at its place value, to `product`, which has to be long enough for the sum.
+// `residues` has a transform's rows for each prime in turn, and each is at most 5p. No column may
+// be over 0.7P.
+pub simd fn add_columns(residues: [Row], shape: Shape, edit product: [u64]) {
+  require residues.size == shape.primes * shape.rows()
+
+  digits = Digits.of(shape.piece_bits)
+  var places = [Place {}; max_column_digits]
+  place_count = find_places(shape.primes, digits, edit places)
+
+  var shares = [[zero_row; batch_rows]; max_primes], carry: i128 = 0
+  var sums: Sums = [[0; batch_pieces + max_column_digits]; max_piece_digits]
+  for batch in 0..product.size.ceil_div(shape.piece_bits) {
+    // The top of a product can lie past the last column.
+    if batch * batch_rows < shape.rows() {
+      excess = load_shares(residues, shape, batch, edit shares)
+      add_digits(shares, excess, places[..place_count], digits, edit sums)
+    }
+
+    carry = carry_into(edit product.chunk_up_to(batch, shape.piece_bits), sums, digits, carry)
+    for j in 0..digits.count {
+      for i in 0..max_column_digits { sums[j][i] = sums[j][batch_pieces + i] }
+      for i in 0..batch_pieces { sums[j][max_column_digits + i] = 0 }
+    }
+  }
+}
+
+// Reduces a batch's residues, and returns the multiple of P to take from each column's sum, which
+// is from -4 to 3.
+inline fn load_shares(
+  residues: [Row],
+  shape: Shape,
+  batch: Int,
+  edit shares: [[Row; batch_rows]; max_primes],
+) -> [Row; batch_rows] {
+  // The sum of residue / p is that multiple plus column / P, which is from 0 to 0.7. Centering that
+  // range leaves 0.15 on each side for rounding errors, which are under 2^-48.
+  var excess = [Row.filled(-0.35); batch_rows]
+  for prime in 0..shape.primes {
+    modulus = Modulus.of(prime)
+    tile = residues.chunk(prime, shape.rows()).chunk(batch, batch_rows)
+    for row in 0..batch_rows {
+      share = modulus.reduce(tile[row])
+      shares[prime][row] = share
+      excess[row] = share.mul_add(Row.filled(modulus.reciprocal), excess[row])
+    }
+  }
+
+  for row in 0..batch_rows {
+    excess[row] = (excess[row] + Row.filled(rounder)) - Row.filled(rounder)
+  }
+
+  excess
+}
+
+// Adds the digits of a batch's columns to `sums`.
+inline fn add_digits(
+  shares: [[Row; batch_rows]; max_primes],
+  excess: [Row; batch_rows],
+  places: [Place],
+  digits: Digits,
+  edit sums: Sums,
+) {
+  var passed_up = [[0; lanes]; batch_rows], j = 0, offset = 0
+  for place in places {
+    // Each product is split between two totals. `high` starts among floats that are 2^width apart,
+    // so it takes whole units of the next digit, and `low` gets exactly what it rounds away. Seven
+    // shares of under 2^48 move `high` by under 7 * 2^48 steps. `low` moves by at most 7 * 2^47,
+    // and 4 * 2^48 for the excess. Both stay within the 2^51 steps where floats are evenly spaced.
+    high_start = rounder * F64(1 << digits.widths[j])
+    var high = [Row.filled(high_start); batch_rows], low = [zero_row; batch_rows]
+    for row in 0..batch_rows {
+      low[row] = excess[row].mul_add(Row.filled(-place.product), Row.filled(rounder))
+    }
+
+    for prime in 0..place.terms {
+      cofactor = Row.filled(place.cofactors[prime])
+      for row in 0..batch_rows {
+        raised = shares[prime][row].mul_add(cofactor, high[row])
+        low[row] = low[row] + shares[prime][row].mul_add(cofactor, high[row] - raised)
+        high[row] = raised
+      }
+    }
+
+    edit plane = sums[j][offset..offset + batch_pieces]
+    for row in 0..batch_rows {
+      for k in 0..lanes {
+        plane[lanes * row + k] += passed_up[row][k] + steps_from(rounder, low[row].lane[k])
+        passed_up[row][k] = steps_from(high_start, high[row].lane[k])
+      }
+    }
+
+    (j, offset) = if j + 1 == digits.count { (0, offset + 1) } else { (j + 1, offset) }
+  }
+}
+
+// Counts the floats from `start` up or down to `x`.
+inline fn steps_from(start: F64, x: F64) -> Int { Int.wrap(x.bits() -% start.bits()) }
+
+// Adds a batch's digits and `carry` to its words, and returns the carry into the next batch.
+inline fn carry_into(edit words: [u64], sums: Sums, digits: Digits, carry: i128) -> i128 {
+  var total = carry, filled = 0, at = 0
+  for piece in 0..batch_pieces {
+    for j in 0..digits.count {
+      total += i128(sums[j][piece]) * (i128(1) << filled)
+      filled += digits.widths[j]
+      if filled >= 64 {
+        total += words[at]
+        words[at] = u64.wrap(total)
+        (total, filled, at) = (total >> 64, filled - 64, at + 1)
+        if at == words.size { return total }
+      }
+    }
+  }
+
+  total
+}
+
+// Cuts P and the cofactors into digits, and returns how many P has. No cofactor reaches the last.
+fn find_places(count: PrimeCount, digits: Digits, edit places: [Place; max_column_digits]) -> Int {
+  basis = bases[count]
+  var start = 0, found = 0
+  while start < prime_bits * count {
+    width = digits.widths[found % digits.count]
+    edit place = places[found]
+    place.product = F64(digit_at(basis.product, start, width))
+    place.terms = if start < prime_bits * (count - 1) { count } else { 0 }
+    for prime in 0..place.terms {
+      place.cofactors[prime] = F64(digit_at(basis.cofactors[prime], start, width))
+    }
+
+    (start, found) = (start + width, found + 1)
+  }
+
+  found
+}
+
+fn Basis.of(count: Int) -> Basis {
+  var cofactors: [Wide; max_primes] = [[0; 7]; max_primes], inverses = [0.0; max_primes]
+  for prime in 0..count {
+    others = primes[..count].filter(other => other != primes[prime])
+    var residue = 1
+    for other in others { residue = primes.times(residue, other, prime) }
+    cofactors[prime] = product_of(others)
+    inverses[prime] = primes.centered(primes.inverse(residue, prime), prime)
+  }
+
+  Basis { product: product_of(primes[..count]), cofactors, inverses }
+}
+
+fn product_of(factors: [Int]) -> Wide {
+  var product: Wide = [1, 0, 0, 0, 0, 0, 0], longer = [u64(0); 8]
+  for factor in factors {
+    schoolbook.multiply([u64(factor)], product, edit longer)
+    product.copy_from(longer[..7])
+  }
+
+  product
+}
