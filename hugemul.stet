@@ -5,7 +5,24 @@
 
 pub module
 
+import ./core/layout { Layout }
+import ./core/primes
+import ./core/rows { Row, row_bytes, zero_row }
 import ./core/schoolbook
+import ./core/slices
+
+// The size of the operand that's transformed whole. It's at most 2^39 words, or 4 TiB, since the
+// primes allow no longer transform.
+pub type FactorWords = layout.FactorWords
+
+// A width of piece from 24 to 171 bits, 2 to 7 primes, and a transform of 2^6 to 2^39 columns.
+pub type Shape = layout.Shape
+pub type PieceBits = layout.PieceBits
+pub type PrimeCount = primes.PrimeCount
+pub type LogLength = layout.LogLength
+
+// Why a shape isn't accepted: `:transform_too_short` or `:primes_too_small`.
+pub type Refusal = layout.Refusal
 
 // Returns `a * b`.
 pub fn multiply(a: [u64], b: [u64]) -> List<u64> {
@@ -15,3 +32,52 @@ pub fn multiply(a: [u64], b: [u64]) -> List<u64> {
   schoolbook.multiply(a, b, edit product)
   product
 }
+
+// How to multiply a factor of up to `factor_words` by a number of any size. It holds no memory.
+pub type Plan { pub readonly factor_words: FactorWords, layout: Layout? }
+  claim if @layout is some(layout) { layout.factor_words == @factor_words }
+
+// Makes a plan of your own choosing, unless it could give a wrong product.
+pub fn Plan.with_shape(factor_words: FactorWords, shape: Shape) -> Plan fails Refusal {
+  claim if succeeds {
+    result.factor_words == factor_words and result.shape() == shape
+  }
+
+  Plan { factor_words, layout: Layout.new(shape, factor_words) }
+}
+
+// Returns none if the plan is to use the schoolbook method.
+pub fn Plan.shape(self) -> Shape? { @layout?.shape }
+
+// Returns how much scratch `multiply_into` needs. It doesn't depend on the longer operand's size.
+pub fn Plan.scratch_bytes(self) -> Size { 2 * @operand_rows() * row_bytes }
+
+fn Plan.operand_rows(self) -> Size { @layout?.operand_rows() else 0 }
+
+// Sets `product` to `a * b`, without allocating. Either operand may be the longer.
+pub fn Plan.multiply_into(self, a: [u64], b: [u64], edit product: [u64], edit scratch: Scratch) {
+  require min(a.size, b.size) <= @factor_words, product.size == a.size + b.size
+  require scratch.bytes() >= @scratch_bytes()
+
+  claim never allocates
+  claim scratch.bytes() == (old scratch).bytes()
+
+  (short, long) = if a.size <= b.size { (a, b) } else { (b, a) }
+  chosen = @layout else return schoolbook.multiply(short, long, edit product)
+  size = chosen.operand_rows()
+  edit used = scratch.rows[..2 * size]
+  slices.transform_factor(short, chosen, edit used[..size])
+  slices.multiply(used[..size], short.size, long, chosen, edit product, edit used[size..])
+}
+
+// Working memory, which can be used again with any plan that needs no more.
+pub type Scratch { rows: List<Row> }
+
+// Pass it a `scratch_bytes()`. Any other size is rounded down to a multiple of 64.
+pub fn Scratch.new(bytes: Size) -> Scratch {
+  claim result.bytes() == bytes - bytes % 64
+
+  Scratch { rows: List.filled(bytes / row_bytes, zero_row) }
+}
+
+pub fn Scratch.bytes(self) -> Int { @rows.size * row_bytes }

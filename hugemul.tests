@@ -20,3 +20,79 @@ test "short operands of every pattern" {
   b = operand(each(Pattern.all), each(1, 3, 20), seed: 2)
   expect multiply(a, b) == plain.product(a, b)
 }
+
+// Starts with rubbish in the output and in the scratch, which is just the size that was announced.
+fn by_plan(plan: Plan, a: [u64], b: [u64]) -> List<u64> {
+  var product = operand(:noise, a.size + b.size), scratch = Scratch.new(plan.scratch_bytes())
+  scratch.rows.fill(Row.filled(F64.nan()))
+  plan.multiply_into(a, b, edit product, edit scratch)
+  product
+}
+
+fn plan_or_none(factor_words: FactorWords, shape: Shape) -> Plan? {
+  Plan.with_shape(factor_words, shape) catch _ { none }
+}
+
+test "every shape of the shortest transform is exact if it's accepted" {
+  primes = each(2..=7)
+  pattern = each(Pattern.ones, Pattern.noise)
+  var accepted = 0
+  for piece_bits in 24..=171 {
+    a = operand(pattern, piece_bits / 2, seed: 1)
+    b = operand(pattern, piece_bits + 3, seed: 2)
+    plan = plan_or_none(a.size, Shape { piece_bits, primes, log_length: 6 }) else continue
+    expect by_plan(plan, a, b) == plain.product(a, b)
+    accepted += 1
+  }
+
+  expect accepted == (49 * primes - 6) / 2 - 23
+}
+
+type Words = Int where 0 <= it <= 400
+
+test "any accepted plan is exact for any operands that it takes" (
+  piece_bits: layout.PieceBits,
+  sizes: (Words, Words, Words),
+  patterns: (Pattern, Pattern),
+  spare: (Bool, Bool),
+) {
+  a = operand(patterns.0, sizes.0, seed: piece_bits)
+  b = operand(patterns.1, 3 * sizes.1)
+  factor_words = min(a.size, b.size) + sizes.2 / 8
+  shape = Shape {
+    piece_bits,
+    primes: min((2 * piece_bits + 11) / 49 + 1 + Int(spare.0), 7),
+    log_length: max((64 * factor_words / piece_bits + 3).bit_width(), 6) + Int(spare.1),
+  }
+
+  plan = plan_or_none(factor_words, shape) else return
+  expect by_plan(plan, a, b) == plain.product(a, b)
+}
+
+test "operands that end at, just before and just after the end of a slice" {
+  plan = Plan.with_shape(20, Shape { piece_bits: 64, primes: 3, log_length: 6 })
+  a = operand(each(Pattern.all), each(0, 1, 20), seed: 1)
+  b = operand(each(Pattern.ones, Pattern.runs), each(0, 44, 45, 46, 90, 91), seed: 2)
+  expect by_plan(plan, a, b) == plain.product(a, b)
+  expect by_plan(plan, b, a) == plain.product(a, b)
+}
+
+// Each of these has a column of just under 2^(49 * primes - 1), which is the most that's accepted.
+test "every bit is set, and the primes have no bit to spare" {
+  primes = each(2..=7)
+  log_terms = each(6, 8, 10, 12) + (primes + 1) % 2
+  piece_bits = (49 * primes - 1 - log_terms) / 2
+  shape = Shape { piece_bits, primes, log_length: log_terms + 1 }
+  ones = operand(:ones, (piece_bits << log_terms) / 64)
+  plan = Plan.with_shape(ones.size, shape)
+  expect by_plan(plan, ones, ones) == plain.product_of_ones(ones.size, ones.size)
+
+  wider = Shape { ..shape, piece_bits: piece_bits + 1 }
+  expect Plan.with_shape(ones.size, wider) fails :primes_too_small
+}
+
+test "a plan announces two transforms of floats for each prime" {
+  plan = Plan.with_shape(100, Shape { piece_bits: 80, primes: 4, log_length: 8 })
+  expect plan.scratch_bytes() == 2 * 4 * 256 * 8
+  expect Scratch.new(plan.scratch_bytes()).bytes() == plan.scratch_bytes()
+}

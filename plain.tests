@@ -41,3 +41,16 @@ pub fn operand(pattern: Pattern, size: Size, seed: Int = 1) -> List<u64> {
 
   words
 }
+
+// With x = 2^64, (x^short - 1) * (x^long - 1) is x^(short + long) - x^long - x^short + 1.
+pub fn product_of_ones(short: Size, long: Size) -> List<u64> {
+  require 1 <= short <= long
+
+  var words = operand(:ones, short + long)
+  words[..short].fill(0)
+  words[0] = 1
+  words[long] -= 1
+  words
+}
+
+expect product_of_ones(3, 5) == product(operand(:ones, 3), operand(:ones, 5))

@@ -66,6 +66,9 @@ pub fn Layout.new(shape: Shape, factor_words: FactorWords) -> Layout fails Refus
   Layout { shape, factor_words, slice_words }
 }
 
+// Returns how many rows one operand takes, under all the primes.
+pub fn Layout.operand_rows(self) -> Int { @shape.primes * @shape.rows() }
+
 // Returns the most bits that a piece may have if a column adds up `terms` products. Such a column
 // has at most one bit less than the primes have between them.
 pub fn widest_piece(count: PrimeCount, terms: Size) -> Int {

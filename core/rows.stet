@@ -7,6 +7,7 @@
 import ./primes { PrimeIndex, primes }
 
 pub const lanes = 8
+pub const row_bytes = 8 * lanes
 
 pub data Row { lane: [F64; lanes] }
 

@@ -51,7 +51,9 @@ fn transform_group(
   edit forward: [Twiddles],
   prime: PrimeIndex,
 ) {
-  max_depth max_passes
+  require forward.size <= max_passes
+
+  decreases forward.size
 
   enter_group(edit forward[0], group, forward_roots[prime], prime)
   if block_size == 8 {
@@ -74,7 +76,9 @@ fn convolve_group(
   edit inverse: [Twiddles],
   prime: PrimeIndex,
 ) {
-  max_depth max_passes
+  require forward.size <= max_passes
+
+  decreases forward.size
 
   enter_group(edit forward[0], group, forward_roots[prime], prime)
   enter_group(edit inverse[0], group, inverse_roots[prime], prime)
