@@ -6,6 +6,7 @@
 pub module
 
 import ./core/layout { Layout }
+import ./core/planner
 import ./core/primes
 import ./core/rows { Row, row_bytes, zero_row }
 import ./core/schoolbook
@@ -14,6 +15,7 @@ import ./core/slices
 // The size of the operand that's transformed whole. It's at most 2^39 words, or 4 TiB, since the
 // primes allow no longer transform.
 pub type FactorWords = layout.FactorWords
+pub const max_factor_words = layout.max_factor_words
 
 // A width of piece from 24 to 171 bits, 2 to 7 primes, and a transform of 2^6 to 2^39 columns.
 pub type Shape = layout.Shape
@@ -24,18 +26,29 @@ pub type LogLength = layout.LogLength
 // Why a shape isn't accepted: `:transform_too_short` or `:primes_too_small`.
 pub type Refusal = layout.Refusal
 
-// Returns `a * b`.
+// Returns `a * b`. Besides the result, it allocates `Plan.new(a.size, b.size).scratch_bytes()`.
 pub fn multiply(a: [u64], b: [u64]) -> List<u64> {
   claim result.size == a.size + b.size
 
-  var product = List.filled(a.size + b.size, u64(0))
-  schoolbook.multiply(a, b, edit product)
+  plan = Plan.new(a.size, b.size)
+  var product = List.filled(a.size + b.size, u64(0)), scratch = Scratch.new(plan.scratch_bytes())
+  plan.multiply_into(a, b, edit product, edit scratch)
   product
 }
 
 // How to multiply a factor of up to `factor_words` by a number of any size. It holds no memory.
 pub type Plan { pub readonly factor_words: FactorWords, layout: Layout? }
   claim if @layout is some(layout) { layout.factor_words == @factor_words }
+
+// Makes the plan that's likely to be fastest for operands of these sizes, in either order.
+pub fn Plan.new(a_words: Size, b_words: Size) -> Plan {
+  require min(a_words, b_words) <= max_factor_words
+
+  claim result.factor_words == min(a_words, b_words)
+
+  factor_words = min(a_words, b_words)
+  Plan { factor_words, layout: planner.choose(factor_words, max(a_words, b_words), :once) }
+}
 
 // Makes a plan of your own choosing, unless it could give a wrong product.
 pub fn Plan.with_shape(factor_words: FactorWords, shape: Shape) -> Plan fails Refusal {

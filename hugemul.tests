@@ -96,3 +96,47 @@ test "a plan announces two transforms of floats for each prime" {
   expect plan.scratch_bytes() == 2 * 4 * 256 * 8
   expect Scratch.new(plan.scratch_bytes()).bytes() == plan.scratch_bytes()
 }
+
+test "the planner's products, on both sides of each change of plan" {
+  pattern = each(Pattern.ones, Pattern.noise)
+  ratio = each(1, 5)
+  var changes = 0
+  for size in 2..700 {
+    if Plan.new(size, ratio * size).shape() == Plan.new(size - 1, ratio * (size - 1)).shape() {
+      continue
+    }
+
+    changes += 1
+    for short in [size - 1, size] {
+      a = operand(pattern, short, seed: 1)
+      b = operand(pattern, ratio * short, seed: 2)
+      expect multiply(a, b) == plain.product(a, b)
+    }
+  }
+
+  expect changes >= 5
+}
+
+test "the planner's products, for any sizes and patterns" (
+  sizes: (Words, Words),
+  patterns: (Pattern, Pattern),
+  seed: Int,
+) {
+  a = operand(patterns.0, 2 * sizes.0, seed)
+  b = operand(patterns.1, 5 * sizes.1)
+  expect multiply(a, b) == plain.product(a, b)
+}
+
+// 51,906 words hold a million decimal digits.
+test "a million digits, with every bit set" {
+  short = each(300, 51_906)
+  expect multiply(operand(:ones, 51_906), operand(:ones, short))
+    == plain.product_of_ones(short, 51_906)
+}
+
+test "a million digits of noise" {
+  a = operand(:noise, each(300, 51_906), seed: 1)
+  b = operand(:noise, 51_906, seed: 2)
+  expected = plain.checksum(a) * plain.checksum(b) % plain.checksum_modulus
+  expect plain.checksum(multiply(a, b)) == expected
+}

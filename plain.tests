@@ -54,3 +54,12 @@ pub fn product_of_ones(short: Size, long: Size) -> List<u64> {
 }
 
 expect product_of_ones(3, 5) == product(operand(:ones, 3), operand(:ones, 5))
+
+// Returns a number modulo 2^61 - 1, to check products that are too long for `product`.
+pub fn checksum(words: [u64]) -> i128 {
+  var total: i128 = 0
+  for word in reverse words { total = (total * (i128(1) << 64) + word) % checksum_modulus }
+  total
+}
+
+pub const checksum_modulus = (1 << 61) - 1

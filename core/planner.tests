@@ -1,0 +1,38 @@
+import ./layout { max_factor_words }
+import ./rows
+
+fn chosen(factor_words: FactorWords, other_words: Size, use: Use) -> Layout {
+  choose(factor_words, other_words, use) else panic("the schoolbook method was chosen")
+}
+
+test "a short operand is multiplied by the schoolbook method" {
+  expect choose(each(0, 1, 4), each(4, 1000, 1 << 56), :once) is none
+}
+
+// The worst case is just past the reach of four primes, where five are used for pieces that need
+// only 79 bits. Two transforms of 5 floats for each such piece of both operands are 8.1 times their
+// size.
+test "balanced operands of any size get a transform, in at most 9 times their own memory" {
+  var words = 500
+  while words < max_factor_words {
+    expect 2 * chosen(words, words, :once).operand_rows() * rows.row_bytes <= 9 * (2 * 8 * words)
+    words += words / 16
+  }
+
+  expect chosen(max_factor_words, each(max_factor_words, 1 << 56), each(Use.all)).shape.log_length
+    >= 38
+}
+
+test "a lopsided product is sliced, so its transform goes by the short operand" {
+  sliced = chosen(1000, each(1 << 20, 1 << 40), each(Use.all))
+  expect 1000 < sliced.slice_words < 100_000
+}
+
+test "every shape that's proposed has primes enough" (
+  factor_words: FactorWords,
+  count: PrimeCount,
+  log_length: layout.LogLength,
+) {
+  shape = widest_shape(factor_words, count, log_length)
+  _ = Layout.new(shape, factor_words) catch e { expect e == :transform_too_short }
+}
