@@ -56,12 +56,15 @@ inline fn merge_pair(edit x: Tile, low: Int, high: Int, root: Row, modulus: Modu
   (x[low], x[high]) = (x[low] + x[high], modulus.multiply(x[low] - x[high], root))
 }
 
-// Swaps rows with lanes, so that the levels inside a row can be done like the others.
+// Swaps rows with lanes, so that the levels inside a row can be done like the others. It goes
+// through plain arrays, since only those are compiled to shuffles.
 pub inline fn transposed(x: Tile) -> Tile {
-  var turned = [zero_row; 8]
+  var before = [[0.0; lanes]; 8], after = [[0.0; lanes]; 8], turned = [zero_row; 8]
+  for j in 0..8 { before[j] = x[j].lane }
   for j in 0..8 {
-    for k in 0..lanes { turned[j].lane[k] = x[k].lane[j] }
+    for k in 0..lanes { after[j][k] = before[k][j] }
   }
 
+  for j in 0..8 { turned[j] = Row { lane: after[j] } }
   turned
 }
