@@ -1,8 +1,8 @@
 // Cuts a number into pieces, and takes each piece modulo each prime.
 
-import ./digits { Digits, batch_pieces, batch_rows, digit_at, max_piece_digits }
+import ./digits { BatchWords, Digits, batch_rows, max_piece_digits }
 import ./layout { Shape, max_piece_bits }
-import ./rows { Modulus, Row, lanes, zero_row }
+import ./rows { Modulus, Row, zero_row }
 
 // Fills `residues` with a whole transform's rows for each prime in turn. Each residue is at most
 // 1.1p.
@@ -11,21 +11,15 @@ pub simd fn cut(words: [u64], shape: Shape, edit residues: [Row]) {
 
   digits = Digits.of(shape.piece_bits)
   batches = words.size.ceil_div(shape.piece_bits)
-  var padded = [u64(0); max_piece_bits + 1], planes = [[zero_row; batch_rows]; max_piece_digits]
+  var padded: BatchWords = [0; max_piece_bits + 1]
+  var planes = [[zero_row; batch_rows]; max_piece_digits]
   for batch in 0..batches {
     part = words.chunk_up_to(batch, shape.piece_bits)
     padded[..part.size].copy_from(part)
     padded[part.size..shape.piece_bits].fill(0)
 
-    var start = 0
     for j in 0..digits.count {
-      width = digits.widths[j]
-      for piece in 0..batch_pieces {
-        digit = digit_at(padded, start + piece * shape.piece_bits, width)
-        planes[j][piece / lanes].lane[piece % lanes] = F64(digit)
-      }
-
-      start += width
+      for row in 0..batch_rows { planes[j][row] = digits.row(padded, row, j) }
     }
 
     for prime in 0..shape.primes {

@@ -1,6 +1,6 @@
 import ../plain { Pattern, operand }
 import ./primes { max_primes, primes }
-import ./rows { is_within, residue }
+import ./rows { is_within, lanes, residue }
 
 // Reads a piece a bit at a time.
 fn piece_modulo(words: [u64], piece: Int, piece_bits: Int, p: Int) -> Int {

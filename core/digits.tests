@@ -5,8 +5,9 @@ test "every piece is covered exactly by its digits" {
   }
 }
 
-test digit_at {
-  [0xabcd_ef01_2345_6789, 0xfedc], 0, 24  => 0x45_6789
-  [0xabcd_ef01_2345_6789, 0xfedc], 16, 48 => 0xabcd_ef01_2345
-  [0xabcd_ef01_2345_6789, 0xfedc], 52, 24 => 0xed_cabc
+test "a digit may lie in one word or across two" {
+  words: [u64; 2] = [0xabcd_ef01_2345_6789, 0xfedc]
+  expect digit_at(words, 0, 24) == F64(0x45_6789)
+  expect digit_at(words, 16, 48) == F64(0xabcd_ef01_2345)
+  expect digit_at(words, 52, 24) == F64(0xed_cabc)
 }

@@ -6,6 +6,7 @@
 // multiple of P. That sum is worked out a digit at a time, on the same grid of digits as the
 // pieces, so that neighboring columns line up and only the carry pass has to be serial.
 
+import hint
 import ./digits { Digits, batch_pieces, batch_rows, digit_at, max_piece_digits }
 import ./layout { Shape }
 import ./primes { PrimeCount, PrimeIndex, max_primes, prime_bits, primes }
@@ -51,7 +52,7 @@ pub simd fn add_columns(residues: [Row], shape: Shape, edit product: [u64]) {
   var places = [Place {}; max_column_digits]
   place_count = find_places(shape.primes, digits, edit places)
 
-  var shares = [[zero_row; batch_rows]; max_primes], carry: i128 = 0
+  var shares = [[zero_row; batch_rows]; max_primes], carry = 0
   var sums: Sums = [[0; batch_pieces + max_column_digits]; max_piece_digits]
   for batch in 0..product.size.ceil_div(shape.piece_bits) {
     // The top of a product can lie past the last column.
@@ -63,7 +64,7 @@ pub simd fn add_columns(residues: [Row], shape: Shape, edit product: [u64]) {
     carry = carry_into(edit product.chunk_up_to(batch, shape.piece_bits), sums, digits, carry)
     for j in 0..digits.count {
       for i in 0..max_column_digits { sums[j][i] = sums[j][batch_pieces + i] }
-      for i in 0..batch_pieces { sums[j][max_column_digits + i] = 0 }
+      sums[j][max_column_digits..].fill(0)
     }
   }
 }
@@ -125,11 +126,14 @@ inline fn add_digits(
       }
     }
 
+    // The bound on Sums rules out an overflow, and a guard here would spoil the vector code.
     edit plane = sums[j][offset..offset + batch_pieces]
     for row in 0..batch_rows {
+      (lows, highs) = (low[row].lane, high[row].lane)
       for k in 0..lanes {
-        plane[lanes * row + k] += passed_up[row][k] + steps_from(rounder, low[row].lane[k])
-        passed_up[row][k] = steps_from(high_start, high[row].lane[k])
+        digit = passed_up[row][k] +% steps_from(rounder, lows[k])
+        plane[lanes * row + k] = plane[lanes * row + k] +% digit
+        passed_up[row][k] = steps_from(high_start, highs[k])
       }
     }
 
@@ -141,22 +145,33 @@ inline fn add_digits(
 inline fn steps_from(start: F64, x: F64) -> Int { Int.wrap(x.bits() -% start.bits()) }
 
 // Adds a batch's digits and `carry` to its words, and returns the carry into the next batch.
-inline fn carry_into(edit words: [u64], sums: Sums, digits: Digits, carry: i128) -> i128 {
-  var total = carry, filled = 0, at = 0
+fn carry_into(edit words: [u64], sums: Sums, digits: Digits, carry: Int) -> Int {
+  hint.no_inline()  // Inlined, its loop is unrolled 64 times.
+
+  // `low` and `high` are the two words of a signed total that starts at words[at]. At most three
+  // digits start in a word, so the magnitude of `high` stays under 2^57.
+  var low = u64.wrap(carry), high = carry >> 63, at: Size = 0
+  var filled = 0
   for piece in 0..batch_pieces {
     for j in 0..digits.count {
-      total += i128(sums[j][piece]) * (i128(1) << filled)
-      filled += digits.widths[j]
-      if filled >= 64 {
-        total += words[at]
-        words[at] = u64.wrap(total)
-        (total, filled, at) = (total >> 64, filled - 64, at + 1)
-        if at == words.size { return total }
+      digit = sums[j][piece]
+      shifted = u64.wrap(digit) <<% filled
+      low = low +% shifted
+      high = high +% ((digit >> 1) >> (63 - filled)) +% Int(low < shifted)
+      end = filled + digits.widths[j]
+      filled = end & 63
+      if end >= 64 {
+        word = words[at] +% low
+        words[at] = word
+        high = high +% Int(word < low)
+        at += 1
+        if at == words.size { return high }
+        (low, high) = (u64.wrap(high), high >> 63)
       }
     }
   }
 
-  total
+  panic("a batch has more words than digits")
 }
 
 // Cuts P and the cofactors into digits, and returns how many P has. No cofactor reaches the last.
@@ -166,10 +181,10 @@ fn find_places(count: PrimeCount, digits: Digits, edit places: [Place; max_colum
   while start < prime_bits * count {
     width = digits.widths[found % digits.count]
     edit place = places[found]
-    place.product = F64(digit_at(basis.product, start, width))
+    place.product = digit_at(basis.product, start, width)
     place.terms = if start < prime_bits * (count - 1) { count } else { 0 }
     for prime in 0..place.terms {
-      place.cofactors[prime] = F64(digit_at(basis.cofactors[prime], start, width))
+      place.cofactors[prime] = digit_at(basis.cofactors[prime], start, width)
     }
 
     (start, found) = (start + width, found + 1)

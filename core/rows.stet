@@ -4,6 +4,7 @@
 // bits much faster than integers of that size. It may be negative, and needn't be fully reduced.
 // Comments give its magnitude as a multiple of the prime p. As p < 2^49, sums are exact up to 16p.
 
+import arrays
 import ./primes { PrimeIndex, primes }
 
 pub const lanes = 8
@@ -37,9 +38,9 @@ pub const rounder = 6_755_399_441_055_744.0
 
 pub data Modulus { p: F64, reciprocal: F64 }
 
-pub fn Modulus.of(prime: PrimeIndex) -> Modulus {
-  Modulus { p: F64(primes[prime]), reciprocal: 1.0 / F64(primes[prime]) }
-}
+const moduli = arrays.map(primes, p => Modulus { p: F64(p), reciprocal: 1.0 / F64(p) })
+
+pub inline fn Modulus.of(prime: PrimeIndex) -> Modulus { moduli[prime] }
 
 // Takes the nearest multiple of p from `x`. For x up to 16p the result is within 1 of 0.5p or less,
 // and for x up to 2p^2 it's at most 0.625p.
