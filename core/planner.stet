@@ -48,26 +48,27 @@ fn widest_shape(
 
 // The times below are rough counts of nanoseconds, fitted on a processor with AVX-512.
 
-const least_transform_time = 1000.0
+// Below this, even planning a transform isn't worth the time.
+const least_transform_time = 2500.0
 
-fn schoolbook_time(a_words: Size, b_words: Size) -> F64 { 0.8 * F64(a_words) * F64(b_words) }
+fn schoolbook_time(a_words: Size, b_words: Size) -> F64 { 1.1 * F64(a_words) * F64(b_words) }
 
 fn factor_time(chosen: Layout) -> F64 {
-  transform_time(chosen.shape) + cut_time(chosen.shape, F64(chosen.factor_words))
+  transform_time(chosen.shape) + cut_time(chosen.factor_words)
 }
 
 fn slices_time(chosen: Layout, other_words: Size) -> F64 {
   slices = F64(other_words.ceil_div(chosen.slice_words))
   recombined_words = F64(other_words) + slices * F64(chosen.factor_words)
   slices * 2.0 * transform_time(chosen.shape)
-    + cut_time(chosen.shape, F64(other_words))
+    + cut_time(other_words)
     + recombine_time(chosen.shape, recombined_words)
 }
 
 fn transform_time(shape: Shape) -> F64 {
-  F64(shape.primes) * (80.0 + F64(shape.rows()) * (F64(shape.log_length) + 2.0))
+  F64(shape.primes) * (125.0 + 1.4 * F64(shape.rows() * shape.log_length))
 }
 
-fn cut_time(shape: Shape, words: F64) -> F64 { words * (1.2 + 0.1 * F64(shape.primes)) }
+fn cut_time(words: Size) -> F64 { 1.2 * F64(words) }
 
-fn recombine_time(shape: Shape, words: F64) -> F64 { words * (2.0 + 0.35 * F64(shape.primes)) }
+fn recombine_time(shape: Shape, words: F64) -> F64 { words * (3.3 + 0.3 * F64(shape.primes)) }
