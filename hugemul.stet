@@ -50,6 +50,14 @@ pub fn Plan.new(a_words: Size, b_words: Size) -> Plan {
   Plan { factor_words, layout: planner.choose(factor_words, max(a_words, b_words), :once) }
 }
 
+// Makes the plan that's likely to be fastest for a Factor, if the numbers that it will multiply
+// have about `other_words` each.
+pub fn Plan.for_keeping(factor_words: FactorWords, other_words: Size) -> Plan {
+  claim result.factor_words == factor_words
+
+  Plan { factor_words, layout: planner.choose(factor_words, other_words, :kept) }
+}
+
 // Makes a plan of your own choosing, unless it could give a wrong product.
 pub fn Plan.with_shape(factor_words: FactorWords, shape: Shape) -> Plan fails Refusal {
   claim if succeeds {
@@ -62,7 +70,8 @@ pub fn Plan.with_shape(factor_words: FactorWords, shape: Shape) -> Plan fails Re
 // Returns none if the plan is to use the schoolbook method.
 pub fn Plan.shape(self) -> Shape? { @layout?.shape }
 
-// Returns how much scratch `multiply_into` needs. It doesn't depend on the longer operand's size.
+// Returns how much scratch `multiply_into` needs. It doesn't depend on the longer operand's size. A
+// Factor keeps half of this for good, and needs only the other half as scratch.
 pub fn Plan.scratch_bytes(self) -> Size { 2 * @operand_rows() * row_bytes }
 
 fn Plan.operand_rows(self) -> Size { @layout?.operand_rows() else 0 }
@@ -75,12 +84,56 @@ pub fn Plan.multiply_into(self, a: [u64], b: [u64], edit product: [u64], edit sc
   claim never allocates
   claim scratch.bytes() == (old scratch).bytes()
 
+  chosen = @layout else return schoolbook.multiply(a, b, edit product)
   (short, long) = if a.size <= b.size { (a, b) } else { (b, a) }
-  chosen = @layout else return schoolbook.multiply(short, long, edit product)
   size = chosen.operand_rows()
   edit used = scratch.rows[..2 * size]
   slices.transform_factor(short, chosen, edit used[..size])
   slices.multiply(used[..size], short.size, long, chosen, edit product, edit used[size..])
+}
+
+// A number that has been transformed once, to save a third of the work in each of its products. It
+// never changes, so threads can share it, each with its own scratch.
+pub type Factor { pub readonly words: List<u64>, plan: Plan, spectra: List<Row> }
+  claim @words.size <= @plan.factor_words and @spectra.size == @plan.operand_rows()
+
+pub fn Factor.new(take words: List<u64>, plan: Plan) -> Factor {
+  require words.size <= plan.factor_words
+
+  claim result.words == old words
+  claim 2 * result.scratch_bytes() == plan.scratch_bytes()
+
+  var spectra = List.filled(plan.operand_rows(), zero_row)
+  if plan.layout is some(chosen) { slices.transform_factor(words, chosen, edit spectra) }
+  Factor { words, plan, spectra }
+}
+
+// Returns how much scratch `multiply_into` needs, whatever the other operand's size.
+pub fn Factor.scratch_bytes(self) -> Size { @plan.operand_rows() * row_bytes }
+
+// Returns the factor times `other`. Besides the result, it allocates `scratch_bytes()`.
+pub fn Factor.multiply(self, other: [u64]) -> List<u64> {
+  claim result.size == @words.size + other.size
+
+  var product = List.filled(@words.size + other.size, u64(0))
+  var scratch = Scratch.new(@scratch_bytes())
+  @multiply_into(other, edit product, edit scratch)
+  product
+}
+
+// Sets `product` to the factor times `other`, without allocating.
+pub fn Factor.multiply_into(self, other: [u64], edit product: [u64], edit scratch: Scratch) {
+  require product.size == @words.size + other.size, scratch.bytes() >= @scratch_bytes()
+
+  claim never allocates
+  claim scratch.bytes() == (old scratch).bytes()
+
+  if @plan.layout is some(chosen) and planner.beats_schoolbook(chosen, other.size) {
+    edit work = scratch.rows[..chosen.operand_rows()]
+    slices.multiply(@spectra, @words.size, other, chosen, edit product, edit work)
+  } else {
+    schoolbook.multiply(@words, other, edit product)
+  }
 }
 
 // Working memory, which can be used again with any plan that needs no more.

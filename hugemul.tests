@@ -1,3 +1,4 @@
+import cores
 import ./plain { Pattern, operand }
 
 const full = u64.max_value()
@@ -139,4 +140,51 @@ test "a million digits of noise" {
   b = operand(:noise, 51_906, seed: 2)
   expected = plain.checksum(a) * plain.checksum(b) % plain.checksum_modulus
   expect plain.checksum(multiply(a, b)) == expected
+}
+
+type Operand { pattern: Pattern, size: Words }
+type Operands = List<Operand> where it.size <= 6
+
+test "a kept factor multiplies any run of operands, in one scratch" (
+  kept: Operand,
+  expected_size: Words,
+  others: Operands,
+) {
+  words = operand(kept.pattern, kept.size)
+  factor = Factor.new(words, Plan.for_keeping(words.size, expected_size))
+  var scratch = Scratch.new(factor.scratch_bytes())
+  for seed, each_other in others {
+    other = operand(each_other.pattern, 3 * each_other.size, seed)
+    var product = operand(:ones, words.size + other.size)
+    factor.multiply_into(other, edit product, edit scratch)
+    expect product == plain.product(words, other)
+  }
+}
+
+test "a kept factor may be longer than what it multiplies, or shorter than was planned" {
+  pattern = each(Pattern.ones, Pattern.noise)
+  plan = Plan.for_keeping(900, each(100, 900))
+  expect plan.shape() is not none
+
+  words = operand(pattern, each(0, 450, 900), seed: 1)
+  other = operand(pattern, each(0, 1, 100, 2000), seed: 2)
+  expect Factor.new(words, plan).multiply(other) == plain.product(words, other)
+}
+
+test "several threads use one kept factor at the same time" {
+  words = operand(:noise, 300)
+  factor = Factor.new(words, Plan.for_keeping(300, 300))
+  others = List.filled_by(8, seed => operand(:noise, 100 * seed, seed))
+  products = cores.map(others, other => factor.multiply(other))
+  expect products == others.map(other => plain.product(words, other))
+}
+
+test "one large scratch serves plans of different shapes in turn" {
+  var scratch = Scratch.new(1 << 20)
+  for size in [600, 10, 150, 333, 600] {
+    a = operand(:noise, size, seed: size)
+    var product = operand(:ones, 2 * size)
+    Plan.new(size, size).multiply_into(a, a, edit product, edit scratch)
+    expect product == plain.product(a, a)
+  }
 }

@@ -33,6 +33,11 @@ pub fn choose(factor_words: FactorWords, other_words: Size, use: Use) -> Layout?
   best
 }
 
+// Says whether a kept factor's spectra are worth using on an operand of this size.
+pub fn beats_schoolbook(chosen: Layout, other_words: Size) -> Bool {
+  slices_time(chosen, other_words) < schoolbook_time(chosen.factor_words, other_words)
+}
+
 // Wider pieces are fewer, so they never cost more.
 fn widest_shape(
   factor_words: FactorWords,

@@ -1,12 +1,13 @@
 // Long multiplication, which beats a transform while one operand is short.
 
-// Sets `product` to `a * b`. It is fastest when `a` is the shorter.
+// Sets `product` to `a * b`.
 pub fn multiply(a: [u64], b: [u64], edit product: [u64]) {
   require product.size == a.size + b.size
 
-  product[..b.size].fill(0)
-  for at, word in a {
-    product[at + b.size] = add_multiple(edit product[at..at + b.size], b, word)
+  (short, long) = if a.size <= b.size { (a, b) } else { (b, a) }
+  product[..long.size].fill(0)
+  for at, word in short {
+    product[at + long.size] = add_multiple(edit product[at..at + long.size], long, word)
   }
 }
 
