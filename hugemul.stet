@@ -28,6 +28,8 @@ pub type Refusal = layout.Refusal
 
 // Returns `a * b`. Besides the result, it allocates `Plan.new(a.size, b.size).scratch_bytes()`.
 pub fn multiply(a: [u64], b: [u64]) -> List<u64> {
+  require min(a.size, b.size) <= max_factor_words
+
   claim result.size == a.size + b.size
 
   plan = Plan.new(a.size, b.size)
@@ -72,7 +74,11 @@ pub fn Plan.shape(self) -> Shape? { @layout?.shape }
 
 // Returns how much scratch `multiply_into` needs. It doesn't depend on the longer operand's size. A
 // Factor keeps half of this for good, and needs only the other half as scratch.
-pub fn Plan.scratch_bytes(self) -> Size { 2 * @operand_rows() * row_bytes }
+pub fn Plan.scratch_bytes(self) -> Size {
+  claim result % 128 == 0
+
+  2 * @operand_rows() * row_bytes
+}
 
 fn Plan.operand_rows(self) -> Size { @layout?.operand_rows() else 0 }
 
@@ -102,6 +108,7 @@ pub fn Factor.new(take words: List<u64>, plan: Plan) -> Factor {
 
   claim result.words == old words
   claim 2 * result.scratch_bytes() == plan.scratch_bytes()
+  claim result.spectra.size * row_bytes == result.scratch_bytes()
 
   var spectra = List.filled(plan.operand_rows(), zero_row)
   if plan.layout is some(chosen) { slices.transform_factor(words, chosen, edit spectra) }

@@ -1,4 +1,6 @@
 import cores
+import sim
+import tasks
 import ./plain { Pattern, operand }
 
 const full = u64.max_value()
@@ -187,4 +189,19 @@ test "one large scratch serves plans of different shapes in turn" {
     Plan.new(size, size).multiply_into(a, a, edit product, edit scratch)
     expect product == plain.product(a, a)
   }
+}
+
+type Misuse = short_scratch | long_factor | short_product | long_product
+
+test "a call that doesn't match its plan panics, and gives no wrong answer" {
+  sim.allow_panics(1)
+  misuse = each(Misuse.all)
+  plan = Plan.new(200, 200)
+  a = operand(:ones, 200 + Int(misuse is :long_factor))
+  product_size = 2 * a.size + Int(misuse is :long_product) - Int(misuse is :short_product)
+  bytes = plan.scratch_bytes() - Int(misuse is :short_scratch)
+  expect tasks.isolated(() => {
+    var product = operand(:zeros, product_size), scratch = Scratch.new(bytes)
+    plan.multiply_into(a, a, edit product, edit scratch)
+  }) fails tasks.StopReport { reason: :panic, .. }
 }
