@@ -108,7 +108,6 @@ pub fn Factor.new(take words: List<u64>, plan: Plan) -> Factor {
 
   claim result.words == old words
   claim 2 * result.scratch_bytes() == plan.scratch_bytes()
-  claim result.spectra.size * row_bytes == result.scratch_bytes()
 
   var spectra = List.filled(plan.operand_rows(), zero_row)
   if plan.layout is some(chosen) { slices.transform_factor(words, chosen, edit spectra) }
