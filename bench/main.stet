@@ -1,0 +1,85 @@
+// Times products of up to a given number of decimal digits, ten million by default. They're too
+// long for the schoolbook method, so each is checked against its operands modulo two primes.
+
+import hugemul { Factor, Plan, Scratch }
+
+data WrongProduct { a_words: Int, b_words: Int }
+
+// 2^64 - 59 and 2^64 - 83.
+const moduli: [u64; 2] = [0xffff_ffff_ffff_ffc5, 0xffff_ffff_ffff_ffad]
+
+fn remainder(words: [u64], modulus: u64) -> u64 {
+  var left: u64 = 0
+  for word in reverse words { left = left.div_wide(word, modulus).1 }
+  left
+}
+
+fn check(a: [u64], b: [u64], product: [u64]) {
+  for modulus in moduli {
+    (x, y) = (remainder(a, modulus), remainder(b, modulus))
+    if remainder(product, modulus) != remainder([x *% y, x.mul_high(y)], modulus) {
+      fail WrongProduct { a_words: a.size, b_words: b.size }
+    }
+  }
+}
+
+fn noise(digits: Int, seed: u64) -> List<u64> {
+  // A word holds 19.266 digits.
+  var state = seed, words = List.filled((digits * 1000).ceil_div(19_266), u64(0))
+  for edit word in words {
+    state = state *% 6_364_136_223_846_793_005 +% 1_442_695_040_888_963_407
+    word = state ^ (state >> 32)
+  }
+
+  words
+}
+
+// Returns the best of several runs, in milliseconds.
+fn best_time(words: Size, work: fn()) -> Text {
+  var best = forever
+  for _ in 0..(5_000_000 / words).clamp(1, 200) {
+    start = Clock.monotonic()
+    work()
+    best = min(best, Clock.monotonic() - start)
+  }
+
+  (best.float_seconds() * 1000.0).to_fixed(3)
+}
+
+fn measure(a_digits: Int, b_digits: Int) {
+  var a = noise(a_digits, 1), b = noise(b_digits, 2)
+  plan = Plan.new(a.size, b.size)
+  kept_plan = Plan.for_keeping(a.size, b.size)
+  var product = List.filled(a.size + b.size, u64(0))
+  var scratch = Scratch.new(max(plan.scratch_bytes(), kept_plan.scratch_bytes() / 2))
+
+  fresh = best_time(product.size, () => plan.multiply_into(a, b, edit product, edit scratch))
+  check(a, b, product)
+
+  product.fill(0)
+  factor = Factor.new(a, kept_plan)
+  kept = best_time(product.size, () => factor.multiply_into(b, edit product, edit scratch))
+  check(a, b, product)
+
+  a.fill(u64.max_value())
+  b.fill(u64.max_value())
+  plan.multiply_into(a, b, edit product, edit scratch)
+  check(a, b, product)
+
+  sizes = "{a_digits.with_commas()} by {b_digits.with_commas()} digits"
+  Console.print(
+    "{sizes}: {fresh} ms, {kept} ms if kept, {plan.scratch_bytes() / 1024} KiB of scratch"
+  )
+}
+
+fn main() -> u8 {
+  most = if Env.args().first() is some(arg) { arg.to_int() else 0 } else { 10_000_000 }
+  if most < 10_000 {
+    Log.line("usage: bench [DIGITS], with at least 10000 digits")
+    return 2
+  }
+
+  for exponent in 4..=most.ilog10() { measure(10.pow(exponent), 10.pow(exponent)) }
+  measure(10_000, most)
+  0
+}
