@@ -1,0 +1,49 @@
+// Works out a power of 3 that has a million digits, and then shows each way to multiply by it.
+
+import hugemul { Factor, Plan, Scratch, Shape }
+
+// A product may have a zero on top, which would otherwise pile up.
+fn trimmed(take words: List<u64>) -> List<u64> {
+  var kept = words
+  while kept.last() == 0 { _ = kept.pop() }
+  kept
+}
+
+fn power(base: u64, exponent: Size) -> List<u64> {
+  var total: List<u64> = [1]
+  for bit in reverse 0..exponent.bit_width() {
+    total = trimmed(hugemul.multiply(total, total))
+    if (exponent >> bit) & 1 == 1 { total = trimmed(hugemul.multiply(total, [base])) }
+  }
+
+  total
+}
+
+fn last_digits(words: [u64]) -> Text {
+  var left: u64 = 0
+  for word in reverse words { left = left.div_wide(word, 1_000_000_000_000).1 }
+  "...{left.zero_pad(12)}"
+}
+
+fn main() {
+  x = power(3, 2_095_903)
+  Console.print("x = 3^2095903 = {last_digits(x)}, in {x.size} words")
+
+  // A plan says how much memory it needs, and then uses only what it's given.
+  plan = Plan.new(x.size, x.size)
+  if plan.shape() is some(shape) { Console.print("{shape} needs {plan.scratch_bytes()} bytes") }
+  var scratch = Scratch.new(plan.scratch_bytes()), square = List.filled(2 * x.size, u64(0))
+  plan.multiply_into(x, x, edit square, edit scratch)
+  Console.print("x * x = {last_digits(square)}")
+
+  // A factor is transformed once, and then multiplies numbers of any size.
+  factor = Factor.new(x, Plan.for_keeping(x.size, x.size))
+  for base in [u64(2), 5, 7] {
+    Console.print("x * {base}^1000000 = {last_digits(factor.multiply(power(base, 1_000_000)))}")
+  }
+
+  // A plan of your own is refused if it could give a wrong product.
+  _ = Plan.with_shape(x.size, Shape { piece_bits: 70, primes: 3, log_length: 17 }) catch refusal {
+    Console.print("70-bit pieces under 3 primes: {refusal}")
+  }
+}

@@ -1,0 +1,18 @@
+import system { FakeLog, FakeStdout }
+
+// The last digits were worked out separately, by powers modulo 10^12.
+test "the demo's products end in the right digits" {
+  set_time_limit(120s)
+  var stdout = FakeStdout.new()
+  with Console = edit stdout, Log = FakeLog.new() { main() }
+  expect stdout.out.utf8_lossy() == """
+    x = 3^2095903 = ...145495146027, in 51906 words
+    Shape \{ piece_bits: 114, primes: 5, log_length: 16 } needs 5242880 bytes
+    x * x = ...418053884729
+    x * 2^1000000 = ...133260849152
+    x * 5^1000000 = ...170654296875
+    x * 7^1000000 = ...321695146027
+    70-bit pieces under 3 primes: the primes can't hold the largest possible column sum
+
+    """
+}
