@@ -118,8 +118,6 @@ pub proof fn no_column_is_lost(layout: Layout, xs: [Int], ys: [Int]) {
   claim column(xs, ys) % capacity(layout.shape.primes) == column(xs, ys)
 
   column_is_bounded(xs, ys, two_to(layout.shape.piece_bits) - 1)
-  primes_are_large(layout.shape.primes)
-  prove 0 <= column(xs, ys) <= largest_column(layout.shape, layout.factor_words, layout.slice_words)
 }
 
 pub spec fn column(xs: [Int], ys: [Int]) -> Int {
@@ -131,10 +129,7 @@ proof fn column_is_bounded(xs: [Int], ys: [Int], most: Int) {
 
   claim 0 <= column(xs, ys) <= xs.size * (most * most)
 
-  if not xs.is_empty() {
-    column_is_bounded(xs[1..], ys[1..], most)
-    prove 0 <= xs[0] * ys[0] <= most * most
-  }
+  if not xs.is_empty() { column_is_bounded(xs[1..], ys[1..], most) }
 }
 
 proof fn columns_fit(terms: Size, bits: PieceBits, count: PrimeCount) {
@@ -145,15 +140,14 @@ proof fn columns_fit(terms: Size, bits: PieceBits, count: PrimeCount) {
   spec term_bits = max(terms - 1, 0).bit_width()
   spec column_bits = prime_bits * count - 1
   shift_is_power(term_bits)
-  prove terms <= two_to(term_bits)
   powers_multiply(bits, bits)
   powers_multiply(term_bits, 2 * bits)
   powers_grow(term_bits + 2 * bits, column_bits)
-  prove (two_to(bits) - 1) * (two_to(bits) - 1) <= two_to(2 * bits)
   prove terms * ((two_to(bits) - 1) * (two_to(bits) - 1)) <= two_to(term_bits) * two_to(2 * bits)
   primes_are_large(count)
 }
 
+// This is where the 0.7 comes from: all seven primes multiply to 0.714 * 2^343.
 proof fn primes_are_large(count: PrimeCount) {
   claim 10 * two_to(prime_bits * count - 1) <= 7 * capacity(count) by { cases count }
 }
