@@ -6,7 +6,6 @@
 // multiple of P. That sum is worked out a digit at a time, on the same grid of digits as the
 // pieces, so that neighboring columns line up and only the carry pass has to be serial.
 
-import hint
 import ./digits { Digits, batch_pieces, batch_rows, digit_at, max_piece_digits }
 import ./layout { Shape }
 import ./primes { PrimeCount, PrimeIndex, max_primes, prime_bits, primes }
@@ -146,13 +145,14 @@ inline fn steps_from(start: F64, x: F64) -> Int { Int.wrap(x.bits() -% start.bit
 
 // Adds a batch's digits and `carry` to its words, and returns the carry into the next batch.
 fn carry_into(edit words: [u64], sums: Sums, digits: Digits, carry: Int) -> Int {
-  hint.no_inline()  // Inlined, its loop is unrolled 64 times.
-
   // `low` and `high` are the two words of a signed total that starts at words[at]. At most three
   // digits start in a word, so the magnitude of `high` stays under 2^57.
   var low = u64.wrap(carry), high = carry >> 63, at: Size = 0
   var filled = 0
-  for piece in 0..batch_pieces {
+
+  // This is 64 pieces in all but the last batch. With a constant there, the loop is unrolled, and
+  // slower.
+  for piece in 0..(64 * words.size).ceil_div(digits.piece_bits) {
     for j in 0..digits.count {
       digit = sums[j][piece]
       shifted = u64.wrap(digit) <<% filled

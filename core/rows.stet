@@ -4,7 +4,6 @@
 // bits much faster than integers of that size. It may be negative, and needn't be fully reduced.
 // Comments give its magnitude as a multiple of the prime p. As p < 2^49, sums are exact up to 16p.
 
-import arrays
 import ./primes { PrimeIndex, primes }
 
 pub const lanes = 8
@@ -38,7 +37,7 @@ pub const rounder = 6_755_399_441_055_744.0
 
 pub data Modulus { p: F64, reciprocal: F64 }
 
-const moduli = arrays.map(primes, p => Modulus { p: F64(p), reciprocal: 1.0 / F64(p) })
+const moduli: List<Modulus> = primes.map(p => Modulus { p: F64(p), reciprocal: 1.0 / F64(p) })
 
 pub inline fn Modulus.of(prime: PrimeIndex) -> Modulus { moduli[prime] }
 
