@@ -60,8 +60,9 @@ These are from bench/main.stet, on one core of a shared Xeon with AVX-512. They 
 - **That the product is right.** The transforms, their arithmetic in floats, the cutting and the recombining aren't proved. The bounds that keep the floats exact are argued in comments, and tested near their limits. Whole products are compared word for word with a plain schoolbook version, up to a few thousand words. With every bit set they're compared with a formula, at a million digits and on plans that have no bit to spare. Other long products, of up to ten million digits, are checked by their remainders.
 - That the primes are primes, that good shapes are accepted, and that the planner finds one.
 - That a kept factor, or a scratch that was used before, gives the same products.
+- That `multiply` and `factor.multiply` allocate their result and the announced scratch, to the byte, and nothing else.
 
-Sizes and indexes that aren't proved are checked at run time. That `multiply` allocates nothing but its result and the announced scratch was only measured by hand.
+Sizes and indexes that aren't proved are checked at run time.
 
 ## How the code is laid out
 hugemul.stet is the interface. In core/, `layout` decides what's exact and `planner` what's fast. `slices` runs a product through `cut`, `transform` and `recombine`, which are built on the modular arithmetic in `rows`.

@@ -205,3 +205,16 @@ test "a call that doesn't match its plan panics, and gives no wrong answer" {
     plan.multiply_into(a, a, edit product, edit scratch)
   }) fails tasks.StopReport { reason: :panic, .. }
 }
+
+test "a product allocates its result and the announced scratch, and nothing else" {
+  (a_words, b_words) = each((3, 500), (200, 200), (100, 20_000), (5000, 7000))
+  a = operand(:noise, a_words, seed: 1)
+  b = operand(:noise, b_words, seed: 2)
+  result_bytes = 8 * (a_words + b_words)
+  announced = Plan.new(a_words, b_words).scratch_bytes()
+  expect sim.bytes_allocated(() => { _ = multiply(a, b) }) == result_bytes + announced
+
+  factor = Factor.new(a, Plan.for_keeping(a_words, b_words))
+  expect sim.bytes_allocated(() => { _ = factor.multiply(b) })
+    == result_bytes + factor.scratch_bytes()
+}
