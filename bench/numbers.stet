@@ -1,0 +1,35 @@
+// Operands for the benchmarks, and a check of products that are too long for the schoolbook method.
+
+pub data WrongProduct { a_words: Int, b_words: Int }
+
+// 2^64 - 59 and 2^64 - 83.
+const moduli: [u64; 2] = [0xffff_ffff_ffff_ffc5, 0xffff_ffff_ffff_ffad]
+
+fn remainder(words: [u64], modulus: u64) -> u64 {
+  var left: u64 = 0
+  for word in reverse words { left = left.div_wide(word, modulus).1 }
+  left
+}
+
+// Compares a product with its operands modulo two primes.
+pub fn check(a: [u64], b: [u64], product: [u64]) {
+  for modulus in moduli {
+    (x, y) = (remainder(a, modulus), remainder(b, modulus))
+    if remainder(product, modulus) != remainder([x *% y, x.mul_high(y)], modulus) {
+      fail WrongProduct { a_words: a.size, b_words: b.size }
+    }
+  }
+}
+
+// A word holds 19.266 digits.
+pub fn words_for(digits: Int) -> Int { (digits * 1000).ceil_div(19_266) }
+
+pub fn noise(digits: Int, seed: u64) -> List<u64> {
+  var state = seed, words = List.filled(words_for(digits), u64(0))
+  for edit word in words {
+    state = state *% 6_364_136_223_846_793_005 +% 1_442_695_040_888_963_407
+    word = state ^ (state >> 32)
+  }
+
+  words
+}
