@@ -7,7 +7,6 @@ pub module
 
 import ./core/layout { Layout }
 import ./core/planner
-import ./core/primes
 import ./core/rows { Row, row_bytes, zero_row }
 import ./core/schoolbook
 import ./core/slices
@@ -20,7 +19,7 @@ pub const max_factor_words = layout.max_factor_words
 // A width of piece from 24 to 171 bits, 2 to 7 primes, and a transform of 2^6 to 2^39 columns.
 pub type Shape = layout.Shape
 pub type PieceBits = layout.PieceBits
-pub type PrimeCount = primes.PrimeCount
+pub type PrimeCount = layout.ShapePrimes
 pub type LogLength = layout.LogLength
 
 // Why a shape isn't accepted: `:transform_too_short` or `:primes_too_small`.

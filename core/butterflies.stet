@@ -48,12 +48,12 @@ pub inline fn merge(edit x: Tile, roots: Twiddles, modulus: Modulus) {
 }
 
 inline fn split_pair(edit x: Tile, low: Int, high: Int, root: Row, modulus: Modulus) {
-  turned = modulus.multiply(x[high], root)
+  turned = modulus.product(x[high], root)
   (x[low], x[high]) = (x[low] + turned, x[low] - turned)
 }
 
 inline fn merge_pair(edit x: Tile, low: Int, high: Int, root: Row, modulus: Modulus) {
-  (x[low], x[high]) = (x[low] + x[high], modulus.multiply(x[low] - x[high], root))
+  (x[low], x[high]) = (x[low] + x[high], modulus.product(x[low] - x[high], root))
 }
 
 // Swaps rows with lanes, so that the levels inside a row can be done like the others. It goes

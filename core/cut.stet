@@ -5,9 +5,9 @@ import ./layout { Shape, max_piece_bits }
 import ./rows { Modulus, Row, zero_row }
 
 // Fills `residues` with a whole transform's rows for each prime in turn. Each residue is at most
-// 1.1p.
+// 0.5p.
 pub simd fn cut(words: [u64], shape: Shape, edit residues: [Row]) {
-  require residues.size == shape.primes * shape.rows(), shape.pieces(words.size) <= shape.length()
+  require residues.size % shape.rows() == 0, shape.pieces(words.size) <= shape.length()
 
   digits = Digits.of(shape.piece_bits)
   batches = words.size.ceil_div(shape.piece_bits)
@@ -22,24 +22,24 @@ pub simd fn cut(words: [u64], shape: Shape, edit residues: [Row]) {
       for row in 0..batch_rows { planes[j][row] = digits.row(padded, row, j) }
     }
 
-    for prime in 0..shape.primes {
+    for prime in 0..residues.size / shape.rows() {
       edit tile = residues.chunk(prime, shape.rows()).chunk(batch, batch_rows)
       modulus = Modulus.of(prime)
 
-      // Horner's rule. Multiplying by a power of two is exact, and gives at most 0.61p^2.
+      // Horner's rule. Multiplying by a power of two is exact, and gives at most 2^48 * p.
       var sums = copy planes[digits.count - 1]
       for j in reverse 0..digits.count - 1 {
         base = Row.filled(F64(1 << digits.widths[j]))
         for row in 0..batch_rows {
-          sums[row] = modulus.reduce(sums[row] * base) + planes[j][row]
+          sums[row] = modulus.reduce(modulus.reduce(sums[row]) * base) + planes[j][row]
         }
       }
 
-      for row in 0..batch_rows { tile[row] = sums[row] }
+      for row in 0..batch_rows { tile[row] = modulus.reduce(sums[row]) }
     }
   }
 
-  for prime in 0..shape.primes {
+  for prime in 0..residues.size / shape.rows() {
     residues.chunk(prime, shape.rows())[batches * batch_rows..].fill(zero_row)
   }
 }

@@ -5,12 +5,12 @@
 // value. A transform only finds the columns modulo its primes and its length, so both have to be
 // large enough. A Layout can't be made unless they are.
 
-import ./primes { PrimeCount, max_log_length, prime_bits, primes }
+import ./primes { PrimeCount, max_log_length, max_primes, primes }
 import ./rows { lanes }
 import ./transform { min_log_length }
 
-// Even two primes hold any column of 29-bit pieces, so narrower ones gain nothing. Even seven can't
-// hold one product of two pieces of more than 171 bits.
+// Even two primes hold any column of 27-bit pieces, so narrower ones gain nothing. No shape is
+// allowed even one product of two pieces of more than 171 bits.
 pub const min_piece_bits = 24
 pub const max_piece_bits = 171
 
@@ -21,8 +21,11 @@ pub type PieceBits = Int where min_piece_bits <= it <= max_piece_bits
 pub type LogLength = Int where min_log_length <= it <= max_log_length
 pub type FactorWords = Int where 0 <= it <= max_factor_words
 
+// The last prime is only ever a spare.
+pub type ShapePrimes = Int where 2 <= it < max_primes
+
 // The transform has 2^log_length columns.
-pub data Shape { piece_bits: PieceBits, primes: PrimeCount, log_length: LogLength }
+pub data Shape { piece_bits: PieceBits, primes: ShapePrimes, log_length: LogLength }
 
 pub type Refusal = transform_too_short | primes_too_small
 
@@ -38,11 +41,13 @@ pub Refusal is Shown {
 
 pub type Layout {
   pub readonly shape: Shape,
+  // The shape's primes, and a spare one if the columns need it.
+  pub readonly primes: PrimeCount,
   pub readonly factor_words: FactorWords,
   pub readonly slice_words: Int where 1 <= it <= 1 << 41,
 }
   // The primes hold the largest column, with the room to spare that recombining needs.
-  claim 10 * largest_column(@shape, @factor_words, @slice_words) <= 7 * capacity(@shape.primes)
+  claim 10 * largest_column(@shape, @factor_words, @slice_words) <= 7 * capacity(@primes)
 
   // The last column comes before the transform wraps around.
   claim pieces_in(@factor_words, @shape) + pieces_in(@slice_words, @shape) - 1
@@ -60,20 +65,31 @@ pub fn Layout.new(shape: Shape, factor_words: FactorWords) -> Layout fails Refus
 
   slice_words = room * shape.piece_bits / 64
   terms = min(factor_pieces, shape.pieces(slice_words))
-  if shape.piece_bits > widest_piece(shape.primes, terms) { fail :primes_too_small }
+  if 2 * shape.piece_bits + term_bits(terms) >= bits_allowed_per_prime * shape.primes {
+    fail :primes_too_small
+  }
 
-  proof columns_fit(terms, shape.piece_bits, shape.primes)
-  Layout { shape, factor_words, slice_words }
+  count = shape.primes + Int(shape.piece_bits > widest_piece(shape.primes, terms))
+  proof columns_fit(terms, shape.piece_bits, count)
+  Layout { shape, primes: count, factor_words, slice_words }
 }
+
+// Callers' shapes count on this many bits from each prime. The spare one makes up the difference.
+const bits_allowed_per_prime = 49
+
+// For each count of primes, the most bits that a column may have. It's then at most 0.7 of their
+// product.
+const column_bits = [0, 45, 92, 137, 183, 228, 272, 315, 356]
 
 // Returns how many rows one operand takes, under all the primes.
-pub fn Layout.operand_rows(self) -> Int { @shape.primes * @shape.rows() }
+pub fn Layout.operand_rows(self) -> Int { @primes * @shape.rows() }
 
-// Returns the most bits that a piece may have if a column adds up `terms` products. Such a column
-// has at most one bit less than the primes have between them.
+// Returns the most bits that a piece may have if a column adds up `terms` products.
 pub fn widest_piece(count: PrimeCount, terms: Size) -> Int {
-  (prime_bits * count - 1 - max(terms - 1, 0).bit_width()) / 2
+  (column_bits[count] - term_bits(terms)) / 2
 }
+
+fn term_bits(terms: Size) -> Int { max(terms - 1, 0).bit_width() }
 
 pub fn Shape.length(self) -> Int { 1 << @log_length }
 
@@ -115,7 +131,7 @@ pub proof fn no_column_is_lost(layout: Layout, xs: [Int], ys: [Int]) {
   require every x in xs { 0 <= x < two_to(layout.shape.piece_bits) }
   require every y in ys { 0 <= y < two_to(layout.shape.piece_bits) }
 
-  claim column(xs, ys) % capacity(layout.shape.primes) == column(xs, ys)
+  claim column(xs, ys) % capacity(layout.primes) == column(xs, ys)
 
   column_is_bounded(xs, ys, two_to(layout.shape.piece_bits) - 1)
 }
@@ -137,19 +153,17 @@ proof fn columns_fit(terms: Size, bits: PieceBits, count: PrimeCount) {
 
   claim 10 * (terms * ((two_to(bits) - 1) * (two_to(bits) - 1))) <= 7 * capacity(count)
 
-  spec term_bits = max(terms - 1, 0).bit_width()
-  spec column_bits = prime_bits * count - 1
-  shift_is_power(term_bits)
+  spec log_terms = term_bits(terms)
+  shift_is_power(log_terms)
   powers_multiply(bits, bits)
-  powers_multiply(term_bits, 2 * bits)
-  powers_grow(term_bits + 2 * bits, column_bits)
-  prove terms * ((two_to(bits) - 1) * (two_to(bits) - 1)) <= two_to(term_bits) * two_to(2 * bits)
+  powers_multiply(log_terms, 2 * bits)
+  powers_grow(log_terms + 2 * bits, column_bits[count])
+  prove terms * ((two_to(bits) - 1) * (two_to(bits) - 1)) <= two_to(log_terms) * two_to(2 * bits)
   primes_are_large(count)
 }
 
-// This is where the 0.7 comes from: all seven primes multiply to 0.714 * 2^343.
 proof fn primes_are_large(count: PrimeCount) {
-  claim 10 * two_to(prime_bits * count - 1) <= 7 * capacity(count) by { cases count }
+  claim 10 * two_to(column_bits[count]) <= 7 * capacity(count) by { cases count }
 }
 
 proof fn powers_multiply(a: Int, b: Int) {

@@ -1,14 +1,20 @@
 import big { Nat }
 
-fn shape_of(piece_bits: PieceBits, count: PrimeCount, log_length: LogLength) -> Shape {
+fn shape_of(piece_bits: PieceBits, count: ShapePrimes, log_length: LogLength) -> Shape {
   Shape { piece_bits, primes: count, log_length }
 }
 
-// Three primes have 147 bits, so with 64-bit pieces a column may have 2^18 terms.
+// Three primes are allowed 146 bits, so with 64-bit pieces a column may have 2^18 terms.
 test "the longest factor that three primes allow, and one word more" {
   expect Layout.new(shape_of(64, 3, 20), 1 << 18).slice_words == 3 * (1 << 18) + 1
   expect Layout.new(shape_of(64, 3, 20), (1 << 18) + 1) fails :primes_too_small
   expect Layout.new(shape_of(64, 4, 20), (1 << 18) + 1) succeeds
+}
+
+// The first three hold 137 bits.
+test "a spare prime is added just when the columns need it" {
+  expect Layout.new(shape_of(64, 3, 20), 1 << 9).primes == 3
+  expect Layout.new(shape_of(64, 3, 20), (1 << 9) + 1).primes == 4
 }
 
 test "a column has no more terms than a slice has pieces" {
@@ -38,11 +44,15 @@ test "a shape is accepted if it has three bits to spare, and never if it overflo
   piece = Nat.from_u64(1).shl(shape.piece_bits).checked_sub(Nat.from_u64(1)) else panic("negative")
   terms = (64 * factor_words).ceil_div(shape.piece_bits)
   column = piece.mul(piece).mul(Nat.from_u64(u64(terms)))
-  var product = Nat.from_u64(1)
-  for p in primes[..shape.primes] { product = product.mul(Nat.from_u64(u64(p))) }
-  if column.compare(product) >= 0 {
+  allowed = Nat.from_u64(1).shl(49 * shape.primes - 1)
+  if column.compare(allowed) >= 0 {
     expect Layout.new(shape, factor_words) fails :primes_too_small
   }
 
-  if column.shl(3).compare(product) < 0 { expect Layout.new(shape, factor_words) succeeds }
+  if column.shl(2).compare(allowed) < 0 { expect Layout.new(shape, factor_words) succeeds }
+
+  accepted = Layout.new(shape, factor_words) catch _ { return }
+  var product = Nat.from_u64(1)
+  for p in primes[..accepted.primes] { product = product.mul(Nat.from_u64(u64(p))) }
+  expect column.compare(product) < 0
 }

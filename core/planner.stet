@@ -1,8 +1,8 @@
 // Chooses the fastest way to multiply. It only proposes shapes, and Layout.new decides whether each
 // is exact, so a mistake here can cost time but can't spoil a product.
 
-import ./layout { FactorWords, Layout, Shape, widest_piece }
-import ./primes { PrimeCount, max_log_length, max_primes }
+import ./layout { FactorWords, Layout, Shape, ShapePrimes, widest_piece }
+import ./primes { max_log_length, max_primes }
 import ./transform { min_log_length }
 
 // A factor that's kept is transformed only once, so that work isn't counted.
@@ -15,7 +15,7 @@ pub fn choose(factor_words: FactorWords, other_words: Size, use: Use) -> Layout?
   var best: Layout? = none, best_time = schoolbook_time(factor_words, other_words)
   if best_time <= least_transform_time { return none }
 
-  for count in 2..=max_primes {
+  for count in 2..max_primes {
     // Pieces are never wider than this, so no shorter transform has room for the factor.
     fewest_pieces = 64 * factor_words / widest_piece(count, 1)
     for log_length in max(fewest_pieces.bit_width(), min_log_length)..=max_log_length {
@@ -41,7 +41,7 @@ pub fn beats_schoolbook(chosen: Layout, other_words: Size) -> Bool {
 // Wider pieces are fewer, so they never cost more.
 fn widest_shape(
   factor_words: FactorWords,
-  count: PrimeCount,
+  count: ShapePrimes,
   log_length: layout.LogLength,
 ) -> Shape {
   // The factor and a slice share the transform, so the shorter has at most half of it. A short

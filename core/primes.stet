@@ -1,11 +1,10 @@
 // The primes that transforms work under, and exact arithmetic for the tables that are made from
 // them at build time.
 
-pub const max_primes = 7
+pub const max_primes = 8
 
-// Every prime is a little under 2^49. That leaves four bits of a float's 53 for sums that haven't
-// been reduced yet.
-pub const prime_bits = 49
+// Every prime is under 2^47.
+pub const prime_bits = 47
 
 // Every prime is 1 more than a multiple of 2^39, so it has the roots of unity for that length.
 pub const max_log_length = 39
@@ -13,19 +12,22 @@ pub const max_log_length = 39
 pub type PrimeIndex = Int where 0 <= it < max_primes
 pub type PrimeCount = Int where 2 <= it <= max_primes
 
-// The seven largest primes of that form. A plan that needs fewer takes the first ones.
+// Each prime p is k * 2^m + 1, with k so small that 7.7 * k * p is under 2^53. So a float holds any
+// multiple of p - 1 up to 7.7p^2 exactly, which saves a third of the work in Modulus.multiply.
+// These are the largest such primes. A plan that needs fewer takes the first ones.
 pub const primes: [Int; max_primes] = [
-  (1020 << 39) + 1,
-  (1017 << 39) + 1,
-  (1002 << 39) + 1,
-  (975 << 39) + 1,
-  (945 << 39) + 1,
-  (942 << 39) + 1,
-  (935 << 39) + 1,
+  (11 << 43) + 1,
+  (9 << 43) + 1,
+  (21 << 41) + 1,
+  (23 << 41) + 1,
+  (9 << 42) + 1,
+  (27 << 40) + 1,
+  (3 << 41) + 1,
+  (5 << 39) + 1,
 ]
 
 // For each prime, a number that isn't a square modulo it.
-const non_squares: [Int; max_primes] = [7, 5, 5, 7, 11, 5, 3]
+const non_squares: [Int; max_primes] = [3, 5, 5, 3, 5, 5, 5, 3]
 
 // Returns a root of unity whose order is exactly 2^log_order. It's the square of the next one.
 pub fn root_of_unity(prime: PrimeIndex, log_order: Int) -> Int {

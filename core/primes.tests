@@ -1,8 +1,9 @@
 // By Proth's theorem, k * 2^n + 1 with k < 2^n is prime if some number's power (p - 1) / 2 is -1.
-test "each modulus is a prime of 49 bits" {
+test "each modulus is a prime of at most 47 bits, with a small odd part" {
   prime = each(0..max_primes)
   p = primes[prime]
-  expect p.bit_width() == prime_bits and p % (1 << max_log_length) == 1
+  expect p.bit_width() <= prime_bits and p % (1 << max_log_length) == 1
+  expect 77 * ((p - 1) >> (p - 1).trailing_zeros()) * p + (1 << 20) < 10 << 53
   expect power(non_squares[prime], (p - 1) / 2, prime) == p - 1
   expect primes.count(other => other == p) == 1
 }

@@ -7,7 +7,7 @@
 // pieces, so that neighboring columns line up and only the carry pass has to be serial.
 
 import ./digits { Digits, batch_pieces, batch_rows, digit_at, max_piece_digits }
-import ./layout { Shape }
+import ./layout { LogLength, PieceBits }
 import ./primes { PrimeCount, PrimeIndex, max_primes, prime_bits, primes }
 import ./rows { Modulus, Row, lanes, rounder, zero_row }
 import ./schoolbook
@@ -34,33 +34,38 @@ type Place {
 type Sums = [[Int; batch_pieces + max_column_digits]; max_piece_digits]
 
 // Returns the scale to give a factor's spectrum, so that a convolution leaves what `add_columns`
-// needs. It divides by the cofactor and the length, and is at most 0.54p.
-pub fn scale(shape: Shape, prime: PrimeIndex) -> F64 {
-  over_length = F64(-((primes[prime] - 1) >> shape.log_length))
-  over_cofactor = bases[shape.primes].inverses[prime]
-  Modulus.of(prime).multiply(Row.filled(over_length), Row.filled(over_cofactor)).lane[0]
+// needs. It divides by the cofactor and the length, and is at most 0.51p.
+pub fn scale(count: PrimeCount, log_length: LogLength, prime: PrimeIndex) -> F64 {
+  over_length = F64(-((primes[prime] - 1) >> log_length))
+  over_cofactor = bases[count].inverses[prime]
+  Modulus.of(prime).product(Row.filled(over_length), Row.filled(over_cofactor)).lane[0]
 }
 
 // Adds each column, at its place value, to `product`, which has to be long enough for the sum.
 // `residues` has a transform's rows for each prime in turn, and each is at most 5p. No column may
 // be over 0.7P.
-pub simd fn add_columns(residues: [Row], shape: Shape, edit product: [u64]) {
-  require residues.size == shape.primes * shape.rows()
+pub simd fn add_columns(
+  residues: [Row],
+  count: PrimeCount,
+  piece_bits: PieceBits,
+  edit product: [u64],
+) {
+  require residues.size % count == 0
 
-  digits = Digits.of(shape.piece_bits)
+  digits = Digits.of(piece_bits)
   var places = [Place {}; max_column_digits]
-  place_count = find_places(shape.primes, digits, edit places)
+  place_count = find_places(count, digits, edit places)
 
   var shares = [[zero_row; batch_rows]; max_primes], carry = 0
   var sums: Sums = [[0; batch_pieces + max_column_digits]; max_piece_digits]
-  for batch in 0..product.size.ceil_div(shape.piece_bits) {
+  for batch in 0..product.size.ceil_div(piece_bits) {
     // The top of a product can lie past the last column.
-    if batch * batch_rows < shape.rows() {
-      excess = load_shares(residues, shape, batch, edit shares)
+    if batch * batch_rows < residues.size / count {
+      excess = load_shares(residues, count, batch, edit shares)
       add_digits(shares, excess, places[..place_count], digits, edit sums)
     }
 
-    carry = carry_into(edit product.chunk_up_to(batch, shape.piece_bits), sums, digits, carry)
+    carry = carry_into(edit product.chunk_up_to(batch, piece_bits), sums, digits, carry)
     for j in 0..digits.count {
       for i in 0..max_column_digits { sums[j][i] = sums[j][batch_pieces + i] }
       sums[j][max_column_digits..].fill(0)
@@ -69,19 +74,19 @@ pub simd fn add_columns(residues: [Row], shape: Shape, edit product: [u64]) {
 }
 
 // Reduces a batch's residues, and returns the multiple of P to take from each column's sum, which
-// is from -4 to 3.
+// is from -4 to 4.
 inline fn load_shares(
   residues: [Row],
-  shape: Shape,
+  count: PrimeCount,
   batch: Int,
   edit shares: [[Row; batch_rows]; max_primes],
 ) -> [Row; batch_rows] {
   // The sum of residue / p is that multiple plus column / P, which is from 0 to 0.7. Centering that
   // range leaves 0.15 on each side for rounding errors, which are under 2^-48.
   var excess = [Row.filled(-0.35); batch_rows]
-  for prime in 0..shape.primes {
+  for prime in 0..count {
     modulus = Modulus.of(prime)
-    tile = residues.chunk(prime, shape.rows()).chunk(batch, batch_rows)
+    tile = residues.chunk(prime, residues.size / count).chunk(batch, batch_rows)
     for row in 0..batch_rows {
       share = modulus.reduce(tile[row])
       shares[prime][row] = share
@@ -107,9 +112,9 @@ inline fn add_digits(
   var passed_up = [[0; lanes]; batch_rows], j = 0, offset = 0
   for place in places {
     // Each product is split between two totals. `high` starts among floats that are 2^width apart,
-    // so it takes whole units of the next digit, and `low` gets exactly what it rounds away. Seven
-    // shares of under 2^48 move `high` by under 7 * 2^48 steps. `low` moves by at most 7 * 2^47,
-    // and 4 * 2^48 for the excess. Both stay within the 2^51 steps where floats are evenly spaced.
+    // so it takes whole units of the next digit, and `low` gets exactly what it rounds away. Eight
+    // shares of under 2^46 move `high` by under 2^49 steps. `low` moves by at most 2^50, and under
+    // 2^50 more for the excess. Both stay within the 2^51 steps where floats are evenly spaced.
     high_start = rounder * F64(1 << digits.widths[j])
     var high = [Row.filled(high_start); batch_rows], low = [zero_row; batch_rows]
     for row in 0..batch_rows {
@@ -178,7 +183,7 @@ fn carry_into(edit words: [u64], sums: Sums, digits: Digits, carry: Int) -> Int 
 fn find_places(count: PrimeCount, digits: Digits, edit places: [Place; max_column_digits]) -> Int {
   basis = bases[count]
   var start = 0, found = 0
-  while start < prime_bits * count {
+  while start <= prime_bits * count {
     width = digits.widths[found % digits.count]
     edit place = places[found]
     place.product = digit_at(basis.product, start, width)

@@ -18,10 +18,10 @@ fn capacity_of(count: PrimeCount) -> Nat {
 }
 
 // Gives 64 columns to `add_columns` as residues of up to 5p, and compares with big integers.
-fn check_columns(columns: [Nat], shape: Shape) {
-  var rng = random.new(shape.piece_bits), residues = List.filled(8 * shape.primes, zero_row)
-  for prime, p in primes[..shape.primes] {
-    cofactor = modulo(divide(capacity_of(shape.primes), p).quotient, p)
+fn check_columns(columns: [Nat], count: PrimeCount, piece_bits: PieceBits) {
+  var rng = random.new(piece_bits), residues = List.filled(8 * count, zero_row)
+  for prime, p in primes[..count] {
+    cofactor = modulo(divide(capacity_of(count), p).quotient, p)
     over_cofactor = primes.inverse(cofactor, prime)
     for i, column in columns {
       share = primes.times(modulo(column, p), over_cofactor, prime)
@@ -30,10 +30,10 @@ fn check_columns(columns: [Nat], shape: Shape) {
   }
 
   // Adding to ones makes a carry run the whole way.
-  var product = operand(:ones, shape.piece_bits + 6) + [0]
+  var product = operand(:ones, piece_bits + 6) + [0]
   var expected = Nat.from_limbs(product)
-  for i, column in columns { expected = expected.add(column.shl(i * shape.piece_bits)) }
-  add_columns(residues, shape, edit product)
+  for i, column in columns { expected = expected.add(column.shl(i * piece_bits)) }
+  add_columns(residues, count, piece_bits, edit product)
   expect Nat.from_limbs(product) == expected
 }
 
@@ -50,7 +50,7 @@ test "columns from 0 to the largest come back, at every width of piece" {
       })
     }
 
-    check_columns(columns, Shape { piece_bits, primes: count, log_length: 6 })
+    check_columns(columns, count, piece_bits)
   }
 }
 
@@ -72,18 +72,14 @@ test "columns whose shares are all as large as they can be" {
     columns.push(if column.compare(largest) <= 0 { column } else { largest })
   }
 
-  check_columns(columns, Shape {
-    piece_bits: each(24, 47, 48, 96, 144),
-    primes: count,
-    log_length: 6,
-  })
+  check_columns(columns, count, each(24, 47, 48, 96, 144))
 }
 
-test "the scale undoes the cofactor and the length" (shape: Shape) {
-  for prime, p in primes[..shape.primes] {
-    cofactor = modulo(divide(capacity_of(shape.primes), p).quotient, p)
-    undone = primes.times(cofactor, shape.length(), prime)
-    expect primes.times(rows.residue(scale(shape, prime), prime), undone, prime) == 1
-    expect scale(shape, prime).abs() <= 0.54 * F64(p)
+test "the scale undoes the cofactor and the length" (count: PrimeCount, log_length: LogLength) {
+  for prime, p in primes[..count] {
+    cofactor = modulo(divide(capacity_of(count), p).quotient, p)
+    undone = primes.times(cofactor, 1 << log_length, prime)
+    expect primes.times(rows.residue(scale(count, log_length, prime), prime), undone, prime) == 1
+    expect scale(count, log_length, prime).abs() <= 0.51 * F64(p)
   }
 }

@@ -2,7 +2,7 @@
 //
 // A residue is a whole number that's held in a float, because vector units multiply floats of 53
 // bits much faster than integers of that size. It may be negative, and needn't be fully reduced.
-// Comments give its magnitude as a multiple of the prime p. As p < 2^49, sums are exact up to 16p.
+// Comments give its magnitude as a multiple of the prime p. As p < 2^47, sums are exact up to 64p.
 
 import ./primes { PrimeIndex, primes }
 
@@ -35,23 +35,42 @@ pub inline fn Row.times(self, by: Row) -> Row {
 // rounds that number to a whole one.
 pub const rounder = 6_755_399_441_055_744.0
 
-pub data Modulus { p: F64, reciprocal: F64 }
+// `step` is 1 - p, and `lift` is rounder * p. Both are exact.
+pub data Modulus { p: F64, reciprocal: F64, step: F64, lift: F64 }
 
-const moduli: List<Modulus> = primes.map(p => Modulus { p: F64(p), reciprocal: 1.0 / F64(p) })
+const moduli: List<Modulus> = primes.map(p => Modulus {
+  p: F64(p),
+  reciprocal: 1.0 / F64(p),
+  step: F64(1 - p),
+  lift: rounder * F64(p),
+})
 
 pub inline fn Modulus.of(prime: PrimeIndex) -> Modulus { moduli[prime] }
 
-// Takes the nearest multiple of p from `x`. For x up to 16p the result is within 1 of 0.5p or less,
-// and for x up to 2p^2 it's at most 0.625p.
+// Takes the nearest multiple of p from `x`. For x up to 64p the result is within 1 of 0.5p or less,
+// and for x up to 2^48 * p it's at most 0.54p.
 pub inline fn Modulus.reduce(self, x: Row) -> Row {
   quotient = x.mul_add(Row.filled(@reciprocal), Row.filled(rounder)) - Row.filled(rounder)
   (-quotient).mul_add(Row.filled(@p), x)
 }
 
-// Returns `a * b` modulo p. If the product is c * p^2, then c has to be under 4, or the quotient is
-// too large to round. The result is at most (0.5 + c / 8) * p.
-pub inline fn Modulus.multiply(self, a: Row, b: Row) -> Row {
-  rounded = a * b
-  lost = a.mul_add(b, -rounded)
-  @reduce(rounded) + lost
+// A row that's ready to multiply by. `ratio` is about value / p.
+pub data Multiplier { value: Row = zero_row, ratio: Row = zero_row }
+
+pub inline fn Modulus.multiplier(self, value: Row) -> Multiplier {
+  Multiplier { value, ratio: value * Row.filled(@reciprocal) }
 }
+
+// Returns `x * by` modulo p. If the product is c * p^2, then c has to be at most 7.7, and the
+// result is at most (0.5 + c / 46) * p.
+pub inline fn Modulus.multiply(self, x: Row, by: Multiplier) -> Row {
+  // Only this line rounds. It gives rounder + q, where q is the quotient by p.
+  raised = x.mul_add(by.ratio, Row.filled(rounder))
+
+  // This is rounder + q - q * p, which a float holds because p - 1 has so few bits.
+  taken = raised.mul_add(Row.filled(@step), Row.filled(@lift))
+  x.mul_add(by.value, taken) - raised
+}
+
+// The same, for a `b` that's used only once.
+pub inline fn Modulus.product(self, a: Row, b: Row) -> Row { @multiply(a, @multiplier(b)) }

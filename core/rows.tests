@@ -25,12 +25,12 @@ pub fn is_within(row: Row, limit: F64, prime: PrimeIndex) -> Bool {
 
 test "a product is exact and small, up to the largest operands" (seed: Int, prime: PrimeIndex) {
   var rng = random.new(seed)
-  for (a_limit, b_limit) in [(0.5, 0.5), (7.4, 0.54), (3.2, 0.72), (1.999, 1.999)] {
+  for (a_limit, b_limit) in [(0.5, 0.5), (15.0, 0.513), (11.6, 0.663), (2.774, 2.774)] {
     for _ in 0..50 {
       a = any_row(edit rng, prime, a_limit)
       b = any_row(edit rng, prime, b_limit)
-      product = Modulus.of(prime).multiply(a, b)
-      expect is_within(product, 0.5 + a_limit * b_limit / 8.0, prime)
+      product = Modulus.of(prime).product(a, b)
+      expect is_within(product, 0.5 + a_limit * b_limit / 46.0, prime)
       for k in 0..lanes {
         exact = i128(residue(a.lane[k], prime)) * residue(b.lane[k], prime)
         expect residue(product.lane[k], prime) == exact % primes[prime]
@@ -41,7 +41,7 @@ test "a product is exact and small, up to the largest operands" (seed: Int, prim
 
 test "reducing keeps the residue, and leaves half the prime" (seed: Int, prime: PrimeIndex) {
   var rng = random.new(seed)
-  for limit in [0.5, 1.5, 15.5, 16.0] {
+  for limit in [0.5, 1.5, 15.5, 16.0, 63.5, 64.0] {
     x = any_row(edit rng, prime, limit)
     reduced = Modulus.of(prime).reduce(x)
     expect is_within(reduced, 0.5, prime)

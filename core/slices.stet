@@ -13,8 +13,8 @@ pub fn transform_factor(factor: [u64], layout: Layout, edit spectra: [Row]) {
 
   shape = layout.shape
   cut(factor, shape, edit spectra)
-  for prime in 0..shape.primes {
-    scale = recombine.scale(shape, prime)
+  for prime in 0..layout.primes {
+    scale = recombine.scale(layout.primes, shape.log_length, prime)
     transform.to_spectrum(edit spectra.chunk(prime, shape.rows()), scale, prime)
   }
 }
@@ -36,13 +36,18 @@ pub fn multiply(
   for start in 0..other.size by layout.slice_words {
     end = min(start + layout.slice_words, other.size)
     cut(other[start..end], shape, edit work)
-    for prime in 0..shape.primes {
+    for prime in 0..layout.primes {
       spectrum = spectra.chunk(prime, shape.rows())
       transform.convolve(edit work.chunk(prime, shape.rows()), spectrum, prime)
     }
 
     // The sum so far is the factor times other[..end], so no carry leaves these words.
     product[factor_size + start..factor_size + end].fill(0)
-    recombine.add_columns(work, shape, edit product[start..factor_size + end])
+    recombine.add_columns(
+      work,
+      layout.primes,
+      shape.piece_bits,
+      edit product[start..factor_size + end],
+    )
   }
 }

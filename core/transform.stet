@@ -144,7 +144,7 @@ simd fn transform_tiles(
     forward[1].move_to(8 * group + tile, forward_roots[prime], modulus)
     var x = load(rows, 8 * tile, 1)
     split(edit x, forward[1], modulus)
-    for j in 0..8 { x[j] = modulus.multiply(x[j], Row.filled(scale)) }
+    for j in 0..8 { x[j] = modulus.product(x[j], Row.filled(scale)) }
     store(edit rows, 8 * tile, 1, x)
   }
 }
@@ -167,7 +167,7 @@ simd fn convolve_tiles(
     split(edit x, forward[1], modulus)
 
     // 3.2p times 0.72p leaves at most 0.79p.
-    for j in 0..8 { x[j] = modulus.multiply(x[j], spectrum[8 * tile + j]) }
+    for j in 0..8 { x[j] = modulus.product(x[j], spectrum[8 * tile + j]) }
     store(edit rows, 8 * tile, 1, x)
   }
 
@@ -202,7 +202,7 @@ simd fn split_top(edit rows: [Row], blocks: Int, prime: PrimeIndex) {
     n = rows.size / 4
     for at in 0..n {
       (a, b, c, d) = (rows[at], rows[at + n], rows[at + 2 * n], rows[at + 3 * n])
-      turned = modulus.multiply(b - d, root)
+      turned = modulus.product(b - d, root)
       rows[at] = (a + c) + (b + d)
       rows[at + n] = (a + c) - (b + d)
       rows[at + 2 * n] = (a - c) + turned
@@ -219,7 +219,7 @@ simd fn merge_top(edit rows: [Row], blocks: Int, prime: PrimeIndex) {
     n = rows.size / 4
     for at in 0..n {
       (a, b, c, d) = (rows[at], rows[at + n], rows[at + 2 * n], rows[at + 3 * n])
-      turned = modulus.multiply(c - d, root)
+      turned = modulus.product(c - d, root)
       rows[at] = (a + b) + (c + d)
       rows[at + n] = (a - b) + turned
       rows[at + 2 * n] = (a + b) - (c + d)

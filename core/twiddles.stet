@@ -42,7 +42,7 @@ pub inline fn Twiddles.move_to(edit self, group: Int, roots: Roots, modulus: Mod
   } else {
     step = roots.steps[group.trailing_zeros()]
     for j in 0..7 {
-      @rows[j] = modulus.multiply(@rows[j], Row.filled(step[split_of_row[j]]))
+      @rows[j] = modulus.product(@rows[j], Row.filled(step[split_of_row[j]]))
     }
   }
 }
