@@ -1,59 +1,62 @@
-// Three levels of a transform at once, on eight rows that stay in registers.
+// Up to three levels of a transform at once, on rows that stay in registers.
 //
-// Reducing costs almost as much as the sums that it follows, so only the rows that need it get it.
-// The bounds here follow from Modulus.multiply's: a root times a row of up to c * p is at most
-// (0.5 + 0.0675c) * p, and c has to be at most 7.4.
+// Reducing costs more than the sums that it follows, so only the rows that need it get it. The
+// bounds here follow from Modulus.multiply's: a root times a row of up to c * p is at most
+// (0.5 + c / 90) * p, and c has to be at most 15.
 
-import ./rows { Modulus, Row, lanes, zero_row }
-import ./twiddles { Twiddles }
+import ./rows { Modulus, Multiplier, Row, lanes, zero_row }
 
 pub type Tile = [Row; 8]
 
-// Splits a block in eight. It takes rows of up to 5p, and leaves them at most 3.2p.
-pub inline fn split(edit x: Tile, roots: Twiddles, modulus: Modulus) {
-  // Each output is this row plus or minus three products.
-  x[0] = modulus.reduce(x[0])
-
-  // The rows that are multiplied are at most 5p, then 5.84p, and then 6.74p.
-  for i in 0..4 { split_pair(edit x, i, i + 4, roots.rows[0], modulus) }
-  for i in 0..2 {
-    split_pair(edit x, i, i + 2, roots.rows[1], modulus)
-    split_pair(edit x, i + 4, i + 6, roots.rows[2], modulus)
-  }
-
-  for i in 0..4 {
-    split_pair(edit x, 2 * i, 2 * i + 1, roots.rows[3 + i], modulus)
-  }
+// Splits a block of n rows, which is 2, 4 or 8, into single rows. It takes the first n - 1 of the
+// block's twiddles. Each level adds a product to each row, and nothing is reduced.
+pub inline fn split<n, m>(edit x: [Row; n], roots: [Multiplier; m], modulus: Modulus) {
+  split_level(edit x, 1, roots, modulus)
+  if n >= 4 { split_level(edit x, 2, roots, modulus) }
+  if n >= 8 { split_level(edit x, 4, roots, modulus) }
 }
 
-// Given the inverse roots, undoes `split`, apart from a factor of 8. It takes rows of up to 1.25p,
+// Given the inverse roots, undoes `split`, apart from a factor of n. It takes rows of up to 2.3p,
 // and leaves them so.
-pub inline fn merge(edit x: Tile, roots: Twiddles, modulus: Modulus) {
-  // This leaves the even rows at most 2.5p, and the odd ones 0.67p.
-  for i in 0..4 {
-    merge_pair(edit x, 2 * i, 2 * i + 1, roots.rows[3 + i], modulus)
+pub inline fn merge<n, m>(edit x: [Row; n], roots: [Multiplier; m], modulus: Modulus) {
+  if n >= 8 { merge_level(edit x, 4, roots, modulus) }
+  if n >= 4 { merge_level(edit x, 2, roots, modulus) }
+  if n >= 8 {
+    // The rows of each half are now at most 9.2p, 1.11p, 0.61p and 0.52p.
+    x[0] = modulus.reduce(x[0])
+    x[4] = modulus.reduce(x[4])
   }
 
-  // This leaves the rows of each half at most 5p, 1.34p, 0.84p and 0.6p.
-  for i in 0..2 {
-    merge_pair(edit x, i, i + 2, roots.rows[1], modulus)
-    merge_pair(edit x, i + 4, i + 6, roots.rows[2], modulus)
+  merge_level(edit x, 1, roots, modulus)
+  if n < 8 { x[0] = modulus.reduce(x[0]) }
+}
+
+inline fn split_level<n, m>(
+  edit x: [Row; n],
+  blocks: Int,
+  roots: [Multiplier; m],
+  modulus: Modulus,
+) {
+  half = n / 2 / blocks
+  for pair in 0..n / 2 {
+    low = pair + pair / half * half
+    turned = modulus.multiply(x[low + half], roots[blocks - 1 + pair / half])
+    (x[low], x[low + half]) = (x[low] + turned, x[low] - turned)
   }
-
-  x[0] = modulus.reduce(x[0])
-  x[4] = modulus.reduce(x[4])
-  for i in 0..4 { merge_pair(edit x, i, i + 4, roots.rows[0], modulus) }
-  x[1] = modulus.reduce(x[1])
-  x[2] = modulus.reduce(x[2])
 }
 
-inline fn split_pair(edit x: Tile, low: Int, high: Int, root: Row, modulus: Modulus) {
-  turned = modulus.product(x[high], root)
-  (x[low], x[high]) = (x[low] + turned, x[low] - turned)
-}
-
-inline fn merge_pair(edit x: Tile, low: Int, high: Int, root: Row, modulus: Modulus) {
-  (x[low], x[high]) = (x[low] + x[high], modulus.product(x[low] - x[high], root))
+inline fn merge_level<n, m>(
+  edit x: [Row; n],
+  blocks: Int,
+  roots: [Multiplier; m],
+  modulus: Modulus,
+) {
+  half = n / 2 / blocks
+  for pair in 0..n / 2 {
+    low = pair + pair / half * half
+    turned = modulus.multiply(x[low] - x[low + half], roots[blocks - 1 + pair / half])
+    (x[low], x[low + half]) = (x[low] + x[low + half], turned)
+  }
 }
 
 // Swaps rows with lanes, so that the levels inside a row can be done like the others. It goes

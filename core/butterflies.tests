@@ -1,7 +1,7 @@
 import random
 import ./primes { PrimeIndex }
 import ./rows { any_row, is_within, residue }
-import ./twiddles { forward_roots, inverse_roots }
+import ./twiddles { Twiddles, forward_roots, inverse_roots }
 
 fn any_tile(edit rng: random.Rng, prime: PrimeIndex, limit: F64) -> Tile {
   var tile = [zero_row; 8]
@@ -11,30 +11,35 @@ fn any_tile(edit rng: random.Rng, prime: PrimeIndex, limit: F64) -> Tile {
 
 // Roots as large as they may be. For the bounds it doesn't matter whether they're roots of unity.
 fn any_roots(edit rng: random.Rng, prime: PrimeIndex) -> Twiddles {
-  var roots = Twiddles {}
-  for j in 0..7 { roots.rows[j] = any_row(edit rng, prime, 0.54) }
+  var roots = [Multiplier {}; 7]
+  for j in 0..7 {
+    roots[j] = Modulus.of(prime).multiplier(any_row(edit rng, prime, 0.51))
+  }
+
   roots
 }
 
 test "the largest inputs stay within the bounds" (seed: Int, prime: PrimeIndex) {
   var rng = random.new(seed)
   for _ in 0..100 {
-    var x = any_tile(edit rng, prime, 5.0), y = any_tile(edit rng, prime, 1.25)
+    var x = any_tile(edit rng, prime, 9.7), y = any_tile(edit rng, prime, 2.3)
     split(edit x, any_roots(edit rng, prime), Modulus.of(prime))
     merge(edit y, any_roots(edit rng, prime), Modulus.of(prime))
-    expect x.all(row => is_within(row, 3.2, prime))
-    expect y.all(row => is_within(row, 1.25, prime))
+    expect x.all(row => is_within(row, 11.6, prime))
+    expect y.all(row => is_within(row, 2.3, prime))
   }
 }
 
 test "merging undoes splitting" (seed: Int, prime: PrimeIndex) {
   var rng = random.new(seed)
   modulus = Modulus.of(prime)
-  before = any_tile(edit rng, prime, 5.0)
+  forward = forward_roots[prime]
+  inverse = inverse_roots[prime]
+  before = any_tile(edit rng, prime, 9.7)
   var x = copy before
-  split(edit x, forward_roots[prime].first, modulus)
+  split(edit x, forward.of_eighths(forward.seed(77, modulus), modulus), modulus)
   for j in 0..8 { x[j] = modulus.reduce(x[j]) }
-  merge(edit x, inverse_roots[prime].first, modulus)
+  merge(edit x, inverse.of_eighths(inverse.seed(77, modulus), modulus), modulus)
   for j in 0..8 {
     for k in 0..lanes {
       expected = primes.times(8, residue(before[j].lane[k], prime), prime)

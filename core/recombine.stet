@@ -34,9 +34,9 @@ type Place {
 type Sums = [[Int; batch_pieces + max_column_digits]; max_piece_digits]
 
 // Returns the scale to give a factor's spectrum, so that a convolution leaves what `add_columns`
-// needs. It divides by the cofactor and the length, and is at most 0.51p.
+// needs. It divides by the cofactor and half the length, and is at most 0.51p.
 pub fn scale(count: PrimeCount, log_length: LogLength, prime: PrimeIndex) -> F64 {
-  over_length = F64(-((primes[prime] - 1) >> log_length))
+  over_length = F64(-((primes[prime] - 1) >> (log_length - 1)))
   over_cofactor = bases[count].inverses[prime]
   Modulus.of(prime).product(Row.filled(over_length), Row.filled(over_cofactor)).lane[0]
 }

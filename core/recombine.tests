@@ -75,10 +75,13 @@ test "columns whose shares are all as large as they can be" {
   check_columns(columns, count, each(24, 47, 48, 96, 144))
 }
 
-test "the scale undoes the cofactor and the length" (count: PrimeCount, log_length: LogLength) {
+test "the scale undoes the cofactor and half the length" (
+  count: PrimeCount,
+  log_length: LogLength,
+) {
   for prime, p in primes[..count] {
     cofactor = modulo(divide(capacity_of(count), p).quotient, p)
-    undone = primes.times(cofactor, 1 << log_length, prime)
+    undone = primes.times(cofactor, 1 << (log_length - 1), prime)
     expect primes.times(rows.residue(scale(count, log_length, prime), prime), undone, prime) == 1
     expect scale(count, log_length, prime).abs() <= 0.51 * F64(p)
   }

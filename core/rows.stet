@@ -61,6 +61,11 @@ pub inline fn Modulus.multiplier(self, value: Row) -> Multiplier {
   Multiplier { value, ratio: value * Row.filled(@reciprocal) }
 }
 
+// Returns one of its lanes, in every lane.
+pub inline fn Multiplier.spread(self, k: Int) -> Multiplier {
+  Multiplier { value: Row.filled(@value.lane[k]), ratio: Row.filled(@ratio.lane[k]) }
+}
+
 // Returns `x * by` modulo p. If the product is c * p^2, then c has to be at most 7.7, and the
 // result is at most (0.5 + c / 46) * p.
 pub inline fn Modulus.multiply(self, x: Row, by: Multiplier) -> Row {

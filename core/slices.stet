@@ -15,7 +15,11 @@ pub fn transform_factor(factor: [u64], layout: Layout, edit spectra: [Row]) {
   cut(factor, shape, edit spectra)
   for prime in 0..layout.primes {
     scale = recombine.scale(layout.primes, shape.log_length, prime)
-    transform.to_spectrum(edit spectra.chunk(prime, shape.rows()), scale, prime)
+    transform.to_spectrum(
+      edit spectra.chunk(prime, shape.rows()),
+      transform.Part { prime, start: 0, block_rows: shape.rows() },
+      scale,
+    )
   }
 }
 
@@ -38,7 +42,11 @@ pub fn multiply(
     cut(other[start..end], shape, edit work)
     for prime in 0..layout.primes {
       spectrum = spectra.chunk(prime, shape.rows())
-      transform.convolve(edit work.chunk(prime, shape.rows()), spectrum, prime)
+      transform.convolve(edit work.chunk(prime, shape.rows()), spectrum, transform.Part {
+        prime,
+        start: 0,
+        block_rows: shape.rows(),
+      })
     }
 
     // The sum so far is the factor times other[..end], so no carry leaves these words.

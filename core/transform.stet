@@ -1,246 +1,282 @@
-// Cyclic convolution modulo one prime, in place.
+// Convolution modulo one prime, in place.
 //
-// The work goes depth first, so a block that fits in a cache is finished before it leaves. In
-// `convolve` that covers the forward transform, the products and the inverse transform together.
-// A spectrum is in whatever order the butterflies leave it, since only `convolve` reads it.
+// The work goes depth first, so a block that fits in a cache is finished before it leaves. That
+// covers the forward transform, the products and the inverse transform together. The last levels
+// are done on a *patch* of 64 rows, which is eight tiles.
+//
+// The splitting stops at blocks of two coefficients, which are quicker to multiply as they are. A
+// spectrum is in whatever order the butterflies leave it, since only `convolve` reads it.
 
 import ./butterflies { Tile, merge, split, transposed }
-import ./primes { PrimeIndex, max_log_length }
-import ./rows { Modulus, Row, zero_row }
-import ./twiddles { Roots, Twiddles, forward_roots, inverse_roots }
+import ./primes { PrimeIndex }
+import ./rows { Modulus, Multiplier, Row, zero_row }
+import ./twiddles { forward_roots, inverse_roots, spread }
 
 // A transform has at least one tile, of eight rows of eight residues.
 pub const min_log_length = 6
 
-// Each pass does three levels, and keeps its own place among the roots.
-const max_passes = max_log_length / 3
+pub const patch_rows = 64
 
-// Replaces coefficients of up to 1.25p with their spectrum times `scale`, which is at most 0.54p.
-// That leaves each at most 0.72p.
-pub fn to_spectrum(edit rows: [Row], scale: F64, prime: PrimeIndex) {
-  require rows.size >= 8, rows.size.is_power_of_two()
+// Only a block this long is reduced as it's split. So a row that starts at 4p goes through at most
+// 13 levels without that, and ends at most 11.6p.
+const least_reduced_rows = 4096
 
-  var forward = [Twiddles {}; max_passes]
-  blocks = top_blocks(rows.size)
-  split_top(edit rows, blocks, prime)
-  transform_group(edit rows, rows.size / blocks, 0, scale, edit forward, prime)
+// Says which part of a transform some rows are. They start at row `start`, and have been split into
+// blocks of `block_rows`, which is a power of two. They're one block, or else whole tiles from the
+// start of one patch.
+pub data Part { prime: PrimeIndex, start: Size, block_rows: Size }
+
+// Replaces coefficients of up to 4p with their spectrum times `scale`, which is at most 0.51p. That
+// leaves each at most 0.63p.
+pub fn to_spectrum(edit rows: [Row], part: Part, scale: F64) {
+  split_odd_levels(edit rows, part)
+  each_patch(edit rows, part, :split, (at, edit patch) => {
+    transform_patch(edit patch, Part { ..part, start: part.start + at }, scale)
+  })
 }
 
-// Replaces coefficients of up to 1.25p with their cyclic convolution with those that `spectrum` was
-// made from, times its scale and the length. That leaves each at most 5p.
-pub fn convolve(edit rows: [Row], spectrum: [Row], prime: PrimeIndex) {
-  require rows.size >= 8, rows.size.is_power_of_two(), spectrum.size == rows.size
-
-  var forward = [Twiddles {}; max_passes], inverse = [Twiddles {}; max_passes]
-  blocks = top_blocks(rows.size)
-  split_top(edit rows, blocks, prime)
-  convolve_group(edit rows, spectrum, rows.size / blocks, 0, edit forward, edit inverse, prime)
-  merge_top(edit rows, blocks, prime)
-}
-
-// The levels that don't make up a pass of three come first, where nearly all the roots are 1. They
-// leave 1, 2 or 4 blocks.
-fn top_blocks(row_count: Int) -> Int { 1 << (row_count.trailing_zeros() % 3) }
-
-// `rows` holds the blocks of one group. `forward` has the roots for this pass, and then the rest.
-fn transform_group(
-  edit rows: [Row],
-  block_size: Int,
-  group: Int,
-  scale: F64,
-  edit forward: [Twiddles],
-  prime: PrimeIndex,
-) {
-  require forward.size <= max_passes
-
-  decreases forward.size
-
-  enter_group(edit forward[0], group, forward_roots[prime], prime)
-  if block_size == 8 {
-    return transform_tiles(edit rows, group, scale, edit forward, prime)
-  }
-
-  for block in 0..rows.size / block_size {
-    edit part = rows.chunk(block, block_size)
-    split_block(edit part, forward[0], block, prime)
-    transform_group(edit part, block_size / 8, 8 * group + block, scale, edit forward[1..], prime)
-  }
-}
-
-fn convolve_group(
-  edit rows: [Row],
-  spectrum: [Row],
-  block_size: Int,
-  group: Int,
-  edit forward: [Twiddles],
-  edit inverse: [Twiddles],
-  prime: PrimeIndex,
-) {
-  require forward.size <= max_passes
-
-  decreases forward.size
-
-  enter_group(edit forward[0], group, forward_roots[prime], prime)
-  enter_group(edit inverse[0], group, inverse_roots[prime], prime)
-  if block_size == 8 {
-    return convolve_tiles(edit rows, spectrum, group, edit forward, edit inverse, prime)
-  }
-
-  for block in 0..rows.size / block_size {
-    edit part = rows.chunk(block, block_size)
-    split_block(edit part, forward[0], block, prime)
-    convolve_group(
-      edit part,
-      spectrum.chunk(block, block_size),
-      block_size / 8,
-      8 * group + block,
-      edit forward[1..],
-      edit inverse[1..],
-      prime,
-    )
-
-    merge_block(edit part, inverse[0], block, prime)
-  }
-}
-
-simd fn enter_group(edit twiddles: Twiddles, group: Int, roots: Roots, prime: PrimeIndex) {
-  twiddles.move_to(group, roots, Modulus.of(prime))
-}
-
-simd fn split_block(edit rows: [Row], group: Twiddles, block: Int, prime: PrimeIndex) {
-  modulus = Modulus.of(prime)
-  roots = group.of_block(block)
-  stride = rows.size / 8
-  for at in 0..stride {
-    var x = load(rows, at, stride)
-    split(edit x, roots, modulus)
-    store(edit rows, at, stride, x)
-  }
-}
-
-simd fn merge_block(edit rows: [Row], group: Twiddles, block: Int, prime: PrimeIndex) {
-  modulus = Modulus.of(prime)
-  roots = group.of_block(block)
-  stride = rows.size / 8
-  for at in 0..stride {
-    var x = load(rows, at, stride)
-    merge(edit x, roots, modulus)
-    store(edit rows, at, stride, x)
-  }
-}
-
-// Does the last two passes on a group of tiles. Each has a loop of its own, so that the processor
-// can overlap one tile's work with the next one's.
-simd fn transform_tiles(
-  edit rows: [Row],
-  group: Int,
-  scale: F64,
-  edit forward: [Twiddles],
-  prime: PrimeIndex,
-) {
-  modulus = Modulus.of(prime)
-  split_tiles(edit rows, forward[0], modulus)
-  for tile in 0..rows.size / 8 {
-    forward[1].move_to(8 * group + tile, forward_roots[prime], modulus)
-    var x = load(rows, 8 * tile, 1)
-    split(edit x, forward[1], modulus)
-    for j in 0..8 { x[j] = modulus.product(x[j], Row.filled(scale)) }
-    store(edit rows, 8 * tile, 1, x)
-  }
-}
-
-simd fn convolve_tiles(
-  edit rows: [Row],
-  spectrum: [Row],
-  group: Int,
-  edit forward: [Twiddles],
-  edit inverse: [Twiddles],
-  prime: PrimeIndex,
-) {
+// Replaces each block's coefficients, of up to 4p, with its product with the block that `spectrum`
+// was made from, times the scale and half the block's length. That leaves each at most 2.3p.
+pub fn convolve(edit rows: [Row], spectrum: [Row], part: Part) {
   require spectrum.size == rows.size
 
-  modulus = Modulus.of(prime)
-  split_tiles(edit rows, forward[0], modulus)
-  for tile in 0..rows.size / 8 {
-    forward[1].move_to(8 * group + tile, forward_roots[prime], modulus)
-    var x = load(rows, 8 * tile, 1)
-    split(edit x, forward[1], modulus)
+  split_odd_levels(edit rows, part)
+  each_patch(edit rows, part, :split_and_merge, (at, edit patch) => {
+    convolve_patch(edit patch, spectrum[at..at + patch.size], Part {
+      ..part,
+      start: part.start + at,
+    })
+  })
 
-    // 3.2p times 0.72p leaves at most 0.79p.
-    for j in 0..8 { x[j] = modulus.product(x[j], spectrum[8 * tile + j]) }
-    store(edit rows, 8 * tile, 1, x)
-  }
-
-  for tile in 0..rows.size / 8 {
-    inverse[1].move_to(8 * group + tile, inverse_roots[prime], modulus)
-    var x = load(rows, 8 * tile, 1)
-    merge(edit x, inverse[1], modulus)
-    store(edit rows, 8 * tile, 1, transposed(x))
-  }
-
-  for tile in 0..rows.size / 8 {
-    var x = load(rows, 8 * tile, 1)
-    merge(edit x, inverse[0].of_block(tile), modulus)
-    store(edit rows, 8 * tile, 1, x)
-  }
+  merge_odd_levels(edit rows, part)
 }
 
-// Splits each tile into its rows, and leaves each of those in a lane.
-inline fn split_tiles(edit rows: [Row], group: Twiddles, modulus: Modulus) {
-  for tile in 0..rows.size / 8 {
-    var x = load(rows, 8 * tile, 1)
-    split(edit x, group.of_block(tile), modulus)
-    store(edit rows, 8 * tile, 1, transposed(x))
-  }
+// The same as `convolve` with the rows' own spectrum.
+pub fn square(edit rows: [Row], part: Part, scale: F64) {
+  split_odd_levels(edit rows, part)
+  each_patch(edit rows, part, :split_and_merge, (at, edit patch) => {
+    square_patch(edit patch, Part { ..part, start: part.start + at }, scale)
+  })
+
+  merge_odd_levels(edit rows, part)
 }
 
-simd fn split_top(edit rows: [Row], blocks: Int, prime: PrimeIndex) {
-  if blocks == 2 { return add_and_subtract_halves(edit rows) }
-  if blocks == 4 {
-    modulus = Modulus.of(prime)
-    root = forward_roots[prime].quarter_turn()
-    n = rows.size / 4
-    for at in 0..n {
-      (a, b, c, d) = (rows[at], rows[at + n], rows[at + 2 * n], rows[at + 3 * n])
-      turned = modulus.product(b - d, root)
-      rows[at] = (a + c) + (b + d)
-      rows[at + n] = (a + c) - (b + d)
-      rows[at + 2 * n] = (a - c) + turned
-      rows[at + 3 * n] = (a - c) - turned
+// The levels that don't make up a pass of three come first.
+fn Part.odd_levels(self) -> Int { @block_rows.trailing_zeros() % 3 }
+
+fn split_odd_levels(edit rows: [Row], part: Part) {
+  if part.odd_levels() == 1 { split_blocks<2>(edit rows, part) }
+  if part.odd_levels() == 2 { split_blocks<4>(edit rows, part) }
+}
+
+fn merge_odd_levels(edit rows: [Row], part: Part) {
+  if part.odd_levels() == 1 { merge_blocks<2>(edit rows, part) }
+  if part.odd_levels() == 2 { merge_blocks<4>(edit rows, part) }
+}
+
+type Passes = split | split_and_merge
+
+// Carries on after the odd levels, and calls `finish` with each patch and its index in `rows`.
+fn each_patch(edit rows: [Row], part: Part, passes: Passes, finish: fn(Int, edit [Row])) {
+  if rows.size <= patch_rows { return finish(0, edit rows) }
+  descend(
+    edit rows,
+    0,
+    Part { ..part, block_rows: part.block_rows >> part.odd_levels() },
+    passes,
+    finish,
+  )
+}
+
+fn descend(
+  edit rows: [Row],
+  offset: Size,
+  part: Part,
+  passes: Passes,
+  finish: fn(Int, edit [Row]),
+) {
+  require part.block_rows >= patch_rows
+
+  decreases part.block_rows
+
+  for at in 0..rows.size by part.block_rows {
+    edit block = rows[at..at + part.block_rows]
+    if part.block_rows == patch_rows {
+      finish(offset + at, edit block)
+    } else {
+      whole = Part { ..part, start: part.start + at }
+      split_blocks<8>(edit block, whole)
+      descend(
+        edit block,
+        offset + at,
+        Part { ..whole, block_rows: part.block_rows / 8 },
+        passes,
+        finish,
+      )
+      if passes is :split_and_merge { merge_blocks<8>(edit block, whole) }
     }
   }
 }
 
-simd fn merge_top(edit rows: [Row], blocks: Int, prime: PrimeIndex) {
-  if blocks == 2 { return add_and_subtract_halves(edit rows) }
-  if blocks == 4 {
-    modulus = Modulus.of(prime)
-    root = inverse_roots[prime].quarter_turn()
-    n = rows.size / 4
-    for at in 0..n {
-      (a, b, c, d) = (rows[at], rows[at + n], rows[at + 2 * n], rows[at + 3 * n])
-      turned = modulus.product(c - d, root)
-      rows[at] = (a + b) + (c + d)
-      rows[at + n] = (a - b) + turned
-      rows[at + 2 * n] = (a + b) - (c + d)
-      rows[at + 3 * n] = (a - b) - turned
+inline fn Part.block_at(self, at: Int) -> Size { (@start + at) >> @block_rows.trailing_zeros() }
+
+// Splits each block in n.
+simd fn split_blocks<n>(edit rows: [Row], part: Part) {
+  modulus = Modulus.of(part.prime)
+  roots = forward_roots[part.prime]
+  stride = part.block_rows / n
+  for start in 0..rows.size by part.block_rows {
+    edit block = rows[start..start + n * stride]
+    twiddles = roots.of_block(roots.seed(part.block_at(start), modulus), modulus)
+    for at in 0..stride {
+      var x = load<n>(block, at, stride)
+      if n == 8 and part.block_rows >= least_reduced_rows { x[0] = modulus.reduce(x[0]) }
+      split(edit x, twiddles, modulus)
+      store(edit block, at, stride, x)
     }
   }
 }
 
-inline fn add_and_subtract_halves(edit rows: [Row]) {
-  n = rows.size / 2
-  for at in 0..n {
-    (rows[at], rows[at + n]) = (rows[at] + rows[at + n], rows[at] - rows[at + n])
+simd fn merge_blocks<n>(edit rows: [Row], part: Part) {
+  modulus = Modulus.of(part.prime)
+  roots = inverse_roots[part.prime]
+  stride = part.block_rows / n
+  for start in 0..rows.size by part.block_rows {
+    edit block = rows[start..start + n * stride]
+    twiddles = roots.of_block(roots.seed(part.block_at(start), modulus), modulus)
+    for at in 0..stride {
+      var x = load<n>(block, at, stride)
+      merge(edit x, twiddles, modulus)
+      store(edit block, at, stride, x)
+    }
   }
 }
 
-inline fn load(rows: [Row], at: Int, stride: Int) -> Tile {
-  var x = [zero_row; 8]
-  for j in 0..8 { x[j] = rows[at + j * stride] }
+simd fn transform_patch(edit rows: [Row], part: Part, scale: F64) {
+  modulus = Modulus.of(part.prime)
+  roots = forward_roots[part.prime]
+  seed = roots.seed(part.start / patch_rows, modulus)
+  scaling = modulus.multiplier(Row.filled(scale))
+  split_patch(edit rows, seed, part)
+  for tile in 0..rows.size / 8 {
+    twiddles = roots.of_sixty_fourths(seed, tile, modulus)
+    for half in 0..2 {
+      var x = load<4>(rows, 8 * tile + half, 2)
+      split(edit x, twiddles, modulus)
+      for j in 0..4 { x[j] = modulus.multiply(x[j], scaling) }
+      store(edit rows, 8 * tile + half, 2, x)
+    }
+  }
+}
+
+simd fn convolve_patch(edit rows: [Row], spectrum: [Row], part: Part) {
+  require spectrum.size == rows.size
+
+  multiply_patch(edit rows, part, (at, _) => spectrum[at])
+}
+
+simd fn square_patch(edit rows: [Row], part: Part, scale: F64) {
+  modulus = Modulus.of(part.prime)
+  scaling = modulus.multiplier(Row.filled(scale))
+  multiply_patch(edit rows, part, (_, row) => modulus.multiply(row, scaling))
+}
+
+// `other` is given the index of a row of the spectrum and that row, and returns its counterpart.
+inline fn multiply_patch(edit rows: [Row], part: Part, other: fn(Int, Row) -> Row) {
+  require rows.size <= patch_rows
+
+  modulus = Modulus.of(part.prime)
+  forward = forward_roots[part.prime]
+  inverse = inverse_roots[part.prime]
+  seed = forward.seed(part.start / patch_rows, modulus)
+  inverse_seed = inverse.seed(part.start / patch_rows, modulus)
+  split_patch(edit rows, seed, part)
+  for tile in 0..rows.size / 8 {
+    twiddles = forward.of_sixty_fourths(seed, tile, modulus)
+    var low = load<4>(rows, 8 * tile, 2), high = load<4>(rows, 8 * tile + 1, 2)
+    split(edit low, twiddles, modulus)
+    split(edit high, twiddles, modulus)
+
+    // Block j is now low[j] + high[j] * x, where x^2 is plus or minus the last root that split it.
+    // 11.6p times 0.63p leaves at most 0.66p.
+    for j in 0..4 {
+      by_low = modulus.multiplier(other(8 * tile + 2 * j, low[j]))
+      by_high = modulus.multiplier(other(8 * tile + 2 * j + 1, high[j]))
+      straight = modulus.multiply(low[j], by_low)
+      wrapped = modulus.multiply(modulus.multiply(high[j], twiddles[1 + j / 2]), by_high)
+      rows[8 * tile + 2 * j] = if j % 2 == 0 { straight + wrapped } else { straight - wrapped }
+      rows[8 * tile + 2 * j + 1] =
+        modulus.multiply(low[j], by_high) + modulus.multiply(high[j], by_low)
+    }
+  }
+
+  for tile in 0..rows.size / 8 {
+    twiddles = inverse.of_sixty_fourths(inverse_seed, tile, modulus)
+    var low = load<4>(rows, 8 * tile, 2), high = load<4>(rows, 8 * tile + 1, 2)
+    merge(edit low, twiddles, modulus)
+    merge(edit high, twiddles, modulus)
+    var x: Tile = [zero_row; 8]
+    for j in 0..4 { (x[2 * j], x[2 * j + 1]) = (low[j], high[j]) }
+    store(edit rows, 8 * tile, 1, transposed(x))
+  }
+
+  merge_patch(edit rows, inverse_seed, part)
+}
+
+// Splits a patch into its rows, and leaves each of those in a lane of its tile.
+simd fn split_patch(edit rows: [Row], seed: Row, part: Part) {
+  require rows.size <= patch_rows
+
+  modulus = Modulus.of(part.prime)
+  roots = forward_roots[part.prime]
+  eighths = roots.of_eighths(seed, modulus)
+  if part.block_rows >= patch_rows {
+    edit patch = rows[..patch_rows]
+    twiddles = roots.of_block(seed, modulus)
+    for at in 0..8 {
+      var x = load<8>(patch, at, 8)
+      split(edit x, twiddles, modulus)
+      store(edit patch, at, 8, x)
+    }
+  }
+
+  for tile in 0..rows.size / 8 {
+    var x = load<8>(rows, 8 * tile, 1)
+    if part.block_rows >= 8 { split(edit x, spread(eighths, tile), modulus) }
+    store(edit rows, 8 * tile, 1, transposed(x))
+  }
+}
+
+// Undoes `split_patch`, once the tiles have been transposed back.
+simd fn merge_patch(edit rows: [Row], seed: Row, part: Part) {
+  require rows.size <= patch_rows
+
+  if part.block_rows < 8 { return }
+  modulus = Modulus.of(part.prime)
+  roots = inverse_roots[part.prime]
+  eighths = roots.of_eighths(seed, modulus)
+  for tile in 0..rows.size / 8 {
+    var x = load<8>(rows, 8 * tile, 1)
+    merge(edit x, spread(eighths, tile), modulus)
+    store(edit rows, 8 * tile, 1, x)
+  }
+
+  if part.block_rows < patch_rows { return }
+  edit patch = rows[..patch_rows]
+  twiddles = roots.of_block(seed, modulus)
+  for at in 0..8 {
+    var x = load<8>(patch, at, 8)
+    merge(edit x, twiddles, modulus)
+    store(edit patch, at, 8, x)
+  }
+}
+
+inline fn load<n>(rows: [Row], at: Int, stride: Int) -> [Row; n] {
+  var x = [zero_row; n]
+  for j in 0..n { x[j] = rows[at + j * stride] }
   x
 }
 
-inline fn store(edit rows: [Row], at: Int, stride: Int, x: Tile) {
-  for j in 0..8 { rows[at + j * stride] = x[j] }
+inline fn store<n>(edit rows: [Row], at: Int, stride: Int, x: [Row; n]) {
+  for j in 0..n { rows[at + j * stride] = x[j] }
 }

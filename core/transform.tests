@@ -10,16 +10,17 @@ fn check_columns(log_length: Int, prime: PrimeIndex, columns: [Int]) {
   length = 1 << log_length
   var rng = random.new(log_length), a = List<Row>(), b = List<Row>()
   for _ in 0..length / lanes {
-    a.push(any_row(edit rng, prime, 1.25))
-    b.push(any_row(edit rng, prime, 1.25))
+    a.push(any_row(edit rng, prime, 4.0))
+    b.push(any_row(edit rng, prime, 4.0))
   }
 
   xs = residues(a, prime)
   ys = residues(b, prime)
-  to_spectrum(edit b, primes.centered(primes.inverse(length, prime), prime), prime)
-  convolve(edit a, b, prime)
-  expect b.all(row => is_within(row, 0.72, prime))
-  expect a.all(row => is_within(row, 5.0, prime))
+  part = Part { prime, start: 0, block_rows: a.size }
+  to_spectrum(edit b, part, primes.centered(primes.inverse(length / 2, prime), prime))
+  convolve(edit a, b, part)
+  expect b.all(row => is_within(row, 0.63, prime))
+  expect a.all(row => is_within(row, 2.3, prime))
 
   found = residues(a, prime)
   for column in columns {
@@ -35,8 +36,20 @@ test "every column of a short convolution is right" {
 }
 
 test "some columns of a long convolution are right" {
-  log_length = each(10..=16)
+  log_length = each(10..=17)
   length = 1 << log_length
   columns = [0, 1, 77, length / 3, length / 2, length - 1]
   check_columns(log_length, log_length % primes.max_primes, columns)
+}
+
+test "a square is a convolution with the rows' own spectrum" {
+  part = Part { prime: 3, start: 1024, block_rows: 1 << each(0..=10) }
+  var rng = random.new(1), rows = List<Row>()
+  for _ in 0..max(part.block_rows, 32) { rows.push(any_row(edit rng, part.prime, 4.0)) }
+
+  var spectrum = copy rows, squared = copy rows
+  to_spectrum(edit spectrum, part, 12_345.0)
+  convolve(edit rows, spectrum, part)
+  square(edit squared, part, 12_345.0)
+  expect residues(squared, part.prime) == residues(rows, part.prime)
 }

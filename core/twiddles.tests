@@ -1,22 +1,5 @@
 import ./rows { is_within, residue }
 
-// Works a group's roots out from their definition.
-fn exact_group(group: Int, bit_roots: [Int], prime: PrimeIndex) -> Twiddles {
-  var exact = Twiddles {}
-  for lane in 0..lanes {
-    j = 8 * group + lane
-    for row, block in [j, 2 * j, 2 * j + 1, 4 * j, 4 * j + 1, 4 * j + 2, 4 * j + 3] {
-      exact.rows[row].lane[lane] = primes.centered(root(block, bit_roots, prime), prime)
-    }
-  }
-
-  exact
-}
-
-fn residues(twiddles: Twiddles, prime: PrimeIndex) -> List<Int> {
-  twiddles.rows.flat_map(row => row.lane.map(x => residue(x, prime)))
-}
-
 fn table_for(prime: PrimeIndex, direction: Direction) -> Roots {
   if direction is :forward { forward_roots[prime] } else { inverse_roots[prime] }
 }
@@ -34,26 +17,29 @@ test "the roots of a block's halves square to its own root and to minus that" {
   }
 }
 
-test "walking through the groups gives their roots, which stay small" {
-  prime = each(0..max_primes)
-  direction = each(Direction.all)
-  bit_roots = roots_of_bits(prime, direction)
-  var twiddles = Twiddles {}
-  for group in 0..70 {
-    twiddles.move_to(group, table_for(prime, direction), Modulus.of(prime))
-    expect residues(twiddles, prime) == residues(exact_group(group, bit_roots, prime), prime)
-    expect twiddles.rows.all(row => is_within(row, 0.54, prime))
+// Compares lane `k` of some twiddles with the definition of those of block `j`.
+fn check_twiddles(twiddles: [Multiplier], k: Int, j: Int, bit_roots: [Int], prime: PrimeIndex) {
+  blocks = [j, 2 * j, 2 * j + 1, 4 * j, 4 * j + 1, 4 * j + 2, 4 * j + 3]
+  for at, twiddle in twiddles {
+    expect residue(twiddle.value.lane[k], prime) == root(blocks[at], bit_roots, prime)
+    expect is_within(twiddle.value, 0.51, prime)
+    expect twiddle == Modulus.of(prime).multiplier(twiddle.value)
   }
 }
 
-test "every step is right, up to those of a transform too long to run" {
+test "the roots inside a block are right and small, up to those of a transform too long to run" {
   prime = each(0..max_primes)
   direction = each(Direction.all)
   bit_roots = roots_of_bits(prime, direction)
-  for zeros in 0..group_bits {
-    group = (1 << group_bits) - (1 << zeros)
-    var twiddles = exact_group(group - 1, bit_roots, prime)
-    twiddles.move_to(group, table_for(prime, direction), Modulus.of(prime))
-    expect residues(twiddles, prime) == residues(exact_group(group, bit_roots, prime), prime)
+  roots = table_for(prime, direction)
+  modulus = Modulus.of(prime)
+  for block in List.filled_by(70, j => j) + List.filled_by(30, zeros => (1 << 30) - (1 << zeros)) {
+    seed = roots.seed(block, modulus)
+    for k in 0..lanes {
+      check_twiddles(roots.of_block(seed, modulus), k, block, bit_roots, prime)
+      check_twiddles(roots.of_eighths(seed, modulus), k, 8 * block + k, bit_roots, prime)
+      smallest = roots.of_sixty_fourths(seed, block % 8, modulus)
+      check_twiddles(smallest, k, 64 * block + block % 8 * 8 + k, bit_roots, prime)
+    }
   }
 }
