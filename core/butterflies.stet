@@ -71,3 +71,13 @@ pub inline fn transposed(x: Tile) -> Tile {
   for j in 0..8 { turned[j] = Row { lane: after[j] } }
   turned
 }
+
+pub inline fn load<n>(rows: [Row], at: Int, stride: Int) -> [Row; n] {
+  var x = [zero_row; n]
+  for j in 0..n { x[j] = rows[at + j * stride] }
+  x
+}
+
+pub inline fn store<n>(edit rows: [Row], at: Int, stride: Int, x: [Row; n]) {
+  for j in 0..n { rows[at + j * stride] = x[j] }
+}

@@ -1,45 +1,41 @@
-// Cuts a number into pieces, and takes each piece modulo each prime.
+// Cuts a number into pieces, and takes each piece modulo a prime.
 
-import ./digits { BatchWords, Digits, batch_rows, max_piece_digits }
-import ./layout { Shape, max_piece_bits }
+import ./digits { BatchWords, Digits, batch_rows }
+import ./layout { PieceBits, max_piece_bits }
+import ./primes { PrimeIndex }
 import ./rows { Modulus, Row, zero_row }
 
-// Fills `residues` with a whole transform's rows for each prime in turn. Each residue is at most
-// 0.5p.
-pub simd fn cut(words: [u64], shape: Shape, edit residues: [Row]) {
-  require residues.size % shape.rows() == 0, shape.pieces(words.size) <= shape.length()
+// A tile from each sixteenth of a transform.
+pub type Strip = [Row; 16 * batch_rows]
 
-  digits = Digits.of(shape.piece_bits)
-  batches = words.size.ceil_div(shape.piece_bits)
+// Sets the strip's tiles to the residues of batches `first`, `first + step` and so on, each at most
+// 0.5p. It leaves alone the tiles that would be past the number's end even if `first` were 0.
+pub simd fn cut(
+  words: [u64],
+  piece_bits: PieceBits,
+  prime: PrimeIndex,
+  first: Size,
+  step: Size,
+  edit strip: Strip,
+) {
+  digits = Digits.of(piece_bits)
+  modulus = Modulus.of(prime)
   var padded: BatchWords = [0; max_piece_bits + 1]
-  var planes = [[zero_row; batch_rows]; max_piece_digits]
-  for batch in 0..batches {
-    part = words.chunk_up_to(batch, shape.piece_bits)
+  for tile in 0..words.size.ceil_div(step * piece_bits) {
+    start = min((first + tile * step) * piece_bits, words.size)
+    part = words[start..].first_items(piece_bits)
     padded[..part.size].copy_from(part)
-    padded[part.size..shape.piece_bits].fill(0)
+    padded[part.size..piece_bits].fill(0)
 
-    for j in 0..digits.count {
-      for row in 0..batch_rows { planes[j][row] = digits.row(padded, row, j) }
-    }
-
-    for prime in 0..residues.size / shape.rows() {
-      edit tile = residues.chunk(prime, shape.rows()).chunk(batch, batch_rows)
-      modulus = Modulus.of(prime)
-
-      // Horner's rule. Multiplying by a power of two is exact, and gives at most 2^48 * p.
-      var sums = copy planes[digits.count - 1]
-      for j in reverse 0..digits.count - 1 {
-        base = Row.filled(F64(1 << digits.widths[j]))
-        for row in 0..batch_rows {
-          sums[row] = modulus.reduce(modulus.reduce(sums[row]) * base) + planes[j][row]
-        }
+    // Horner's rule. Multiplying by a power of two is exact, and gives at most 2^48 * p.
+    var sums = [zero_row; batch_rows]
+    for j in reverse 0..digits.count {
+      base = Row.filled(F64(1 << digits.widths[j]))
+      for row in 0..batch_rows {
+        sums[row] = modulus.reduce(modulus.reduce(sums[row] * base) + digits.row(padded, row, j))
       }
-
-      for row in 0..batch_rows { tile[row] = modulus.reduce(sums[row]) }
     }
-  }
 
-  for prime in 0..residues.size / shape.rows() {
-    residues.chunk(prime, shape.rows())[batches * batch_rows..].fill(zero_row)
+    for row in 0..batch_rows { strip[batch_rows * tile + row] = sums[row] }
   }
 }

@@ -13,18 +13,19 @@ fn piece_modulo(words: [u64], piece: Int, piece_bits: Int, p: Int) -> Int {
 }
 
 test "each residue is its piece modulo its prime, and the rest are zero" {
-  shape = Shape { piece_bits: each(24, 48, 49, 64, 96, 97, 144, 171), primes: 7, log_length: 7 }
-
-  size = each(0, 1, shape.piece_bits, shape.piece_bits + 1, 2 * shape.piece_bits)
+  piece_bits = each(24, 48, 49, 64, 96, 97, 144, 171)
+  size = each(0, 1, piece_bits, piece_bits + 1, 2 * piece_bits, 4 * piece_bits - 1)
   words = operand(each(Pattern.ones, Pattern.noise), size)
-  var residues = List.filled(max_primes * shape.rows(), Row.filled(F64.nan()))
-  cut(words, shape, edit residues)
   for prime in 0..max_primes {
-    for at, row in residues.chunk(prime, shape.rows()) {
-      expect is_within(row, 0.5, prime)
-      for k, x in row.lane {
-        expected = piece_modulo(words, at * lanes + k, shape.piece_bits, primes[prime])
-        expect residue(x, prime) == expected
+    var strip = [zero_row; 128]
+    for first in 0..2 {
+      cut(words, piece_bits, prime, first, 2, edit strip)
+      for at, row in strip[..16] {
+        expect is_within(row, 0.5, prime)
+        for k, x in row.lane {
+          piece = 64 * (first + at / 8 * 2) + at % 8 * lanes + k
+          expect residue(x, prime) == piece_modulo(words, piece, piece_bits, primes[prime])
+        }
       }
     }
   }

@@ -45,13 +45,15 @@ pub type Layout {
   pub readonly primes: PrimeCount,
   pub readonly factor_words: FactorWords,
   pub readonly slice_words: Int where 1 <= it <= 1 << 41,
+  // How many of the transform's rows are ever used.
+  pub readonly rows: Int where 8 <= it <= 1 << 36,
 }
   // The primes hold the largest column, with the room to spare that recombining needs.
   claim 10 * largest_column(@shape, @factor_words, @slice_words) <= 7 * capacity(@primes)
 
   // The last column comes before the transform wraps around.
-  claim pieces_in(@factor_words, @shape) + pieces_in(@slice_words, @shape) - 1
-    <= 1 << @shape.log_length
+  claim pieces_in(@factor_words, @shape) + pieces_in(@slice_words, @shape) - 1 <= lanes * @rows
+  claim lanes * @rows <= 1 << @shape.log_length
 
 // Takes the longest slices that fit beside the factor.
 pub fn Layout.new(shape: Shape, factor_words: FactorWords) -> Layout fails Refusal {
@@ -71,7 +73,35 @@ pub fn Layout.new(shape: Shape, factor_words: FactorWords) -> Layout fails Refus
 
   count = shape.primes + Int(shape.piece_bits > widest_piece(shape.primes, terms))
   proof columns_fit(terms, shape.piece_bits, count)
-  Layout { shape, primes: count, factor_words, slice_words }
+  Layout { shape, primes: count, factor_words, slice_words, rows: shape.rows() }
+}
+
+// Returns the same layout, with no more room than an operand of this size needs.
+pub fn Layout.fitted_to(self, other_words: Size) -> Layout {
+  claim result.factor_words == @factor_words
+
+  slice_words = @even_slice_words(other_words)
+  Layout { ..self, slice_words, rows: @rows_for(@factor_words, slice_words) }
+}
+
+// Returns the size of an operand's slices, if they're as few and as even as they can be.
+pub fn Layout.even_slice_words(self, other_words: Size) -> Size {
+  claim 1 <= result <= @slice_words
+
+  if other_words <= @slice_words { return max(other_words, 1) }
+  other_words.ceil_div(other_words.ceil_div(@slice_words))
+}
+
+// Returns how many rows of the transform a factor and a slice of these sizes need. They come in
+// whole blocks and whole tiles, and are at least half of it.
+pub fn Layout.rows_for(self, factor_words: Size, slice_words: Size) -> Size {
+  require factor_words <= @factor_words, slice_words <= @slice_words
+
+  claim pieces_in(factor_words, @shape) + pieces_in(slice_words, @shape) - 1 <= lanes * result
+  claim 8 <= result <= @rows
+
+  needed = (@shape.pieces(factor_words) + @shape.pieces(slice_words) + lanes - 2) / lanes
+  min(max(needed, 8 * @shape.block_rows()).round_up(max(@shape.block_rows(), 8)), @rows)
 }
 
 // Callers' shapes count on this many bits from each prime. The spare one makes up the difference.
@@ -82,7 +112,7 @@ const bits_allowed_per_prime = 49
 const column_bits = [0, 45, 92, 137, 183, 228, 272, 315, 356]
 
 // Returns how many rows one operand takes, under all the primes.
-pub fn Layout.operand_rows(self) -> Int { @primes * @shape.rows() }
+pub fn Layout.operand_rows(self) -> Int { @primes * @rows }
 
 // Returns the most bits that a piece may have if a column adds up `terms` products.
 pub fn widest_piece(count: PrimeCount, terms: Size) -> Int {
@@ -94,6 +124,9 @@ fn term_bits(terms: Size) -> Int { max(terms - 1, 0).bit_width() }
 pub fn Shape.length(self) -> Int { 1 << @log_length }
 
 pub fn Shape.rows(self) -> Int { @length() / lanes }
+
+// A transform is first split into sixteen blocks. The shortest is taken as half of the next.
+pub fn Shape.block_rows(self) -> Size { max(@rows() / 16, 1) }
 
 // Returns how many pieces a number of this many words is cut into.
 pub fn Shape.pieces(self, words: Size) -> Int {

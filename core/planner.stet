@@ -1,12 +1,15 @@
-// Chooses the fastest way to multiply. It only proposes shapes, and Layout.new decides whether each
-// is exact, so a mistake here can cost time but can't spoil a product.
+// Chooses the fastest way to multiply. It only proposes shapes, and Layout decides whether each is
+// exact, so a mistake here can cost time but can't spoil a product.
 
-import ./layout { FactorWords, Layout, Shape, ShapePrimes, widest_piece }
+import ./layout { FactorWords, Layout, LogLength, Shape, ShapePrimes, widest_piece }
 import ./primes { max_log_length, max_primes }
 import ./transform { min_log_length }
 
 // A factor that's kept is transformed only once, so that work isn't counted.
 pub type Use = once | kept
+
+// More primes than this save few residues, and cost more to recombine.
+const usual_primes = 4
 
 // Returns none if the schoolbook method is the fastest.
 pub fn choose(factor_words: FactorWords, other_words: Size, use: Use) -> Layout? {
@@ -15,19 +18,25 @@ pub fn choose(factor_words: FactorWords, other_words: Size, use: Use) -> Layout?
   var best: Layout? = none, best_time = schoolbook_time(factor_words, other_words)
   if best_time <= least_transform_time { return none }
 
-  for count in 2..max_primes {
+  for count in usual_primes..max_primes {
     // Pieces are never wider than this, so no shorter transform has room for the factor.
     fewest_pieces = 64 * factor_words / widest_piece(count, 1)
     for log_length in max(fewest_pieces.bit_width(), min_log_length)..=max_log_length {
-      shape = widest_shape(factor_words, count, log_length)
-      candidate = Layout.new(shape, factor_words) catch _ { continue }
+      whole = Layout.new(widest_shape(factor_words, count, log_length), factor_words) catch _ {
+        continue
+      }
+
+      // A kept factor has its whole spectrum, to be ready for longer operands than were expected.
+      candidate = if use is :kept { whole } else { whole.fitted_to(other_words) }
       time = slices_time(candidate, other_words)
         + if use is :once { factor_time(candidate) } else { 0.0 }
       if time < best_time { (best, best_time) = (candidate, time) }
 
-      // Once one slice holds all of the other operand, a longer transform only adds work.
-      if candidate.slice_words >= other_words { break }
+      // Once one slice holds all of the other operand, more room only adds work.
+      if whole.slice_words >= other_words { return best }
     }
+
+    if best is some(chosen) and chosen.shape.log_length < max_log_length { break }
   }
 
   best
@@ -39,11 +48,7 @@ pub fn beats_schoolbook(chosen: Layout, other_words: Size) -> Bool {
 }
 
 // Wider pieces are fewer, so they never cost more.
-fn widest_shape(
-  factor_words: FactorWords,
-  count: ShapePrimes,
-  log_length: layout.LogLength,
-) -> Shape {
+fn widest_shape(factor_words: FactorWords, count: ShapePrimes, log_length: LogLength) -> Shape {
   // The factor and a slice share the transform, so the shorter has at most half of it. A short
   // factor has fewer pieces still, which can leave room for another bit or two in each.
   half = 1 << (log_length - 1)
@@ -54,26 +59,19 @@ fn widest_shape(
 // The times below are rough counts of nanoseconds, fitted on a processor with AVX-512.
 
 // Below this, even planning a transform isn't worth the time.
-const least_transform_time = 2500.0
+const least_transform_time = 2000.0
 
 fn schoolbook_time(a_words: Size, b_words: Size) -> F64 { 1.1 * F64(a_words) * F64(b_words) }
 
-fn factor_time(chosen: Layout) -> F64 {
-  transform_time(chosen.shape) + cut_time(chosen.factor_words)
-}
+fn factor_time(chosen: Layout) -> F64 { transform_time(chosen, chosen.rows) }
 
 fn slices_time(chosen: Layout, other_words: Size) -> F64 {
-  slices = F64(other_words.ceil_div(chosen.slice_words))
-  recombined_words = F64(other_words) + slices * F64(chosen.factor_words)
-  slices * 2.0 * transform_time(chosen.shape)
-    + cut_time(other_words)
-    + recombine_time(chosen.shape, recombined_words)
+  rows = chosen.rows_for(chosen.factor_words, chosen.even_slice_words(other_words))
+  recombine_time = 5.0 * F64(chosen.primes * rows)
+  F64(other_words.ceil_div(chosen.slice_words))
+    * (2.0 * transform_time(chosen, rows) + recombine_time)
 }
 
-fn transform_time(shape: Shape) -> F64 {
-  F64(shape.primes) * (125.0 + 1.4 * F64(shape.rows() * shape.log_length))
+fn transform_time(chosen: Layout, rows: Int) -> F64 {
+  F64(chosen.primes) * (125.0 + 0.8 * F64(rows * chosen.shape.log_length))
 }
-
-fn cut_time(words: Size) -> F64 { 1.2 * F64(words) }
-
-fn recombine_time(shape: Shape, words: F64) -> F64 { words * (3.3 + 0.3 * F64(shape.primes)) }

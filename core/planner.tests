@@ -9,13 +9,12 @@ test "a short operand is multiplied by the schoolbook method" {
   expect choose(each(0, 1, 4), each(4, 1000, 1 << 56), :once) is none
 }
 
-// The worst case is just past the reach of four primes, where five are used for pieces that need
-// only 79 bits. Two transforms of 5 floats for each such piece of both operands are 8.1 times their
-// size.
-test "balanced operands of any size get a transform, in at most 9 times their own memory" {
+// The worst case is just past a power of two, where a ninth of the rows is padding. Two transforms
+// of 4 floats for each 72-bit piece of both operands are then 8 times their size.
+test "balanced operands of any size get a transform, in at most 8 times their own memory" {
   var words = 500
   while words < max_factor_words {
-    expect 2 * chosen(words, words, :once).operand_rows() * rows.row_bytes <= 9 * (2 * 8 * words)
+    expect 2 * chosen(words, words, :once).operand_rows() * rows.row_bytes <= 8 * (2 * 8 * words)
     words += words / 16
   }
 

@@ -7,7 +7,7 @@
 // pieces, so that neighboring columns line up and only the carry pass has to be serial.
 
 import ./digits { Digits, batch_pieces, batch_rows, digit_at, max_piece_digits }
-import ./layout { LogLength, PieceBits }
+import ./layout { PieceBits }
 import ./primes { PrimeCount, PrimeIndex, max_primes, prime_bits, primes }
 import ./rows { Modulus, Row, lanes, rounder, zero_row }
 import ./schoolbook
@@ -34,9 +34,9 @@ type Place {
 type Sums = [[Int; batch_pieces + max_column_digits]; max_piece_digits]
 
 // Returns the scale to give a factor's spectrum, so that a convolution leaves what `add_columns`
-// needs. It divides by the cofactor and half the length, and is at most 0.51p.
-pub fn scale(count: PrimeCount, log_length: LogLength, prime: PrimeIndex) -> F64 {
-  over_length = F64(-((primes[prime] - 1) >> (log_length - 1)))
+// needs. It divides by the cofactor and half the length of sixteen blocks, and is at most 0.51p.
+pub fn scale(count: PrimeCount, block_rows: Size, prime: PrimeIndex) -> F64 {
+  over_length = F64(-((primes[prime] - 1) / (64 * block_rows)))
   over_cofactor = bases[count].inverses[prime]
   Modulus.of(prime).product(Row.filled(over_length), Row.filled(over_cofactor)).lane[0]
 }

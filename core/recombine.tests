@@ -1,7 +1,7 @@
 import big { Nat }
 import random
 import ../plain { Pattern, operand }
-import ./layout { max_piece_bits, min_piece_bits }
+import ./layout { Shape, max_piece_bits, min_piece_bits }
 
 fn nat(n: Int) -> Nat { Nat.from_u64(u64(n)) }
 
@@ -75,14 +75,12 @@ test "columns whose shares are all as large as they can be" {
   check_columns(columns, count, each(24, 47, 48, 96, 144))
 }
 
-test "the scale undoes the cofactor and half the length" (
-  count: PrimeCount,
-  log_length: LogLength,
-) {
+test "the scale undoes the cofactor and half the length" (count: PrimeCount, shape: Shape) {
   for prime, p in primes[..count] {
     cofactor = modulo(divide(capacity_of(count), p).quotient, p)
-    undone = primes.times(cofactor, 1 << (log_length - 1), prime)
-    expect primes.times(rows.residue(scale(count, log_length, prime), prime), undone, prime) == 1
-    expect scale(count, log_length, prime).abs() <= 0.51 * F64(p)
+    undone = primes.times(cofactor, max(shape.length(), 128) / 2, prime)
+    expect primes.times(rows.residue(scale(count, shape.block_rows(), prime), prime), undone, prime)
+      == 1
+    expect scale(count, shape.block_rows(), prime).abs() <= 0.51 * F64(p)
   }
 }

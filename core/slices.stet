@@ -1,25 +1,24 @@
 // Multiplies by transforms. The factor is transformed once, and the other operand a slice at a
 // time.
 
-import ./cut { cut }
 import ./layout { Layout }
+import ./primes { PrimeIndex }
 import ./recombine
 import ./rows { Row }
-import ./transform
+import ./sixteenths { merge_product, split_number }
+import ./transform { Part, patch_rows }
 
 // Sets `spectra` to the factor's spectrum under each prime in turn.
 pub fn transform_factor(factor: [u64], layout: Layout, edit spectra: [Row]) {
   require factor.size <= layout.factor_words, spectra.size == layout.operand_rows()
 
-  shape = layout.shape
-  cut(factor, shape, edit spectra)
   for prime in 0..layout.primes {
-    scale = recombine.scale(layout.primes, shape.log_length, prime)
-    transform.to_spectrum(
-      edit spectra.chunk(prime, shape.rows()),
-      transform.Part { prime, start: 0, block_rows: shape.rows() },
-      scale,
-    )
+    edit spectrum = spectra.chunk(prime, layout.rows)
+    scale = recombine.scale(layout.primes, layout.shape.block_rows(), prime)
+    split_number(factor, layout.shape, prime, edit spectrum)
+    each_part(edit spectrum, layout, prime, (part, edit rows) => {
+      transform.to_spectrum(edit rows, part, scale)
+    })
   }
 }
 
@@ -36,26 +35,39 @@ pub fn multiply(
   require spectra.size == layout.operand_rows(), work.size == layout.operand_rows()
 
   shape = layout.shape
+  slice_words = layout.even_slice_words(other.size)
+  size = layout.rows_for(factor_size, slice_words)
   product[..factor_size].fill(0)
-  for start in 0..other.size by layout.slice_words {
-    end = min(start + layout.slice_words, other.size)
-    cut(other[start..end], shape, edit work)
+  for start in 0..other.size by slice_words {
+    end = min(start + slice_words, other.size)
     for prime in 0..layout.primes {
-      spectrum = spectra.chunk(prime, shape.rows())
-      transform.convolve(edit work.chunk(prime, shape.rows()), spectrum, transform.Part {
-        prime,
-        start: 0,
-        block_rows: shape.rows(),
+      edit columns = work.chunk(prime, size)
+      spectrum = spectra.chunk(prime, layout.rows)
+      split_number(other[start..end], shape, prime, edit columns)
+      each_part(edit columns, layout, prime, (part, edit rows) => {
+        transform.convolve(edit rows, spectrum[part.start..part.start + rows.size], part)
       })
+
+      merge_product(edit columns, shape.block_rows(), prime)
     }
 
     // The sum so far is the factor times other[..end], so no carry leaves these words.
     product[factor_size + start..factor_size + end].fill(0)
-    recombine.add_columns(
-      work,
-      layout.primes,
-      shape.piece_bits,
-      edit product[start..factor_size + end],
-    )
+    edit sum = product[start..factor_size + end]
+    recombine.add_columns(work[..layout.primes * size], layout.primes, shape.piece_bits, edit sum)
+  }
+}
+
+// Visits each of a transform's first blocks, or each patch if they're shorter than that.
+inline fn each_part(
+  edit rows: [Row],
+  layout: Layout,
+  prime: PrimeIndex,
+  visit: fn(Part, edit [Row]),
+) {
+  block_rows = layout.shape.block_rows()
+  size = max(block_rows, patch_rows)
+  for start in 0..rows.size by size {
+    visit(Part { prime, start, block_rows }, edit rows[start..min(start + size, rows.size)])
   }
 }

@@ -7,7 +7,7 @@
 // The splitting stops at blocks of two coefficients, which are quicker to multiply as they are. A
 // spectrum is in whatever order the butterflies leave it, since only `convolve` reads it.
 
-import ./butterflies { Tile, merge, split, transposed }
+import ./butterflies { Tile, load, merge, split, store, transposed }
 import ./primes { PrimeIndex }
 import ./rows { Modulus, Multiplier, Row, zero_row }
 import ./twiddles { forward_roots, inverse_roots, spread }
@@ -269,14 +269,4 @@ simd fn merge_patch(edit rows: [Row], seed: Row, part: Part) {
     merge(edit x, twiddles, modulus)
     store(edit patch, at, 8, x)
   }
-}
-
-inline fn load<n>(rows: [Row], at: Int, stride: Int) -> [Row; n] {
-  var x = [zero_row; n]
-  for j in 0..n { x[j] = rows[at + j * stride] }
-  x
-}
-
-inline fn store<n>(edit rows: [Row], at: Int, stride: Int, x: [Row; n]) {
-  for j in 0..n { rows[at + j * stride] = x[j] }
 }

@@ -7,7 +7,7 @@ test "the demo's products end in the right digits" {
   with Console = edit stdout, Log = FakeLog.new() { main() }
   expect stdout.out.utf8_lossy() == """
     x = 3^2095903 = ...145495146027, in 51906 words
-    Shape \{ piece_bits: 106, primes: 5, log_length: 16 } needs 5242880 bytes
+    Shape \{ piece_bits: 83, primes: 4, log_length: 17 } needs 5242880 bytes
     x * x = ...418053884729
     x * 2^1000000 = ...133260849152
     x * 5^1000000 = ...170654296875
