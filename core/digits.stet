@@ -8,7 +8,9 @@ import ./rows { Row, lanes, rounder }
 pub const batch_pieces = 64
 pub const batch_rows = 8
 
-// A digit is then less than 0.55p.
+// A piece of a quick layout has two digits. Its primes are all 1 more than a multiple of 2^41.
+pub const low_digit_bits = 41
+
 const max_digit_bits = 48
 
 pub const max_piece_digits = 4

@@ -21,6 +21,12 @@ pub type PieceBits = Int where min_piece_bits <= it <= max_piece_bits
 pub type LogLength = Int where min_log_length <= it <= max_log_length
 pub type FactorWords = Int where 0 <= it <= max_factor_words
 
+// Four primes with pieces of these widths have code of their own, which is several times faster.
+pub const quick_primes = 4
+pub const max_quick_bits = 84
+
+pub type QuickBits = Int where 80 <= it <= max_quick_bits
+
 // The last prime is only ever a spare.
 pub type ShapePrimes = Int where 2 <= it < max_primes
 
@@ -110,6 +116,11 @@ const bits_allowed_per_prime = 49
 // For each count of primes, the most bits that a column may have. It's then at most 0.7 of their
 // product.
 const column_bits = [0, 45, 92, 137, 183, 228, 272, 315, 356]
+
+// Returns the pieces' width, if this layout has code of its own.
+pub fn Layout.quick_bits(self) -> QuickBits? {
+  if @primes == quick_primes { QuickBits.of(@shape.piece_bits) } else { none }
+}
 
 // Returns how many rows one operand takes, under all the primes.
 pub fn Layout.operand_rows(self) -> Int { @primes * @rows }

@@ -1,15 +1,14 @@
 // Chooses the fastest way to multiply. It only proposes shapes, and Layout decides whether each is
 // exact, so a mistake here can cost time but can't spoil a product.
 
-import ./layout { FactorWords, Layout, LogLength, Shape, ShapePrimes, widest_piece }
+import ./layout {
+  FactorWords, Layout, LogLength, Shape, ShapePrimes, max_quick_bits, quick_primes, widest_piece,
+}
 import ./primes { max_log_length, max_primes }
 import ./transform { min_log_length }
 
 // A factor that's kept is transformed only once, so that work isn't counted.
 pub type Use = once | kept
-
-// More primes than this save few residues, and cost more to recombine.
-const usual_primes = 4
 
 // Returns none if the schoolbook method is the fastest.
 pub fn choose(factor_words: FactorWords, other_words: Size, use: Use) -> Layout? {
@@ -18,7 +17,9 @@ pub fn choose(factor_words: FactorWords, other_words: Size, use: Use) -> Layout?
   var best: Layout? = none, best_time = schoolbook_time(factor_words, other_words)
   if best_time <= least_transform_time { return none }
 
-  for count in usual_primes..max_primes {
+  // More primes save few residues and cost more to recombine, so they're only for a factor that
+  // four can hardly hold.
+  for count in quick_primes..max_primes {
     // Pieces are never wider than this, so no shorter transform has room for the factor.
     fewest_pieces = 64 * factor_words / widest_piece(count, 1)
     for log_length in max(fewest_pieces.bit_width(), min_log_length)..=max_log_length {
@@ -47,13 +48,17 @@ pub fn beats_schoolbook(chosen: Layout, other_words: Size) -> Bool {
   slices_time(chosen, other_words) < schoolbook_time(chosen.factor_words, other_words)
 }
 
-// Wider pieces are fewer, so they never cost more.
+// Wider pieces are fewer, so they cost less, unless they're too wide for the quick code.
 fn widest_shape(factor_words: FactorWords, count: ShapePrimes, log_length: LogLength) -> Shape {
   // The factor and a slice share the transform, so the shorter has at most half of it. A short
   // factor has fewer pieces still, which can leave room for another bit or two in each.
   half = 1 << (log_length - 1)
   safe = Shape { piece_bits: widest_piece(count, half), primes: count, log_length }
-  Shape { ..safe, piece_bits: widest_piece(count, min(safe.pieces(factor_words), half)) }
+  widest = widest_piece(count, min(safe.pieces(factor_words), half))
+  Shape {
+    ..safe,
+    piece_bits: if count == quick_primes { min(widest, max_quick_bits) } else { widest },
+  }
 }
 
 // The times below are rough counts of nanoseconds, fitted on a processor with AVX-512.

@@ -33,60 +33,62 @@ type Place {
 // magnitude is under 2^56. The pieces past the batch's end belong to the next one.
 type Sums = [[Int; batch_pieces + max_column_digits]; max_piece_digits]
 
-// Returns the scale to give a factor's spectrum, so that a convolution leaves what `add_columns`
-// needs. It divides by the cofactor and half the length of sixteen blocks, and is at most 0.51p.
-pub fn scale(count: PrimeCount, block_rows: Size, prime: PrimeIndex) -> F64 {
-  over_length = F64(-((primes[prime] - 1) / (64 * block_rows)))
-  over_cofactor = bases[count].inverses[prime]
-  Modulus.of(prime).product(Row.filled(over_length), Row.filled(over_cofactor)).lane[0]
-}
+// Returns what a prime's residues have to be multiplied by, which is 1 over its cofactor.
+pub fn scale(count: PrimeCount, prime: PrimeIndex) -> F64 { bases[count].inverses[prime] }
 
-// Adds each column, at its place value, to `product`, which has to be long enough for the sum.
-// `residues` has a transform's rows for each prime in turn, and each is at most 5p. No column may
+// Works out the part of a product that starts at batch `first`, without the carry into it, and
+// returns the carry out of its last whole batch. The first `filled` words are added to, and the
+// rest are replaced. `residues` has the rows of each prime, and each is at most 8p. No column may
 // be over 0.7P.
 pub simd fn add_columns(
-  residues: [Row],
-  count: PrimeCount,
+  residues: [[Row]],
   piece_bits: PieceBits,
-  edit product: [u64],
-) {
-  require residues.size % count == 0
-
+  first: Size,
+  filled: Size,
+  edit words: [u64],
+) -> i128 {
+  words[filled..].fill(0)
   digits = Digits.of(piece_bits)
   var places = [Place {}; max_column_digits]
-  place_count = find_places(count, digits, edit places)
+  place_count = find_places(residues.size, digits, edit places)
 
   var shares = [[zero_row; batch_rows]; max_primes], carry = 0
   var sums: Sums = [[0; batch_pieces + max_column_digits]; max_piece_digits]
-  for batch in 0..product.size.ceil_div(piece_bits) {
+
+  // The columns of the batch before the first reach into these words too.
+  for batch in max(first - 1, 0)..first + words.size.ceil_div(piece_bits) {
     // The top of a product can lie past the last column.
-    if batch * batch_rows < residues.size / count {
-      excess = load_shares(residues, count, batch, edit shares)
+    if batch * batch_rows < residues[0].size {
+      excess = load_shares(residues, batch, edit shares)
       add_digits(shares, excess, places[..place_count], digits, edit sums)
     }
 
-    carry = carry_into(edit product.chunk_up_to(batch, piece_bits), sums, digits, carry)
+    if batch >= first {
+      carry = carry_into(edit words.chunk_up_to(batch - first, piece_bits), sums, digits, carry)
+    }
+
     for j in 0..digits.count {
       for i in 0..max_column_digits { sums[j][i] = sums[j][batch_pieces + i] }
       sums[j][max_column_digits..].fill(0)
     }
   }
+
+  carry
 }
 
 // Reduces a batch's residues, and returns the multiple of P to take from each column's sum, which
 // is from -4 to 4.
 inline fn load_shares(
-  residues: [Row],
-  count: PrimeCount,
+  residues: [[Row]],
   batch: Int,
   edit shares: [[Row; batch_rows]; max_primes],
 ) -> [Row; batch_rows] {
   // The sum of residue / p is that multiple plus column / P, which is from 0 to 0.7. Centering that
   // range leaves 0.15 on each side for rounding errors, which are under 2^-48.
   var excess = [Row.filled(-0.35); batch_rows]
-  for prime in 0..count {
+  for prime, rows in residues {
     modulus = Modulus.of(prime)
-    tile = residues.chunk(prime, residues.size / count).chunk(batch, batch_rows)
+    tile = rows.chunk(batch, batch_rows)
     for row in 0..batch_rows {
       share = modulus.reduce(tile[row])
       shares[prime][row] = share

@@ -1,7 +1,8 @@
 import big { Nat }
 import random
 import ../plain { Pattern, operand }
-import ./layout { Shape, max_piece_bits, min_piece_bits }
+import ./layout { QuickBits, max_piece_bits, min_piece_bits, quick_primes }
+import ./quick_recombine
 
 fn nat(n: Int) -> Nat { Nat.from_u64(u64(n)) }
 
@@ -17,24 +18,52 @@ fn capacity_of(count: PrimeCount) -> Nat {
   product
 }
 
-// Gives 64 columns to `add_columns` as residues of up to 5p, and compares with big integers.
-fn check_columns(columns: [Nat], count: PrimeCount, piece_bits: PieceBits) {
-  var rng = random.new(piece_bits), residues = List.filled(8 * count, zero_row)
-  for prime, p in primes[..count] {
-    cofactor = modulo(divide(capacity_of(count), p).quotient, p)
-    over_cofactor = primes.inverse(cofactor, prime)
-    for i, column in columns {
-      share = primes.times(modulo(column, p), over_cofactor, prime)
-      residues[8 * prime + i / 8].lane[i % 8] = F64(share + (rng.below(10) - 5) * p)
-    }
+// Returns the columns' residues, times `scale`, as numbers of up to 8p.
+fn residues_of(columns: [Nat], prime: PrimeIndex, scale: Int) -> List<Row> {
+  p = primes[prime]
+  var rng = random.new(modulo(columns[1], p)), rows = List.filled(columns.size / 8, zero_row)
+  for i, column in columns {
+    rows[i / 8].lane[i % 8] =
+      F64(primes.times(modulo(column, p), scale, prime) + (rng.below(16) - 8) * p)
   }
 
-  // Adding to ones makes a carry run the whole way.
-  var product = operand(:ones, piece_bits + 6) + [0]
-  var expected = Nat.from_limbs(product)
-  for i, column in columns { expected = expected.add(column.shl(i * piece_bits)) }
-  add_columns(residues, count, piece_bits, edit product)
-  expect Nat.from_limbs(product) == expected
+  rows
+}
+
+// Gives whole batches of columns to `add_columns`, and to the quick one if it applies.
+fn check_columns(columns: [Nat], count: PrimeCount, piece_bits: PieceBits) {
+  shares = List.filled_by(count, prime => {
+    cofactor = modulo(divide(capacity_of(count), primes[prime]).quotient, primes[prime])
+    residues_of(columns, prime, primes.inverse(cofactor, prime))
+  })
+
+  check_sum(columns, piece_bits, (first, filled, edit words) => {
+    add_columns(shares.map(rows => rows[..]), piece_bits, first, filled, edit words)
+  })
+
+  if count == quick_primes and QuickBits.of(piece_bits) is some(bits) {
+    residues = List.filled_by(count, prime => residues_of(columns, prime, 1))
+    check_sum(columns, piece_bits, (first, filled, edit words) => {
+      quick_recombine.add_columns(residues.map(rows => rows[..]), bits, first, filled, edit words)
+    })
+  }
+}
+
+// Compares with big integers. The product is made whole, and then with its first batch apart.
+fn check_sum(columns: [Nat], piece_bits: PieceBits, add: fn(Size, Size, edit [u64]) -> i128) {
+  var sum = nat(0)
+  for i, column in columns { sum = sum.add(column.shl(i * piece_bits)) }
+  size = columns.size / 64 * piece_bits + 7
+  for (first, filled) in [(0, size - 1), (0, piece_bits), (1, 0), (1, size - 1)] {
+    // Adding to ones makes a carry run the whole way.
+    var product = operand(:ones, size)
+    expected = sum.add(Nat.from_limbs(product[..filled]))
+    at = first * piece_bits
+    carry = add(0, min(filled, at), edit product[..at])
+    _ = add(first, max(filled - at, 0), edit product[at..])
+    schoolbook.add_carry(edit product[at..], carry)
+    expect Nat.from_limbs(product) == expected
+  }
 }
 
 test "columns from 0 to the largest come back, at every width of piece" {
@@ -72,15 +101,21 @@ test "columns whose shares are all as large as they can be" {
     columns.push(if column.compare(largest) <= 0 { column } else { largest })
   }
 
-  check_columns(columns, count, each(24, 47, 48, 96, 144))
+  check_columns(columns, count, each(24, 47, 48, 80, 84, 96, 144))
 }
 
-test "the scale undoes the cofactor and half the length" (count: PrimeCount, shape: Shape) {
+test "carries that run through whole batches, and columns that are nearly empty" {
+  bits = each(80..=84)
+  piece = Nat.from_limbs([u64.max_value(), (u64(1) << (bits - 64)) - 1])
+  (usual, rare) = each((piece, piece.add(nat(1))), (nat(0), piece), (piece.mul(piece), nat(1)))
+  check_columns(List.filled_by(256, i => if i % 150 == 3 { rare } else { usual }), 4, bits)
+}
+
+test "the scale undoes the cofactor" {
+  count: PrimeCount = each(2..=max_primes)
   for prime, p in primes[..count] {
     cofactor = modulo(divide(capacity_of(count), p).quotient, p)
-    undone = primes.times(cofactor, max(shape.length(), 128) / 2, prime)
-    expect primes.times(rows.residue(scale(count, shape.block_rows(), prime), prime), undone, prime)
-      == 1
-    expect scale(count, shape.block_rows(), prime).abs() <= 0.51 * F64(p)
+    expect primes.times(rows.residue(scale(count, prime), prime), cofactor, prime) == 1
+    expect scale(count, prime).abs() <= 0.5 * F64(p)
   }
 }

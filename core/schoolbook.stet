@@ -28,3 +28,14 @@ fn add_multiple(edit sum: [u64], words: [u64], factor: u64) -> u64 {
 
   carry
 }
+
+// Adds `carry`, which may be negative, and drops whatever is carried out of the last word.
+pub fn add_carry(edit words: [u64], carry: i128) {
+  var rest = carry
+  for edit word in words {
+    if rest == 0 { return }
+    rest += word
+    word = u64.wrap(rest)
+    rest >>= 64
+  }
+}

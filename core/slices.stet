@@ -1,9 +1,9 @@
 // Multiplies by transforms. The factor is transformed once, and the other operand a slice at a
 // time.
 
+import ./columns
 import ./layout { Layout }
 import ./primes { PrimeIndex }
-import ./recombine
 import ./rows { Row }
 import ./sixteenths { merge_product, split_number }
 import ./transform { Part, patch_rows }
@@ -14,7 +14,7 @@ pub fn transform_factor(factor: [u64], layout: Layout, edit spectra: [Row]) {
 
   for prime in 0..layout.primes {
     edit spectrum = spectra.chunk(prime, layout.rows)
-    scale = recombine.scale(layout.primes, layout.shape.block_rows(), prime)
+    scale = columns.scale(layout, prime)
     split_number(factor, layout.shape, prime, edit spectrum)
     each_part(edit spectrum, layout, prime, (part, edit rows) => {
       transform.to_spectrum(edit rows, part, scale)
@@ -37,24 +37,23 @@ pub fn multiply(
   shape = layout.shape
   slice_words = layout.even_slice_words(other.size)
   size = layout.rows_for(factor_size, slice_words)
-  product[..factor_size].fill(0)
+  if other.is_empty() { product.fill(0) }
   for start in 0..other.size by slice_words {
     end = min(start + slice_words, other.size)
     for prime in 0..layout.primes {
-      edit columns = work.chunk(prime, size)
+      edit residues = work.chunk(prime, size)
       spectrum = spectra.chunk(prime, layout.rows)
-      split_number(other[start..end], shape, prime, edit columns)
-      each_part(edit columns, layout, prime, (part, edit rows) => {
+      split_number(other[start..end], shape, prime, edit residues)
+      each_part(edit residues, layout, prime, (part, edit rows) => {
         transform.convolve(edit rows, spectrum[part.start..part.start + rows.size], part)
       })
 
-      merge_product(edit columns, shape.block_rows(), prime)
+      merge_product(edit residues, shape.block_rows(), prime)
     }
 
     // The sum so far is the factor times other[..end], so no carry leaves these words.
-    product[factor_size + start..factor_size + end].fill(0)
-    edit sum = product[start..factor_size + end]
-    recombine.add_columns(work[..layout.primes * size], layout.primes, shape.piece_bits, edit sum)
+    filled = if start == 0 { 0 } else { factor_size }
+    columns.add(work, size, layout, filled, edit product[start..factor_size + end])
   }
 }
 

@@ -1,0 +1,38 @@
+// Turns the residues of a product's columns into its words, by whichever code suits the layout.
+
+import ./layout { Layout }
+import ./primes { PrimeIndex, max_primes, primes }
+import ./quick_recombine
+import ./recombine
+import ./rows { Modulus, Row }
+
+// Returns the scale to give a factor's spectrum, so that a convolution leaves what `add` needs.
+// It's at most 0.51p.
+pub fn scale(layout: Layout, prime: PrimeIndex) -> F64 {
+  // The transforms multiply by half the length of sixteen blocks.
+  over_length = F64(-((primes[prime] - 1) >> (6 + layout.shape.block_rows().trailing_zeros())))
+  rest = if layout.quick_bits() is none { recombine.scale(layout.primes, prime) } else { 1.0 }
+  Modulus.of(prime).product(Row.filled(over_length), Row.filled(rest)).lane[0]
+}
+
+// Sets `product` to its first `filled` words plus each column at its place value. It has to be long
+// enough for that. `work` starts with `size` rows for each prime in turn.
+pub fn add(work: [Row], size: Size, layout: Layout, filled: Size, edit product: [u64]) {
+  var residues = [work; max_primes]
+  for prime in 0..layout.primes { residues[prime] = work.chunk(prime, size) }
+  _ = add_part(residues[..layout.primes], layout, 0, filled, edit product)
+}
+
+fn add_part(
+  residues: [[Row]],
+  layout: Layout,
+  first: Size,
+  filled: Size,
+  edit words: [u64],
+) -> i128 {
+  if layout.quick_bits() is some(bits) {
+    quick_recombine.add_columns(residues, bits, first, filled, edit words)
+  } else {
+    recombine.add_columns(residues, layout.shape.piece_bits, first, filled, edit words)
+  }
+}

@@ -1,0 +1,271 @@
+// Does `recombine`'s work for the planner's usual shapes, which have four primes and pieces of 80
+// to 84 bits. All of it is vector code, including nearly all of the carrying.
+//
+// Garner's method writes a column as v0 + p0 * (v1 + p1 * (v2 + p2 * v3)). Those primes are
+// 1 + 11 * 2^43, 1 + 9 * 2^43 and 1 + 21 * 2^41, so that multiplies out to
+//
+//     (v0 + v1 + v2 + v3) + (44 v1 + 80 v2 + 101 v3) * 2^41
+//       + (396 v2 + 816 v3) * 2^84 + 2079 v3 * 2^127
+//
+// The first two terms go to the column's own piece, and the others to the next one.
+
+import ./digits { batch_pieces, batch_rows, low_digit_bits }
+import ./layout { QuickBits }
+import ./primes { primes }
+import ./rows { Modulus, Multiplier, Row, lanes, zero_row }
+
+type Ints = [Int; lanes]
+
+// A batch's pieces, each as a low digit of 41 bits and a high one, and a row of zeros to read past.
+type Pieces {
+  low: [Ints; batch_rows + 1] = [[0; lanes]; batch_rows + 1],
+  high: [Ints; batch_rows + 1] = [[0; lanes]; batch_rows + 1],
+}
+
+// The last lane of each is what the next piece has yet to get.
+type Spill { low: Ints = [0; lanes], high: Ints = [0; lanes], carry: Ints = [0; lanes] }
+
+const no_columns = [zero_row; 4]
+
+// Floats are 1 apart from 512 * 2^41 below this to 1536 * 2^41 above it. The sums that are added to
+// it are from -456 * 2^41 to 1456 * 2^41.
+const origin = Row.filled(F64(5 << 50))
+
+// `inverses[j][i]` is 1 / primes[i] modulo primes[j].
+const inverses = garner_inverses()
+
+fn garner_inverses() -> [[Multiplier; 3]; 4] {
+  var table = [[Multiplier {}; 3]; 4]
+  for j in 1..4 {
+    for i in 0..j {
+      inverse = primes.centered(primes.inverse(primes[i], j), j)
+      table[j][i] = Modulus.of(j).multiplier(Row.filled(inverse))
+    }
+  }
+
+  table
+}
+
+// Like `recombine.add_columns`, but the residues aren't divided by their cofactors.
+pub fn add_columns(
+  residues: [[Row]],
+  piece_bits: QuickBits,
+  first: Size,
+  filled: Size,
+  edit words: [u64],
+) -> i128 {
+  match piece_bits {
+    80 => add_batches<80>(residues, first, filled, edit words)
+    81 => add_batches<81>(residues, first, filled, edit words)
+    82 => add_batches<82>(residues, first, filled, edit words)
+    83 => add_batches<83>(residues, first, filled, edit words)
+    else => add_batches<84>(residues, first, filled, edit words)
+  }
+}
+
+fn add_batches<bits>(residues: [[Row]], first: Size, filled: Size, edit words: [u64]) -> i128 {
+  var pieces = Pieces {}, spill = Spill {}, packed = [u64(0); bits], carry = false
+  for batch in 0..words.size.ceil_div(bits) {
+    find_digits(residues, first + batch, bits, edit spill, edit pieces)
+    edit part = words.chunk_up_to(batch, bits)
+    if part.size == bits and batch * bits >= filled and not carry {
+      pack<bits>(pieces, edit part)
+    } else {
+      pack<bits>(pieces, edit packed)
+      part[(filled - batch * bits).clamp(0, part.size)..].fill(0)
+      carry = add_words(edit part, packed[..part.size], carry)
+    }
+  }
+
+  i128(spill.high[7]) * (1 << low_digit_bits) + spill.low[7] + spill.carry[7] + Int(carry)
+}
+
+fn add_words(edit sum: [u64], words: [u64], carry_in: Bool) -> Bool {
+  require words.size == sum.size
+
+  var carry = carry_in
+  for at, word in words {
+    partial = sum[at] +% word
+    sum[at] = partial +% u64(carry)
+    carry = (partial < word) | (sum[at] < partial)
+  }
+
+  carry
+}
+
+// Sets `pieces` to a batch of the product, with every digit in its range.
+simd fn find_digits(
+  residues: [[Row]],
+  batch: Size,
+  bits: QuickBits,
+  edit spill: Spill,
+  edit pieces: Pieces,
+) {
+  require residues.size == 4
+
+  var strays = [0; lanes]
+  for start in 0..batch_rows by 4 {
+    v = mixed_radix(residues, batch_rows * batch + start)
+    for row in 0..4 {
+      (v0, v1, v2, v3) = (v[0][row], v[1][row], v[2][row], v[3][row])
+      top = whole(v3 + origin)
+      sum = whole((v0 + v1 + v2) + (v3 + origin))
+      second = whole(
+        v3.mul_add(
+          Row.filled(25.0),
+          v2.mul_add(Row.filled(20.0), v1.mul_add(Row.filled(11.0), origin)),
+        )
+      )
+      third = whole(v3.mul_add(Row.filled(68.0), v2.mul_add(Row.filled(33.0), origin)))
+
+      // A column is under 2^183.1, so nothing here reaches 2^63. A guard would spoil the vector
+      // code.
+      var next = Spill {}, low = [0; lanes], high = [0; lanes]
+      for k in 0..lanes {
+        next.low[k] = third[k] *% (12 << (84 - bits))
+        next.high[k] = top[k] *% (2079 << (127 - low_digit_bits - bits))
+      }
+
+      (from_low, from_high) = (moved_up(spill.low, next.low), moved_up(spill.high, next.high))
+      for k in 0..lanes {
+        low[k] = sum[k] +% from_low[k]
+        high[k] = top[k] +% (second[k] <<% 2) +% from_high[k] +% (low[k] >> low_digit_bits)
+        next.carry[k] = high[k] >> (bits - low_digit_bits)
+      }
+
+      carried = moved_up(spill.carry, next.carry)
+      for k in 0..lanes {
+        low[k] = (low[k] & mask(low_digit_bits)) +% carried[k]
+        high[k] &= mask(bits - low_digit_bits)
+        strays[k] |= low[k]
+      }
+
+      (pieces.low[start + row], pieces.high[start + row], spill) = (low, high, next)
+    }
+  }
+
+  var all_strays = 0
+  for k in 0..lanes { all_strays |= strays[k] }
+  if all_strays >> low_digit_bits != 0 { spill.carry[7] += ripple(edit pieces, bits) }
+}
+
+// Returns v0 to v3 for four rows of columns. Their magnitudes are at most 0.5, 0.6 and 0.52 of
+// their primes, and v3 is from 0 to 0.7 of its own.
+inline fn mixed_radix(residues: [[Row]], at: Int) -> [[Row; 4]; 4] {
+  var v = [[zero_row; 4]; 4]
+  for j in 0..4 {
+    // The top of a product can lie past the last column.
+    rows = if at < residues[j].size { residues[j][at..at + 4] } else { no_columns[..] }
+    for row in 0..4 { v[j][row] = rows[row] }
+  }
+
+  for row in 0..4 { v[0][row] = Modulus.of(0).reduce(v[0][row]) }
+  for i in 0..3 {
+    for j in i + 1..4 {
+      for row in 0..4 {
+        v[j][row] = Modulus.of(j).multiply(v[j][row] - v[i][row], inverses[j][i])
+      }
+    }
+  }
+
+  // A column is from 0 to 0.7 of the primes' product, and v3 is that fraction of the last one.
+  p = F64(primes[3])
+  for row in 0..4 {
+    var lane = v[3][row].lane
+    for k in 0..lanes {
+      lane[k] = if lane[k] < -0.15 * p { lane[k] + p } else { lane[k] }
+    }
+
+    v[3][row] = Row { lane }
+  }
+
+  v
+}
+
+// Counts the floats from `origin` to `x`.
+inline fn whole(x: Row) -> Ints {
+  floats = x.lane
+  var ints = [0; lanes]
+  for k in 0..lanes {
+    ints[k] = Int.wrap(floats[k].bits() -% origin.lane[0].bits())
+  }
+
+  ints
+}
+
+inline fn moved_up(before: Ints, row: Ints) -> Ints {
+  var moved = [0; lanes]
+  for k in 0..lanes {
+    moved[k] = if k == 0 { before[lanes - 1] } else { row[k - 1] }
+  }
+
+  moved
+}
+
+inline fn mask(bits: Int) -> Int { (1 << bits) - 1 }
+
+// Finishes the carries that ran further than one digit, and returns the one out of the batch.
+fn ripple(edit pieces: Pieces, bits: QuickBits) -> Int {
+  var carry = 0
+  for piece in 0..batch_pieces {
+    (row, k) = (piece / lanes, piece % lanes)
+    low = pieces.low[row][k] + carry
+    high = pieces.high[row][k] + (low >> low_digit_bits)
+    pieces.low[row][k] = low & mask(low_digit_bits)
+    pieces.high[row][k] = high & mask(bits - low_digit_bits)
+    carry = high >> (bits - low_digit_bits)
+  }
+
+  carry
+}
+
+// Each word has parts of one or two pieces. All the indexes and shifts here are constants.
+simd fn pack<bits>(pieces: Pieces, edit words: [u64]) {
+  require words.size == bits
+
+  var packed = [[u64(0); lanes]; (bits + 7) / 8]
+  for row in 0..(bits + 7) / 8 {
+    // The last row overlaps the one before.
+    start = 64 * min(lanes * row, bits - lanes)
+    for later in 0..2 {
+      low = placed<bits>(pieces.low, start, later, 0)
+      high = placed<bits>(pieces.high, start, later, low_digit_bits)
+      for k in 0..lanes { packed[row][k] |= low[k] | high[k] }
+    }
+  }
+
+  for row in 0..(bits + 7) / 8 {
+    for k in 0..lanes { words[min(lanes * row, bits - lanes) + k] = packed[row][k] }
+  }
+}
+
+// For each of eight words from bit `start`, returns what it has of one digit. That's in the piece
+// where the word starts if `later` is 0, or the next if it's 1, and is `offset` bits into it.
+inline fn placed<bits>(
+  digits: [Ints; batch_rows + 1],
+  start: Int,
+  later: Int,
+  offset: Int,
+) -> [u64; lanes] {
+  row = start / bits / lanes
+  var near = [0; 2 * lanes], picked = [0; lanes], parts = [u64(0); lanes]
+  for k in 0..lanes { near[k] = digits[row][k] }
+  for k in 0..lanes { near[lanes + k] = digits[row + 1][k] }
+  for k in 0..lanes {
+    picked[k] = near[(start + 64 * k) / bits + later - lanes * row]
+  }
+
+  for k in 0..lanes {
+    shift = later * bits + offset - (start + 64 * k) % bits
+    digit = u64.wrap(picked[k])
+    parts[k] = if later == 1 {
+      if shift < 64 { digit <<% shift } else { 0 }
+    } else if offset == 0 {
+      digit >> min(-shift, 63)
+    } else {
+      (digit <<% max(shift, 0)) >> max(-shift, 0)
+    }
+  }
+
+  parts
+}
