@@ -1,5 +1,6 @@
 // Turns the residues of a product's columns into its words, by whichever code suits the layout.
 
+import ./digits { low_digit_bits }
 import ./layout { Layout }
 import ./primes { PrimeIndex, max_primes, primes }
 import ./quick_recombine
@@ -11,8 +12,15 @@ import ./rows { Modulus, Row }
 pub fn scale(layout: Layout, prime: PrimeIndex) -> F64 {
   // The transforms multiply by half the length of sixteen blocks.
   over_length = F64(-((primes[prime] - 1) >> (6 + layout.shape.block_rows().trailing_zeros())))
-  rest = if layout.quick_bits() is none { recombine.scale(layout.primes, prime) } else { 1.0 }
-  Modulus.of(prime).product(Row.filled(over_length), Row.filled(rest)).lane[0]
+  modulus = Modulus.of(prime)
+  rest = if layout.quick_bits() is none {
+    Row.filled(recombine.scale(layout.primes, prime))
+  } else {
+    // Cutting divides each operand by its low digit's base.
+    modulus.reduce(Row.filled(F64(1 << low_digit_bits) * F64(1 << low_digit_bits)))
+  }
+
+  modulus.product(Row.filled(over_length), rest).lane[0]
 }
 
 // Sets `product` to its first `filled` words plus each column at its place value. It has to be long

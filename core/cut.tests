@@ -1,5 +1,6 @@
 import ../plain { Pattern, operand }
 import ./primes { max_primes, primes }
+import ./quick_cut
 import ./rows { is_within, lanes, residue }
 
 // Reads a piece a bit at a time.
@@ -25,6 +26,25 @@ test "each residue is its piece modulo its prime, and the rest are zero" {
         for k, x in row.lane {
           piece = 64 * (first + at / 8 * 2) + at % 8 * lanes + k
           expect residue(x, prime) == piece_modulo(words, piece, piece_bits, primes[prime])
+        }
+      }
+    }
+  }
+}
+
+test "the quick residues are the same, apart from a factor of 2^41" {
+  bits = each(80..=84)
+  words = operand(each(Pattern.all), each(0, 1, bits, bits + 1, 5 * bits - 1, 32 * bits))
+  for prime in 0..layout.quick_primes {
+    var quick = [zero_row; 128], usual = [zero_row; 128]
+    for first in 0..2 {
+      quick_cut.cut(words, bits, prime, first, 2, edit quick)
+      cut(words, bits, prime, first, 2, edit usual)
+      for at, row in quick {
+        for k, x in row.lane {
+          expect -1.0 <= x / F64(primes[prime]) <= 0.2
+          expect primes.times(residue(x, prime), 1 << 41, prime)
+            == residue(usual[at].lane[k], prime)
         }
       }
     }

@@ -7,29 +7,49 @@
 
 import ./butterflies { Tile, load, merge, split, store }
 import ./cut { Strip, cut }
-import ./layout { Shape }
+import ./layout { Layout }
 import ./primes { PrimeIndex }
+import ./quick_cut
 import ./rows { Modulus, Multiplier, Row, zero_row }
 import ./twiddles { Twiddles, forward_roots, inverse_roots }
 
 // Cuts a number into pieces, and sets `rows` to its first 8 to 16 blocks. Each residue is at most
 // 4p.
-pub simd fn split_number(words: [u64], shape: Shape, prime: PrimeIndex, edit rows: [Row]) {
-  require shape.pieces(words.size) <= shape.length()
+pub fn split_number(words: [u64], layout: Layout, prime: PrimeIndex, edit rows: [Row]) {
+  require layout.shape.pieces(words.size) <= layout.shape.length()
 
+  (piece_bits, block_rows) = (layout.shape.piece_bits, layout.shape.block_rows())
+  is_folded = words.size > block_rows * piece_bits
+  step = max(block_rows / 8, 1)
+  if layout.quick_bits() is some(bits) {
+    split_strips(edit rows, block_rows, prime, is_folded, (first, edit strip) => {
+      quick_cut.cut(words, bits, prime, first, step, edit strip)
+    })
+  } else {
+    split_strips(edit rows, block_rows, prime, is_folded, (first, edit strip) => {
+      cut(words, piece_bits, prime, first, step, edit strip)
+    })
+  }
+}
+
+// A number is *folded* if it reaches into the second half of the transform.
+simd fn split_strips(
+  edit rows: [Row],
+  block_rows: Size,
+  prime: PrimeIndex,
+  is_folded: Bool,
+  cut_strip: fn(Size, edit Strip),
+) {
   modulus = Modulus.of(prime)
   roots = forward_roots[prime]
   lower_twiddles = roots.of_block(roots.seed(0, modulus), modulus)
   upper_twiddles = roots.of_block(roots.seed(1, modulus), modulus)
-  block_rows = shape.block_rows()
   width = min(block_rows, 8)
   upper_blocks = rows.size / block_rows - 8
-  filled_rows = 8 * words.size.ceil_div(shape.piece_bits)
-  is_folded = filled_rows > 8 * block_rows
 
   var strip: Strip = [zero_row; 128]
   for start in 0..block_rows by 8 {
-    cut(words, shape.piece_bits, prime, start / 8, max(block_rows / 8, 1), edit strip)
+    cut_strip(start / 8, edit strip)
     for at in 0..width {
       var x = load<8>(strip, at, width)
       if is_folded {

@@ -1,16 +1,17 @@
 import random
 import ../plain { Pattern, operand }
+import ./layout { Shape }
 import ./rows { any_row, is_within, lanes, residue }
 
 test "the first blocks of a number that fills them give back 16 times its pieces" {
-  shape = Shape { piece_bits: each(64, 83), primes: 4, log_length: each(6..=11) }
+  shape = Shape { piece_bits: each(64, 83), primes: 7, log_length: each(6..=11) }
   step = max(shape.block_rows(), 8)
   for size in 8 * shape.block_rows()..=shape.rows() by step {
     prime = size / step % primes.max_primes
     words =
       operand(if size % 3 == 0 { Pattern.ones } else { Pattern.noise }, size / 8 * shape.piece_bits)
     var rows = List.filled(size, Row.filled(F64.nan()))
-    split_number(words, shape, prime, edit rows)
+    split_number(words, Layout.new(shape, 1), prime, edit rows)
     expect rows.all(row => is_within(row, 4.0, prime))
 
     for edit row in rows { row = Modulus.of(prime).reduce(row) }

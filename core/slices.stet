@@ -15,7 +15,7 @@ pub fn transform_factor(factor: [u64], layout: Layout, edit spectra: [Row]) {
   for prime in 0..layout.primes {
     edit spectrum = spectra.chunk(prime, layout.rows)
     scale = columns.scale(layout, prime)
-    split_number(factor, layout.shape, prime, edit spectrum)
+    split_number(factor, layout, prime, edit spectrum)
     each_part(edit spectrum, layout, prime, (part, edit rows) => {
       transform.to_spectrum(edit rows, part, scale)
     })
@@ -43,7 +43,7 @@ pub fn multiply(
     for prime in 0..layout.primes {
       edit residues = work.chunk(prime, size)
       spectrum = spectra.chunk(prime, layout.rows)
-      split_number(other[start..end], shape, prime, edit residues)
+      split_number(other[start..end], layout, prime, edit residues)
       each_part(edit residues, layout, prime, (part, edit rows) => {
         transform.convolve(edit rows, spectrum[part.start..part.start + rows.size], part)
       })
