@@ -9,7 +9,8 @@ import ./core/layout { Layout }
 import ./core/planner
 import ./core/rows { Row, row_bytes, zero_row }
 import ./core/schoolbook
-import ./core/slices
+import ./core/slices { Method }
+import ./core/threading { all_threads, one_thread }
 
 // The size of the operand that's transformed whole. It's at most 2^39 words, or 4 TiB, since the
 // primes allow no longer transform.
@@ -25,15 +26,23 @@ pub type LogLength = layout.LogLength
 // Why a shape isn't accepted: `:transform_too_short` or `:primes_too_small`.
 pub type Refusal = layout.Refusal
 
-// Returns `a * b`. Besides the result, it allocates `Plan.new(a.size, b.size).scratch_bytes()`.
+// Returns `a * b`, using several threads if it's long. Besides the result, it allocates at most
+// `Plan.new(a.size, b.size).scratch_bytes()`.
 pub fn multiply(a: [u64], b: [u64]) -> List<u64> {
   require min(a.size, b.size) <= max_factor_words
 
   claim result.size == a.size + b.size
 
-  plan = Plan.new(a.size, b.size)
-  var product = List.filled(a.size + b.size, u64(0)), scratch = Scratch.new(plan.scratch_bytes())
-  plan.multiply_into(a, b, edit product, edit scratch)
+  var product = List.filled(a.size + b.size, u64(0))
+  if Plan.new(a.size, b.size).layout is some(chosen) {
+    (short, long) = if a.size <= b.size { (a, b) } else { (b, a) }
+    method = Method.of(short, long, chosen)
+    var scratch = List.filled(method.scratch_rows(chosen), zero_row)
+    slices.multiply<all_threads>(short, long, method, chosen, edit product, edit scratch)
+  } else {
+    schoolbook.multiply(a, b, edit product)
+  }
+
   product
 }
 
@@ -81,7 +90,8 @@ pub fn Plan.scratch_bytes(self) -> Size {
 
 fn Plan.operand_rows(self) -> Size { @layout?.operand_rows() else 0 }
 
-// Sets `product` to `a * b`, without allocating. Either operand may be the longer.
+// Sets `product` to `a * b`, on this thread and without allocating. Either operand may be the
+// longer.
 pub fn Plan.multiply_into(self, a: [u64], b: [u64], edit product: [u64], edit scratch: Scratch) {
   require min(a.size, b.size) <= @factor_words, product.size == a.size + b.size
   require scratch.bytes() >= @scratch_bytes()
@@ -91,10 +101,8 @@ pub fn Plan.multiply_into(self, a: [u64], b: [u64], edit product: [u64], edit sc
 
   chosen = @layout else return schoolbook.multiply(a, b, edit product)
   (short, long) = if a.size <= b.size { (a, b) } else { (b, a) }
-  size = chosen.operand_rows()
-  edit used = scratch.rows[..2 * size]
-  slices.transform_factor(short, chosen, edit used[..size])
-  slices.multiply(used[..size], short.size, long, chosen, edit product, edit used[size..])
+  method = Method.of(short, long, chosen)
+  slices.multiply<one_thread>(short, long, method, chosen, edit product, edit scratch.rows)
 }
 
 // A number that has been transformed once, to save a third of the work in each of its products. It
@@ -109,36 +117,64 @@ pub fn Factor.new(take words: List<u64>, plan: Plan) -> Factor {
   claim 2 * result.scratch_bytes() == plan.scratch_bytes()
 
   var spectra = List.filled(plan.operand_rows(), zero_row)
-  if plan.layout is some(chosen) { slices.transform_factor(words, chosen, edit spectra) }
+  if plan.layout is some(chosen) {
+    slices.transform_factor<all_threads>(words, chosen, edit spectra)
+  }
+
   Factor { words, plan, spectra }
 }
 
 // Returns how much scratch `multiply_into` needs, whatever the other operand's size.
 pub fn Factor.scratch_bytes(self) -> Size { @plan.operand_rows() * row_bytes }
 
-// Returns the factor times `other`. Besides the result, it allocates `scratch_bytes()`.
+// Returns the factor times `other`, using several threads if it's long. Besides the result, it
+// allocates at most `scratch_bytes()`.
 pub fn Factor.multiply(self, other: [u64]) -> List<u64> {
   claim result.size == @words.size + other.size
 
   var product = List.filled(@words.size + other.size, u64(0))
-  var scratch = Scratch.new(@scratch_bytes())
-  @multiply_into(other, edit product, edit scratch)
+  if @layout_for(other) is some(chosen) {
+    var scratch = List.filled(slices.slice_rows(@words.size, other.size, chosen), zero_row)
+    slices.multiply_slices<all_threads>(
+      @spectra,
+      @words.size,
+      other,
+      chosen,
+      edit product,
+      edit scratch,
+    )
+  } else {
+    schoolbook.multiply(@words, other, edit product)
+  }
+
   product
 }
 
-// Sets `product` to the factor times `other`, without allocating.
+// Sets `product` to the factor times `other`, on this thread and without allocating.
 pub fn Factor.multiply_into(self, other: [u64], edit product: [u64], edit scratch: Scratch) {
   require product.size == @words.size + other.size, scratch.bytes() >= @scratch_bytes()
 
   claim never allocates
   claim scratch.bytes() == (old scratch).bytes()
 
-  if @plan.layout is some(chosen) and planner.beats_schoolbook(chosen, other.size) {
-    edit work = scratch.rows[..chosen.operand_rows()]
-    slices.multiply(@spectra, @words.size, other, chosen, edit product, edit work)
+  if @layout_for(other) is some(chosen) {
+    slices.multiply_slices<one_thread>(
+      @spectra,
+      @words.size,
+      other,
+      chosen,
+      edit product,
+      edit scratch.rows,
+    )
   } else {
     schoolbook.multiply(@words, other, edit product)
   }
+}
+
+// Returns none if the schoolbook method is faster.
+fn Factor.layout_for(self, other: [u64]) -> Layout? {
+  chosen = try @plan.layout
+  if planner.beats_schoolbook(chosen, other.size) { chosen } else { none }
 }
 
 // Working memory, which can be used again with any plan that needs no more.

@@ -206,7 +206,7 @@ test "a call that doesn't match its plan panics, and gives no wrong answer" {
   }) fails tasks.StopReport { reason: :panic, .. }
 }
 
-test "a product allocates its result and the announced scratch, and nothing else" {
+test "a product allocates its result and no more than the announced scratch" {
   (a_words, b_words) = each((3, 500), (200, 200), (100, 20_000), (5000, 7000))
   a = operand(:noise, a_words, seed: 1)
   b = operand(:noise, b_words, seed: 2)
@@ -214,7 +214,32 @@ test "a product allocates its result and the announced scratch, and nothing else
   announced = Plan.new(a_words, b_words).scratch_bytes()
   expect sim.bytes_allocated(() => { _ = multiply(a, b) }) == result_bytes + announced
 
+  // A square needs half.
+  expect sim.bytes_allocated(() => { _ = multiply(a, a) })
+    == 16 * a_words + Plan.new(a_words, a_words).scratch_bytes() / 2
+
+  // A kept factor needs all of it only if a slice is full.
   factor = Factor.new(a, Plan.for_keeping(a_words, b_words))
   expect sim.bytes_allocated(() => { _ = factor.multiply(b) })
-    == result_bytes + factor.scratch_bytes()
+    <= result_bytes + factor.scratch_bytes()
+  slice = operand(:noise, factor.plan.layout?.slice_words else 1)
+  expect sim.bytes_allocated(() => { _ = factor.multiply(slice) })
+    == 8 * (a_words + slice.size) + factor.scratch_bytes()
+}
+
+test "a square, and a product whose operands differ in one bit" {
+  a = operand(each(Pattern.all), each(60, 333, 1500))
+  var b = copy a
+  b[a.size - 1] ^= each(u64(0), 1)
+  expected = plain.product(a, b)
+  expect multiply(a, b) == expected
+  expect by_plan(Plan.new(2 * a.size, 9 * a.size), a, b) == expected
+}
+
+test "a product that's shared out among threads is the same as one that isn't" {
+  (piece_bits, primes) = each((24, 2), (64, 3), (80, 4), (84, 4), (160, 7))
+  a = operand(each(Pattern.all), 700, seed: 1)
+  b = operand(each(Pattern.ones, Pattern.runs), 12_000, seed: 2)
+  plan = Plan.with_shape(a.size, Shape { piece_bits, primes, log_length: 12 })
+  expect Factor.new(a, plan).multiply(b) == by_plan(plan, a, b)
 }
