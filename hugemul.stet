@@ -9,8 +9,8 @@ import ./core/layout { Layout }
 import ./core/planner
 import ./core/rows { Row, row_bytes, zero_row }
 import ./core/schoolbook
-import ./core/slices { Method }
-import ./core/threading { all_threads, one_thread }
+import ./core/slices
+import ./core/threaded
 
 // The size of the operand that's transformed whole. It's at most 2^39 words, or 4 TiB, since the
 // primes allow no longer transform.
@@ -33,17 +33,8 @@ pub fn multiply(a: [u64], b: [u64]) -> List<u64> {
 
   claim result.size == a.size + b.size
 
-  var product = List.filled(a.size + b.size, u64(0))
-  if Plan.new(a.size, b.size).layout is some(chosen) {
-    (short, long) = if a.size <= b.size { (a, b) } else { (b, a) }
-    method = Method.of(short, long, chosen)
-    var scratch = List.filled(method.scratch_rows(chosen), zero_row)
-    slices.multiply<all_threads>(short, long, method, chosen, edit product, edit scratch)
-  } else {
-    schoolbook.multiply(a, b, edit product)
-  }
-
-  product
+  chosen = Plan.new(a.size, b.size).layout else return schoolbook.product_of(a, b)
+  if a.size <= b.size { threaded.multiply(a, b, chosen) } else { threaded.multiply(b, a, chosen) }
 }
 
 // How to multiply a factor of up to `factor_words` by a number of any size. It holds no memory.
@@ -101,8 +92,7 @@ pub fn Plan.multiply_into(self, a: [u64], b: [u64], edit product: [u64], edit sc
 
   chosen = @layout else return schoolbook.multiply(a, b, edit product)
   (short, long) = if a.size <= b.size { (a, b) } else { (b, a) }
-  method = Method.of(short, long, chosen)
-  slices.multiply<one_thread>(short, long, method, chosen, edit product, edit scratch.rows)
+  slices.multiply(short, long, chosen, edit product, edit scratch.rows)
 }
 
 // A number that has been transformed once, to save a third of the work in each of its products. It
@@ -116,9 +106,10 @@ pub fn Factor.new(take words: List<u64>, plan: Plan) -> Factor {
   claim result.words == old words
   claim 2 * result.scratch_bytes() == plan.scratch_bytes()
 
-  var spectra = List.filled(plan.operand_rows(), zero_row)
-  if plan.layout is some(chosen) {
-    slices.transform_factor<all_threads>(words, chosen, edit spectra)
+  spectra = if plan.layout is some(chosen) {
+    threaded.spectra_of(words, chosen)
+  } else {
+    List<Row>()
   }
 
   Factor { words, plan, spectra }
@@ -132,22 +123,8 @@ pub fn Factor.scratch_bytes(self) -> Size { @plan.operand_rows() * row_bytes }
 pub fn Factor.multiply(self, other: [u64]) -> List<u64> {
   claim result.size == @words.size + other.size
 
-  var product = List.filled(@words.size + other.size, u64(0))
-  if @layout_for(other) is some(chosen) {
-    var scratch = List.filled(slices.slice_rows(@words.size, other.size, chosen), zero_row)
-    slices.multiply_slices<all_threads>(
-      @spectra,
-      @words.size,
-      other,
-      chosen,
-      edit product,
-      edit scratch,
-    )
-  } else {
-    schoolbook.multiply(@words, other, edit product)
-  }
-
-  product
+  chosen = @layout_for(other) else return schoolbook.product_of(@words, other)
+  threaded.multiply_kept(@spectra, @words.size, other, chosen)
 }
 
 // Sets `product` to the factor times `other`, on this thread and without allocating.
@@ -158,14 +135,7 @@ pub fn Factor.multiply_into(self, other: [u64], edit product: [u64], edit scratc
   claim scratch.bytes() == (old scratch).bytes()
 
   if @layout_for(other) is some(chosen) {
-    slices.multiply_slices<one_thread>(
-      @spectra,
-      @words.size,
-      other,
-      chosen,
-      edit product,
-      edit scratch.rows,
-    )
+    slices.multiply_kept(@spectra, @words.size, other, chosen, edit product, edit scratch.rows)
   } else {
     schoolbook.multiply(@words, other, edit product)
   }

@@ -207,16 +207,13 @@ test "a call that doesn't match its plan panics, and gives no wrong answer" {
 }
 
 test "a product allocates its result and no more than the announced scratch" {
-  (a_words, b_words) = each((3, 500), (200, 200), (100, 20_000), (5000, 7000))
+  // A short product needs room for the factor under only one of its four primes at a time.
+  (a_words, b_words, eighths) = each((3, 500, 8), (200, 200, 5), (100, 20_000, 8), (5000, 7000, 8))
   a = operand(:noise, a_words, seed: 1)
   b = operand(:noise, b_words, seed: 2)
   result_bytes = 8 * (a_words + b_words)
   announced = Plan.new(a_words, b_words).scratch_bytes()
-  expect sim.bytes_allocated(() => { _ = multiply(a, b) }) == result_bytes + announced
-
-  // A square needs half.
-  expect sim.bytes_allocated(() => { _ = multiply(a, a) })
-    == 16 * a_words + Plan.new(a_words, a_words).scratch_bytes() / 2
+  expect sim.bytes_allocated(() => { _ = multiply(a, b) }) == result_bytes + announced * eighths / 8
 
   // A kept factor needs all of it only if a slice is full.
   factor = Factor.new(a, Plan.for_keeping(a_words, b_words))
@@ -225,6 +222,12 @@ test "a product allocates its result and no more than the announced scratch" {
   slice = operand(:noise, factor.plan.layout?.slice_words else 1)
   expect sim.bytes_allocated(() => { _ = factor.multiply(slice) })
     == 8 * (a_words + slice.size) + factor.scratch_bytes()
+}
+
+test "a long square allocates half of the announced scratch" {
+  a = operand(:noise, 5000)
+  expect sim.bytes_allocated(() => { _ = multiply(a, a) })
+    == 16 * a.size + Plan.new(a.size, a.size).scratch_bytes() / 2
 }
 
 test "a square, and a product whose operands differ in one bit" {

@@ -1,5 +1,13 @@
 // Long multiplication, which beats a transform while one operand is short.
 
+pub fn product_of(a: [u64], b: [u64]) -> List<u64> {
+  claim result.size == a.size + b.size
+
+  var product = List.filled(a.size + b.size, u64(0))
+  multiply(a, b, edit product)
+  product
+}
+
 // Sets `product` to `a * b`.
 pub fn multiply(a: [u64], b: [u64], edit product: [u64]) {
   require product.size == a.size + b.size

@@ -1,0 +1,123 @@
+// Does the work of `slices` on several threads. It's kept apart because a parallel loop counts as
+// allocating.
+//
+// Each prime has a thread, which allocates its own rows. If the caller's thread cleared them all,
+// moving them between the cores' caches would take as long as the transforms do.
+
+import parallel
+import ./columns
+import ./layout { Layout }
+import ./primes { max_primes }
+import ./residues
+import ./rows { Row, zero_row }
+import ./schoolbook
+import ./slices
+
+// For a transform of fewer rows than this, other threads cost more than they save.
+const least_threaded_rows = 64
+
+// Threads recombine a product in parts of whole batches.
+const max_parts = 64
+const least_part_batches = 4
+
+// The rows of each prime.
+type Shares = [List<Row>; max_primes]
+
+// Returns `factor * other`.
+pub fn multiply(factor: [u64], other: [u64], layout: Layout) -> List<u64> {
+  require factor.size <= layout.factor_words
+
+  claim result.size == factor.size + other.size
+
+  if other.size > layout.slice_words {
+    return multiply_kept(spectra_of(factor, layout), factor.size, other, layout)
+  }
+
+  size = layout.rows_for(factor.size, other.size)
+  if layout.rows < least_threaded_rows {
+    var product = List.filled(factor.size + other.size, u64(0))
+    var scratch = List.filled((layout.primes + 1) * size, zero_row)
+    slices.multiply(factor, other, layout, edit product, edit scratch)
+    return product
+  }
+
+  is_square = factor == other
+  var shares: Shares = [List<Row>(); max_primes]
+  parallel.each_index(layout.primes, prime => {
+    var rows = List.filled(size, zero_row)
+    if is_square {
+      residues.of_square(factor, layout, prime, edit rows)
+    } else {
+      var spare = List.filled(size, zero_row)
+      residues.of_product(factor, other, layout, prime, edit rows, edit spare)
+    }
+
+    shares[prime] = rows
+  })
+
+  var product = List.filled(factor.size + other.size, u64(0))
+  add_columns(shares, layout, 0, edit product)
+  product
+}
+
+// Returns the factor's spectrum under each prime in turn.
+pub fn spectra_of(factor: [u64], layout: Layout) -> List<Row> {
+  claim result.size == layout.operand_rows()
+
+  var spectra = List.filled(layout.operand_rows(), zero_row)
+  parallel.each_index(layout.primes, prime => {
+    residues.find_spectrum(factor, layout, prime, edit spectra.chunk(prime, layout.rows))
+  })
+
+  spectra
+}
+
+// Returns `other` times the factor of `factor_size` words that `spectra` was made from.
+pub fn multiply_kept(spectra: [Row], factor_size: Size, other: [u64], layout: Layout) -> List<u64> {
+  require factor_size <= layout.factor_words, spectra.size == layout.operand_rows()
+
+  claim result.size == factor_size + other.size
+
+  var product = List.filled(factor_size + other.size, u64(0))
+  size = layout.rows_for(factor_size, layout.even_slice_words(other.size))
+  if size < least_threaded_rows {
+    var scratch = List.filled(layout.primes * size, zero_row)
+    slices.multiply_kept(spectra, factor_size, other, layout, edit product, edit scratch)
+    return product
+  }
+
+  var shares: Shares = [List<Row>(); max_primes]
+  slices.each_slice(factor_size, other, layout, edit product, (slice, filled, edit sum) => {
+    parallel.each_index(layout.primes, prime => {
+      if shares[prime].is_empty() { shares[prime] = List.filled(size, zero_row) }
+      residues.of_slice(spectra.chunk(prime, layout.rows), slice, layout, prime, edit shares[prime])
+    })
+
+    add_columns(shares, layout, filled, edit sum)
+  })
+
+  product
+}
+
+fn add_columns(shares: Shares, layout: Layout, filled: Size, edit sum: [u64]) {
+  var rows = [shares[0][..]; max_primes], carries = [i128(0); max_parts]
+  for prime in 0..layout.primes { rows[prime] = shares[prime][..] }
+
+  batches = max(sum.size.ceil_div(max_parts * layout.shape.piece_bits), least_part_batches)
+  part_words = batches * layout.shape.piece_bits
+  count = sum.size.ceil_div(part_words)
+  parallel.each_index(count, part => {
+    edit words = sum.chunk_up_to(part, part_words)
+    carries[part] = columns.add(
+      rows[..layout.primes],
+      layout,
+      part * batches,
+      (filled - part * part_words).clamp(0, words.size),
+      edit words,
+    )
+  })
+
+  for part in 1..count {
+    schoolbook.add_carry(edit sum[part * part_words..], carries[part - 1])
+  }
+}
