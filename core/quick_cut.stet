@@ -44,6 +44,8 @@ simd fn cut_batches<bits>(
   while tile * step * bits < words.size {
     rest = words[min((first + tile * step) * bits, words.size)..]
     if rest.size >= bits {
+      // The next strip will need the next batch.
+      for line in 0..(bits + 7) / 8 { rest.prefetch(bits + 8 * line + 7) }
       cut_batch<bits>(rest[..bits], k, edit strip.chunk(tile, batch_rows))
     } else {
       var padded = [u64(0); bits]

@@ -25,6 +25,9 @@ type Pieces {
 // The last lane of each is what the next piece has yet to get.
 type Spill { low: Ints = [0; lanes], high: Ints = [0; lanes], carry: Ints = [0; lanes] }
 
+// The residues are mostly in other cores' caches, so they're asked for this far ahead.
+const rows_ahead = 8
+
 const no_columns = [zero_row; 4]
 
 // Floats are 1 apart from 512 * 2^41 below this to 1536 * 2^41 above it. The sums that are added to
@@ -156,7 +159,10 @@ inline fn mixed_radix(residues: [[Row]], at: Int) -> [[Row; 4]; 4] {
   for j in 0..4 {
     // The top of a product can lie past the last column.
     rows = if at < residues[j].size { residues[j][at..at + 4] } else { no_columns[..] }
-    for row in 0..4 { v[j][row] = rows[row] }
+    for row in 0..4 {
+      v[j][row] = rows[row]
+      residues[j].prefetch(at + rows_ahead + row)
+    }
   }
 
   for row in 0..4 { v[0][row] = Modulus.of(0).reduce(v[0][row]) }

@@ -21,6 +21,8 @@ pub const patch_rows = 64
 // 13 levels without that, and ends at most 11.6p.
 const least_reduced_rows = 4096
 
+const most_prefetched_rows = 8192
+
 // Says which part of a transform some rows are. They start at row `start`, and have been split into
 // blocks of `block_rows`, which is a power of two. They're one block, or else whole tiles from the
 // start of one patch.
@@ -159,6 +161,7 @@ simd fn transform_patch(edit rows: [Row], part: Part, scale: F64) {
   scaling = modulus.multiplier(Row.filled(scale))
   split_patch(edit rows, seed, part)
   for tile in 0..rows.size / 8 {
+    prefetch_next_block(rows, tile, part)
     twiddles = roots.of_sixty_fourths(seed, tile, modulus)
     for half in 0..2 {
       var x = load<4>(rows, 8 * tile + half, 2)
@@ -192,6 +195,7 @@ inline fn multiply_patch(edit rows: [Row], part: Part, other: fn(Int, Row) -> Ro
   inverse_seed = inverse.seed(part.start / patch_rows, modulus)
   split_patch(edit rows, seed, part)
   for tile in 0..rows.size / 8 {
+    prefetch_next_block(rows, tile, part)
     twiddles = forward.of_sixty_fourths(seed, tile, modulus)
     var low = load<4>(rows, 8 * tile, 2), high = load<4>(rows, 8 * tile + 1, 2)
     split(edit low, twiddles, modulus)
@@ -221,6 +225,14 @@ inline fn multiply_patch(edit rows: [Row], part: Part, other: fn(Int, Row) -> Ro
   }
 
   merge_patch(edit rows, inverse_seed, part)
+}
+
+// A block's first pass would wait for memory, so its tiles are asked for while the block before is
+// being finished. That only pays if both fit in a core's cache.
+inline fn prefetch_next_block(rows: [Row], tile: Int, part: Part) {
+  if part.block_rows <= most_prefetched_rows {
+    for j in 0..8 { rows.prefetch(part.block_rows + 8 * tile + j) }
+  }
 }
 
 // Splits a patch into its rows, and leaves each of those in a lane of its tile.
