@@ -21,6 +21,7 @@ pub fn of_square(words: [u64], layout: Layout, prime: PrimeIndex, edit rows: [Ro
 }
 
 // Each block of the factor's spectrum is made in `spare`, and used while it's still in a cache.
+// If `spare` has room for only some of the blocks, the factor is cut again for each lot of them.
 pub fn of_product(
   factor: [u64],
   other: [u64],
@@ -30,10 +31,15 @@ pub fn of_product(
   edit spare: [Row],
 ) {
   scale = columns.scale(layout, prime)
+  size = rows.size
   split_number(other, layout, prime, edit rows)
-  split_number(factor, layout, prime, edit spare[..rows.size])
   each_part(edit rows, layout, prime, (part, edit block) => {
-    edit spectrum = spare[part.start..part.start + block.size]
+    at = part.start % spare.size
+    if at == 0 {
+      split_number(factor, layout, prime, edit spare.first_items(size - part.start), part.start)
+    }
+
+    edit spectrum = spare[at..at + block.size]
     transform.to_spectrum(edit spectrum, part, scale)
     transform.convolve(edit block, spectrum, part)
   })

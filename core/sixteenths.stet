@@ -5,7 +5,7 @@
 // those are ever made or stored, and a product just over a power of two costs little more than one
 // just under it. This is van der Hoeven's truncated transform.
 
-import ./butterflies { Tile, load, merge, split, store }
+import ./butterflies { Tile, load, merge, split }
 import ./cut { Strip, cut }
 import ./layout { Layout }
 import ./primes { PrimeIndex }
@@ -13,20 +13,26 @@ import ./quick_cut
 import ./rows { Modulus, Multiplier, Row, zero_row }
 import ./twiddles { Twiddles, forward_roots, inverse_roots }
 
-// Cuts a number into pieces, and sets `rows` to its first 8 to 16 blocks. Each residue is at most
-// 4p.
-pub fn split_number(words: [u64], layout: Layout, prime: PrimeIndex, edit rows: [Row]) {
+// Cuts a number into pieces, splits it, and sets `rows` to the whole blocks that start at row
+// `skip`. Each residue is at most 4p.
+pub fn split_number(
+  words: [u64],
+  layout: Layout,
+  prime: PrimeIndex,
+  edit rows: [Row],
+  skip: Size = 0,
+) {
   require layout.shape.pieces(words.size) <= layout.shape.length()
 
   (piece_bits, block_rows) = (layout.shape.piece_bits, layout.shape.block_rows())
   is_folded = words.size > block_rows * piece_bits
   step = max(block_rows / 8, 1)
   if layout.quick_bits() is some(bits) {
-    split_strips(edit rows, block_rows, prime, is_folded, (first, edit strip) => {
+    split_strips(edit rows, skip, block_rows, prime, is_folded, (first, edit strip) => {
       quick_cut.cut(words, bits, prime, first, step, edit strip)
     })
   } else {
-    split_strips(edit rows, block_rows, prime, is_folded, (first, edit strip) => {
+    split_strips(edit rows, skip, block_rows, prime, is_folded, (first, edit strip) => {
       cut(words, piece_bits, prime, first, step, edit strip)
     })
   }
@@ -35,6 +41,7 @@ pub fn split_number(words: [u64], layout: Layout, prime: PrimeIndex, edit rows: 
 // A number is *folded* if it reaches into the second half of the transform.
 simd fn split_strips(
   edit rows: [Row],
+  skip: Size,
   block_rows: Size,
   prime: PrimeIndex,
   is_folded: Bool,
@@ -45,40 +52,46 @@ simd fn split_strips(
   lower_twiddles = roots.of_block(roots.seed(0, modulus), modulus)
   upper_twiddles = roots.of_block(roots.seed(1, modulus), modulus)
   width = min(block_rows, 8)
-  upper_blocks = rows.size / block_rows - 8
+  end = skip + rows.size
 
   var strip: Strip = [zero_row; 128]
   for start in 0..block_rows by 8 {
     cut_strip(start / 8, edit strip)
-    for at in 0..width {
-      var x = load<8>(strip, at, width)
-      if is_folded {
-        for j in 0..8 { x[j] = x[j] + strip[at + (8 + j) * width] }
-      }
+    if skip < 8 * block_rows {
+      for at in 0..width {
+        var x = load<8>(strip, at, width)
+        if is_folded {
+          for j in 0..8 { x[j] = x[j] + strip[at + (8 + j) * width] }
+        }
 
-      split_first(edit x, lower_twiddles, modulus)
-      store(edit rows, start + at, block_rows, x)
+        split_first(edit x, lower_twiddles, modulus)
+        store_wanted<8>(edit rows, start + at - skip, block_rows, x)
+      }
     }
 
-    if upper_blocks == 0 { continue }
+    if end <= 8 * block_rows { continue }
     for at in 0..width {
       var x = load<8>(strip, at, width)
       if is_folded {
         for j in 0..8 { x[j] = x[j] - strip[at + (8 + j) * width] }
       }
 
-      if upper_blocks <= 4 {
+      // The first branch is compiled without the butterflies that it doesn't need.
+      if end <= 12 * block_rows {
         split(edit x, upper_twiddles, modulus)
-        for j in 0..4 {
-          if j < upper_blocks { rows[start + at + (8 + j) * block_rows] = x[j] }
-        }
+        store_wanted<4>(edit rows, 8 * block_rows + start + at - skip, block_rows, x)
       } else {
         split(edit x, upper_twiddles, modulus)
-        for j in 0..8 {
-          if j < upper_blocks { rows[start + at + (8 + j) * block_rows] = x[j] }
-        }
+        store_wanted<8>(edit rows, 8 * block_rows + start + at - skip, block_rows, x)
       }
     }
+  }
+}
+
+// Stores those of the first `count` rows that fall inside `rows`.
+inline fn store_wanted<count>(edit rows: [Row], at: Int, stride: Size, x: Tile) {
+  for j in 0..count {
+    if 0 <= at + j * stride < rows.size { rows[at + j * stride] = x[j] }
   }
 }
 

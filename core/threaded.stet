@@ -48,7 +48,7 @@ pub fn multiply(factor: [u64], other: [u64], layout: Layout) -> List<u64> {
     if is_square {
       residues.of_square(factor, layout, prime, edit rows)
     } else {
-      var spare = List.filled(size, zero_row)
+      var spare = List.filled(spare_rows(size, layout), zero_row)
       residues.of_product(factor, other, layout, prime, edit rows, edit spare)
     }
 
@@ -58,6 +58,19 @@ pub fn multiply(factor: [u64], other: [u64], layout: Layout) -> List<u64> {
   var product = List.filled(factor.size + other.size, u64(0))
   add_columns(shares, layout, 0, edit product)
   product
+}
+
+// Once a prime's rows outgrow a core's cache, cutting the factor again costs less than clearing and
+// filling more memory.
+fn spare_rows(size: Size, layout: Layout) -> Size {
+  block_rows = layout.shape.block_rows()
+  if block_rows < 1024 {
+    size
+  } else if block_rows < 32768 {
+    8 * block_rows
+  } else {
+    4 * block_rows
+  }
 }
 
 // Returns the factor's spectrum under each prime in turn.
