@@ -1,6 +1,7 @@
 // Finds a product's columns modulo one prime. Each function fills as many rows as it's given, which
 // have to be those that the layout asks for.
 
+import parallel
 import ./columns
 import ./layout { Layout }
 import ./primes { PrimeIndex }
@@ -8,10 +9,18 @@ import ./rows { Row }
 import ./sixteenths { merge_product, split_number }
 import ./transform { Part, patch_rows }
 
-pub fn of_square(words: [u64], layout: Layout, prime: PrimeIndex, edit rows: [Row]) {
+// A function's `threads` is one of these. With the second, an idle core can take over some of a
+// prime's blocks. With the first, it's built without a parallel loop, so it never allocates.
+pub const this_thread = 0
+pub const any_threads = 1
+
+// A block that's shorter than this isn't worth moving to another core.
+const least_shared_rows = 512
+
+pub fn of_square<threads>(words: [u64], layout: Layout, prime: PrimeIndex, edit rows: [Row]) {
   scale = columns.scale(layout, prime)
   split_number(words, layout, prime, edit rows)
-  each_part(
+  each_part<threads>(
     edit rows,
     layout,
     prime,
@@ -22,7 +31,7 @@ pub fn of_square(words: [u64], layout: Layout, prime: PrimeIndex, edit rows: [Ro
 
 // Each block of the factor's spectrum is made in `spare`, and used while it's still in a cache.
 // If `spare` has room for only some of the blocks, the factor is cut again for each lot of them.
-pub fn of_product(
+pub fn of_product<threads>(
   factor: [u64],
   other: [u64],
   layout: Layout,
@@ -33,22 +42,27 @@ pub fn of_product(
   scale = columns.scale(layout, prime)
   size = rows.size
   split_number(other, layout, prime, edit rows)
-  each_part(edit rows, layout, prime, (part, edit block) => {
-    at = part.start % spare.size
-    if at == 0 {
-      split_number(factor, layout, prime, edit spare.first_items(size - part.start), part.start)
-    }
-
-    edit spectrum = spare[at..at + block.size]
-    transform.to_spectrum(edit spectrum, part, scale)
-    transform.convolve(edit block, spectrum, part)
-  })
+  for start in 0..size by spare.size {
+    edit lot = rows[start..min(start + spare.size, size)]
+    edit factor_lot = spare[..lot.size]
+    split_number(factor, layout, prime, edit factor_lot, start)
+    first = Part { prime, start, block_rows: layout.shape.block_rows() }
+    each_pair_of_parts<threads>(
+      edit lot,
+      edit factor_lot,
+      first,
+      (part, edit block, edit spectrum) => {
+        transform.to_spectrum(edit spectrum, part, scale)
+        transform.convolve(edit block, spectrum, part)
+      },
+    )
+  }
 
   merge_product(edit rows, layout.shape.block_rows(), prime)
 }
 
 // Takes the factor as `find_spectrum` left it.
-pub fn of_slice(
+pub fn of_slice<threads>(
   spectrum: [Row],
   slice: [u64],
   layout: Layout,
@@ -56,33 +70,69 @@ pub fn of_slice(
   edit rows: [Row],
 ) {
   split_number(slice, layout, prime, edit rows)
-  each_part(edit rows, layout, prime, (part, edit block) => {
+  each_part<threads>(edit rows, layout, prime, (part, edit block) => {
     transform.convolve(edit block, spectrum[part.start..part.start + block.size], part)
   })
 
   merge_product(edit rows, layout.shape.block_rows(), prime)
 }
 
-pub fn find_spectrum(factor: [u64], layout: Layout, prime: PrimeIndex, edit spectrum: [Row]) {
+pub fn find_spectrum<threads>(
+  factor: [u64],
+  layout: Layout,
+  prime: PrimeIndex,
+  edit spectrum: [Row],
+) {
   require factor.size <= layout.factor_words, spectrum.size == layout.rows
 
   scale = columns.scale(layout, prime)
   split_number(factor, layout, prime, edit spectrum)
-  each_part(edit spectrum, layout, prime, (part, edit block) => {
+  each_part<threads>(edit spectrum, layout, prime, (part, edit block) => {
     transform.to_spectrum(edit block, part, scale)
   })
 }
 
 // Visits each of a transform's first blocks, or each patch if they're shorter than that.
-inline fn each_part(
+inline fn each_part<threads>(
   edit rows: [Row],
   layout: Layout,
   prime: PrimeIndex,
-  visit: fn(Part, edit [Row]),
+  visit: pure fn(Part, edit [Row]),
 ) {
   block_rows = layout.shape.block_rows()
+  if threads == any_threads {
+    if block_rows >= least_shared_rows {
+      return rows.parallel_chunks(block_rows, (start, edit block) => {
+        visit(Part { prime, start, block_rows }, edit block)
+      })
+    }
+  }
+
   size = max(block_rows, patch_rows)
   for start in 0..rows.size by size {
     visit(Part { prime, start, block_rows }, edit rows[start..min(start + size, rows.size)])
+  }
+}
+
+// The same, for the parts from `first` on of two transforms.
+inline fn each_pair_of_parts<threads>(
+  edit rows: [Row],
+  edit others: [Row],
+  first: Part,
+  visit: pure fn(Part, edit [Row], edit [Row]),
+) {
+  size = max(first.block_rows, patch_rows)
+  if threads == any_threads {
+    if size >= least_shared_rows {
+      return parallel.each_index(rows.size / size, k => {
+        part = Part { ..first, start: first.start + k * size }
+        visit(part, edit rows.chunk(k, size), edit others.chunk(k, size))
+      })
+    }
+  }
+
+  for k in 0..rows.size.ceil_div(size) {
+    part = Part { ..first, start: first.start + k * size }
+    visit(part, edit rows.chunk_up_to(k, size), edit others.chunk_up_to(k, size))
   }
 }

@@ -4,7 +4,7 @@
 import ./columns
 import ./layout { Layout }
 import ./primes { max_primes }
-import ./residues
+import ./residues { this_thread }
 import ./rows { Row }
 
 // Sets `product` to `factor * other`.
@@ -20,7 +20,12 @@ pub fn multiply(
   half = layout.operand_rows()
   if other.size > layout.slice_words {
     for prime in 0..layout.primes {
-      residues.find_spectrum(factor, layout, prime, edit scratch.chunk(prime, layout.rows))
+      residues.find_spectrum<this_thread>(
+        factor,
+        layout,
+        prime,
+        edit scratch.chunk(prime, layout.rows),
+      )
     }
 
     return multiply_kept(
@@ -38,9 +43,16 @@ pub fn multiply(
   for prime in 0..layout.primes {
     edit rest = scratch[prime * size..]
     if is_square {
-      residues.of_square(factor, layout, prime, edit rest[..size])
+      residues.of_square<this_thread>(factor, layout, prime, edit rest[..size])
     } else {
-      residues.of_product(factor, other, layout, prime, edit rest[..size], edit rest[size..])
+      residues.of_product<this_thread>(
+        factor,
+        other,
+        layout,
+        prime,
+        edit rest[..size],
+        edit rest[size..],
+      )
     }
   }
 
@@ -62,7 +74,7 @@ pub fn multiply_kept(
   each_slice(factor_size, other, layout, edit product, (slice, filled, edit sum) => {
     size = layout.rows_for(factor_size, slice.size)
     for prime in 0..layout.primes {
-      residues.of_slice(
+      residues.of_slice<this_thread>(
         spectra.chunk(prime, layout.rows),
         slice,
         layout,

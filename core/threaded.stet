@@ -8,7 +8,7 @@ import parallel
 import ./columns
 import ./layout { Layout }
 import ./primes { max_primes }
-import ./residues
+import ./residues { any_threads }
 import ./rows { Row, zero_row }
 import ./schoolbook
 import ./slices
@@ -46,10 +46,10 @@ pub fn multiply(factor: [u64], other: [u64], layout: Layout) -> List<u64> {
   parallel.each_index(layout.primes, prime => {
     var rows = List.filled(size, zero_row)
     if is_square {
-      residues.of_square(factor, layout, prime, edit rows)
+      residues.of_square<any_threads>(factor, layout, prime, edit rows)
     } else {
       var spare = List.filled(spare_rows(size, layout), zero_row)
-      residues.of_product(factor, other, layout, prime, edit rows, edit spare)
+      residues.of_product<any_threads>(factor, other, layout, prime, edit rows, edit spare)
     }
 
     shares[prime] = rows
@@ -79,7 +79,12 @@ pub fn spectra_of(factor: [u64], layout: Layout) -> List<Row> {
 
   var spectra = List.filled(layout.operand_rows(), zero_row)
   parallel.each_index(layout.primes, prime => {
-    residues.find_spectrum(factor, layout, prime, edit spectra.chunk(prime, layout.rows))
+    residues.find_spectrum<any_threads>(
+      factor,
+      layout,
+      prime,
+      edit spectra.chunk(prime, layout.rows),
+    )
   })
 
   spectra
@@ -103,7 +108,13 @@ pub fn multiply_kept(spectra: [Row], factor_size: Size, other: [u64], layout: La
   slices.each_slice(factor_size, other, layout, edit product, (slice, filled, edit sum) => {
     parallel.each_index(layout.primes, prime => {
       if shares[prime].is_empty() { shares[prime] = List.filled(size, zero_row) }
-      residues.of_slice(spectra.chunk(prime, layout.rows), slice, layout, prime, edit shares[prime])
+      residues.of_slice<any_threads>(
+        spectra.chunk(prime, layout.rows),
+        slice,
+        layout,
+        prime,
+        edit shares[prime],
+      )
     })
 
     add_columns(shares, layout, filled, edit sum)
