@@ -66,6 +66,9 @@ fn widest_shape(factor_words: FactorWords, count: ShapePrimes, log_length: LogLe
 // Below this, even planning a transform isn't worth the time.
 const least_transform_time = 2000.0
 
+// Threads wait for each other twice for each further slice. This is their time added together.
+const waiting_time = 20_000.0
+
 fn schoolbook_time(a_words: Size, b_words: Size) -> F64 { 1.1 * F64(a_words) * F64(b_words) }
 
 fn factor_time(chosen: Layout) -> F64 { transform_time(chosen, chosen.rows) }
@@ -73,8 +76,9 @@ fn factor_time(chosen: Layout) -> F64 { transform_time(chosen, chosen.rows) }
 fn slices_time(chosen: Layout, other_words: Size) -> F64 {
   rows = chosen.rows_for(chosen.factor_words, chosen.even_slice_words(other_words))
   recombine_time = 5.0 * F64(chosen.primes * rows)
-  F64(other_words.ceil_div(chosen.slice_words))
-    * (2.0 * transform_time(chosen, rows) + recombine_time)
+  slices = other_words.ceil_div(chosen.slice_words)
+  F64(slices) * (2.0 * transform_time(chosen, rows) + recombine_time)
+    + F64(max(slices - 1, 0)) * waiting_time
 }
 
 fn transform_time(chosen: Layout, rows: Int) -> F64 {
