@@ -94,6 +94,29 @@ test "every bit is set, and the primes have no bit to spare" {
   expect Plan.with_shape(ones.size, wider) fails :primes_too_small
 }
 
+// The same, for the most that the primes hold with no spare one.
+test "every bit is set, and the columns only just do without a spare prime" {
+  primes = each(2..=7)
+  log_terms = each(6, 7, 14, 15)
+  piece_bits = layout.widest_piece(primes, 1 << log_terms)
+  ones = operand(:ones, (piece_bits << log_terms) / 64)
+  plan = Plan.with_shape(ones.size, Shape { piece_bits, primes, log_length: log_terms + 1 })
+  expect plan.layout?.primes == primes
+  expect by_plan(plan, ones, ones) == plain.product_of_ones(ones.size, ones.size)
+}
+
+test "each width of piece that has code of its own is exact" (
+  piece_bits: layout.QuickBits,
+  sizes: (Words, Words),
+  patterns: (Pattern, Pattern),
+) {
+  a = operand(patterns.0, sizes.0, seed: piece_bits)
+  b = operand(patterns.1, 5 * sizes.1)
+  plan = Plan.with_shape(a.size, Shape { piece_bits, primes: 4, log_length: 9 })
+  expect by_plan(plan, a, b) == plain.product(a, b)
+  expect Factor.new(a, plan).multiply(b) == plain.product(a, b)
+}
+
 test "a plan announces two transforms of floats for each prime" {
   plan = Plan.with_shape(100, Shape { piece_bits: 80, primes: 4, log_length: 8 })
   expect plan.scratch_bytes() == 2 * 4 * 256 * 8

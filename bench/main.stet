@@ -23,23 +23,30 @@ fn measure(a_digits: Int, b_digits: Int) {
   var product = List.filled(a.size + b.size, u64(0))
   var scratch = Scratch.new(max(plan.scratch_bytes(), kept_plan.scratch_bytes() / 2))
 
-  fresh = best_time(product.size, () => plan.multiply_into(a, b, edit product, edit scratch))
+  single = best_time(product.size, () => plan.multiply_into(a, b, edit product, edit scratch))
+  check(a, b, product)
+
+  threaded = best_time(product.size, () => { product = hugemul.multiply(a, b) })
   check(a, b, product)
 
   product.fill(0)
   factor = Factor.new(a, kept_plan)
-  kept = best_time(product.size, () => factor.multiply_into(b, edit product, edit scratch))
+  factor.multiply_into(b, edit product, edit scratch)
+  check(a, b, product)
+
+  kept = best_time(product.size, () => { product = factor.multiply(b) })
   check(a, b, product)
 
   a.fill(u64.max_value())
   b.fill(u64.max_value())
   plan.multiply_into(a, b, edit product, edit scratch)
   check(a, b, product)
+  check(a, b, hugemul.multiply(a, b))
+  check(a, b[1..], hugemul.multiply(a, b[1..]))
 
   sizes = "{a_digits.with_commas()} by {b_digits.with_commas()} digits"
-  Console.print(
-    "{sizes}: {fresh} ms, {kept} ms if kept, {plan.scratch_bytes() / 1024} KiB of scratch"
-  )
+  times = "{threaded} ms, {kept} ms if kept, {single} ms on one thread"
+  Console.print("{sizes}: {times}, {plan.scratch_bytes() / 1024} KiB of scratch")
 }
 
 fn main() -> u8 {

@@ -1,6 +1,7 @@
 #!/bin/sh
-# The other tests run vector code a lane at a time. This runs the real instructions, at both widths,
-# on up to ten million digits. The benchmark fails if any of its products is wrong.
+# The other tests run vector code a lane at a time, on one thread. This runs the real instructions, at
+# both widths and on real threads, on up to ten million digits. The benchmark fails if any of its
+# products is wrong.
 set -e
 
 folder=$(mktemp -d)
