@@ -1,15 +1,20 @@
 // Cuts a number into pieces, and takes each piece modulo a prime.
 
-import ./digits { BatchWords, Digits, batch_rows }
+import ./butterflies { transposed }
+import ./digits { Digits, batch_rows, digit_in }
 import ./layout { PieceBits, max_piece_bits }
 import ./primes { PrimeIndex }
-import ./rows { Modulus, Row, zero_row }
+import ./rows { Modulus, Row, lanes, zero_row }
 
 // A tile from each sixteenth of a transform.
 pub type Strip = [Row; 16 * batch_rows]
 
+// The words of eight batches, with a batch in each lane, so that a digit is at the same place in
+// every lane. There's at least one more, for the last digit to read past.
+type Words = [[u64; lanes]; (max_piece_bits / lanes + 1) * lanes]
+
 // Sets the strip's tiles to the residues of batches `first`, `first + step` and so on, each at most
-// 0.5p. It leaves alone the tiles that would be past the number's end even if `first` were 0.
+// 0.5p. It may leave alone the tiles that would be past the number's end even if `first` were 0.
 pub simd fn cut(
   words: [u64],
   piece_bits: PieceBits,
@@ -20,22 +25,65 @@ pub simd fn cut(
 ) {
   digits = Digits.of(piece_bits)
   modulus = Modulus.of(prime)
-  var padded: BatchWords = [0; max_piece_bits + 1]
-  for tile in 0..words.size.ceil_div(step * piece_bits) {
-    start = min((first + tile * step) * piece_bits, words.size)
-    part = words[start..].first_items(piece_bits)
-    padded[..part.size].copy_from(part)
-    padded[part.size..piece_bits].fill(0)
-
-    // Horner's rule. Multiplying by a power of two is exact, and gives at most 2^48 * p.
-    var sums = [zero_row; batch_rows]
-    for j in reverse 0..digits.count {
-      base = Row.filled(F64(1 << digits.widths[j]))
-      for row in 0..batch_rows {
-        sums[row] = modulus.reduce(modulus.reduce(sums[row] * base) + digits.row(padded, row, j))
-      }
+  tiles = words.size.ceil_div(step * piece_bits)
+  var batches: Words = [[0; lanes]; (max_piece_bits / lanes + 1) * lanes]
+  for tile in 0..tiles by lanes {
+    for at in 0..=piece_bits by lanes {
+      load_across(
+        words,
+        (first + tile * step) * piece_bits + at,
+        step * piece_bits,
+        edit batches[at..at + lanes],
+      )
     }
 
-    for row in 0..batch_rows { strip[batch_rows * tile + row] = sums[row] }
+    for row in 0..batch_rows {
+      // Horner's rule. Multiplying by a power of two is exact, and gives at most 2^48 * p.
+      var sums = [zero_row; lanes]
+      for j in reverse 0..digits.count {
+        base = Row.filled(F64(1 << digits.widths[j]))
+        for k in 0..lanes {
+          digit = digit_across(
+            batches,
+            (lanes * row + k) * piece_bits + digits.starts[j],
+            digits.widths[j],
+          )
+          sums[k] = modulus.reduce(modulus.reduce(sums[k] * base) + digit)
+        }
+      }
+
+      rows = transposed(sums)
+      for k in 0..lanes { strip[batch_rows * (tile + k) + row] = rows[k] }
+    }
   }
+}
+
+// Sets lane k of eight rows to the words from `start + k * stride`, with zeros past the end.
+inline fn load_across(words: [u64], start: Size, stride: Size, edit rows: [[u64; lanes]]) {
+  require rows.size == lanes
+
+  var before = [[u64(0); lanes]; lanes], after = [[u64(0); lanes]; lanes]
+  for k in 0..lanes {
+    rest = words[min(start + k * stride, words.size)..]
+    if rest.size >= lanes {
+      for j in 0..lanes { before[k][j] = rest[j] }
+    } else if rest.size > 0 {
+      var padded = [u64(0); lanes]
+      padded[..rest.size].copy_from(rest)
+      before[k] = padded
+    }
+  }
+
+  for j in 0..lanes {
+    for k in 0..lanes { after[j][k] = before[k][j] }
+  }
+
+  for j in 0..lanes { rows[j] = after[j] }
+}
+
+inline fn digit_across(batches: Words, start: Size, width: digits.DigitBits) -> Row {
+  (low, high) = (batches[start / 64], batches[start / 64 + 1])
+  var lane = [0.0; lanes]
+  for k in 0..lanes { lane[k] = digit_in(low[k], high[k], start % 64, width) }
+  Row { lane }
 }

@@ -2,8 +2,8 @@
 // nearly equal width. Pieces are handled a *batch* at a time. A batch of 64 pieces of n bits is
 // exactly n words, and makes one tile of residues for each prime.
 
-import ./layout { PieceBits, max_piece_bits }
-import ./rows { Row, lanes, rounder }
+import ./layout { PieceBits }
+import ./rows { rounder }
 
 pub const batch_pieces = 64
 pub const batch_rows = 8
@@ -18,9 +18,6 @@ pub const max_piece_digits = 4
 pub type DigitBits = Int where 24 <= it <= max_digit_bits
 
 type DigitStart = Int where 0 <= it <= 3 * max_digit_bits
-
-// A batch's words, and one more for its last digit to read past.
-pub type BatchWords = [u64; max_piece_bits + 1]
 
 // Where a piece's digits are, with the lowest first. Only the first `count` are used.
 pub data Digits {
@@ -39,30 +36,13 @@ pub fn Digits.of(piece_bits: PieceBits) -> Digits {
   Digits { piece_bits, count, widths, starts }
 }
 
-// Returns digit `j` of each piece in one row of a batch. Only the loads are done a lane at a time.
-pub inline fn Digits.row(self, words: BatchWords, row: Int, j: Int) -> Row {
-  var low = [u64(0); lanes], high = [u64(0); lanes], lane = [0.0; lanes]
-  for k in 0..lanes {
-    at = @start_of(lanes * row + k, j) >> 6
-    (low[k], high[k]) = (words[at], words[at + 1])
-  }
-
-  for k in 0..lanes {
-    lane[k] = digit_in(low[k], high[k], @start_of(lanes * row + k, j) & 63, @widths[j])
-  }
-
-  Row { lane }
-}
-
-inline fn Digits.start_of(self, piece: Int, j: Int) -> Int { piece * @piece_bits + @starts[j] }
-
 // Returns the digit that starts at bit `start`. There has to be a word after the one that it starts
 // in.
 pub inline fn digit_at(words: [u64], start: Size, width: DigitBits) -> F64 {
   digit_in(words[start / 64], words[start / 64 + 1], start % 64, width)
 }
 
-inline fn digit_in(low: u64, high: u64, shift: Int, width: DigitBits) -> F64 {
+pub inline fn digit_in(low: u64, high: u64, shift: Int, width: DigitBits) -> F64 {
   digit = ((low >> shift) | ((high <<% 1) <<% (63 - shift))) & ((u64(1) << width) - 1)
 
   // This is F64(digit), which AVX2 has no vector instruction for.
