@@ -15,7 +15,7 @@ pub const this_thread = 0
 pub const any_threads = 1
 
 // A block that's shorter than this isn't worth moving to another core.
-const least_shared_rows = 512
+const least_shared_rows = 8 * patch_rows
 
 pub fn of_square<threads>(words: [u64], layout: Layout, prime: PrimeIndex, edit rows: [Row]) {
   scale = columns.scale(layout, prime)
@@ -123,7 +123,7 @@ inline fn each_pair_of_parts<threads>(
 ) {
   size = max(first.block_rows, patch_rows)
   if threads == any_threads {
-    if size >= least_shared_rows {
+    if first.block_rows >= least_shared_rows {
       return parallel.each_index(rows.size / size, k => {
         part = Part { ..first, start: first.start + k * size }
         visit(part, edit rows.chunk(k, size), edit others.chunk(k, size))
