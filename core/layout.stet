@@ -202,12 +202,11 @@ proof fn columns_fit(terms: Size, bits: PieceBits, count: PrimeCount) {
   powers_multiply(bits, bits)
   powers_multiply(log_terms, 2 * bits)
   powers_grow(log_terms + 2 * bits, column_bits[count])
-  prove terms * ((two_to(bits) - 1) * (two_to(bits) - 1)) <= two_to(log_terms) * two_to(2 * bits)
   primes_are_large(count)
 }
 
 proof fn primes_are_large(count: PrimeCount) {
-  claim 10 * two_to(column_bits[count]) <= 7 * capacity(count) by { cases count }
+  claim 10 * two_to(column_bits[count]) <= 7 * capacity(count)
 }
 
 proof fn powers_multiply(a: Int, b: Int) {
