@@ -38,6 +38,10 @@ pub simd fn cut(
     }
 
     for row in 0..batch_rows {
+      // The next strip will need the next batches. One is asked for with each row.
+      next = (first + 1 + (tile + row) * step) * piece_bits
+      for at in lanes..piece_bits + 2 * lanes by lanes { words.prefetch(next + at) }
+
       // Horner's rule. Multiplying by a power of two is exact, and gives at most 2^48 * p.
       var sums = [zero_row; lanes]
       for j in reverse 0..digits.count {
