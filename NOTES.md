@@ -4,7 +4,8 @@
 SPEC.md is a short brief. These are the choices that were made where it's silent.
 - **Signs and digits.** Numbers are unsigned, and are passed as 64-bit words. Signs and decimal text are left to the caller.
 - **What counts as scratch.** It's taken to mean the heap that a product uses besides its operands and its result. The stack isn't counted.
-- **Threads.** A product runs on one thread, because a parallel loop allocates memory that no plan could announce.
+- **Threads.** `multiply`, `Factor.new` and `factor.multiply` use several threads on long operands. What the runtime needs for its threads isn't counted as scratch. Both `multiply_into`s keep to the caller's thread, because they promise never to allocate, and a parallel loop can't promise that.
+- **A shape's primes.** `Plan.with_shape` allows 49 bits for each prime, and callers may count on that, but the primes have about 46. So where a shape's own primes couldn't hold its columns, its plan uses one more, and announces the scratch for it. `plan.shape()` still returns what was asked for. The planner's own shapes never need that.
 
 ## Rules that must always hold
 1. My product is the schoolbook product, word for word, even when every bit is set.
@@ -15,7 +16,9 @@ SPEC.md is a short brief. These are the choices that were made where it's silent
 6. What was left in my scratch or my output by earlier work never changes an answer.
 
 ## Other rules
-- A plan needs a little room to spare. It's accepted only if its column's terms, rounded up to a power of two, times 2^(2 × piece bits), are at most 2^(49 × primes − 1). So a shape within three bits of the limit may be refused though it would fit.
+- A shape is accepted only if its column's terms, rounded up to a power of two, times 2^(2 × piece bits), are at most 2^(49 × primes − 1).
+- The planner takes four primes, unless a factor is too long for them, which takes terabytes.
+- A plan from `Plan.new` may use as little as half of its shape's length, and announces only that.
 - A plan goes by the operands' sizes in words, and zeros on top count.
 - A plan that uses the schoolbook method has no shape, and announces no scratch.
 - A kept factor uses the schoolbook method for an operand so short that it's faster, whatever its plan's shape.
