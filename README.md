@@ -53,7 +53,7 @@ These are from bench/main.stet, on four cores of a shared Xeon with AVX-512. The
 
 `multiply` often needs less than is announced: half for a long square, and about two thirds for two operands of over 25 million digits.
 
-bench/load.stet times a long computation's mix of 10,412 products, of 1,000 to 100 million digits. It takes 0.75 s when the host is quiet and 1.5 to 3 s when it's busy. It peaks at 323 MB, of which 44 MB are operands.
+bench/load.stet times a long computation's mix of 10,412 products, of 1,000 to 100 million digits. It took 1.5 s on a busy host, and should take about half of that on a quiet one. It peaks at 323 MB, of which 44 MB are operands.
 
 ## What's proved
 - No plan exists, whether the planner's or yours, unless the product of the primes that it uses exceeds the largest possible column sum. So no column of any operands is changed by taking it modulo that product.
