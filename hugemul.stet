@@ -11,6 +11,7 @@ import ./core/rows { Row, row_bytes, zero_row }
 import ./core/schoolbook
 import ./core/slices
 import ./core/threaded
+import ./core/words { value }
 
 // The size of the operand that's transformed whole. It's at most 2^39 words, or 4 TiB, since the
 // primes allow no longer transform.
@@ -32,6 +33,7 @@ pub fn multiply(a: [u64], b: [u64]) -> List<u64> {
   require min(a.size, b.size) <= max_factor_words
 
   claim result.size == a.size + b.size
+  claim if Plan.new(a.size, b.size).shape() is none { value(result) == value(a) * value(b) }
 
   chosen = Plan.new(a.size, b.size).layout else return schoolbook.product_of(a, b)
   if a.size <= b.size { threaded.multiply(a, b, chosen) } else { threaded.multiply(b, a, chosen) }
@@ -89,6 +91,7 @@ pub fn Plan.multiply_into(self, a: [u64], b: [u64], edit product: [u64], edit sc
 
   claim never allocates
   claim scratch.bytes() == (old scratch).bytes()
+  claim if @shape() is none { value(product) == value(a) * value(b) }
 
   chosen = @layout else return schoolbook.multiply(a, b, edit product)
   (short, long) = if a.size <= b.size { (a, b) } else { (b, a) }
@@ -122,6 +125,7 @@ pub fn Factor.scratch_bytes(self) -> Size { @plan.operand_rows() * row_bytes }
 // allocates at most `scratch_bytes()`.
 pub fn Factor.multiply(self, other: [u64]) -> List<u64> {
   claim result.size == @words.size + other.size
+  claim if @layout_for(other) is none { value(result) == value(@words) * value(other) }
 
   chosen = @layout_for(other) else return schoolbook.product_of(@words, other)
   threaded.multiply_kept(@spectra, @words.size, other, chosen)
@@ -133,6 +137,7 @@ pub fn Factor.multiply_into(self, other: [u64], edit product: [u64], edit scratc
 
   claim never allocates
   claim scratch.bytes() == (old scratch).bytes()
+  claim if @layout_for(other) is none { value(product) == value(@words) * value(other) }
 
   if @layout_for(other) is some(chosen) {
     slices.multiply_kept(@spectra, @words.size, other, chosen, edit product, edit scratch.rows)

@@ -1,7 +1,9 @@
 // Long multiplication, which beats a transform while one operand is short.
 
+import ./words { place, value, value_of_one_more, value_of_zeros, value_splits, word_base }
+
 pub fn product_of(a: [u64], b: [u64]) -> List<u64> {
-  claim result.size == a.size + b.size
+  claim result.size == a.size + b.size and value(result) == value(a) * value(b)
 
   var product = List.filled(a.size + b.size, u64(0))
   multiply(a, b, edit product)
@@ -12,10 +14,26 @@ pub fn product_of(a: [u64], b: [u64]) -> List<u64> {
 pub fn multiply(a: [u64], b: [u64], edit product: [u64]) {
   require product.size == a.size + b.size
 
+  claim value(product) == value(a) * value(b)
+  claim never panics
+
   (short, long) = if a.size <= b.size { (a, b) } else { (b, a) }
   product[..long.size].fill(0)
+  proof value_of_zeros(product[..long.size])
   for at, word in short {
+    invariant value(product[..at + long.size]) == value(short[..at]) * value(long)
+
+    spec before = product[..at + long.size]
     product[at + long.size] = add_multiple(edit product[at..at + long.size], long, word)
+    spec after = product[..at + long.size]
+    proof {
+      value_splits(before, at)
+      value_splits(after, at)
+      prove after[..at] == before[..at]
+      value_of_one_more(product, at + long.size)
+      value_of_one_more(short, at)
+      words.places_multiply(at, long.size)
+    }
   }
 }
 
@@ -23,15 +41,30 @@ pub fn multiply(a: [u64], b: [u64], edit product: [u64]) {
 fn add_multiple(edit sum: [u64], words: [u64], factor: u64) -> u64 {
   require sum.size == words.size
 
+  claim value(sum) + place(sum.size) * result == value(old sum) + value(words) * factor
+
   var carry: u64 = 0
   for at, word in words {
+    invariant value(sum[..at]) + place(at) * carry
+      == value((old sum)[..at]) + value(words[..at]) * factor
+    invariant every i in at..sum.size { sum[i] == (old sum)[i] }
+
+    spec carry_in = carry
+    spec before = sum
     low = word *% factor
     with_sum = low +% sum[at]
     with_carry = with_sum +% carry
 
     // (2^64 - 1)^2 + 2 * (2^64 - 1) is 2^128 - 1, so the high word can't overflow.
     carry = word.mul_high(factor) + u64(with_sum < low) + u64(with_carry < with_sum)
+    prove with_carry + word_base * carry == word * factor + sum[at] + carry_in
     sum[at] = with_carry
+    proof {
+      prove sum[..at] == before[..at]
+      value_of_one_more(sum, at)
+      value_of_one_more(old sum, at)
+      value_of_one_more(words, at)
+    }
   }
 
   carry
