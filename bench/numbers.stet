@@ -24,8 +24,10 @@ pub fn check(a: [u64], b: [u64], product: [u64]) {
 // A word holds 19.266 digits.
 pub fn words_for(digits: Int) -> Int { (digits * 1000).ceil_div(19_266) }
 
-pub fn noise(digits: Int, seed: u64) -> List<u64> {
-  var state = seed, words = List.filled(words_for(digits), u64(0))
+pub fn noise(digits: Int, seed: u64) -> List<u64> { noise_words(words_for(digits), seed) }
+
+pub fn noise_words(size: Size, seed: u64) -> List<u64> {
+  var state = seed, words = List.filled(size, u64(0))
   for edit word in words {
     state = state *% 6_364_136_223_846_793_005 +% 1_442_695_040_888_963_407
     word = state ^ (state >> 32)
