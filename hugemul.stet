@@ -5,7 +5,7 @@
 
 pub module
 
-import ./core/layout { Layout }
+import ./core/layout { Layout, has_room, is_within_allowance }
 import ./core/planner
 import ./core/rows { Row, row_bytes, zero_row }
 import ./core/schoolbook
@@ -63,6 +63,8 @@ pub fn Plan.for_keeping(factor_words: FactorWords, other_words: Size) -> Plan {
 
 // Makes a plan of your own choosing, unless it could give a wrong product.
 pub fn Plan.with_shape(factor_words: FactorWords, shape: Shape) -> Plan fails Refusal {
+  claim succeeds == (has_room(shape, factor_words) and is_within_allowance(shape, factor_words))
+  claim (fails :transform_too_short) == not has_room(shape, factor_words)
   claim if succeeds {
     result.factor_words == factor_words and result.shape() == shape
   }

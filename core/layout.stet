@@ -5,6 +5,8 @@
 // value. A transform only finds the columns modulo its primes and its length, so both have to be
 // large enough. A Layout can't be made unless they are.
 
+must only panic explicitly
+
 import ./primes { PrimeCount, max_log_length, max_primes, primes }
 import ./rows { lanes }
 import ./transform { min_log_length }
@@ -61,10 +63,22 @@ pub type Layout {
   claim pieces_in(@factor_words, @shape) + pieces_in(@slice_words, @shape) - 1 <= lanes * @rows
   claim lanes * @rows <= 1 << @shape.log_length
 
+  // The primes are the shape's own, and at most one more.
+  claim @shape.primes <= @primes <= @shape.primes + 1
+
 // Takes the longest slices that fit beside the factor.
 pub fn Layout.new(shape: Shape, factor_words: FactorWords) -> Layout fails Refusal {
+  claim succeeds == (has_room(shape, factor_words) and is_within_allowance(shape, factor_words))
+  claim (fails :transform_too_short) == not has_room(shape, factor_words)
   claim if succeeds {
     result.shape == shape and result.factor_words == factor_words
+  }
+
+  claim if succeeds { result.slice_words == longest_slice(shape, factor_words) }
+
+  // There's no spare prime if the shape's own would do with three bits to spare.
+  claim if succeeds and result.primes > shape.primes {
+    8 * column_ceiling(shape, factor_words) > capacity(shape.primes)
   }
 
   factor_pieces = shape.pieces(factor_words)
@@ -73,6 +87,12 @@ pub fn Layout.new(shape: Shape, factor_words: FactorWords) -> Layout fails Refus
 
   slice_words = room * shape.piece_bits / 64
   terms = min(factor_pieces, shape.pieces(slice_words))
+  proof {
+    term_bits_decide(terms, 2 * shape.piece_bits, 49 * shape.primes - 1)
+    term_bits_decide(terms, 2 * shape.piece_bits, column_bits[shape.primes])
+    primes_are_large(shape.primes)
+  }
+
   if 2 * shape.piece_bits + term_bits(terms) >= bits_allowed_per_prime * shape.primes {
     fail :primes_too_small
   }
@@ -155,6 +175,27 @@ pub spec fn largest_column(shape: Shape, a_words: Int, b_words: Int) -> Int {
   min(pieces_in(a_words, shape), pieces_in(b_words, shape)) * (largest_piece * largest_piece)
 }
 
+// A transform has to hold the factor times one word. An empty factor counts as one piece.
+pub spec fn has_room(shape: Shape, factor_words: Int) -> Bool {
+  max(pieces_in(factor_words, shape), 1) + pieces_in(1, shape) - 1 <= 1 << shape.log_length
+}
+
+// The most words that fit beside the factor.
+pub spec fn longest_slice(shape: Shape, factor_words: Int) -> Int {
+  ((1 << shape.log_length) + 1 - max(pieces_in(factor_words, shape), 1)) * shape.piece_bits / 64
+}
+
+// A little over the largest column of the factor times its longest slice.
+pub spec fn column_ceiling(shape: Shape, factor_words: Int) -> Int {
+  terms = min(pieces_in(factor_words, shape), pieces_in(longest_slice(shape, factor_words), shape))
+  max(terms, 1) * two_to(2 * shape.piece_bits)
+}
+
+// A shape is allowed 49 bits for each of its primes, less one.
+pub spec fn is_within_allowance(shape: Shape, factor_words: Int) -> Bool {
+  column_ceiling(shape, factor_words) <= two_to(49 * shape.primes - 1)
+}
+
 // The product of the first `count` primes. Residues tell apart all the numbers below it.
 pub spec fn capacity(count: Int) -> Int {
   if count <= 0 or count > primes.size { 1 } else { capacity(count - 1) * primes[count - 1] }
@@ -207,6 +248,27 @@ proof fn columns_fit(terms: Size, bits: PieceBits, count: PrimeCount) {
 
 proof fn primes_are_large(count: PrimeCount) {
   claim 10 * two_to(column_bits[count]) <= 7 * capacity(count)
+  claim 8 * two_to(column_bits[count]) >= capacity(count)
+}
+
+// Rounding the terms up to a power of two doesn't change how they compare with another power.
+proof fn term_bits_decide(terms: Size, bits: Int, limit: Int) {
+  require bits >= 0, limit >= 0
+
+  claim (term_bits(terms) + bits <= limit) == (max(terms, 1) * two_to(bits) <= two_to(limit))
+
+  spec log_terms = term_bits(terms)
+  shift_is_power(log_terms)
+  powers_multiply(log_terms, bits)
+  if log_terms + bits <= limit {
+    powers_grow(log_terms + bits, limit)
+  } else {
+    powers_grow(limit, log_terms + bits - 1)
+    if log_terms > 0 {
+      shift_is_power(log_terms - 1)
+      powers_multiply(log_terms - 1, bits)
+    }
+  }
 }
 
 proof fn powers_multiply(a: Int, b: Int) {
