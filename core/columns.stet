@@ -1,7 +1,9 @@
 // Turns the residues of a product's columns into its words, by whichever code suits the layout.
 
+must only panic explicitly
+
 import ./digits { low_digit_bits }
-import ./layout { Layout }
+import ./layout { Layout, quick_primes }
 import ./primes { PrimeIndex, primes }
 import ./quick_recombine
 import ./recombine
@@ -33,6 +35,17 @@ pub fn add(
   filled: Size,
   edit words: [u64],
 ) -> i128 {
+  proved require residues.size == layout.primes, filled <= words.size
+
+  // Either way of recombining has the primes and the pieces that the layout was accepted for.
+  claim before recombine.add_columns(rows, bits, _, _, _) {
+    rows.size == layout.primes and bits == layout.shape.piece_bits
+  }
+
+  claim before quick_recombine.add_columns(rows, bits, _, _, _) {
+    rows.size == layout.primes == quick_primes and bits == layout.shape.piece_bits
+  }
+
   if layout.quick_bits() is some(bits) {
     quick_recombine.add_columns(residues, bits, first, filled, edit words)
   } else {

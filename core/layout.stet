@@ -62,6 +62,10 @@ pub type Layout {
   // The last column comes before the transform wraps around.
   claim pieces_in(@factor_words, @shape) + pieces_in(@slice_words, @shape) - 1 <= lanes * @rows
   claim lanes * @rows <= 1 << @shape.log_length
+  claim @shape.can_stop_at(@rows)
+
+  // Each operand fits in the transform, even if the other is empty.
+  claim pieces_in(max(@factor_words, @slice_words), @shape) <= 1 << @shape.log_length
 
   // The primes are the shape's own, and at most one more.
   claim @shape.primes <= @primes <= @shape.primes + 1
@@ -104,7 +108,8 @@ pub fn Layout.new(shape: Shape, factor_words: FactorWords) -> Layout fails Refus
 
 // Returns the same layout, with no more room than an operand of this size needs.
 pub fn Layout.fitted_to(self, other_words: Size) -> Layout {
-  claim result.factor_words == @factor_words
+  claim result.shape == @shape and result.primes == @primes and result.factor_words == @factor_words
+  claim if other_words <= @slice_words { other_words <= result.slice_words }
 
   slice_words = @even_slice_words(other_words)
   Layout { ..self, slice_words, rows: @rows_for(@factor_words, slice_words) }
@@ -123,10 +128,18 @@ pub fn Layout.even_slice_words(self, other_words: Size) -> Size {
 pub fn Layout.rows_for(self, factor_words: Size, slice_words: Size) -> Size {
   require factor_words <= @factor_words, slice_words <= @slice_words
 
-  claim pieces_in(factor_words, @shape) + pieces_in(slice_words, @shape) - 1 <= lanes * result
+  claim @is_exact_for(factor_words, slice_words, result)
   claim 8 <= result <= @rows
 
+  // No fewer rows would do.
+  claim every rows in 0..result { not @is_exact_for(factor_words, slice_words, rows) }
+
   needed = (@shape.pieces(factor_words) + @shape.pieces(slice_words) + lanes - 2) / lanes
+  proof {
+    shorter_is_exact(self, @factor_words, @slice_words, factor_words, slice_words, @rows)
+    rounding_finds_stop(@shape, needed, @rows)
+  }
+
   min(max(needed, 8 * @shape.block_rows()).round_up(max(@shape.block_rows(), 8)), @rows)
 }
 
@@ -164,6 +177,21 @@ pub fn Shape.pieces(self, words: Size) -> Int {
   claim result == pieces_in(words, self)
 
   (64 * words + @piece_bits - 1) / @piece_bits
+}
+
+// Says that this many rows under each prime give every column of a factor times a slice, unchanged.
+// Whatever works out a product has to prove this of the sizes that it really has.
+pub spec fn Layout.is_exact_for(self, factor_words: Int, slice_words: Int, rows: Int) -> Bool {
+  0 <= factor_words <= @factor_words
+    and 0 <= slice_words <= @slice_words
+    and 10 * largest_column(@shape, factor_words, slice_words) <= 7 * capacity(@primes)
+    and pieces_in(factor_words, @shape) + pieces_in(slice_words, @shape) - 1 <= lanes * rows
+    and @shape.can_stop_at(rows)
+}
+
+// A shortened transform has 8 to 16 whole blocks, which make whole tiles.
+pub spec fn Shape.can_stop_at(self, rows: Int) -> Bool {
+  8 * @block_rows() <= rows <= @rows() and rows % @block_rows() == 0 and rows % 8 == 0
 }
 
 // The fewest pieces that have as many bits as the words do.
@@ -219,6 +247,48 @@ pub proof fn no_column_is_lost(layout: Layout, xs: [Int], ys: [Int]) {
   claim column(xs, ys) % capacity(layout.primes) == column(xs, ys)
 
   column_is_bounded(xs, ys, two_to(layout.shape.piece_bits) - 1)
+}
+
+// Rows that are enough for some operands are enough for shorter ones.
+pub proof fn shorter_is_exact(
+  layout: Layout,
+  a_words: Int,
+  b_words: Int,
+  less_a: Int,
+  less_b: Int,
+  rows: Int,
+) {
+  require layout.is_exact_for(a_words, b_words, rows),
+    0 <= less_a <= a_words,
+    0 <= less_b <= b_words
+
+  claim layout.is_exact_for(less_a, less_b, rows)
+
+  prove pieces_in(less_a, layout.shape) <= pieces_in(a_words, layout.shape)
+  prove pieces_in(less_b, layout.shape) <= pieces_in(b_words, layout.shape)
+}
+
+pub proof fn shorter_needs_fewer_rows(
+  layout: Layout,
+  factor_words: Size,
+  longer: Size,
+  shorter: Size,
+) {
+  require factor_words <= layout.factor_words, shorter <= longer <= layout.slice_words
+
+  spec most = layout.rows_for(factor_words, longer)
+  claim layout.rows_for(factor_words, shorter) <= most
+
+  shorter_is_exact(layout, factor_words, longer, factor_words, shorter, most)
+}
+
+// `most` is any place to stop that has the rows that are needed.
+proof fn rounding_finds_stop(shape: Shape, needed: Size, most: Int) {
+  require shape.can_stop_at(most), needed <= most
+
+  spec found = max(needed, 8 * shape.block_rows()).round_up(max(shape.block_rows(), 8))
+  claim shape.can_stop_at(found) and needed <= found <= most by { cases shape.log_length }
+  claim every rows in needed..found { not shape.can_stop_at(rows) } by { cases shape.log_length }
 }
 
 pub spec fn column(xs: [Int], ys: [Int]) -> Int {

@@ -1,6 +1,8 @@
 // Finds a product's columns modulo one prime. Each function fills as many rows as it's given, which
 // have to be those that the layout asks for.
 
+must only panic explicitly
+
 import parallel
 import ./columns
 import ./layout { Layout }
@@ -18,6 +20,8 @@ pub const any_threads = 1
 const least_shared_rows = 8 * patch_rows
 
 pub fn of_square<threads>(words: [u64], layout: Layout, prime: PrimeIndex, edit rows: [Row]) {
+  proved require prime < layout.primes, layout.is_exact_for(words.size, words.size, rows.size)
+
   scale = columns.scale(layout, prime)
   split_number(words, layout, prime, edit rows)
   each_part<threads>(
@@ -39,6 +43,11 @@ pub fn of_product<threads>(
   edit rows: [Row],
   edit spare: [Row],
 ) {
+  require spare.size > 0
+  proved require prime < layout.primes, layout.is_exact_for(factor.size, other.size, rows.size)
+  proved require spare.size >= rows.size
+    or spare.size % max(layout.shape.block_rows(), patch_rows) == 0
+
   scale = columns.scale(layout, prime)
   size = rows.size
   split_number(other, layout, prime, edit rows)
@@ -61,14 +70,18 @@ pub fn of_product<threads>(
   merge_product(edit rows, layout.shape.block_rows(), prime)
 }
 
-// Takes the factor as `find_spectrum` left it.
+// Takes a factor of `factor_size` words as `find_spectrum` left it.
 pub fn of_slice<threads>(
   spectrum: [Row],
+  factor_size: ProofOnly<Size>,
   slice: [u64],
   layout: Layout,
   prime: PrimeIndex,
   edit rows: [Row],
 ) {
+  proved require prime < layout.primes, layout.is_exact_for(factor_size, slice.size, rows.size)
+  proved require rows.size <= spectrum.size
+
   split_number(slice, layout, prime, edit rows)
   each_part<threads>(edit rows, layout, prime, (part, edit block) => {
     transform.convolve(edit block, spectrum[part.start..part.start + block.size], part)
@@ -84,6 +97,7 @@ pub fn find_spectrum<threads>(
   edit spectrum: [Row],
 ) {
   require factor.size <= layout.factor_words, spectrum.size == layout.rows
+  proved require prime < layout.primes
 
   scale = columns.scale(layout, prime)
   split_number(factor, layout, prime, edit spectrum)

@@ -7,7 +7,7 @@
 
 import ./butterflies { Tile, load, merge, split }
 import ./cut { Strip, cut }
-import ./layout { Layout }
+import ./layout { Layout, quick_primes }
 import ./primes { PrimeIndex }
 import ./quick_cut
 import ./rows { Modulus, Multiplier, Row, zero_row }
@@ -23,6 +23,13 @@ pub fn split_number(
   skip: Size = 0,
 ) {
   require layout.shape.pieces(words.size) <= layout.shape.length()
+  proved require prime < layout.primes
+
+  // Either way of cutting makes the pieces that the layout was accepted for.
+  claim before cut(_, bits, _, _, _, _) { bits == layout.shape.piece_bits }
+  claim before quick_cut.cut(_, bits, _, _, _, _) {
+    bits == layout.shape.piece_bits and prime < quick_primes
+  }
 
   (piece_bits, block_rows) = (layout.shape.piece_bits, layout.shape.block_rows())
   is_folded = words.size > block_rows * piece_bits
@@ -111,6 +118,8 @@ inline fn split_first(edit x: Tile, twiddles: Twiddles, modulus: Modulus) {
 // Replaces the first 8 to 16 blocks of a product, of up to 2.3p, with 16 times its columns. It
 // mustn't have more columns than that. Each is left at most 8p.
 pub fn merge_product(edit rows: [Row], block_rows: Size, prime: PrimeIndex) {
+  proved require 0 < 8 * block_rows <= rows.size <= 16 * block_rows and rows.size % block_rows == 0
+
   match rows.size / block_rows {
     8 => merge_blocks<8>(edit rows, prime)
     9 => merge_blocks<9>(edit rows, prime)

@@ -1,8 +1,10 @@
 // Multiplies by transforms, on one thread and in the caller's scratch. The factor is transformed
 // once, and the other operand a slice at a time.
 
+must only panic explicitly
+
 import ./columns
-import ./layout { Layout }
+import ./layout { Layout, shorter_needs_fewer_rows }
 import ./primes { max_primes }
 import ./residues { this_thread }
 import ./rows { Row }
@@ -16,6 +18,7 @@ pub fn multiply(
   edit scratch: [Row],
 ) {
   require factor.size <= layout.factor_words, product.size == factor.size + other.size
+  proved require scratch.size >= scratch_rows(factor.size, other.size, layout)
 
   half = layout.operand_rows()
   if other.size > layout.slice_words {
@@ -59,6 +62,17 @@ pub fn multiply(
   add_columns(scratch, size, layout, 0, edit product)
 }
 
+// One slice needs the factor under only one prime at a time.
+spec fn scratch_rows(factor_size: Size, other_size: Size, layout: Layout) -> Int {
+  require factor_size <= layout.factor_words
+
+  if other_size > layout.slice_words {
+    2 * layout.operand_rows()
+  } else {
+    (layout.primes + 1) * layout.rows_for(factor_size, other_size)
+  }
+}
+
 // Sets `product` to `other` times a factor of `factor_size` words. `spectra` has its spectrum under
 // each prime in turn.
 pub fn multiply_kept(
@@ -70,21 +84,48 @@ pub fn multiply_kept(
   edit scratch: [Row],
 ) {
   require factor_size <= layout.factor_words, spectra.size == layout.operand_rows()
+  require product.size == factor_size + other.size
+  require scratch.size
+    >= layout.primes * layout.rows_for(factor_size, layout.even_slice_words(other.size))
 
   each_slice(factor_size, other, layout, edit product, (slice, filled, edit sum) => {
-    size = layout.rows_for(factor_size, slice.size)
-    for prime in 0..layout.primes {
-      residues.of_slice<this_thread>(
-        spectra.chunk(prime, layout.rows),
-        slice,
-        layout,
-        prime,
-        edit scratch.chunk(prime, size),
-      )
-    }
-
-    add_columns(scratch, size, layout, filled, edit sum)
+    proof shorter_needs_fewer_rows(
+      layout,
+      factor_size,
+      layout.even_slice_words(other.size),
+      slice.size,
+    )
+    add_slice(spectra, factor_size, slice, layout, filled, edit sum, edit scratch)
   })
+}
+
+fn add_slice(
+  spectra: [Row],
+  factor_size: Size,
+  slice: [u64],
+  layout: Layout,
+  filled: Size,
+  edit sum: [u64],
+  edit scratch: [Row],
+) {
+  require factor_size <= layout.factor_words, slice.size <= layout.slice_words
+  require spectra.size == layout.operand_rows()
+  require scratch.size >= layout.primes * layout.rows_for(factor_size, slice.size)
+  proved require filled <= sum.size == factor_size + slice.size
+
+  size = layout.rows_for(factor_size, slice.size)
+  for prime in 0..layout.primes {
+    residues.of_slice<this_thread>(
+      spectra.chunk(prime, layout.rows),
+      proof_only(factor_size),
+      slice,
+      layout,
+      prime,
+      edit scratch.chunk(prime, size),
+    )
+  }
+
+  add_columns(scratch, size, layout, filled, edit sum)
 }
 
 // Calls `add` with each slice, and the words that its product goes in. Its second argument says how
@@ -113,6 +154,8 @@ pub inline fn each_slice(
 
 // `scratch` starts with `size` rows for each prime in turn.
 fn add_columns(scratch: [Row], size: Size, layout: Layout, filled: Size, edit sum: [u64]) {
+  proved require layout.primes * size <= scratch.size, filled <= sum.size
+
   var shares = [scratch; max_primes]
   for prime in 0..layout.primes { shares[prime] = scratch.chunk(prime, size) }
   _ = columns.add(shares[..layout.primes], layout, 0, filled, edit sum)

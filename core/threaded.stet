@@ -4,9 +4,11 @@
 // Each prime has a thread, which allocates its own rows. If the caller's thread cleared them all,
 // moving them between the cores' caches would take as long as the transforms do.
 
+must only panic explicitly
+
 import parallel
 import ./columns
-import ./layout { Layout }
+import ./layout { Layout, shorter_is_exact }
 import ./primes { max_primes }
 import ./residues { any_threads }
 import ./rows { Row, zero_row }
@@ -75,6 +77,8 @@ fn spare_rows(size: Size, layout: Layout) -> Size {
 
 // Returns the factor's spectrum under each prime in turn.
 pub fn spectra_of(factor: [u64], layout: Layout) -> List<Row> {
+  proved require factor.size <= layout.factor_words
+
   claim result.size == layout.operand_rows()
 
   var spectra = List.filled(layout.operand_rows(), zero_row)
@@ -105,11 +109,23 @@ pub fn multiply_kept(spectra: [Row], factor_size: Size, other: [u64], layout: La
   }
 
   var shares: Shares = [List<Row>(); max_primes]
+  kept_size: ProofOnly<Size> = proof_only(factor_size)
   slices.each_slice(factor_size, other, layout, edit product, (slice, filled, edit sum) => {
+    invariant every share in shares { share.is_empty() or share.size == size }
+
+    proof shorter_is_exact(
+      layout,
+      factor_size,
+      layout.even_slice_words(other.size),
+      factor_size,
+      slice.size,
+      size,
+    )
     parallel.each_index(layout.primes, prime => {
       if shares[prime].is_empty() { shares[prime] = List.filled(size, zero_row) }
       residues.of_slice<any_threads>(
         spectra.chunk(prime, layout.rows),
+        kept_size,
         slice,
         layout,
         prime,
