@@ -109,7 +109,10 @@ pub fn Layout.new(shape: Shape, factor_words: FactorWords) -> Layout fails Refus
 // Returns the same layout, with no more room than an operand of this size needs.
 pub fn Layout.fitted_to(self, other_words: Size) -> Layout {
   claim result.shape == @shape and result.primes == @primes and result.factor_words == @factor_words
-  claim if other_words <= @slice_words { other_words <= result.slice_words }
+  claim result.rows <= @rows
+
+  // The operand takes no more slices than before.
+  claim other_words.ceil_div(result.slice_words) <= other_words.ceil_div(@slice_words)
 
   slice_words = @even_slice_words(other_words)
   Layout { ..self, slice_words, rows: @rows_for(@factor_words, slice_words) }
@@ -118,6 +121,7 @@ pub fn Layout.fitted_to(self, other_words: Size) -> Layout {
 // Returns the size of an operand's slices, if they're as few and as even as they can be.
 pub fn Layout.even_slice_words(self, other_words: Size) -> Size {
   claim 1 <= result <= @slice_words
+  claim other_words.ceil_div(result) <= other_words.ceil_div(@slice_words)
 
   if other_words <= @slice_words { return max(other_words, 1) }
   other_words.ceil_div(other_words.ceil_div(@slice_words))

@@ -1,8 +1,13 @@
 // Chooses the fastest way to multiply. It only proposes shapes, and Layout decides whether each is
 // exact, so a mistake here can cost time but can't spoil a product.
 
+part proofs/planner
+
+must only panic explicitly
+
 import ./layout {
-  FactorWords, Layout, LogLength, Shape, ShapePrimes, max_quick_bits, quick_primes, widest_piece,
+  FactorWords, Layout, LogLength, Shape, ShapePrimes, has_room, max_quick_bits, quick_primes,
+  widest_piece,
 }
 import ./primes { max_log_length, max_primes }
 import ./transform { min_log_length }
@@ -10,9 +15,15 @@ import ./transform { min_log_length }
 // A factor that's kept is transformed only once, so that work isn't counted.
 pub type Use = once | kept
 
+// The planner is proved to find a transform if both operands have this many words. It takes one
+// for far fewer, but there the times are close.
+pub const surely_transformed_words = 1024
+
 // Returns none if the schoolbook method is the fastest.
 pub fn choose(factor_words: FactorWords, other_words: Size, use: Use) -> Layout? {
   claim if result is some(chosen) { chosen.factor_words == factor_words }
+  claim if result is some(chosen) { chosen.primes == chosen.shape.primes }
+  claim if is_long(factor_words, other_words) { result is not none }
 
   var best: Layout? = none, best_time = schoolbook_time(factor_words, other_words)
   if best_time <= least_transform_time { return none }
@@ -20,9 +31,27 @@ pub fn choose(factor_words: FactorWords, other_words: Size, use: Use) -> Layout?
   // More primes save few residues and cost more to recombine, so they're only for a factor that
   // four can hardly hold.
   for count in quick_primes..max_primes {
+    invariant if best is some(chosen) {
+      chosen.factor_words == factor_words and chosen.primes == chosen.shape.primes
+    }
+
+    invariant if is_long(factor_words, other_words) and best is none {
+      count == quick_primes and identical(best_time, schoolbook_time(factor_words, other_words))
+    }
+
     // Pieces are never wider than this, so no shorter transform has room for the factor.
     fewest_pieces = 64 * factor_words / widest_piece(count, 1)
-    for log_length in max(fewest_pieces.bit_width(), min_log_length)..=max_log_length {
+    for log_length in max(fewest_pieces.bit_width(), min_log_length)..max_log_length + 1 {
+      invariant if best is some(chosen) {
+        chosen.factor_words == factor_words and chosen.primes == chosen.shape.primes
+      }
+
+      invariant if is_long(factor_words, other_words) and best is none {
+        log_length <= roomy_log_length(factor_words)
+          and identical(best_time, schoolbook_time(factor_words, other_words))
+      }
+
+      proof if is_long(factor_words, other_words) { roomy_length_is_accepted(factor_words) }
       whole = Layout.new(widest_shape(factor_words, count, log_length), factor_words) catch _ {
         continue
       }
@@ -31,6 +60,16 @@ pub fn choose(factor_words: FactorWords, other_words: Size, use: Use) -> Layout?
       candidate = if use is :kept { whole } else { whole.fitted_to(other_words) }
       time = slices_time(candidate, other_words)
         + if use is :once { factor_time(candidate) } else { 0.0 }
+      proof if is_long(factor_words, other_words)
+          and best is none
+          and (whole.slice_words >= other_words or log_length == roomy_log_length(factor_words)) {
+        prove 1 << log_length <= 2 * factor_words
+        prove other_words.ceil_div(whole.slice_words) * factor_words
+          <= 9 * other_words + factor_words
+        long_slices_beat_schoolbook(candidate, other_words)
+        prove time < best_time
+      }
+
       if time < best_time { (best, best_time) = (candidate, time) }
 
       // Once one slice holds all of the other operand, more room only adds work.
@@ -50,6 +89,10 @@ pub fn beats_schoolbook(chosen: Layout, other_words: Size) -> Bool {
 
 // Wider pieces are fewer, so they cost less, unless they're too wide for the quick code.
 fn widest_shape(factor_words: FactorWords, count: ShapePrimes, log_length: LogLength) -> Shape {
+  claim result.primes == count and result.log_length == log_length
+  claim if Layout.new(result, factor_words) returns found { found.primes == count }
+  claim if has_room(result, factor_words) { Layout.new(result, factor_words) succeeds }
+
   // The factor and a slice share the transform, so the shorter has at most half of it. A short
   // factor has fewer pieces still, which can leave room for another bit or two in each.
   half = 1 << (log_length - 1)
@@ -81,6 +124,10 @@ fn slices_time(chosen: Layout, other_words: Size) -> F64 {
     + F64(max(slices - 1, 0)) * waiting_time
 }
 
-fn transform_time(chosen: Layout, rows: Int) -> F64 {
+fn transform_time(chosen: Layout, rows: Size) -> F64 {
   F64(chosen.primes) * (125.0 + 0.8 * F64(rows * chosen.shape.log_length))
+}
+
+pub spec fn is_long(a_words: Int, b_words: Int) -> Bool {
+  min(a_words, b_words) >= surely_transformed_words
 }

@@ -9,6 +9,25 @@ test "a short operand is multiplied by the schoolbook method" {
   expect choose(each(0, 1, 4), each(4, 1000, 1 << 56), :once) is none
 }
 
+test "operands too short for the proof get a transform too, from 200 words" {
+  for words in 200..surely_transformed_words {
+    for other_words in [words, words + 1, 3 * words, 1 << 20, 1 << 56] {
+      expect Use.all.all(use => choose(words, other_words, use) is not none)
+    }
+  }
+}
+
+test "a kept factor uses its spectra on operands as long as were expected, and not on one word" (
+  factor_words: FactorWords,
+  sizes: (Size, Size),
+) {
+  expected = max(sizes.0, 1024)
+  kept = chosen(max(factor_words, 1024), expected, :kept)
+  expect beats_schoolbook(kept, expected)
+  expect beats_schoolbook(kept, max(sizes.1, expected))
+  expect not beats_schoolbook(kept, 1)
+}
+
 // The worst case is just past a power of two, where a ninth of the rows is padding. Two transforms
 // of 4 floats for each 72-bit piece of both operands are then 8 times their size.
 test "balanced operands of any size get a transform, in at most 8 times their own memory" {
