@@ -269,3 +269,45 @@ test "a product that's shared out among threads is the same as one that isn't" {
   plan = Plan.with_shape(a.size, Shape { piece_bits, primes, log_length: 12 })
   expect Factor.new(a, plan).multiply(b) == by_plan(plan, a, b)
 }
+
+// Besides the result, that is.
+fn scratch_taken(a: [u64], b: [u64], work: fn() -> List<u64>) -> Int {
+  sim.bytes_allocated(() => { _ = work() }) - 8 * (a.size + b.size)
+}
+
+type SmallLogLength = Int where 6 <= it <= 11
+
+test "under any shape, no call allocates more than was announced" (
+  piece_bits: layout.PieceBits,
+  log_length: SmallLogLength,
+  sixty_fourths: (u8, u8, u8),
+) {
+  // The factor fills up to three quarters of the transform, and the other up to four of them.
+  words = (piece_bits << log_length) / 64
+  shape = Shape { piece_bits, primes: min((2 * piece_bits + log_length) / 49 + 1, 7), log_length }
+  plan = plan_or_none(words * (sixty_fourths.0 % 49) / 64, shape) else return
+  chosen = plan.layout else panic("a plan with a shape has a layout")
+  a = operand(:noise, max(plan.factor_words - sixty_fourths.1 % 4 * words / 8, 0), seed: 1)
+  b = operand(:noise, min(words * sixty_fourths.2 / 64, 9 * chosen.slice_words), seed: 2)
+  expect scratch_taken(a, b, () => threaded.multiply(a, b, chosen)) <= plan.scratch_bytes()
+
+  // It copies the words too, since they're used again here.
+  expect sim.bytes_allocated(() => { _ = Factor.new(a, plan) })
+    == 8 * a.size + plan.scratch_bytes() / 2
+  factor = Factor.new(a, plan)
+  expect scratch_taken(a, b, () => factor.multiply(b)) <= factor.scratch_bytes()
+}
+
+test "a long product has room for only a half or a quarter of its factor's spectrum" {
+  set_time_limit(120s)
+  (log_length, spare_blocks) = each((16, 9), (17, 8), (22, 4))
+  shape = Shape { piece_bits: 24, primes: 2, log_length }
+  plan = Plan.with_shape(5, shape)
+  chosen = plan.layout else panic("a plan with a shape has a layout")
+
+  // This needs nine of the sixteen blocks.
+  a = operand(:ones, 5)
+  b = List.filled((24 << log_length) / 128, full)
+  taken = scratch_taken(a, b, () => threaded.multiply(a, b, chosen))
+  expect taken == (9 + spare_blocks) * plan.scratch_bytes() / 32
+}

@@ -65,6 +65,11 @@ pub fn multiply(factor: [u64], other: [u64], layout: Layout) -> List<u64> {
 // Once a prime's rows outgrow a core's cache, cutting the factor again costs less than clearing and
 // filling more memory.
 fn spare_rows(size: Size, layout: Layout) -> Size {
+  proved require layout.shape.can_stop_at(size)
+
+  // So a prime never has more than the two transforms that were announced for it.
+  claim 0 < result <= size
+
   block_rows = layout.shape.block_rows()
   if block_rows < 1024 {
     size

@@ -1,0 +1,56 @@
+// Multiplies long operands once, in the way that its argument names, and fails if the process grew
+// by more than the result and the announced scratch. It's for test/memory.sh. A process has only
+// one peak, so each way needs a run of its own.
+
+import hugemul { Factor, Plan, Scratch }
+import unix { Process }
+import ../bench/numbers { check, noise }
+
+data TooMuchMemory { grown: Int, announced: Int }
+data NoPeak {}
+data NoSuchWay {}
+
+type Way = longest | sliced | kept | into
+
+// This allows for the runtime's threads, the program's code and partly used pages.
+const runtime_bytes = 16 << 20
+
+fn peak_bytes() -> Int {
+  :ok(_, _, peak) = Process.resource_usage() else fail NoPeak {}
+  peak
+}
+
+fn measure(a: [u64], b: [u64], announced: Int, multiply: fn() -> List<u64>) {
+  before = peak_bytes()
+  product = multiply()
+  grown = peak_bytes() - before - 8 * product.size
+  check(a, b, product)
+  Console.print("took {grown >> 20} MiB, of {announced >> 20} MiB announced")
+  if grown > announced + runtime_bytes { fail TooMuchMemory { grown, announced } }
+}
+
+fn main() {
+  [name] = Env.args() else fail NoSuchWay {}
+  way = Way.from_name(name) else fail NoSuchWay {}
+
+  // At 250 million digits, the planner has gone past the widths that have code of their own.
+  (a_digits, b_digits) = match way {
+    :longest => (250_000_000, 250_000_000)
+    :sliced | :kept => (20_000_000, 200_000_000)
+    :into => (50_000_000, 50_000_000)
+  }
+
+  a = noise(a_digits, 1)
+  b = noise(b_digits, 2)
+  plan = if way is :kept { Plan.for_keeping(a.size, b.size) } else { Plan.new(a.size, b.size) }
+  match way {
+    :longest | :sliced => measure(a, b, plan.scratch_bytes(), () => hugemul.multiply(a, b))
+    :kept => measure(a, b, 8 * a.size + plan.scratch_bytes(), () => Factor.new(a, plan).multiply(b))
+    :into => measure(a, b, plan.scratch_bytes(), () => {
+      var product = List.filled(a.size + b.size, u64(0))
+      var scratch = Scratch.new(plan.scratch_bytes())
+      plan.multiply_into(a, b, edit product, edit scratch)
+      product
+    })
+  }
+}

@@ -1,0 +1,11 @@
+#!/bin/sh
+# Measures the peak memory of long products on real threads, against what their plans announced.
+set -e
+
+folder=$(mktemp -d)
+trap 'rm -rf "$folder"' EXIT
+
+stet build checks/memory.stet -o "$folder/memory"
+for way in longest sliced kept into; do
+  STET_CORES=4 "$folder/memory" "$way"
+done
