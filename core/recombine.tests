@@ -61,7 +61,7 @@ fn check_sum(columns: [Nat], piece_bits: PieceBits, add: fn(Size, Size, edit [u6
     at = first * piece_bits
     carry = add(0, min(filled, at), edit product[..at])
     _ = add(first, max(filled - at, 0), edit product[at..])
-    schoolbook.add_carry(edit product[at..], carry)
+    _ = schoolbook.add_carry(edit product[at..], carry)
     expect Nat.from_limbs(product) == expected
   }
 }

@@ -1,6 +1,8 @@
 // Long multiplication, which beats a transform while one operand is short.
 
-import ./words { place, value, value_of_one_more, value_of_zeros, value_splits, word_base }
+import ./words {
+  place, value, value_after_store, value_of_one_more, value_of_zeros, value_splits, word_base,
+}
 
 pub fn product_of(a: [u64], b: [u64]) -> List<u64> {
   claim result.size == a.size + b.size and value(result) == value(a) * value(b)
@@ -38,7 +40,7 @@ pub fn multiply(a: [u64], b: [u64], edit product: [u64]) {
 }
 
 // Adds `words * factor` to `sum`, and returns the word that's carried out.
-fn add_multiple(edit sum: [u64], words: [u64], factor: u64) -> u64 {
+pub fn add_multiple(edit sum: [u64], words: [u64], factor: u64) -> u64 {
   require sum.size == words.size
 
   claim value(sum) + place(sum.size) * result == value(old sum) + value(words) * factor
@@ -70,13 +72,21 @@ fn add_multiple(edit sum: [u64], words: [u64], factor: u64) -> u64 {
   carry
 }
 
-// Adds `carry`, which may be negative, and drops whatever is carried out of the last word.
-pub fn add_carry(edit words: [u64], carry: i128) {
+// Adds `carry`, which may be negative, and returns what's carried out of the last word.
+pub fn add_carry(edit words: [u64], carry: i128) -> i128 {
+  claim value(words) + place(words.size) * result == value(old words) + carry
+
   var rest = carry
-  for edit word in words {
-    if rest == 0 { return }
-    rest += word
-    word = u64.wrap(rest)
+  for at in 0..words.size {
+    invariant value(words) + place(at) * rest == value(old words) + carry
+
+    if rest == 0 { return 0 }
+    rest += words[at]
+    proof value_after_store(words, at, u64.wrap(rest))
+    words[at] = u64.wrap(rest)
+    prove rest == words[at] + word_base * (rest >> 64)
     rest >>= 64
   }
+
+  rest
 }

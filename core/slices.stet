@@ -141,7 +141,8 @@ pub inline fn each_slice(
 
   slice_words = layout.even_slice_words(other.size)
   if other.is_empty() { product.fill(0) }
-  for start in 0..other.size by slice_words {
+  var start: Size = 0
+  while start < other.size {
     // The sum will be the factor times other[..end], so no carry leaves these words.
     end = min(start + slice_words, other.size)
     add(
@@ -149,6 +150,7 @@ pub inline fn each_slice(
       if start == 0 { 0 } else { factor_size },
       edit product[start..factor_size + end],
     )
+    start = end
   }
 }
 

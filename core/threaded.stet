@@ -4,6 +4,8 @@
 // Each prime has a thread, which allocates its own rows. If the caller's thread cleared them all,
 // moving them between the cores' caches would take as long as the transforms do.
 
+part proofs/threaded
+
 must only panic explicitly
 
 import parallel
@@ -14,6 +16,7 @@ import ./residues { any_threads }
 import ./rows { Row, zero_row }
 import ./schoolbook
 import ./slices
+import ./words { place, places_multiply, value, value_splits }
 
 // For a transform of fewer rows than this, other threads cost more than they save.
 const least_threaded_rows = 64
@@ -162,7 +165,48 @@ fn add_columns(shares: Shares, layout: Layout, filled: Size, edit sum: [u64]) {
     )
   })
 
-  for part in 1..count {
-    schoolbook.add_carry(edit sum[part * part_words..], carries[part - 1])
+  join_parts(edit sum, part_words, carries[..count])
+}
+
+// Adds the carry out of each part to the words after it, and drops what's carried out of them all.
+fn join_parts(edit sum: [u64], part_words: Size, carries: [i128]) {
+  require part_words > 0, carries.size == sum.size.ceil_div(part_words)
+
+  claim (value(sum) - total_of_parts(old sum, part_words, carries, carries.size)) % place(sum.size)
+    == 0
+
+  spec var dropped = 0
+  for part in 1..carries.size {
+    invariant value(sum) + place(sum.size) * dropped
+      == value(old sum) + carried(part_words, carries, part - 1)
+
+    start = part * part_words
+    spec before = sum
+    out = schoolbook.add_carry(edit sum[start..], carries[part - 1])
+    spec dropped += out
+    proof {
+      value_splits(before, start)
+      value_splits(sum, start)
+      prove sum[..start] == before[..start]
+      places_multiply(start, sum.size - start)
+    }
   }
+
+  proof parts_add_up(old sum, part_words, carries, carries.size)
+  proof if carries.size > 0 {
+    prove value(sum) - total_of_parts(old sum, part_words, carries, carries.size)
+      == place(sum.size) * (0 - dropped - carries[carries.size - 1])
+    multiple_has_no_remainder(place(sum.size), 0 - dropped - carries[carries.size - 1])
+  }
+}
+
+// What the first `count` parts are worth, each with the carry out of it.
+spec fn total_of_parts(words: [u64], part_words: Int, carries: [i128], count: Int) -> Int {
+  require part_words > 0, 0 <= count <= carries.size, (count - 1) * part_words < words.size
+
+  if count == 0 { return 0 }
+  start = (count - 1) * part_words
+  part = words[start..min(start + part_words, words.size)]
+  total_of_parts(words, part_words, carries, count - 1)
+    + place(start) * (value(part) + place(part.size) * carries[count - 1])
 }

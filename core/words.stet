@@ -52,3 +52,17 @@ pub proof fn value_of_zeros(words: [u64]) {
 
   claim value(words) == 0
 }
+
+pub proof fn value_after_store(words: [u64], at: Int, word: u64) {
+  require 0 <= at < words.size
+
+  spec after = words.with_item_at(at, word)
+  claim value(after) == value(words) + place(at) * (Int(word) - Int(words[at]))
+  claim place(at + 1) == word_base * place(at)
+
+  value_splits(words, at + 1)
+  value_splits(after, at + 1)
+  value_of_one_more(words, at)
+  value_of_one_more(after, at)
+  prove after[..at] == words[..at] and after[at + 1..] == words[at + 1..]
+}

@@ -1,0 +1,40 @@
+// Why joining the threads' parts loses no carry.
+
+part of threaded
+
+// What the carries out of the first `count` parts are worth, if those are all whole.
+spec fn carried(part_words: Int, carries: [i128], count: Int) -> Int {
+  require count <= carries.size
+
+  if count <= 0 {
+    0
+  } else {
+    carried(part_words, carries, count - 1) + place(count * part_words) * carries[count - 1]
+  }
+}
+
+proof fn parts_add_up(words: [u64], part_words: Int, carries: [i128], count: Int) {
+  require part_words > 0, 0 <= count <= carries.size, (count - 1) * part_words < words.size
+
+  spec end = min(count * part_words, words.size)
+  claim if count > 0 {
+    total_of_parts(words, part_words, carries, count)
+      == value(words[..end])
+        + carried(part_words, carries, count - 1)
+        + place(end) * carries[count - 1]
+  }
+
+  if count > 0 {
+    spec start = (count - 1) * part_words
+    parts_add_up(words, part_words, carries, count - 1)
+    value_splits(words[..end], start)
+    prove words[..end][..start] == words[..start] and words[..end][start..] == words[start..end]
+    places_multiply(start, end - start)
+  }
+}
+
+proof fn multiple_has_no_remainder(divisor: Int, times: Int) {
+  require divisor > 0
+
+  claim divisor * times % divisor == 0
+}
