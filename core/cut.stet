@@ -66,6 +66,10 @@ pub simd fn cut(
 inline fn load_across(words: [u64], start: Size, stride: Size, edit rows: [[u64; lanes]]) {
   require rows.size == lanes
 
+  claim every j in 0..lanes {
+    every k in 0..lanes { rows[j][k] == (words.get(start + k * stride + j) else 0) }
+  }
+
   var before = [[u64(0); lanes]; lanes], after = [[u64(0); lanes]; lanes]
   for k in 0..lanes {
     rest = words[min(start + k * stride, words.size)..]

@@ -4,7 +4,7 @@
 // just high - k * low. The factor's scale makes up for the division.
 
 import ./cut { Strip }
-import ./digits { batch_rows, low_digit_bits }
+import ./digits { batch_rows, is_digit, low_digit_bits }
 import ./layout { QuickBits, quick_primes }
 import ./primes { PrimeIndex, primes }
 import ./rows { Row, lanes }
@@ -80,18 +80,8 @@ inline fn cut_batch<bits>(words: [u64], k: F64, edit tile: [Row]) {
     var low = [0.0; lanes], high = [0.0; lanes]
     for j in 0..lanes {
       shift = (start + j * bits) % 64
-      in_first = u64.max_value() <<% shift
-      in_other = if shift + bits > 128 {
-        (u64(1) << 20) - 1
-      } else if shift + low_digit_bits < 64 {
-        in_first <<% low_digit_bits
-      } else {
-        0
-      }
-
-      low[j] = digit(first[j], middle[j], in_first, shift, low_digit_bits)
-      high[j] =
-        digit(other[j], middle[j], in_other, (shift + low_digit_bits) % 64, bits - low_digit_bits)
+      low[j] = above_origin(low_digit(first[j], middle[j], shift))
+      high[j] = above_origin(high_digit(other[j], middle[j], shift, bits))
     }
 
     residues[row] = Row { lane: low }.mul_add(Row.filled(-k), Row.filled((k - 1.0) * origin))
@@ -101,9 +91,40 @@ inline fn cut_batch<bits>(words: [u64], k: F64, edit tile: [Row]) {
   for row in 0..batch_rows { tile[row] = residues[row] }
 }
 
-// Returns `origin` plus a digit. The bits of `mask` come from `outer` and the rest from `middle`,
+inline fn above_origin(digit: u64) -> F64 { F64.from_bits(digit | origin.bits()) }
+
+// The piece starts at bit `shift` of `first`.
+inline fn low_digit(first: u64, middle: u64, shift: Int) -> u64 {
+  proved require 0 <= shift < 64
+
+  claim is_digit(result, first, middle, shift, low_digit_bits) by bits
+
+  digit(first, middle, u64.max_value() <<% shift, shift, low_digit_bits)
+}
+
+// `other` is the piece's third word if it has one, or else its first.
+inline fn high_digit(other: u64, middle: u64, shift: Int, bits: QuickBits) -> u64 {
+  proved require 0 <= shift < 64
+
+  spec start = shift + low_digit_bits
+  spec width = bits - low_digit_bits
+  claim if start < 64 { is_digit(result, other, middle, start, width) } by bits
+  claim if start >= 64 { is_digit(result, middle, other, start - 64, width) } by bits
+
+  in_other = if shift + bits > 128 {
+    (u64(1) << 20) - 1
+  } else if shift + low_digit_bits < 64 {
+    (u64.max_value() <<% shift) <<% low_digit_bits
+  } else {
+    0
+  }
+
+  digit(other, middle, in_other, (shift + low_digit_bits) % 64, bits - low_digit_bits)
+}
+
+// The bits of `mask` come from `outer` and the rest from `middle`,
 // and the digit starts at bit `shift` and wraps around.
-inline fn digit(outer: u64, middle: u64, mask: u64, shift: Int, width: Int) -> F64 {
+inline fn digit(outer: u64, middle: u64, mask: u64, shift: Int, width: Int) -> u64 {
   joined = middle ^ ((outer ^ middle) & mask)
-  F64.from_bits((joined.rotate_right(shift) & ((u64(1) << width) - 1)) | origin.bits())
+  joined.rotate_right(shift) & ((u64(1) << width) - 1)
 }
