@@ -9,10 +9,13 @@
 //
 // The first two terms go to the column's own piece, and the others to the next one.
 
+part proofs/quick_recombine
+
 import ./digits { batch_pieces, batch_rows, low_digit_bits }
 import ./layout { QuickBits }
 import ./primes { primes }
 import ./rows { Modulus, Multiplier, Row, lanes, zero_row }
+import ./words { place, value, value_after_store, value_of_one_more, word_base }
 
 type Ints = [Int; lanes]
 
@@ -21,6 +24,10 @@ type Pieces {
   low: [Ints; batch_rows + 1] = [[0; lanes]; batch_rows + 1],
   high: [Ints; batch_rows + 1] = [[0; lanes]; batch_rows + 1],
 }
+
+// A row of columns, as the sums that the formula above is made from. `second` is 11 v1 + 20 v2 +
+// 25 v3, `third` is 33 v2 + 68 v3, and `top` is v3.
+type Terms { sum: Ints, second: Ints, third: Ints, top: Ints }
 
 // The last lane of each is what the next piece has yet to get.
 type Spill { low: Ints = [0; lanes], high: Ints = [0; lanes], carry: Ints = [0; lanes] }
@@ -86,11 +93,23 @@ fn add_batches<bits>(residues: [[Row]], first: Size, filled: Size, edit words: [
 fn add_words(edit sum: [u64], words: [u64], carry_in: Bool) -> Bool {
   require words.size == sum.size
 
+  claim value(sum) + place(sum.size) * Int(result) == value(old sum) + value(words) + Int(carry_in)
+
   var carry = carry_in
   for at, word in words {
+    invariant value(sum) + place(at) * Int(carry)
+      == value(old sum) + value(words[..at]) + Int(carry_in)
+
+    spec before = sum
+    spec carried = Int(carry)
     partial = sum[at] +% word
     sum[at] = partial +% u64(carry)
     carry = (partial < word) | (sum[at] < partial)
+    proof {
+      prove sum[at] + word_base * Int(carry) == before[at] + word + carried
+      value_after_store(before, at, sum[at])
+      value_of_one_more(words, at)
+    }
   }
 
   carry
@@ -106,10 +125,17 @@ simd fn find_digits(
 ) {
   require residues.size == 4
 
+  claim pieces.are_in_range(bits)
+
   var strays = [0; lanes]
-  for start in 0..batch_rows by 4 {
+  for half in 0..2 {
+    invariant every row in 0..4 * half { pieces.are_watched(row, strays, bits) }
+
+    start = 4 * half
     v = mixed_radix(residues, batch_rows * batch + start)
     for row in 0..4 {
+      invariant every done in 0..start + row { pieces.are_watched(done, strays, bits) }
+
       (v0, v1, v2, v3) = (v[0][row], v[1][row], v[2][row], v[3][row])
       top = whole(v3 + origin)
       sum = whole((v0 + v1 + v2) + (v3 + origin))
@@ -121,26 +147,13 @@ simd fn find_digits(
       )
       third = whole(v3.mul_add(Row.filled(68.0), v2.mul_add(Row.filled(33.0), origin)))
 
-      // A column is under 2^183.1, so nothing here reaches 2^63. A guard would spoil the vector
-      // code.
-      var next = Spill {}, low = [0; lanes], high = [0; lanes]
-      for k in 0..lanes {
-        next.low[k] = third[k] *% (12 << (84 - bits))
-        next.high[k] = top[k] *% (2079 << (127 - low_digit_bits - bits))
-      }
-
-      (from_low, from_high) = (moved_up(spill.low, next.low), moved_up(spill.high, next.high))
-      for k in 0..lanes {
-        low[k] = sum[k] +% from_low[k]
-        high[k] = top[k] +% (second[k] <<% 2) +% from_high[k] +% (low[k] >> low_digit_bits)
-        next.carry[k] = high[k] >> (bits - low_digit_bits)
-      }
-
-      carried = moved_up(spill.carry, next.carry)
-      for k in 0..lanes {
-        low[k] = (low[k] & mask(low_digit_bits)) +% carried[k]
-        high[k] &= mask(bits - low_digit_bits)
-        strays[k] |= low[k]
+      (low, high, next) = place_terms(Terms { sum, second, third, top }, bits, spill)
+      spec before = strays
+      for k in 0..lanes { strays[k] |= low[k] }
+      prove every k in 0..lanes {
+        is_low_digit(strays[k]) == (is_low_digit(before[k]) and is_low_digit(low[k]))
+      } by {
+        or_shows_strays(before[k], low[k])
       }
 
       (pieces.low[start + row], pieces.high[start + row], spill) = (low, high, next)
@@ -148,8 +161,55 @@ simd fn find_digits(
   }
 
   var all_strays = 0
-  for k in 0..lanes { all_strays |= strays[k] }
+  for k in 0..lanes {
+    invariant is_low_digit(all_strays) == every j in 0..k { is_low_digit(strays[j]) }
+
+    proof or_shows_strays(all_strays, strays[k])
+    all_strays |= strays[k]
+  }
+
   if all_strays >> low_digit_bits != 0 { spill.carry[7] += ripple(edit pieces, bits) }
+}
+
+// Returns the low and high digits of a row of pieces, and what they spill. A low digit may still be
+// a little out of its range. A guard would spoil the vector code, so it wraps in place of one.
+inline fn place_terms(terms: Terms, bits: QuickBits, spill: Spill) -> (Ints, Ints, Spill) {
+  spec is_small = terms.are_small() and spill.is_small()
+
+  // Nothing wraps, and each piece with what it spills is its column with what it was given.
+  claim if is_small { result.2.is_small() }
+  claim if is_small {
+    every k in 0..lanes {
+      piece_of(result.0[k], result.1[k]) + (1 << bits) * result.2.worth(k)
+        == terms.column(k) + if k == 0 { spill.worth(lanes - 1) } else { result.2.worth(k - 1) }
+    }
+  } by {
+    cases bits
+  }
+
+  claim every digit in result.1 { 0 <= digit <= mask(bits - low_digit_bits) }
+
+  Terms { sum, second, third, top } = terms
+  var next = Spill {}, low = [0; lanes], high = [0; lanes]
+  for k in 0..lanes {
+    next.low[k] = third[k] *% (12 << (84 - bits))
+    next.high[k] = top[k] *% (2079 << (127 - low_digit_bits - bits))
+  }
+
+  (from_low, from_high) = (moved_up(spill.low, next.low), moved_up(spill.high, next.high))
+  for k in 0..lanes {
+    low[k] = sum[k] +% from_low[k]
+    high[k] = top[k] +% (second[k] <<% 2) +% from_high[k] +% (low[k] >> low_digit_bits)
+    next.carry[k] = high[k] >> (bits - low_digit_bits)
+  }
+
+  carried = moved_up(spill.carry, next.carry)
+  for k in 0..lanes {
+    low[k] = (low[k] & mask(low_digit_bits)) +% carried[k]
+    high[k] &= mask(bits - low_digit_bits)
+  }
+
+  (low, high, next)
 }
 
 // Returns v0 to v3 for four rows of columns. Their magnitudes are at most 0.5, 0.6 and 0.52 of
@@ -212,14 +272,32 @@ inline fn mask(bits: Int) -> Int { (1 << bits) - 1 }
 
 // Finishes the carries that ran further than one digit, and returns the one out of the batch.
 fn ripple(edit pieces: Pieces, bits: QuickBits) -> Int {
+  claim pieces.are_in_range(bits)
+  claim pieces.worth(bits, batch_pieces) + piece_place(bits, batch_pieces) * result
+    == (old pieces).worth(bits, batch_pieces)
+
   var carry = 0
   for piece in 0..batch_pieces {
+    invariant every i in 0..piece { pieces.is_in_range(i, bits) }
+    invariant every i in piece..batch_pieces { pieces.piece(i) == (old pieces).piece(i) }
+    invariant pieces.worth(bits, piece) + piece_place(bits, piece) * carry
+      == (old pieces).worth(bits, piece)
+
+    spec before = pieces
+    spec carry_in = carry
     (row, k) = (piece / lanes, piece % lanes)
     low = pieces.low[row][k] + carry
     high = pieces.high[row][k] + (low >> low_digit_bits)
     pieces.low[row][k] = low & mask(low_digit_bits)
     pieces.high[row][k] = high & mask(bits - low_digit_bits)
     carry = high >> (bits - low_digit_bits)
+    proof {
+      prove pieces.piece(piece) + (1 << bits) * carry == before.piece(piece) + carry_in by {
+        cases bits
+      }
+
+      same_pieces_are_worth_the_same(before, pieces, bits, piece)
+    }
   }
 
   carry

@@ -6,11 +6,14 @@
 // multiple of P. That sum is worked out a digit at a time, on the same grid of digits as the
 // pieces, so that neighboring columns line up and only the carry pass has to be serial.
 
+part proofs/recombine
+
 import ./digits { Digits, batch_pieces, batch_rows, digit_at, max_piece_digits }
 import ./layout { PieceBits }
 import ./primes { PrimeCount, PrimeIndex, max_primes, prime_bits, primes }
 import ./rows { Modulus, Row, lanes, rounder, zero_row }
 import ./schoolbook
+import ./words { place, value, value_after_store, word_base }
 
 // P has at most this many digits, so a column reaches no more pieces than that past its own.
 const max_column_digits = 16
@@ -152,6 +155,13 @@ inline fn steps_from(start: F64, x: F64) -> Int { Int.wrap(x.bits() -% start.bit
 
 // Adds a batch's digits and `carry` to its words, and returns the carry into the next batch.
 fn carry_into(edit words: [u64], sums: Sums, digits: Digits, carry: Int) -> Int {
+  proved require 1 <= words.size <= digits.piece_bits
+
+  claim if are_small(sums) {
+    value(words) + place(words.size) * result
+      == value(old words) + carry + digits_below(sums, digits, 64 * words.size)
+  }
+
   // `low` and `high` are the two words of a signed total that starts at words[at]. At most three
   // digits start in a word, so the magnitude of `high` stays under 2^57.
   var low = u64.wrap(carry), high = carry >> 63, at: Size = 0
@@ -160,25 +170,79 @@ fn carry_into(edit words: [u64], sums: Sums, digits: Digits, carry: Int) -> Int 
   // This is 64 pieces in all but the last batch. With a constant there, the loop is unrolled, and
   // slower.
   for piece in 0..(64 * words.size).ceil_div(digits.piece_bits) {
+    invariant at < words.size and 0 <= filled < 64 and 64 * at + filled == piece * digits.piece_bits
+    invariant if are_small(sums) { has_room_to_add(high, filled) }
+    invariant if are_small(sums) {
+      value(words) + place(at) * (low + word_base * high)
+        == value(old words) + carry + digits_below(sums, digits, 64 * at + filled)
+    }
+
     for j in 0..digits.count {
+      invariant at < words.size and 0 <= filled < 64
+      invariant 64 * at + filled
+        == piece * digits.piece_bits
+          + if j == digits.count { digits.piece_bits } else { digits.starts[j] }
+      invariant if are_small(sums) { has_room_to_add(high, filled) }
+      invariant if are_small(sums) {
+        value(words) + place(at) * (low + word_base * high)
+          == value(old words) + carry + digits_below(sums, digits, 64 * at + filled)
+      }
+
+      spec total = low + word_base * high
+      spec start = 64 * at + filled
+      spec shift = filled
       digit = sums[j][piece]
-      shifted = u64.wrap(digit) <<% filled
-      low = low +% shifted
-      high = high +% ((digit >> 1) >> (63 - filled)) +% Int(low < shifted)
+      (low, high) = add_shifted(low, high, digit, filled)
+      prove if are_small(sums) {
+        low + word_base * high == total + digit * (1 << shift) and has_room_to_add(high, shift + 24)
+      }
+
+      proof {
+        next_digit(sums, digits, piece, j, start + digits.widths[j])
+        next_digit(sums, digits, piece, j, min(start + digits.widths[j], 64 * words.size))
+        prove start / 64 == at and start % 64 == shift
+      }
+
+      spec reached = min(start + digits.widths[j], 64 * words.size)
+      spec wanted = value(old words) + carry + digits_below(sums, digits, reached)
+      prove if are_small(sums) {
+        value(words) + place(at) * (low + word_base * high) == wanted
+      }
+
       end = filled + digits.widths[j]
       filled = end & 63
       if end >= 64 {
         word = words[at] +% low
+        proof value_after_store(words, at, word)
+        prove word + word_base * Int(word < low) == words[at] + low
         words[at] = word
         high = high +% Int(word < low)
         at += 1
+        prove if are_small(sums) { value(words) + place(at) * high == wanted }
         if at == words.size { return high }
+        prove u64.wrap(high) + word_base * (high >> 63) == high
         (low, high) = (u64.wrap(high), high >> 63)
       }
     }
   }
 
   panic("a batch has more words than digits")
+}
+
+// Adds `digit * 2^shift` to the signed number that has these two words.
+inline fn add_shifted(low: u64, high: Int, digit: Int, shift: Int) -> (u64, Int) {
+  proved require 0 <= shift < 64
+
+  claim if -(1 << 56) <= digit <= 1 << 56 and -(1 << 62) <= high <= 1 << 62 {
+    result.0 + word_base * result.1 == low + word_base * high + digit * (1 << shift)
+      and -(1 << 56) <= result.1 - high <= 1 << 56
+  } by {
+    cases shift
+  }
+
+  shifted = u64.wrap(digit) <<% shift
+  sum = low +% shifted
+  (sum, high +% ((digit >> 1) >> (63 - shift)) +% Int(sum < shifted))
 }
 
 // Cuts P and the cofactors into digits, and returns how many P has. No cofactor reaches the last.

@@ -1,0 +1,95 @@
+// What quick recombining's digits stand for.
+
+part of quick_recombine
+
+spec fn piece_of(low: Int, high: Int) -> Int { low + (1 << low_digit_bits) * high }
+
+spec fn Pieces.piece(self, at: Int) -> Int {
+  require 0 <= at < batch_pieces
+
+  piece_of(@low[at / lanes][at % lanes], @high[at / lanes][at % lanes])
+}
+
+// `pack` needs this, as it puts the digits side by side without adding.
+spec fn Pieces.are_in_range(self, bits: QuickBits) -> Bool {
+  every at in 0..batch_pieces { @is_in_range(at, bits) }
+}
+
+spec fn Pieces.is_in_range(self, at: Int, bits: QuickBits) -> Bool {
+  require 0 <= at < batch_pieces
+
+  0 <= @low[at / lanes][at % lanes] < 1 << low_digit_bits
+    and 0 <= @high[at / lanes][at % lanes] < 1 << (bits - low_digit_bits)
+}
+
+// The number that the first `count` pieces make.
+spec fn Pieces.worth(self, bits: QuickBits, count: Int) -> Int {
+  require count <= batch_pieces
+
+  if count <= 0 {
+    0
+  } else {
+    @worth(bits, count - 1) + piece_place(bits, count - 1) * @piece(count - 1)
+  }
+}
+
+spec fn piece_place(bits: QuickBits, at: Int) -> Int {
+  if at <= 0 { 1 } else { (1 << bits) * piece_place(bits, at - 1) }
+}
+
+proof fn same_pieces_are_worth_the_same(a: Pieces, b: Pieces, bits: QuickBits, count: Int) {
+  require count <= batch_pieces, every at in 0..count { a.piece(at) == b.piece(at) }
+
+  claim a.worth(bits, count) == b.worth(bits, count)
+}
+
+spec fn Terms.column(self, k: Int) -> Int {
+  require 0 <= k < lanes
+
+  @sum[k]
+    + (@top[k] + 4 * @second[k]) * (1 << 41)
+    + 12 * @third[k] * (1 << 84)
+    + 2079 * @top[k] * (1 << 127)
+}
+
+spec fn Terms.are_small(self) -> Bool {
+  every k in 0..lanes {
+    is_near_origin(@sum[k])
+      and is_near_origin(@second[k])
+      and is_near_origin(@third[k])
+      and -1 <= @top[k] <= 17 << 41
+  }
+}
+
+// Floats are 1 apart for as far as this from `origin`.
+spec fn is_near_origin(n: Int) -> Bool { -(512 << 41) <= n <= 1536 << 41 }
+
+spec fn Spill.worth(self, k: Int) -> Int {
+  require 0 <= k < lanes
+
+  piece_of(@low[k], @high[k]) + @carry[k]
+}
+
+spec fn Spill.is_small(self) -> Bool {
+  -(1 << 60) <= @low[lanes - 1] <= 1 << 60
+    and -(1 << 60) <= @high[lanes - 1] <= 3 << 61
+    and -(1 << 30) <= @carry[lanes - 1] <= 1 << 30
+}
+
+spec fn is_low_digit(n: Int) -> Bool { 0 <= n < 1 << low_digit_bits }
+
+// A row's digits are in range, except for low ones that show in `strays`.
+spec fn Pieces.are_watched(self, row: Int, strays: Ints, bits: QuickBits) -> Bool {
+  require 0 <= row < batch_rows
+
+  every k in 0..lanes {
+    0 <= @high[row][k] < 1 << (bits - low_digit_bits)
+      and (is_low_digit(@low[row][k]) or not is_low_digit(strays[k]))
+  }
+}
+
+proof fn or_shows_strays(a: Int, b: Int) {
+  require Int.min_value() <= a <= Int.max_value(), Int.min_value() <= b <= Int.max_value()
+
+  claim is_low_digit(a | b) == (is_low_digit(a) and is_low_digit(b)) by bits
+}
