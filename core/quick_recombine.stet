@@ -39,7 +39,8 @@ const no_columns = [zero_row; 4]
 
 // Floats are 1 apart from 512 * 2^41 below this to 1536 * 2^41 above it. The sums that are added to
 // it are from -456 * 2^41 to 1456 * 2^41.
-const origin = Row.filled(F64(5 << 50))
+const whole_origin = 5 << 50
+const origin = Row.filled(F64(whole_origin))
 
 // `inverses[j][i]` is 1 / primes[i] modulo primes[j].
 const inverses = garner_inverses()

@@ -4,6 +4,8 @@
 // bits much faster than integers of that size. It may be negative, and needn't be fully reduced.
 // Comments give its magnitude as a multiple of the prime p. As p < 2^47, sums are exact up to 64p.
 
+part proofs/rows
+
 import ./primes { PrimeIndex, primes }
 
 pub const lanes = 8

@@ -21,6 +21,14 @@ pub const patch_rows = 64
 // 13 levels without that, and ends at most 11.6p.
 const least_reduced_rows = 4096
 
+// A row has two levels inside it. What comes out can be multiplied by a spectrum of 0.63p.
+claim 63 * grown(4000, (least_reduced_rows / 2).trailing_zeros() + 2) <= 100 * 7700
+
+// The most that a row can be, in thousandths of p, after each level has added a root's product.
+spec fn grown(size: Int, levels: Int) -> Int {
+  if levels <= 0 { size } else { grown(size + 500 + size.ceil_div(90), levels - 1) }
+}
+
 const most_prefetched_rows = 8192
 
 // Says which part of a transform some rows are. They start at row `start`, and have been split into

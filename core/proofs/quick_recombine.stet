@@ -46,23 +46,23 @@ proof fn same_pieces_are_worth_the_same(a: Pieces, b: Pieces, bits: QuickBits, c
 spec fn Terms.column(self, k: Int) -> Int {
   require 0 <= k < lanes
 
-  @sum[k]
-    + (@top[k] + 4 * @second[k]) * (1 << 41)
-    + 12 * @third[k] * (1 << 84)
-    + 2079 * @top[k] * (1 << 127)
+  column_of(@sum[k], @second[k], @third[k], @top[k])
+}
+
+spec fn column_of(sum: Int, second: Int, third: Int, top: Int) -> Int {
+  sum + (top + 4 * second) * (1 << 41) + 12 * third * (1 << 84) + 2079 * top * (1 << 127)
 }
 
 spec fn Terms.are_small(self) -> Bool {
-  every k in 0..lanes {
-    is_near_origin(@sum[k])
-      and is_near_origin(@second[k])
-      and is_near_origin(@third[k])
-      and -1 <= @top[k] <= 17 << 41
-  }
+  every k in 0..lanes { are_small_terms(@sum[k], @second[k], @third[k], @top[k]) }
 }
 
-// Floats are 1 apart for as far as this from `origin`.
-spec fn is_near_origin(n: Int) -> Bool { -(512 << 41) <= n <= 1536 << 41 }
+spec fn are_small_terms(sum: Int, second: Int, third: Int, top: Int) -> Bool {
+  is_near_origin(sum) and is_near_origin(second) and is_near_origin(third) and 0 <= top <= 17 << 41
+}
+
+// Floats are 1 apart at `origin` plus this, so `whole` counts them rightly.
+spec fn is_near_origin(n: Int) -> Bool { 1 << 52 <= whole_origin + n <= 1 << 53 }
 
 spec fn Spill.worth(self, k: Int) -> Int {
   require 0 <= k < lanes
@@ -92,4 +92,25 @@ proof fn or_shows_strays(a: Int, b: Int) {
   require Int.min_value() <= a <= Int.max_value(), Int.min_value() <= b <= Int.max_value()
 
   claim is_low_digit(a | b) == (is_low_digit(a) and is_low_digit(b)) by bits
+}
+
+// Any column that a layout allows is equal to its terms, and they're small enough. The digits have
+// the magnitudes that `mixed_radix` gives them, which are only tested.
+pub proof fn terms_make_the_column(v0: Int, v1: Int, v2: Int, v3: Int) {
+  spec column = v0 + primes[0] * (v1 + primes[1] * (v2 + primes[2] * v3))
+  spec sum = v0 + v1 + v2 + v3
+  spec second = 11 * v1 + 20 * v2 + 25 * v3
+  spec third = 33 * v2 + 68 * v3
+
+  require 0 <= 10 * column <= 7 * layout.capacity(layout.quick_primes)
+  require 2 * max(v0, -v0) <= primes[0] + 2, 10 * max(v1, -v1) <= 6 * primes[1]
+  require 100 * max(v2, -v2) <= 52 * primes[2]
+
+  claim column_of(sum, second, third, v3) == column
+  claim are_small_terms(sum, second, third, v3)
+
+  // So `mixed_radix` can tell v3 from its residue.
+  claim 0 <= 100 * v3 <= 71 * primes[3]
+
+  prove layout.capacity(4) == primes[0] * primes[1] * primes[2] * primes[3]
 }

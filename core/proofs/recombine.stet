@@ -48,3 +48,14 @@ proof fn next_digit(sums: Sums, digits: Digits, piece: Int, j: Int, end: Int) {
     prove digit_starting_at(sums, digits, start) == sums[j][piece]
   }
 }
+
+// The bounds that `add_digits` counts on, for a digit of this width. A share is at most half its
+// prime, a rounding at most half a step, and the excess at most half the count of primes.
+pub proof fn totals_stay_evenly_spaced(width: digits.DigitBits) {
+  spec high_steps = primes.sum() / 2 + 2 * max_primes
+  spec low_steps = max_primes * (1 << (width - 1)) + max_primes / 2 * (1 << width)
+  claim high_steps <= 1 << 51 and low_steps <= 1 << 51
+
+  // Each digit of a piece gets at most one of each from every place, so `are_small` holds.
+  claim max_column_digits * (high_steps + low_steps) <= 1 << 56
+}
