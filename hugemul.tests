@@ -229,6 +229,19 @@ test "a call that doesn't match its plan panics, and gives no wrong answer" {
   }) fails tasks.StopReport { reason: :panic, .. }
 }
 
+test "a call that doesn't match its kept factor panics too" {
+  sim.allow_panics(1)
+  misuse = each(Misuse.all)
+  plan = Plan.for_keeping(200, 200)
+  a = operand(:ones, 200 + Int(misuse is :long_factor))
+  product_size = 2 * a.size + Int(misuse is :long_product) - Int(misuse is :short_product)
+  bytes = plan.scratch_bytes() / 2 - Int(misuse is :short_scratch)
+  expect tasks.isolated(() => {
+    var product = operand(:zeros, product_size), scratch = Scratch.new(bytes)
+    Factor.new(a, plan).multiply_into(a, edit product, edit scratch)
+  }) fails tasks.StopReport { reason: :panic, .. }
+}
+
 test "a product allocates its result and no more than the announced scratch" {
   // A short product needs room for the factor under only one of its four primes at a time.
   (a_words, b_words, eighths) = each((3, 500, 8), (200, 200, 5), (100, 20_000, 8), (5000, 7000, 8))

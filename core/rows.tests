@@ -50,3 +50,32 @@ test "reducing keeps the residue, and leaves half the prime" (seed: Int, prime: 
     }
   }
 }
+
+// The quotient is then as near as it can be to rounding the other way.
+test "a product that lies halfway between two multiples of the prime" (
+  seed: Int,
+  prime: PrimeIndex,
+) {
+  var rng = random.new(seed), x = zero_row
+  p = primes[prime]
+  by = p / 2 - rng.below(p / 100)
+  for k in 0..lanes {
+    halfway = primes.times(p / 2 + k - 3, primes.inverse(by, prime), prime)
+    x.lane[k] = F64(halfway + if k % 2 == 0 { 14 * p } else { -15 * p })
+  }
+
+  product = Modulus.of(prime).product(x, Row.filled(F64(by)))
+  expect is_within(product, 0.5 + 7.5 / 46.0, prime)
+  for k in 0..lanes { expect residue(product.lane[k], prime) == p / 2 + k - 3 }
+}
+
+test "reducing is exact on a residue times 2^48, as cutting needs" (seed: Int, prime: PrimeIndex) {
+  var rng = random.new(seed)
+  x = any_row(edit rng, prime, 1.0)
+  reduced = Modulus.of(prime).reduce(x * F64(1 << 48))
+  expect is_within(reduced, 0.54, prime)
+  for k in 0..lanes {
+    expect residue(reduced.lane[k], prime)
+      == primes.times(residue(x.lane[k], prime), 1 << 48, prime)
+  }
+}

@@ -47,3 +47,30 @@ test "the largest blocks are merged exactly, and stay within the bound" (
     }
   }
 }
+
+// The ranges are those of a quick cut's residues, added or taken apart, and of the usual cut's.
+test "the first split stays within its bound, with each row at either end of its range" {
+  prime = each(0..primes.max_primes)
+  (low, high) = each((-2.0, 0.5), (-1.25, 1.25), (0.0, 2.5))
+  modulus = Modulus.of(prime)
+  roots = forward_roots[prime]
+  var rng = random.new(prime)
+  for ends in 0..256 {
+    var x = [zero_row; 8]
+    for j in 0..8 {
+      for k in 0..lanes {
+        inward = 0.02 * F64(k) * rng.float()
+        x[j].lane[k] =
+          (modulus.p * if (ends >> j) & 1 == 0 { low + inward } else { high - inward }).trunc()
+      }
+    }
+
+    var usual = copy x
+    split_first(edit x, roots.of_block(roots.seed(0, modulus), modulus), modulus)
+    split(edit usual, roots.of_block(roots.seed(0, modulus), modulus), modulus)
+    for j in 0..8 {
+      expect is_within(x[j], 3.6, prime)
+      expect (x[j] - usual[j]).lane.all(difference => residue(difference, prime) == 0)
+    }
+  }
+}

@@ -4,6 +4,10 @@ fn table_for(prime: PrimeIndex, direction: Direction) -> Roots {
   if direction is :forward { forward_roots[prime] } else { inverse_roots[prime] }
 }
 
+pub fn root_of_block(block: Int, prime: PrimeIndex) -> Int {
+  root(block, roots_of_bits(prime, :forward), prime)
+}
+
 test "the roots of a block's halves square to its own root and to minus that" {
   prime = each(0..max_primes)
   bit_roots = roots_of_bits(prime, :forward)
