@@ -36,6 +36,8 @@ pub fn add(
   edit words: [u64],
 ) -> i128 {
   proved require residues.size == layout.primes, filled <= words.size
+  proved require every rows in residues { rows.size == residues[0].size }
+  proved require layout.shape.can_stop_at(residues[0].size)
 
   // Either way of recombining has the primes and the pieces that the layout was accepted for.
   claim before recombine.add_columns(rows, bits, _, _, _) {

@@ -1,6 +1,8 @@
 // Finds a product's columns modulo one prime. Each function fills as many rows as it's given, which
 // have to be those that the layout asks for.
 
+part proofs/residues
+
 must only panic explicitly
 
 import parallel
@@ -52,6 +54,7 @@ pub fn of_product<threads>(
   size = rows.size
   split_number(other, layout, prime, edit rows)
   for start in 0..size by spare.size {
+    proof lot_is_a_run(layout.shape, size, start, spare.size)
     edit lot = rows[start..min(start + spare.size, size)]
     edit factor_lot = spare[..lot.size]
     split_number(factor, layout, prime, edit factor_lot, start)
@@ -113,10 +116,15 @@ inline fn each_part<threads>(
   prime: PrimeIndex,
   visit: pure fn(Part, edit [Row]),
 ) {
+  proved require layout.shape.can_stop_at(rows.size)
+
   block_rows = layout.shape.block_rows()
+  spec total = rows.size
+  proof lot_is_a_run(layout.shape, total, 0, total)
   if threads == any_threads {
     if block_rows >= least_shared_rows {
       return rows.parallel_chunks(block_rows, (start, edit block) => {
+        proof part_is_whole(Part { prime, start, block_rows }, 0, total)
         visit(Part { prime, start, block_rows }, edit block)
       })
     }
@@ -124,6 +132,7 @@ inline fn each_part<threads>(
 
   size = max(block_rows, patch_rows)
   for start in 0..rows.size by size {
+    proof part_is_whole(Part { prime, start, block_rows }, 0, total)
     visit(Part { prime, start, block_rows }, edit rows[start..min(start + size, rows.size)])
   }
 }
@@ -135,11 +144,19 @@ inline fn each_pair_of_parts<threads>(
   first: Part,
   visit: pure fn(Part, edit [Row], edit [Row]),
 ) {
+  proved require is_run_of_parts(first.block_rows, first.start, rows.size), others.size == rows.size
+
+  spec total = rows.size
   size = max(first.block_rows, patch_rows)
   if threads == any_threads {
     if first.block_rows >= least_shared_rows {
       return parallel.each_index(rows.size / size, k => {
         part = Part { ..first, start: first.start + k * size }
+        proof {
+          index_splits(k, 0, size)
+          part_is_whole(part, first.start, total)
+        }
+
         visit(part, edit rows.chunk(k, size), edit others.chunk(k, size))
       })
     }
@@ -147,6 +164,11 @@ inline fn each_pair_of_parts<threads>(
 
   for k in 0..rows.size.ceil_div(size) {
     part = Part { ..first, start: first.start + k * size }
+    proof {
+      index_splits(k, 0, size)
+      part_is_whole(part, first.start, total)
+    }
+
     visit(part, edit rows.chunk_up_to(k, size), edit others.chunk_up_to(k, size))
   }
 }

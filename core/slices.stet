@@ -157,6 +157,7 @@ pub inline fn each_slice(
 // `scratch` starts with `size` rows for each prime in turn.
 fn add_columns(scratch: [Row], size: Size, layout: Layout, filled: Size, edit sum: [u64]) {
   proved require layout.primes * size <= scratch.size, filled <= sum.size
+  proved require layout.shape.can_stop_at(size)
 
   var shares = [scratch; max_primes]
   for prime in 0..layout.primes { shares[prime] = scratch.chunk(prime, size) }

@@ -117,9 +117,8 @@ pub fn multiply_kept(spectra: [Row], factor_size: Size, other: [u64], layout: La
   }
 
   var shares: Shares = [List<Row>(); max_primes]
-  kept_size: ProofOnly<Size> = proof_only(factor_size)
   slices.each_slice(factor_size, other, layout, edit product, (slice, filled, edit sum) => {
-    invariant every share in shares { share.is_empty() or share.size == size }
+    invariant are_empty_or_sized(shares, size)
 
     proof shorter_is_exact(
       layout,
@@ -129,25 +128,54 @@ pub fn multiply_kept(spectra: [Row], factor_size: Size, other: [u64], layout: La
       slice.size,
       size,
     )
-    parallel.each_index(layout.primes, prime => {
-      if shares[prime].is_empty() { shares[prime] = List.filled(size, zero_row) }
-      residues.of_slice<any_threads>(
-        spectra.chunk(prime, layout.rows),
-        kept_size,
-        slice,
-        layout,
-        prime,
-        edit shares[prime],
-      )
-    })
-
+    find_shares(spectra, factor_size, slice, layout, size, edit shares)
     add_columns(shares, layout, filled, edit sum)
   })
 
   product
 }
 
+// The first slice allocates `size` rows for each prime, and the others use them again.
+fn find_shares(
+  spectra: [Row],
+  factor_size: Size,
+  slice: [u64],
+  layout: Layout,
+  size: Size,
+  edit shares: Shares,
+) {
+  require spectra.size == layout.operand_rows()
+  proved require layout.is_exact_for(factor_size, slice.size, size), size <= layout.rows
+  proved require are_empty_or_sized(shares, size)
+
+  claim are_empty_or_sized(shares, size)
+  claim every prime in 0..layout.primes { shares[prime].size == size }
+
+  kept_size: ProofOnly<Size> = proof_only(factor_size)
+  parallel.each_index(layout.primes, prime => {
+    invariant are_empty_or_sized(shares, size)
+    invariant every done in 0..prime { shares[done].size == size }
+
+    if shares[prime].is_empty() { shares[prime] = List.filled(size, zero_row) }
+    residues.of_slice<any_threads>(
+      spectra.chunk(prime, layout.rows),
+      kept_size,
+      slice,
+      layout,
+      prime,
+      edit shares[prime],
+    )
+  })
+}
+
+spec fn are_empty_or_sized(shares: Shares, size: Int) -> Bool {
+  every share in shares { share.is_empty() or share.size == size }
+}
+
 fn add_columns(shares: Shares, layout: Layout, filled: Size, edit sum: [u64]) {
+  proved require every prime in 0..layout.primes { shares[prime].size == shares[0].size }
+  proved require layout.shape.can_stop_at(shares[0].size)
+
   var rows = [shares[0][..]; max_primes], carries = [i128(0); max_parts]
   for prime in 0..layout.primes { rows[prime] = shares[prime][..] }
 

@@ -32,13 +32,28 @@ spec fn grown(size: Int, levels: Int) -> Int {
 const most_prefetched_rows = 8192
 
 // Says which part of a transform some rows are. They start at row `start`, and have been split into
-// blocks of `block_rows`, which is a power of two. They're one block, or else whole tiles from the
-// start of one patch.
+// blocks of `block_rows`.
 pub data Part { prime: PrimeIndex, start: Size, block_rows: Size }
+
+// The rows are one block, or else whole tiles and blocks from the start of one patch. Any others
+// would be multiplied by the wrong roots.
+pub spec fn Part.describes(self, size: Int) -> Bool {
+  opaque
+
+  @block_rows.is_power_of_two()
+    and @start % max(@block_rows, patch_rows) == 0
+    and if @block_rows >= patch_rows {
+      size == @block_rows
+    } else {
+      size <= patch_rows and size % max(@block_rows, 8) == 0
+    }
+}
 
 // Replaces coefficients of up to 4p with their spectrum times `scale`, which is at most 0.51p. That
 // leaves each at most 0.63p.
 pub fn to_spectrum(edit rows: [Row], part: Part, scale: F64) {
+  proved require part.describes(rows.size)
+
   split_odd_levels(edit rows, part)
   each_patch(edit rows, part, :split, (at, edit patch) => {
     transform_patch(edit patch, Part { ..part, start: part.start + at }, scale)
@@ -49,6 +64,7 @@ pub fn to_spectrum(edit rows: [Row], part: Part, scale: F64) {
 // was made from, times the scale and half the block's length. That leaves each at most 2.3p.
 pub fn convolve(edit rows: [Row], spectrum: [Row], part: Part) {
   require spectrum.size == rows.size
+  proved require part.describes(rows.size)
 
   split_odd_levels(edit rows, part)
   each_patch(edit rows, part, :split_and_merge, (at, edit patch) => {
@@ -63,6 +79,8 @@ pub fn convolve(edit rows: [Row], spectrum: [Row], part: Part) {
 
 // The same as `convolve` with the rows' own spectrum.
 pub fn square(edit rows: [Row], part: Part, scale: F64) {
+  proved require part.describes(rows.size)
+
   split_odd_levels(edit rows, part)
   each_patch(edit rows, part, :split_and_merge, (at, edit patch) => {
     square_patch(edit patch, Part { ..part, start: part.start + at }, scale)
