@@ -88,6 +88,10 @@ pub fn multiply_kept(
   require scratch.size
     >= layout.primes * layout.rows_for(factor_size, layout.even_slice_words(other.size))
 
+  // Callers have to prove it too, so it never fails on the scratch that a Factor announces.
+  proved require scratch.size
+    >= layout.primes * layout.rows_for(factor_size, layout.even_slice_words(other.size))
+
   each_slice(factor_size, other, layout, edit product, (slice, filled, edit sum) => {
     proof shorter_needs_fewer_rows(
       layout,
