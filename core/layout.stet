@@ -96,7 +96,6 @@ pub fn Layout.new(shape: Shape, factor_words: FactorWords) -> Layout fails Refus
   proof {
     term_bits_decide(terms, 2 * shape.piece_bits, 49 * shape.primes - 1)
     term_bits_decide(terms, 2 * shape.piece_bits, column_bits[shape.primes])
-    primes_are_large(shape.primes)
   }
 
   if 2 * shape.piece_bits + term_bits(terms) >= bits_allowed_per_prime * shape.primes {

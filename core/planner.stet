@@ -31,10 +31,6 @@ pub fn choose(factor_words: FactorWords, other_words: Size, use: Use) -> Layout?
   // More primes save few residues and cost more to recombine, so they're only for a factor that
   // four can hardly hold.
   for count in quick_primes..max_primes {
-    invariant if best is some(chosen) {
-      chosen.factor_words == factor_words and chosen.primes == chosen.shape.primes
-    }
-
     invariant if is_long(factor_words, other_words) and best is none {
       count == quick_primes and identical(best_time, schoolbook_time(factor_words, other_words))
     }
@@ -42,10 +38,6 @@ pub fn choose(factor_words: FactorWords, other_words: Size, use: Use) -> Layout?
     // Pieces are never wider than this, so no shorter transform has room for the factor.
     fewest_pieces = 64 * factor_words / widest_piece(count, 1)
     for log_length in max(fewest_pieces.bit_width(), min_log_length)..max_log_length + 1 {
-      invariant if best is some(chosen) {
-        chosen.factor_words == factor_words and chosen.primes == chosen.shape.primes
-      }
-
       invariant if is_long(factor_words, other_words) and best is none {
         log_length <= roomy_log_length(factor_words)
           and identical(best_time, schoolbook_time(factor_words, other_words))
@@ -63,11 +55,9 @@ pub fn choose(factor_words: FactorWords, other_words: Size, use: Use) -> Layout?
       proof if is_long(factor_words, other_words)
           and best is none
           and (whole.slice_words >= other_words or log_length == roomy_log_length(factor_words)) {
-        prove 1 << log_length <= 2 * factor_words
         prove other_words.ceil_div(whole.slice_words) * factor_words
           <= 9 * other_words + factor_words
         long_slices_beat_schoolbook(candidate, other_words)
-        prove time < best_time
       }
 
       if time < best_time { (best, best_time) = (candidate, time) }

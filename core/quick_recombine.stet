@@ -109,7 +109,6 @@ fn add_words(edit sum: [u64], words: [u64], carry_in: Bool) -> Bool {
     proof {
       prove sum[at] + word_base * Int(carry) == before[at] + word + carried
       value_after_store(before, at, sum[at])
-      value_of_one_more(words, at)
     }
   }
 
@@ -130,8 +129,6 @@ simd fn find_digits(
 
   var strays = [0; lanes]
   for half in 0..2 {
-    invariant every row in 0..4 * half { pieces.are_watched(row, strays, bits) }
-
     start = 4 * half
     v = mixed_radix(residues, batch_rows * batch + start)
     for row in 0..4 {
@@ -153,8 +150,6 @@ simd fn find_digits(
       for k in 0..lanes { strays[k] |= low[k] }
       prove every k in 0..lanes {
         is_low_digit(strays[k]) == (is_low_digit(before[k]) and is_low_digit(low[k]))
-      } by {
-        or_shows_strays(before[k], low[k])
       }
 
       (pieces.low[start + row], pieces.high[start + row], spill) = (low, high, next)
@@ -165,7 +160,6 @@ simd fn find_digits(
   for k in 0..lanes {
     invariant is_low_digit(all_strays) == every j in 0..k { is_low_digit(strays[j]) }
 
-    proof or_shows_strays(all_strays, strays[k])
     all_strays |= strays[k]
   }
 
@@ -184,8 +178,6 @@ inline fn place_terms(terms: Terms, bits: QuickBits, spill: Spill) -> (Ints, Int
       piece_of(result.0[k], result.1[k]) + (1 << bits) * result.2.worth(k)
         == terms.column(k) + if k == 0 { spill.worth(lanes - 1) } else { result.2.worth(k - 1) }
     }
-  } by {
-    cases bits
   }
 
   claim every digit in result.1 { 0 <= digit <= mask(bits - low_digit_bits) }
@@ -296,8 +288,6 @@ fn ripple(edit pieces: Pieces, bits: QuickBits) -> Int {
       prove pieces.piece(piece) + (1 << bits) * carry == before.piece(piece) + carry_in by {
         cases bits
       }
-
-      same_pieces_are_worth_the_same(before, pieces, bits, piece)
     }
   }
 

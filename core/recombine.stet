@@ -170,19 +170,18 @@ fn carry_into(edit words: [u64], sums: Sums, digits: Digits, carry: Int) -> Int 
   // This is 64 pieces in all but the last batch. With a constant there, the loop is unrolled, and
   // slower.
   for piece in 0..(64 * words.size).ceil_div(digits.piece_bits) {
-    invariant at < words.size and 0 <= filled < 64 and 64 * at + filled == piece * digits.piece_bits
     invariant if are_small(sums) { has_room_to_add(high, filled) }
+
+    // Each digit so far is either in the words or in the total.
     invariant if are_small(sums) {
       value(words) + place(at) * (low + word_base * high)
         == value(old words) + carry + digits_below(sums, digits, 64 * at + filled)
     }
 
     for j in 0..digits.count {
-      invariant at < words.size and 0 <= filled < 64
       invariant 64 * at + filled
         == piece * digits.piece_bits
           + if j == digits.count { digits.piece_bits } else { digits.starts[j] }
-      invariant if are_small(sums) { has_room_to_add(high, filled) }
       invariant if are_small(sums) {
         value(words) + place(at) * (low + word_base * high)
           == value(old words) + carry + digits_below(sums, digits, 64 * at + filled)
@@ -236,8 +235,6 @@ inline fn add_shifted(low: u64, high: Int, digit: Int, shift: Int) -> (u64, Int)
   claim if -(1 << 56) <= digit <= 1 << 56 and -(1 << 62) <= high <= 1 << 62 {
     result.0 + word_base * result.1 == low + word_base * high + digit * (1 << shift)
       and -(1 << 56) <= result.1 - high <= 1 << 56
-  } by {
-    cases shift
   }
 
   shifted = u64.wrap(digit) <<% shift

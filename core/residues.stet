@@ -120,7 +120,6 @@ inline fn each_part<threads>(
 
   block_rows = layout.shape.block_rows()
   spec total = rows.size
-  proof lot_is_a_run(layout.shape, total, 0, total)
   if threads == any_threads {
     if block_rows >= least_shared_rows {
       return rows.parallel_chunks(block_rows, (start, edit block) => {
@@ -152,11 +151,7 @@ inline fn each_pair_of_parts<threads>(
     if first.block_rows >= least_shared_rows {
       return parallel.each_index(rows.size / size, k => {
         part = Part { ..first, start: first.start + k * size }
-        proof {
-          index_splits(k, 0, size)
-          part_is_whole(part, first.start, total)
-        }
-
+        proof part_is_whole(part, first.start, total)
         visit(part, edit rows.chunk(k, size), edit others.chunk(k, size))
       })
     }
@@ -164,11 +159,7 @@ inline fn each_pair_of_parts<threads>(
 
   for k in 0..rows.size.ceil_div(size) {
     part = Part { ..first, start: first.start + k * size }
-    proof {
-      index_splits(k, 0, size)
-      part_is_whole(part, first.start, total)
-    }
-
+    proof part_is_whole(part, first.start, total)
     visit(part, edit rows.chunk_up_to(k, size), edit others.chunk_up_to(k, size))
   }
 }

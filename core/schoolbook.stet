@@ -31,9 +31,6 @@ pub fn multiply(a: [u64], b: [u64], edit product: [u64]) {
     proof {
       value_splits(before, at)
       value_splits(after, at)
-      prove after[..at] == before[..at]
-      value_of_one_more(product, at + long.size)
-      value_of_one_more(short, at)
       words.places_multiply(at, long.size)
     }
   }

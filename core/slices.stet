@@ -93,6 +93,7 @@ pub fn multiply_kept(
     >= layout.primes * layout.rows_for(factor_size, layout.even_slice_words(other.size))
 
   each_slice(factor_size, other, layout, edit product, (slice, filled, edit sum) => {
+    // The scratch has room for the longest slice, and so for this one.
     proof shorter_needs_fewer_rows(
       layout,
       factor_size,

@@ -118,8 +118,6 @@ pub fn multiply_kept(spectra: [Row], factor_size: Size, other: [u64], layout: La
 
   var shares: Shares = [List<Row>(); max_primes]
   slices.each_slice(factor_size, other, layout, edit product, (slice, filled, edit sum) => {
-    invariant are_empty_or_sized(shares, size)
-
     proof shorter_is_exact(
       layout,
       factor_size,
@@ -215,17 +213,11 @@ fn join_parts(edit sum: [u64], part_words: Size, carries: [i128]) {
     proof {
       value_splits(before, start)
       value_splits(sum, start)
-      prove sum[..start] == before[..start]
       places_multiply(start, sum.size - start)
     }
   }
 
   proof parts_add_up(old sum, part_words, carries, carries.size)
-  proof if carries.size > 0 {
-    prove value(sum) - total_of_parts(old sum, part_words, carries, carries.size)
-      == place(sum.size) * (0 - dropped - carries[carries.size - 1])
-    multiple_has_no_remainder(place(sum.size), 0 - dropped - carries[carries.size - 1])
-  }
 }
 
 // What the first `count` parts are worth, each with the carry out of it.

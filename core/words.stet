@@ -35,8 +35,6 @@ pub proof fn value_splits(words: [u64], at: Int) {
     last = words.size - 1
     value_splits(words[..last], at)
     places_multiply(at, last - at)
-    prove words[..last][..at] == words[..at]
-    prove words[..last][at..] == words[at..][..last - at]
   }
 }
 
@@ -59,10 +57,4 @@ pub proof fn value_after_store(words: [u64], at: Int, word: u64) {
   spec after = words.with_item_at(at, word)
   claim value(after) == value(words) + place(at) * (Int(word) - Int(words[at]))
   claim place(at + 1) == word_base * place(at)
-
-  value_splits(words, at + 1)
-  value_splits(after, at + 1)
-  value_of_one_more(words, at)
-  value_of_one_more(after, at)
-  prove after[..at] == words[..at] and after[at + 1..] == words[at + 1..]
 }

@@ -41,7 +41,7 @@ proof fn rounding_finds_stop(shape: Shape, needed: Size, most: Int) {
 
   spec found = max(needed, 8 * shape.block_rows()).round_up(max(shape.block_rows(), 8))
   claim shape.can_stop_at(found) and needed <= found <= most by { cases shape.log_length }
-  claim every rows in needed..found { not shape.can_stop_at(rows) } by { cases shape.log_length }
+  claim every rows in needed..found { not shape.can_stop_at(rows) }
 }
 
 proof fn column_is_bounded(xs: [Int], ys: [Int], most: Int) {
@@ -78,16 +78,6 @@ proof fn term_bits_decide(terms: Size, bits: Int, limit: Int) {
 
   spec log_terms = term_bits(terms)
   shift_is_power(log_terms)
-  powers_multiply(log_terms, bits)
-  if log_terms + bits <= limit {
-    powers_grow(log_terms + bits, limit)
-  } else {
-    powers_grow(limit, log_terms + bits - 1)
-    if log_terms > 0 {
-      shift_is_power(log_terms - 1)
-      powers_multiply(log_terms - 1, bits)
-    }
-  }
 }
 
 proof fn powers_multiply(a: Int, b: Int) {

@@ -74,6 +74,4 @@ proof fn transform_time_is_linear(chosen: Layout, rows: Size) {
     4 * rows <= chosen.factor_words
 
   claim 0.0 <= transform_time(chosen, rows) <= 32.0 * F64(chosen.factor_words)
-
-  prove 0 <= 4 * rows * chosen.shape.log_length <= 39 * chosen.factor_words
 }

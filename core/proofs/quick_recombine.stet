@@ -37,12 +37,6 @@ spec fn piece_place(bits: QuickBits, at: Int) -> Int {
   if at <= 0 { 1 } else { (1 << bits) * piece_place(bits, at - 1) }
 }
 
-proof fn same_pieces_are_worth_the_same(a: Pieces, b: Pieces, bits: QuickBits, count: Int) {
-  require count <= batch_pieces, every at in 0..count { a.piece(at) == b.piece(at) }
-
-  claim a.worth(bits, count) == b.worth(bits, count)
-}
-
 spec fn Terms.column(self, k: Int) -> Int {
   require 0 <= k < lanes
 
@@ -88,12 +82,6 @@ spec fn Pieces.are_watched(self, row: Int, strays: Ints, bits: QuickBits) -> Boo
   }
 }
 
-proof fn or_shows_strays(a: Int, b: Int) {
-  require Int.min_value() <= a <= Int.max_value(), Int.min_value() <= b <= Int.max_value()
-
-  claim is_low_digit(a | b) == (is_low_digit(a) and is_low_digit(b)) by bits
-}
-
 // Any column that a layout allows is equal to its terms, and they're small enough. The digits have
 // the magnitudes that `mixed_radix` gives them, which are only tested.
 pub proof fn terms_make_the_column(v0: Int, v1: Int, v2: Int, v3: Int) {
@@ -111,6 +99,4 @@ pub proof fn terms_make_the_column(v0: Int, v1: Int, v2: Int, v3: Int) {
 
   // So `mixed_radix` can tell v3 from its residue.
   claim 0 <= 100 * v3 <= 71 * primes[3]
-
-  prove layout.capacity(4) == primes[0] * primes[1] * primes[2] * primes[3]
 }

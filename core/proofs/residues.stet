@@ -28,17 +28,12 @@ proof fn lot_is_a_run(shape: layout.Shape, size: Size, start: Size, lot_rows: Si
   } else {
     multiples_add_up(max(block_rows, patch_rows), lot_rows, start)
   }
-
-  unfold is_run_of_parts(block_rows, start, lot)
-  cases shape.log_length
 }
 
 proof fn multiples_add_up(small: Int, large: Int, n: Int) {
   require small > 0, large > 0, n >= 0, large % small == 0, n % large == 0
 
   claim n % small == 0
-
-  division_is_unique(n, small, n / large * (large / small), 0)
 }
 
 proof fn part_is_whole(part: Part, first: Size, size: Size) {
@@ -49,8 +44,4 @@ proof fn part_is_whole(part: Part, first: Size, size: Size) {
 
   claim part.describes(min(step, first + size - part.start))
   claim if part.block_rows >= patch_rows { size % step == 0 }
-
-  unfold is_run_of_parts(part.block_rows, first, size)
-  unfold part.describes(min(step, first + size - part.start))
-  cases part.block_rows.trailing_zeros()
 }

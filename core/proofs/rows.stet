@@ -51,7 +51,6 @@ pub proof fn reducing_is_exact(
 
   slip_scales(x, reciprocal * p, unit)
   remainder_is_small(p, x, x * reciprocal, quotient, unit, 1000)
-  cases prime
 }
 
 // `multiply` returns x * value - quotient * p, where `ratio` is the float for value * reciprocal.
@@ -84,10 +83,7 @@ pub proof fn multiplying_is_exact(
 
   slip_scales(x * value, reciprocal * p, unit)
   slip_scales(x * p, ratio, value * reciprocal)
-  prove (1 << 53) * 1000 * size_of(x * ratio * p - x * value * unit)
-    <= 2001 * size_of(x * value * unit)
   remainder_is_small(p, x * value, x * ratio, quotient, unit, 2001)
-  cases prime
 }
 
 proof fn slip_scales(by: Int, rounded: Int, exact: Int) {
@@ -104,8 +100,6 @@ proof fn remainder_is_small(p: Int, n: Int, parts: Int, quotient: Int, unit: Int
   claim (1 << 53) * 1000 * size_of(n - quotient * p) <= (1 << 52) * 1000 * p + slips * size_of(n)
 
   prove 2 * size_of(quotient * unit * p - parts * p) <= unit * p
-  prove size_of(n * unit) == size_of(n) * unit
-  prove size_of(n * unit - quotient * p * unit) == size_of(n - quotient * p) * unit
   prove (1 << 53) * 1000 * size_of(n - quotient * p) * unit
     <= ((1 << 52) * 1000 * p + slips * size_of(n)) * unit
 }

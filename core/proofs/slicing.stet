@@ -54,7 +54,6 @@ proof fn next_slice_follows(
   value_splits(before, done)
   value_splits(after, done)
   value_splits(other[..end], done)
-  prove other[..end][..done] == other[..done] and other[..end][done..] == other[done..end]
 }
 
 // This is what a transform has to do with a slice.
@@ -67,10 +66,8 @@ fn add_product(factor: [u64], slice: [u64], filled: Size, edit sum: [u64]) {
   proof {
     value_splits(sum, filled)
     value_of_zeros(sum[filled..])
-    prove sum[..filled] == (old sum)[..filled]
     places_multiply(factor.size, slice.size)
     places_multiply(filled, factor.size - filled)
-    prove value(sum) < place(factor.size)
     prove value(factor) * value(slice) <= place(factor.size) * (place(slice.size) - 1)
   }
 

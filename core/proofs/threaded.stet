@@ -28,13 +28,6 @@ proof fn parts_add_up(words: [u64], part_words: Int, carries: [i128], count: Int
     spec start = (count - 1) * part_words
     parts_add_up(words, part_words, carries, count - 1)
     value_splits(words[..end], start)
-    prove words[..end][..start] == words[..start] and words[..end][start..] == words[start..end]
     places_multiply(start, end - start)
   }
-}
-
-proof fn multiple_has_no_remainder(divisor: Int, times: Int) {
-  require divisor > 0
-
-  claim divisor * times % divisor == 0
 }
