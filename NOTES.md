@@ -16,10 +16,10 @@ SPEC.md is a short brief. These are the choices that were made where it's silent
 6. What was left in my scratch or my output by earlier work never changes an answer.
 
 ## Other rules
-- A shape is accepted only if its column's terms, rounded up to a power of two, times 2^(2 × piece bits), are at most 2^(49 × primes − 1).
 - The planner takes four primes, unless a factor is too long for them, which takes terabytes.
 - A plan from `Plan.new` may use as little as half of its shape's length, and announces only that.
 - A plan goes by the operands' sizes in words, and zeros on top count.
 - A plan that uses the schoolbook method has no shape, and announces no scratch.
+- If `Plan.for_keeping` expects very short operands, it picks the schoolbook method for good, and that factor is then slow on a long one.
 - A kept factor uses the schoolbook method for an operand so short that it's faster, whatever its plan's shape.
 - `Scratch.new` rounds a size down to a multiple of 64 bytes. Every announced size is one already.

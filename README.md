@@ -56,17 +56,37 @@ These are from bench/main.stet, on four cores of a shared Xeon with AVX-512. The
 bench/load.stet times a long computation's mix of 10,412 products, of 1,000 to 100 million digits. It took 1.5 s on a busy host, and should take about half of that on a quiet one. It peaks at 323 MB, of which 44 MB are operands.
 
 ## What's proved
-- No plan exists, whether the planner's or yours, unless the product of the primes that it uses exceeds the largest possible column sum. So no column of any operands is changed by taking it modulo that product.
-- No plan exists unless its transform has a place for every column of the factor times a slice. So has the shortened transform that a plan works out for shorter operands. That each product then uses that one is only tested.
-- Neither `multiply_into` allocates, or changes the size of its scratch. A Scratch that's made from an announced size is exactly that size. The stack isn't counted.
+**That a product by transforms is right is not proved as a whole.** The prover can't follow a float's exact rounding, so the proofs stop where the floats begin.
+
+Plans:
+- No plan exists, whether the planner's or yours, unless the product of the primes that it uses exceeds the largest possible column sum. So no column of any operands is changed by taking it modulo that product. Those primes are the shape's, and at most one more. The planner's own shapes never need that one.
+- No plan exists unless its transform has a place for every column of the factor times a slice.
+- Every product, on one thread or several, has those two guarantees for the operands and the shortened transform that it really uses. Cutting and recombining are given the plan's width of piece, recombining is given its count of primes, and a transform is given only whole blocks.
+- `Plan.with_shape` accepts a shape exactly when its transform has room for the factor and one more word, and its longest column's terms times 2^(2 × piece bits) are at most 2^(49 × primes − 1). If it lacks the room, the failure says so.
+- `Plan.new` and `Plan.for_keeping` find a transform whenever both sizes are at least 1,024 words.
+
+Products:
+- Wherever a call uses the schoolbook method, its result is the true product, whatever was in the output before.
+- If each slice's product is added rightly, the slices make the whole product. If each thread's part and its carry are right, joining them loses no carry.
+- In cutting, the digits cover a piece exactly, and each has the right bits of the words that it's given. That it's given the right words, and how the digits become a residue, are only tested.
+- In recombining, each step that carries in integers keeps the total, given digits within their bounds. The quick way's digits are always in range before they're packed. The floats that feed those steps, the order of the steps and the packing are only tested.
+
+Scratch:
+- Neither `multiply_into` allocates, or changes the size of its scratch. Everything that either one takes from a scratch of the announced size lies inside it. A Scratch that's made from an announced size is exactly that size. The stack isn't counted.
+
+Floats, on a model in whole numbers and not on the code itself:
+- Under each prime, reducing and multiplying are exact and leave small results, for all operands within their stated bounds.
+- A row that goes through the most levels without being reduced stays within those bounds, and so do the totals in both ways of recombining, if their inputs do.
 
 ## What's only tested
-- **That the product is right.** The transforms, their arithmetic in floats, the cutting and the recombining aren't proved. The bounds that keep the floats exact are argued in comments, and tested near their limits. Whole products are compared word for word with a plain schoolbook version, up to a few thousand words. With every bit set they're compared with a formula, at a million digits and on plans that have no bit to spare. Other long products, of up to 100 million digits, are checked by their remainders, on real threads.
-- That the primes are primes, that good shapes are accepted, and that the planner finds one.
+- **That a product by transforms is right,** including the transforms, their shortened forms and their roots. Whole products are compared word for word with a plain version, up to a few thousand words. With every bit set they're compared with a formula.
+- **The built program,** with AVX-512 and AVX2 and on real threads. Every width of piece, under every count of primes that takes it, is compared word for word with the proved schoolbook method. The fullest columns, with and without the spare prime, are compared with a formula, up to 50 million digits (800 million in slow/longest.sh, which the gate doesn't run). Other long products, of up to 250 million digits, are checked by their remainders. Of longer transforms, only the roots, the scale and single blocks are tested.
+- That the floats follow their model, and that each stage keeps within the next one's bounds. The tests use inputs that are built to be the worst, as well as noise.
+- That the primes are primes, that the planner finds a transform from 200 words, and that a kept factor uses its transform on operands as long as were expected.
 - That a kept factor, or a scratch that was used before, gives the same products.
-- That `multiply` and `factor.multiply` allocate their result and no more than the announced scratch. That's measured on one thread, so it leaves out what the runtime needs for its own threads.
+- That `multiply`, `Factor.new` and `factor.multiply` allocate their result and no more than was announced. That's counted to the byte on one thread, under generated shapes and for long products. On real threads the process's peak is measured, with 16 MiB allowed for the runtime.
 
-Sizes and indexes that aren't proved are checked at run time.
+A caller's sizes are checked at run time, and so are the indexes inside cutting, the transforms and recombining that aren't proved.
 
 ## How the code is laid out
 hugemul.stet is the interface. In core/, `layout` decides what's exact and `planner` what's fast. `slices` runs a product on one thread, and `threaded` on several. Both take two steps:
@@ -74,3 +94,5 @@ hugemul.stet is the interface. In core/, `layout` decides what's exact and `plan
 2. `columns` turns those into words, by `recombine`.
 
 `quick_cut` and `quick_recombine` stand in for `cut` and `recombine` under four primes with pieces of 80 to 84 bits, which the planner picks up to about 200 million digits. Everything is built on the modular arithmetic in `rows`.
+
+core/proofs/ has the lemmas and the floats' model, and `words` says what a list of words is worth. checks/ has the programs that test/shapes.sh and test/memory.sh build.
