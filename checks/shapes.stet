@@ -47,7 +47,7 @@ fn compare(shape: Shape, a: [u64], b: [u64], expected: [u64]) {
   }
 }
 
-// Compares each width of piece, under each count of primes that takes it, with the schoolbook
+// Compares each width of piece, under each count of primes with room for it, with the schoolbook
 // method. Some transforms are shortened, to each count of sixteenths, and some products are sliced.
 fn every_width() {
   var compared = 0
@@ -70,6 +70,22 @@ fn every_width() {
   }
 
   if compared < 4000 { fail ShapesMissed { found: compared } }
+}
+
+// The last few widths that a count of primes takes leave room for only a short factor.
+fn widest_pieces() {
+  for primes in 2..=7 {
+    allowed = 49 * primes - 1
+    for piece_bits in allowed / 2 - 4..=allowed / 2 {
+      for pattern in Pattern.all {
+        a = operand(pattern, (piece_bits << (allowed - 2 * piece_bits)) / 64, 1)
+        for b_words in [30 * piece_bits, 150 * piece_bits] {
+          b = operand(pattern, b_words, 2)
+          compare(Shape { piece_bits, primes, log_length: 12 }, a, b, schoolbook.product_of(a, b))
+        }
+      }
+    }
+  }
 }
 
 // Multiplies two numbers of 2^log_terms pieces with every bit set, and then the same with the
@@ -139,6 +155,7 @@ fn long_product(shape: Shape, sixteenths: Int) {
 
 fn main() {
   every_width()
+  widest_pieces()
   fullest_columns(if Env.args().any(arg => arg == "--longest") { 25 } else { 21 })
   long_products()
 }
