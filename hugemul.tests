@@ -80,6 +80,15 @@ test "operands that end at, just before and just after the end of a slice" {
   expect by_plan(plan, b, a) == plain.product(a, b)
 }
 
+// This is one transform. With the factor taken in slices it would be 65,536, and run out of time.
+test "a factor that fills its transform is multiplied by one word, in either order" {
+  plan = Plan.with_shape(1 << 16, Shape { piece_bits: 64, primes: 3, log_length: 16 })
+  a = operand(:noise, plan.factor_words, seed: 1)
+  b = operand(:noise, 1, seed: 2)
+  expect by_plan(plan, a, b) == plain.product(a, b)
+  expect by_plan(plan, b, a) == plain.product(a, b)
+}
+
 // Each of these has a column of just under 2^(49 * primes - 1), which is the most that's accepted.
 test "every bit is set, and the primes have no bit to spare" {
   primes = each(2..=7)
