@@ -97,6 +97,12 @@ pub fn Plan.multiply_into(self, a: [u64], b: [u64], edit product: [u64], edit sc
   claim scratch.bytes() == (old scratch).bytes()
   claim if @shape() is none { value(product) == value(a) * value(b) }
 
+  // Each slice costs a whole transform, so no more is sliced than the plan makes necessary.
+  claim before slices.multiply(_, sliced, _, _, _) {
+    (a.size > @factor_words or sliced.size <= b.size)
+      and (b.size > @factor_words or sliced.size <= a.size)
+  }
+
   chosen = @layout else return schoolbook.multiply(a, b, edit product)
   (short, long) = if a.size <= b.size { (a, b) } else { (b, a) }
   slices.multiply(short, long, chosen, edit product, edit scratch.rows)
