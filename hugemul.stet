@@ -105,7 +105,10 @@ pub fn Plan.multiply_into(self, a: [u64], b: [u64], edit product: [u64], edit sc
 
   chosen = @layout else return schoolbook.multiply(a, b, edit product)
   (short, long) = if a.size <= b.size { (a, b) } else { (b, a) }
-  slices.multiply(short, long, chosen, edit product, edit scratch.rows)
+
+  // The longer operand is transformed whole if it can be, since that leaves the fewest slices.
+  (factor, other) = if long.size <= @factor_words { (long, short) } else { (short, long) }
+  slices.multiply(factor, other, chosen, edit product, edit scratch.rows)
 }
 
 // A number that has been transformed once, to save a third of the work in each of its products. It
