@@ -205,6 +205,14 @@ test "a kept factor may be longer than what it multiplies, or shorter than was p
   expect Factor.new(words, plan).multiply(other) == plain.product(words, other)
 }
 
+// The schoolbook method would run out of time here, and so would slices of the 17 words that fit
+// beside this factor in the shortest transform.
+test "a factor that was kept for short operands multiplies a long one too" {
+  ones = operand(:ones, 86_000)
+  factor = Factor.new(ones, Plan.for_keeping(ones.size, each(0, 1, 16)))
+  expect factor.multiply(ones) == plain.product_of_ones(ones.size, ones.size)
+}
+
 test "several threads use one kept factor at the same time" {
   words = operand(:noise, 300)
   factor = Factor.new(words, Plan.for_keeping(300, 300))
