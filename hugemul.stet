@@ -48,7 +48,7 @@ pub fn Plan.new(a_words: Size, b_words: Size) -> Plan {
   require min(a_words, b_words) <= max_factor_words
 
   claim result.factor_words == min(a_words, b_words)
-  claim if planner.is_long(a_words, b_words) { result.shape() is not none }
+  claim planner.suits_any_operand(result.layout, result.factor_words)
 
   factor_words = min(a_words, b_words)
   Plan { factor_words, layout: planner.choose(factor_words, max(a_words, b_words), :once) }
@@ -58,7 +58,7 @@ pub fn Plan.new(a_words: Size, b_words: Size) -> Plan {
 // have about `other_words` each.
 pub fn Plan.for_keeping(factor_words: FactorWords, other_words: Size) -> Plan {
   claim result.factor_words == factor_words
-  claim if planner.is_long(factor_words, other_words) { result.shape() is not none }
+  claim planner.suits_any_operand(result.layout, factor_words)
 
   Plan { factor_words, layout: planner.choose(factor_words, other_words, :kept) }
 }

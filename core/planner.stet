@@ -121,3 +121,13 @@ fn transform_time(chosen: Layout, rows: Size) -> F64 {
 pub spec fn is_long(a_words: Int, b_words: Int) -> Bool {
   min(a_words, b_words) >= surely_transformed_words
 }
+
+// Says that no operand takes quadratic time. A long factor has a transform, and each slice, which
+// costs a whole one, can be at least a tenth as long as the factor.
+pub spec fn suits_any_operand(chosen: Layout?, factor_words: Int) -> Bool {
+  if chosen is some(layout) {
+    10 * layout.slice_words >= factor_words
+  } else {
+    factor_words < surely_transformed_words
+  }
+}
