@@ -20,6 +20,6 @@ SPEC.md is a short brief. These are the choices that were made where it's silent
 - A plan from `Plan.new` may use as little as half of its shape's length, and announces only that.
 - A plan goes by the operands' sizes in words, and zeros on top count.
 - A plan that uses the schoolbook method has no shape, and announces no scratch.
-- If `Plan.for_keeping` expects very short operands, it picks the schoolbook method for good, and that factor is then slow on a long one.
+- `Plan.for_keeping` leaves room for long operands even if it expects only short ones. So a factor of more than about 50 words is always transformed, which takes several times its own memory.
 - A kept factor uses the schoolbook method for an operand so short that it's faster, whatever its plan's shape.
 - `Scratch.new` rounds a size down to a multiple of 64 bytes. Every announced size is one already.

@@ -15,48 +15,53 @@ import ./transform { min_log_length }
 // A factor that's kept is transformed only once, so that work isn't counted.
 pub type Use = once | kept
 
-// The planner is proved to find a transform if both operands have this many words. It takes one
-// for far fewer, but there the times are close.
+// The planner is proved to find a transform for a factor of this many words. It takes one for far
+// fewer, but there the times are close.
 pub const surely_transformed_words = 1024
 
 // Returns none if the schoolbook method is the fastest.
 pub fn choose(factor_words: FactorWords, other_words: Size, use: Use) -> Layout? {
   claim if result is some(chosen) { chosen.factor_words == factor_words }
   claim if result is some(chosen) { chosen.primes == chosen.shape.primes }
-  claim if is_long(factor_words, other_words) { result is not none }
+  claim suits_any_operand(result, factor_words)
 
-  var best: Layout? = none, best_time = schoolbook_time(factor_words, other_words)
+  // A kept factor may meet longer operands than were expected, and can still use the schoolbook
+  // method on short ones. So it's transformed unless that method wins even at its own size.
+  longest = max(factor_words, other_words)
+  var best: Layout? = none, best_time = schoolbook_time(factor_words, longest)
   if best_time <= least_transform_time { return none }
 
   // More primes save few residues and cost more to recombine, so they're only for a factor that
   // four can hardly hold.
   for count in quick_primes..max_primes {
-    invariant if is_long(factor_words, other_words) and best is none {
-      count == quick_primes and identical(best_time, schoolbook_time(factor_words, other_words))
+    invariant best is none or suits_any_operand(best, factor_words)
+    invariant if is_long(factor_words) and best is none {
+      count == quick_primes and identical(best_time, schoolbook_time(factor_words, longest))
     }
 
     // Pieces are never wider than this, so no shorter transform has room for the factor.
     fewest_pieces = 64 * factor_words / widest_piece(count, 1)
     for log_length in max(fewest_pieces.bit_width(), min_log_length)..max_log_length + 1 {
-      invariant if is_long(factor_words, other_words) and best is none {
+      invariant best is none or suits_any_operand(best, factor_words)
+      invariant if is_long(factor_words) and best is none {
         log_length <= roomy_log_length(factor_words)
-          and identical(best_time, schoolbook_time(factor_words, other_words))
+          and identical(best_time, schoolbook_time(factor_words, longest))
       }
 
-      proof if is_long(factor_words, other_words) { roomy_length_is_accepted(factor_words) }
+      proof if is_long(factor_words) { roomy_length_is_accepted(factor_words) }
       whole = Layout.new(widest_shape(factor_words, count, log_length), factor_words) catch _ {
         continue
       }
 
+      // If the factor all but fills the transform, a long operand would take too many slices.
+      if 9 * whole.slice_words < factor_words { continue }
+
       // A kept factor has its whole spectrum, to be ready for longer operands than were expected.
-      candidate = if use is :kept { whole } else { whole.fitted_to(other_words) }
+      candidate = if use is :kept { whole } else { whole.fitted_to(longest) }
+      proof slices_stay_long(whole, candidate, longest)
       time = slices_time(candidate, other_words)
         + if use is :once { factor_time(candidate) } else { 0.0 }
-      proof if is_long(factor_words, other_words)
-          and best is none
-          and (whole.slice_words >= other_words or log_length == roomy_log_length(factor_words)) {
-        prove other_words.ceil_div(whole.slice_words) * factor_words
-          <= 9 * other_words + factor_words
+      proof if is_long(factor_words) and best is none {
         long_slices_beat_schoolbook(candidate, other_words)
       }
 
@@ -118,9 +123,7 @@ fn transform_time(chosen: Layout, rows: Size) -> F64 {
   F64(chosen.primes) * (125.0 + 0.8 * F64(rows * chosen.shape.log_length))
 }
 
-pub spec fn is_long(a_words: Int, b_words: Int) -> Bool {
-  min(a_words, b_words) >= surely_transformed_words
-}
+spec fn is_long(factor_words: Int) -> Bool { factor_words >= surely_transformed_words }
 
 // Says that no operand takes quadratic time. A long factor has a transform, and each slice, which
 // costs a whole one, can be at least a tenth as long as the factor.
@@ -128,6 +131,6 @@ pub spec fn suits_any_operand(chosen: Layout?, factor_words: Int) -> Bool {
   if chosen is some(layout) {
     10 * layout.slice_words >= factor_words
   } else {
-    factor_words < surely_transformed_words
+    not is_long(factor_words)
   }
 }

@@ -14,6 +14,8 @@ test "operands too short for the proof get a transform too, from 200 words" {
     for other_words in [words, words + 1, 3 * words, 1 << 20, 1 << 56] {
       expect Use.all.all(use => choose(words, other_words, use) is not none)
     }
+
+    expect [0, 1, 10].all(expected => choose(words, expected, :kept) is not none)
   }
 }
 

@@ -1,4 +1,4 @@
-// Why the planner finds a transform for any long operands.
+// Why the planner finds a transform for any long factor.
 
 part of planner
 
@@ -14,23 +14,40 @@ proof fn roomy_length_is_accepted(factor_words: FactorWords) {
   claim Layout.new(shape, factor_words) returns whole and 9 * whole.slice_words >= factor_words
 }
 
-proof fn long_slices_beat_schoolbook(chosen: Layout, other_words: Size) {
-  require is_long(chosen.factor_words, other_words)
-  require chosen.primes == quick_primes, 4 * chosen.rows <= chosen.factor_words
-  require other_words.ceil_div(chosen.slice_words) * chosen.factor_words
-    <= 9 * other_words + chosen.factor_words
+// Evening out an operand's slices doesn't make them much shorter.
+proof fn slices_stay_long(whole: Layout, even: Layout, longest: Size) {
+  spec factor_words = whole.factor_words
 
-  spec limit = schoolbook_time(chosen.factor_words, other_words)
+  require 9 * whole.slice_words >= factor_words, longest >= factor_words
+  require longest.ceil_div(even.slice_words) <= longest.ceil_div(whole.slice_words)
+
+  claim longest.ceil_div(even.slice_words) * factor_words <= 9 * longest + factor_words
+  claim 10 * even.slice_words >= factor_words
+
+  prove longest.ceil_div(whole.slice_words) * factor_words <= 9 * longest + factor_words
+  prove longest.ceil_div(even.slice_words) * factor_words <= 10 * longest
+}
+
+proof fn long_slices_beat_schoolbook(chosen: Layout, other_words: Size) {
+  spec longest = max(chosen.factor_words, other_words)
+
+  require is_long(chosen.factor_words)
+  require chosen.primes == quick_primes, 4 * chosen.rows <= chosen.factor_words
+  require longest.ceil_div(chosen.slice_words) * chosen.factor_words
+    <= 9 * longest + chosen.factor_words
+
+  spec limit = schoolbook_time(chosen.factor_words, longest)
   claim slices_time(chosen, other_words) + factor_time(chosen) < limit
   claim slices_time(chosen, other_words) + 0.0 < limit
 
   spec slices = other_words.ceil_div(chosen.slice_words)
   spec rows = chosen.rows_for(chosen.factor_words, chosen.even_slice_words(other_words))
-  prove 1 <= slices <= other_words
+  prove 0 <= slices <= longest.ceil_div(chosen.slice_words) <= longest
+  prove slices * chosen.factor_words <= 9 * longest + chosen.factor_words
   transform_time_is_linear(chosen, rows)
   transform_time_is_linear(chosen, chosen.rows)
   prove F64(slices) * F64(chosen.factor_words)
-    <= 9.01 * F64(other_words) + 1.01 * F64(chosen.factor_words)
+    <= 9.01 * F64(longest) + 1.01 * F64(chosen.factor_words)
   spec per_slice = 2.0 * transform_time(chosen, rows) + 5.0 * F64(chosen.primes * rows)
   spec waits = F64(max(slices - 1, 0))
   prove identical(slices_time(chosen, other_words), F64(slices) * per_slice + waits * waiting_time)
@@ -38,7 +55,7 @@ proof fn long_slices_beat_schoolbook(chosen: Layout, other_words: Size) {
   prove 0.0 <= waits <= 1.01 * F64(slices)
   linear_beats_quadratic(
     F64(chosen.factor_words),
-    F64(other_words),
+    F64(longest),
     F64(slices),
     waits,
     per_slice,
@@ -54,7 +71,8 @@ proof fn linear_beats_quadratic(
   per_slice: F64,
   once: F64,
 ) {
-  require 1023.0 <= factor <= 1e12, 1023.0 <= other <= 1e17, 1.0 <= slices <= 1e17
+  require 1023.0 <= factor <= 1e12, 1023.0 <= other <= 1e17
+  require slices == 0.0 or 1.0 <= slices <= 1e17
   require slices * factor <= 9.01 * other + 1.01 * factor, 0.0 <= waits <= 1.01 * slices
   require 0.0 <= per_slice <= 70.0 * factor, 0.0 <= once <= 32.0 * factor
 
