@@ -213,6 +213,16 @@ test "a factor that was kept for short operands multiplies a long one too" {
   expect factor.multiply(ones) == plain.product_of_ones(ones.size, ones.size)
 }
 
+test "a factor that's far shorter than was planned uses the schoolbook method" {
+  factor = Factor.new(operand(:noise, 1), Plan.for_keeping(50_000, 50_000))
+  expect factor.layout_for(operand(:noise, each(100, 100_000))) is none
+}
+
+test "a factor with a small transform uses it on a long operand" {
+  factor = Factor.new(operand(:noise, 100), Plan.new(100, 100))
+  expect factor.layout_for(operand(:noise, 100_000)) is not none
+}
+
 test "several threads use one kept factor at the same time" {
   words = operand(:noise, 300)
   factor = Factor.new(words, Plan.for_keeping(300, 300))
