@@ -223,6 +223,37 @@ test "a factor with a small transform uses it on a long operand" {
   expect factor.layout_for(operand(:noise, 100_000)) is not none
 }
 
+// Counts the steps on rows that the slices' transforms take. Each is about as slow as one of the
+// schoolbook method's products of two words, or up to four times slower in the shortest transform.
+fn transform_steps(chosen: Layout, factor_size: Size, other_size: Size) -> Int {
+  rows = chosen.rows_for(factor_size, chosen.even_slice_words(other_size))
+  other_size.ceil_div(chosen.slice_words) * 2 * chosen.primes * rows * chosen.shape.log_length
+}
+
+test "a kept factor never picks a method that's many times the work of the other" (
+  piece_bits: layout.PieceBits,
+  log_length: SmallLogLength,
+  sixty_fourths: u8,
+  halvings: u8,
+) {
+  words = (piece_bits << log_length) / 64 * (Int(sixty_fourths) % 64) / 64
+  shape = Shape { piece_bits, primes: min((2 * piece_bits + log_length) / 49 + 1, 7), log_length }
+  plan = plan_or_none(words, shape) else return
+  chosen = plan.layout else panic("a plan with a shape has a layout")
+  factor = Factor.new(List.filled(words >> (halvings % 12), full), plan)
+  for size in [1, 10, 100, 1000, 10_000, 100_000] {
+    by_schoolbook = factor.words.size * size
+    by_transform = transform_steps(chosen, factor.words.size, size)
+    picked = if factor.layout_for(List.filled(size, full)) is none {
+      by_schoolbook
+    } else {
+      by_transform
+    }
+
+    expect picked <= 4 * min(by_schoolbook, by_transform)
+  }
+}
+
 test "several threads use one kept factor at the same time" {
   words = operand(:noise, 300)
   factor = Factor.new(words, Plan.for_keeping(300, 300))
