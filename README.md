@@ -82,7 +82,8 @@ Floats, on a model in whole numbers and not on the code itself:
 - **That a product by transforms is right,** including the transforms, their shortened forms and their roots. Whole products are compared word for word with a plain version, up to a few thousand words. With every bit set they're compared with a formula.
 - **The built program,** with AVX-512 and AVX2 and on real threads. Every width of piece, under every count of primes that takes it, is compared word for word with the proved schoolbook method. The fullest columns, with and without the spare prime, are compared with a formula, up to 50 million digits (800 million in slow/longest.sh, which the gate doesn't run). Other long products, of up to 250 million digits, are checked by their remainders. Of longer transforms, only the roots, the scale and single blocks are tested.
 - That the floats follow their model, and that each stage keeps within the next one's bounds. The tests use inputs that are built to be the worst, as well as noise.
-- That the primes are primes, that the planner finds a transform from 200 words, and that a kept factor uses its transform on operands as long as were expected.
+- That the primes are primes, and that the planner finds a transform from 200 words.
+- That calls use the transform that was planned, and that a kept factor never picks a method that's many times the work of the other.
 - That a kept factor, or a scratch that was used before, gives the same products.
 - That `multiply`, `Factor.new` and `factor.multiply` allocate their result and no more than was announced. That's counted to the byte on one thread, under generated shapes and for long products. On real threads the process's peak is measured, with 16 MiB allowed for the runtime.
 

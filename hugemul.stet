@@ -162,7 +162,7 @@ pub fn Factor.multiply_into(self, other: [u64], edit product: [u64], edit scratc
 // Returns none if the schoolbook method is faster.
 fn Factor.layout_for(self, other: [u64]) -> Layout? {
   chosen = try @plan.layout
-  if planner.beats_schoolbook(chosen, other.size) { chosen } else { none }
+  if planner.beats_schoolbook(chosen, @words.size, other.size) { chosen } else { none }
 }
 
 // Working memory, which can be used again with any plan that needs no more.

@@ -59,7 +59,8 @@ pub fn choose(factor_words: FactorWords, other_words: Size, use: Use) -> Layout?
       // A kept factor has its whole spectrum, to be ready for longer operands than were expected.
       candidate = if use is :kept { whole } else { whole.fitted_to(longest) }
       proof slices_stay_long(whole, candidate, longest)
-      time = slices_time(candidate, other_words)
+      time = slices_time(candidate, factor_words, other_words)
+        + waits_time(candidate, other_words)
         + if use is :once { factor_time(candidate) } else { 0.0 }
       proof if is_long(factor_words) and best is none {
         long_slices_beat_schoolbook(candidate, other_words)
@@ -77,9 +78,13 @@ pub fn choose(factor_words: FactorWords, other_words: Size, use: Use) -> Layout?
   best
 }
 
-// Says whether a kept factor's spectra are worth using on an operand of this size.
-pub fn beats_schoolbook(chosen: Layout, other_words: Size) -> Bool {
-  slices_time(chosen, other_words) < schoolbook_time(chosen.factor_words, other_words)
+// Says whether a kept factor's spectra are worth using on an operand of this size. The factor may
+// be shorter than its layout allows. Waiting isn't counted, since it only rivals the work on a
+// short transform, and the shortest have no threads.
+pub fn beats_schoolbook(chosen: Layout, factor_size: Size, other_words: Size) -> Bool {
+  require factor_size <= chosen.factor_words
+
+  slices_time(chosen, factor_size, other_words) < schoolbook_time(factor_size, other_words)
 }
 
 // Wider pieces are fewer, so they cost less, unless they're too wide for the quick code.
@@ -111,12 +116,17 @@ fn schoolbook_time(a_words: Size, b_words: Size) -> F64 { 1.1 * F64(a_words) * F
 
 fn factor_time(chosen: Layout) -> F64 { transform_time(chosen, chosen.rows) }
 
-fn slices_time(chosen: Layout, other_words: Size) -> F64 {
-  rows = chosen.rows_for(chosen.factor_words, chosen.even_slice_words(other_words))
+fn slices_time(chosen: Layout, factor_size: Size, other_words: Size) -> F64 {
+  require factor_size <= chosen.factor_words
+
+  rows = chosen.rows_for(factor_size, chosen.even_slice_words(other_words))
   recombine_time = 5.0 * F64(chosen.primes * rows)
   slices = other_words.ceil_div(chosen.slice_words)
   F64(slices) * (2.0 * transform_time(chosen, rows) + recombine_time)
-    + F64(max(slices - 1, 0)) * waiting_time
+}
+
+fn waits_time(chosen: Layout, other_words: Size) -> F64 {
+  F64(max(other_words.ceil_div(chosen.slice_words) - 1, 0)) * waiting_time
 }
 
 fn transform_time(chosen: Layout, rows: Size) -> F64 {

@@ -25,9 +25,9 @@ test "a kept factor uses its spectra on operands as long as were expected, and n
 ) {
   expected = max(sizes.0, 1024)
   kept = chosen(max(factor_words, 1024), expected, :kept)
-  expect beats_schoolbook(kept, expected)
-  expect beats_schoolbook(kept, max(sizes.1, expected))
-  expect not beats_schoolbook(kept, 1)
+  expect beats_schoolbook(kept, kept.factor_words, expected)
+  expect beats_schoolbook(kept, kept.factor_words, max(sizes.1, expected))
+  expect not beats_schoolbook(kept, kept.factor_words, 1)
 }
 
 // The worst case is just past a power of two, where a ninth of the rows is padding. Two transforms

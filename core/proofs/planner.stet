@@ -37,8 +37,9 @@ proof fn long_slices_beat_schoolbook(chosen: Layout, other_words: Size) {
     <= 9 * longest + chosen.factor_words
 
   spec limit = schoolbook_time(chosen.factor_words, longest)
-  claim slices_time(chosen, other_words) + factor_time(chosen) < limit
-  claim slices_time(chosen, other_words) + 0.0 < limit
+  spec time =
+    slices_time(chosen, chosen.factor_words, other_words) + waits_time(chosen, other_words)
+  claim time + factor_time(chosen) < limit and time + 0.0 < limit
 
   spec slices = other_words.ceil_div(chosen.slice_words)
   spec rows = chosen.rows_for(chosen.factor_words, chosen.even_slice_words(other_words))
@@ -50,7 +51,7 @@ proof fn long_slices_beat_schoolbook(chosen: Layout, other_words: Size) {
     <= 9.01 * F64(longest) + 1.01 * F64(chosen.factor_words)
   spec per_slice = 2.0 * transform_time(chosen, rows) + 5.0 * F64(chosen.primes * rows)
   spec waits = F64(max(slices - 1, 0))
-  prove identical(slices_time(chosen, other_words), F64(slices) * per_slice + waits * waiting_time)
+  prove identical(time, F64(slices) * per_slice + waits * waiting_time)
   prove 0.0 <= per_slice <= 70.0 * F64(chosen.factor_words)
   prove 0.0 <= waits <= 1.01 * F64(slices)
   linear_beats_quadratic(
