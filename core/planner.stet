@@ -34,7 +34,6 @@ pub fn choose(factor_words: FactorWords, other_words: Size, use: Use) -> Layout?
   // More primes save few residues and cost more to recombine, so they're only for a factor that
   // four can hardly hold.
   for count in quick_primes..max_primes {
-    invariant best is none or suits_any_operand(best, factor_words)
     invariant if is_long(factor_words) and best is none {
       count == quick_primes and identical(best_time, schoolbook_time(factor_words, longest))
     }

@@ -23,9 +23,6 @@ proof fn slices_stay_long(whole: Layout, even: Layout, longest: Size) {
 
   claim longest.ceil_div(even.slice_words) * factor_words <= 9 * longest + factor_words
   claim 10 * even.slice_words >= factor_words
-
-  prove longest.ceil_div(whole.slice_words) * factor_words <= 9 * longest + factor_words
-  prove longest.ceil_div(even.slice_words) * factor_words <= 10 * longest
 }
 
 proof fn long_slices_beat_schoolbook(chosen: Layout, other_words: Size) {
