@@ -5,7 +5,8 @@ SPEC.md is a short brief. These are the choices that were made where it's silent
 - **Signs and digits.** Numbers are unsigned, and are passed as 64-bit words. Signs and decimal text are left to the caller.
 - **What counts as scratch.** It's taken to mean the heap that a product uses besides its operands and its result. The stack isn't counted.
 - **Threads.** `multiply`, `Factor.new` and `factor.multiply` use several threads on long operands. What the runtime needs for its threads isn't counted as scratch. Both `multiply_into`s keep to the caller's thread, because they promise never to allocate, and a parallel loop can't promise that.
-- **A shape's primes.** `Plan.with_shape` allows 49 bits for each prime, and callers may count on that, but the primes have about 46. So where a shape's own primes couldn't hold its columns, its plan uses one more, and announces the scratch for it. `plan.shape()` still returns what was asked for. The planner's own shapes never need that.
+- **Operands far from their plan's sizes.** `plan.multiply_into` keeps to its plan. So one word by one word takes 50 ms under a plan for a million words, and a shape of your own that its factor fills has tiny slices, even for a shorter factor. It could fall back on the schoolbook method as a kept factor does, or plan again inside its scratch, but a caller's own shape would then not always be the one that runs.
+- **A shape's primes.** `Plan.with_shape` allows 49 bits for each prime, and callers may count on that, but the primes have about 46. So where a shape's own primes couldn't hold its columns, its plan uses one more, and announces the scratch for it. `plan.shape()` still returns what was asked for. The planner's own shapes never need that. The other reading of SPEC.md is to refuse such a shape.
 
 ## Rules that must always hold
 1. My product is the schoolbook product, word for word, even when every bit is set.
@@ -21,5 +22,6 @@ SPEC.md is a short brief. These are the choices that were made where it's silent
 - A plan goes by the operands' sizes in words, and zeros on top count.
 - A plan that uses the schoolbook method has no shape, and announces no scratch.
 - `Plan.for_keeping` leaves room for long operands even if it expects only short ones. So a factor of more than about 50 words is always transformed, which takes several times its own memory.
-- A kept factor uses the schoolbook method for an operand so short that it's faster, whatever its plan's shape.
+- A kept factor uses the schoolbook method if it or the other operand is so short that it's faster, whatever its plan's shape.
+- If both operands fit in `plan.factor_words`, `plan.multiply_into` transforms the longer one whole, and slices the shorter.
 - `Scratch.new` rounds a size down to a multiple of 64 bytes. Every announced size is one already.

@@ -29,12 +29,14 @@ fn main() {
 |-|-|
 | `multiply(a, b)` | Plans, allocates and returns the product. It uses several threads if the product is long, and saves nearly a third of the work if the operands are equal. |
 | `Plan.new(a_words, b_words)` | Picks the piece width, the primes and the transform's length, or the schoolbook method if an operand is short. A much longer operand is taken in slices. |
-| `Plan.for_keeping(factor_words, other_words)` | The same, for a factor that will be kept. |
+| `Plan.for_keeping(factor_words, other_words)` | The same, for a factor that will be kept. It's tuned for operands of `other_words`, and has room for longer ones. |
 | `Plan.with_shape(factor_words, shape)` | Takes your own `Shape { piece_bits, primes, log_length }`, or fails with `:primes_too_small` or `:transform_too_short`. |
 | `plan.scratch_bytes()`, `plan.shape()` | Say what the plan needs, and what it chose. |
 | `plan.multiply_into(a, b, edit out, edit scratch)` | Multiplies on one thread, without allocating. The shorter operand may have up to `plan.factor_words`, and the longer any size. |
 | `Factor.new(words, plan)` | Transforms a number and keeps it, in half of `plan.scratch_bytes()` besides its words. |
 | `factor.multiply(b)`, `factor.multiply_into(b, edit out, edit scratch)` | Multiply it by a number of any size. They need the other half, which is `factor.scratch_bytes()`. Only the first uses threads. |
+
+A transform costs at least half of its plan's, however short the operands are. Plans are cheap and can share a scratch, so make one for each size. In a shape of your own, leave room beside the factor, since each slice that fits there costs a whole transform.
 
 A call panics if its output has the wrong size, its scratch is too small, or its factor is longer than its plan allows. No plan allows over 2^39 words (4 TiB), as the primes have no longer transform.
 
@@ -64,6 +66,7 @@ Plans:
 - Every product, on one thread or several, has those two guarantees for the operands and the shortened transform that it really uses. Cutting and recombining are given the plan's width of piece, recombining is given its count of primes, and a transform is given only whole blocks.
 - `Plan.with_shape` accepts a shape exactly when its transform has room for the factor and one more word, and its longest column's terms times 2^(2 × piece bits) are at most 2^(49 × primes − 1). If it lacks the room, the failure says so.
 - `Plan.new` and `Plan.for_keeping` find a transform for any factor of at least 1,024 words, whatever other size they expect. Their transforms always have room for a slice that's a tenth as long as the factor.
+- If a plan allows either operand as the factor, `plan.multiply_into` slices the shorter one.
 
 Products:
 - Wherever a call uses the schoolbook method, its result is the true product, whatever was in the output before.
