@@ -65,7 +65,7 @@ Plans:
 - No plan exists unless its transform has a place for every column of the factor times a slice.
 - Every product, on one thread or several, has those two guarantees for the operands and the shortened transform that it really uses. Cutting and recombining are given the plan's width of piece, recombining is given its count of primes, and a transform is given only whole blocks.
 - `Plan.with_shape` accepts a shape exactly when its transform has room for the factor and one more word, and its longest column's terms times 2^(2 × piece bits) are at most 2^(49 × primes − 1). If it lacks the room, the failure says so.
-- `Plan.new` and `Plan.for_keeping` find a transform for any factor of at least 1,024 words, whatever other size they expect. Their transforms always have room for a slice that's a tenth as long as the factor.
+- `Plan.new` and `Plan.for_keeping` find a transform whenever the factor has at least 1,024 words, where `Plan.new`'s factor is the shorter operand. Their transforms always have room for a slice that's a tenth as long as the factor.
 - If a plan allows either operand as the factor, `plan.multiply_into` slices the shorter one.
 
 Products:
