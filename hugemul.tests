@@ -51,6 +51,33 @@ test "every shape of the shortest transform is exact if it's accepted" {
   expect accepted == (49 * primes - 6) / 2 - 23
 }
 
+fn shaped(
+  factor_words: FactorWords,
+  piece_bits: PieceBits,
+  primes: PrimeCount,
+  log_length: LogLength,
+) -> Plan fails Refusal {
+  Plan.with_shape(factor_words, Shape { piece_bits, primes, log_length })
+}
+
+test "a shape is refused if its own primes can't hold its columns" {
+  expect shaped(52_000, 64, 3, 17) fails :primes_too_small
+  expect shaped(52_000, 64, 3, 15) fails :transform_too_short
+  expect shaped(20, 66, 3, 6).scratch_bytes() == 3072
+  expect shaped(20, 67, 3, 6) fails :primes_too_small
+  expect shaped(2, 157, 7, 6).scratch_bytes() == 7168
+  expect shaped(2, 171, 7, 6) fails :primes_too_small
+}
+
+test "narrower pieces or another prime make room for the same factor" {
+  (piece_bits, primes, bytes) = each((60, 3, 6_291_456), (64, 4, 8_388_608))
+  plan = shaped(52_000, piece_bits, primes, 17)
+  expect plan.scratch_bytes() == bytes
+
+  ones = operand(:ones, 52_000)
+  expect by_plan(plan, ones, ones) == [u64(1)] + operand(:zeros, 51_999) + [full - 1] + ones[1..]
+}
+
 type Words = Int where 0 <= it <= 400
 
 test "any accepted plan is exact for any operands that it takes" (
