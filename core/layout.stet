@@ -58,8 +58,8 @@ pub type Layout {
   // How many of the transform's rows are ever used.
   pub readonly rows: Int where 8 <= it <= 1 << 36,
 }
-  // The primes hold the largest column, with the room to spare that recombining needs.
-  claim 10 * largest_column(@shape, @factor_words, @slice_words) <= 7 * capacity(@primes)
+  // The shape's own primes hold the largest column, with the room to spare that recombining needs.
+  claim 10 * largest_column(@shape, @factor_words, @slice_words) <= 7 * capacity(@shape.primes)
 
   // The last column comes before the transform wraps around.
   claim pieces_in(@factor_words, @shape) + pieces_in(@slice_words, @shape) - 1 <= lanes * @rows
