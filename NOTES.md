@@ -6,11 +6,10 @@ SPEC.md is a short brief. These are the choices that were made where it's silent
 - **What counts as scratch.** It's taken to mean the heap that a product uses besides its operands and its result. The stack isn't counted.
 - **Threads.** `multiply`, `Factor.new` and `factor.multiply` use several threads on long operands. What the runtime needs for its threads isn't counted as scratch. Both `multiply_into`s keep to the caller's thread, because they promise never to allocate, and a parallel loop can't promise that.
 - **Operands far from their plan's sizes.** `plan.multiply_into` keeps to its plan. So one word by one word takes 50 ms under a plan for a million words, and a shape of your own that its factor fills has tiny slices, even for a shorter factor. It could fall back on the schoolbook method as a kept factor does, or plan again inside its scratch, but a caller's own shape would then not always be the one that runs.
-- **A shape's primes.** `Plan.with_shape` allows 49 bits for each prime, and callers may count on that, but the primes have about 46. So where a shape's own primes couldn't hold its columns, its plan uses one more, and announces the scratch for it. `plan.shape()` still returns what was asked for. The planner's own shapes never need that. The other reading of SPEC.md is to refuse such a shape.
 
 ## Rules that must always hold
 1. My product is the schoolbook product, word for word, even when every bit is set.
-2. A plan is never accepted unless its primes can hold the largest possible column sum.
+2. A plan is never accepted unless the primes that it reports can hold the largest possible column sum, and it uses no others.
 3. A plan is never accepted if the top of a product could wrap around onto its bottom.
 4. A product never uses more scratch memory than I was told beforehand.
 5. A factor that I keep gives the same products as a fresh one, however often I use it, and whatever I multiply it by.

@@ -38,6 +38,12 @@ fn main() {
 
 A transform costs at least half of its plan's, however short the operands are. Plans are cheap and can share a scratch, so make one for each size. In a shape of your own, leave room beside the factor, since each slice that fits there costs a whole transform.
 
+A shape of your own has a transform of 2^log_length columns. A number of n words has ⌈64n / piece_bits⌉ pieces, and a slice is the most whole words whose pieces, with the factor's, come to at most one more than the columns. An empty factor counts as one piece. If not even one word fits, the shape fails with `:transform_too_short`. Otherwise let *terms* be the pieces of the factor or of a slice, whichever are fewer. The shape is accepted if 2 × piece_bits + ⌈log₂ terms⌉ is at most the bits below, and fails with `:primes_too_small` if not. A plan uses exactly the primes that `shape()` reports.
+
+| Primes | 2 | 3 | 4 | 5 | 6 | 7 |
+|-|-:|-:|-:|-:|-:|-:|
+| Bits in a column | 92 | 137 | 183 | 228 | 272 | 315 |
+
 A call panics if its output has the wrong size, its scratch is too small, or its factor is longer than its plan allows. No plan allows over 2^39 words (4 TiB), as the primes have no longer transform.
 
 demo/main.stet shows all of this on a power of 3. Build it with `stet build demo/main.stet -o tmp/demo`, and run `tmp/demo`.
@@ -61,10 +67,10 @@ bench/load.stet times a long computation's mix of 10,412 products, of 1,000 to 1
 **That a product by transforms is right is not proved as a whole.** The prover can't follow a float's exact rounding, so the proofs stop where the floats begin.
 
 Plans:
-- No plan exists, whether the planner's or yours, unless the product of the primes that it uses exceeds the largest possible column sum. So no column of any operands is changed by taking it modulo that product. Those primes are the shape's, and at most one more. The planner's own shapes never need that one.
+- No plan exists, whether the planner's or yours, unless the product of its shape's primes exceeds the largest possible column sum. So no column of any operands is changed by taking it modulo that product.
 - No plan exists unless its transform has a place for every column of the factor times a slice.
 - Every product, on one thread or several, has those two guarantees for the operands and the shortened transform that it really uses. Cutting and recombining are given the plan's width of piece, recombining is given its count of primes, and a transform is given only whole blocks.
-- `Plan.with_shape` accepts a shape exactly when its transform has room for the factor and one more word, and its longest column's terms times 2^(2 × piece bits) are at most 2^(49 × primes − 1). If it lacks the room, the failure says so.
+- `Plan.with_shape` accepts a shape exactly when its transform has room for the factor and one more word, and its longest column's terms times 2^(2 × piece bits) fit in the table's bits. Those are the most whole bits within 0.7 of the primes' product, which is what recombining can take. If it lacks the room, the failure says so. Its plan announces scratch for the shape's primes and no others.
 - `Plan.new` and `Plan.for_keeping` find a transform whenever the factor has at least 1,024 words, where `Plan.new`'s factor is the shorter operand. Their transforms always have room for a slice that's a tenth as long as the factor.
 - If a plan allows either operand as the factor, `plan.multiply_into` slices the shorter one.
 
@@ -83,7 +89,7 @@ Floats, on a model in whole numbers and not on the code itself:
 
 ## What's only tested
 - **That a product by transforms is right,** including the transforms, their shortened forms and their roots. Whole products are compared word for word with a plain version, up to a few thousand words. With every bit set they're compared with a formula.
-- **The built program,** with AVX-512 and AVX2 and on real threads. Every width of piece, under every count of primes that takes it, is compared word for word with the proved schoolbook method. The fullest columns, with and without the spare prime, are compared with a formula, up to 50 million digits (800 million in slow/longest.sh, which the gate doesn't run). Other long products, of up to 250 million digits, are checked by their remainders. Of longer transforms, only the roots, the scale and single blocks are tested.
+- **The built program,** with AVX-512 and AVX2 and on real threads. Every width of piece, under every count of primes that takes it, is compared word for word with the proved schoolbook method. The fullest columns that each count of primes takes are compared with a formula, up to 50 million digits (800 million in slow/longest.sh, which the gate doesn't run). Other long products, of up to 250 million digits, are checked by their remainders. Of longer transforms, only the roots, the scale and single blocks are tested.
 - That the floats follow their model, and that each stage keeps within the next one's bounds. The tests use inputs that are built to be the worst, as well as noise.
 - That the primes are primes, and that the planner finds a transform from 200 words.
 - That calls use the transform that was planned, and that a kept factor never picks a method that's many times the work of the other.

@@ -72,7 +72,9 @@ pub fn Plan.with_shape(factor_words: FactorWords, shape: Shape) -> Plan fails Re
   }
 
   // It announces two transforms of 8-byte floats for each of the shape's primes, and no others.
-  claim if succeeds { result.scratch_bytes() == 2 * 8 * shape.primes * (1 << shape.log_length) }
+  claim if succeeds {
+    result.scratch_bytes() == 2 * 8 * shape.primes * (1 << shape.log_length)
+  }
 
   Plan { factor_words, layout: Layout.new(shape, factor_words) }
 }

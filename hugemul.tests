@@ -36,6 +36,18 @@ fn plan_or_none(factor_words: FactorWords, shape: Shape) -> Plan? {
   Plan.with_shape(factor_words, shape) catch _ { none }
 }
 
+// README.md's table of the bits that a column may have, under 2 to 7 primes.
+fn column_bits(primes: PrimeCount) -> Int { [92, 137, 183, 228, 272, 315][primes - 2] }
+
+// Returns the fewest primes that hold a column of this many bits, or all seven if none do.
+fn primes_for(bits: Int) -> PrimeCount {
+  for primes in 2..7 {
+    if bits <= column_bits(primes) { return primes }
+  }
+
+  7
+}
+
 test "every shape of the shortest transform is exact if it's accepted" {
   primes = each(2..=7)
   pattern = each(Pattern.ones, Pattern.noise)
@@ -48,7 +60,7 @@ test "every shape of the shortest transform is exact if it's accepted" {
     accepted += 1
   }
 
-  expect accepted == (49 * primes - 6) / 2 - 23
+  expect accepted == (column_bits(primes) - 5) / 2 - 23
 }
 
 fn shaped(
@@ -91,7 +103,7 @@ test "any accepted plan is exact for any operands that it takes" (
   factor_words = min(a.size, b.size) + sizes.2 / 8
   shape = Shape {
     piece_bits,
-    primes: min((2 * piece_bits + 11) / 49 + 1 + Int(spare.0), 7),
+    primes: min(primes_for(2 * piece_bits + 11) + Int(spare.0), 7),
     log_length: max((64 * factor_words / piece_bits + 3).bit_width(), 6) + Int(spare.1),
   }
 
@@ -116,11 +128,12 @@ test "a factor that fills its transform is multiplied by one word, in either ord
   expect by_plan(plan, b, a) == plain.product(a, b)
 }
 
-// Each of these has a column of just under 2^(49 * primes - 1), which is the most that's accepted.
+// Each of these has a column of just under 2^column_bits, or half of that if the terms' bits
+// leave an odd number for the two pieces.
 test "every bit is set, and the primes have no bit to spare" {
   primes = each(2..=7)
-  log_terms = each(6, 8, 10, 12) + (primes + 1) % 2
-  piece_bits = (49 * primes - 1 - log_terms) / 2
+  log_terms = each(6..=15)
+  piece_bits = (column_bits(primes) - log_terms) / 2
   shape = Shape { piece_bits, primes, log_length: log_terms + 1 }
   ones = operand(:ones, (piece_bits << log_terms) / 64)
   plan = Plan.with_shape(ones.size, shape)
@@ -128,17 +141,6 @@ test "every bit is set, and the primes have no bit to spare" {
 
   wider = Shape { ..shape, piece_bits: piece_bits + 1 }
   expect Plan.with_shape(ones.size, wider) fails :primes_too_small
-}
-
-// The same, for the most that the primes hold with no spare one.
-test "every bit is set, and the columns only just do without a spare prime" {
-  primes = each(2..=7)
-  log_terms = each(6, 7, 14, 15)
-  piece_bits = layout.widest_piece(primes, 1 << log_terms)
-  ones = operand(:ones, (piece_bits << log_terms) / 64)
-  plan = Plan.with_shape(ones.size, Shape { piece_bits, primes, log_length: log_terms + 1 })
-  expect plan.layout?.primes == primes
-  expect by_plan(plan, ones, ones) == plain.product_of_ones(ones.size, ones.size)
 }
 
 test "each width of piece that has code of its own is exact" (
@@ -254,7 +256,7 @@ test "a factor with a small transform uses it on a long operand" {
 // schoolbook method's products of two words, or up to four times slower in the shortest transform.
 fn transform_steps(chosen: Layout, factor_size: Size, other_size: Size) -> Int {
   rows = chosen.rows_for(factor_size, chosen.even_slice_words(other_size))
-  other_size.ceil_div(chosen.slice_words) * 2 * chosen.primes * rows * chosen.shape.log_length
+  other_size.ceil_div(chosen.slice_words) * 2 * chosen.shape.primes * rows * chosen.shape.log_length
 }
 
 test "a kept factor never picks a method that's many times the work of the other" (
@@ -264,7 +266,7 @@ test "a kept factor never picks a method that's many times the work of the other
   halvings: u8,
 ) {
   words = (piece_bits << log_length) / 64 * (Int(sixty_fourths) % 64) / 64
-  shape = Shape { piece_bits, primes: min((2 * piece_bits + log_length) / 49 + 1, 7), log_length }
+  shape = Shape { piece_bits, primes: primes_for(2 * piece_bits + log_length - 1), log_length }
   plan = plan_or_none(words, shape) else return
   chosen = plan.layout else panic("a plan with a shape has a layout")
   factor = Factor.new(List.filled(words >> (halvings % 12), full), plan)
@@ -361,7 +363,7 @@ test "a square, and a product whose operands differ in one bit" {
 }
 
 test "a product that's shared out among threads is the same as one that isn't" {
-  (piece_bits, primes) = each((24, 2), (64, 3), (80, 4), (84, 4), (160, 7))
+  (piece_bits, primes) = each((24, 2), (63, 3), (80, 4), (84, 4), (153, 7))
   a = operand(each(Pattern.all), 700, seed: 1)
   b = operand(each(Pattern.ones, Pattern.runs), 12_000, seed: 2)
   plan = Plan.with_shape(a.size, Shape { piece_bits, primes, log_length: 12 })
@@ -382,7 +384,7 @@ test "under any shape, no call allocates more than was announced" (
 ) {
   // The factor fills up to three quarters of the transform, and the other up to four of them.
   words = (piece_bits << log_length) / 64
-  shape = Shape { piece_bits, primes: min((2 * piece_bits + log_length) / 49 + 1, 7), log_length }
+  shape = Shape { piece_bits, primes: primes_for(2 * piece_bits + log_length - 1), log_length }
   plan = plan_or_none(words * (sixty_fourths.0 % 49) / 64, shape) else return
   chosen = plan.layout else panic("a plan with a shape has a layout")
   a = operand(:noise, max(plan.factor_words - sixty_fourths.1 % 4 * words / 8, 0), seed: 1)

@@ -9,7 +9,7 @@ import ../core/threaded
 
 data WaysDiffer { shape: Shape, a_words: Int, b_words: Int }
 data NotTheProduct { shape: Shape, a_words: Int, b_words: Int }
-data WrongPrimes { shape: Shape, found: Int }
+data NotRefused { shape: Shape }
 data ShapesMissed { found: Int }
 
 // `ones` gives the largest column sums, and `runs` long carries.
@@ -61,7 +61,7 @@ fn every_width() {
         expected = schoolbook.product_of(a, b)
         for primes in 2..=7 {
           shape = Shape { piece_bits, primes, log_length }
-          if 2 * piece_bits + log_length - 2 >= 49 * primes { continue }
+          if piece_bits > widest_piece(primes, 1 << (log_length - 2)) { continue }
           compare(shape, a, b, expected)
           compared += 1
         }
@@ -75,10 +75,10 @@ fn every_width() {
 // The last few widths that a count of primes takes leave room for only a short factor.
 fn widest_pieces() {
   for primes in 2..=7 {
-    allowed = 49 * primes - 1
-    for piece_bits in allowed / 2 - 4..=allowed / 2 {
+    for log_terms in 0..=9 {
+      piece_bits = widest_piece(primes, 1 << log_terms)
       for pattern in Pattern.all {
-        a = operand(pattern, (piece_bits << (allowed - 2 * piece_bits)) / 64, 1)
+        a = operand(pattern, (piece_bits << log_terms) / 64, 1)
         for b_words in [30 * piece_bits, 150 * piece_bits] {
           b = operand(pattern, b_words, 2)
           compare(Shape { piece_bits, primes, log_length: 12 }, a, b, schoolbook.product_of(a, b))
@@ -88,12 +88,17 @@ fn widest_pieces() {
   }
 }
 
+fn is_accepted(shape: Shape, factor_words: Size) -> Bool {
+  _ = Plan.with_shape(factor_words, shape) catch _ { return false }
+  true
+}
+
 // Multiplies two numbers of 2^log_terms pieces with every bit set, and then the same with the
 // lowest bit of one cleared, since a square has code of its own.
-fn fill_columns(shape: Shape, log_terms: Int, primes_used: Int) {
+fn fill_columns(shape: Shape, log_terms: Int) {
   size = (shape.piece_bits << log_terms) / 64
-  found = Layout.new(shape, size).primes
-  if found != primes_used { fail WrongPrimes { shape, found } }
+  wider = Shape { ..shape, piece_bits: shape.piece_bits + 1 }
+  if is_accepted(wider, size) { fail NotRefused { shape: wider } }
 
   // With x = 2^(64 * size), (x - 1) * (x - k) is (x - k - 1) * x + k.
   ones = operand(:ones, size, 1)
@@ -106,8 +111,8 @@ fn fill_columns(shape: Shape, log_terms: Int, primes_used: Int) {
   }
 }
 
-// The widest pieces that do without a spare prime, and the widest that are accepted at all. Under
-// four primes, each further step is the longest factor that the planner gives one more width.
+// The widest pieces that are accepted for each count of terms. Under four primes, each further step
+// is the longest factor that the planner gives one more width.
 fn fullest_columns(most_log_terms: Int) {
   for primes in 2..=7 {
     for log_terms in 8..=if primes == 4 { most_log_terms } else { 17 } {
@@ -118,11 +123,7 @@ fn fullest_columns(most_log_terms: Int) {
         log_length: log_terms + 1,
       }
 
-      fill_columns(shape, log_terms, primes)
-      if log_terms <= 17 {
-        widest = Shape { ..shape, piece_bits: (49 * primes - 1 - log_terms) / 2 }
-        fill_columns(widest, log_terms, primes + 1)
-      }
+      fill_columns(shape, log_terms)
     }
   }
 }
@@ -132,7 +133,7 @@ fn fullest_columns(most_log_terms: Int) {
 fn long_products() {
   for primes in 2..=7 {
     for log_length in 16..=18 {
-      piece_bits = (49 * primes - log_length) / 2
+      piece_bits = widest_piece(primes, 1 << (log_length - 2))
       long_product(Shape { piece_bits, primes, log_length }, 9 + (primes + 3 * log_length) % 8)
     }
   }
@@ -143,7 +144,7 @@ fn long_products() {
   }
 
   long_product(Shape { piece_bits: 79, primes: 4, log_length: 22 }, 11)
-  long_product(Shape { piece_bits: 38, primes: 2, log_length: 22 }, 13)
+  long_product(Shape { piece_bits: 36, primes: 2, log_length: 22 }, 13)
 }
 
 fn long_product(shape: Shape, sixteenths: Int) {

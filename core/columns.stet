@@ -16,7 +16,7 @@ pub fn scale(layout: Layout, prime: PrimeIndex) -> F64 {
   over_length = F64(-((primes[prime] - 1) >> (6 + layout.shape.block_rows().trailing_zeros())))
   modulus = Modulus.of(prime)
   rest = if layout.quick_bits() is none {
-    Row.filled(recombine.scale(layout.primes, prime))
+    Row.filled(recombine.scale(layout.shape.primes, prime))
   } else {
     // Cutting divides each operand by its low digit's base.
     modulus.reduce(Row.filled(F64(1 << low_digit_bits) * F64(1 << low_digit_bits)))
@@ -35,17 +35,17 @@ pub fn add(
   filled: Size,
   edit words: [u64],
 ) -> i128 {
-  proved require residues.size == layout.primes, filled <= words.size
+  proved require residues.size == layout.shape.primes, filled <= words.size
   proved require every rows in residues { rows.size == residues[0].size }
   proved require layout.shape.can_stop_at(residues[0].size)
 
   // Either way of recombining has the primes and the pieces that the layout was accepted for.
   claim before recombine.add_columns(rows, bits, _, _, _) {
-    rows.size == layout.primes and bits == layout.shape.piece_bits
+    rows.size == layout.shape.primes and bits == layout.shape.piece_bits
   }
 
   claim before quick_recombine.add_columns(rows, bits, _, _, _) {
-    rows.size == layout.primes == quick_primes and bits == layout.shape.piece_bits
+    rows.size == layout.shape.primes == quick_primes and bits == layout.shape.piece_bits
   }
 
   if layout.quick_bits() is some(bits) {

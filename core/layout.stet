@@ -9,12 +9,12 @@ part proofs/layout
 
 must only panic explicitly
 
-import ./primes { PrimeCount, max_log_length, max_primes, primes }
+import ./primes { max_log_length, max_primes, primes }
 import ./rows { lanes }
 import ./transform { min_log_length }
 
-// Even two primes hold any column of 27-bit pieces, so narrower ones gain nothing. No shape is
-// allowed even one product of two pieces of more than 171 bits.
+// Even two primes hold any column of 27-bit pieces, so narrower ones gain nothing. A shape may ask
+// for up to 171 bits, but is refused over 157, where seven primes can't hold even one product.
 pub const min_piece_bits = 24
 pub const max_piece_bits = 171
 
@@ -31,7 +31,6 @@ pub const max_quick_bits = 84
 
 pub type QuickBits = Int where 80 <= it <= max_quick_bits
 
-// The last prime is only ever a spare.
 pub type ShapePrimes = Int where 2 <= it < max_primes
 
 // The transform has 2^log_length columns.
@@ -51,8 +50,6 @@ pub Refusal is Shown {
 
 pub type Layout {
   pub readonly shape: Shape,
-  // The shape's primes, and a spare one if the columns need it.
-  pub readonly primes: PrimeCount,
   pub readonly factor_words: FactorWords,
   pub readonly slice_words: Int where 1 <= it <= 1 << 41,
   // How many of the transform's rows are ever used.
@@ -69,9 +66,6 @@ pub type Layout {
   // Each operand fits in the transform, even if the other is empty.
   claim pieces_in(max(@factor_words, @slice_words), @shape) <= 1 << @shape.log_length
 
-  // The primes are the shape's own, and at most one more.
-  claim @shape.primes <= @primes <= @shape.primes + 1
-
 // Takes the longest slices that fit beside the factor.
 pub fn Layout.new(shape: Shape, factor_words: FactorWords) -> Layout fails Refusal {
   claim succeeds == (has_room(shape, factor_words) and is_within_allowance(shape, factor_words))
@@ -82,34 +76,22 @@ pub fn Layout.new(shape: Shape, factor_words: FactorWords) -> Layout fails Refus
 
   claim if succeeds { result.slice_words == longest_slice(shape, factor_words) }
 
-  // There's no spare prime if the shape's own would do with three bits to spare.
-  claim if succeeds and result.primes > shape.primes {
-    8 * column_ceiling(shape, factor_words) > capacity(shape.primes)
-  }
-
   factor_pieces = shape.pieces(factor_words)
   room = shape.length() - max(factor_pieces - 1, 0)
   if room * shape.piece_bits < 64 { fail :transform_too_short }
 
   slice_words = room * shape.piece_bits / 64
   terms = min(factor_pieces, shape.pieces(slice_words))
-  proof {
-    term_bits_decide(terms, 2 * shape.piece_bits, 49 * shape.primes - 1)
-    term_bits_decide(terms, 2 * shape.piece_bits, column_bits[shape.primes])
-  }
+  proof term_bits_decide(terms, 2 * shape.piece_bits, column_bits[shape.primes])
+  if shape.piece_bits > widest_piece(shape.primes, terms) { fail :primes_too_small }
 
-  if 2 * shape.piece_bits + term_bits(terms) >= bits_allowed_per_prime * shape.primes {
-    fail :primes_too_small
-  }
-
-  count = shape.primes + Int(shape.piece_bits > widest_piece(shape.primes, terms))
-  proof columns_fit(terms, shape.piece_bits, count)
-  Layout { shape, primes: count, factor_words, slice_words, rows: shape.rows() }
+  proof columns_fit(terms, shape.piece_bits, shape.primes)
+  Layout { shape, factor_words, slice_words, rows: shape.rows() }
 }
 
 // Returns the same layout, with no more room than an operand of this size needs.
 pub fn Layout.fitted_to(self, other_words: Size) -> Layout {
-  claim result.shape == @shape and result.primes == @primes and result.factor_words == @factor_words
+  claim result.shape == @shape and result.factor_words == @factor_words
   claim result.rows <= @rows
 
   // The operand takes no more slices than before.
@@ -148,23 +130,20 @@ pub fn Layout.rows_for(self, factor_words: Size, slice_words: Size) -> Size {
   min(max(needed, 8 * @shape.block_rows()).round_up(max(@shape.block_rows(), 8)), @rows)
 }
 
-// Callers' shapes count on this many bits from each prime. The spare one makes up the difference.
-const bits_allowed_per_prime = 49
-
 // For each count of primes, the most bits that a column may have. It's then at most 0.7 of their
 // product.
-const column_bits = [0, 45, 92, 137, 183, 228, 272, 315, 356]
+const column_bits = [0, 45, 92, 137, 183, 228, 272, 315]
 
 // Returns the pieces' width, if this layout has code of its own.
 pub fn Layout.quick_bits(self) -> QuickBits? {
-  if @primes == quick_primes { QuickBits.of(@shape.piece_bits) } else { none }
+  if @shape.primes == quick_primes { QuickBits.of(@shape.piece_bits) } else { none }
 }
 
 // Returns how many rows one operand takes, under all the primes.
-pub fn Layout.operand_rows(self) -> Int { @primes * @rows }
+pub fn Layout.operand_rows(self) -> Int { @shape.primes * @rows }
 
 // Returns the most bits that a piece may have if a column adds up `terms` products.
-pub fn widest_piece(count: PrimeCount, terms: Size) -> Int {
+pub fn widest_piece(count: ShapePrimes, terms: Size) -> Int {
   (column_bits[count] - term_bits(terms)) / 2
 }
 
@@ -189,7 +168,7 @@ pub fn Shape.pieces(self, words: Size) -> Int {
 pub spec fn Layout.is_exact_for(self, factor_words: Int, slice_words: Int, rows: Int) -> Bool {
   0 <= factor_words <= @factor_words
     and 0 <= slice_words <= @slice_words
-    and 10 * largest_column(@shape, factor_words, slice_words) <= 7 * capacity(@primes)
+    and 10 * largest_column(@shape, factor_words, slice_words) <= 7 * capacity(@shape.primes)
     and pieces_in(factor_words, @shape) + pieces_in(slice_words, @shape) - 1 <= lanes * rows
     and @shape.can_stop_at(rows)
 }
@@ -224,9 +203,9 @@ pub spec fn column_ceiling(shape: Shape, factor_words: Int) -> Int {
   max(terms, 1) * two_to(2 * shape.piece_bits)
 }
 
-// A shape is allowed 49 bits for each of its primes, less one.
+// A column is allowed the highest power of two that's at most 0.7 of the product of the primes.
 pub spec fn is_within_allowance(shape: Shape, factor_words: Int) -> Bool {
-  column_ceiling(shape, factor_words) <= two_to(49 * shape.primes - 1)
+  column_ceiling(shape, factor_words) <= two_to(column_bits[shape.primes])
 }
 
 // The product of the first `count` primes. Residues tell apart all the numbers below it.
@@ -249,7 +228,7 @@ pub proof fn no_column_is_lost(layout: Layout, xs: [Int], ys: [Int]) {
   require every x in xs { 0 <= x < two_to(layout.shape.piece_bits) }
   require every y in ys { 0 <= y < two_to(layout.shape.piece_bits) }
 
-  claim column(xs, ys) % capacity(layout.primes) == column(xs, ys)
+  claim column(xs, ys) % capacity(layout.shape.primes) == column(xs, ys)
 
   column_is_bounded(xs, ys, two_to(layout.shape.piece_bits) - 1)
 }

@@ -4,22 +4,16 @@ fn shape_of(piece_bits: PieceBits, count: ShapePrimes, log_length: LogLength) ->
   Shape { piece_bits, primes: count, log_length }
 }
 
-// Three primes are allowed 146 bits, so with 64-bit pieces a column may have 2^18 terms.
+// Three primes hold 137 bits, so with 64-bit pieces a column may have 2^9 terms.
 test "the longest factor that three primes allow, and one word more" {
-  expect Layout.new(shape_of(64, 3, 20), 1 << 18).slice_words == 3 * (1 << 18) + 1
-  expect Layout.new(shape_of(64, 3, 20), (1 << 18) + 1) fails :primes_too_small
-  expect Layout.new(shape_of(64, 4, 20), (1 << 18) + 1) succeeds
-}
-
-// The first three hold 137 bits.
-test "a spare prime is added just when the columns need it" {
-  expect Layout.new(shape_of(64, 3, 20), 1 << 9).primes == 3
-  expect Layout.new(shape_of(64, 3, 20), (1 << 9) + 1).primes == 4
+  expect Layout.new(shape_of(64, 3, 20), 1 << 9).slice_words == (1 << 20) - (1 << 9) + 1
+  expect Layout.new(shape_of(64, 3, 20), (1 << 9) + 1) fails :primes_too_small
+  expect Layout.new(shape_of(64, 4, 20), (1 << 9) + 1) succeeds
 }
 
 test "a column has no more terms than a slice has pieces" {
-  expect Layout.new(shape_of(64, 3, 20), 3 * (1 << 18) + 1).slice_words == 1 << 18
-  expect Layout.new(shape_of(64, 3, 20), 3 * (1 << 18)) fails :primes_too_small
+  expect Layout.new(shape_of(64, 3, 20), (1 << 20) - (1 << 9) + 1).slice_words == 1 << 9
+  expect Layout.new(shape_of(64, 3, 20), (1 << 20) - (1 << 9)) fails :primes_too_small
 }
 
 test "a transform needs room for a slice of one word" {
@@ -30,11 +24,11 @@ test "a transform needs room for a slice of one word" {
 }
 
 test "the longest transform holds two of the longest factors" {
-  expect Layout.new(shape_of(152, 7, 39), max_factor_words).slice_words >= max_factor_words
+  expect Layout.new(shape_of(138, 7, 39), max_factor_words).slice_words >= max_factor_words
 }
 
 // This says in big integers what the claims say, and also that little is refused without need.
-test "a shape is accepted if it has three bits to spare, and never if it overflows" (
+test "a shape is accepted if it has two bits to spare, and never if it overflows" (
   shape: Shape,
   eighths: u8,
 ) {
@@ -44,15 +38,11 @@ test "a shape is accepted if it has three bits to spare, and never if it overflo
   piece = Nat.from_u64(1).shl(shape.piece_bits).checked_sub(Nat.from_u64(1)) else panic("negative")
   terms = (64 * factor_words).ceil_div(shape.piece_bits)
   column = piece.mul(piece).mul(Nat.from_u64(u64(terms)))
-  allowed = Nat.from_u64(1).shl(49 * shape.primes - 1)
-  if column.compare(allowed) >= 0 {
+  var product = Nat.from_u64(1)
+  for p in primes[..shape.primes] { product = product.mul(Nat.from_u64(u64(p))) }
+  if column.compare(product) >= 0 {
     expect Layout.new(shape, factor_words) fails :primes_too_small
   }
 
-  if column.shl(2).compare(allowed) < 0 { expect Layout.new(shape, factor_words) succeeds }
-
-  accepted = Layout.new(shape, factor_words) catch _ { return }
-  var product = Nat.from_u64(1)
-  for p in primes[..accepted.primes] { product = product.mul(Nat.from_u64(u64(p))) }
-  expect column.compare(product) < 0
+  if column.shl(2).compare(product) < 0 { expect Layout.new(shape, factor_words) succeeds }
 }

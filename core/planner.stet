@@ -22,7 +22,6 @@ pub const surely_transformed_words = 1024
 // Returns none if the schoolbook method is the fastest.
 pub fn choose(factor_words: FactorWords, other_words: Size, use: Use) -> Layout? {
   claim if result is some(chosen) { chosen.factor_words == factor_words }
-  claim if result is some(chosen) { chosen.primes == chosen.shape.primes }
   claim suits_any_operand(result, factor_words)
 
   // A kept factor may meet longer operands than were expected, and can still use the schoolbook
@@ -89,7 +88,6 @@ pub fn beats_schoolbook(chosen: Layout, factor_size: Size, other_words: Size) ->
 // Wider pieces are fewer, so they cost less, unless they're too wide for the quick code.
 fn widest_shape(factor_words: FactorWords, count: ShapePrimes, log_length: LogLength) -> Shape {
   claim result.primes == count and result.log_length == log_length
-  claim if Layout.new(result, factor_words) returns found { found.primes == count }
   claim if has_room(result, factor_words) { Layout.new(result, factor_words) succeeds }
 
   // The factor and a slice share the transform, so the shorter has at most half of it. A short
@@ -119,7 +117,7 @@ fn slices_time(chosen: Layout, factor_size: Size, other_words: Size) -> F64 {
   require factor_size <= chosen.factor_words
 
   rows = chosen.rows_for(factor_size, chosen.even_slice_words(other_words))
-  recombine_time = 5.0 * F64(chosen.primes * rows)
+  recombine_time = 5.0 * F64(chosen.shape.primes * rows)
   slices = other_words.ceil_div(chosen.slice_words)
   F64(slices) * (2.0 * transform_time(chosen, rows) + recombine_time)
 }
@@ -129,7 +127,7 @@ fn waits_time(chosen: Layout, other_words: Size) -> F64 {
 }
 
 fn transform_time(chosen: Layout, rows: Size) -> F64 {
-  F64(chosen.primes) * (125.0 + 0.8 * F64(rows * chosen.shape.log_length))
+  F64(chosen.shape.primes) * (125.0 + 0.8 * F64(rows * chosen.shape.log_length))
 }
 
 spec fn is_long(factor_words: Int) -> Bool { factor_words >= surely_transformed_words }

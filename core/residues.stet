@@ -22,7 +22,7 @@ pub const any_threads = 1
 const least_shared_rows = 8 * patch_rows
 
 pub fn of_square<threads>(words: [u64], layout: Layout, prime: PrimeIndex, edit rows: [Row]) {
-  proved require prime < layout.primes, layout.is_exact_for(words.size, words.size, rows.size)
+  proved require prime < layout.shape.primes, layout.is_exact_for(words.size, words.size, rows.size)
 
   scale = columns.scale(layout, prime)
   split_number(words, layout, prime, edit rows)
@@ -46,7 +46,8 @@ pub fn of_product<threads>(
   edit spare: [Row],
 ) {
   require spare.size > 0
-  proved require prime < layout.primes, layout.is_exact_for(factor.size, other.size, rows.size)
+  proved require prime < layout.shape.primes,
+    layout.is_exact_for(factor.size, other.size, rows.size)
   proved require spare.size >= rows.size
     or spare.size % max(layout.shape.block_rows(), patch_rows) == 0
 
@@ -82,7 +83,8 @@ pub fn of_slice<threads>(
   prime: PrimeIndex,
   edit rows: [Row],
 ) {
-  proved require prime < layout.primes, layout.is_exact_for(factor_size, slice.size, rows.size)
+  proved require prime < layout.shape.primes,
+    layout.is_exact_for(factor_size, slice.size, rows.size)
   proved require rows.size <= spectrum.size
 
   split_number(slice, layout, prime, edit rows)
@@ -100,7 +102,7 @@ pub fn find_spectrum<threads>(
   edit spectrum: [Row],
 ) {
   require factor.size <= layout.factor_words, spectrum.size == layout.rows
-  proved require prime < layout.primes
+  proved require prime < layout.shape.primes
 
   scale = columns.scale(layout, prime)
   split_number(factor, layout, prime, edit spectrum)

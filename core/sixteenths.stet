@@ -23,7 +23,7 @@ pub fn split_number(
   skip: Size = 0,
 ) {
   require layout.shape.pieces(words.size) <= layout.shape.length()
-  proved require prime < layout.primes, skip + rows.size <= layout.shape.rows()
+  proved require prime < layout.shape.primes, skip + rows.size <= layout.shape.rows()
   proved require skip % layout.shape.block_rows() == 0, rows.size % layout.shape.block_rows() == 0
 
   // Either way of cutting makes the pieces that the layout was accepted for.

@@ -22,7 +22,7 @@ pub fn multiply(
 
   half = layout.operand_rows()
   if other.size > layout.slice_words {
-    for prime in 0..layout.primes {
+    for prime in 0..layout.shape.primes {
       residues.find_spectrum<this_thread>(
         factor,
         layout,
@@ -43,7 +43,7 @@ pub fn multiply(
 
   size = layout.rows_for(factor.size, other.size)
   is_square = factor == other
-  for prime in 0..layout.primes {
+  for prime in 0..layout.shape.primes {
     edit rest = scratch[prime * size..]
     if is_square {
       residues.of_square<this_thread>(factor, layout, prime, edit rest[..size])
@@ -69,7 +69,7 @@ spec fn scratch_rows(factor_size: Size, other_size: Size, layout: Layout) -> Int
   if other_size > layout.slice_words {
     2 * layout.operand_rows()
   } else {
-    (layout.primes + 1) * layout.rows_for(factor_size, other_size)
+    (layout.shape.primes + 1) * layout.rows_for(factor_size, other_size)
   }
 }
 
@@ -86,11 +86,11 @@ pub fn multiply_kept(
   require factor_size <= layout.factor_words, spectra.size == layout.operand_rows()
   require product.size == factor_size + other.size
   require scratch.size
-    >= layout.primes * layout.rows_for(factor_size, layout.even_slice_words(other.size))
+    >= layout.shape.primes * layout.rows_for(factor_size, layout.even_slice_words(other.size))
 
   // Callers have to prove it too, so it never fails on the scratch that a Factor announces.
   proved require scratch.size
-    >= layout.primes * layout.rows_for(factor_size, layout.even_slice_words(other.size))
+    >= layout.shape.primes * layout.rows_for(factor_size, layout.even_slice_words(other.size))
 
   each_slice(factor_size, other, layout, edit product, (slice, filled, edit sum) => {
     // The scratch has room for the longest slice, and so for this one.
@@ -115,11 +115,11 @@ fn add_slice(
 ) {
   require factor_size <= layout.factor_words, slice.size <= layout.slice_words
   require spectra.size == layout.operand_rows()
-  require scratch.size >= layout.primes * layout.rows_for(factor_size, slice.size)
+  require scratch.size >= layout.shape.primes * layout.rows_for(factor_size, slice.size)
   proved require filled <= sum.size == factor_size + slice.size
 
   size = layout.rows_for(factor_size, slice.size)
-  for prime in 0..layout.primes {
+  for prime in 0..layout.shape.primes {
     residues.of_slice<this_thread>(
       spectra.chunk(prime, layout.rows),
       proof_only(factor_size),
@@ -161,10 +161,10 @@ pub inline fn each_slice(
 
 // `scratch` starts with `size` rows for each prime in turn.
 fn add_columns(scratch: [Row], size: Size, layout: Layout, filled: Size, edit sum: [u64]) {
-  proved require layout.primes * size <= scratch.size, filled <= sum.size
+  proved require layout.shape.primes * size <= scratch.size, filled <= sum.size
   proved require layout.shape.can_stop_at(size)
 
   var shares = [scratch; max_primes]
-  for prime in 0..layout.primes { shares[prime] = scratch.chunk(prime, size) }
-  _ = columns.add(shares[..layout.primes], layout, 0, filled, edit sum)
+  for prime in 0..layout.shape.primes { shares[prime] = scratch.chunk(prime, size) }
+  _ = columns.add(shares[..layout.shape.primes], layout, 0, filled, edit sum)
 }

@@ -41,14 +41,14 @@ pub fn multiply(factor: [u64], other: [u64], layout: Layout) -> List<u64> {
   size = layout.rows_for(factor.size, other.size)
   if layout.rows < least_threaded_rows {
     var product = List.filled(factor.size + other.size, u64(0))
-    var scratch = List.filled((layout.primes + 1) * size, zero_row)
+    var scratch = List.filled((layout.shape.primes + 1) * size, zero_row)
     slices.multiply(factor, other, layout, edit product, edit scratch)
     return product
   }
 
   is_square = factor == other
   var shares: Shares = [List<Row>(); max_primes]
-  parallel.each_index(layout.primes, prime => {
+  parallel.each_index(layout.shape.primes, prime => {
     var rows = List.filled(size, zero_row)
     if is_square {
       residues.of_square<any_threads>(factor, layout, prime, edit rows)
@@ -90,7 +90,7 @@ pub fn spectra_of(factor: [u64], layout: Layout) -> List<Row> {
   claim result.size == layout.operand_rows()
 
   var spectra = List.filled(layout.operand_rows(), zero_row)
-  parallel.each_index(layout.primes, prime => {
+  parallel.each_index(layout.shape.primes, prime => {
     residues.find_spectrum<any_threads>(
       factor,
       layout,
@@ -111,7 +111,7 @@ pub fn multiply_kept(spectra: [Row], factor_size: Size, other: [u64], layout: La
   var product = List.filled(factor_size + other.size, u64(0))
   size = layout.rows_for(factor_size, layout.even_slice_words(other.size))
   if size < least_threaded_rows {
-    var scratch = List.filled(layout.primes * size, zero_row)
+    var scratch = List.filled(layout.shape.primes * size, zero_row)
     slices.multiply_kept(spectra, factor_size, other, layout, edit product, edit scratch)
     return product
   }
@@ -147,10 +147,10 @@ fn find_shares(
   proved require are_empty_or_sized(shares, size)
 
   claim are_empty_or_sized(shares, size)
-  claim every prime in 0..layout.primes { shares[prime].size == size }
+  claim every prime in 0..layout.shape.primes { shares[prime].size == size }
 
   kept_size: ProofOnly<Size> = proof_only(factor_size)
-  parallel.each_index(layout.primes, prime => {
+  parallel.each_index(layout.shape.primes, prime => {
     invariant are_empty_or_sized(shares, size)
     invariant every done in 0..prime { shares[done].size == size }
 
@@ -171,11 +171,11 @@ spec fn are_empty_or_sized(shares: Shares, size: Int) -> Bool {
 }
 
 fn add_columns(shares: Shares, layout: Layout, filled: Size, edit sum: [u64]) {
-  proved require every prime in 0..layout.primes { shares[prime].size == shares[0].size }
+  proved require every prime in 0..layout.shape.primes { shares[prime].size == shares[0].size }
   proved require layout.shape.can_stop_at(shares[0].size)
 
   var rows = [shares[0][..]; max_primes], carries = [i128(0); max_parts]
-  for prime in 0..layout.primes { rows[prime] = shares[prime][..] }
+  for prime in 0..layout.shape.primes { rows[prime] = shares[prime][..] }
 
   batches = max(sum.size.ceil_div(max_parts * layout.shape.piece_bits), least_part_batches)
   part_words = batches * layout.shape.piece_bits
@@ -183,7 +183,7 @@ fn add_columns(shares: Shares, layout: Layout, filled: Size, edit sum: [u64]) {
   parallel.each_index(count, part => {
     edit words = sum.chunk_up_to(part, part_words)
     carries[part] = columns.add(
-      rows[..layout.primes],
+      rows[..layout.shape.primes],
       layout,
       part * batches,
       (filled - part * part_words).clamp(0, words.size),

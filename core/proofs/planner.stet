@@ -29,7 +29,7 @@ proof fn long_slices_beat_schoolbook(chosen: Layout, other_words: Size) {
   spec longest = max(chosen.factor_words, other_words)
 
   require is_long(chosen.factor_words)
-  require chosen.primes == quick_primes, 4 * chosen.rows <= chosen.factor_words
+  require chosen.shape.primes == quick_primes, 4 * chosen.rows <= chosen.factor_words
   require longest.ceil_div(chosen.slice_words) * chosen.factor_words
     <= 9 * longest + chosen.factor_words
 
@@ -46,7 +46,7 @@ proof fn long_slices_beat_schoolbook(chosen: Layout, other_words: Size) {
   transform_time_is_linear(chosen, chosen.rows)
   prove F64(slices) * F64(chosen.factor_words)
     <= 9.01 * F64(longest) + 1.01 * F64(chosen.factor_words)
-  spec per_slice = 2.0 * transform_time(chosen, rows) + 5.0 * F64(chosen.primes * rows)
+  spec per_slice = 2.0 * transform_time(chosen, rows) + 5.0 * F64(chosen.shape.primes * rows)
   spec waits = F64(max(slices - 1, 0))
   prove identical(time, F64(slices) * per_slice + waits * waiting_time)
   prove 0.0 <= per_slice <= 70.0 * F64(chosen.factor_words)
@@ -85,7 +85,7 @@ proof fn linear_beats_quadratic(
 }
 
 proof fn transform_time_is_linear(chosen: Layout, rows: Size) {
-  require chosen.primes == quick_primes,
+  require chosen.shape.primes == quick_primes,
     chosen.factor_words >= surely_transformed_words,
     4 * rows <= chosen.factor_words
 
