@@ -44,7 +44,7 @@ A shape of your own has a transform of 2^log_length columns. A number of n words
 |-|-:|-:|-:|-:|-:|-:|
 | Bits in a column | 92 | 137 | 183 | 228 | 272 | 315 |
 
-A call panics if its output has the wrong size, its scratch is too small, or its factor is longer than its plan allows. No plan allows over 2^39 words (4 TiB), as the primes have no longer transform.
+A call panics if its output has the wrong size, its scratch is too small, or its factor is longer than its plan allows. No plan allows over 2^39 words (4 TiB), as no transform is longer than 2^39.
 
 demo/main.stet shows all of this on a power of 3. Build it with `stet build demo/main.stet -o tmp/demo`, and run `tmp/demo`.
 

@@ -7,21 +7,22 @@ pub module
 
 import ./core/layout { Layout, has_room, is_within_allowance }
 import ./core/planner
+import ./core/primes
 import ./core/rows { Row, row_bytes, zero_row }
 import ./core/schoolbook
 import ./core/slices
 import ./core/threaded
 import ./core/words { value }
 
-// The size of the operand that's transformed whole. It's at most 2^39 words, or 4 TiB, since the
-// primes allow no longer transform.
+// The size of the operand that's transformed whole. It's at most 2^39 words, or 4 TiB, since no
+// transform is longer than 2^39.
 pub type FactorWords = layout.FactorWords
 pub const max_factor_words = layout.max_factor_words
 
 // A width of piece from 24 to 171 bits, 2 to 7 primes, and a transform of 2^6 to 2^39 columns.
 pub type Shape = layout.Shape
 pub type PieceBits = layout.PieceBits
-pub type PrimeCount = layout.ShapePrimes
+pub type PrimeCount = primes.PrimeCount
 pub type LogLength = layout.LogLength
 
 // Why a shape isn't accepted: `:transform_too_short` or `:primes_too_small`.

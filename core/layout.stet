@@ -9,7 +9,7 @@ part proofs/layout
 
 must only panic explicitly
 
-import ./primes { max_log_length, max_primes, primes }
+import ./primes { PrimeCount, max_log_length, primes }
 import ./rows { lanes }
 import ./transform { min_log_length }
 
@@ -31,10 +31,8 @@ pub const max_quick_bits = 84
 
 pub type QuickBits = Int where 80 <= it <= max_quick_bits
 
-pub type ShapePrimes = Int where 2 <= it < max_primes
-
 // The transform has 2^log_length columns.
-pub data Shape { piece_bits: PieceBits, primes: ShapePrimes, log_length: LogLength }
+pub data Shape { piece_bits: PieceBits, primes: PrimeCount, log_length: LogLength }
 
 pub type Refusal = transform_too_short | primes_too_small
 
@@ -143,7 +141,7 @@ pub fn Layout.quick_bits(self) -> QuickBits? {
 pub fn Layout.operand_rows(self) -> Int { @shape.primes * @rows }
 
 // Returns the most bits that a piece may have if a column adds up `terms` products.
-pub fn widest_piece(count: ShapePrimes, terms: Size) -> Int {
+pub fn widest_piece(count: PrimeCount, terms: Size) -> Int {
   (column_bits[count] - term_bits(terms)) / 2
 }
 

@@ -1,6 +1,6 @@
 import big { Nat }
 
-fn shape_of(piece_bits: PieceBits, count: ShapePrimes, log_length: LogLength) -> Shape {
+fn shape_of(piece_bits: PieceBits, count: PrimeCount, log_length: LogLength) -> Shape {
   Shape { piece_bits, primes: count, log_length }
 }
 

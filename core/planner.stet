@@ -6,10 +6,9 @@ part proofs/planner
 must only panic explicitly
 
 import ./layout {
-  FactorWords, Layout, LogLength, Shape, ShapePrimes, has_room, max_quick_bits, quick_primes,
-  widest_piece,
+  FactorWords, Layout, LogLength, Shape, has_room, max_quick_bits, quick_primes, widest_piece,
 }
-import ./primes { max_log_length, max_primes }
+import ./primes { PrimeCount, max_log_length, max_primes }
 import ./transform { min_log_length }
 
 // A factor that's kept is transformed only once, so that work isn't counted.
@@ -32,7 +31,7 @@ pub fn choose(factor_words: FactorWords, other_words: Size, use: Use) -> Layout?
 
   // More primes save few residues and cost more to recombine, so they're only for a factor that
   // four can hardly hold.
-  for count in quick_primes..max_primes {
+  for count in quick_primes..max_primes + 1 {
     invariant if is_long(factor_words) and best is none {
       count == quick_primes and identical(best_time, schoolbook_time(factor_words, longest))
     }
@@ -86,7 +85,7 @@ pub fn beats_schoolbook(chosen: Layout, factor_size: Size, other_words: Size) ->
 }
 
 // Wider pieces are fewer, so they cost less, unless they're too wide for the quick code.
-fn widest_shape(factor_words: FactorWords, count: ShapePrimes, log_length: LogLength) -> Shape {
+fn widest_shape(factor_words: FactorWords, count: PrimeCount, log_length: LogLength) -> Shape {
   claim result.primes == count and result.log_length == log_length
   claim if has_room(result, factor_words) { Layout.new(result, factor_words) succeeds }
 

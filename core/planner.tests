@@ -50,7 +50,7 @@ test "a lopsided product is sliced, so its transform goes by the short operand" 
 
 test "every shape that's proposed has primes enough" (
   factor_words: FactorWords,
-  count: ShapePrimes,
+  count: PrimeCount,
   log_length: layout.LogLength,
 ) {
   shape = widest_shape(factor_words, count, log_length)

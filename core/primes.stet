@@ -1,7 +1,7 @@
 // The primes that transforms work under, and exact arithmetic for the tables that are made from
 // them at build time.
 
-pub const max_primes = 8
+pub const max_primes = 7
 
 // Every prime is under 2^47.
 pub const prime_bits = 47
@@ -23,11 +23,10 @@ pub const primes: [Int; max_primes] = [
   (9 << 42) + 1,
   (27 << 40) + 1,
   (3 << 41) + 1,
-  (5 << 39) + 1,
 ]
 
 // For each prime, a number that isn't a square modulo it.
-const non_squares: [Int; max_primes] = [3, 5, 5, 3, 5, 5, 5, 3]
+const non_squares: [Int; max_primes] = [3, 5, 5, 3, 5, 5, 5]
 
 // Returns a root of unity whose order is exactly 2^log_order. It's the square of the next one.
 pub fn root_of_unity(prime: PrimeIndex, log_order: Int) -> Int {

@@ -117,7 +117,7 @@ inline fn add_digits(
   var passed_up = [[0; lanes]; batch_rows], j = 0, offset = 0
   for place in places {
     // Each product is split between two totals. `high` starts among floats that are 2^width apart,
-    // so it takes whole units of the next digit, and `low` gets exactly what it rounds away. Eight
+    // so it takes whole units of the next digit, and `low` gets exactly what it rounds away. Seven
     // shares of under 2^46 move `high` by under 2^49 steps. `low` moves by at most 2^50, and under
     // 2^50 more for the excess. Both stay within the 2^51 steps where floats are evenly spaced.
     high_start = rounder * F64(1 << digits.widths[j])

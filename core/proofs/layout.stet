@@ -52,7 +52,7 @@ proof fn column_is_bounded(xs: [Int], ys: [Int], most: Int) {
   if not xs.is_empty() { column_is_bounded(xs[1..], ys[1..], most) }
 }
 
-proof fn columns_fit(terms: Size, bits: PieceBits, count: ShapePrimes) {
+proof fn columns_fit(terms: Size, bits: PieceBits, count: PrimeCount) {
   require bits <= widest_piece(count, terms)
 
   claim 10 * (terms * ((two_to(bits) - 1) * (two_to(bits) - 1))) <= 7 * capacity(count)
@@ -65,7 +65,7 @@ proof fn columns_fit(terms: Size, bits: PieceBits, count: ShapePrimes) {
   primes_are_large(count)
 }
 
-proof fn primes_are_large(count: ShapePrimes) {
+proof fn primes_are_large(count: PrimeCount) {
   claim 10 * two_to(column_bits[count]) <= 7 * capacity(count)
 
   // One more bit would be too many.
