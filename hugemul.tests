@@ -301,6 +301,33 @@ test "one large scratch serves plans of different shapes in turn" {
   }
 }
 
+// With the plan's own transform for each of these products, this would run out of time.
+test "short operands don't pay for the whole of a long plan" {
+  plan = Plan.new(1_000_000, 1_000_000)
+  expect plan.scratch_bytes() == 109_051_904
+
+  var scratch = Scratch.new(plan.scratch_bytes()), product = [full, full]
+  for _ in 0..100_000 { plan.multiply_into([3], [5], edit product, edit scratch) }
+  expect product == [15, 0]
+}
+
+test "a plan's scratch is enough even where the operands' own plan would announce more" {
+  plan = Plan.new(400, 300_000)
+  expect plan.scratch_bytes() == 524_288
+  expect Plan.new(133, 100_000).scratch_bytes() == 983_040
+
+  sizes = each((133, 100_000), (400, 900_000), (200, 200), (1, 300_000), (0, 5))
+  pattern = each(Pattern.noise, Pattern.ones)
+  (a, b) = (operand(pattern, sizes.0, seed: 1), operand(pattern, sizes.1, seed: 2))
+  expected = multiply(a, b)
+  var scratch = Scratch.new(plan.scratch_bytes())
+  for (x, y) in [(a[..], b[..]), (b[..], a[..])] {
+    var product = List.filled(a.size + b.size, full)
+    expect sim.bytes_allocated(() => plan.multiply_into(x, y, edit product, edit scratch)) == 0
+    expect product == expected
+  }
+}
+
 type Misuse = short_scratch | long_factor | short_product | long_product
 
 test "a call that doesn't match its plan panics, and gives no wrong answer" {
