@@ -41,27 +41,35 @@ pub fn multiply(a: [u64], b: [u64]) -> List<u64> {
 }
 
 // How to multiply a factor of up to `factor_words` by a number of any size. It holds no memory.
-pub type Plan { pub readonly factor_words: FactorWords, layout: Layout? }
+pub type Plan { pub readonly factor_words: FactorWords, layout: Layout?, origin: Origin }
   claim if @layout is some(layout) { layout.factor_words == @factor_words }
+
+// Which function made a plan.
+type Origin = new | for_keeping | with_shape
 
 // Makes the plan that's likely to be fastest for operands of these sizes, in either order.
 pub fn Plan.new(a_words: Size, b_words: Size) -> Plan {
   require min(a_words, b_words) <= max_factor_words
 
-  claim result.factor_words == min(a_words, b_words)
+  claim result.factor_words == min(a_words, b_words) and result.origin is :new
   claim planner.suits_any_operand(result.layout, result.factor_words)
 
   factor_words = min(a_words, b_words)
-  Plan { factor_words, layout: planner.choose(factor_words, max(a_words, b_words), :once) }
+  other_words = max(a_words, b_words)
+  Plan { factor_words, layout: planner.choose(factor_words, other_words, :once), origin: :new }
 }
 
 // Makes the plan that's likely to be fastest for a Factor, if the numbers that it will multiply
 // have about `other_words` each.
 pub fn Plan.for_keeping(factor_words: FactorWords, other_words: Size) -> Plan {
-  claim result.factor_words == factor_words
+  claim result.factor_words == factor_words and result.origin is :for_keeping
   claim planner.suits_any_operand(result.layout, factor_words)
 
-  Plan { factor_words, layout: planner.choose(factor_words, other_words, :kept) }
+  Plan {
+    factor_words,
+    layout: planner.choose(factor_words, other_words, :kept),
+    origin: :for_keeping,
+  }
 }
 
 // Makes a plan of your own choosing, unless it could give a wrong product.
@@ -69,7 +77,7 @@ pub fn Plan.with_shape(factor_words: FactorWords, shape: Shape) -> Plan fails Re
   claim succeeds == (has_room(shape, factor_words) and is_within_allowance(shape, factor_words))
   claim (fails :transform_too_short) == not has_room(shape, factor_words)
   claim if succeeds {
-    result.factor_words == factor_words and result.shape() == shape
+    result.factor_words == factor_words and result.shape() == shape and result.origin is :with_shape
   }
 
   // It announces two transforms of 8-byte floats for each of the shape's primes, and no others.
@@ -77,7 +85,7 @@ pub fn Plan.with_shape(factor_words: FactorWords, shape: Shape) -> Plan fails Re
     result.scratch_bytes() == 2 * 8 * shape.primes * (1 << shape.log_length)
   }
 
-  Plan { factor_words, layout: Layout.new(shape, factor_words) }
+  Plan { factor_words, layout: Layout.new(shape, factor_words), origin: :with_shape }
 }
 
 // Returns none if the plan is to use the schoolbook method.
@@ -102,6 +110,18 @@ pub fn Plan.multiply_into(self, a: [u64], b: [u64], edit product: [u64], edit sc
   claim never allocates
   claim scratch.bytes() == (old scratch).bytes()
   claim if @shape() is none { value(product) == value(a) * value(b) }
+
+  // It runs the method of the operands' own plan, unless that needs more scratch or the caller
+  // chose the shape.
+  spec own = Plan.new(a.size, b.size)
+  spec suits = @origin is not :with_shape and own.scratch_bytes() <= @scratch_bytes()
+  spec due = if suits { own.layout } else { @layout }
+  claim before slices.multiply(_, _, running, _, _) { running == due }
+  claim before schoolbook.multiply(_, _, _) { due is none }
+
+  // Any scratch beyond what was announced is left alone.
+  spec announced = @scratch_bytes() / row_bytes
+  claim identical(scratch.rows[announced..], (old scratch).rows[announced..])
 
   // Each slice costs a whole transform, so no more is sliced than the plan makes necessary.
   claim before slices.multiply(_, sliced, _, _, _) {

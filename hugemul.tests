@@ -328,6 +328,43 @@ test "a plan's scratch is enough even where the operands' own plan would announc
   }
 }
 
+// Checks a product, and returns how far it reached into a scratch that has plenty to spare.
+fn bytes_reached(plan: Plan, a: [u64], b: [u64]) -> Int {
+  var product = operand(:noise, a.size + b.size)
+  var scratch = Scratch.new(plan.scratch_bytes() + (1 << 20))
+  scratch.rows.fill(Row.filled(F64.nan()))
+  plan.multiply_into(a, b, edit product, edit scratch)
+  expect product == plain.product(a, b)
+
+  last = scratch.rows.find_last_where(row => not row.lane.all(x => x.is_nan())) else return 0
+  (last + 1) * row_bytes
+}
+
+// How far a product reaches shows how long its transform was.
+test "under one plan, any operands take the scratch of their own plan, or at most the announced" (
+  planned: (Words, Words),
+  is_kept: Bool,
+  sizes: (Words, Words),
+  patterns: (Pattern, Pattern),
+) {
+  plan = if is_kept {
+    Plan.for_keeping(2 * planned.0, 5 * planned.1)
+  } else {
+    Plan.new(2 * planned.0, 5 * planned.1)
+  }
+
+  short = operand(patterns.0, plan.factor_words * (400 - sizes.0) / 400, seed: 1)
+  other = operand(patterns.1, 7 * sizes.1, seed: 2)
+  own = Plan.new(short.size, other.size)
+  for reached in [bytes_reached(plan, short, other), bytes_reached(plan, other, short)] {
+    expect reached <= min(own.scratch_bytes(), plan.scratch_bytes())
+  }
+}
+
+test "a shape of your own runs even on one word by one" {
+  expect bytes_reached(shaped(1000, 80, 4, 12), [3], [5]) >= 4 * (1 << 11) * 8
+}
+
 type Misuse = short_scratch | long_factor | short_product | long_product
 
 test "a call that doesn't match its plan panics, and gives no wrong answer" {
