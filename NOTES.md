@@ -5,7 +5,6 @@ SPEC.md is a short brief. These are the choices that were made where it's silent
 - **Signs and digits.** Numbers are unsigned, and are passed as 64-bit words. Signs and decimal text are left to the caller.
 - **What counts as scratch.** It's taken to mean the heap that a product uses besides its operands and its result. The stack isn't counted.
 - **Threads.** `multiply`, `Factor.new` and `factor.multiply` use several threads on long operands. What the runtime needs for its threads isn't counted as scratch. Both `multiply_into`s keep to the caller's thread, because they promise never to allocate, and a parallel loop can't promise that.
-- **Operands far from their plan's sizes.** `plan.multiply_into` keeps to its plan. So one word by one word takes 50 ms under a plan for a million words, and a shape of your own that its factor fills has tiny slices, even for a shorter factor. It could fall back on the schoolbook method as a kept factor does, or plan again inside its scratch, but a caller's own shape would then not always be the one that runs.
 
 ## Rules that must always hold
 1. My product is the schoolbook product, word for word, even when every bit is set.
@@ -14,6 +13,7 @@ SPEC.md is a short brief. These are the choices that were made where it's silent
 4. A product never uses more scratch memory than I was told beforehand.
 5. A factor that I keep gives the same products as a fresh one, however often I use it, and whatever I multiply it by.
 6. What was left in my scratch or my output by earlier work never changes an answer.
+7. Under one plan, operands of every size that it allows get the schoolbook product, word for word, within the scratch that it announced.
 
 ## Other rules
 - The planner takes four primes, unless a factor is too long for them, which takes terabytes.
@@ -22,5 +22,5 @@ SPEC.md is a short brief. These are the choices that were made where it's silent
 - A plan that uses the schoolbook method has no shape, and announces no scratch.
 - `Plan.for_keeping` leaves room for long operands even if it expects only short ones. So a factor of more than about 50 words is always transformed, which takes several times its own memory.
 - A kept factor uses the schoolbook method if it or the other operand is so short that it's faster, whatever its plan's shape.
-- If both operands fit in `plan.factor_words`, `plan.multiply_into` transforms the longer one whole, and slices the shorter.
+- If `plan.multiply_into` runs the plan's own shape and both operands fit in `plan.factor_words`, it transforms the longer one whole, and slices the shorter.
 - `Scratch.new` rounds a size down to a multiple of 64 bytes. Every announced size is one already.

@@ -13,10 +13,14 @@ fn main() {
   b = List.filled(80_000, u64(7))
   product = hugemul.multiply(a, b)
 
-  // To know the memory beforehand, make a plan. Its scratch can be used again and again.
+  // To know a job's memory beforehand, make one plan and one scratch, for its largest product.
   plan = Plan.new(a.size, b.size)
-  Console.print("this needs {plan.scratch_bytes()} bytes of scratch")
+  Console.print("this job needs {plan.scratch_bytes()} bytes of scratch")
   var scratch = Scratch.new(plan.scratch_bytes()), out = List.filled(a.size + b.size, u64(0))
+  for size in [1, 1000, a.size] {
+    plan.multiply_into(a[..size], b[..size], edit out[..2 * size], edit scratch)
+  }
+
   plan.multiply_into(a, b, edit out, edit scratch)
 
   // To multiply by one number often, transform it once and keep it.
@@ -32,11 +36,15 @@ fn main() {
 | `Plan.for_keeping(factor_words, other_words)` | The same, for a factor that will be kept. It's tuned for operands of `other_words`, and has room for longer ones. |
 | `Plan.with_shape(factor_words, shape)` | Takes your own `Shape { piece_bits, primes, log_length }`, or fails with `:primes_too_small` or `:transform_too_short`. |
 | `plan.scratch_bytes()`, `plan.shape()` | Say what the plan needs, and what it chose. |
-| `plan.multiply_into(a, b, edit out, edit scratch)` | Multiplies on one thread, without allocating. The shorter operand may have up to `plan.factor_words`, and the longer any size. |
+| `plan.multiply_into(a, b, edit out, edit scratch)` | Multiplies on one thread, without allocating, by a method that suits the operands. The shorter operand may have up to `plan.factor_words`, and the longer any size. |
 | `Factor.new(words, plan)` | Transforms a number and keeps it, in half of `plan.scratch_bytes()` besides its words. |
 | `factor.multiply(b)`, `factor.multiply_into(b, edit out, edit scratch)` | Multiply it by a number of any size. They need the other half, which is `factor.scratch_bytes()`. Only the first uses threads. |
 
-A transform costs at least half of its plan's, however short the operands are. Plans are cheap and can share a scratch, so make one for each size. In a shape of your own, leave room beside the factor, since each slice that fits there costs a whole transform.
+**For a job of many sizes, make one plan and one scratch,** for the product whose shorter operand is longest. Under a plan from `Plan.new` or `Plan.for_keeping`, `plan.multiply_into` runs what `Plan.new` would pick for the operands that it's given, if that announces no more scratch. Otherwise it runs the shape that the plan reports. It never uses more than the plan announced, even if it's handed more.
+
+Don't size a scratch by the largest product and then make a plan for each, since **a smaller product's own plan may announce more.** 133 by 100,000 words announces 983,040 bytes, and 400 by 300,000 only 524,288.
+
+Under `Plan.with_shape`, `plan.multiply_into` always runs your shape. So each product costs at least half of that transform, however short the operands are. Leave room beside the factor too, since each slice that fits there costs a whole transform.
 
 A shape of your own has a transform of 2^log_length columns. A number of n words has ⌈64n / piece_bits⌉ pieces, and a slice is the most whole words whose pieces, with the factor's, come to at most one more than the columns. An empty factor counts as one piece. If not even one word fits, the shape fails with `:transform_too_short`. Otherwise let *terms* be the pieces of the factor or of a slice, whichever are fewer. The shape is accepted if 2 × piece_bits + ⌈log₂ terms⌉ is at most the bits below, and fails with `:primes_too_small` if not. A plan uses exactly the primes that `shape()` reports.
 
@@ -72,7 +80,8 @@ Plans:
 - Every product, on one thread or several, has those two guarantees for the operands and the shortened transform that it really uses. Cutting and recombining are given the plan's width of piece, recombining is given its count of primes, and a transform is given only whole blocks.
 - `Plan.with_shape` accepts a shape exactly when its transform has room for the factor and one more word, and its longest column's terms times 2^(2 × piece bits) fit in the table's bits. Those are the most whole bits within 0.7 of the primes' product, which is what recombining can take. If it lacks the room, the failure says so. Its plan announces scratch for the shape's primes and no others.
 - `Plan.new` and `Plan.for_keeping` find a transform whenever the factor has at least 1,024 words, where `Plan.new`'s factor is the shorter operand. Their transforms always have room for a slice that's a tenth as long as the factor.
-- If a plan allows either operand as the factor, `plan.multiply_into` slices the shorter one.
+- Under a plan from `Plan.new` or `Plan.for_keeping`, `plan.multiply_into` runs just the method that `Plan.new` picks for the operands' own sizes, whenever that announces no more scratch. Otherwise, and always under `Plan.with_shape`, it runs the plan's. The first three guarantees hold of whichever it runs.
+- If the transform that it runs has room for either operand as the factor, `plan.multiply_into` slices the shorter one.
 
 Products:
 - Wherever a call uses the schoolbook method, its result is the true product, whatever was in the output before.
@@ -81,7 +90,7 @@ Products:
 - In recombining, each step that carries in integers keeps the total, given digits within their bounds. The quick way's digits are always in range before they're packed. The floats that feed those steps, the order of the steps and the packing are only tested.
 
 Scratch:
-- Neither `multiply_into` allocates, or changes the size of its scratch. Everything that either one takes from a scratch of the announced size lies inside it. A Scratch that's made from an announced size is exactly that size. The stack isn't counted.
+- Neither `multiply_into` allocates, or changes the size of its scratch. Everything that either one takes from a scratch of the announced size lies inside it. `plan.multiply_into` leaves the rest of a larger scratch untouched. A Scratch that's made from an announced size is exactly that size. The stack isn't counted.
 
 Floats, on a model in whole numbers and not on the code itself:
 - Under each prime, reducing and multiplying are exact and leave small results, for all operands within their stated bounds.
@@ -92,7 +101,8 @@ Floats, on a model in whole numbers and not on the code itself:
 - **The built program,** with AVX-512 and AVX2 and on real threads. Every width of piece, under every count of primes that takes it, is compared word for word with the proved schoolbook method. The fullest columns that each count of primes takes are compared with a formula, up to 50 million digits (800 million in slow/longest.sh, which the gate doesn't run). Other long products, of up to 250 million digits, are checked by their remainders. Of longer transforms, only the roots, the scale and single blocks are tested.
 - That the floats follow their model, and that each stage keeps within the next one's bounds. The tests use inputs that are built to be the worst, as well as noise.
 - That the primes are primes, and that the planner finds a transform from 200 words.
-- That calls use the transform that was planned, and that a kept factor never picks a method that's many times the work of the other.
+- That choosing a method takes little time. test/one_plan.sh times 100,000! and other short products under one long plan.
+- That `multiply` and kept factors use the transform that was planned, and that a kept factor never picks a method that's many times the work of the other.
 - That a kept factor, or a scratch that was used before, gives the same products.
 - That `multiply`, `Factor.new` and `factor.multiply` allocate their result and no more than was announced. That's counted to the byte on one thread, under generated shapes and for long products. On real threads the process's peak is measured, with 16 MiB allowed for the runtime.
 
@@ -105,4 +115,4 @@ hugemul.stet is the interface. In core/, `layout` decides what's exact and `plan
 
 `quick_cut` and `quick_recombine` stand in for `cut` and `recombine` under four primes with pieces of 80 to 84 bits, which the planner picks up to about 200 million digits. Everything is built on the modular arithmetic in `rows`.
 
-core/proofs/ has the lemmas and the floats' model, and `words` says what a list of words is worth. checks/ has the programs that test/shapes.sh and test/memory.sh build.
+core/proofs/ has the lemmas and the floats' model, and `words` says what a list of words is worth. checks/ has the programs that test/shapes.sh, test/memory.sh and test/one_plan.sh build.

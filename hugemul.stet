@@ -102,7 +102,7 @@ pub fn Plan.scratch_bytes(self) -> Size {
 fn Plan.operand_rows(self) -> Size { @layout?.operand_rows() else 0 }
 
 // Sets `product` to `a * b`, on this thread and without allocating. Either operand may be the
-// longer.
+// longer. Unless the plan has a shape of your own, the method suits the sizes that it's given.
 pub fn Plan.multiply_into(self, a: [u64], b: [u64], edit product: [u64], edit scratch: Scratch) {
   require min(a.size, b.size) <= @factor_words, product.size == a.size + b.size
   require scratch.bytes() >= @scratch_bytes()
@@ -123,18 +123,26 @@ pub fn Plan.multiply_into(self, a: [u64], b: [u64], edit product: [u64], edit sc
   spec announced = @scratch_bytes() / row_bytes
   claim identical(scratch.rows[announced..], (old scratch).rows[announced..])
 
-  // Each slice costs a whole transform, so no more is sliced than the plan makes necessary.
-  claim before slices.multiply(_, sliced, _, _, _) {
-    (a.size > @factor_words or sliced.size <= b.size)
-      and (b.size > @factor_words or sliced.size <= a.size)
+  // Each slice costs a whole transform, so no more is sliced than the layout makes necessary.
+  claim before slices.multiply(_, sliced, running, _, _) {
+    (a.size > running.factor_words or sliced.size <= b.size)
+      and (b.size > running.factor_words or sliced.size <= a.size)
   }
 
-  chosen = @layout else return schoolbook.multiply(a, b, edit product)
   (short, long) = if a.size <= b.size { (a, b) } else { (b, a) }
+  chosen = @layout_for(short.size, long.size) else return schoolbook.multiply(a, b, edit product)
 
   // The longer operand is transformed whole if it can be, since that leaves the fewest slices.
-  (factor, other) = if long.size <= @factor_words { (long, short) } else { (short, long) }
-  slices.multiply(factor, other, chosen, edit product, edit scratch.rows)
+  (factor, other) = if long.size <= chosen.factor_words { (long, short) } else { (short, long) }
+  slices.multiply(factor, other, chosen, edit product, edit scratch.rows[..2 * @operand_rows()])
+}
+
+// Returns the layout to run on operands of these sizes, or none for the schoolbook method.
+fn Plan.layout_for(self, short_words: FactorWords, long_words: Size) -> Layout? {
+  if @origin is :with_shape { return @layout }
+
+  own = Plan.new(short_words, long_words)
+  if own.scratch_bytes() <= @scratch_bytes() { own.layout } else { @layout }
 }
 
 // A number that has been transformed once, to save a third of the work in each of its products. It

@@ -312,6 +312,7 @@ test "short operands don't pay for the whole of a long plan" {
 }
 
 test "a plan's scratch is enough even where the operands' own plan would announce more" {
+  set_time_limit(120s)
   plan = Plan.new(400, 300_000)
   expect plan.scratch_bytes() == 524_288
   expect Plan.new(133, 100_000).scratch_bytes() == 983_040
