@@ -93,11 +93,21 @@ fn widest_shape(factor_words: FactorWords, count: PrimeCount, log_length: LogLen
   // factor has fewer pieces still, which can leave room for another bit or two in each.
   half = 1 << (log_length - 1)
   safe = Shape { piece_bits: widest_piece(count, half), primes: count, log_length }
-  widest = widest_piece(count, min(safe.pieces(factor_words), half))
-  Shape {
+  terms = min(safe.pieces(factor_words), half)
+  widest = widest_piece(count, terms)
+  shape = Shape {
     ..safe,
     piece_bits: if count == quick_primes { min(widest, max_quick_bits) } else { widest },
   }
+
+  proof if shape.piece_bits <= safe.piece_bits {
+    layout.narrow_pieces_are_allowed(shape, factor_words, half)
+  } else {
+    prove shape.pieces(factor_words) <= safe.pieces(factor_words)
+    layout.narrow_pieces_are_allowed(shape, factor_words, terms)
+  }
+
+  shape
 }
 
 // The times below are rough counts of nanoseconds, fitted on a processor with AVX-512.

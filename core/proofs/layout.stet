@@ -65,6 +65,22 @@ proof fn columns_fit(terms: Size, bits: PieceBits, count: PrimeCount) {
   primes_are_large(count)
 }
 
+// A column has no more terms than the factor has pieces, or than half of the transform.
+pub proof fn narrow_pieces_are_allowed(shape: Shape, factor_words: FactorWords, most_terms: Size) {
+  require min(pieces_in(factor_words, shape), 1 << (shape.log_length - 1)) <= most_terms
+  require shape.piece_bits <= widest_piece(shape.primes, most_terms)
+
+  claim if has_room(shape, factor_words) { is_within_allowance(shape, factor_words) }
+
+  if has_room(shape, factor_words) {
+    spec slice_pieces = pieces_in(longest_slice(shape, factor_words), shape)
+    prove max(pieces_in(factor_words, shape), 1) + slice_pieces - 1 <= 1 << shape.log_length
+    prove 1 << shape.log_length == 2 * (1 << (shape.log_length - 1))
+    prove min(pieces_in(factor_words, shape), slice_pieces) <= most_terms
+    term_bits_decide(most_terms, 2 * shape.piece_bits, column_bits[shape.primes])
+  }
+}
+
 proof fn primes_are_large(count: PrimeCount) {
   claim 10 * two_to(column_bits[count]) <= 7 * capacity(count)
 
