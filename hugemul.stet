@@ -43,20 +43,21 @@ pub fn multiply(a: [u64], b: [u64]) -> List<u64> {
 // How to multiply a factor of up to `factor_words` by a number of any size. It holds no memory.
 pub type Plan { pub readonly factor_words: FactorWords, layout: Layout?, origin: Origin }
   claim if @layout is some(layout) { layout.factor_words == @factor_words }
+  claim if @origin is :new(longer) { @layout == planner.choose(@factor_words, longer, :once) }
 
-// Which function made a plan.
-type Origin = new | for_keeping | with_shape
+// Which function made a plan. `new` has the size of the longer operand that it was given.
+type Origin = new(Size) | for_keeping | with_shape
 
 // Makes the plan that's likely to be fastest for operands of these sizes, in either order.
 pub fn Plan.new(a_words: Size, b_words: Size) -> Plan {
   require min(a_words, b_words) <= max_factor_words
 
-  claim result.factor_words == min(a_words, b_words) and result.origin is :new
+  claim result.factor_words == min(a_words, b_words) and result.origin is :new(_)
   claim planner.suits_any_operand(result.layout, result.factor_words)
 
   factor_words = min(a_words, b_words)
-  other_words = max(a_words, b_words)
-  Plan { factor_words, layout: planner.choose(factor_words, other_words, :once), origin: :new }
+  longer = max(a_words, b_words)
+  Plan { factor_words, layout: planner.choose(factor_words, longer, :once), origin: :new(longer) }
 }
 
 // Makes the plan that's likely to be fastest for a Factor, if the numbers that it will multiply
@@ -140,6 +141,9 @@ pub fn Plan.multiply_into(self, a: [u64], b: [u64], edit product: [u64], edit sc
 // Returns the layout to run on operands of these sizes, or none for the schoolbook method.
 fn Plan.layout_for(self, short_words: FactorWords, long_words: Size) -> Layout? {
   if @origin is :with_shape { return @layout }
+
+  // At the plan's own sizes, planning again would only find the same layout.
+  if short_words == @factor_words and @origin == :new(long_words) { return @layout }
 
   own = Plan.new(short_words, long_words)
   if own.scratch_bytes() <= @scratch_bytes() { own.layout } else { @layout }
