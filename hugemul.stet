@@ -119,6 +119,7 @@ pub fn Plan.multiply_into(self, a: [u64], b: [u64], edit product: [u64], edit sc
   spec due = if suits { own.layout } else { @layout }
   claim before slices.multiply(_, _, running, _, _) { running == due }
   claim before schoolbook.multiply(_, _, _) { due is none }
+  claim if due is none { value(product) == value(a) * value(b) }
 
   // Any scratch beyond what was announced is left alone.
   spec announced = @scratch_bytes() / row_bytes

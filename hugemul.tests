@@ -424,7 +424,11 @@ test "a square, and a product whose operands differ in one bit" {
   b[a.size - 1] ^= each(u64(0), 1)
   expected = plain.product(a, b)
   expect multiply(a, b) == expected
-  expect by_plan(Plan.new(2 * a.size, 9 * a.size), a, b) == expected
+
+  // The second keeps to a shape that is longer than they need.
+  roomy = Plan.new(2 * a.size, 9 * a.size)
+  expect by_plan(roomy, a, b) == expected
+  expect by_plan(Plan { ..roomy, origin: :with_shape }, a, b) == expected
 }
 
 test "a product that's shared out among threads is the same as one that isn't" {
