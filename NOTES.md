@@ -1,10 +1,7 @@
 # Notes
 
 ## Open questions
-SPEC.md is a short brief. These are the choices that were made where it's silent.
-- **Signs and digits.** Numbers are unsigned, and are passed as 64-bit words. Signs and decimal text are left to the caller.
-- **What counts as scratch.** It's taken to mean the heap that a product uses besides its operands and its result. The stack isn't counted.
-- **Threads.** `multiply`, `Factor.new` and `factor.multiply` use several threads on long operands. What the runtime needs for its threads isn't counted as scratch. Both `multiply_into`s keep to the caller's thread, because they promise never to allocate, and a parallel loop can't promise that.
+None.
 
 ## Rules that must always hold
 1. My product is the schoolbook product, word for word, even when every bit is set.
@@ -16,6 +13,9 @@ SPEC.md is a short brief. These are the choices that were made where it's silent
 7. Under one plan, operands of every size that it allows get the schoolbook product, word for word, within the scratch that it announced.
 
 ## Other rules
+- Numbers are unsigned, and are passed as 64-bit words. Signs and decimal text are left to the caller.
+- Scratch is the heap that a product uses besides its operands and its result. It doesn't count the stack, or what the runtime needs for its threads.
+- Both `multiply_into`s keep to the caller's thread, because they promise never to allocate, and a parallel loop can't promise that. `multiply`, `Factor.new` and `factor.multiply` use several threads on long operands.
 - The planner takes four primes, unless a factor is too long for them, which takes terabytes.
 - A plan from `Plan.new` may use as little as half of its shape's length, and announces only that.
 - A plan goes by the operands' sizes in words, and zeros on top count.
