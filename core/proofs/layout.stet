@@ -73,10 +73,6 @@ pub proof fn narrow_pieces_are_allowed(shape: Shape, factor_words: FactorWords, 
   claim if has_room(shape, factor_words) { is_within_allowance(shape, factor_words) }
 
   if has_room(shape, factor_words) {
-    spec slice_pieces = pieces_in(longest_slice(shape, factor_words), shape)
-    prove max(pieces_in(factor_words, shape), 1) + slice_pieces - 1 <= 1 << shape.log_length
-    prove 1 << shape.log_length == 2 * (1 << (shape.log_length - 1))
-    prove min(pieces_in(factor_words, shape), slice_pieces) <= most_terms
     term_bits_decide(most_terms, 2 * shape.piece_bits, column_bits[shape.primes])
   }
 }
