@@ -78,10 +78,10 @@ Plans:
 - No plan exists, whether the planner's or yours, unless the product of its shape's primes exceeds the largest possible column sum. So no column of any operands is changed by taking it modulo that product.
 - No plan exists unless its transform has a place for every column of the factor times a slice.
 - Every product, on one thread or several, has those two guarantees for the operands and the shortened transform that it really uses. Cutting and recombining are given the plan's width of piece, recombining is given its count of primes, and a transform is given only whole blocks.
-- `Plan.with_shape` accepts a shape exactly when its transform has room for the factor and one more word, and its longest column's terms times 2^(2 × piece bits) fit in the table's bits. Those are the most whole bits within 0.7 of the primes' product, which is what recombining can take. If it lacks the room, the failure says so. Its plan announces scratch for the shape's primes and no others.
+- `Plan.with_shape` accepts a shape exactly when its transform has room for the factor and one more word, and its longest column's terms times 2^(2 × piece bits) are at most 2 to the power of the table's bits. Those are the most whole bits within 0.7 of the primes' product, which is what recombining can take. If it lacks the room, the failure says so. Its plan announces scratch for the shape's primes and no others.
 - `Plan.new` and `Plan.for_keeping` find a transform whenever the factor has at least 1,024 words, where `Plan.new`'s factor is the shorter operand. Their transforms always have room for a slice that's a tenth as long as the factor.
 - Under a plan from `Plan.new` or `Plan.for_keeping`, `plan.multiply_into` runs just the method that `Plan.new` picks for the operands' own sizes, whenever that announces no more scratch. Otherwise, and always under `Plan.with_shape`, it runs the plan's. The first three guarantees hold of whichever it runs.
-- If the transform that it runs has room for either operand as the factor, `plan.multiply_into` slices the shorter one.
+- If the plan that it runs allows either operand as the factor, `plan.multiply_into` slices the shorter one.
 
 Products:
 - Wherever a call uses the schoolbook method, its result is the true product, whatever was in the output before.
