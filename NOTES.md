@@ -11,10 +11,13 @@ None.
 5. A factor that I keep gives the same products as a fresh one, however often I use it, and whatever I multiply it by.
 6. What was left in my scratch or my output by earlier work never changes an answer.
 7. Under one plan, operands of every size that it allows get the schoolbook product, word for word, within the scratch that it announced.
+8. Every decimal digit is exact, and what's written reads back as the same number.
+9. A conversion never uses more memory than was announced beforehand.
+10. A converter agrees with the simple way, however often I use it, and whatever earlier work left in my scratch or my output.
 
 ## Other rules
-- Numbers are unsigned, and are passed as 64-bit words. Signs and decimal text are left to the caller.
-- Scratch is the heap that a product uses besides its operands and its result. It doesn't count the stack, or what the runtime needs for its threads.
+- Numbers are unsigned, and are passed as 64-bit words. Signs are left to the caller.
+- Scratch is the heap that a product or a conversion uses besides its input, its result and what a converter keeps. It doesn't count the stack, or what the runtime needs for its threads.
 - Both `multiply_into`s keep to the caller's thread, because they promise never to allocate, and a parallel loop can't promise that. `multiply`, `Factor.new` and `factor.multiply` use several threads on long operands.
 - The planner takes four primes, unless a factor is too long for them, which takes terabytes.
 - A plan from `Plan.new` may use as little as half of its shape's length, and announces only that.
@@ -24,3 +27,7 @@ None.
 - A kept factor uses the schoolbook method if it or the other operand is so short that it's faster, whatever its plan's shape.
 - If `plan.multiply_into` runs the plan's own shape and both operands fit in `plan.factor_words`, it transforms the longer one whole, and slices the shorter.
 - `Scratch.new` rounds a size down to a multiple of 64 bytes. Every announced size is one already.
+- A converter checks sizes before it looks at a text. So a call with the wrong sizes panics even if its text would be refused.
+- The room for no digits is no words, so an empty text is refused as empty whatever the output's size.
+- A converter's call needs all of the scratch that it announced, however short the input is.
+- Making a long converter uses several threads, as making a Factor does. Its calls don't.
