@@ -1,10 +1,13 @@
-// Multiplies huge unsigned integers exactly.
+// Multiplies huge unsigned integers exactly, and writes and reads their decimal digits.
 //
 // A number is a slice of 64-bit words, with the lowest first. It may be empty, or have zeros on
 // top. A product always has as many words as its two operands together.
 
 pub module
 
+part converting
+
+import ./core/decimal
 import ./core/layout { Layout, has_room, is_within_allowance }
 import ./core/planner
 import ./core/primes
