@@ -3,7 +3,7 @@
 must only panic explicitly
 
 import ./digits { low_digit_bits }
-import ./layout { Layout, quick_primes }
+import ./layout { Layout, Shape, quick_primes }
 import ./primes { PrimeIndex, primes }
 import ./quick_recombine
 import ./recombine
@@ -12,8 +12,6 @@ import ./rows { Modulus, Row }
 // Returns the scale to give a factor's spectrum, so that a convolution leaves what `add` needs.
 // It's at most 0.51p.
 pub fn scale(layout: Layout, prime: PrimeIndex) -> F64 {
-  // The transforms multiply by half the length of sixteen blocks.
-  over_length = F64(-((primes[prime] - 1) >> (6 + layout.shape.block_rows().trailing_zeros())))
   modulus = Modulus.of(prime)
   rest = if layout.quick_bits() is none {
     Row.filled(recombine.scale(layout.shape.primes, prime))
@@ -22,7 +20,12 @@ pub fn scale(layout: Layout, prime: PrimeIndex) -> F64 {
     modulus.reduce(Row.filled(F64(1 << low_digit_bits) * F64(1 << low_digit_bits)))
   }
 
-  modulus.product(Row.filled(over_length), rest).lane[0]
+  modulus.product(Row.filled(over_length(layout.shape, prime)), rest).lane[0]
+}
+
+// The transforms multiply by half the length of sixteen blocks. This scale undoes that.
+pub fn over_length(shape: Shape, prime: PrimeIndex) -> F64 {
+  F64(-((primes[prime] - 1) >> (6 + shape.block_rows().trailing_zeros())))
 }
 
 // Works out the part of a product that starts at batch `first`, without the carry into it, and

@@ -43,7 +43,7 @@ const whole_origin = 5 << 50
 const origin = Row.filled(F64(whole_origin))
 
 // `inverses[j][i]` is 1 / primes[i] modulo primes[j].
-const inverses = garner_inverses()
+pub const inverses = garner_inverses()
 
 fn garner_inverses() -> [[Multiplier; 3]; 4] {
   var table = [[Multiplier {}; 3]; 4]

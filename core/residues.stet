@@ -7,7 +7,7 @@ must only panic explicitly
 
 import parallel
 import ./columns
-import ./layout { Layout }
+import ./layout { Layout, Shape }
 import ./primes { PrimeIndex }
 import ./rows { Row }
 import ./sixteenths { merge_product, split_number }
@@ -28,7 +28,7 @@ pub fn of_square<threads>(words: [u64], layout: Layout, prime: PrimeIndex, edit 
   split_number(words, layout, prime, edit rows)
   each_part<threads>(
     edit rows,
-    layout,
+    layout.shape,
     prime,
     (part, edit block) => transform.square(edit block, part, scale),
   )
@@ -88,7 +88,7 @@ pub fn of_slice<threads>(
   proved require rows.size <= spectrum.size
 
   split_number(slice, layout, prime, edit rows)
-  each_part<threads>(edit rows, layout, prime, (part, edit block) => {
+  each_part<threads>(edit rows, layout.shape, prime, (part, edit block) => {
     transform.convolve(edit block, spectrum[part.start..part.start + block.size], part)
   })
 
@@ -106,21 +106,21 @@ pub fn find_spectrum<threads>(
 
   scale = columns.scale(layout, prime)
   split_number(factor, layout, prime, edit spectrum)
-  each_part<threads>(edit spectrum, layout, prime, (part, edit block) => {
+  each_part<threads>(edit spectrum, layout.shape, prime, (part, edit block) => {
     transform.to_spectrum(edit block, part, scale)
   })
 }
 
 // Visits each of a transform's first blocks, or each patch if they're shorter than that.
-inline fn each_part<threads>(
+pub inline fn each_part<threads>(
   edit rows: [Row],
-  layout: Layout,
+  shape: Shape,
   prime: PrimeIndex,
   visit: pure fn(Part, edit [Row]),
 ) {
-  proved require layout.shape.can_stop_at(rows.size)
+  proved require shape.can_stop_at(rows.size)
 
-  block_rows = layout.shape.block_rows()
+  block_rows = shape.block_rows()
   spec total = rows.size
   if threads == any_threads {
     if block_rows >= least_shared_rows {

@@ -46,6 +46,24 @@ pub fn split_number(
   }
 }
 
+// The same for a number that's in pieces already, each of at most 64p. It fills a whole transform,
+// which has to be at least twice as long as the number.
+pub fn split_pieces(pieces: [Row], prime: PrimeIndex, edit rows: [Row]) {
+  proved require 2 * pieces.size <= rows.size, rows.size >= 16, rows.size.is_power_of_two()
+
+  block_rows = rows.size / 16
+  width = min(block_rows, 8)
+  modulus = Modulus.of(prime)
+  split_strips(edit rows, 0, block_rows, prime, false, (first, edit strip) => {
+    for j in 0..8 {
+      for k in 0..width {
+        at = j * block_rows + 8 * first + k
+        strip[j * width + k] = if at < pieces.size { modulus.reduce(pieces[at]) } else { zero_row }
+      }
+    }
+  })
+}
+
 // A number is *folded* if it reaches into the second half of the transform.
 simd fn split_strips(
   edit rows: [Row],
