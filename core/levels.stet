@@ -1,0 +1,142 @@
+// Changes a number's radix, without dividing. Each tile is made from its own groups. Then each
+// level joins its slots in pairs, in the new radix, by the power that one slot's groups make.
+
+must only panic explicitly
+
+import ./joining { Level, find_spectra, join, max_level, operand_rows, slot_rows }
+import ./limbs { Radix, evaluate, settle, tile_groups, tile_rows }
+import ./rows { Row, zero_row }
+
+// The top level has up to three slots. So a number that's just over two slots doesn't need a power
+// as long as itself, and the longest transform can convert the longest factor.
+const top_slots = 3
+
+pub type Tiles = Int where 0 <= it <= top_slots << max_level
+pub type Groups = Int where 0 <= it <= tile_groups * (top_slots << max_level)
+
+pub fn tiles_for(groups: Groups) -> Tiles { groups.ceil_div(tile_groups) }
+
+fn top_level(tiles: Tiles) -> Level { (max(tiles - 1, 0) / top_slots).bit_width() }
+
+// The powers lie one after another, from the lowest level's.
+fn power_start(level: Level) -> Size { slot_rows(level) - tile_rows }
+
+fn power_end(level: Level) -> Size { power_start(level) + slot_rows(level) }
+
+pub fn power_rows(tiles: Tiles) -> Size {
+  if tiles <= 1 { 0 } else { power_end(top_level(tiles)) }
+}
+
+// A scratch has the number's limbs, a power's spectra, and the residues of a product.
+pub fn scratch_rows(tiles: Tiles) -> Size {
+  tile_rows * tiles + if tiles <= 1 { 0 } else { 2 * operand_rows(top_level(tiles)) }
+}
+
+// Returns the powers for any number of up to this many tiles.
+pub fn find_powers<threads>(radix: Radix, tiles: Tiles, edit scratch: [Row]) -> List<Row> {
+  proved require scratch.size >= scratch_rows(tiles)
+
+  claim result.size == power_rows(tiles)
+
+  var powers = List.filled(power_rows(tiles), zero_row)
+  if tiles <= 1 { return powers }
+  evaluate(radix, tile_groups + 1, at => F64(Int(at == tile_groups)), edit powers[..tile_rows])
+  for level in 0..top_level(tiles) {
+    // The next power is 0 + power * power.
+    (start, slot, size) = (power_start(level), slot_rows(level), operand_rows(level))
+    powers.copy_items(start, start + 2 * slot, slot)
+    find_spectra<threads>(powers[start..start + slot], level, edit scratch[..size])
+    join<threads>(
+      radix,
+      scratch[..size],
+      level,
+      edit powers[start + slot..start + 3 * slot],
+      edit scratch[size..2 * size],
+    )
+  }
+
+  powers
+}
+
+// Leaves a number's settled limbs at the start of `scratch`, and returns how many there are without
+// the zeros on top. Group 0 is the lowest.
+pub fn convert<threads>(
+  radix: Radix,
+  groups: Groups,
+  group_at: pure fn(Size) -> F64,
+  powers: [Row],
+  edit scratch: [Row],
+) -> Size {
+  proved require powers.size >= power_rows(tiles_for(groups))
+  proved require scratch.size >= scratch_rows(tiles_for(groups))
+
+  tiles = tiles_for(groups)
+  size = tile_rows * tiles
+  for tile in 0..tiles {
+    first = tile * tile_groups
+    count = min(groups - first, tile_groups)
+    evaluate(radix, count, at => group_at(first + at), edit scratch.chunk(tile, tile_rows))
+  }
+
+  if tiles > 1 {
+    join_tiles<threads>(radix, top_level(tiles), powers, edit scratch[..size], edit scratch[size..])
+  }
+
+  settle(radix, edit scratch[..size])
+}
+
+fn join_tiles<threads>(
+  radix: Radix,
+  top: Level,
+  powers: [Row],
+  edit number: [Row],
+  edit scratch: [Row],
+) {
+  proved require powers.size >= power_end(top), scratch.size >= 2 * operand_rows(top)
+
+  for level in 0..=top {
+    size = operand_rows(level)
+    find_spectra<threads>(powers[power_start(level)..power_end(level)], level, edit scratch[..size])
+    if level < top {
+      join_pairs<threads>(radix, scratch[..size], level, edit number, edit scratch[size..2 * size])
+    } else {
+      join_all<threads>(radix, scratch[..size], level, edit number, edit scratch[size..2 * size])
+    }
+  }
+}
+
+fn join_pairs<threads>(
+  radix: Radix,
+  spectra: [Row],
+  level: Level,
+  edit number: [Row],
+  edit scratch: [Row],
+) {
+  proved require spectra.size == operand_rows(level), scratch.size == operand_rows(level)
+
+  slot = slot_rows(level)
+  for start in 0..number.size - slot by 2 * slot {
+    edit pair = number[start..min(start + 2 * slot, number.size)]
+    join<threads>(radix, spectra, level, edit pair, edit scratch)
+  }
+}
+
+// Horner's rule, from the top slot down. Each pass multiplies the slots above `lowest` by the
+// power, one at a time, and adds them to it. The upper half of each pair is the next one's carry.
+fn join_all<threads>(
+  radix: Radix,
+  spectra: [Row],
+  level: Level,
+  edit number: [Row],
+  edit scratch: [Row],
+) {
+  proved require spectra.size == operand_rows(level), scratch.size == operand_rows(level)
+
+  slot = slot_rows(level)
+  for lowest in reverse 0..number.size.ceil_div(slot) - 1 {
+    for start in lowest * slot..number.size - slot by slot {
+      edit pair = number[start..min(start + 2 * slot, number.size)]
+      join<threads>(radix, spectra, level, edit pair, edit scratch)
+    }
+  }
+}
