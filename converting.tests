@@ -1,4 +1,114 @@
 import big
+import random
+import ./plain { Pattern, operand, trimmed }
+
+const full = u64.max_value()
+
+fn written(words: [u64]) -> Text { to_decimal(words) }
+
+fn parsed(text: [u8]) -> List<u64> fails BadText { from_decimal(text) }
+
+test written {
+  []                           => "0"
+  [0, 0, 0]                    => "0"
+  [full]                       => "18446744073709551615"
+  [0, 1, 0]                    => "18446744073709551616"
+  [0, 0, 1]                    => "340282366920938463463374607431768211456"
+  [10_000_000_000_000_000_000] => "10000000000000000000"
+}
+
+test parsed {
+  "000"                     => []
+  "00018446744073709551616" => [0, 1]
+  "99999999999999999999"    => [7_766_279_631_452_241_919, 5]
+}
+
+test "a text that isn't a number is refused" {
+  expect parsed("") fails :empty
+  expect parsed("-5") fails :not_digit(0)
+  expect parsed("1/") fails :not_digit(1)
+  expect parsed("1:") fails :not_digit(1)
+  expect parsed("12a4x") fails :not_digit(2)
+  expect parsed("12\n") fails :not_digit(2)
+  expect parsed(List.filled(1_000_000, u8('7')) + [u8(255)]) fails :not_digit(1_000_000)
+}
+
+test "any words are written as on paper, and read back" (words: List<u64>) {
+  expect written(words) == plain.decimal(words)
+  expect parsed(plain.decimal(words)) == trimmed(words)
+}
+
+type Words = Int where 0 <= it <= 1300
+
+test "so are longer ones of every pattern" (pattern: Pattern, size: Words, seed: Int) {
+  words = operand(pattern, size, seed)
+  digits = plain.decimal(words)
+  expect written(words) == digits
+  expect parsed(digits) == trimmed(words)
+}
+
+test "long runs of zeros and nines are read, and written back" (size: Words, seed: Int) {
+  var rng = random.new(seed), text = "1"
+  while text.size < 19 * size {
+    text.add(["0", "9", "5", "4"][rng.below(4)].repeat(1 << rng.below(11)))
+  }
+
+  words = parsed("0".repeat(size) + text)
+  expect plain.decimal(words) == text
+  expect written(words + operand(:zeros, size)) == text
+}
+
+test "each power of ten up to three tiles, and the number before it" {
+  var power: List<u64> = [1]
+  for zeros in 1..2900 {
+    power = trimmed(plain.product(power, [10]))
+    expect_both_ways(power, "1" + "0".repeat(zeros))
+    expect_both_ways(plus(power, -1), "9".repeat(zeros))
+  }
+}
+
+fn expect_both_ways(words: [u64], text: Str) {
+  expect written(words) == text
+  expect parsed(text) == words
+}
+
+fn plus(take words: List<u64>, small: Int) -> List<u64> {
+  var sum = words
+  expect schoolbook.add_carry(edit sum, small) == 0
+  trimmed(sum)
+}
+
+fn power(base: u64, exponent: Size) -> List<u64> {
+  var total: List<u64> = [1]
+  for bit in reverse 0..exponent.bit_width() {
+    total = trimmed(multiply(total, total))
+    if (exponent >> bit) & 1 == 1 { total = trimmed(multiply(total, [base])) }
+  }
+
+  total
+}
+
+fn digit_sum(digits: [u8]) -> Int { digits.sum(digit => Int(digit - '0')) }
+
+test "a power of 3 with a million digits" {
+  set_time_limit(120s)
+  words = power(3, 2_095_903)
+  text = written(words)
+  expect words.size == 51_906 and text.size == 1_000_000 and digit_sum(text) == 4_495_707
+  expect text.starts_with("739827899128") and text.ends_with("145495146027")
+  expect parsed(text) == words
+}
+
+test "10^1,000,000 and its neighbors" {
+  set_time_limit(120s)
+  (step, text) = match each(-1, 0, 1) {
+    -1 => (-1, "9".repeat(1_000_000))
+    0 => (0, "1" + "0".repeat(1_000_000))
+    else => (1, "1" + "0".repeat(999_999) + "1")
+  }
+
+  expect_both_ways(plus(power(10, 1_000_000), step), text)
+}
 
 test room_for_digits {
   0      => 1

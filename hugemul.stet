@@ -9,8 +9,11 @@ part converting
 
 import ./core/decimal
 import ./core/layout { Layout, has_room, is_within_allowance }
+import ./core/levels { Groups }
+import ./core/limbs { Radix }
 import ./core/planner
 import ./core/primes
+import ./core/residues { this_thread }
 import ./core/rows { Row, row_bytes, zero_row }
 import ./core/schoolbook
 import ./core/slices

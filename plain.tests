@@ -24,6 +24,30 @@ pub fn product(a: [u64], b: [u64]) -> List<u64> {
 
 fn halves(words: [u64]) -> List<u64> { words.flat_map(word => [word & 0xffff_ffff, word >> 32]) }
 
+// Divides by 10^9 again and again, with digits of 32 bits.
+pub fn decimal(words: [u64]) -> Text {
+  var rest = halves(words), groups = List<Text>()
+  while rest.size > 0 {
+    var left: u64 = 0
+    for at in reverse 0..rest.size {
+      total = (left << 32) + rest[at]
+      (rest[at], left) = (total / 1_000_000_000, total % 1_000_000_000)
+    }
+
+    groups.push(left.zero_pad(9))
+    rest = trimmed(rest)
+  }
+
+  digits = groups.reversed().join("")
+  if digits.bytes.all(digit => digit == '0') { "0" } else { digits.trim_start_chars("0") }
+}
+
+pub fn trimmed(take words: List<u64>) -> List<u64> {
+  var kept = words
+  while kept.last() == 0 { _ = kept.pop() }
+  kept
+}
+
 // `ones` gives the largest column sums, `top_bit` the smallest, and `runs` long carries.
 pub type Pattern = ones | noise | runs | top_bit | zeros
 

@@ -1,6 +1,17 @@
-// Decimal text: which bytes are a number, and how much room its digits and its words take.
+// The two ends of a conversion. It checks a text, takes words or digits in groups, and stores the
+// settled limbs that they become.
 
 must only panic explicitly
+
+import ./digits { digit_in }
+import ./limbs { limb_at }
+import ./rows { Row, lanes }
+
+// These go with the bases in `Radix`.
+const group_bits = 48
+const group_digits = 14
+const limb_bits = 48
+const limb_digits = 15
 
 pub type BadText = empty | not_digit(Size)
 
@@ -37,3 +48,73 @@ const words_per_digit: i128 = 0x0d49_a784_bcd1_b8b0
 pub fn room_for_digits(words: Size) -> Int { Int((digits_per_word * words) >> 64) + 1 }
 
 pub fn room_for_words(digits: Size) -> Size { Int(-((-words_per_digit * digits) >> 64)) }
+
+pub fn groups_in_words(words: Size) -> Int { (64 * words).ceil_div(group_bits) }
+
+pub fn groups_in_digits(digits: Size) -> Size { digits.ceil_div(group_digits) }
+
+pub inline fn group_of_words(words: [u64], group: Size) -> F64 {
+  require group < groups_in_words(words.size)
+
+  (at, shift) = (group_bits * group / 64, group_bits * group % 64)
+  digit_in(words[at], words.get(at + 1) else 0, shift, group_bits)
+}
+
+pub inline fn group_of_digits(digits: [u8], group: Size) -> F64 {
+  require group < groups_in_digits(digits.size)
+
+  end = digits.size - group_digits * group
+  F64(digits[max(end - group_digits, 0)..end].parse_digits(10) else panic("the text was checked"))
+}
+
+// Returns how many digits are in `count` decimal limbs, of which the last isn't zero.
+pub fn digits_in(rows: [Row], count: Size) -> Size {
+  require count <= lanes * rows.size
+
+  if count == 0 { return 1 }
+  limb_digits * (count - 1) + limb_at(rows, count - 1).ilog10() + 1
+}
+
+// Fills `digits` with the lowest digits of `count` decimal limbs, or of zero if there are none.
+pub fn store_digits(rows: [Row], count: Size, edit digits: [u8]) {
+  require count <= lanes * rows.size
+
+  for at in 0..digits.size.ceil_div(limb_digits) {
+    end = digits.size - limb_digits * at
+    spell(limb_or_zero(rows, count, at), edit digits[max(end - limb_digits, 0)..end])
+  }
+}
+
+inline fn spell(number: u64, edit digits: [u8]) {
+  var rest = number
+  for at in reverse 0..digits.size {
+    digits[at] = '0' + u8(rest % 10)
+    rest /= 10
+  }
+}
+
+// Returns how many words are in `count` binary limbs, of which the last isn't zero.
+pub fn words_in(rows: [Row], count: Size) -> Size {
+  require count <= lanes * rows.size
+
+  if count == 0 { return 0 }
+  (limb_bits * (count - 1) + limb_at(rows, count - 1).bit_width()).ceil_div(64)
+}
+
+// Fills `words` with the lowest words of `count` binary limbs.
+pub fn store_words(rows: [Row], count: Size, edit words: [u64]) {
+  require count <= lanes * rows.size
+
+  for at in 0..words.size {
+    // A word starts 0, 16 or 32 bits into a limb, so it ends in the next one.
+    (first, shift) = (64 * at / limb_bits, 64 * at % limb_bits)
+    (low, high) = (limb_or_zero(rows, count, first), limb_or_zero(rows, count, first + 1))
+    words[at] = (low >> shift) | (high <<% (limb_bits - shift))
+  }
+}
+
+inline fn limb_or_zero(rows: [Row], count: Size, at: Size) -> u64 {
+  require count <= lanes * rows.size
+
+  if at < count { u64(limb_at(rows, at)) } else { 0 }
+}
