@@ -43,3 +43,92 @@ pub fn room_for_digits(words: Size) -> Int { decimal.room_for_digits(words) }
 
 // Returns how many words a number of this many digits can have, or very rarely one more.
 pub fn room_for_words(digits: Size) -> Size { decimal.room_for_words(digits) }
+
+// Writes numbers of up to `max_words`, and reads texts of up to `room_for_digits(max_words)`. It
+// never changes, so threads can share it, each with its own scratch.
+pub type Converter {
+  pub readonly max_words: FactorWords,
+  decimal_powers: List<Row>,
+  binary_powers: List<Row>,
+}
+  claim @decimal_powers.size == @binary_powers.size == levels.power_rows(most_tiles(@max_words))
+
+// Returns how many bytes a converter for this many words will keep.
+pub fn Converter.kept_bytes_for(max_words: FactorWords) -> Size {
+  2 * levels.power_rows(most_tiles(max_words)) * row_bytes
+}
+
+// Returns how much scratch its calls will need.
+pub fn Converter.scratch_bytes_for(max_words: FactorWords) -> Size {
+  levels.scratch_rows(most_tiles(max_words)) * row_bytes
+}
+
+// A tile takes fewer digits than its words would have, so the longest text needs the most.
+fn most_tiles(max_words: FactorWords) -> Tiles {
+  levels.tiles_for(decimal.groups_in_digits(room_for_digits(max_words)))
+}
+
+// Besides what it keeps, it allocates one scratch, and frees it.
+pub fn Converter.new(max_words: FactorWords) -> Converter {
+  claim result.max_words == max_words
+
+  tiles = most_tiles(max_words)
+  var rows = List.filled(levels.scratch_rows(tiles), zero_row)
+  decimal_powers = levels.find_powers<this_thread>(:decimal, tiles, edit rows)
+  binary_powers = levels.find_powers<this_thread>(:binary, tiles, edit rows)
+  Converter { max_words, decimal_powers, binary_powers }
+}
+
+pub fn Converter.scratch_bytes(self) -> Size { Converter.scratch_bytes_for(@max_words) }
+
+// Puts a number's digits at the start of `digits`, on this thread and without allocating. It
+// returns how many there are, and leaves the rest as it was.
+pub fn Converter.to_decimal_into(
+  self,
+  words: [u64],
+  edit digits: [u8],
+  edit scratch: Scratch,
+) -> Size {
+  require words.size <= @max_words, digits.size >= room_for_digits(words.size)
+  require scratch.bytes() >= @scratch_bytes()
+
+  claim never allocates
+
+  number = decimal.significant_words(words)
+  groups = decimal.groups_in_words(number.size)
+  edit rows = scratch.rows[..@scratch_bytes() / row_bytes]
+  count = levels.convert<this_thread>(
+    :decimal,
+    groups,
+    at => decimal.group_of_words(number, at),
+    @decimal_powers,
+    edit rows,
+  )
+  size = decimal.digits_in(rows, count)
+  decimal.store_digits(rows, count, edit digits[..size])
+  size
+}
+
+// Sets all of `words` to the number that a text spells, on this thread and without allocating. If
+// it fails, `words` is left as it was.
+pub fn Converter.from_decimal_into(self, text: [u8], edit words: [u64], edit scratch: Scratch)
+    fails BadText {
+  require text.size <= room_for_digits(@max_words), words.size >= room_for_words(text.size)
+  require scratch.bytes() >= @scratch_bytes()
+
+  claim never allocates
+
+  digits = decimal.significant_digits(text)
+  groups = decimal.groups_in_digits(digits.size)
+  edit rows = scratch.rows[..@scratch_bytes() / row_bytes]
+  count = levels.convert<this_thread>(
+    :binary,
+    groups,
+    at => decimal.group_of_digits(digits, at),
+    @binary_powers,
+    edit rows,
+  )
+  size = decimal.words_in(rows, count)
+  decimal.store_words(rows, count, edit words[..size])
+  words[size..].fill(0)
+}

@@ -1,12 +1,58 @@
 import big
+import cores
 import random
+import sim
+import tasks
 import ./plain { Pattern, operand, trimmed }
 
 const full = u64.max_value()
 
-fn written(words: [u64]) -> Text { to_decimal(words) }
+// Converts the simple way, and checks that the smallest converter that takes the input agrees.
+fn written(words: [u64]) -> Text {
+  text = to_decimal(words)
+  converter = Converter.new(words.size)
+  var scratch = spoiled_scratch(converter.scratch_bytes())
+  expect_written(converter, words, text, edit scratch)
+  text
+}
 
-fn parsed(text: [u8]) -> List<u64> fails BadText { from_decimal(text) }
+fn parsed(text: [u8]) -> List<u64> fails BadText {
+  converter = Converter.new(fewest_words(text.size))
+  var scratch = spoiled_scratch(converter.scratch_bytes())
+  words = from_decimal(text) catch refusal {
+    var out = List.filled(room_for_words(text.size), full)
+    expect converter.from_decimal_into(text, edit out, edit scratch) fails same and same == refusal
+    expect out.all(word => word == full)
+    fail refusal
+  }
+
+  expect_parsed(converter, text, words, edit scratch)
+  words
+}
+
+fn fewest_words(digits: Size) -> Size {
+  var words = room_for_words(digits)
+  while words > 0 and room_for_digits(words - 1) >= digits { words -= 1 }
+  words
+}
+
+fn spoiled_scratch(bytes: Size) -> Scratch {
+  var scratch = Scratch.new(bytes)
+  scratch.rows.fill(Row.filled(F64.nan()))
+  scratch
+}
+
+fn expect_written(converter: Converter, words: [u64], text: [u8], edit scratch: Scratch) {
+  var out = List.filled(room_for_digits(words.size), u8('x'))
+  expect converter.to_decimal_into(words, edit out, edit scratch) == text.size
+  expect out.starts_with(text) and out[text.size..].all(byte => byte == 'x')
+}
+
+fn expect_parsed(converter: Converter, text: [u8], words: [u64], edit scratch: Scratch) {
+  var out = List.filled(room_for_words(text.size), full)
+  converter.from_decimal_into(text, edit out, edit scratch)
+  expect out[..words.size] == words and out[words.size..].all(word => word == 0)
+}
 
 test written {
   []                           => "0"
@@ -108,6 +154,125 @@ test "10^1,000,000 and its neighbors" {
   }
 
   expect_both_ways(plus(power(10, 1_000_000), step), text)
+}
+
+test "a converter for one word reads twenty nines, and fills a longer output" {
+  converter = Converter.new(1)
+  var words = [full; 4], scratch = Scratch.new(converter.scratch_bytes())
+  converter.from_decimal_into("9".repeat(20), edit words, edit scratch)
+  expect words == [7_766_279_631_452_241_919, 5, 0, 0]
+}
+
+test "52,000 words with every bit set take all of their room" {
+  expect written(operand(:ones, 52_000)).size == 1_001_828
+}
+
+// Returns the product of the numbers from `low` to `high`.
+fn range_product(low: u64, high: u64) -> List<u64> {
+  if low == high { return [low] }
+  middle = (low + high) / 2
+  trimmed(multiply(range_product(low, middle), range_product(middle + 1, high)))
+}
+
+test "a long converter writes 100,000! in a scratch that a product has used" {
+  set_time_limit(120s)
+  converter = Converter.new(520_000)
+  var scratch = Scratch.new(Converter.scratch_bytes_for(520_000)), product = operand(:zeros, 2000)
+  (a, b) = (operand(:noise, 1000, seed: 1), operand(:noise, 1000, seed: 2))
+  Plan.new(1000, 1000).multiply_into(a, b, edit product, edit scratch)
+
+  factorial = range_product(1, 100_000)
+  var out = List.filled(500_000, u8('x')), size = 0, back = operand(:ones, 24_000)
+  expect sim.bytes_allocated(() => {
+    size = converter.to_decimal_into(factorial, edit out, edit scratch)
+    converter.from_decimal_into(out[..size], edit back, edit scratch)
+  }) == 0
+
+  expect size == 456_574 and out.starts_with("282422940796") and digit_sum(out[..size]) == 1_938_780
+  expect out[..size].trim_end_chars("0").size == size - 24_999
+  expect out[size..] == "x".repeat(43_426).bytes and trimmed(back) == factorial
+
+  var word = [u64(0); 2]
+  expect sim.bytes_allocated(() => {
+    size = converter.to_decimal_into([full], edit out, edit scratch)
+    converter.from_decimal_into(out[..size], edit word, edit scratch)
+  }) == 0
+
+  expect word == [full, 0]
+}
+
+type Number { pattern: Pattern, size: Words }
+type Numbers = List<Number> where it.size <= 4
+
+test "one converter serves any run of numbers, and keeps to the scratch that it announced" (
+  spare_words: Words,
+  numbers: Numbers,
+) {
+  converter = Converter.new((numbers.map(number => number.size).max() else 0) + spare_words / 8)
+  var scratch = spoiled_scratch(converter.scratch_bytes() + 4096)
+  for seed, number in numbers {
+    words = operand(number.pattern, number.size, seed)
+    text = to_decimal(words)
+    expect_written(converter, words, text, edit scratch)
+    expect_parsed(converter, text, trimmed(words), edit scratch)
+  }
+
+  beyond = scratch.rows[converter.scratch_bytes() / row_bytes..]
+  expect beyond.size == 64 and beyond.all(row => row.lane.all(x => x.is_nan()))
+}
+
+test "several threads use one converter at the same time" {
+  converter = Converter.new(800)
+  numbers = List.filled_by(8, seed => operand(:noise, 100 * seed, seed))
+  texts = cores.map(numbers, words => {
+    var scratch = Scratch.new(converter.scratch_bytes()), back = operand(:ones, 801)
+    var out = List.filled(room_for_digits(words.size), u8(0))
+    out.truncate(converter.to_decimal_into(words, edit out, edit scratch))
+    converter.from_decimal_into(out, edit back, edit scratch)
+    (out.utf8_lossy(), trimmed(back))
+  })
+
+  expect texts == numbers.map(words => (plain.decimal(words), words))
+}
+
+type Misuse = long_input | short_output | short_scratch
+
+test "a call that doesn't match its converter panics, even if its input is all zeros" {
+  sim.allow_panics(1)
+  (misuse, is_writing) = (each(Misuse.all), each(true, false))
+  converter = Converter.new(100)
+  (extra, missing) = (Int(misuse is :long_input), Int(misuse is :short_output))
+  expect tasks.isolated(() => {
+    var scratch = Scratch.new(converter.scratch_bytes() - Int(misuse is :short_scratch))
+    if is_writing {
+      var out = List.filled(room_for_digits(100 + extra) - missing, u8(0))
+      _ = converter.to_decimal_into(operand(:zeros, 100 + extra), edit out, edit scratch)
+    } else {
+      text = "0".repeat(room_for_digits(100) + extra)
+      var out = operand(:zeros, room_for_words(text.size) - missing)
+      converter.from_decimal_into(text, edit out, edit scratch)
+    }
+  }) fails tasks.StopReport { reason: :panic, .. }
+}
+
+fn total_bytes(words: FactorWords) -> Int {
+  Converter.kept_bytes_for(words) + Converter.scratch_bytes_for(words)
+}
+
+test "making a converter, and the simple way, allocate no more than was announced" {
+  size = each(0, 1, 47, 48, 49, 50, 143, 144, 149, 1000, 4700, 20_000)
+  expect sim.bytes_allocated(() => { _ = Converter.new(size) }) == total_bytes(size)
+  converter = Converter.new(size)
+  expect (converter.decimal_powers.size + converter.binary_powers.size) * row_bytes
+    == Converter.kept_bytes_for(size)
+
+  words = operand(each(Pattern.ones, Pattern.zeros), size)
+  text = to_decimal(words)
+  expect sim.bytes_allocated(() => { _ = to_decimal(words) }) <= text.size + total_bytes(size)
+
+  nines = "9".repeat(room_for_digits(size))
+  answer_bytes = 8 * from_decimal(nines).size
+  expect sim.bytes_allocated(() => { _ = from_decimal(nines) }) <= answer_bytes + total_bytes(size)
 }
 
 test room_for_digits {

@@ -9,7 +9,7 @@ part converting
 
 import ./core/decimal
 import ./core/layout { Layout, has_room, is_within_allowance }
-import ./core/levels { Groups }
+import ./core/levels { Groups, Tiles }
 import ./core/limbs { Radix }
 import ./core/planner
 import ./core/primes
@@ -210,7 +210,7 @@ fn Factor.layout_for(self, other: [u64]) -> Layout? {
   if planner.beats_schoolbook(chosen, @words.size, other.size) { chosen } else { none }
 }
 
-// Working memory, which can be used again with any plan that needs no more.
+// Working memory, which can be used again with any plan or converter that needs no more.
 pub type Scratch { rows: List<Row> }
 
 // Pass it a `scratch_bytes()`. Any other size is rounded down to a multiple of 64.
