@@ -2,19 +2,7 @@
 // long for the schoolbook method, so each is checked against its operands modulo two primes.
 
 import hugemul { Factor, Plan, Scratch }
-import ./numbers { check, noise }
-
-// Returns the best of several runs, in milliseconds.
-fn best_time(words: Size, work: fn()) -> Text {
-  var best = forever
-  for _ in 0..(5_000_000 / words).clamp(1, 200) {
-    start = Clock.monotonic()
-    work()
-    best = min(best, Clock.monotonic() - start)
-  }
-
-  (best.float_seconds() * 1000.0).to_fixed(3)
-}
+import ./numbers { best_time, check, noise }
 
 fn measure(a_digits: Int, b_digits: Int) {
   var a = noise(a_digits, 1), b = noise(b_digits, 2)
@@ -45,8 +33,9 @@ fn measure(a_digits: Int, b_digits: Int) {
   check(a, b[1..], hugemul.multiply(a, b[1..]))
 
   sizes = "{a_digits.with_commas()} by {b_digits.with_commas()} digits"
-  times = "{threaded} ms, {kept} ms if kept, {single} ms on one thread"
-  Console.print("{sizes}: {times}, {plan.scratch_bytes() / 1024} KiB of scratch")
+  times = "{threaded.to_fixed(3)} ms, {kept.to_fixed(3)} ms if kept"
+  alone = "{single.to_fixed(3)} ms on one thread"
+  Console.print("{sizes}: {times}, {alone}, {plan.scratch_bytes() / 1024} KiB of scratch")
 }
 
 fn main() -> u8 {

@@ -1,6 +1,8 @@
-// Operands for the benchmarks, and a check of products that are too long for the schoolbook method.
+// Operands and timing for the benchmarks, and checks of answers that are too long for a plain
+// version.
 
 pub data WrongProduct { a_words: Int, b_words: Int }
+pub data WrongDigits { words: Int }
 
 // 2^64 - 59 and 2^64 - 83.
 const moduli: [u64; 2] = [0xffff_ffff_ffff_ffc5, 0xffff_ffff_ffff_ffad]
@@ -21,6 +23,22 @@ pub fn check(a: [u64], b: [u64], product: [u64]) {
   }
 }
 
+// Compares a number with its digits modulo two primes, and checks that they have no zero in front.
+pub fn check_digits(words: [u64], digits: [u8]) {
+  if digits.size > 1 and digits[0] == '0' { fail WrongDigits { words: words.size } }
+  for modulus in moduli {
+    var left: u64 = 0
+    for group in digits.chunks(18) {
+      number = group.parse_digits_u64(10) else fail WrongDigits { words: words.size }
+      place = u64(10).pow(group.size)
+      low = left *% place +% number
+      left = remainder([low, left.mul_high(place) + u64(low < number)], modulus)
+    }
+
+    if left != remainder(words, modulus) { fail WrongDigits { words: words.size } }
+  }
+}
+
 // A word holds 19.266 digits.
 pub fn words_for(digits: Int) -> Int { (digits * 1000).ceil_div(19_266) }
 
@@ -34,4 +52,16 @@ pub fn noise_words(size: Size, seed: u64) -> List<u64> {
   }
 
   words
+}
+
+// Returns the best of several runs, in milliseconds.
+pub fn best_time<E>(words: Size, work: fn() fails E) -> F64 fails E {
+  var best = forever
+  for _ in 0..(5_000_000 / words).clamp(1, 200) {
+    start = Clock.monotonic()
+    work()
+    best = min(best, Clock.monotonic() - start)
+  }
+
+  best.float_seconds() * 1000.0
 }
