@@ -5,7 +5,8 @@ part of hugemul
 // Why a text isn't a number: it's `:empty`, or `:not_digit(at)` gives its first bad byte, from 0.
 pub type BadText = decimal.BadText
 
-// Returns a number's digits, with no zeros in front.
+// Returns a number's digits, with no zeros in front, using several threads if it's long. Besides
+// the result, it allocates no more than a Converter for its size keeps and needs as scratch.
 pub fn to_decimal(words: [u64]) -> Text {
   require words.size <= max_factor_words
 
@@ -17,7 +18,8 @@ pub fn to_decimal(words: [u64]) -> Text {
   digits.into_text() else panic("digits are ASCII")
 }
 
-// Returns the number that a text spells, with no zero words on top.
+// Returns the number that a text spells, with no zero words on top. It uses threads and memory as
+// `to_decimal` does.
 pub fn from_decimal(text: [u8]) -> List<u64> fails BadText {
   require text.size <= room_for_digits(max_factor_words)
 
@@ -33,8 +35,8 @@ pub fn from_decimal(text: [u8]) -> List<u64> fails BadText {
 fn convert_once(radix: Radix, groups: Groups, group_at: pure fn(Size) -> F64) -> (List<Row>, Size) {
   tiles = levels.tiles_for(groups)
   var rows = List.filled(levels.scratch_rows(tiles), zero_row)
-  powers = levels.find_powers<this_thread>(radix, tiles, edit rows)
-  count = levels.convert<this_thread>(radix, groups, group_at, powers, edit rows)
+  powers = levels.find_powers<any_threads>(radix, tiles, edit rows)
+  count = levels.convert<any_threads>(radix, groups, group_at, powers, edit rows)
   (rows, count)
 }
 
@@ -68,14 +70,15 @@ fn most_tiles(max_words: FactorWords) -> Tiles {
   levels.tiles_for(decimal.groups_in_digits(room_for_digits(max_words)))
 }
 
-// Besides what it keeps, it allocates one scratch, and frees it.
+// It uses several threads if it's long. Besides what it keeps, it allocates one scratch, and frees
+// it.
 pub fn Converter.new(max_words: FactorWords) -> Converter {
   claim result.max_words == max_words
 
   tiles = most_tiles(max_words)
   var rows = List.filled(levels.scratch_rows(tiles), zero_row)
-  decimal_powers = levels.find_powers<this_thread>(:decimal, tiles, edit rows)
-  binary_powers = levels.find_powers<this_thread>(:binary, tiles, edit rows)
+  decimal_powers = levels.find_powers<any_threads>(:decimal, tiles, edit rows)
+  binary_powers = levels.find_powers<any_threads>(:binary, tiles, edit rows)
   Converter { max_words, decimal_powers, binary_powers }
 }
 

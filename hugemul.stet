@@ -13,7 +13,7 @@ import ./core/levels { Groups, Tiles }
 import ./core/limbs { Radix }
 import ./core/planner
 import ./core/primes
-import ./core/residues { this_thread }
+import ./core/residues { any_threads, this_thread }
 import ./core/rows { Row, row_bytes, zero_row }
 import ./core/schoolbook
 import ./core/slices

@@ -5,6 +5,7 @@
 
 must only panic explicitly
 
+import parallel
 import ./columns
 import ./layout { Shape }
 import ./limbs { Radix, moved_up, tile_rows }
@@ -16,6 +17,9 @@ import ./sixteenths { merge_product, split_pieces }
 import ./transform
 
 const limb_primes = 3
+
+// Shorter transforms come in enough pairs to keep the threads busy, or are too short to share.
+const least_threaded_rows = 512
 
 // A slot has 2^level tiles, and its transform is twice as long.
 pub const max_level = max_log_length - 7
@@ -80,6 +84,12 @@ inline fn each_prime<threads>(
   proved require rows.size == operand_rows(level)
 
   size = 2 * slot_rows(level)
+  if threads == any_threads {
+    if size >= least_threaded_rows {
+      return parallel.each_index(limb_primes, prime => visit(prime, edit rows.chunk(prime, size)))
+    }
+  }
+
   for prime in 0..limb_primes { visit(prime, edit rows.chunk(prime, size)) }
 }
 

@@ -3,13 +3,19 @@
 
 must only panic explicitly
 
+import parallel
 import ./joining { Level, find_spectra, join, max_level, operand_rows, slot_rows }
 import ./limbs { Radix, evaluate, settle, tile_groups, tile_rows }
+import ./residues { any_threads }
 import ./rows { Row, zero_row }
 
 // The top level has up to three slots. So a number that's just over two slots doesn't need a power
 // as long as itself, and the longest transform can convert the longest factor.
 const top_slots = 3
+
+// Threads take a number in *runs* of whole tiles or pairs.
+const max_runs = 64
+const least_run_rows = 16 * tile_rows
 
 pub type Tiles = Int where 0 <= it <= top_slots << max_level
 pub type Groups = Int where 0 <= it <= tile_groups * (top_slots << max_level)
@@ -72,17 +78,46 @@ pub fn convert<threads>(
 
   tiles = tiles_for(groups)
   size = tile_rows * tiles
-  for tile in 0..tiles {
-    first = tile * tile_groups
-    count = min(groups - first, tile_groups)
-    evaluate(radix, count, at => group_at(first + at), edit scratch.chunk(tile, tile_rows))
-  }
-
+  make_tiles<threads>(radix, groups, group_at, edit scratch[..size])
   if tiles > 1 {
     join_tiles<threads>(radix, top_level(tiles), powers, edit scratch[..size], edit scratch[size..])
   }
 
   settle(radix, edit scratch[..size])
+}
+
+fn make_tiles<threads>(
+  radix: Radix,
+  groups: Groups,
+  group_at: pure fn(Size) -> F64,
+  edit number: [Row],
+) {
+  proved require number.size == tile_rows * tiles_for(groups)
+
+  if threads == any_threads {
+    if number.size > least_run_rows {
+      return number.parallel_chunks(tile_rows, (start, edit tile) => {
+        make_tile(radix, groups, group_at, start / tile_rows, edit tile)
+      })
+    }
+  }
+
+  for at in 0..tiles_for(groups) {
+    make_tile(radix, groups, group_at, at, edit number.chunk(at, tile_rows))
+  }
+}
+
+fn make_tile(
+  radix: Radix,
+  groups: Groups,
+  group_at: pure fn(Size) -> F64,
+  index: Size,
+  edit tile: [Row],
+) {
+  proved require index < tiles_for(groups), tile.size == tile_rows
+
+  first = index * tile_groups
+  evaluate(radix, min(groups - first, tile_groups), at => group_at(first + at), edit tile)
 }
 
 fn join_tiles<threads>(
@@ -98,11 +133,36 @@ fn join_tiles<threads>(
     size = operand_rows(level)
     find_spectra<threads>(powers[power_start(level)..power_end(level)], level, edit scratch[..size])
     if level < top {
-      join_pairs<threads>(radix, scratch[..size], level, edit number, edit scratch[size..2 * size])
+      join_runs<threads>(radix, scratch[..size], level, edit number, edit scratch[size..])
     } else {
       join_all<threads>(radix, scratch[..size], level, edit number, edit scratch[size..2 * size])
     }
   }
+}
+
+// Each run has its own part of the scratch. Below the top level there's room for at least three.
+fn join_runs<threads>(
+  radix: Radix,
+  spectra: [Row],
+  level: Level,
+  edit number: [Row],
+  edit scratch: [Row],
+) {
+  proved require spectra.size == operand_rows(level), scratch.size >= operand_rows(level)
+
+  size = operand_rows(level)
+  if threads == any_threads {
+    if number.size > least_run_rows {
+      shortest = max(number.size.ceil_div(min(scratch.size / size, max_runs)), least_run_rows)
+      run_rows = shortest.round_up(2 * slot_rows(level))
+      return parallel.each_index(number.size.ceil_div(run_rows), run => {
+        edit pairs = number.chunk_up_to(run, run_rows)
+        join_pairs<threads>(radix, spectra, level, edit pairs, edit scratch.chunk(run, size))
+      })
+    }
+  }
+
+  join_pairs<threads>(radix, spectra, level, edit number, edit scratch[..size])
 }
 
 fn join_pairs<threads>(

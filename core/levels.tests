@@ -3,12 +3,12 @@ import random
 import ./residues { this_thread }
 
 // Starts with rubbish in a scratch of just the size that's needed.
-fn converted(radix: Radix, groups: [Int]) -> big.Integer {
+fn converted<threads>(radix: Radix, groups: [Int]) -> big.Integer {
   tiles = tiles_for(groups.size)
   var scratch = List.filled(scratch_rows(tiles), Row.filled(F64.nan()))
-  powers = find_powers<this_thread>(radix, tiles, edit scratch)
+  powers = find_powers<threads>(radix, tiles, edit scratch)
   scratch.fill(Row.filled(F64.nan()))
-  count = convert<this_thread>(radix, groups.size, at => F64(groups[at]), powers, edit scratch)
+  count = convert<threads>(radix, groups.size, at => F64(groups[at]), powers, edit scratch)
   horner(List.filled_by(count, at => limbs.limb_at(scratch, at)), radix.base)
 }
 
@@ -28,7 +28,17 @@ test "a number keeps its value, at and just past the end of each tile" {
     List.filled_by(count, _ => rng.below(radix.group_base))
   }
 
-  expect converted(radix, groups) == horner(groups, radix.group_base)
+  expect converted<this_thread>(radix, groups) == horner(groups, radix.group_base)
+}
+
+test "so does one that's shared out in runs, whether or not the last is whole" {
+  radix = each(Radix.all)
+  var rng = random.new(1)
+  groups = List.filled_by(
+    each(16, 24, 32, 48, 64, 96) * tile_groups + each(0, 1),
+    _ => rng.below(radix.group_base),
+  )
+  expect converted<any_threads>(radix, groups) == horner(groups, radix.group_base)
 }
 
 test "each power is what one slot's groups make" {
