@@ -1,16 +1,17 @@
-// Multiplies long operands once, in the way that its argument names, and fails if the process grew
-// by more than the result and the announced scratch. It's for test/memory.sh. A process has only
-// one peak, so each way needs a run of its own.
+// Multiplies or converts long numbers once, in the way that its argument names, and fails if the
+// process grew by more than the result and what was announced. It's for test/memory.sh. A process
+// has only one peak, so each way needs a run of its own.
 
-import hugemul { Factor, Plan, Scratch }
+import hugemul { Converter, Factor, Plan, Scratch }
 import unix { Process }
-import ../bench/numbers { check, noise }
+import ../bench/numbers { check, check_digits, noise, noise_words }
 
 data TooMuchMemory { grown: Int, announced: Int }
 data NoPeak {}
 data NoSuchWay {}
 
 type Way = longest | sliced | kept | into
+type Conversion = writing | reading | converter
 
 // This allows for the runtime's threads, the program's code and partly used pages.
 const runtime_bytes = 16 << 20
@@ -25,12 +26,44 @@ fn measure(a: [u64], b: [u64], announced: Int, multiply: fn() -> List<u64>) {
   product = multiply()
   grown = peak_bytes() - before - 8 * product.size
   check(a, b, product)
+  report(grown, announced)
+}
+
+fn measure_conversion(conversion: Conversion) {
+  var text = "1234567890".repeat(5_000_000).into_bytes()
+  var words = noise_words(hugemul.room_for_words(text.size), 1)
+  announced = Converter.kept_bytes_for(words.size) + Converter.scratch_bytes_for(words.size)
+  before = peak_bytes()
+  result_bytes = match conversion {
+    :writing => {
+      text = hugemul.to_decimal(words).into_bytes()
+      text.size
+    }
+    :reading => {
+      words = hugemul.from_decimal(text)
+      8 * words.size
+    }
+    :converter => {
+      converter = Converter.new(words.size)
+      var scratch = Scratch.new(converter.scratch_bytes())
+      converter.from_decimal_into(text, edit words, edit scratch)
+      0
+    }
+  }
+
+  grown = peak_bytes() - before - result_bytes
+  check_digits(words, text)
+  report(grown, announced)
+}
+
+fn report(grown: Int, announced: Int) {
   Console.print("took {grown >> 20} MiB, of {announced >> 20} MiB announced")
   if grown > announced + runtime_bytes { fail TooMuchMemory { grown, announced } }
 }
 
 fn main() {
   [name] = Env.args() else fail NoSuchWay {}
+  if Conversion.from_name(name) is some(conversion) { return measure_conversion(conversion) }
   way = Way.from_name(name) else fail NoSuchWay {}
 
   // At 250 million digits, the planner has gone past the widths that have code of their own.

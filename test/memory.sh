@@ -1,11 +1,11 @@
 #!/bin/sh
-# Measures the peak memory of long products on real threads, against what their plans announced.
+# Measures the peak memory of long products and conversions on real threads, against what was announced.
 set -e
 
 folder=$(mktemp -d)
 trap 'rm -rf "$folder"' EXIT
 
 stet build checks/memory.stet -o "$folder/memory"
-for way in longest sliced kept into; do
+for way in longest sliced kept into writing reading converter; do
   STET_CORES=4 "$folder/memory" "$way"
 done

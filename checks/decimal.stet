@@ -1,0 +1,116 @@
+// Converts numbers on the real vector instructions and on real threads, for test/decimal.sh. It
+// fails if an answer is wrong, or if short numbers are slow under a long converter.
+
+import hugemul { Converter, Scratch }
+import parallel
+import ../bench/numbers { best_time, check_digits, noise_words }
+
+data Disagreement { words: Int }
+data WrongPrime {}
+data TooSlow { words: Int }
+
+type Job { scratch: Scratch, digits: List<u8>, words: List<u64> }
+
+fn Job.new(converter: Converter) -> Job {
+  digits = List.filled(hugemul.room_for_digits(converter.max_words), u8(0))
+  words = List.filled(hugemul.room_for_words(digits.size), u64.max_value())
+  Job { scratch: Scratch.new(converter.scratch_bytes()), digits, words }
+}
+
+// Writes a number and reads it back, and returns how many digits it has.
+fn Job.round_trip(edit self, converter: Converter, number: [u64]) -> Size {
+  size = converter.to_decimal_into(number, edit @digits, edit @scratch)
+  edit back = @words[..hugemul.room_for_words(size)]
+  converter.from_decimal_into(@digits[..size], edit back, edit @scratch)
+  if back[..number.size] != number or back[number.size..].any(word => word != 0) {
+    fail Disagreement { words: number.size }
+  }
+
+  size
+}
+
+// Returns the number's digits, once both ways have agreed on them and read them back.
+fn Job.both_ways(edit self, converter: Converter, number: [u64]) -> Text {
+  text = hugemul.to_decimal(number)
+  check_digits(number, text)
+  size = @round_trip(converter, number)
+  if @digits[..size] != text.bytes or hugemul.from_decimal(text) != number {
+    fail Disagreement { words: number.size }
+  }
+
+  text
+}
+
+// 2^136,279,841 - 1.
+fn largest_known_prime() {
+  prime = List.filled(2_129_372, u64.max_value()) + [(u64(1) << 33) - 1]
+  converter = Converter.new(prime.size)
+  var job = Job.new(converter)
+  text = job.both_ways(converter, prime)
+  if text.size != 41_024_320
+      or not text.starts_with("881694327503")
+      or not text.ends_with("219486871551")
+      or text.bytes.sum(digit => Int(digit - '0')) != 184_595_719 {
+    fail WrongPrime {}
+  }
+}
+
+// A tile takes 49.5 words or 924 digits. These fill two or three slots, or start one more.
+fn edges_of_each_level() {
+  converter = Converter.new(160_000)
+  var job = Job.new(converter)
+  for level in 0..=10 {
+    for tiles in [2 << level, 3 << level] {
+      for extra in 0..2 {
+        _ = job.both_ways(converter, noise_words(99 * tiles / 2 + extra, u64(level)))
+        _ = job.both_ways(converter, List.filled(99 * tiles / 2 + extra, u64.max_value()))
+        for text in ["9".repeat(924 * tiles + extra), "1" + "0".repeat(924 * tiles + extra - 1)] {
+          number = hugemul.from_decimal(text)
+          if job.both_ways(converter, number) != text { fail Disagreement { words: number.size } }
+        }
+      }
+    }
+  }
+}
+
+fn one_converter_on_several_threads() {
+  converter = Converter.new(40_000)
+  parallel.each_index(32, k => {
+    var job = Job.new(converter)
+    number = noise_words(40_000 - 1000 * k, u64(k))
+    size = job.round_trip(converter, number)
+    check_digits(number, job.digits[..size])
+  })
+}
+
+// This should take a few tens of milliseconds.
+fn short_numbers_under_a_long_converter() {
+  converter = Converter.new(520_000)
+  var job = Job.new(converter)
+  numbers = noise_words(100_000, 1)
+  deadline = Clock.monotonic() + 1s
+  for word in numbers { _ = job.round_trip(converter, [word]) }
+  if Clock.monotonic() > deadline { fail TooSlow { words: 1 } }
+
+  // The best of many short runs isn't changed much by a busy machine.
+  for size in [100, 1000] {
+    own = Converter.new(size)
+    var under_own = F64.infinity(), under_long = F64.infinity()
+    for _ in 0..20 {
+      under_own =
+        min(under_own, best_time(500_000, () => { _ = job.round_trip(own, numbers[..size]) }))
+      under_long = min(under_long, best_time(500_000, () => {
+        _ = job.round_trip(converter, numbers[..size])
+      }))
+    }
+
+    if under_long > 2.0 * under_own { fail TooSlow { words: size } }
+  }
+}
+
+fn main() {
+  largest_known_prime()
+  edges_of_each_level()
+  one_converter_on_several_threads()
+  short_numbers_under_a_long_converter()
+}
