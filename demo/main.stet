@@ -1,6 +1,7 @@
-// Works out a power of 3 that has a million digits, and then shows each way to multiply by it.
+// Works out a power of 3 that has a million digits, and then shows each way to multiply by it, and
+// to write and read its digits.
 
-import hugemul { Factor, Plan, Scratch, Shape }
+import hugemul { Converter, Factor, Plan, Scratch, Shape }
 
 // A product may have a zero on top, which would otherwise pile up.
 fn trimmed(take words: List<u64>) -> List<u64> {
@@ -25,6 +26,23 @@ fn last_digits(words: [u64]) -> Text {
   "...{left.zero_pad(12)}"
 }
 
+fn show_digits(x: [u64]) {
+  text = hugemul.to_decimal(x)
+  Console.print("x = {text.first_bytes(12)}...{text.last_bytes(12)}, in {text.size} digits")
+  Console.print("they read back as x: {hugemul.from_decimal(text) == x}")
+  _ = hugemul.from_decimal("12a4x") catch refusal { Console.print("12a4x: {refusal}") }
+
+  // A converter says how much memory it needs before it's made.
+  (kept, needed) = (Converter.kept_bytes_for(x.size), Converter.scratch_bytes_for(x.size))
+  Console.print("a converter for x keeps {kept} bytes, and needs {needed} of scratch")
+  converter = Converter.new(x.size)
+  var scratch = Scratch.new(needed), digits = List.filled(hugemul.room_for_digits(x.size), u8(0))
+  size = converter.to_decimal_into(x, edit digits, edit scratch)
+  var words = List.filled(hugemul.room_for_words(size), u64(0))
+  converter.from_decimal_into(digits[..size], edit words, edit scratch)
+  Console.print("it agrees: {digits[..size] == text.bytes and trimmed(words) == x}")
+}
+
 fn main() {
   x = power(3, 2_095_903)
   Console.print("x = 3^2095903 = {last_digits(x)}, in {x.size} words")
@@ -46,4 +64,6 @@ fn main() {
   _ = Plan.with_shape(x.size, Shape { piece_bits: 70, primes: 3, log_length: 17 }) catch refusal {
     Console.print("70-bit pieces under 3 primes: {refusal}")
   }
+
+  show_digits(x)
 }

@@ -4,7 +4,7 @@ import system { FakeLog, FakeStdout }
 test "the demo's products end in the right digits" {
   set_time_limit(120s)
   var stdout = FakeStdout.new()
-  with Console = edit stdout, Log = FakeLog.new() { main() }
+  with Console = edit stdout, Log = FakeLog.new() { expect main() == 0 }
   expect stdout.out.utf8_lossy() == """
     x = 3^2095903 = ...145495146027, in 51906 words
     Shape \{ piece_bits: 83, primes: 4, log_length: 17 } needs 5242880 bytes
@@ -13,6 +13,11 @@ test "the demo's products end in the right digits" {
     x * 5^1000000 = ...170654296875
     x * 7^1000000 = ...321695146027
     70-bit pieces under 3 primes: the primes can't hold the largest possible column sum
+    x = 739827899128...145495146027, in 1000000 digits
+    they read back as x: true
+    12a4x: the byte at position 2 isn't a digit
+    a converter for x keeps 1047552 bytes, and needs 3700224 of scratch
+    it agrees: true
 
     """
 }
