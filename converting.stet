@@ -23,6 +23,10 @@ pub fn to_decimal(words: [u64]) -> Text {
 pub fn from_decimal(text: [u8]) -> List<u64> fails BadText {
   require text.size <= room_for_digits(max_factor_words)
 
+  claim succeeds == is_number(text)
+  claim (fails :empty) == text.is_empty()
+  claim if fails :not_digit(at) { is_first_bad_byte(text, at) }
+
   digits = decimal.significant_digits(text)
   groups = decimal.groups_in_digits(digits.size)
   (rows, count) = convert_once(:binary, groups, at => decimal.group_of_digits(digits, at))
@@ -95,7 +99,14 @@ pub fn Converter.to_decimal_into(
   require words.size <= @max_words, digits.size >= room_for_digits(words.size)
   require scratch.bytes() >= @scratch_bytes()
 
+  claim 1 <= result <= digits.size and are_digits(digits[..result])
+  claim digits[result..] == (old digits)[result..]
   claim never allocates
+  claim scratch.bytes() == (old scratch).bytes()
+
+  // Any scratch beyond what was announced is left alone.
+  spec announced = @scratch_bytes() / row_bytes
+  claim identical(scratch.rows[announced..], (old scratch).rows[announced..])
 
   number = decimal.significant_words(words)
   groups = decimal.groups_in_words(number.size)
@@ -119,7 +130,16 @@ pub fn Converter.from_decimal_into(self, text: [u8], edit words: [u64], edit scr
   require text.size <= room_for_digits(@max_words), words.size >= room_for_words(text.size)
   require scratch.bytes() >= @scratch_bytes()
 
+  claim succeeds == is_number(text)
+  claim (fails :empty) == text.is_empty()
+  claim if fails :not_digit(at) { is_first_bad_byte(text, at) }
+  claim if fails { words == old words }
   claim never allocates
+  claim scratch.bytes() == (old scratch).bytes()
+
+  // Any scratch beyond what was announced is left alone.
+  spec announced = @scratch_bytes() / row_bytes
+  claim identical(scratch.rows[announced..], (old scratch).rows[announced..])
 
   digits = decimal.significant_digits(text)
   groups = decimal.groups_in_digits(digits.size)

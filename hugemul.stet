@@ -7,7 +7,7 @@ pub module
 
 part converting
 
-import ./core/decimal
+import ./core/decimal { are_digits, is_first_bad_byte, is_number }
 import ./core/layout { Layout, has_room, is_within_allowance }
 import ./core/levels { Groups, Tiles }
 import ./core/limbs { Radix }

@@ -4,7 +4,7 @@
 must only panic explicitly
 
 import ./digits { digit_in }
-import ./limbs { limb_at }
+import ./limbs { settled_limb_at }
 import ./rows { Row, lanes }
 
 // These go with the bases in `Radix`.
@@ -28,14 +28,38 @@ const digit_set = ascii_set("0123456789")
 
 // Returns the text without the zeros in front, so zero has no digits.
 pub fn significant_digits(text: [u8]) -> [u8] fails BadText {
+  claim succeeds == is_number(text)
+  claim (fails :empty) == text.is_empty()
+  claim if fails :not_digit(at) { is_first_bad_byte(text, at) }
+  claim if succeeds {
+    result.size <= text.size and result == text[text.size - result.size..]
+  }
+
+  claim if succeeds {
+    every byte in text[..text.size - result.size] { byte == '0' }
+  }
+
   if text.is_empty() { fail :empty }
   end = text.skip(0, digit_set)
   if end < text.size { fail :not_digit(end) }
   text[text.skip(0, "0")..]
 }
 
+pub spec fn is_number(text: [u8]) -> Bool { text.size > 0 and are_digits(text) }
+
+pub spec fn are_digits(text: [u8]) -> Bool {
+  every byte in text { '0' <= byte <= '9' }
+}
+
+pub spec fn is_first_bad_byte(text: [u8], at: Int) -> Bool {
+  0 <= at < text.size and are_digits(text[..at]) and not ('0' <= text[at] <= '9')
+}
+
 // Returns the number without the zeros on top, so zero has no words.
 pub fn significant_words(words: [u64]) -> [u64] {
+  claim result.size <= words.size and result == words[..result.size]
+  claim every word in words[result.size..] { word == 0 }
+
   top = words.find_last_where(word => word != 0) else return words[..0]
   words[..top + 1]
 }
@@ -71,23 +95,37 @@ pub inline fn group_of_digits(digits: [u8], group: Size) -> F64 {
 pub fn digits_in(rows: [Row], count: Size) -> Size {
   require count <= lanes * rows.size
 
+  claim result >= 1
+
   if count == 0 { return 1 }
-  limb_digits * (count - 1) + limb_at(rows, count - 1).ilog10() + 1
+  top = settled_limb_at(rows, count - 1)
+  if top == 0 { panic("the last limb isn't zero") }
+  limb_digits * (count - 1) + top.ilog10() + 1
 }
 
 // Fills `digits` with the lowest digits of `count` decimal limbs, or of zero if there are none.
 pub fn store_digits(rows: [Row], count: Size, edit digits: [u8]) {
   require count <= lanes * rows.size
 
+  claim are_digits(digits)
+
   for at in 0..digits.size.ceil_div(limb_digits) {
+    invariant every i in max(digits.size - limb_digits * at, 0)..digits.size {
+      '0' <= digits[i] <= '9'
+    }
+
     end = digits.size - limb_digits * at
     spell(limb_or_zero(rows, count, at), edit digits[max(end - limb_digits, 0)..end])
   }
 }
 
 inline fn spell(number: u64, edit digits: [u8]) {
+  claim are_digits(digits)
+
   var rest = number
   for at in reverse 0..digits.size {
+    invariant every i in at..digits.size { '0' <= digits[i] <= '9' }
+
     digits[at] = '0' + u8(rest % 10)
     rest /= 10
   }
@@ -98,7 +136,7 @@ pub fn words_in(rows: [Row], count: Size) -> Size {
   require count <= lanes * rows.size
 
   if count == 0 { return 0 }
-  (limb_bits * (count - 1) + limb_at(rows, count - 1).bit_width()).ceil_div(64)
+  (limb_bits * (count - 1) + settled_limb_at(rows, count - 1).bit_width()).ceil_div(64)
 }
 
 // Fills `words` with the lowest words of `count` binary limbs.
@@ -116,5 +154,5 @@ pub fn store_words(rows: [Row], count: Size, edit words: [u64]) {
 inline fn limb_or_zero(rows: [Row], count: Size, at: Size) -> u64 {
   require count <= lanes * rows.size
 
-  if at < count { u64(limb_at(rows, at)) } else { 0 }
+  if at < count { settled_limb_at(rows, at) } else { 0 }
 }

@@ -11,10 +11,9 @@ import ./layout { Shape }
 import ./limbs { Radix, moved_up, tile_rows }
 import ./primes { PrimeIndex, max_log_length, primes }
 import ./quick_recombine { inverses }
-import ./residues { any_threads, each_part }
+import ./residues { any_threads }
 import ./rows { Modulus, Row, zero_row }
-import ./sixteenths { merge_product, split_pieces }
-import ./transform
+import ./sixteenths { split_pieces }
 
 const limb_primes = 3
 
@@ -32,6 +31,12 @@ pub fn slot_rows(level: Level) -> Size { tile_rows << level }
 pub fn operand_rows(level: Level) -> Size { limb_primes * 2 * slot_rows(level) }
 
 fn shape_at(level: Level) -> Shape {
+  claim result.rows() == 2 * slot_rows(level)
+      and result.rows().is_power_of_two()
+      and result.can_stop_at(result.rows()) by {
+    cases level
+  }
+
   Shape { piece_bits: 50, primes: limb_primes, log_length: level + 7 }
 }
 
@@ -39,14 +44,17 @@ fn shape_at(level: Level) -> Shape {
 pub fn find_spectra<threads>(power: [Row], level: Level, edit spectra: [Row]) {
   proved require power.size == slot_rows(level), spectra.size == operand_rows(level)
 
-  shape = shape_at(level)
-  each_prime<threads>(edit spectra, level, (prime, edit spectrum) => {
-    scale = columns.over_length(shape, prime)
-    split_pieces(power, prime, edit spectrum)
-    each_part<threads>(edit spectrum, shape, prime, (part, edit block) => {
-      transform.to_spectrum(edit block, part, scale)
-    })
+  each_prime<threads>(edit spectra, 2 * slot_rows(level), (prime, edit spectrum) => {
+    find_spectrum<threads>(power, level, prime, edit spectrum)
   })
+}
+
+fn find_spectrum<threads>(power: [Row], level: Level, prime: PrimeIndex, edit spectrum: [Row]) {
+  require power.size == slot_rows(level), spectrum.size == 2 * slot_rows(level)
+
+  shape = shape_at(level)
+  split_pieces(power, prime, edit spectrum)
+  residues.transform_blocks<threads>(edit spectrum, shape, prime, columns.over_length(shape, prime))
 }
 
 // Replaces a low slot, and the high part after it, with low + high * power. The high part may be
@@ -61,29 +69,36 @@ pub fn join<threads>(
   proved require slot_rows(level) <= pair.size <= 2 * slot_rows(level)
   proved require spectra.size == operand_rows(level), scratch.size == operand_rows(level)
 
-  shape = shape_at(level)
-  high = pair[slot_rows(level)..]
-  each_prime<threads>(edit scratch, level, (prime, edit rows) => {
-    spectrum = spectra.chunk(prime, rows.size)
-    split_pieces(high, prime, edit rows)
-    each_part<threads>(edit rows, shape, prime, (part, edit block) => {
-      transform.convolve(edit block, spectrum[part.start..part.start + block.size], part)
-    })
-
-    merge_product(edit rows, shape.block_rows(), prime)
+  slot = slot_rows(level)
+  high = pair[slot..]
+  each_prime<threads>(edit scratch, 2 * slot, (prime, edit rows) => {
+    find_residues<threads>(spectra.chunk(prime, 2 * slot), high, level, prime, edit rows)
   })
 
-  add_columns(radix, scratch, slot_rows(level), edit pair)
+  add_columns(radix, scratch, slot, edit pair)
 }
 
+fn find_residues<threads>(
+  spectrum: [Row],
+  high: [Row],
+  level: Level,
+  prime: PrimeIndex,
+  edit rows: [Row],
+) {
+  require high.size <= slot_rows(level), spectrum.size == rows.size == 2 * slot_rows(level)
+
+  split_pieces(high, prime, edit rows)
+  residues.convolve_blocks<threads>(edit rows, spectrum, shape_at(level), prime)
+}
+
+// `rows` has `size` for each prime in turn.
 inline fn each_prime<threads>(
   edit rows: [Row],
-  level: Level,
+  size: Size,
   visit: pure fn(PrimeIndex, edit [Row]),
 ) {
-  proved require rows.size == operand_rows(level)
+  require rows.size == limb_primes * size
 
-  size = 2 * slot_rows(level)
   if threads == any_threads {
     if size >= least_threaded_rows {
       return parallel.each_index(limb_primes, prime => visit(prime, edit rows.chunk(prime, size)))
@@ -93,16 +108,16 @@ inline fn each_prime<threads>(
   for prime in 0..limb_primes { visit(prime, edit rows.chunk(prime, size)) }
 }
 
-// Adds a product to the first `slot` rows of `sum`, and replaces the rest. `residues` has two slots
-// for each prime, of up to 8p. A column may be negative, and is at most 0.35 of the primes'
-// product.
-simd fn add_columns(radix: Radix, residues: [Row], slot: Size, edit sum: [Row]) {
-  proved require residues.size == limb_primes * 2 * slot, sum.size <= 2 * slot
+// Adds a product to the first `slot` rows of `sum`, and replaces the rest. `found` has two slots of
+// residues for each prime, of up to 8p. A column may be negative, and is at most 0.35 of the
+// primes' product.
+simd fn add_columns(radix: Radix, found: [Row], slot: Size, edit sum: [Row]) {
+  proved require found.size == limb_primes * 2 * slot, sum.size <= 2 * slot
 
   var seconds = zero_row, thirds = zero_row, carries = zero_row
   for at in 0..sum.size {
     (first, second, third) =
-      limbs_of_column(radix, residues[at], residues[2 * slot + at], residues[4 * slot + at])
+      limbs_of_column(radix, found[at], found[2 * slot + at], found[4 * slot + at])
     low = if at < slot { sum[at] } else { zero_row }
     from_below = moved_up(second + moved_up(third, edit thirds), edit seconds)
     sum[at] = radix.carry(low + first + from_below, edit carries)

@@ -1,13 +1,15 @@
 // Changes a number's radix, without dividing. Each tile is made from its own groups. Then each
 // level joins its slots in pairs, in the new radix, by the power that one slot's groups make.
 
+part proofs/levels
+
 must only panic explicitly
 
 import parallel
 import ./joining { Level, find_spectra, join, max_level, operand_rows, slot_rows }
 import ./limbs { Radix, evaluate, settle, tile_groups, tile_rows }
 import ./residues { any_threads }
-import ./rows { Row, zero_row }
+import ./rows { Row, lanes, zero_row }
 
 // The top level has up to three slots. So a number that's just over two slots doesn't need a power
 // as long as itself, and the longest transform can convert the longest factor.
@@ -75,6 +77,8 @@ pub fn convert<threads>(
 ) -> Size {
   proved require powers.size >= power_rows(tiles_for(groups))
   proved require scratch.size >= scratch_rows(tiles_for(groups))
+
+  claim result <= lanes * scratch.size
 
   tiles = tiles_for(groups)
   size = tile_rows * tiles
@@ -153,9 +157,12 @@ fn join_runs<threads>(
   size = operand_rows(level)
   if threads == any_threads {
     if number.size > least_run_rows {
-      shortest = max(number.size.ceil_div(min(scratch.size / size, max_runs)), least_run_rows)
+      most_runs = min(scratch.size / size, max_runs)
+      shortest = max(number.size.ceil_div(most_runs), least_run_rows)
       run_rows = shortest.round_up(2 * slot_rows(level))
+      spec (number_size, scratch_size) = (number.size, scratch.size)
       return parallel.each_index(number.size.ceil_div(run_rows), run => {
+        proof run_has_room(number_size, run_rows, most_runs, run, size, scratch_size)
         edit pairs = number.chunk_up_to(run, run_rows)
         join_pairs<threads>(radix, spectra, level, edit pairs, edit scratch.chunk(run, size))
       })

@@ -77,6 +77,8 @@ pub simd fn evaluate(radix: Radix, count: Size, group_at: fn(Size) -> F64, edit 
 // Makes each limb at least 0 and less than the base, and returns how many there are without the
 // zeros on top.
 pub fn settle(radix: Radix, edit rows: [Row]) -> Size {
+  claim result <= lanes * rows.size
+
   var borrow = 0, count: Size = 0
   for at in 0..lanes * rows.size {
     rest = limb_at(rows, at) - borrow
@@ -94,4 +96,10 @@ pub inline fn limb_at(rows: [Row], at: Size) -> Int {
   require at < lanes * rows.size
 
   rows[at / lanes].lane[at % lanes].to_int(-(1 << 50), 1 << 50) else panic("a limb is under 2^50")
+}
+
+pub inline fn settled_limb_at(rows: [Row], at: Size) -> u64 {
+  require at < lanes * rows.size
+
+  u64.of(limb_at(rows, at)) else panic("a settled limb isn't negative")
 }

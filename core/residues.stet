@@ -88,11 +88,24 @@ pub fn of_slice<threads>(
   proved require rows.size <= spectrum.size
 
   split_number(slice, layout, prime, edit rows)
-  each_part<threads>(edit rows, layout.shape, prime, (part, edit block) => {
+  convolve_blocks<threads>(edit rows, spectrum, layout.shape, prime)
+}
+
+// Replaces a number that has been split into blocks with the columns of its product.
+pub fn convolve_blocks<threads>(
+  edit rows: [Row],
+  spectrum: [Row],
+  shape: Shape,
+  prime: PrimeIndex,
+) {
+  require rows.size <= spectrum.size
+  proved require shape.can_stop_at(rows.size)
+
+  each_part<threads>(edit rows, shape, prime, (part, edit block) => {
     transform.convolve(edit block, spectrum[part.start..part.start + block.size], part)
   })
 
-  merge_product(edit rows, layout.shape.block_rows(), prime)
+  merge_product(edit rows, shape.block_rows(), prime)
 }
 
 pub fn find_spectrum<threads>(
@@ -106,13 +119,20 @@ pub fn find_spectrum<threads>(
 
   scale = columns.scale(layout, prime)
   split_number(factor, layout, prime, edit spectrum)
-  each_part<threads>(edit spectrum, layout.shape, prime, (part, edit block) => {
+  transform_blocks<threads>(edit spectrum, layout.shape, prime, scale)
+}
+
+// Replaces a number that has been split into blocks with its spectrum times `scale`.
+pub fn transform_blocks<threads>(edit rows: [Row], shape: Shape, prime: PrimeIndex, scale: F64) {
+  proved require shape.can_stop_at(rows.size)
+
+  each_part<threads>(edit rows, shape, prime, (part, edit block) => {
     transform.to_spectrum(edit block, part, scale)
   })
 }
 
 // Visits each of a transform's first blocks, or each patch if they're shorter than that.
-pub inline fn each_part<threads>(
+inline fn each_part<threads>(
   edit rows: [Row],
   shape: Shape,
   prime: PrimeIndex,
