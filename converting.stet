@@ -66,7 +66,27 @@ pub fn Converter.kept_bytes_for(max_words: FactorWords) -> Size {
 
 // Returns how much scratch its calls will need.
 pub fn Converter.scratch_bytes_for(max_words: FactorWords) -> Size {
+  claim result % 64 == 0
+
   levels.scratch_rows(most_tiles(max_words)) * row_bytes
+}
+
+pub proof fn a_longer_converter_never_announces_less(shorter: FactorWords, longer: FactorWords) {
+  require shorter <= longer
+
+  claim Converter.kept_bytes_for(shorter) <= Converter.kept_bytes_for(longer)
+  claim Converter.scratch_bytes_for(shorter) <= Converter.scratch_bytes_for(longer)
+
+  levels.more_tiles_need_more_rows(most_tiles(shorter), most_tiles(longer))
+}
+
+pub proof fn a_converter_takes_at_most_25_times_its_words(max_words: FactorWords) {
+  require max_words >= 3
+
+  claim Converter.kept_bytes_for(max_words) + Converter.scratch_bytes_for(max_words)
+    <= 25 * 8 * max_words
+
+  levels.rows_are_linear(most_tiles(max_words))
 }
 
 // A tile takes fewer digits than its words would have, so the longest text needs the most.
@@ -78,6 +98,8 @@ fn most_tiles(max_words: FactorWords) -> Tiles {
 // it.
 pub fn Converter.new(max_words: FactorWords) -> Converter {
   claim result.max_words == max_words
+  claim (result.decimal_powers.size + result.binary_powers.size) * row_bytes
+    == Converter.kept_bytes_for(max_words)
 
   tiles = most_tiles(max_words)
   var rows = List.filled(levels.scratch_rows(tiles), zero_row)
