@@ -3,16 +3,18 @@
 // Each part has a *slot* of rows, and the power has as many. A limb is one piece. Three primes hold
 // the columns of even the longest transform, so there's no shape to choose.
 
+part proofs/joining
+
 must only panic explicitly
 
 import parallel
 import ./columns
-import ./layout { Shape }
-import ./limbs { Radix, moved_up, tile_rows }
+import ./layout { Shape, capacity }
+import ./limbs { Radix, is_within, moved_up, tile_rows }
 import ./primes { PrimeIndex, max_log_length, primes }
 import ./quick_recombine { inverses }
 import ./residues { any_threads }
-import ./rows { Modulus, Row, zero_row }
+import ./rows { Modulus, Row, lanes, size_of, zero_row }
 import ./sixteenths { split_pieces }
 
 const limb_primes = 3
@@ -35,6 +37,14 @@ fn shape_at(level: Level) -> Shape {
       and result.rows().is_power_of_two()
       and result.can_stop_at(result.rows()) by {
     cases level
+  }
+
+  // The last column comes before the transform wraps around. The primes hold the largest column of
+  // either sign, which has a product for each limb of a slot.
+  spec slot_limbs = lanes * slot_rows(level)
+  claim 2 * slot_limbs - 1 <= result.length()
+  claim every radix: Radix {
+    100 * slot_limbs * radix.largest_limb() * radix.largest_limb() <= 35 * capacity(result.primes)
   }
 
   Shape { piece_bits: 50, primes: limb_primes, log_length: level + 7 }

@@ -8,10 +8,12 @@
 // limb's place. Any limbs are worth under 0.52 of that place, and every number here is under 0.25
 // of it, so the multiple is zero.
 
+part proofs/limbs
+
 must only panic explicitly
 
 import ./butterflies { Tile }
-import ./rows { Row, lanes, rounder, zero_row }
+import ./rows { Row, is_float, is_nearest, is_rounded, lanes, rounder, size_of, zero_row }
 
 // A conversion's input is taken in *groups*, of 48 bits or of 14 digits. The cases are named for
 // its output, whose limbs have 15 digits or 48 bits.

@@ -11,20 +11,20 @@ const whole_rounder = 3 << 51
 
 claim F64(whole_rounder) == rounder
 
-spec fn size_of(n: Int) -> Int { max(n, -n) }
+pub spec fn size_of(n: Int) -> Int { max(n, -n) }
 
 // Says that a float holds `n`, as 53 bits times 2^zeros.
-spec fn is_float(n: Int, zeros: Int) -> Bool {
+pub spec fn is_float(n: Int, zeros: Int) -> Bool {
   require zeros >= 0
 
   n % (1 << zeros) == 0 and size_of(n) <= (1 << 53) * (1 << zeros)
 }
 
-spec fn is_rounded(rounded: Int, exact: Int) -> Bool {
+pub spec fn is_rounded(rounded: Int, exact: Int) -> Bool {
   (1 << 53) * size_of(rounded - exact) <= size_of(exact)
 }
 
-spec fn is_nearest(whole: Int, parts: Int, unit: Int) -> Bool {
+pub spec fn is_nearest(whole: Int, parts: Int, unit: Int) -> Bool {
   2 * size_of(whole * unit - parts) <= unit
 }
 
@@ -86,14 +86,14 @@ pub proof fn multiplying_is_exact(
   remainder_is_small(p, x * value, x * ratio, quotient, unit, 2001)
 }
 
-proof fn slip_scales(by: Int, rounded: Int, exact: Int) {
+pub proof fn slip_scales(by: Int, rounded: Int, exact: Int) {
   require is_rounded(rounded, exact)
 
   claim is_rounded(by * rounded, by * exact)
 }
 
 // `parts` is n / p, off by at most `slips` thousandths of a rounding.
-proof fn remainder_is_small(p: Int, n: Int, parts: Int, quotient: Int, unit: Int, slips: Int) {
+pub proof fn remainder_is_small(p: Int, n: Int, parts: Int, quotient: Int, unit: Int, slips: Int) {
   require p > 0, unit > 0, slips >= 0, is_nearest(quotient, parts, unit)
   require (1 << 53) * 1000 * size_of(parts * p - n * unit) <= slips * size_of(n * unit)
 
