@@ -86,10 +86,11 @@ pub proof fn a_converter_takes_at_most_25_times_its_words(max_words: FactorWords
   claim Converter.kept_bytes_for(max_words) + Converter.scratch_bytes_for(max_words)
     <= 25 * 8 * max_words
 
+  // A tile is for about 48 words, and takes at most 94 rows of 8 words.
   levels.rows_are_linear(most_tiles(max_words))
 }
 
-// A tile takes fewer digits than its words would have, so the longest text needs the most.
+// A tile takes 49.5 words, but the digits of only 48, so reading needs more tiles than writing.
 fn most_tiles(max_words: FactorWords) -> Tiles {
   levels.tiles_for(decimal.groups_in_digits(room_for_digits(max_words)))
 }

@@ -124,8 +124,6 @@ inline fn spell(number: u64, edit digits: [u8]) {
 
   var rest = number
   for at in reverse 0..digits.size {
-    invariant every i in at..digits.size { '0' <= digits[i] <= '9' }
-
     digits[at] = '0' + u8(rest % 10)
     rest /= 10
   }

@@ -34,10 +34,8 @@ pub fn operand_rows(level: Level) -> Size { limb_primes * 2 * slot_rows(level) }
 
 fn shape_at(level: Level) -> Shape {
   claim result.rows() == 2 * slot_rows(level)
-      and result.rows().is_power_of_two()
-      and result.can_stop_at(result.rows()) by {
-    cases level
-  }
+    and result.rows().is_power_of_two()
+    and result.can_stop_at(result.rows())
 
   // The last column comes before the transform wraps around. The primes hold the largest column of
   // either sign, which has a product for each limb of a slot.

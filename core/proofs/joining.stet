@@ -25,14 +25,10 @@ pub proof fn column_becomes_limbs(
   require if radix.can_divide(products.1) { radix.is_division(products.1, lower.0, lower.1) }
   require if radix.can_divide(products.2) { radix.is_division(products.2, upper.0, upper.1) }
 
-  claim first + base * (second + base * third) == column by { cases radix }
+  claim first + base * (second + base * third) == column
 
   // So with a limb of the low slot, they add up to less than `carry` can take.
-  claim is_within(first, 72, base)
-      and is_within(second, 80, base)
-      and is_within(third, 1, base) by {
-    cases radix
-  }
+  claim is_within(first, 72, base) and is_within(second, 80, base) and is_within(third, 1, base)
 
   prove capacity(limb_primes) == primes[0] * primes[1] * primes[2]
   prove mixed == column

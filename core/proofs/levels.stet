@@ -7,22 +7,15 @@ proof fn run_has_room(rows: Int, run_rows: Int, most_runs: Int, run: Int, size: 
   require run_rows >= rows.ceil_div(most_runs), 0 <= run < rows.ceil_div(run_rows)
 
   claim run * size + size <= scratch
-
-  prove run * run_rows < rows <= most_runs * run_rows
-  prove run < most_runs
 }
 
 pub proof fn more_tiles_need_more_rows(fewer: Tiles, more: Tiles) {
   require fewer <= more
 
   claim power_rows(fewer) <= power_rows(more) and scratch_rows(fewer) <= scratch_rows(more)
-
-  prove top_level(fewer) <= top_level(more)
 }
 
 // A top slot is at most two thirds of the number.
 pub proof fn rows_are_linear(tiles: Tiles) {
   claim 2 * power_rows(tiles) + scratch_rows(tiles) <= if tiles <= 1 { 8 } else { 94 * tiles }
-
-  prove if tiles > 1 { 3 * slot_rows(top_level(tiles)) <= 2 * tile_rows * tiles }
 }

@@ -58,11 +58,9 @@ pub proof fn evaluating_stays_small(
 
   require is_within(limb, 90, radix.base), size_of(from_below) <= radix.group_base
 
-  claim radix.can_divide(product) by { cases radix }
+  claim radix.can_divide(product)
   claim if radix.is_division(product, quotient, remainder) {
     size_of(quotient) <= radix.group_base and is_within(remainder + from_below, 90, radix.base)
-  } by {
-    cases radix
   }
 }
 
@@ -79,7 +77,5 @@ pub proof fn carrying_makes_a_limb(
   claim radix.can_divide(x)
   claim if radix.is_division(x, quotient, remainder) {
     size_of(quotient) <= 4 and size_of(remainder + from_below) <= radix.largest_limb()
-  } by {
-    cases radix
   }
 }
