@@ -1,5 +1,5 @@
 # hugemul
-Multiplies huge unsigned integers exactly. It cuts each operand into pieces, transforms them modulo several primes of about 46 bits (usually four), and rebuilds the product by the Chinese remainder theorem and a carry pass. Two numbers of a million digits take under 1 ms on four cores.
+Multiplies huge unsigned integers exactly. It cuts each operand into pieces, transforms them modulo several primes of about 46 bits (usually four), and rebuilds the product by the Chinese remainder theorem and a carry pass. Two numbers of a million digits take under 1 ms on four cores. It also [writes and reads decimal digits](#decimal-digits), in the time of a few products.
 
 A number is a slice of 64-bit words with the lowest first, like the `limbs` of a `big.Nat`. A product has as many words as its operands together, so it may have zeros on top.
 
@@ -54,6 +54,40 @@ A shape of your own has a transform of 2^log_length columns. A number of n words
 
 A call panics if its output has the wrong size, its scratch is too small, or its factor is longer than its plan allows. No plan allows over 2^39 words (4 TiB), as no transform is longer than 2^39.
 
+## Decimal digits
+```stet
+import local/hugemul { Converter, Scratch }
+
+fn main() {
+  x = hugemul.from_decimal("00018446744073709551616")  // [0, 1]
+  Console.print(hugemul.to_decimal(x))
+
+  // To know a job's memory beforehand, make one converter and one scratch, for its longest number.
+  (kept, needed) = (Converter.kept_bytes_for(52_000), Converter.scratch_bytes_for(52_000))
+  Console.print("this job keeps {kept} bytes, and needs {needed} of scratch")
+  converter = Converter.new(52_000)
+  var scratch = Scratch.new(needed), digits = List.filled(hugemul.room_for_digits(x.size), u8(0))
+  size = converter.to_decimal_into(x, edit digits, edit scratch)
+
+  var words = List.filled(hugemul.room_for_words(size), u64(0))
+  converter.from_decimal_into(digits[..size], edit words, edit scratch)
+}
+```
+
+| Call | What it does |
+|-|-|
+| `to_decimal(words)` | Returns a Text of ASCII digits, highest first, with no zeros in front. Zero is `0`. |
+| `from_decimal(text)` | Takes any bytes, and returns a number with no zero words on top. It allows zeros in front. It fails with `:empty`, or with `:not_digit(at)` for the first byte that isn't a digit, counted from 0. |
+| `room_for_digits(words)`, `room_for_words(digits)` | Say how large an output has to be for an input of that size. Each is enough, and at most one more than can be needed. |
+| `Converter.kept_bytes_for(n)`, `Converter.scratch_bytes_for(n)` | Say what a converter for n words will keep, and the scratch that its calls need. Neither is less for a larger n. From three words up, their total is at most 25 times the bytes of n words, and for a long number it's 8 to 16 times. |
+| `Converter.new(n)` | Makes a converter that writes up to n words, and reads up to `room_for_digits(n)` digits. Zeros on top or in front count. It allocates that total, and frees the scratch's part. Threads can share it, each with its own scratch. |
+| `converter.to_decimal_into(words, edit digits, edit scratch)` | Puts the digits at the start of the output, returns how many there are, and leaves the rest as it was. |
+| `converter.from_decimal_into(text, edit words, edit scratch)` | Fills the whole output, with zeros on top. If it refuses the text, the output is as it was. |
+
+`to_decimal` and `from_decimal` use several threads on long numbers. Besides the answer, they allocate no more than the total for the smallest converter that takes their input. A converter's calls keep to your thread, don't allocate, and do no more work under a long converter than under a short one. They can share a scratch with products.
+
+A converter's call panics if its input is too long, its output is smaller than the room for that input, or its scratch is smaller than `converter.scratch_bytes()`. Either way takes up to 2^39 words, or the room for their digits.
+
 demo/main.stet shows all of this on a power of 3. Build it with `stet build demo/main.stet -o tmp/demo`, and run `tmp/demo`.
 
 ## Speed
@@ -71,8 +105,20 @@ These are from bench/main.stet, on four cores of a shared Xeon with AVX-512. The
 
 bench/load.stet times a long computation's mix of 10,412 products, of 1,000 to 100 million digits. It took 1.5 s on a busy host, and should take about half of that on a quiet one. It peaks at 323 MB, of which 44 MB are operands.
 
+Conversions are timed by bench/decimal.stet. These are from four cores of a shared EPYC with AVX-512, where a product takes about two thirds as long as above. In brackets is how many products of two different numbers of that size would take as long: threaded ones for the simple way, and ones on one thread for a converter. The simple way's counts vary by up to half with the host's load.
+
+| Digits | `to_decimal` | `from_decimal` | `to_decimal_into` | `from_decimal_into` | Kept and scratch |
+|-|-:|-:|-:|-:|-:|
+| 10,000 | 43 µs (6) | 35 µs (5) | 38 µs (4) | 30 µs (3) | 36 KiB |
+| 1 million | 5.1 ms (11) | 4.1 ms (9) | 7.8 ms (6) | 7.0 ms (5) | 4.5 MiB |
+| 10 million | 59 ms (9) | 47 ms (7) | 0.11 s (6) | 98 ms (5) | 37 MiB |
+| 100 million | 0.74 s (4) | 0.55 s (3) | 1.5 s (5) | 1.4 s (4) | 565 MiB |
+| 1 billion | 11 s (4) | 9.9 s (3) | 27 s (4) | 24 s (4) | 4.5 GiB |
+
+Making a converter takes about as long as one threaded product. One for 520,000 words writes and reads back 100,000 numbers of one word in 28 ms.
+
 ## What's proved
-**That a product by transforms is right is not proved as a whole.** The prover can't follow a float's exact rounding, so the proofs stop where the floats begin.
+**That a product by transforms is right is not proved as a whole, and nor is a conversion.** The prover can't follow a float's exact rounding, so the proofs stop where the floats begin.
 
 Plans:
 - No plan exists, whether the planner's or yours, unless the product of its shape's primes exceeds the largest possible column sum. So no column of any operands is changed by taking it modulo that product.
@@ -92,9 +138,17 @@ Products:
 Scratch:
 - Neither `multiply_into` allocates, or changes the size of its scratch. Everything that either one takes from a scratch of the announced size lies inside it. `plan.multiply_into` leaves the rest of a larger scratch untouched. A Scratch that's made from an announced size is exactly that size. The stack isn't counted.
 
+Conversions:
+- Both ways of reading refuse a text exactly when it's empty or has a byte that isn't a digit, and say which, with the first such byte's position. A converter then leaves the output as it was.
+- A converter's writing puts only digits in as many bytes as it reports, which is at least one, and leaves the rest of the output as it was. That they're the right digits is only tested.
+- Neither of a converter's calls allocates, changes the size of its scratch, or touches the scratch past what was announced. Everything that they take from a scratch lies inside that.
+- A converter keeps just the bytes that were announced. Neither those nor its scratch are less for a larger size, and from three words up their total is at most 25 times the bytes of the words.
+- Each of a conversion's transforms has a place for every column, and its three primes hold the largest column of either sign, if the limbs are within their bounds.
+
 Floats, on a model in whole numbers and not on the code itself:
 - Under each prime, reducing and multiplying are exact and leave small results, for all operands within their stated bounds.
 - A row that goes through the most levels without being reduced stays within those bounds, and so do the totals in both ways of recombining, if their inputs do.
+- In a conversion, dividing by a limb's base is exact, a column becomes three limbs that are worth the same, and each step leaves limbs within their bounds, if its inputs are within theirs.
 
 ## What's only tested
 - **That a product by transforms is right,** including the transforms, their shortened forms and their roots. Whole products are compared word for word with a plain version, up to a few thousand words. With every bit set they're compared with a formula.
@@ -105,14 +159,20 @@ Floats, on a model in whole numbers and not on the code itself:
 - That `multiply` and kept factors use the transform that was planned, and that a kept factor never picks a method that's many times the work of the other.
 - That a kept factor, or a scratch that was used before, gives the same products.
 - That `multiply`, `Factor.new` and `factor.multiply` allocate their result and no more than was announced. That's counted to the byte on one thread, under generated shapes and for long products. On real threads the process's peak is measured, with 16 MiB allowed for the runtime.
+- **That a conversion is right,** and that a converter agrees with the simple way, whatever was in its scratch or its output. Numbers of up to 1,300 words are compared digit for digit with a plain version, and each power of ten is tried up to 2,899 zeros. The built program checks longer ones by their remainders and reads them back, at both vector widths: at each change of method up to 3 million digits, and at 41 million. slow/decimal.sh, which the gate doesn't run, goes up to a billion at one width.
+- That each room is enough and at most one too many, at every size up to 300 and at some of the hardest sizes above that.
+- That `Converter.new` and the simple way allocate no more than was announced. It's counted and measured as for products.
+- The speed of conversions. test/decimal.sh times short numbers under a long converter, and slow/decimal.sh fails if a long one takes over 30 products' time to write, or 15 to read.
 
-A caller's sizes are checked at run time, and so are the indexes inside cutting, the transforms and recombining that aren't proved.
+A caller's sizes are checked at run time, and so are the indexes inside cutting, the transforms and recombining that aren't proved. So is that a conversion's answer fits in its room.
 
 ## How the code is laid out
-hugemul.stet is the interface. In core/, `layout` decides what's exact and `planner` what's fast. `slices` runs a product on one thread, and `threaded` on several. Both take two steps:
+hugemul.stet is the interface, with converting.stet for decimal digits. In core/, `layout` decides what's exact and `planner` what's fast. `slices` runs a product on one thread, and `threaded` on several. Both take two steps:
 1. For each prime, `residues` finds the product's columns. `cut` makes the pieces, `sixteenths` does a transform's first four levels and leaves out what the product doesn't need, and `transform` does the rest.
 2. `columns` turns those into words, by `recombine`.
 
 `quick_cut` and `quick_recombine` stand in for `cut` and `recombine` under four primes with pieces of 80 to 84 bits, which the planner picks up to about 200 million digits. Everything is built on the modular arithmetic in `rows`.
 
-core/proofs/ has the lemmas and the floats' model, and `words` says what a list of words is worth. checks/ has the programs that test/shapes.sh, test/memory.sh and test/one_plan.sh build.
+A conversion never divides long numbers. It works in the radix of its output, in `limbs` of 15 digits or 48 bits, which are floats so that a scratch can hold them. `levels` makes short runs of them from the input, and has `joining` put those together in pairs by the same transforms as a product's. `decimal` checks a text, and moves digits and words in and out.
+
+core/proofs/ has the lemmas and the floats' model, and `words` says what a list of words is worth. checks/ has the programs that test/shapes.sh, test/memory.sh, test/one_plan.sh and test/decimal.sh build.
