@@ -10,12 +10,37 @@ pub type BadText = decimal.BadText
 pub fn to_decimal(words: [u64]) -> Text {
   require words.size <= max_factor_words
 
-  number = decimal.significant_words(words)
-  groups = decimal.groups_in_words(number.size)
-  (rows, count) = convert_once(:decimal, groups, at => decimal.group_of_words(number, at))
+  (rows, count) = decimal_limbs(words)
   var digits = List.filled(decimal.digits_in(rows, count), u8(0))
   decimal.store_digits(rows, count, edit digits)
   digits.into_text() else panic("digits are ASCII")
+}
+
+// How many digits are in a line, which is 1 or more.
+pub type LineWidth = lines.Width
+
+// An ending is ASCII, isn't empty, and has no digits. A call that's given any other panics.
+pub fn is_line_ending(ending: [u8]) -> Bool { lines.is_ending(ending) }
+
+// Returns the same digits as `to_decimal`, with `ending` after every `width` of them and after the
+// last. It uses threads and memory in the same way.
+pub fn to_decimal_lines(words: [u64], width: LineWidth, ending: [u8]) -> Text {
+  require words.size <= max_factor_words, is_line_ending(ending)
+
+  (rows, count) = decimal_limbs(words)
+  digits = decimal.digits_in(rows, count)
+  var text = List.filled(lines.size_in_lines(digits, width, ending), u8(0))
+  decimal.store_digits(rows, count, edit text[..digits])
+  lines.break_into_lines(edit text, digits, width, ending)
+  text.into_text() else panic("digits and endings are ASCII")
+}
+
+fn decimal_limbs(words: [u64]) -> (List<Row>, Size) {
+  require words.size <= max_factor_words
+
+  number = decimal.significant_words(words)
+  groups = decimal.groups_in_words(number.size)
+  convert_once(:decimal, groups, at => decimal.group_of_words(number, at))
 }
 
 // Returns the number that a text spells, with no zero words on top. It uses threads and memory as
@@ -46,6 +71,14 @@ fn convert_once(radix: Radix, groups: Groups, group_at: pure fn(Size) -> F64) ->
 
 // Returns how many digits a number of this many words can have, or very rarely one more.
 pub fn room_for_digits(words: Size) -> Int { decimal.room_for_digits(words) }
+
+// Returns how many bytes a number of this many words can take in lines, or very rarely one digit
+// and one ending more.
+pub fn room_for_lines(words: Size, width: LineWidth, ending: [u8]) -> Int {
+  require is_line_ending(ending)
+
+  lines.size_in_lines(room_for_digits(words), width, ending)
+}
 
 // Returns how many words a number of this many digits can have, or very rarely one more.
 pub fn room_for_words(digits: Size) -> Size { decimal.room_for_words(digits) }
@@ -143,6 +176,26 @@ pub fn Converter.to_decimal_into(
   )
   size = decimal.digits_in(rows, count)
   decimal.store_digits(rows, count, edit digits[..size])
+  size
+}
+
+// Puts a number's lines at the start of `text`, on this thread and without allocating. It returns
+// how many bytes they take, and leaves the rest as it was.
+pub fn Converter.to_decimal_lines_into(
+  self,
+  words: [u64],
+  width: LineWidth,
+  ending: [u8],
+  edit text: [u8],
+  edit scratch: Scratch,
+) -> Size {
+  require is_line_ending(ending)
+  require words.size <= @max_words, text.size >= room_for_lines(words.size, width, ending)
+  require scratch.bytes() >= @scratch_bytes()
+
+  digits = @to_decimal_into(words, edit text, edit scratch)
+  size = lines.size_in_lines(digits, width, ending)
+  lines.break_into_lines(edit text[..size], digits, width, ending)
   size
 }
 

@@ -105,6 +105,7 @@ test "long runs of zeros and nines are read, and written back" (size: Words, see
 }
 
 test "each power of ten up to three tiles, and the number before it" {
+  set_time_limit(120s)
   var power: List<u64> = [1]
   for zeros in 1..2900 {
     power = trimmed(plain.product(power, [10]))
@@ -313,4 +314,118 @@ test "a room is enough, and at most one too many, where it's hardest to tell" {
   )
   expect digits_needed <= room_for_digits(words) <= digits_needed + 1
   expect words_needed <= room_for_words(digits) <= words_needed + 1
+}
+
+// Writes lines the simple way, and checks that the converter agrees, given just the room for them.
+fn Converter.written_lines(self, words: [u64], width: LineWidth, ending: Str) -> Text {
+  text = to_decimal_lines(words, width, ending)
+  var out = List.filled(room_for_lines(words.size, width, ending), u8('x'))
+  var scratch = spoiled_scratch(@scratch_bytes())
+  expect @to_decimal_lines_into(words, width, ending, edit out, edit scratch) == text.size
+  expect out.starts_with(text) and out[text.size..].all(byte => byte == 'x')
+  text
+}
+
+test "every line has its ending, and only the last may be short" {
+  converter = Converter.new(100_000)
+  expect converter.written_lines([0, 1], 8, "\n") == "18446744\n07370955\n1616\n"
+  expect converter.written_lines([0, 1], 10, ";") == "1844674407;3709551616;"
+  for width in [20, 1000, Int.max_value()] {
+    expect converter.written_lines([0, 1], width, "\n") == "18446744073709551616\n"
+  }
+
+  expect converter.written_lines([], 5, "\n") == "0\n"
+  expect converter.written_lines([0, 0], 5, "\n") == "0\n"
+  expect converter.written_lines([1204], 1, "\r\n") == "1\r\n2\r\n0\r\n4\r\n"
+}
+
+type ShortWords = Int where 0 <= it <= 300
+type ShortWidth = Int where 1 <= it <= 2000
+
+table Ending | text: Str {
+  line_feed  | "\n"
+  two_bytes  | "\r\n"
+  space      | " "
+  continued  | " \\\n    "
+  neighbors  | "/:\u{0}\u{7f}"
+}
+
+test "any number is written in lines as on paper" (
+  pattern: Pattern,
+  size: ShortWords,
+  width: ShortWidth,
+  ending: Ending,
+) {
+  words = operand(pattern, size)
+  expect Converter.new(size).written_lines(words, width, ending.text)
+    == plain.in_lines(plain.decimal(words), width, ending.text)
+}
+
+test "a power of 3 with a million digits, in lines" {
+  set_time_limit(120s)
+  (words, converter) = (power(3, 2_095_903), Converter.new(100_000))
+  hundreds = converter.written_lines(words, 100, "\n")
+  expect hundreds.size == 1_010_000 and hundreds.lines().size == 10_000
+  expect hundreds.starts_with("739827899128") and hundreds.lines()[1].starts_with("366945409714")
+  expect hundreds.ends_with("145495146027\n") and hundreds.lines().all(line => line.size == 100)
+
+  seventies = converter.written_lines(words, 70, "\r\n")
+  expect seventies.size == 1_028_572 and seventies.lines().size == 14_286
+  expect seventies.lines().last() is some(last)
+    and last.size == 50
+    and last.starts_with("819288050968")
+}
+
+test "52,000 words with every bit set take all of their room in lines" {
+  expect room_for_lines(52_000, 100, "\n") == 1_011_847
+  expect Converter.new(52_000).written_lines(operand(:ones, 52_000), 100, "\n").size == 1_011_847
+}
+
+test "each small room for lines is just what the largest number needs" {
+  (size, width, ending) = (each(0..=12), each(1, 2, 19, 20, 21, 39, 1000), each(Ending.all))
+  expect room_for_lines(size, width, ending.text)
+    == plain.in_lines(plain.decimal(operand(:ones, size)), width, ending.text).size
+}
+
+test "a converter leaves the output after its lines as it was" {
+  converter = Converter.new(2)
+  var out = List.filled(60, u8('x')), scratch = Scratch.new(converter.scratch_bytes())
+  expect converter.to_decimal_lines_into([0, 1], 8, "\n", edit out, edit scratch) == 23
+  expect out.utf8_lossy() == "18446744\n07370955\n1616\n" + "x".repeat(37)
+}
+
+test is_line_ending {
+  "\n"   => true
+  "\r\n" => true
+  ""     => false
+  "0"    => false
+  "\n9"  => false
+  "é"    => false
+}
+
+test "writing in lines panics on a width or an ending that isn't allowed" {
+  sim.allow_panics(1)
+  (width, ending) = each((0, "\n"), (-1, "\n"), (5, ""), (5, "0"), (5, "\n7"), (5, "é"))
+  (call, converter) = (each(0..3), Converter.new(1))
+  expect tasks.isolated(() => {
+    var out = List.filled(100, u8(0)), scratch = Scratch.new(converter.scratch_bytes())
+    match call {
+      0 => { _ = room_for_lines(1, width, ending) }
+      1 => { _ = to_decimal_lines([1204], width, ending) }
+      else => {
+        _ = converter.to_decimal_lines_into([1204], width, ending, edit out, edit scratch)
+      }
+    }
+  }) fails tasks.StopReport { reason: :panic, .. }
+}
+
+test "so does writing lines with sizes that don't match the converter, even for zero" {
+  sim.allow_panics(1)
+  (misuse, converter) = (each(Misuse.all), Converter.new(100))
+  words = operand(:zeros, 100 + Int(misuse is :long_input))
+  expect tasks.isolated(() => {
+    var scratch = Scratch.new(converter.scratch_bytes() - Int(misuse is :short_scratch))
+    var out = List.filled(room_for_lines(words.size, 8, "\n") - Int(misuse is :short_output), u8(0))
+    _ = converter.to_decimal_lines_into(words, 8, "\n", edit out, edit scratch)
+  }) fails tasks.StopReport { reason: :panic, .. }
 }

@@ -42,6 +42,17 @@ pub fn decimal(words: [u64]) -> Text {
   if digits.bytes.all(digit => digit == '0') { "0" } else { digits.trim_start_chars("0") }
 }
 
+// Puts digits in lines, one digit at a time.
+pub fn in_lines(digits: Str, width: Int, ending: Str) -> Text {
+  var text = ""
+  for at in 0..digits.size {
+    text.add(digits[at..at + 1])
+    if (at + 1) % width == 0 or at + 1 == digits.size { text.add(ending) }
+  }
+
+  text
+}
+
 pub fn trimmed(take words: List<u64>) -> List<u64> {
   var kept = words
   while kept.last() == 0 { _ = kept.pop() }
