@@ -55,6 +55,23 @@ pub fn from_decimal(text: [u8]) -> List<u64> fails BadText {
   digits = decimal.significant_digits(text)
   groups = decimal.groups_in_digits(digits.size)
   (rows, count) = convert_once(:binary, groups, at => decimal.group_of_digits(digits, at))
+  words_of(rows, count)
+}
+
+// Returns what `from_decimal` would if each byte of `ending` were taken out of the text, wherever
+// it stands. A bad byte's position counts those too. It makes no copy of the text.
+pub fn from_decimal_lines(text: [u8], ending: [u8]) -> List<u64> fails BadText {
+  require is_line_ending(ending), lines.count_digits(text) <= room_for_digits(max_factor_words)
+
+  number = lines.significant_lines(text, ending)
+  tiles = levels.tiles_for(decimal.groups_in_digits(lines.count_digits(number)))
+  var rows = List.filled(levels.scratch_rows(tiles), zero_row)
+  powers = levels.find_powers<any_threads>(:binary, tiles, edit rows)
+  count = lines.convert<any_threads>(number, tiles, powers, edit rows)
+  words_of(rows, count)
+}
+
+fn words_of(rows: [Row], count: Size) -> List<u64> {
   var words = List.filled(decimal.words_in(rows, count), u64(0))
   decimal.store_words(rows, count, edit words)
   words
@@ -227,6 +244,28 @@ pub fn Converter.from_decimal_into(self, text: [u8], edit words: [u64], edit scr
     @binary_powers,
     edit rows,
   )
+  size = decimal.words_in(rows, count)
+  decimal.store_words(rows, count, edit words[..size])
+  words[size..].fill(0)
+}
+
+// The same for a text in lines, which is read as `from_decimal_lines` reads it. Only its digits
+// count against the converter's limit and the room in `words`.
+pub fn Converter.from_decimal_lines_into(
+  self,
+  text: [u8],
+  ending: [u8],
+  edit words: [u64],
+  edit scratch: Scratch,
+) fails BadText {
+  require is_line_ending(ending), lines.count_digits(text) <= room_for_digits(@max_words)
+  require words.size >= room_for_words(lines.count_digits(text))
+  require scratch.bytes() >= @scratch_bytes()
+
+  number = lines.significant_lines(text, ending)
+  tiles = levels.tiles_for(decimal.groups_in_digits(lines.count_digits(number)))
+  edit rows = scratch.rows[..@scratch_bytes() / row_bytes]
+  count = lines.convert<this_thread>(number, tiles, @binary_powers, edit rows)
   size = decimal.words_in(rows, count)
   decimal.store_words(rows, count, edit words[..size])
   words[size..].fill(0)

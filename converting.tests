@@ -350,15 +350,16 @@ table Ending | text: Str {
   neighbors  | "/:\u{0}\u{7f}"
 }
 
-test "any number is written in lines as on paper" (
+test "any number is written in lines as on paper, and its converter reads it back" (
   pattern: Pattern,
   size: ShortWords,
   width: ShortWidth,
   ending: Ending,
 ) {
-  words = operand(pattern, size)
-  expect Converter.new(size).written_lines(words, width, ending.text)
-    == plain.in_lines(plain.decimal(words), width, ending.text)
+  (words, converter) = (operand(pattern, size), Converter.new(size))
+  text = converter.written_lines(words, width, ending.text)
+  expect text == plain.in_lines(plain.decimal(words), width, ending.text)
+  expect converter.parsed_lines(text, ending.text) == trimmed(words)
 }
 
 test "a power of 3 with a million digits, in lines" {
@@ -374,6 +375,9 @@ test "a power of 3 with a million digits, in lines" {
   expect seventies.lines().last() is some(last)
     and last.size == 50
     and last.starts_with("819288050968")
+
+  expect words.size == 51_906 and converter.parsed_lines(hundreds, "\n") == words
+  expect converter.parsed_lines(seventies, "\r\n") == words
 }
 
 test "52,000 words with every bit set take all of their room in lines" {
@@ -427,5 +431,123 @@ test "so does writing lines with sizes that don't match the converter, even for 
     var scratch = Scratch.new(converter.scratch_bytes() - Int(misuse is :short_scratch))
     var out = List.filled(room_for_lines(words.size, 8, "\n") - Int(misuse is :short_output), u8(0))
     _ = converter.to_decimal_lines_into(words, 8, "\n", edit out, edit scratch)
+  }) fails tasks.StopReport { reason: :panic, .. }
+}
+
+// Reads lines the simple way, and checks that the converter agrees, given just the room for their
+// digits.
+fn Converter.parsed_lines(self, text: [u8], ending: Str) -> List<u64> fails BadText {
+  var out = List.filled(room_for_words(text.count(byte => byte is '0'..='9')), full)
+  var scratch = spoiled_scratch(@scratch_bytes())
+  words = from_decimal_lines(text, ending) catch refusal {
+    expect @from_decimal_lines_into(text, ending, edit out, edit scratch) fails same
+      and same == refusal
+    expect out.all(word => word == full)
+    fail refusal
+  }
+
+  @from_decimal_lines_into(text, ending, edit out, edit scratch)
+  expect out[..words.size] == words and out[words.size..].all(word => word == 0)
+  words
+}
+
+test "what's written in lines reads back" {
+  converter = Converter.new(100_000)
+  expect converter.parsed_lines("18446744\n07370955\n1616\n", "\n") == [0, 1]
+  expect converter.parsed_lines("1844674407;3709551616;", ";") == [0, 1]
+  expect converter.parsed_lines("18446744073709551616\n", "\n") == [0, 1]
+  expect converter.parsed_lines("0\n", "\n") == []
+  expect converter.parsed_lines("1\r\n2\r\n0\r\n4\r\n", "\r\n") == [1204]
+}
+
+test "each byte of the ending is skipped wherever it stands" {
+  converter = Converter.new(100_000)
+  expect converter.parsed_lines("\n000\r\n\r\n01844674407\n37095\r51616", "\r\n") == [0, 1]
+  expect converter.parsed_lines("0\r\n0\r\n", "\r\n") == []
+  expect converter.parsed_lines("1204", "\r\n") == [1204]
+}
+
+test "lines that aren't a number are refused, at a position that counts the endings" {
+  converter = Converter.new(100_000)
+  expect converter.parsed_lines("", "\n") fails :empty
+  expect converter.parsed_lines("\n\n", "\n") fails :empty
+  expect converter.parsed_lines("12\n3x\n", "\n") fails :not_digit(4)
+  expect converter.parsed_lines("12\r\n", "\n") fails :not_digit(2)
+  expect converter.parsed_lines("\n\n-5", "\n") fails :not_digit(2)
+  expect converter.parsed_lines("\nx\n", "\n") fails :not_digit(1)
+  expect converter.parsed_lines("1\n".bytes + [u8(128 + '\n')], "\n") fails :not_digit(2)
+}
+
+test "a refusal leaves a longer output alone, and a number fills it" {
+  converter = Converter.new(1)
+  var words = [full; 3], scratch = Scratch.new(converter.scratch_bytes())
+  expect converter.from_decimal_lines_into(
+    each("", "\n\n"),
+    "\n",
+    edit words,
+    edit scratch,
+  ) fails :empty
+  expect words == [full; 3]
+  converter.from_decimal_lines_into("12\n04\n", "\n", edit words, edit scratch)
+  expect words == [1204, 0, 0]
+}
+
+test "lines of any lengths are read, after any zeros and between any runs of the ending" (
+  size: Words,
+  ending: Ending,
+  seed: Int,
+) {
+  (words, skipped) = (operand(:noise, size, seed), ending.text.bytes)
+  var rng = random.new(seed), text = List<u8>(), at = 0
+  digits = "0".repeat(rng.below(1 << rng.below(12))) + to_decimal(words)
+  while at < digits.size {
+    for _ in 0..rng.below(1 << rng.below(12)) { text.push(skipped[rng.below(skipped.size)]) }
+    end = min(at + (1 << rng.below(12)), digits.size)
+    text.extend(digits[at..end])
+    at = end
+  }
+
+  expect Converter.new(fewest_words(digits.size)).parsed_lines(text, ending.text) == trimmed(words)
+}
+
+// A tile takes 924 digits, and threads share more than 16 tiles.
+test "lines are read at and around the end of a tile" {
+  (size, width) = (924 * each(1, 2, 3, 17) + each(-1, 0, 1), each(1, 923, 924, 925))
+  digits = to_decimal(operand(:noise, 900)).first_bytes(size)
+  expect Converter.new(fewest_words(size))
+      .parsed_lines(plain.in_lines(digits, width, "\r\n"), "\r\n")
+    == from_decimal(digits)
+}
+
+test "only digits count against a converter's limit" {
+  converter = Converter.new(1)
+  expect converter.parsed_lines("9\r\n".repeat(20), "\r\n") == [7_766_279_631_452_241_919, 5]
+  expect converter.parsed_lines("9\r\n".repeat(20), "\n") fails :not_digit(1)
+  expect converter.parsed_lines("\n".repeat(1000), "\n") fails :empty
+}
+
+test "reading lines panics on an ending that isn't allowed" {
+  sim.allow_panics(1)
+  (ending, is_simple) = (each("", "0", "\n7", "é"), each(true, false))
+  converter = Converter.new(1)
+  expect tasks.isolated(() => {
+    var out = [full; 2], scratch = Scratch.new(converter.scratch_bytes())
+    if is_simple {
+      _ = from_decimal_lines("1204", ending)
+    } else {
+      converter.from_decimal_lines_into("1204", ending, edit out, edit scratch)
+    }
+  }) fails tasks.StopReport { reason: :panic, .. }
+}
+
+test "so does reading lines with sizes that don't match the converter, even if they're bad" {
+  sim.allow_panics(1)
+  (misuse, converter) = (each(Misuse.all), Converter.new(100))
+  digits = room_for_digits(100) + Int(misuse is :long_input)
+  text = each("", "x") + "0\n".repeat(digits)
+  expect tasks.isolated(() => {
+    var scratch = Scratch.new(converter.scratch_bytes() - Int(misuse is :short_scratch))
+    var out = operand(:zeros, room_for_words(digits) - Int(misuse is :short_output))
+    converter.from_decimal_lines_into(text, "\n", edit out, edit scratch)
   }) fails tasks.StopReport { reason: :panic, .. }
 }

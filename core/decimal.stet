@@ -9,7 +9,7 @@ import ./rows { Row, lanes }
 
 // These go with the bases in `Radix`.
 const group_bits = 48
-const group_digits = 14
+pub const group_digits = 14
 const limb_bits = 48
 const limb_digits = 15
 
@@ -24,7 +24,7 @@ pub BadText is Shown {
   }
 }
 
-const digit_set = ascii_set("0123456789")
+pub const digit_set = ascii_set("0123456789")
 
 // Returns the text without the zeros in front, so zero has no digits.
 pub fn significant_digits(text: [u8]) -> [u8] fails BadText {

@@ -80,9 +80,30 @@ pub fn convert<threads>(
 
   claim result <= lanes * scratch.size
 
-  tiles = tiles_for(groups)
+  convert_tiles<threads>(
+    radix,
+    tiles_for(groups),
+    (index, edit tile) => make_tile(radix, groups, group_at, index, edit tile),
+    powers,
+    edit scratch,
+  )
+}
+
+// The same, for a caller that makes each tile itself. The tiles lie at the start of `scratch`, and
+// each is given to `make` as the caller left it.
+pub fn convert_tiles<threads>(
+  radix: Radix,
+  tiles: Tiles,
+  make: pure fn(Size, edit [Row]),
+  powers: [Row],
+  edit scratch: [Row],
+) -> Size {
+  proved require powers.size >= power_rows(tiles), scratch.size >= scratch_rows(tiles)
+
+  claim result <= lanes * scratch.size
+
   size = tile_rows * tiles
-  make_tiles<threads>(radix, groups, group_at, edit scratch[..size])
+  make_tiles<threads>(make, edit scratch[..size])
   if tiles > 1 {
     join_tiles<threads>(radix, top_level(tiles), powers, edit scratch[..size], edit scratch[size..])
   }
@@ -90,25 +111,18 @@ pub fn convert<threads>(
   settle(radix, edit scratch[..size])
 }
 
-fn make_tiles<threads>(
-  radix: Radix,
-  groups: Groups,
-  group_at: pure fn(Size) -> F64,
-  edit number: [Row],
-) {
-  proved require number.size == tile_rows * tiles_for(groups)
+fn make_tiles<threads>(make: pure fn(Size, edit [Row]), edit number: [Row]) {
+  proved require number.size % tile_rows == 0
 
   if threads == any_threads {
     if number.size > least_run_rows {
       return number.parallel_chunks(tile_rows, (start, edit tile) => {
-        make_tile(radix, groups, group_at, start / tile_rows, edit tile)
+        make(start / tile_rows, edit tile)
       })
     }
   }
 
-  for at in 0..tiles_for(groups) {
-    make_tile(radix, groups, group_at, at, edit number.chunk(at, tile_rows))
-  }
+  for at in 0..number.size / tile_rows { make(at, edit number.chunk(at, tile_rows)) }
 }
 
 fn make_tile(

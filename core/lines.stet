@@ -1,6 +1,15 @@
-// Digits in lines. It breaks digits up where they lie, so it needs no memory of its own.
+// Digits in lines. There's no memory for a copy of a text, so writing breaks the digits up where
+// they lie, and reading gathers those of one tile at a time.
 
 must only panic explicitly
+
+import ./decimal { BadText, digit_set, group_digits, group_of_digits, groups_in_digits }
+import ./levels { Tiles }
+import ./limbs { evaluate, settled_limb_at, tile_groups, tile_rows }
+import ./rows { Row, lanes }
+
+const tile_digits = tile_groups * group_digits
+const nonzero_set = ascii_set("123456789")
 
 pub type Width = Int where it >= 1
 
@@ -28,4 +37,77 @@ pub fn break_into_lines(edit text: [u8], digits: Size, width: Width, ending: [u8
     text.copy_items(first, start, size)
     text[start + size..start + size + ending.size].copy_from(ending)
   }
+}
+
+pub simd fn count_digits(text: [u8]) -> Size { text.count(byte => byte.is_digit()) }
+
+// Returns the text from its first digit that isn't zero. Any byte in that which isn't a digit is
+// one of the ending's.
+pub fn significant_lines(text: [u8], ending: [u8]) -> [u8] fails BadText {
+  require is_ending(ending)
+
+  end = text.skip(0, ascii_set_where(byte => byte.is_digit() or ending.has(byte)))
+  if end < text.size { fail :not_digit(end) }
+  if text.find_in(digit_set) is none { fail :empty }
+  text[text.find_in_or_end(nonzero_set)..]
+}
+
+// Does what `levels.convert` does, for a text whose digits take this many tiles.
+pub fn convert<threads>(text: [u8], tiles: Tiles, powers: [Row], edit scratch: [Row]) -> Size {
+  proved require powers.size >= levels.power_rows(tiles), scratch.size >= levels.scratch_rows(tiles)
+
+  claim result <= lanes * scratch.size
+
+  // Lines may have any lengths, so only counting finds a tile's digits. Each tile is first given
+  // the position where they end, as its lowest limb. Then threads can make the tiles in any order.
+  var end: Size = text.size
+  for at in 0..tiles {
+    scratch[tile_rows * at].lane[0] = F64(end)
+    end = start_of_last_digits(text[..end], tile_digits)
+  }
+
+  levels.convert_tiles<threads>(
+    :binary,
+    tiles,
+    (_, edit tile) => make_tile(text, edit tile),
+    powers,
+    edit scratch,
+  )
+}
+
+// Returns where the last `count` digits start, or 0 if there are fewer.
+fn start_of_last_digits(text: [u8], count: Size) -> Size {
+  var start: Size = text.size, missing: Size = count
+  while missing > 0 and start > 0 {
+    // A step of `missing` bytes can't pass too many digits.
+    next = max(start - missing, 0)
+    missing -= count_digits(text[next..start])
+    start = next
+  }
+
+  start
+}
+
+fn make_tile(text: [u8], edit tile: [Row]) {
+  require tile.size == tile_rows
+
+  before = text.slice(0, Int(settled_limb_at(tile, 0))) else panic("the tile was given its end")
+  var room = [u8(0); tile_digits]
+  first = gather_last_digits(before, edit room)
+  digits = room[first..]
+  evaluate(:binary, groups_in_digits(digits.size), at => group_of_digits(digits, at), edit tile)
+}
+
+// Puts as many of a text's last digits as fit at the end of `room`, and returns where they start.
+fn gather_last_digits(text: [u8], edit room: [u8]) -> Size {
+  var first: Size = room.size
+  for byte in reverse text {
+    if first == 0 { break }
+    if byte.is_digit() {
+      first -= 1
+      room[first] = byte
+    }
+  }
+
+  first
 }
