@@ -251,6 +251,7 @@ pub fn Converter.from_decimal_into(self, text: [u8], edit words: [u64], edit scr
 
 // The same for a text in lines, which is read as `from_decimal_lines` reads it. Only its digits
 // count against the converter's limit and the room in `words`.
+// allow(slow-guard): counting the digits takes far less time than reading them.
 pub fn Converter.from_decimal_lines_into(
   self,
   text: [u8],

@@ -3,6 +3,7 @@
 
 pub data WrongProduct { a_words: Int, b_words: Int }
 pub data WrongDigits { words: Int }
+pub data WrongLines { at: Int }
 
 // 2^64 - 59 and 2^64 - 83.
 const moduli: [u64; 2] = [0xffff_ffff_ffff_ffc5, 0xffff_ffff_ffff_ffad]
@@ -37,6 +38,17 @@ pub fn check_digits(words: [u64], digits: [u8]) {
 
     if left != remainder(words, modulus) { fail WrongDigits { words: words.size } }
   }
+}
+
+// Checks that a text is these digits in lines, and nothing else.
+pub fn check_lines(digits: [u8], width: Int, ending: [u8], text: [u8]) {
+  var rest = text
+  for line in digits.chunks(width) {
+    at = text.size - rest.size
+    rest = rest.strip_prefix(line)?.strip_prefix(ending) else fail WrongLines { at }
+  }
+
+  if not rest.is_empty() { fail WrongLines { at: text.size - rest.size } }
 }
 
 // A word holds 19.266 digits.
