@@ -551,3 +551,22 @@ test "so does reading lines with sizes that don't match the converter, even if t
     converter.from_decimal_lines_into(text, "\n", edit out, edit scratch)
   }) fails tasks.StopReport { reason: :panic, .. }
 }
+
+test "lines take no more memory than was announced, and a converter allocates none for them" {
+  (size, width) = (each(0, 1, 48, 49, 144, 1000, 4700), each(1, 100))
+  (words, converter) = (operand(:ones, size), Converter.new(size))
+  text = to_decimal_lines(words, width, "\r\n")
+  expect sim.bytes_allocated(() => { _ = to_decimal_lines(words, width, "\r\n") })
+    <= text.size + total_bytes(size)
+  expect sim.bytes_allocated(() => { _ = from_decimal_lines(text, "\r\n") })
+    <= 8 * size + total_bytes(size)
+
+  var out = List.filled(text.size, u8(0)), back = operand(:ones, size + 1)
+  var scratch = Scratch.new(converter.scratch_bytes())
+  expect sim.bytes_allocated(() => {
+    _ = converter.to_decimal_lines_into(words, width, "\r\n", edit out, edit scratch)
+    converter.from_decimal_lines_into(out, "\r\n", edit back, edit scratch)
+  }) == 0
+
+  expect trimmed(back) == words
+}

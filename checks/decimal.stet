@@ -3,11 +3,13 @@
 
 import hugemul { Converter, Scratch }
 import parallel
-import ../bench/numbers { best_time, check_digits, noise_words }
+import ../bench/numbers { best_time, check_digits, check_lines, noise_words }
 
 data Disagreement { words: Int }
 data WrongPrime {}
 data TooSlow { words: Int }
+
+const ending = "\r\n"
 
 type Job { scratch: Scratch, digits: List<u8>, words: List<u64> }
 
@@ -41,6 +43,22 @@ fn Job.both_ways(edit self, converter: Converter, number: [u64]) -> Text {
   text
 }
 
+// Checks that both ways put the number's digits in lines, and read them back.
+fn Job.in_lines(edit self, converter: Converter, number: [u64], digits: [u8], width: Int) {
+  text = hugemul.to_decimal_lines(number, width, ending)
+  check_lines(digits, width, ending, text)
+  var out = List.filled(hugemul.room_for_lines(number.size, width, ending), u8(0))
+  size = converter.to_decimal_lines_into(number, width, ending, edit out, edit @scratch)
+  edit back = @words[..hugemul.room_for_words(digits.size)]
+  back.fill(u64.max_value())
+  converter.from_decimal_lines_into(text, ending, edit back, edit @scratch)
+  if out[..size] != text.bytes
+      or hugemul.from_decimal_lines(text, ending) != number
+      or back != number + List.filled(back.size - number.size, u64(0)) {
+    fail Disagreement { words: number.size }
+  }
+}
+
 // 2^136,279,841 - 1.
 fn largest_known_prime() {
   prime = List.filled(2_129_372, u64.max_value()) + [(u64(1) << 33) - 1]
@@ -52,6 +70,21 @@ fn largest_known_prime() {
       or not text.ends_with("219486871551")
       or text.bytes.sum(digit => Int(digit - '0')) != 184_595_719 {
     fail WrongPrime {}
+  }
+
+  job.in_lines(converter, prime, text, 100)
+}
+
+// The widths go around the vectors' sizes and a tile's 924 digits.
+fn lines_of_many_widths() {
+  converter = Converter.new(20_000)
+  var job = Job.new(converter)
+  for width in [1, 2, 14, 31, 32, 33, 63, 64, 65, 923, 924, 925, 100_000] {
+    for size in [1, 48, 49, 800, 20_000] {
+      number = noise_words(size, u64(width))
+      digits = job.both_ways(converter, number)
+      job.in_lines(converter, number, digits, width)
+    }
   }
 }
 
@@ -79,7 +112,9 @@ fn one_converter_on_several_threads() {
     var job = Job.new(converter)
     number = noise_words(40_000 - 1000 * k, u64(k))
     size = job.round_trip(converter, number)
-    check_digits(number, job.digits[..size])
+    digits = copy job.digits[..size]
+    check_digits(number, digits)
+    job.in_lines(converter, number, digits, 70 + k)
   })
 }
 
@@ -111,6 +146,7 @@ fn short_numbers_under_a_long_converter() {
 fn main() {
   largest_known_prime()
   edges_of_each_level()
+  lines_of_many_widths()
   one_converter_on_several_threads()
   short_numbers_under_a_long_converter()
 }

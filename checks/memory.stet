@@ -11,7 +11,7 @@ data NoPeak {}
 data NoSuchWay {}
 
 type Way = longest | sliced | kept | into
-type Conversion = writing | reading | converter
+type Conversion = writing | reading | converter | writing_lines | reading_lines
 
 // This allows for the runtime's threads, the program's code and partly used pages.
 const runtime_bytes = 16 << 20
@@ -30,8 +30,9 @@ fn measure(a: [u64], b: [u64], announced: Int, multiply: fn() -> List<u64>) {
 }
 
 fn measure_conversion(conversion: Conversion) {
-  var text = "1234567890".repeat(5_000_000).into_bytes()
-  var words = noise_words(hugemul.room_for_words(text.size), 1)
+  line = if conversion is :reading_lines { "1234567890\n" } else { "1234567890" }
+  var text = line.repeat(5_000_000).into_bytes()
+  var words = noise_words(hugemul.room_for_words(50_000_000), 1)
   announced = Converter.kept_bytes_for(words.size) + Converter.scratch_bytes_for(words.size)
   before = peak_bytes()
   result_bytes = match conversion {
@@ -49,9 +50,18 @@ fn measure_conversion(conversion: Conversion) {
       converter.from_decimal_into(text, edit words, edit scratch)
       0
     }
+    :writing_lines => {
+      text = hugemul.to_decimal_lines(words, 10, "\n").into_bytes()
+      text.size
+    }
+    :reading_lines => {
+      words = hugemul.from_decimal_lines(text, "\n")
+      8 * words.size
+    }
   }
 
   grown = peak_bytes() - before - result_bytes
+  if conversion is :writing_lines | :reading_lines { text.retain(byte => byte != '\n') }
   check_digits(words, text)
   report(grown, announced)
 }

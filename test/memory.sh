@@ -6,6 +6,6 @@ folder=$(mktemp -d)
 trap 'rm -rf "$folder"' EXIT
 
 stet build checks/memory.stet -o "$folder/memory"
-for way in longest sliced kept into writing reading converter; do
+for way in longest sliced kept into writing reading converter writing_lines reading_lines; do
   STET_CORES=4 "$folder/memory" "$way"
 done
