@@ -27,10 +27,13 @@ pub fn is_line_ending(ending: [u8]) -> Bool { lines.is_ending(ending) }
 pub fn to_decimal_lines(words: [u64], width: LineWidth, ending: [u8]) -> Text {
   require words.size <= max_factor_words, is_line_ending(ending)
 
+  claim are_lines(result.bytes, width, ending)
+
   (rows, count) = decimal_limbs(words)
   digits = decimal.digits_in(rows, count)
   var text = List.filled(lines.size_in_lines(digits, width, ending), u8(0))
   decimal.store_digits(rows, count, edit text[..digits])
+  proof lines.digits_make_lines(text[..digits], width, ending)
   lines.break_into_lines(edit text, digits, width, ending)
   text.into_text() else panic("digits and endings are ASCII")
 }
@@ -62,6 +65,10 @@ pub fn from_decimal(text: [u8]) -> List<u64> fails BadText {
 // it stands. A bad byte's position counts those too. It makes no copy of the text.
 pub fn from_decimal_lines(text: [u8], ending: [u8]) -> List<u64> fails BadText {
   require is_line_ending(ending), lines.count_digits(text) <= room_for_digits(max_factor_words)
+
+  claim succeeds == is_number_in_lines(text, ending)
+  claim (fails :empty) == is_all_skipped(text, ending)
+  claim if fails :not_digit(at) { is_first_bad_byte_in_lines(text, ending, at) }
 
   number = lines.significant_lines(text, ending)
   tiles = levels.tiles_for(decimal.groups_in_digits(lines.count_digits(number)))
@@ -210,8 +217,18 @@ pub fn Converter.to_decimal_lines_into(
   require words.size <= @max_words, text.size >= room_for_lines(words.size, width, ending)
   require scratch.bytes() >= @scratch_bytes()
 
+  claim 1 <= result <= text.size and are_lines(text[..result], width, ending)
+  claim text[result..] == (old text)[result..]
+  claim never allocates
+  claim scratch.bytes() == (old scratch).bytes()
+
+  // Any scratch beyond what was announced is left alone.
+  spec announced = @scratch_bytes() / row_bytes
+  claim identical(scratch.rows[announced..], (old scratch).rows[announced..])
+
   digits = @to_decimal_into(words, edit text, edit scratch)
   size = lines.size_in_lines(digits, width, ending)
+  proof lines.digits_make_lines(text[..digits], width, ending)
   lines.break_into_lines(edit text[..size], digits, width, ending)
   size
 }
@@ -262,6 +279,17 @@ pub fn Converter.from_decimal_lines_into(
   require is_line_ending(ending), lines.count_digits(text) <= room_for_digits(@max_words)
   require words.size >= room_for_words(lines.count_digits(text))
   require scratch.bytes() >= @scratch_bytes()
+
+  claim succeeds == is_number_in_lines(text, ending)
+  claim (fails :empty) == is_all_skipped(text, ending)
+  claim if fails :not_digit(at) { is_first_bad_byte_in_lines(text, ending, at) }
+  claim if fails { words == old words }
+  claim never allocates
+  claim scratch.bytes() == (old scratch).bytes()
+
+  // Any scratch beyond what was announced is left alone.
+  spec announced = @scratch_bytes() / row_bytes
+  claim identical(scratch.rows[announced..], (old scratch).rows[announced..])
 
   number = lines.significant_lines(text, ending)
   tiles = levels.tiles_for(decimal.groups_in_digits(lines.count_digits(number)))

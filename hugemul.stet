@@ -11,7 +11,7 @@ import ./core/decimal { are_digits, is_first_bad_byte, is_number }
 import ./core/layout { Layout, has_room, is_within_allowance }
 import ./core/levels { Groups, Tiles }
 import ./core/limbs { Radix }
-import ./core/lines
+import ./core/lines { are_lines, is_all_skipped, is_first_bad_byte_in_lines, is_number_in_lines }
 import ./core/planner
 import ./core/primes
 import ./core/residues { any_threads, this_thread }

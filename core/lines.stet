@@ -1,14 +1,16 @@
 // Digits in lines. There's no memory for a copy of a text, so writing breaks the digits up where
 // they lie, and reading gathers those of one tile at a time.
 
+part proofs/lines
+
 must only panic explicitly
 
-import ./decimal { BadText, digit_set, group_digits, group_of_digits, groups_in_digits }
+import ./decimal { BadText, are_digits, digit_set, group_of_digits, groups_in_digits, is_number }
 import ./levels { Tiles }
 import ./limbs { evaluate, settled_limb_at, tile_groups, tile_rows }
 import ./rows { Row, lanes }
 
-const tile_digits = tile_groups * group_digits
+const tile_digits = tile_groups * decimal.group_digits
 const nonzero_set = ascii_set("123456789")
 
 pub type Width = Int where it >= 1
@@ -31,7 +33,13 @@ pub fn size_in_lines(digits: Int, width: Width, ending: [u8]) -> Int {
 pub fn break_into_lines(edit text: [u8], digits: Size, width: Width, ending: [u8]) {
   require text.size == size_in_lines(digits, width, ending)
 
+  claim text == in_lines((old text)[..digits], width, ending)
+
   for line in reverse 0..digits.ceil_div(width) {
+    invariant text[..min(line * width, digits)] == (old text)[..min(line * width, digits)]
+    invariant text[min(line * width, digits) + line * ending.size..]
+      == in_lines((old text)[min(line * width, digits)..digits], width, ending)
+
     first = line * width
     (start, size) = (first + line * ending.size, min(width, digits - first))
     text.copy_items(first, start, size)
@@ -45,6 +53,19 @@ pub simd fn count_digits(text: [u8]) -> Size { text.count(byte => byte.is_digit(
 // one of the ending's.
 pub fn significant_lines(text: [u8], ending: [u8]) -> [u8] fails BadText {
   require is_ending(ending)
+
+  claim succeeds == is_number_in_lines(text, ending)
+  claim (fails :empty) == is_all_skipped(text, ending)
+  claim if fails :not_digit(at) { is_first_bad_byte_in_lines(text, ending, at) }
+  claim if succeeds {
+    result.size <= text.size and result == text[text.size - result.size..]
+  }
+
+  claim if succeeds {
+    every byte in text[..text.size - result.size] { byte == '0' or ending.has(byte) }
+  }
+
+  claim if succeeds { count_digits(result) <= count_digits(text) }
 
   end = text.skip(0, ascii_set_where(byte => byte.is_digit() or ending.has(byte)))
   if end < text.size { fail :not_digit(end) }
@@ -77,8 +98,14 @@ pub fn convert<threads>(text: [u8], tiles: Tiles, powers: [Row], edit scratch: [
 
 // Returns where the last `count` digits start, or 0 if there are fewer.
 fn start_of_last_digits(text: [u8], count: Size) -> Size {
+  claim result <= text.size
+  claim digits_of(text[result..]).size == min(count, digits_of(text).size)
+
   var start: Size = text.size, missing: Size = count
   while missing > 0 and start > 0 {
+    invariant start <= text.size and digits_of(text[start..]).size == count - missing
+    decreases start
+
     // A step of `missing` bytes can't pass too many digits.
     next = max(start - missing, 0)
     missing -= count_digits(text[next..start])
@@ -100,8 +127,13 @@ fn make_tile(text: [u8], edit tile: [Row]) {
 
 // Puts as many of a text's last digits as fit at the end of `room`, and returns where they start.
 fn gather_last_digits(text: [u8], edit room: [u8]) -> Size {
+  claim room.size - result == min(room.size, digits_of(text).size)
+  claim digits_of(text).ends_with(room[result..])
+
   var first: Size = room.size
-  for byte in reverse text {
+  for at, byte in reverse text {
+    invariant first <= room.size and room[first..] == digits_of(text[at..])
+
     if first == 0 { break }
     if byte.is_digit() {
       first -= 1
