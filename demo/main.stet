@@ -1,5 +1,5 @@
 // Works out a power of 3 that has a million digits, and then shows each way to multiply by it, and
-// to write and read its digits.
+// to write and read its digits, with and without lines.
 
 import hugemul { Converter, Factor, Plan, Scratch, Shape }
 
@@ -43,6 +43,21 @@ fn show_digits(x: [u64]) {
   Console.print("it agrees: {digits[..size] == text.bytes and trimmed(words) == x}")
 }
 
+fn show_lines(x: [u64]) {
+  text = hugemul.to_decimal_lines(x, 50, "\n")
+  lines = text.lines()
+  Console.print("x takes {lines.size} lines of 50, which begin:\n{lines[0]}\n{lines[1]}")
+  Console.print("they read back as x: {hugemul.from_decimal_lines(text, "\n") == x}")
+
+  converter = Converter.new(x.size)
+  var scratch = Scratch.new(converter.scratch_bytes())
+  var out = List.filled(hugemul.room_for_lines(x.size, 50, "\n"), u8(0))
+  size = converter.to_decimal_lines_into(x, 50, "\n", edit out, edit scratch)
+  var words = List.filled(hugemul.room_for_words(size), u64(0))
+  converter.from_decimal_lines_into(out[..size], "\n", edit words, edit scratch)
+  Console.print("a converter agrees: {out[..size] == text.bytes and trimmed(words) == x}")
+}
+
 fn main() {
   x = power(3, 2_095_903)
   Console.print("x = 3^2095903 = {last_digits(x)}, in {x.size} words")
@@ -66,4 +81,5 @@ fn main() {
   }
 
   show_digits(x)
+  show_lines(x)
 }

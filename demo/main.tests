@@ -1,6 +1,7 @@
 import system { FakeLog, FakeStdout }
 
-// The last digits were worked out separately, by powers modulo 10^12.
+// The last digits were worked out separately, by powers modulo 10^12, and the first by powers that
+// were rounded to 150 digits.
 test "the demo's products end in the right digits" {
   set_time_limit(120s)
   var stdout = FakeStdout.new()
@@ -18,6 +19,11 @@ test "the demo's products end in the right digits" {
     12a4x: the byte at position 2 isn't a digit
     a converter for x keeps 1047552 bytes, and needs 3700224 of scratch
     it agrees: true
+    x takes 20000 lines of 50, which begin:
+    73982789912850200356003913571886781740609280530676
+    53210154280121213198107189777516169044041252368176
+    they read back as x: true
+    a converter agrees: true
 
     """
 }
