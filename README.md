@@ -1,5 +1,5 @@
 # hugemul
-Multiplies huge unsigned integers exactly. It cuts each operand into pieces, transforms them modulo several primes of about 46 bits (usually four), and rebuilds the product by the Chinese remainder theorem and a carry pass. Two numbers of a million digits take under 1 ms on four cores. It also [writes and reads decimal digits](#decimal-digits), in the time of a few products.
+Multiplies huge unsigned integers exactly. It cuts each operand into pieces, transforms them modulo several primes of about 46 bits (usually four), and rebuilds the product by the Chinese remainder theorem and a carry pass. Two numbers of a million digits take under 1 ms on four cores. It also [writes and reads decimal digits](#decimal-digits), with or without [lines](#digits-in-lines), in the time of a few products.
 
 A number is a slice of 64-bit words with the lowest first, like the `limbs` of a `big.Nat`. A product has as many words as its operands together, so it may have zeros on top.
 
@@ -88,6 +88,37 @@ fn main() {
 
 A converter's call panics if its input is too long, its output is smaller than the room for that input, or its scratch is smaller than `converter.scratch_bytes()`. Either way takes up to 2^39 words, or the room for their digits.
 
+## Digits in lines
+```stet
+import local/hugemul { Converter, Scratch }
+
+fn main() {
+  x = hugemul.from_decimal_lines("1844674407\r\n3709551616\r\n", "\r\n")  // [0, 1]
+  Console.print(hugemul.to_decimal_lines(x, 8, "\n"))  // "18446744\n07370955\n1616\n"
+
+  converter = Converter.new(52_000)
+  var scratch = Scratch.new(converter.scratch_bytes())
+  var text = List.filled(hugemul.room_for_lines(x.size, 8, "\n"), u8(0))
+  size = converter.to_decimal_lines_into(x, 8, "\n", edit text, edit scratch)
+
+  var words = List.filled(hugemul.room_for_words(size), u64(0))
+  converter.from_decimal_lines_into(text[..size], "\n", edit words, edit scratch)
+}
+```
+
+| Call | What it does |
+|-|-|
+| `to_decimal_lines(words, width, ending)` | Returns the digits of `to_decimal` in lines of `width`, counted from the first digit. Only the last line may be shorter, and the ending follows every line. |
+| `from_decimal_lines(text, ending)` | Reads lines of any lengths, and skips each byte of the ending wherever it stands. It fails with `:empty` if nothing is left, or with `:not_digit(at)` for the first other byte that isn't a digit. `at` counts the skipped bytes too. |
+| `room_for_lines(words, width, ending)` | Says how large an output has to be for that many words. It's enough, and at most one digit and one ending more than can be needed. |
+| `converter.to_decimal_lines_into(words, width, ending, edit text, edit scratch)` | Puts the lines at the start of the output, returns how many bytes they take, and leaves the rest as it was. |
+| `converter.from_decimal_lines_into(text, ending, edit words, edit scratch)` | Fills the whole output, with zeros on top. If it refuses the text, the output is as it was. |
+| `is_line_ending(ending)` | Says whether an ending is allowed. |
+
+A width is 1 or more. An ending is ASCII, isn't empty, and **has no digits,** since reading would drop them from the number too. A call panics if it's given any other width or ending.
+
+These use the same threads and memory as the calls without lines, and a converter's panic on the same wrong sizes. In reading, only a text's digits count against a converter's limit and the room for its words. So `room_for_words` of its count of digits is enough, and of its size in bytes is too.
+
 demo/main.stet shows all of this on a power of 3. Build it with `stet build demo/main.stet -o tmp/demo`, and run `tmp/demo`.
 
 ## Speed
@@ -117,6 +148,8 @@ Conversions are timed by bench/decimal.stet. These are from four cores of a shar
 
 Making a converter takes about as long as one threaded product. One for 520,000 words writes and reads back 100,000 numbers of one word in 28 ms.
 
+bench/lines.stet times lines of 100 beside the same calls without lines. From 10,000 to 100 million digits, writing takes about as long, and reading up to a fifth longer.
+
 ## What's proved
 **That a product by transforms is right is not proved as a whole, and nor is a conversion.** The prover can't follow a float's exact rounding, so the proofs stop where the floats begin.
 
@@ -139,11 +172,17 @@ Scratch:
 - Neither `multiply_into` allocates, or changes the size of its scratch. Everything that either one takes from a scratch of the announced size lies inside it. `plan.multiply_into` leaves the rest of a larger scratch untouched. A Scratch that's made from an announced size is exactly that size. The stack isn't counted.
 
 Conversions:
-- Both ways of reading refuse a text exactly when it's empty or has a byte that isn't a digit, and say which, with the first such byte's position. A converter then leaves the output as it was.
-- A converter's writing puts only digits in as many bytes as it reports, which is at least one, and leaves the rest of the output as it was. That they're the right digits is only tested.
-- Neither of a converter's calls allocates, changes the size of its scratch, or touches the scratch past what was announced. Everything that they take from a scratch lies inside that.
+- Without lines, both ways of reading refuse a text exactly when it's empty or has a byte that isn't a digit, and say which, with the first such byte's position. A converter then leaves the output as it was.
+- Without lines, a converter's writing puts only digits in as many bytes as it reports, which is at least one, and leaves the rest of the output as it was. That they're the right digits is only tested.
+- None of a converter's calls allocates, changes the size of its scratch, or touches the scratch past what was announced. Everything that they take from a scratch lies inside that.
 - A converter keeps just the bytes that were announced. Neither those nor its scratch are less for a larger size, and from three words up their total is at most 25 times the bytes of the words.
 - Each of a conversion's transforms has a place for every column, and its three primes hold the largest column of either sign, if the limbs are within their bounds.
+
+Lines:
+- Both ways write only lines of digits, each followed by the ending. Every line but the last has exactly the width, and the last has from one digit to the width. A converter leaves the output after them as it was.
+- Breaking digits into lines keeps all of them, in order, adds none, and gives a text that reading doesn't refuse. That they're the number's digits is only tested.
+- Both ways of reading refuse a text as empty exactly when it has only bytes of the ending. Otherwise they refuse it exactly when it has a byte that's neither a digit nor the ending's, and give the first one's position in the whole text. A converter then leaves the output as it was.
+- Reading drops only zeros and the ending's bytes from the front. Stepping back over a count of digits and gathering them are each exact, whatever lies between them. That those steps make the right number is only tested.
 
 Floats, on a model in whole numbers and not on the code itself:
 - Under each prime, reducing and multiplying are exact and leave small results, for all operands within their stated bounds.
@@ -160,9 +199,10 @@ Floats, on a model in whole numbers and not on the code itself:
 - That a kept factor, or a scratch that was used before, gives the same products.
 - That `multiply`, `Factor.new` and `factor.multiply` allocate their result and no more than was announced. That's counted to the byte on one thread, under generated shapes and for long products. On real threads the process's peak is measured, with 16 MiB allowed for the runtime.
 - **That a conversion is right,** and that a converter agrees with the simple way, whatever was in its scratch or its output. Numbers of up to 1,300 words are compared digit for digit with a plain version, and each power of ten is tried up to 2,899 zeros. The built program checks longer ones by their remainders and reads them back, at both vector widths: at each change of method up to 3 million digits, and at 41 million. slow/decimal.sh, which the gate doesn't run, goes up to a billion at one width.
-- That each room is enough and at most one too many, at every size up to 300 and at some of the hardest sizes above that.
-- That `Converter.new` and the simple way allocate no more than was announced. It's counted and measured as for products.
-- The speed of conversions. test/decimal.sh times short numbers under a long converter, and slow/decimal.sh fails if a long one takes over 30 products' time to write, or 15 to read.
+- That a number in lines is right, and that the two ways agree. Written lines are compared with a plain version. Reading is tried on lines and runs of the ending of many lengths. The built program writes and reads back widths from 1 to 100,000, and 41 million digits in lines of 100. The room for lines is tried up to 12 words and at 52,000.
+- That each room without lines is enough and at most one too many, at every size up to 300 and at some of the hardest sizes above that.
+- That `Converter.new` and the simple way allocate no more than was announced, with or without lines. It's counted and measured as for products.
+- The speed of conversions. test/decimal.sh times short numbers under a long converter, and slow/decimal.sh fails if a long one takes over 30 products' time to write, or 15 to read. slow/lines.sh, which the gate doesn't run either, fails if lines of 100 take over half as long again.
 
 A caller's sizes are checked at run time, and so are the indexes inside cutting, the transforms and recombining that aren't proved. So is that a conversion's answer fits in its room.
 
@@ -173,6 +213,6 @@ hugemul.stet is the interface, with converting.stet for decimal digits. In core/
 
 `quick_cut` and `quick_recombine` stand in for `cut` and `recombine` under four primes with pieces of 80 to 84 bits, which the planner picks up to about 200 million digits. Everything is built on the modular arithmetic in `rows`.
 
-A conversion never divides long numbers. It works in the radix of its output, in `limbs` of 15 digits or 48 bits, which are floats so that a scratch can hold them. `levels` makes short runs of them from the input, and has `joining` put those together in pairs by the same transforms as a product's. `decimal` checks a text, and moves digits and words in and out.
+A conversion never divides long numbers. It works in the radix of its output, in `limbs` of 15 digits or 48 bits, which are floats so that a scratch can hold them. `levels` makes short runs of them from the input, and has `joining` put those together in pairs by the same transforms as a product's. `decimal` checks a text, and moves digits and words in and out. `lines` breaks written digits up in place, and finds each run's digits in a text that has lines.
 
 core/proofs/ has the lemmas and the floats' model, and `words` says what a list of words is worth. checks/ has the programs that test/shapes.sh, test/memory.sh, test/one_plan.sh and test/decimal.sh build.
