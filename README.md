@@ -153,28 +153,33 @@ bench/lines.stet times lines of 100 beside the same calls without lines. From 10
 ## What's proved
 **That a product by transforms is right is not proved as a whole, and nor is a conversion.** The prover can't follow a float's exact rounding, so the proofs stop where the floats begin.
 
+The rules below are about calls that return. That a call with the right sizes never panics is only tested. A call with the wrong sizes panics before anything else, so **a converter panics on a text that's too long for it or for its output, even if that text would be refused.**
+
+A *column* is the sum of the products of pieces that have the same place value. A *limb* is a conversion's piece, of 15 digits or 48 bits.
+
 Plans:
 - No plan exists, whether the planner's or yours, unless the product of its shape's primes exceeds the largest possible column sum. So no column of any operands is changed by taking it modulo that product.
 - No plan exists unless its transform has a place for every column of the factor times a slice.
 - Every product, on one thread or several, has those two guarantees for the operands and the shortened transform that it really uses. Cutting and recombining are given the plan's width of piece, recombining is given its count of primes, and a transform is given only whole blocks.
-- `Plan.with_shape` accepts a shape exactly when its transform has room for the factor and one more word, and its longest column's terms times 2^(2 × piece bits) are at most 2 to the power of the table's bits. Those are the most whole bits within 0.7 of the primes' product, which is what recombining can take. If it lacks the room, the failure says so. Its plan announces scratch for the shape's primes and no others.
-- `Plan.new` and `Plan.for_keeping` find a transform whenever the factor has at least 1,024 words, where `Plan.new`'s factor is the shorter operand. Their transforms always have room for a slice that's a tenth as long as the factor.
-- Under a plan from `Plan.new` or `Plan.for_keeping`, `plan.multiply_into` runs just the method that `Plan.new` picks for the operands' own sizes, whenever that announces no more scratch. Otherwise, and always under `Plan.with_shape`, it runs the plan's. The first three guarantees hold of whichever it runs.
-- If the plan that it runs allows either operand as the factor, `plan.multiply_into` slices the shorter one.
+- `Plan.with_shape` accepts and refuses shapes exactly by the rule that's given with the table of bits above, and names the right reason. The table has the most whole bits that fit in 0.7 of the primes' product, as recombining is designed to take that much. The plan announces scratch for the shape's primes and no others.
+- `Plan.new` and `Plan.for_keeping` find a transform whenever the factor has at least 1,024 words, where `Plan.new`'s factor is the shorter operand. Their transforms always have room for a slice that's a tenth as long as the factor. That's about the plan: a kept factor may still use the schoolbook method, and no time is proved.
+- Under a plan from `Plan.new` or `Plan.for_keeping`, `plan.multiply_into` runs the method that `Plan.new` would pick for the operands that it's given, if that announces no more scratch. Otherwise, and always under `Plan.with_shape`, it runs the plan's own. Either way, the primes and the transform are large enough.
+- If both operands are short enough to be the factor, `plan.multiply_into` slices the shorter one.
 
 Products:
 - Wherever a call uses the schoolbook method, its result is the true product, whatever was in the output before.
 - If each slice's product is added rightly, the slices make the whole product. If each thread's part and its carry are right, joining them loses no carry.
-- In cutting, the digits cover a piece exactly, and each has the right bits of the words that it's given. That it's given the right words, and how the digits become a residue, are only tested.
-- In recombining, each step that carries in integers keeps the total, given digits within their bounds. The quick way's digits are always in range before they're packed. The floats that feed those steps, the order of the steps and the packing are only tested.
+- Cutting splits each piece into a few runs of bits. They cover the piece exactly, and each has the right bits of the words that it's taken from. That those are the right words, and how the runs become a residue, are only tested.
+- In recombining, each step that carries in integers keeps the total, if its inputs are within their bounds. Under the planner's usual shapes, no piece is too large when it's packed into words. The floats that feed those steps, what one step hands to the next, and the packing are only tested.
 
 Scratch:
 - Neither `multiply_into` allocates, or changes the size of its scratch. Everything that either one takes from a scratch of the announced size lies inside it. `plan.multiply_into` leaves the rest of a larger scratch untouched. A Scratch that's made from an announced size is exactly that size. The stack isn't counted.
+- The memory of the calls that allocate, such as `multiply` and `to_decimal`, is only tested.
 
 Conversions:
 - Without lines, both ways of reading refuse a text exactly when it's empty or has a byte that isn't a digit, and say which, with the first such byte's position. A converter then leaves the output as it was.
-- Without lines, a converter's writing puts only digits in as many bytes as it reports, which is at least one, and leaves the rest of the output as it was. That they're the right digits is only tested.
-- None of a converter's calls allocates, changes the size of its scratch, or touches the scratch past what was announced. Everything that they take from a scratch lies inside that.
+- Without lines, a converter writes at least one digit and nothing but digits. It leaves the output as it was past the count that it returns. That they're the right digits is only tested.
+- A converter's reading and writing, with or without lines, don't allocate or change the size of the scratch. They need no more of it than was announced, and leave the rest untouched.
 - A converter keeps just the bytes that were announced. Neither those nor its scratch are less for a larger size, and from three words up their total is at most 25 times the bytes of the words.
 - Each of a conversion's transforms has a place for every column, and its three primes hold the largest column of either sign, if the limbs are within their bounds.
 
@@ -182,7 +187,7 @@ Lines:
 - Both ways write only lines of digits, each followed by the ending. Every line but the last has exactly the width, and the last has from one digit to the width. A converter leaves the output after them as it was.
 - Breaking digits into lines keeps all of them, in order, adds none, and gives a text that reading doesn't refuse. That they're the number's digits is only tested.
 - Both ways of reading refuse a text as empty exactly when it has only bytes of the ending. Otherwise they refuse it exactly when it has a byte that's neither a digit nor the ending's, and give the first one's position in the whole text. A converter then leaves the output as it was.
-- Reading drops only zeros and the ending's bytes from the front. Stepping back over a count of digits and gathering them are each exact, whatever lies between them. That those steps make the right number is only tested.
+- Reading drops only zeros and the ending's bytes from the front. It takes the other digits in runs. Finding where a run starts and copying it out each get exactly its digits, however the lines are broken. That the runs make the right number is only tested.
 
 Floats, on a model in whole numbers and not on the code itself:
 - Under each prime, reducing and multiplying are exact and leave small results, for all operands within their stated bounds.
