@@ -20,3 +20,23 @@ NOTES.md or README.md allows each of these, but each could hurt a user.
 3. **An ending with a digit in it panics,** as `<h1>` does, though the ticket allows any short ASCII text. This is NOTES.md's open question. The refusal protects reading, but it also stops a caller who only writes.
 
 Also noticed: `stet check` gives a caller a `slow-guard` warning where it reads lines, even in README.md's own example. The guard is a pass that counts the text's digits, and it's included in the times above.
+
+## 2027-01-07, at 953de7c
+**No bug was found.** This review looked where the one above didn't.
+
+### What was tried
+Most of it went through a separate project that added this package, built as a C library and compared word for word with GMP.
+- **Every small size.** Each pair of operands up to 330 words went through every way to multiply. Each number's size up to 5,000 words went through every conversion, with and without lines.
+- **Where the plan changes.** Products were tried on both sides of each change of shape or scratch, up to 3 million words, with operands of 1 to 1, 1 to 3 and 1 to 40. The planner also answered for 20 million pairs of sizes, up to 2^39 by 2^56 words, without a panic.
+- **Long shapes of the caller's.** These had 2 to 7 primes, transforms of 2^19 to 2^24 columns, the widest pieces that were accepted, and full columns.
+- **Callers at the same time.** Twelve of a host's threads, in all four rounding modes, shared a factor and a converter while they made other products, with AVX-512 and AVX2. A Stet caller found 1,000,000! in nested parallel loops, and its lines matched GMP's. Answers were still right after each of 20 jobs that a CPU limit stopped partway.
+- **Memory, counted to the byte on real threads,** with `STET_CORES` at 1, 2, 4 and 64. Nothing leaked, and the `_into` calls allocated nothing. On one core, no call went over what was announced. On several, the most was 5,624 bytes over, whatever the sizes, and NOTES.md leaves out what the runtime needs for its threads.
+- **The three rooms,** against 90-digit arithmetic, at 155,000 sizes up to 2^56. They included the hardest ones, from continued fractions.
+- **Times.** Calls without lines take as long as they did before lines were added, within the noise. Lines of 100 took at most 1.22 times as long from 10,000 to 41 million digits, at both vector widths, with endings of 2 and 23 bytes. Under the planner's plans, no product from 1 by 1 to a million by a million words took over 3.6 times as long as GMP's.
+- **Other targets.** The 117 tests that can run as Wasm pass there. As JavaScript, five long tests ran out of time, and none gave a wrong answer.
+
+Not tried: ARM, macOS and Windows, whose runtimes weren't installed, and x86 without AVX2.
+
+### For the owner to decide
+The three above still stand. README.md warns of this one, but not of how slow it can be.
+1. **A shape of your own that the factor all but fills is accepted, and can take minutes.** `Plan.with_shape(81_920, Shape { piece_bits: 80, primes: 4, log_length: 16 })` leaves slices of one word. Multiplying 81,920 words by 100,000 under it took 150 s by `plan.multiply_into`, and 13.5 s by a kept factor. `multiply` took 3 ms. With a factor of 80,920 words, the first took 0.15 s. The products are right. A caller that takes the shortest accepted transform can meet this, and no call says how long a plan's slices are. Should a plan report that, or such a shape be refused?
