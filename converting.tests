@@ -570,3 +570,41 @@ test "lines take no more memory than was announced, and a converter allocates no
 
   expect trimmed(back) == words
 }
+
+// Reads a text with a converter for one word, into an output of this many sevens. It's in lines if
+// there's an ending.
+fn read_by_one_word(text: [u8], output_words: Size, ending: Str? = none) -> List<u64> {
+  converter = Converter.new(1)
+  var out = List.filled(output_words, u64(7)), scratch = spoiled_scratch(converter.scratch_bytes())
+  {
+    if ending is some(skipped) {
+      converter.from_decimal_lines_into(text, skipped, edit out, edit scratch)
+    } else {
+      converter.from_decimal_into(text, edit out, edit scratch)
+    }
+  } catch refusal {
+    expect out.all(word => word == 7)
+    fail refusal
+  }
+
+  out
+}
+
+test "a bad text is refused as the simple way does, whatever its size and the output's" {
+  expect read_by_one_word("18446744073709551615\n", 2) fails :not_digit(20)
+  expect read_by_one_word("x" + "9".repeat(30), 2) fails :not_digit(0)
+  expect read_by_one_word("9".repeat(30) + "x", 2) fails :not_digit(30)
+  expect read_by_one_word("1234567890123456789\n", 1) fails :not_digit(19)
+  expect read_by_one_word("12x", 0) fails :not_digit(2)
+  expect read_by_one_word("", 0) fails :empty
+}
+
+test "so is a bad text in lines" {
+  expect read_by_one_word("1844674407\n37095516160\nx", 2, "\n") fails :not_digit(23)
+  expect read_by_one_word(
+    "<html>404 404 404 404 404 404 404 404</html>\n",
+    2,
+    "\n",
+  ) fails :not_digit(0)
+  expect read_by_one_word("\n".repeat(1000), 0, "\n") fails :empty
+}
