@@ -5,6 +5,16 @@ part of hugemul
 // Why a text isn't a number: it's `:empty`, or `:not_digit(at)` gives its first bad byte, from 0.
 pub type BadText = decimal.BadText
 
+// A converter's refusal of a number that has more digits than it reads, or than the output has room
+// for.
+pub type TooLong = too_long
+
+pub TooLong is Shown {
+  fn text(self) -> Text {
+    "the text has too many digits for the converter or its output"
+  }
+}
+
 // Returns a number's digits, with no zeros in front, using several threads if it's long. Besides
 // the result, it allocates no more than a Converter for its size keeps and needs as scratch.
 pub fn to_decimal(words: [u64]) -> Text {

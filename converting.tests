@@ -571,16 +571,16 @@ test "lines take no more memory than was announced, and a converter allocates no
   expect trimmed(back) == words
 }
 
-// Reads a text with a converter for one word, into an output of this many sevens. It's in lines if
-// there's an ending.
-fn read_by_one_word(text: [u8], output_words: Size, ending: Str? = none) -> List<u64> {
-  converter = Converter.new(1)
-  var out = List.filled(output_words, u64(7)), scratch = spoiled_scratch(converter.scratch_bytes())
+// Reads a text into an output of this many sevens, which a refusal has to leave alone. The text is
+// in lines if there's an ending.
+fn Converter.reading(self, text: [u8], output_words: Size, ending: Str? = none) -> List<u64>
+    fails BadText | TooLong {
+  var out = List.filled(output_words, u64(7)), scratch = spoiled_scratch(@scratch_bytes())
   {
     if ending is some(skipped) {
-      converter.from_decimal_lines_into(text, skipped, edit out, edit scratch)
+      @from_decimal_lines_into(text, skipped, edit out, edit scratch)
     } else {
-      converter.from_decimal_into(text, edit out, edit scratch)
+      @from_decimal_into(text, edit out, edit scratch)
     }
   } catch refusal {
     expect out.all(word => word == 7)
@@ -591,20 +591,67 @@ fn read_by_one_word(text: [u8], output_words: Size, ending: Str? = none) -> List
 }
 
 test "a bad text is refused as the simple way does, whatever its size and the output's" {
-  expect read_by_one_word("18446744073709551615\n", 2) fails :not_digit(20)
-  expect read_by_one_word("x" + "9".repeat(30), 2) fails :not_digit(0)
-  expect read_by_one_word("9".repeat(30) + "x", 2) fails :not_digit(30)
-  expect read_by_one_word("1234567890123456789\n", 1) fails :not_digit(19)
-  expect read_by_one_word("12x", 0) fails :not_digit(2)
-  expect read_by_one_word("", 0) fails :empty
+  converter = Converter.new(1)
+  expect converter.reading("18446744073709551615\n", 2) fails :not_digit(20)
+  expect converter.reading("x" + "9".repeat(30), 2) fails :not_digit(0)
+  expect converter.reading("9".repeat(30) + "x", 2) fails :not_digit(30)
+  expect converter.reading("1234567890123456789\n", 1) fails :not_digit(19)
+  expect converter.reading("12x", 0) fails :not_digit(2)
+  expect converter.reading("", 0) fails :empty
 }
 
 test "so is a bad text in lines" {
-  expect read_by_one_word("1844674407\n37095516160\nx", 2, "\n") fails :not_digit(23)
-  expect read_by_one_word(
+  converter = Converter.new(1)
+  expect converter.reading("1844674407\n37095516160\nx", 2, "\n") fails :not_digit(23)
+  expect converter.reading(
     "<html>404 404 404 404 404 404 404 404</html>\n",
     2,
     "\n",
   ) fails :not_digit(0)
-  expect read_by_one_word("\n".repeat(1000), 0, "\n") fails :empty
+  expect converter.reading("\n".repeat(1000), 0, "\n") fails :empty
+}
+
+type FewWords = Int where 0 <= it <= 100
+
+// Returns the limit, one either side of it, or any size up to three times as large.
+fn size_around(limit: Size, edit rng: random.Rng) -> Size {
+  if rng.below(4) == 0 { rng.below(3 * limit + 1) } else { max(limit + rng.below(3) - 1, 0) }
+}
+
+test "a converter reads or refuses any text, whatever its size and the output's" (
+  max_words: FewWords,
+  ending: Ending?,
+  stray_byte: u8?,
+  seed: Int,
+) {
+  var rng = random.new(seed), text = List<u8>()
+  size = size_around(room_for_digits(max_words), edit rng)
+  zeros = size_around(size * rng.below(2), edit rng)
+  for at in 0..size {
+    text.push(if at < zeros { '0' } else { '0' + u8(rng.below(10)) })
+  }
+
+  skipped = ending?.text else ""
+  for byte in skipped.repeat(rng.below(40)).bytes { text.insert(rng.below(text.size + 1), byte) }
+  if stray_byte is some(byte) { text.insert(rng.below(text.size + 1), byte) }
+
+  digits = text.count(byte => byte is '0'..='9')
+  output_words = size_around(room_for_words(digits), edit rng)
+  converter = Converter.new(max_words)
+  number = (if ending is none {
+    from_decimal(text)
+  } else {
+    from_decimal_lines(text, skipped)
+  }) catch refusal {
+    expect converter.reading(text, output_words, ending?.text) fails BadText(same)
+      and same == refusal
+    return
+  }
+
+  if digits > room_for_digits(max_words) or output_words < room_for_words(digits) {
+    expect converter.reading(text, output_words, ending?.text) fails :too_long
+  } else {
+    expect converter.reading(text, output_words, ending?.text)
+      == number + operand(:zeros, output_words - number.size)
+  }
 }
