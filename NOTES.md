@@ -1,7 +1,7 @@
 # Notes
 
 ## Open questions
-- May a line ending have a digit in it? The ticket for lines allows any short ASCII text, but reading skips each byte of the ending wherever it stands. So 1204 would be written with the ending `0` as `12040`, and read back as 124, against rule 8. Such an ending is therefore refused, in writing and in reading. Allowing it would take another rule for reading.
+None.
 
 ## Rules that must always hold
 1. My product is the schoolbook product, word for word, even when every bit is set.
@@ -16,6 +16,7 @@
 10. A converter agrees with the simple way, however often I use it, and whatever earlier work left in my scratch or my output.
 11. Every line but the last has exactly the width that I asked for.
 12. Calls that ask for no lines keep their answers, refusals and speed.
+13. No text, whatever its size or bytes, makes a converter's reading panic, and a refused text leaves my output as it was.
 
 ## Other rules
 - Numbers are unsigned, and are passed as 64-bit words. Signs are left to the caller.
@@ -29,7 +30,7 @@
 - A kept factor uses the schoolbook method if it or the other operand is so short that it's faster, whatever its plan's shape.
 - If `plan.multiply_into` runs the plan's own shape and both operands fit in `plan.factor_words`, it transforms the longer one whole, and slices the shorter.
 - `Scratch.new` rounds a size down to a multiple of 64 bytes. Every announced size is one already.
-- A converter checks sizes before it checks a text. So a call with the wrong sizes panics even if its text would be refused.
+- An ending with a digit in it isn't allowed, in writing too, so that what's written reads back.
 - The size of a text in lines is its count of digits, with the zeros in front. Other bytes don't count against a converter's limit or the room for its words, so a converter reads whatever it writes.
 - The room for no digits is no words, so an empty text is refused as empty whatever the output's size.
 - A converter's call needs all of the scratch that it announced, however short the input is.

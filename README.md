@@ -82,11 +82,16 @@ fn main() {
 | `Converter.kept_bytes_for(n)`, `Converter.scratch_bytes_for(n)` | Say what a converter for n words will keep, and the scratch that its calls need. Neither is less for a larger n. From three words up, their total is at most 25 times the bytes of n words, and for a long number it's 8 to 16 times. |
 | `Converter.new(n)` | Makes a converter that writes up to n words, and reads up to `room_for_digits(n)` digits. Zeros on top or in front count. It allocates that total, and frees the scratch's part. Threads can share it, each with its own scratch. |
 | `converter.to_decimal_into(words, edit digits, edit scratch)` | Puts the digits at the start of the output, returns how many there are, and leaves the rest as it was. |
-| `converter.from_decimal_into(text, edit words, edit scratch)` | Fills the whole output, with zeros on top. If it refuses the text, the output is as it was. |
+| `converter.from_decimal_into(text, edit words, edit scratch)` | Takes any bytes, and fills the whole output, with zeros on top. If it refuses the text, the output is as it was. |
 
 `to_decimal` and `from_decimal` use several threads on long numbers. Besides the answer, they allocate no more than the total for the smallest converter that takes their input. A converter's calls keep to your thread, don't allocate, and do no more work under a long converter than under a short one. They can share a scratch with products.
 
-A converter's call panics if its input is too long, its output is smaller than the room for that input, or its scratch is smaller than `converter.scratch_bytes()`. Either way takes up to 2^39 words, or the room for their digits.
+**No text makes a converter's reading panic,** so you can give it other people's files. It decides in this order:
+1. It refuses an empty text, or one with a bad byte, just as the simple way does, whatever the sizes of the text and the output. Those failures are a `BadText`.
+2. It fails with `:too_long` if the text has more digits than it reads, or the output is smaller than `room_for_words` of that many. That's a `TooLong`, which the simple way never fails with.
+3. Otherwise it reads the text.
+
+Your own mistakes do panic, whatever the text: a scratch that's smaller than `converter.scratch_bytes()`, and in writing, a number that's too long or an output that's smaller than its room. Either way takes up to 2^39 words, or the room for their digits.
 
 ## Digits in lines
 ```stet
@@ -117,7 +122,7 @@ fn main() {
 
 A width is 1 or more. An ending is ASCII, isn't empty, and **has no digits,** since reading would drop them from the number too. A call panics if it's given any other width or ending.
 
-These use the same threads and memory as the calls without lines, and a converter's panic on the same wrong sizes. In reading, only a text's digits count against a converter's limit and the room for its words. So `room_for_words` of its count of digits is enough, and of its size in bytes is too.
+These use the same threads and memory as the calls without lines. A converter's refuse a text in the same order, and panic on the same mistakes. In reading, only a text's digits count against a converter's limit and the room for its words. So `room_for_words` of its count of digits is enough, and of its size in bytes is too.
 
 demo/main.stet shows all of this on a power of 3. Build it with `stet build demo/main.stet -o tmp/demo`, and run `tmp/demo`.
 
@@ -153,7 +158,7 @@ bench/lines.stet times lines of 100 beside the same calls without lines. From 10
 ## What's proved
 **That a product by transforms is right is not proved as a whole, and nor is a conversion.** The prover can't follow a float's exact rounding, so the proofs stop where the floats begin.
 
-The rules below are about calls that return. That a call with the right sizes never panics is only tested. A call with the wrong sizes panics before anything else, so **a converter panics on a text that's too long for it or for its output, even if that text would be refused.**
+The rules below are about calls that return. That a call with the right sizes never panics is only tested. So is that no text makes a converter's reading panic.
 
 A *column* is the sum of the products of pieces that have the same place value. A *limb* is a conversion's piece, of 15 digits or 48 bits.
 
@@ -177,7 +182,8 @@ Scratch:
 - The memory of the calls that allocate, such as `multiply` and `to_decimal`, is only tested.
 
 Conversions:
-- Without lines, both ways of reading refuse a text exactly when it's empty or has a byte that isn't a digit, and say which, with the first such byte's position. A converter then leaves the output as it was.
+- Without lines, both ways of reading refuse a text as bad exactly when it's empty or has a byte that isn't a digit, and say which, with the first such byte's position.
+- With or without lines, a converter refuses a text as too long exactly when it isn't bad, and has more digits than the converter reads or the output has room for. After any refusal, the output is as it was.
 - Without lines, a converter writes at least one digit and nothing but digits. It leaves the output as it was past the count that it returns. That they're the right digits is only tested.
 - A converter's reading and writing, with or without lines, don't allocate or change the size of the scratch. They need no more of it than was announced, and leave the rest untouched.
 - A converter keeps just the bytes that were announced. Neither those nor its scratch are less for a larger size, and from three words up their total is at most 25 times the bytes of the words.
@@ -186,7 +192,7 @@ Conversions:
 Lines:
 - Both ways write only lines of digits, each followed by the ending. Every line but the last has exactly the width, and the last has from one digit to the width. A converter leaves the output after them as it was.
 - Breaking digits into lines keeps all of them, in order, adds none, and gives a text that reading doesn't refuse. That they're the number's digits is only tested.
-- Both ways of reading refuse a text as empty exactly when it has only bytes of the ending. Otherwise they refuse it exactly when it has a byte that's neither a digit nor the ending's, and give the first one's position in the whole text. A converter then leaves the output as it was.
+- Both ways of reading refuse a text as empty exactly when it has only bytes of the ending. Otherwise they refuse it as bad exactly when it has a byte that's neither a digit nor the ending's, and give the first one's position in the whole text.
 - Reading drops only zeros and the ending's bytes from the front. It takes the other digits in runs. Finding where a run starts and copying it out each get exactly its digits, however the lines are broken. That the runs make the right number is only tested.
 
 Floats, on a model in whole numbers and not on the code itself:
@@ -205,6 +211,7 @@ Floats, on a model in whole numbers and not on the code itself:
 - That `multiply`, `Factor.new` and `factor.multiply` allocate their result and no more than was announced. That's counted to the byte on one thread, under generated shapes and for long products. On real threads the process's peak is measured, with 16 MiB allowed for the runtime.
 - **That a conversion is right,** and that a converter agrees with the simple way, whatever was in its scratch or its output. Numbers of up to 1,300 words are compared digit for digit with a plain version, and each power of ten is tried up to 2,899 zeros. The built program checks longer ones by their remainders and reads them back, at both vector widths: at each change of method up to 3 million digits, and at 41 million. slow/decimal.sh, which the gate doesn't run, goes up to a billion at one width.
 - That a number in lines is right, and that the two ways agree. Written lines are compared with a plain version. Reading is tried on lines and runs of the ending of many lengths. The built program writes and reads back widths from 1 to 100,000, and 41 million digits in lines of 100. The room for lines is tried up to 12 words and at 52,000.
+- That no text makes a converter's reading panic. Texts and outputs are drawn at and around each limit, for converters of up to 100 words, with zeros in front, skipped bytes and bad ones.
 - That each room without lines is enough and at most one too many, at every size up to 300 and at some of the hardest sizes above that.
 - That `Converter.new` and the simple way allocate no more than was announced, with or without lines. It's counted and measured as for products.
 - The speed of conversions. test/decimal.sh times short numbers under a long converter, and slow/decimal.sh fails if a long one takes over 30 products' time to write, or 15 to read. slow/lines.sh, which the gate doesn't run either, fails if lines of 100 take over half as long again.

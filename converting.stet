@@ -243,14 +243,16 @@ pub fn Converter.to_decimal_lines_into(
   size
 }
 
-// Sets all of `words` to the number that a text spells, on this thread and without allocating. If
-// it fails, `words` is left as it was.
+// Sets all of `words` to the number that a text spells, on this thread and without allocating. It
+// takes any text, and only calls one too long if it's a number. If it fails, `words` is left as it
+// was.
 pub fn Converter.from_decimal_into(self, text: [u8], edit words: [u64], edit scratch: Scratch)
-    fails BadText {
-  require text.size <= room_for_digits(@max_words), words.size >= room_for_words(text.size)
+    fails BadText | TooLong {
   require scratch.bytes() >= @scratch_bytes()
 
-  claim succeeds == is_number(text)
+  spec fits = text.size <= room_for_digits(@max_words) and room_for_words(text.size) <= words.size
+  claim succeeds == (is_number(text) and fits)
+  claim (fails :too_long) == (is_number(text) and not fits)
   claim (fails :empty) == text.is_empty()
   claim if fails :not_digit(at) { is_first_bad_byte(text, at) }
   claim if fails { words == old words }
@@ -262,6 +264,8 @@ pub fn Converter.from_decimal_into(self, text: [u8], edit words: [u64], edit scr
   claim identical(scratch.rows[announced..], (old scratch).rows[announced..])
 
   digits = decimal.significant_digits(text)
+  if not @can_read(text.size, words.size) { fail :too_long }
+
   groups = decimal.groups_in_digits(digits.size)
   edit rows = scratch.rows[..@scratch_bytes() / row_bytes]
   count = levels.convert<this_thread>(
@@ -278,19 +282,19 @@ pub fn Converter.from_decimal_into(self, text: [u8], edit words: [u64], edit scr
 
 // The same for a text in lines, which is read as `from_decimal_lines` reads it. Only its digits
 // count against the converter's limit and the room in `words`.
-// allow(slow-guard): counting the digits takes far less time than reading them.
 pub fn Converter.from_decimal_lines_into(
   self,
   text: [u8],
   ending: [u8],
   edit words: [u64],
   edit scratch: Scratch,
-) fails BadText {
-  require is_line_ending(ending), lines.count_digits(text) <= room_for_digits(@max_words)
-  require words.size >= room_for_words(lines.count_digits(text))
-  require scratch.bytes() >= @scratch_bytes()
+) fails BadText | TooLong {
+  require is_line_ending(ending), scratch.bytes() >= @scratch_bytes()
 
-  claim succeeds == is_number_in_lines(text, ending)
+  spec digits = lines.digits_of(text).size
+  spec fits = digits <= room_for_digits(@max_words) and room_for_words(digits) <= words.size
+  claim succeeds == (is_number_in_lines(text, ending) and fits)
+  claim (fails :too_long) == (is_number_in_lines(text, ending) and not fits)
   claim (fails :empty) == is_all_skipped(text, ending)
   claim if fails :not_digit(at) { is_first_bad_byte_in_lines(text, ending, at) }
   claim if fails { words == old words }
@@ -302,10 +306,17 @@ pub fn Converter.from_decimal_lines_into(
   claim identical(scratch.rows[announced..], (old scratch).rows[announced..])
 
   number = lines.significant_lines(text, ending)
+  if not @can_read(lines.count_digits(text), words.size) { fail :too_long }
+
   tiles = levels.tiles_for(decimal.groups_in_digits(lines.count_digits(number)))
   edit rows = scratch.rows[..@scratch_bytes() / row_bytes]
   count = lines.convert<this_thread>(number, tiles, @binary_powers, edit rows)
   size = decimal.words_in(rows, count)
   decimal.store_words(rows, count, edit words[..size])
   words[size..].fill(0)
+}
+
+// `digits` counts the zeros in front too.
+fn Converter.can_read(self, digits: Size, output_words: Size) -> Bool {
+  digits <= room_for_digits(@max_words) and room_for_words(digits) <= output_words
 }

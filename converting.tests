@@ -16,12 +16,13 @@ fn written(words: [u64]) -> Text {
   text
 }
 
-fn parsed(text: [u8]) -> List<u64> fails BadText {
+fn parsed(text: [u8]) -> List<u64> fails BadText | TooLong {
   converter = Converter.new(fewest_words(text.size))
   var scratch = spoiled_scratch(converter.scratch_bytes())
   words = from_decimal(text) catch refusal {
     var out = List.filled(room_for_words(text.size), full)
-    expect converter.from_decimal_into(text, edit out, edit scratch) fails same and same == refusal
+    expect converter.from_decimal_into(text, edit out, edit scratch) fails BadText(same)
+      and same == refusal
     expect out.all(word => word == full)
     fail refusal
   }
@@ -238,21 +239,14 @@ test "several threads use one converter at the same time" {
 
 type Misuse = long_input | short_output | short_scratch
 
-test "a call that doesn't match its converter panics, even if its input is all zeros" {
+test "writing with sizes that don't match the converter panics, even if the number is zero" {
   sim.allow_panics(1)
-  (misuse, is_writing) = (each(Misuse.all), each(true, false))
-  converter = Converter.new(100)
-  (extra, missing) = (Int(misuse is :long_input), Int(misuse is :short_output))
+  (misuse, converter) = (each(Misuse.all), Converter.new(100))
+  words = operand(:zeros, 100 + Int(misuse is :long_input))
   expect tasks.isolated(() => {
     var scratch = Scratch.new(converter.scratch_bytes() - Int(misuse is :short_scratch))
-    if is_writing {
-      var out = List.filled(room_for_digits(100 + extra) - missing, u8(0))
-      _ = converter.to_decimal_into(operand(:zeros, 100 + extra), edit out, edit scratch)
-    } else {
-      text = "0".repeat(room_for_digits(100) + extra)
-      var out = operand(:zeros, room_for_words(text.size) - missing)
-      converter.from_decimal_into(text, edit out, edit scratch)
-    }
+    var out = List.filled(room_for_digits(words.size) - Int(misuse is :short_output), u8(0))
+    _ = converter.to_decimal_into(words, edit out, edit scratch)
   }) fails tasks.StopReport { reason: :panic, .. }
 }
 
@@ -409,7 +403,8 @@ test is_line_ending {
 
 test "writing in lines panics on a width or an ending that isn't allowed" {
   sim.allow_panics(1)
-  (width, ending) = each((0, "\n"), (-1, "\n"), (5, ""), (5, "0"), (5, "\n7"), (5, "é"))
+  (width, ending) =
+    each((0, "\n"), (-1, "\n"), (5, ""), (5, "0"), (5, "\n7"), (5, "<h1>"), (5, "é"))
   (call, converter) = (each(0..3), Converter.new(1))
   expect tasks.isolated(() => {
     var out = List.filled(100, u8(0)), scratch = Scratch.new(converter.scratch_bytes())
@@ -436,11 +431,11 @@ test "so does writing lines with sizes that don't match the converter, even for 
 
 // Reads lines the simple way, and checks that the converter agrees, given just the room for their
 // digits.
-fn Converter.parsed_lines(self, text: [u8], ending: Str) -> List<u64> fails BadText {
+fn Converter.parsed_lines(self, text: [u8], ending: Str) -> List<u64> fails BadText | TooLong {
   var out = List.filled(room_for_words(text.count(byte => byte is '0'..='9')), full)
   var scratch = spoiled_scratch(@scratch_bytes())
   words = from_decimal_lines(text, ending) catch refusal {
-    expect @from_decimal_lines_into(text, ending, edit out, edit scratch) fails same
+    expect @from_decimal_lines_into(text, ending, edit out, edit scratch) fails BadText(same)
       and same == refusal
     expect out.all(word => word == full)
     fail refusal
@@ -526,29 +521,32 @@ test "only digits count against a converter's limit" {
   expect converter.parsed_lines("\n".repeat(1000), "\n") fails :empty
 }
 
-test "reading lines panics on an ending that isn't allowed" {
+test "reading lines panics on an ending that isn't allowed, whatever the text" {
   sim.allow_panics(1)
-  (ending, is_simple) = (each("", "0", "\n7", "é"), each(true, false))
-  converter = Converter.new(1)
+  (ending, is_simple) = (each("", "0", "\n7", "<h1>", "é"), each(true, false))
+  (text, converter) = (each("12", "1204", "", "12x", "184467440737095516160"), Converter.new(1))
   expect tasks.isolated(() => {
     var out = [full; 2], scratch = Scratch.new(converter.scratch_bytes())
     if is_simple {
-      _ = from_decimal_lines("1204", ending)
+      _ = from_decimal_lines(text, ending)
     } else {
-      converter.from_decimal_lines_into("1204", ending, edit out, edit scratch)
+      converter.from_decimal_lines_into(text, ending, edit out, edit scratch)
     }
   }) fails tasks.StopReport { reason: :panic, .. }
 }
 
-test "so does reading lines with sizes that don't match the converter, even if they're bad" {
+test "so does reading with too small a scratch, whatever the text" {
   sim.allow_panics(1)
-  (misuse, converter) = (each(Misuse.all), Converter.new(100))
-  digits = room_for_digits(100) + Int(misuse is :long_input)
-  text = each("", "x") + "0\n".repeat(digits)
+  (text, is_in_lines) = (each("12", "", "12x", "184467440737095516160"), each(true, false))
+  converter = Converter.new(1)
+  bytes = each(0, converter.scratch_bytes() - 1)
   expect tasks.isolated(() => {
-    var scratch = Scratch.new(converter.scratch_bytes() - Int(misuse is :short_scratch))
-    var out = operand(:zeros, room_for_words(digits) - Int(misuse is :short_output))
-    converter.from_decimal_lines_into(text, "\n", edit out, edit scratch)
+    var out = [full; 2], scratch = Scratch.new(bytes)
+    if is_in_lines {
+      converter.from_decimal_lines_into(text, "\n", edit out, edit scratch)
+    } else {
+      converter.from_decimal_into(text, edit out, edit scratch)
+    }
   }) fails tasks.StopReport { reason: :panic, .. }
 }
 
@@ -609,6 +607,32 @@ test "so is a bad text in lines" {
     "\n",
   ) fails :not_digit(0)
   expect converter.reading("\n".repeat(1000), 0, "\n") fails :empty
+}
+
+test "a number is too long if the converter or the output has no room for its digits" {
+  converter = Converter.new(1)
+  expect converter.reading("184467440737095516160", 2) fails :too_long
+  expect converter.reading("000000000000000000001", 2) fails :too_long
+  expect converter.reading("18446744073709551616", 2) == [0, 1]
+  expect converter.reading("18446744073709551615", 1) fails :too_long
+  expect converter.reading("1234567890123456789", 1) == [1_234_567_890_123_456_789]
+  expect from_decimal("184467440737095516160") == [0, 10]
+}
+
+test "the bytes that are skipped don't make lines too long" {
+  (converter, padded) = (Converter.new(1), "1844674407\n3709551616" + "\n".repeat(1000))
+  expect converter.reading("1844674407\n37095516160\n", 2, "\n") fails :too_long
+  expect converter.reading(padded, 2, "\n") == [0, 1]
+  expect converter.reading(padded, 1, "\n") fails :too_long
+}
+
+test "one zero too many, or one word too few, makes a text too long" {
+  (converter, most) = (Converter.new(100), room_for_digits(100))
+  (zero, ending) = each(("0", none), ("0\n", some("\n")))
+  expect converter.reading(zero.repeat(most), 101, ending) == operand(:zeros, 101)
+  expect converter.reading(zero.repeat(most + 1), 101, ending) fails :too_long
+  expect converter.reading(zero.repeat(most), 100, ending) fails :too_long
+  expect converter.reading("x" + zero.repeat(most + 1), 100, ending) fails :not_digit(0)
 }
 
 type FewWords = Int where 0 <= it <= 100
