@@ -215,6 +215,7 @@ Floats, on a model in whole numbers and not on the code itself:
 - That each room without lines is enough and at most one too many, at every size up to 300 and at some of the hardest sizes above that.
 - That `Converter.new` and the simple way allocate no more than was announced, with or without lines. It's counted and measured as for products.
 - The speed of conversions. test/decimal.sh times short numbers under a long converter, and slow/decimal.sh fails if a long one takes over 30 products' time to write, or 15 to read. slow/lines.sh, which the gate doesn't run either, fails if lines of 100 take over half as long again.
+- That the examples on this page run, and build without a warning in a project of their own. That's test/readme.sh.
 
 A caller's sizes are checked at run time, and so are the indexes inside cutting, the transforms and recombining that aren't proved. So is that a conversion's answer fits in its room.
 

@@ -74,11 +74,16 @@ pub fn from_decimal(text: [u8]) -> List<u64> fails BadText {
 // Returns what `from_decimal` would if each byte of `ending` were taken out of the text, wherever
 // it stands. A bad byte's position counts those too. It makes no copy of the text.
 pub fn from_decimal_lines(text: [u8], ending: [u8]) -> List<u64> fails BadText {
-  require is_line_ending(ending), lines.count_digits(text) <= room_for_digits(max_factor_words)
+  require is_line_ending(ending)
 
   claim succeeds == is_number_in_lines(text, ending)
   claim (fails :empty) == is_all_skipped(text, ending)
   claim if fails :not_digit(at) { is_first_bad_byte_in_lines(text, ending, at) }
+
+  // As a `require`, this loop would give each caller a warning.
+  if lines.count_digits(text) > room_for_digits(max_factor_words) {
+    panic("the text has no more digits than the longest number")
+  }
 
   number = lines.significant_lines(text, ending)
   tiles = levels.tiles_for(decimal.groups_in_digits(lines.count_digits(number)))
