@@ -23,7 +23,7 @@ None.
 - Scratch is the heap that a product or a conversion uses besides its input, its result and what a converter keeps. It doesn't count the stack, or what the runtime needs for its threads.
 - Both `multiply_into`s keep to the caller's thread, because they promise never to allocate, and a parallel loop can't promise that. `multiply`, `Factor.new` and `factor.multiply` use several threads on long operands.
 - The planner takes four primes, unless a factor is too long for them, which takes terabytes.
-- A plan from `Plan.new` may use as little as half of its shape's length, and announces only that.
+- A plan from `Plan.new` may use as little as half of its shape's length, and announces only that. Its `slice_words()` is the longest slice that it really takes, which may be shorter than the same shape would allow as a shape of your own.
 - A plan goes by the operands' sizes in words, and zeros on top count.
 - A plan that uses the schoolbook method has no shape, and announces no scratch.
 - `Plan.for_keeping` leaves room for long operands even if it expects only short ones. So a factor of more than about 50 words is always transformed, which takes several times its own memory.

@@ -36,6 +36,7 @@ fn main() {
 | `Plan.for_keeping(factor_words, other_words)` | The same, for a factor that will be kept. It's tuned for operands of `other_words`, and has room for longer ones. |
 | `Plan.with_shape(factor_words, shape)` | Takes your own `Shape { piece_bits, primes, log_length }`, or fails with `:primes_too_small` or `:transform_too_short`. |
 | `plan.scratch_bytes()`, `plan.shape()` | Say what the plan needs, and what it chose. |
+| `plan.slice_words()` | Says the most words that one slice takes under the shape that the plan reports. It's none if the plan has no shape. |
 | `plan.multiply_into(a, b, edit out, edit scratch)` | Multiplies on one thread, without allocating, by a method that suits the operands. The shorter operand may have up to `plan.factor_words`, and the longer any size. |
 | `Factor.new(words, plan)` | Transforms a number and keeps it, in half of `plan.scratch_bytes()` besides its words. |
 | `factor.multiply(b)`, `factor.multiply_into(b, edit out, edit scratch)` | Multiply it by a number of any size. They need the other half, which is `factor.scratch_bytes()`. Only the first uses threads. |
@@ -44,7 +45,22 @@ fn main() {
 
 Don't size a scratch by the largest product and then make a plan for each, since **a smaller product's own plan may announce more.** 133 by 100,000 words announces 983,040 bytes, and 400 by 300,000 only 524,288.
 
-Under `Plan.with_shape`, `plan.multiply_into` always runs your shape. So each product costs at least half of that transform, however short the operands are. Leave room beside the factor too, since each slice that fits there costs a whole transform.
+Under `Plan.with_shape`, `plan.multiply_into` always runs your shape. So each product costs at least half of that transform, however short the operands are.
+
+**Leave room beside the factor too, or a product can take minutes,** since each slice that fits there costs a whole transform. The shape below is accepted for a factor of 81,920 words, but its slices are one word long. Multiplying by 100,000 words under it takes over a minute, where the planner takes 2 ms. The planner's slices are at least a tenth as long as the factor, so check yours against that:
+
+```stet
+import local/hugemul { Plan, Shape }
+
+fn main() {
+  for log_length in [16, 17] {
+    plan = Plan.with_shape(81_920, Shape { piece_bits: 80, primes: 4, log_length })
+    if plan.slice_words() is some(words) and 10 * words < plan.factor_words {
+      Console.print("2^{log_length} columns will be slow, in slices of {words}")  // Only 2^16.
+    }
+  }
+}
+```
 
 A shape of your own has a transform of 2^log_length columns. A number of n words has ⌈64n / piece_bits⌉ pieces, and a slice is the most whole words whose pieces, with the factor's, come to at most one more than the columns. An empty factor counts as one piece. If not even one word fits, the shape fails with `:transform_too_short`. Otherwise let *terms* be the pieces of the factor or of a slice, whichever are fewer. The shape is accepted if 2 × piece_bits + ⌈log₂ terms⌉ is at most the bits below, and fails with `:primes_too_small` if not. A plan uses exactly the primes that `shape()` reports.
 
@@ -166,7 +182,7 @@ Plans:
 - No plan exists, whether the planner's or yours, unless the product of its shape's primes exceeds the largest possible column sum. So no column of any operands is changed by taking it modulo that product.
 - No plan exists unless its transform has a place for every column of the factor times a slice.
 - Every product, on one thread or several, has those two guarantees for the operands and the shortened transform that it really uses. Cutting and recombining are given the plan's width of piece, recombining is given its count of primes, and a transform is given only whole blocks.
-- `Plan.with_shape` accepts and refuses shapes exactly by the rule that's given with the table of bits above, and names the right reason. The table has the most whole bits that fit in 0.7 of the primes' product, as recombining is designed to take that much. The plan announces scratch for the shape's primes and no others.
+- `Plan.with_shape` accepts and refuses shapes exactly by the rule that's given with the table of bits above, and names the right reason. The table has the most whole bits that fit in 0.7 of the primes' product, as recombining is designed to take that much. The plan announces scratch for the shape's primes and no others, and its `slice_words()` is that rule's slice.
 - `Plan.new` and `Plan.for_keeping` find a transform whenever the factor has at least 1,024 words, where `Plan.new`'s factor is the shorter operand. Their transforms always have room for a slice that's a tenth as long as the factor. That's about the plan: a kept factor may still use the schoolbook method, and no time is proved.
 - Under a plan from `Plan.new` or `Plan.for_keeping`, `plan.multiply_into` runs the method that `Plan.new` would pick for the operands that it's given, if that announces no more scratch. Otherwise, and always under `Plan.with_shape`, it runs the plan's own. Either way, the primes and the transform are large enough.
 - If both operands are short enough to be the factor, `plan.multiply_into` slices the shorter one.

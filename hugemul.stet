@@ -8,7 +8,7 @@ pub module
 part converting
 
 import ./core/decimal { are_digits, is_first_bad_byte, is_number }
-import ./core/layout { Layout, has_room, is_within_allowance }
+import ./core/layout { Layout, has_room, is_within_allowance, longest_slice }
 import ./core/levels { Groups, Tiles }
 import ./core/limbs { Radix }
 import ./core/lines { are_lines, is_all_skipped, is_first_bad_byte_in_lines, is_number_in_lines }
@@ -88,6 +88,8 @@ pub fn Plan.with_shape(factor_words: FactorWords, shape: Shape) -> Plan fails Re
     result.factor_words == factor_words and result.shape() == shape and result.origin is :with_shape
   }
 
+  claim if succeeds { result.slice_words() == longest_slice(shape, factor_words) }
+
   // It announces two transforms of 8-byte floats for each of the shape's primes, and no others.
   claim if succeeds {
     result.scratch_bytes() == 2 * 8 * shape.primes * (1 << shape.log_length)
@@ -98,6 +100,14 @@ pub fn Plan.with_shape(factor_words: FactorWords, shape: Shape) -> Plan fails Re
 
 // Returns none if the plan is to use the schoolbook method.
 pub fn Plan.shape(self) -> Shape? { @layout?.shape }
+
+// Returns the most words of the other operand that one slice takes under the plan's shape, or none
+// if it has no shape. Each slice costs a whole transform, so short ones are slow.
+pub fn Plan.slice_words(self) -> Size? {
+  claim (result is none) == (@shape() is none)
+
+  @layout?.slice_words
+}
 
 // Returns how much scratch `multiply_into` needs. It doesn't depend on the longer operand's size. A
 // Factor keeps half of this for good, and needs only the other half as scratch.

@@ -81,6 +81,34 @@ test "a shape is refused if its own primes can't hold its columns" {
   expect shaped(2, 171, 7, 6) fails :primes_too_small
 }
 
+test "a shape's slices are as long as the factor leaves room for" {
+  expect shaped(81_920, 80, 4, 16).slice_words() == 1
+  expect shaped(80_920, 80, 4, 16).slice_words() == 1001
+  expect shaped(40_000, 80, 4, 16).slice_words() == 41_921
+  expect shaped(81_921, 80, 4, 16) fails :transform_too_short
+}
+
+test "a plan with no shape has no slices" {
+  expect each(Plan.new(1, 1), Plan.for_keeping(1, 1)).slice_words() is none
+}
+
+test "an operand is taken in one slice if it has a plan's slice_words, and in two if it has more" {
+  plan = each(
+    Plan.new(1000, 1000),
+    Plan.new(300, 50_000),
+    Plan.for_keeping(900, 100),
+    shaped(20, 64, 3, 6),
+  )
+  chosen = plan.layout else panic("the plan has a shape")
+  most = plan.slice_words() else panic("the plan has slices")
+  for extra in 0..=1 {
+    other = operand(:zeros, most + extra)
+    var product = copy other, count = 0
+    slices.each_slice(0, other, chosen, edit product, (_, _, edit _) => { count += 1 })
+    expect count == 1 + extra
+  }
+}
+
 test "narrower pieces or another prime make room for the same factor" {
   (piece_bits, primes, bytes) = each((60, 3, 6_291_456), (64, 4, 8_388_608))
   plan = shaped(52_000, piece_bits, primes, 17)
