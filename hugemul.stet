@@ -194,10 +194,12 @@ pub fn Factor.scratch_bytes(self) -> Size { @plan.operand_rows() * row_bytes }
 // allocates at most `scratch_bytes()`.
 pub fn Factor.multiply(self, other: [u64]) -> List<u64> {
   claim result.size == @words.size + other.size
-  claim if @layout_for(other) is none { value(result) == value(@words) * value(other) }
+  claim if @method_for(other) is :schoolbook { value(result) == value(@words) * value(other) }
 
-  chosen = @layout_for(other) else return schoolbook.product_of(@words, other)
-  threaded.multiply_kept(@spectra, @words.size, other, chosen)
+  match @method_for(other) {
+    :schoolbook => schoolbook.product_of(@words, other)
+    :spectra(chosen) => threaded.multiply_kept(@spectra, @words.size, other, chosen)
+  }
 }
 
 // Sets `product` to the factor times `other`, on this thread and without allocating.
@@ -206,19 +208,28 @@ pub fn Factor.multiply_into(self, other: [u64], edit product: [u64], edit scratc
 
   claim never allocates
   claim scratch.bytes() == (old scratch).bytes()
-  claim if @layout_for(other) is none { value(product) == value(@words) * value(other) }
+  claim if @method_for(other) is :schoolbook { value(product) == value(@words) * value(other) }
 
-  if @layout_for(other) is some(chosen) {
-    slices.multiply_kept(@spectra, @words.size, other, chosen, edit product, edit scratch.rows)
-  } else {
-    schoolbook.multiply(@words, other, edit product)
+  match @method_for(other) {
+    :schoolbook => schoolbook.multiply(@words, other, edit product)
+    :spectra(chosen) =>
+      slices.multiply_kept(@spectra, @words.size, other, chosen, edit product, edit scratch.rows)
   }
 }
 
-// Returns none if the schoolbook method is faster.
-fn Factor.layout_for(self, other: [u64]) -> Layout? {
-  chosen = try @plan.layout
-  if planner.beats_schoolbook(chosen, @words.size, other.size) { chosen } else { none }
+// How a kept factor works out one product.
+type KeptMethod = schoolbook | spectra(Layout)
+
+fn Factor.method_for(self, other: [u64]) -> KeptMethod {
+  @plan.kept_method(@words.size, other.size)
+}
+
+// Returns the method that's likely to be fastest for a factor that was kept under this plan.
+fn Plan.kept_method(self, factor_size: FactorWords, other_size: Size) -> KeptMethod {
+  require factor_size <= @factor_words
+
+  kept = @layout else return :schoolbook
+  if planner.beats_schoolbook(kept, factor_size, other_size) { :spectra(kept) } else { :schoolbook }
 }
 
 // Working memory, which can be used again with any plan or converter that needs no more.

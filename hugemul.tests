@@ -1,4 +1,5 @@
 import cores
+import random
 import sim
 import tasks
 import ./plain { Pattern, operand }
@@ -272,12 +273,12 @@ test "a factor that was kept for short operands multiplies a long one too" {
 
 test "a factor that's far shorter than was planned uses the schoolbook method" {
   factor = Factor.new(operand(:noise, 1), Plan.for_keeping(50_000, 50_000))
-  expect factor.layout_for(operand(:noise, each(100, 100_000))) is none
+  expect factor.method_for(operand(:noise, each(100, 100_000))) is :schoolbook
 }
 
 test "a factor with a small transform uses it on a long operand" {
   factor = Factor.new(operand(:noise, 100), Plan.new(100, 100))
-  expect factor.layout_for(operand(:noise, 100_000)) is not none
+  expect factor.method_for(operand(:noise, 100_000)) is :spectra(_)
 }
 
 // Counts the steps on rows that the slices' transforms take. Each is about as slow as one of the
@@ -301,13 +302,57 @@ test "a kept factor never picks a method that's many times the work of the other
   for size in [1, 10, 100, 1000, 10_000, 100_000] {
     by_schoolbook = factor.words.size * size
     by_transform = transform_steps(chosen, factor.words.size, size)
-    picked = if factor.layout_for(List.filled(size, full)) is none {
+    picked = if factor.method_for(List.filled(size, full)) is :schoolbook {
       by_schoolbook
     } else {
       by_transform
     }
 
     expect picked <= 4 * min(by_schoolbook, by_transform)
+  }
+}
+
+// A fresh product transforms its shorter operand too, which is half as many steps as a slice.
+fn fresh_steps(a_size: Size, b_size: Size) -> Int {
+  (short, long) = (min(a_size, b_size), max(a_size, b_size))
+  chosen = Plan.new(short, long).layout else return short * long
+  transform_steps(chosen, short, long) + transform_steps(chosen, short, chosen.slice_words) / 2
+}
+
+fn kept_steps(plan: Plan, factor_size: Size, other_size: Size) -> Int {
+  match plan.kept_method(factor_size, other_size) {
+    :schoolbook => factor_size * other_size
+    :spectra(chosen) => transform_steps(chosen, factor_size, other_size)
+  }
+}
+
+// Returns a size of up to `most`, with each count of bits as likely as the others.
+fn any_size(most: Size, edit rng: random.Rng) -> Size {
+  rng.below((most >> rng.below(most.bit_width() + 1)) + 1)
+}
+
+test "a kept factor does at most twice the work of a fresh product that fits in its scratch" (
+  is_kept: Bool,
+  seed: Int,
+) {
+  var rng = random.new(seed)
+  for _ in 0..100 {
+    planned = (any_size(1 << 30, edit rng), any_size(1 << 30, edit rng))
+    plan = if is_kept {
+      Plan.for_keeping(planned.0, planned.1)
+    } else {
+      Plan.new(planned.0, planned.1)
+    }
+
+    for factor_size in [plan.factor_words, any_size(plan.factor_words, edit rng)] {
+      for other_size in [planned.1, any_size(1 << 30, edit rng)] {
+        if 2 * Plan.new(factor_size, other_size).scratch_bytes() > plan.scratch_bytes() { continue }
+
+        // A step takes about a nanosecond.
+        expect kept_steps(plan, factor_size, other_size)
+          <= 2 * fresh_steps(factor_size, other_size) + 2000
+      }
+    }
   }
 }
 
