@@ -8,7 +8,7 @@ None.
 2. A plan is never accepted unless the primes that it reports can hold the largest possible column sum, and it uses no others.
 3. A plan is never accepted if the top of a product could wrap around onto its bottom.
 4. A product never uses more scratch memory than I was told beforehand.
-5. A factor that I keep gives the same products as a fresh one, however often I use it, and whatever I multiply it by.
+5. A factor that I keep gives the same products as a fresh one, within the scratch that it announced, however often I use it, and whatever I multiply it by.
 6. What was left in my scratch or my output by earlier work never changes an answer.
 7. Under one plan, operands of every size that it allows get the schoolbook product, word for word, within the scratch that it announced.
 8. Every decimal digit is exact, and what's written reads back as the same number.
@@ -28,6 +28,7 @@ None.
 - A plan that uses the schoolbook method has no shape, and announces no scratch.
 - `Plan.for_keeping` leaves room for long operands even if it expects only short ones. So a factor of more than about 50 words is always transformed, which takes several times its own memory.
 - A kept factor uses the schoolbook method if it or the other operand is so short that it's faster, whatever its plan's shape.
+- A kept factor chooses between its transform and a fresh product by the planner's estimates of their times, and chooses the same on one thread as on several.
 - If `plan.multiply_into` runs the plan's own shape and both operands fit in `plan.factor_words`, it transforms the longer one whole, and slices the shorter.
 - `Scratch.new` rounds a size down to a multiple of 64 bytes. Every announced size is one already.
 - An ending with a digit in it isn't allowed, in writing too, so that what's written reads back.

@@ -43,9 +43,11 @@ fn main() {
 
 **For a job of many sizes, make one plan and one scratch,** for the product whose shorter operand is longest. Under a plan from `Plan.new` or `Plan.for_keeping`, `plan.multiply_into` runs what `Plan.new` would pick for the operands that it's given, if that announces no more scratch. Otherwise it runs the shape that the plan reports. It never uses more than the plan announced, even if it's handed more.
 
+**One plan serves kept factors of many sizes too.** Under a plan from `Plan.new` or `Plan.for_keeping`, a factor multiplies as if it hadn't been kept wherever that's faster, if the operands' own plan announces no more than `factor.scratch_bytes()`. On such operands it takes at most about twice as long as a fresh product, plus a microsecond or two. It still keeps all of its plan's transform, however short it is.
+
 Don't size a scratch by the largest product and then make a plan for each, since **a smaller product's own plan may announce more.** 133 by 100,000 words announces 983,040 bytes, and 400 by 300,000 only 524,288.
 
-Under `Plan.with_shape`, `plan.multiply_into` always runs your shape. So each product costs at least half of that transform, however short the operands are.
+Under `Plan.with_shape`, `plan.multiply_into` always runs your shape. So each product costs at least half of that transform, however short the operands are. A kept factor runs your shape or the schoolbook method.
 
 **Leave room beside the factor too, or a product can take minutes,** since each slice that fits there costs a whole transform. The shape below is accepted for a factor of 81,920 words, but its slices are one word long. Multiplying by 100,000 words under it takes over a minute, where the planner takes 2 ms. The planner's slices are at least a tenth as long as the factor, so check yours against that:
 
@@ -183,8 +185,9 @@ Plans:
 - No plan exists unless its transform has a place for every column of the factor times a slice.
 - Every product, on one thread or several, has those two guarantees for the operands and the shortened transform that it really uses. Cutting and recombining are given the plan's width of piece, recombining is given its count of primes, and a transform is given only whole blocks.
 - `Plan.with_shape` accepts and refuses shapes exactly by the rule that's given with the table of bits above, and names the right reason. The table has the most whole bits that fit in 0.7 of the primes' product, as recombining is designed to take that much. The plan announces scratch for the shape's primes and no others, and its `slice_words()` is that rule's slice.
-- `Plan.new` and `Plan.for_keeping` find a transform whenever the factor has at least 1,024 words, where `Plan.new`'s factor is the shorter operand. Their transforms always have room for a slice that's a tenth as long as the factor. That's about the plan: a kept factor may still use the schoolbook method, and no time is proved.
+- `Plan.new` and `Plan.for_keeping` find a transform whenever the factor has at least 1,024 words, where `Plan.new`'s factor is the shorter operand. Their transforms always have room for a slice that's a tenth as long as the factor. That's about the plan: a kept factor may still use the schoolbook method or a fresh product, and no time is proved.
 - Under a plan from `Plan.new` or `Plan.for_keeping`, `plan.multiply_into` runs the method that `Plan.new` would pick for the operands that it's given, if that announces no more scratch. Otherwise, and always under `Plan.with_shape`, it runs the plan's own. Either way, the primes and the transform are large enough.
+- A kept factor only chooses a fresh product if the operands' own plan announces no more scratch than it does, and never under `Plan.with_shape`.
 - If both operands are short enough to be the factor, `plan.multiply_into` slices the shorter one.
 
 Products:
@@ -222,7 +225,8 @@ Floats, on a model in whole numbers and not on the code itself:
 - That the floats follow their model, and that each stage keeps within the next one's bounds. The tests use inputs that are built to be the worst, as well as noise.
 - That the primes are primes, and that the planner finds a transform from 200 words.
 - That choosing a method takes little time. test/one_plan.sh times 100,000! and other short products under one long plan.
-- That `multiply` and kept factors use the transform that was planned, and that a kept factor never picks a method that's many times the work of the other.
+- That `multiply` and kept factors use the transform that was chosen, and that under a shape of your own, a kept factor never picks a method that's many times the work of the other.
+- That a kept factor takes at most about twice as long as a fresh product that fits in its scratch. Its work is counted for drawn plans and sizes of up to 2^30 words, and test/kept.sh times a few, on one thread and on several.
 - That a kept factor, or a scratch that was used before, gives the same products.
 - That `multiply`, `Factor.new` and `factor.multiply` allocate their result and no more than was announced. That's counted to the byte on one thread, under generated shapes and for long products. On real threads the process's peak is measured, with 16 MiB allowed for the runtime.
 - **That a conversion is right,** and that a converter agrees with the simple way, whatever was in its scratch or its output. Numbers of up to 1,300 words are compared digit for digit with a plain version, and each power of ten is tried up to 2,899 zeros. The built program checks longer ones by their remainders and reads them back, at both vector widths: at each change of method up to 3 million digits, and at 41 million. slow/decimal.sh, which the gate doesn't run, goes up to a billion at one width.
@@ -244,4 +248,4 @@ hugemul.stet is the interface, with converting.stet for decimal digits. In core/
 
 A conversion never divides long numbers. It works in the radix of its output, in `limbs` of 15 digits or 48 bits, which are floats so that a scratch can hold them. `levels` makes short runs of them from the input, and has `joining` put those together in pairs by the same transforms as a product's. `decimal` checks a text, and moves digits and words in and out. `lines` breaks written digits up in place, and finds each run's digits in a text that has lines.
 
-core/proofs/ has the lemmas and the floats' model, and `words` says what a list of words is worth. checks/ has the programs that test/shapes.sh, test/memory.sh, test/one_plan.sh and test/decimal.sh build.
+core/proofs/ has the lemmas and the floats' model, and `words` says what a list of words is worth. checks/ has the programs that test/shapes.sh, test/memory.sh, test/one_plan.sh, test/kept.sh and test/decimal.sh build.

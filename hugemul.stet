@@ -199,6 +199,7 @@ pub fn Factor.multiply(self, other: [u64]) -> List<u64> {
   match @method_for(other) {
     :schoolbook => schoolbook.product_of(@words, other)
     :spectra(chosen) => threaded.multiply_kept(@spectra, @words.size, other, chosen)
+    :fresh => multiply(@words, other)
   }
 }
 
@@ -214,11 +215,13 @@ pub fn Factor.multiply_into(self, other: [u64], edit product: [u64], edit scratc
     :schoolbook => schoolbook.multiply(@words, other, edit product)
     :spectra(chosen) =>
       slices.multiply_kept(@spectra, @words.size, other, chosen, edit product, edit scratch.rows)
+    :fresh =>
+      Plan.new(@words.size, other.size).multiply_into(@words, other, edit product, edit scratch)
   }
 }
 
-// How a kept factor works out one product.
-type KeptMethod = schoolbook | spectra(Layout)
+// How a kept factor works out one product. With `fresh`, it's as if it hadn't been kept.
+type KeptMethod = schoolbook | spectra(Layout) | fresh
 
 fn Factor.method_for(self, other: [u64]) -> KeptMethod {
   @plan.kept_method(@words.size, other.size)
@@ -228,7 +231,18 @@ fn Factor.method_for(self, other: [u64]) -> KeptMethod {
 fn Plan.kept_method(self, factor_size: FactorWords, other_size: Size) -> KeptMethod {
   require factor_size <= @factor_words
 
+  claim if result is :fresh {
+    @origin is not :with_shape
+      and 2 * Plan.new(factor_size, other_size).scratch_bytes() <= @scratch_bytes()
+  }
+
   kept = @layout else return :schoolbook
+  if @origin is not :with_shape
+      and planner.faster_than_kept(kept, factor_size, other_size) is some(fresh) {
+    // A Factor announces room for one operand, and a fresh product needs room for two.
+    if 2 * fresh.operand_rows() <= kept.operand_rows() { return :fresh }
+  }
+
   if planner.beats_schoolbook(kept, factor_size, other_size) { :spectra(kept) } else { :schoolbook }
 }
 

@@ -323,6 +323,7 @@ fn kept_steps(plan: Plan, factor_size: Size, other_size: Size) -> Int {
   match plan.kept_method(factor_size, other_size) {
     :schoolbook => factor_size * other_size
     :spectra(chosen) => transform_steps(chosen, factor_size, other_size)
+    :fresh => fresh_steps(factor_size, other_size)
   }
 }
 
@@ -356,9 +357,60 @@ test "a kept factor does at most twice the work of a fresh product that fits in 
   }
 }
 
+// Starts with rubbish in the output and in the scratch, which is just the size that was announced.
+fn by_factor(factor: Factor, other: [u64]) -> List<u64> {
+  var product = operand(:noise, factor.words.size + other.size)
+  var scratch = Scratch.new(factor.scratch_bytes())
+  scratch.rows.fill(Row.filled(F64.nan()))
+  expect sim.bytes_allocated(() => factor.multiply_into(other, edit product, edit scratch)) == 0
+  product
+}
+
+test "a factor that's far shorter than its plan announces the same, and is exact" {
+  factor = Factor.new(operand(:ones, 5000), Plan.for_keeping(52_000, 5_200_000))
+  expect factor.scratch_bytes() == 33_554_432
+
+  other = operand(:ones, 30_000)
+  expected = [u64(1)] + operand(:zeros, 4999) + other[..25_000] + [full - 1] + other[..4999]
+  expect factor.multiply(other) == expected
+  expect by_factor(factor, other) == expected
+}
+
+test "a kept factor leaves its spectra aside on short operands, and not at its plan's sizes" {
+  plan = Plan.for_keeping(52_000, 5_200_000)
+  (factor_size, other_size) = each((5000, 30_000), (5000, 1000), (52_000, 100), (71, 71))
+  expect plan.kept_method(factor_size, other_size) is :fresh
+  expect plan.kept_method(52_000, 5_200_000) is :spectra(_)
+
+  own_shape = Plan.with_shape(52_000, plan.shape() else panic("the plan has a shape"))
+  expect own_shape.kept_method(factor_size, other_size) is not :fresh
+}
+
+test "a kept factor of any size is exact, within the scratch that it announced" (
+  planned: (Words, Words),
+  is_kept: Bool,
+  patterns: (Pattern, Pattern),
+  seed: Int,
+) {
+  var rng = random.new(seed)
+  (most, expected) = (5 * planned.0, 20 * planned.1)
+  plan = if is_kept { Plan.for_keeping(most, expected) } else { Plan.new(most, expected) }
+  words = operand(patterns.0, rng.below(plan.factor_words + 1), seed: 1)
+  factor = Factor.new(words, plan)
+  for other in [
+    operand(patterns.1, any_size(1000, edit rng), seed: 2),
+    operand(patterns.1, rng.below(1000), seed: 3),
+    words,
+  ] {
+    product = multiply(words, other)
+    expect by_factor(factor, other) == product and factor.multiply(other) == product
+    expect scratch_taken(words, other, () => factor.multiply(other)) <= factor.scratch_bytes()
+  }
+}
+
 test "several threads use one kept factor at the same time" {
   words = operand(:noise, 300)
-  factor = Factor.new(words, Plan.for_keeping(300, 300))
+  factor = Factor.new(words, Plan.for_keeping(300, each(300, 30_000)))
   others = List.filled_by(8, seed => operand(:noise, 100 * seed, seed))
   products = cores.map(others, other => factor.multiply(other))
   expect products == others.map(other => plain.product(words, other))

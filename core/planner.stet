@@ -84,6 +84,21 @@ pub fn beats_schoolbook(chosen: Layout, factor_size: Size, other_words: Size) ->
   slices_time(chosen, factor_size, other_words) < schoolbook_time(factor_size, other_words)
 }
 
+// Returns the layout of a fresh product, if it's faster than using a kept factor's spectra. It can
+// be, as those cost at least half of their transform however short the operands are.
+pub fn faster_than_kept(kept: Layout, factor_size: FactorWords, other_words: Size) -> Layout? {
+  require factor_size <= kept.factor_words
+
+  if schoolbook_time(factor_size, other_words) <= least_transform_time { return none }
+  kept_time = slices_time(kept, factor_size, other_words) + waits_time(kept, other_words)
+  if kept_time <= least_replanned_time { return none }
+
+  (short, long) = (min(factor_size, other_words), max(factor_size, other_words))
+  fresh = try choose(short, long, :once)
+  fresh_time = slices_time(fresh, short, long) + waits_time(fresh, long) + factor_time(fresh)
+  if fresh_time < kept_time { fresh } else { none }
+}
+
 // Wider pieces are fewer, so they cost less, unless they're too wide for the quick code.
 fn widest_shape(factor_words: FactorWords, count: PrimeCount, log_length: LogLength) -> Shape {
   claim result.primes == count and result.log_length == log_length
@@ -114,6 +129,10 @@ fn widest_shape(factor_words: FactorWords, count: PrimeCount, log_length: LogLen
 
 // Below this, even planning a transform isn't worth the time.
 const least_transform_time = 2000.0
+
+// A kept factor that takes less than this doesn't stop to plan a fresh transform, since none takes
+// much less than half of it.
+const least_replanned_time = 6000.0
 
 // Threads wait for each other twice for each further slice. This is their time added together.
 const waiting_time = 20_000.0
