@@ -140,7 +140,7 @@ fn main() {
 
 A width is 1 or more. An ending is ASCII, isn't empty, and **has no digits,** since reading would drop them from the number too. A call panics if it's given any other width or ending.
 
-These use the same threads and memory as the calls without lines. A converter's refuse a text in the same order, and panic on the same mistakes. In reading, only a text's digits count against a converter's limit and the room for its words. So `room_for_words` of its count of digits is enough, and of its size in bytes is too.
+These use the same threads and memory as the calls without lines. A converter refuses a text in the same order, and panics on the same mistakes. In reading, only a text's digits count against a converter's limit and the room for its words. So `room_for_words` of its count of digits is enough, and of its size in bytes is too.
 
 demo/main.stet shows all of this on a power of 3. Build it with `stet build demo/main.stet -o tmp/demo`, and run `tmp/demo`.
 

@@ -210,6 +210,7 @@ pub fn Factor.multiply_into(self, other: [u64], edit product: [u64], edit scratc
   claim never allocates
   claim scratch.bytes() == (old scratch).bytes()
   claim if @method_for(other) is :schoolbook { value(product) == value(@words) * value(other) }
+  claim before Plan.multiply_into(own, _, _, _, _) { own.scratch_bytes() <= @scratch_bytes() }
 
   match @method_for(other) {
     :schoolbook => schoolbook.multiply(@words, other, edit product)
