@@ -36,4 +36,4 @@ None.
 - The room for no digits is no words, so an empty text is refused as empty whatever the output's size.
 - A converter's call needs all of the scratch that it announced, however short the input is.
 - Making a long converter uses several threads, as making a Factor does. Its calls don't.
-- A width or an ending that isn't allowed is the caller's mistake, and panics, as a wrong size does. Neither has an upper limit, though asking for a room that doesn't fit in an Int panics.
+- A width or an ending that isn't allowed is the caller's mistake, and panics, as a wrong size in writing does. Neither has an upper limit, though asking for a room that doesn't fit in an Int panics.
