@@ -80,6 +80,11 @@ test "a text that isn't a number is refused" {
   expect parsed(List.filled(1_000_000, u8('7')) + [u8(255)]) fails :not_digit(1_000_000)
 }
 
+test "an empty text, and one that's too long, are refused in plain words" {
+  expect "{BadText.empty}" == "the text is empty"
+  expect "{TooLong.too_long}" == "the text has too many digits for the converter or its output"
+}
+
 test "any words are written as on paper, and read back" (words: List<u64>) {
   expect written(words) == plain.decimal(words)
   expect parsed(plain.decimal(words)) == trimmed(words)
@@ -165,6 +170,15 @@ test "a converter for one word reads twenty nines, and fills a longer output" {
   expect words == [7_766_279_631_452_241_919, 5, 0, 0]
 }
 
+test "a converter for no words writes zero, and reads one digit" {
+  converter = Converter.new(0)
+  expect Converter.kept_bytes_for(0) == 0 and converter.scratch_bytes() == 512
+  expect room_for_digits(0) == 1 and written([]) == "0"
+  expect converter.reading("7", 1) == [7] and converter.reading("0", 1) == [0]
+  expect converter.reading(each("00", "10"), 1) fails :too_long
+  expect converter.reading("0", 0) fails :too_long
+}
+
 test "52,000 words with every bit set take all of their room" {
   expect written(operand(:ones, 52_000)).size == 1_001_828
 }
@@ -201,6 +215,26 @@ test "a long converter writes 100,000! in a scratch that a product has used" {
   }) == 0
 
   expect word == [full, 0]
+}
+
+test "a scratch that a converter has written in serves a plan, and then a kept factor" {
+  (converter, ones) = (Converter.new(52_000), operand(:ones, 52_000))
+  expect converter.scratch_bytes() == 3_701_248
+
+  (a, b) = (ones[..1000], ones[..2000])
+  var scratch = Scratch.new(converter.scratch_bytes())
+  var digits = List.filled(room_for_digits(ones.size), u8(0))
+  for is_kept in [false, true] {
+    expect converter.to_decimal_into(ones, edit digits, edit scratch) == digits.size
+    var product = operand(:noise, 3000)
+    if is_kept {
+      Factor.new(a, Plan.for_keeping(1000, 2000)).multiply_into(b, edit product, edit scratch)
+    } else {
+      Plan.new(1000, 2000).multiply_into(a, b, edit product, edit scratch)
+    }
+
+    expect product == plain.product_of_ones(1000, 2000)
+  }
 }
 
 type Number { pattern: Pattern, size: Words }
@@ -383,6 +417,15 @@ test "each small room for lines is just what the largest number needs" {
   (size, width, ending) = (each(0..=12), each(1, 2, 19, 20, 21, 39, 1000), each(Ending.all))
   expect room_for_lines(size, width, ending.text)
     == plain.in_lines(plain.decimal(operand(:ones, size)), width, ending.text).size
+}
+
+test "asking for a room for lines that doesn't fit in an Int panics" {
+  sim.allow_panics(1)
+  expect room_for_lines(1 << 56, 1, " ".repeat(5)) == 8_329_534_932_785_035_704
+  expect tasks.isolated(() => room_for_lines(1 << 56, 1, " ".repeat(6))) fails tasks.StopReport {
+    reason: :panic,
+    ..,
+  }
 }
 
 test "a converter leaves the output after its lines as it was" {

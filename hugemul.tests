@@ -82,6 +82,11 @@ test "a shape is refused if its own primes can't hold its columns" {
   expect shaped(2, 171, 7, 6) fails :primes_too_small
 }
 
+test "a transform that's too short is refused in plain words" {
+  expect "{Refusal.transform_too_short}"
+    == "the transform has no room for the factor and a word of the other operand"
+}
+
 test "a shape's slices are as long as the factor leaves room for" {
   expect shaped(81_920, 80, 4, 16).slice_words() == 1
   expect shaped(80_920, 80, 4, 16).slice_words() == 1001
@@ -188,6 +193,29 @@ test "a plan announces two transforms of floats for each prime" {
   plan = Plan.with_shape(100, Shape { piece_bits: 80, primes: 4, log_length: 8 })
   expect plan.scratch_bytes() == 2 * 4 * 256 * 8
   expect Scratch.new(plan.scratch_bytes()).bytes() == plan.scratch_bytes()
+}
+
+test "Plan.new announces only the part of its shape that it uses, and other plans all of it" {
+  shape = Shape { piece_bits: 83, primes: 4, log_length: 17 }
+  (plan, slice_words, bytes) = each(
+    (Plan.new(52_000, 52_000), 52_000, 5_242_880),
+    (Plan.with_shape(52_000, shape), 117_984, 8_388_608),
+    (Plan.for_keeping(52_000, 52_000), 117_984, 8_388_608),
+  )
+  expect plan.shape() == shape and plan.slice_words() == slice_words
+  expect plan.scratch_bytes() == bytes
+}
+
+test "the longest operands have a plan" {
+  by_one_word = Plan.new(1 << 56, 1)
+  expect by_one_word.shape() is none and by_one_word.scratch_bytes() == 0
+
+  longest = Plan.new(1 << 56, 1 << 39)
+  expect longest.shape() is not none and longest.factor_words == 1 << 39
+}
+
+test "a scratch's size is rounded down to a multiple of 64" {
+  expect Scratch.new(63).bytes() == 0 and Scratch.new(127).bytes() == 64
 }
 
 test "the planner's products, on both sides of each change of plan" {
@@ -376,6 +404,15 @@ test "a factor that's far shorter than its plan announces the same, and is exact
   expect by_factor(factor, other) == expected
 }
 
+test "a kept factor's scratch is enough even where the operands' own plan would announce more" {
+  factor = Factor.new(operand(:ones, 133), Plan.new(400, 300_000))
+  expect factor.scratch_bytes() == 262_144 < Plan.new(133, 100_000).scratch_bytes()
+
+  other = operand(:ones, 100_000)
+  expect by_factor(factor, other) == plain.product_of_ones(133, 100_000)
+  expect factor.multiply(other) == plain.product_of_ones(133, 100_000)
+}
+
 test "a kept factor leaves its spectra aside on short operands, and not at its plan's sizes" {
   plan = Plan.for_keeping(52_000, 5_200_000)
   (factor_size, other_size) = each((5000, 30_000), (5000, 1000), (52_000, 100), (71, 71))
@@ -517,6 +554,20 @@ test "a call that doesn't match its kept factor panics too" {
     var product = operand(:zeros, product_size), scratch = Scratch.new(bytes)
     Factor.new(a, plan).multiply_into(a, edit product, edit scratch)
   }) fails tasks.StopReport { reason: :panic, .. }
+}
+
+test "zeros on top count against a plan, so too many of them panic" {
+  sim.allow_panics(1)
+  expect tasks.isolated(() => by_plan(Plan.new(1, 1), [6, 0], [7, 0])) fails tasks.StopReport {
+    reason: :panic,
+    ..,
+  }
+}
+
+test "planning for a factor that no transform can hold panics" {
+  sim.allow_panics(1)
+  words = (1 << 39) + 1
+  expect tasks.isolated(() => Plan.new(words, words)) fails tasks.StopReport { reason: :panic, .. }
 }
 
 test "a product allocates its result and no more than the announced scratch" {
