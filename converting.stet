@@ -52,8 +52,9 @@ fn decimal_limbs(words: [u64]) -> (List<Row>, Size) {
   require words.size <= max_factor_words
 
   number = decimal.significant_words(words)
-  groups = decimal.groups_in_words(number.size)
-  convert_once(:decimal, groups, at => decimal.group_of_words(number, at))
+  convert_once(:decimal, decimal.groups_in_words(number.size), (powers, edit scratch) => {
+    decimal.convert_words<any_threads>(number, powers, edit scratch)
+  })
 }
 
 // Returns the number that a text spells, with no zero words on top. It uses threads and memory as
@@ -67,7 +68,10 @@ pub fn from_decimal(text: [u8]) -> List<u64> fails BadText {
 
   digits = decimal.significant_digits(text)
   groups = decimal.groups_in_digits(digits.size)
-  (rows, count) = convert_once(:binary, groups, at => decimal.group_of_digits(digits, at))
+  (rows, count) = convert_once(:binary, groups, (powers, edit scratch) => {
+    decimal.convert_digits<any_threads>(digits, powers, edit scratch)
+  })
+
   words_of(rows, count)
 }
 
@@ -86,10 +90,11 @@ pub fn from_decimal_lines(text: [u8], ending: [u8]) -> List<u64> fails BadText {
   }
 
   number = lines.significant_lines(text, ending)
-  tiles = levels.tiles_for(decimal.groups_in_digits(lines.count_digits(number)))
-  var rows = List.filled(levels.scratch_rows(tiles), zero_row)
-  powers = levels.find_powers<any_threads>(:binary, tiles, edit rows)
-  count = lines.convert<any_threads>(number, tiles, powers, edit rows)
+  groups = decimal.groups_in_digits(lines.count_digits(number))
+  (rows, count) = convert_once(:binary, groups, (powers, edit scratch) => {
+    lines.convert<any_threads>(number, groups, powers, edit scratch)
+  })
+
   words_of(rows, count)
 }
 
@@ -99,12 +104,17 @@ fn words_of(rows: [Row], count: Size) -> List<u64> {
   words
 }
 
-// Returns a scratch that starts with the number's limbs, and how many there are.
-fn convert_once(radix: Radix, groups: Groups, group_at: pure fn(Size) -> F64) -> (List<Row>, Size) {
+// Makes the powers and the scratch for one conversion, and passes them to `convert`. Returns that
+// scratch, which starts with the number's limbs, and how many there are.
+fn convert_once(
+  radix: Radix,
+  groups: Groups,
+  convert: fn([Row], edit [Row]) -> Size,
+) -> (List<Row>, Size) {
   tiles = levels.tiles_for(groups)
   var rows = List.filled(levels.scratch_rows(tiles), zero_row)
   powers = levels.find_powers<any_threads>(radix, tiles, edit rows)
-  count = levels.convert<any_threads>(radix, groups, group_at, powers, edit rows)
+  count = convert(powers, edit rows)
   (rows, count)
 }
 
@@ -183,6 +193,8 @@ pub fn Converter.new(max_words: FactorWords) -> Converter {
 
 pub fn Converter.scratch_bytes(self) -> Size { Converter.scratch_bytes_for(@max_words) }
 
+fn Converter.scratch_rows(self) -> Size { levels.scratch_rows(most_tiles(@max_words)) }
+
 // Puts a number's digits at the start of `digits`, on this thread and without allocating. It
 // returns how many there are, and leaves the rest as it was.
 pub fn Converter.to_decimal_into(
@@ -198,21 +210,11 @@ pub fn Converter.to_decimal_into(
   claim digits[result..] == (old digits)[result..]
   claim never allocates
   claim scratch.bytes() == (old scratch).bytes()
-
-  // Any scratch beyond what was announced is left alone.
-  spec announced = @scratch_bytes() / row_bytes
-  claim identical(scratch.rows[announced..], (old scratch).rows[announced..])
+  claim scratch.is_untouched_beyond(@scratch_bytes(), old scratch)
 
   number = decimal.significant_words(words)
-  groups = decimal.groups_in_words(number.size)
-  edit rows = scratch.rows[..@scratch_bytes() / row_bytes]
-  count = levels.convert<this_thread>(
-    :decimal,
-    groups,
-    at => decimal.group_of_words(number, at),
-    @decimal_powers,
-    edit rows,
-  )
+  edit rows = scratch.rows[..@scratch_rows()]
+  count = decimal.convert_words<this_thread>(number, @decimal_powers, edit rows)
   size = decimal.digits_in(rows, count)
   decimal.store_digits(rows, count, edit digits[..size])
   size
@@ -236,10 +238,7 @@ pub fn Converter.to_decimal_lines_into(
   claim text[result..] == (old text)[result..]
   claim never allocates
   claim scratch.bytes() == (old scratch).bytes()
-
-  // Any scratch beyond what was announced is left alone.
-  spec announced = @scratch_bytes() / row_bytes
-  claim identical(scratch.rows[announced..], (old scratch).rows[announced..])
+  claim scratch.is_untouched_beyond(@scratch_bytes(), old scratch)
 
   digits = @to_decimal_into(words, edit text, edit scratch)
   size = lines.size_in_lines(digits, width, ending)
@@ -263,26 +262,14 @@ pub fn Converter.from_decimal_into(self, text: [u8], edit words: [u64], edit scr
   claim if fails { words == old words }
   claim never allocates
   claim scratch.bytes() == (old scratch).bytes()
-
-  // Any scratch beyond what was announced is left alone.
-  spec announced = @scratch_bytes() / row_bytes
-  claim identical(scratch.rows[announced..], (old scratch).rows[announced..])
+  claim scratch.is_untouched_beyond(@scratch_bytes(), old scratch)
 
   digits = decimal.significant_digits(text)
   if not @can_read(text.size, words.size) { fail :too_long }
 
-  groups = decimal.groups_in_digits(digits.size)
-  edit rows = scratch.rows[..@scratch_bytes() / row_bytes]
-  count = levels.convert<this_thread>(
-    :binary,
-    groups,
-    at => decimal.group_of_digits(digits, at),
-    @binary_powers,
-    edit rows,
-  )
-  size = decimal.words_in(rows, count)
-  decimal.store_words(rows, count, edit words[..size])
-  words[size..].fill(0)
+  edit rows = scratch.rows[..@scratch_rows()]
+  count = decimal.convert_digits<this_thread>(digits, @binary_powers, edit rows)
+  fill_words(rows, count, edit words)
 }
 
 // The same for a text in lines, which is read as `from_decimal_lines` reads it. Only its digits
@@ -305,23 +292,25 @@ pub fn Converter.from_decimal_lines_into(
   claim if fails { words == old words }
   claim never allocates
   claim scratch.bytes() == (old scratch).bytes()
-
-  // Any scratch beyond what was announced is left alone.
-  spec announced = @scratch_bytes() / row_bytes
-  claim identical(scratch.rows[announced..], (old scratch).rows[announced..])
+  claim scratch.is_untouched_beyond(@scratch_bytes(), old scratch)
 
   number = lines.significant_lines(text, ending)
   if not @can_read(lines.count_digits(text), words.size) { fail :too_long }
 
-  tiles = levels.tiles_for(decimal.groups_in_digits(lines.count_digits(number)))
-  edit rows = scratch.rows[..@scratch_bytes() / row_bytes]
-  count = lines.convert<this_thread>(number, tiles, @binary_powers, edit rows)
-  size = decimal.words_in(rows, count)
-  decimal.store_words(rows, count, edit words[..size])
-  words[size..].fill(0)
+  groups = decimal.groups_in_digits(lines.count_digits(number))
+  edit rows = scratch.rows[..@scratch_rows()]
+  count = lines.convert<this_thread>(number, groups, @binary_powers, edit rows)
+  fill_words(rows, count, edit words)
 }
 
 // `digits` counts the zeros in front too.
 fn Converter.can_read(self, digits: Size, output_words: Size) -> Bool {
   digits <= room_for_digits(@max_words) and room_for_words(digits) <= output_words
+}
+
+// Sets all of `words` to the number that `count` binary limbs make, with zeros on top.
+fn fill_words(rows: [Row], count: Size, edit words: [u64]) {
+  size = decimal.words_in(rows, count)
+  decimal.store_words(rows, count, edit words[..size])
+  words[size..].fill(0)
 }

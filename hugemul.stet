@@ -127,6 +127,7 @@ pub fn Plan.multiply_into(self, a: [u64], b: [u64], edit product: [u64], edit sc
 
   claim never allocates
   claim scratch.bytes() == (old scratch).bytes()
+  claim scratch.is_untouched_beyond(@scratch_bytes(), old scratch)
   claim if @shape() is none { value(product) == value(a) * value(b) }
 
   // It runs the method of the operands' own plan, unless that needs more scratch or the caller
@@ -137,10 +138,6 @@ pub fn Plan.multiply_into(self, a: [u64], b: [u64], edit product: [u64], edit sc
   claim before slices.multiply(_, _, running, _, _) { running == due }
   claim before schoolbook.multiply(_, _, _) { due is none }
   claim if due is none { value(product) == value(a) * value(b) }
-
-  // Any scratch beyond what was announced is left alone.
-  spec announced = @scratch_bytes() / row_bytes
-  claim identical(scratch.rows[announced..], (old scratch).rows[announced..])
 
   // Each slice costs a whole transform, so no more is sliced than the layout makes necessary.
   claim before slices.multiply(_, sliced, running, _, _) {
@@ -258,3 +255,10 @@ pub fn Scratch.new(bytes: Size) -> Scratch {
 }
 
 pub fn Scratch.bytes(self) -> Int { @rows.size * row_bytes }
+
+// Says that a call has left alone any scratch beyond what was announced.
+spec fn Scratch.is_untouched_beyond(self, announced_bytes: Size, before: Scratch) -> Bool {
+  announced = announced_bytes / row_bytes
+  announced <= min(@rows.size, before.rows.size)
+    and identical(@rows[announced..], before.rows[announced..])
+}

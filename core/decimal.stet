@@ -4,6 +4,7 @@
 must only panic explicitly
 
 import ./digits { digit_in }
+import ./levels { can_convert }
 import ./limbs { settled_limb_at }
 import ./rows { Row, lanes }
 
@@ -77,7 +78,7 @@ pub fn groups_in_words(words: Size) -> Int { (64 * words).ceil_div(group_bits) }
 
 pub fn groups_in_digits(digits: Size) -> Size { digits.ceil_div(group_digits) }
 
-pub inline fn group_of_words(words: [u64], group: Size) -> F64 {
+inline fn group_of_words(words: [u64], group: Size) -> F64 {
   require group < groups_in_words(words.size)
 
   (at, shift) = (group_bits * group / 64, group_bits * group % 64)
@@ -89,6 +90,26 @@ pub inline fn group_of_digits(digits: [u8], group: Size) -> F64 {
 
   end = digits.size - group_digits * group
   F64(digits[max(end - group_digits, 0)..end].parse_digits(10) else panic("the text was checked"))
+}
+
+// Leaves a number's decimal limbs at the start of `scratch`, and returns how many there are.
+pub fn convert_words<threads>(words: [u64], powers: [Row], edit scratch: [Row]) -> Size {
+  proved require can_convert(groups_in_words(words.size), powers, scratch)
+
+  claim result <= lanes * scratch.size
+
+  groups = groups_in_words(words.size)
+  levels.convert<threads>(:decimal, groups, at => group_of_words(words, at), powers, edit scratch)
+}
+
+// The same for the binary limbs of a text that has only digits.
+pub fn convert_digits<threads>(digits: [u8], powers: [Row], edit scratch: [Row]) -> Size {
+  proved require can_convert(groups_in_digits(digits.size), powers, scratch)
+
+  claim result <= lanes * scratch.size
+
+  groups = groups_in_digits(digits.size)
+  levels.convert<threads>(:binary, groups, at => group_of_digits(digits, at), powers, edit scratch)
 }
 
 // Returns how many digits are in `count` decimal limbs, of which the last isn't zero.

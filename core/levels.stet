@@ -40,6 +40,13 @@ pub fn scratch_rows(tiles: Tiles) -> Size {
   tile_rows * tiles + if tiles <= 1 { 0 } else { 2 * operand_rows(top_level(tiles)) }
 }
 
+// Says that there are enough powers and scratch for a number of this many groups.
+pub spec fn can_convert(count: Int, powers: [Row], scratch: [Row]) -> Bool {
+  Groups.of(count) is some(groups)
+    and powers.size >= power_rows(tiles_for(groups))
+    and scratch.size >= scratch_rows(tiles_for(groups))
+}
+
 // Returns the powers for any number of up to this many tiles.
 pub fn find_powers<threads>(radix: Radix, tiles: Tiles, edit scratch: [Row]) -> List<Row> {
   proved require scratch.size >= scratch_rows(tiles)
@@ -75,8 +82,7 @@ pub fn convert<threads>(
   powers: [Row],
   edit scratch: [Row],
 ) -> Size {
-  proved require powers.size >= power_rows(tiles_for(groups))
-  proved require scratch.size >= scratch_rows(tiles_for(groups))
+  proved require can_convert(groups, powers, scratch)
 
   claim result <= lanes * scratch.size
 

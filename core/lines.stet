@@ -6,7 +6,7 @@ part proofs/lines
 must only panic explicitly
 
 import ./decimal { BadText, are_digits, digit_set, group_of_digits, groups_in_digits, is_number }
-import ./levels { Tiles }
+import ./levels { Groups, can_convert }
 import ./limbs { evaluate, settled_limb_at, tile_groups, tile_rows }
 import ./rows { Row, lanes }
 
@@ -73,14 +73,15 @@ pub fn significant_lines(text: [u8], ending: [u8]) -> [u8] fails BadText {
   text[text.find_in_or_end(nonzero_set)..]
 }
 
-// Does what `levels.convert` does, for a text whose digits take this many tiles.
-pub fn convert<threads>(text: [u8], tiles: Tiles, powers: [Row], edit scratch: [Row]) -> Size {
-  proved require powers.size >= levels.power_rows(tiles), scratch.size >= levels.scratch_rows(tiles)
+// Does what `decimal.convert_digits` does, for a text whose digits make this many groups.
+pub fn convert<threads>(text: [u8], groups: Groups, powers: [Row], edit scratch: [Row]) -> Size {
+  proved require can_convert(groups, powers, scratch)
 
   claim result <= lanes * scratch.size
 
   // Lines may have any lengths, so only counting finds a tile's digits. Each tile is first given
   // the position where they end, as its lowest limb. Then threads can make the tiles in any order.
+  tiles = levels.tiles_for(groups)
   var end: Size = text.size
   for at in 0..tiles {
     scratch[tile_rows * at].lane[0] = F64(end)
