@@ -1,4 +1,5 @@
-// Writes and reads decimal digits. A text is ASCII, with the highest digit first.
+// Writes and reads decimal digits. A text is ASCII, with the highest digit first. What lines add
+// is in converting_lines.stet.
 
 part of hugemul
 
@@ -15,6 +16,12 @@ pub TooLong is Shown {
   }
 }
 
+// Returns how many digits a number of this many words can have, or very rarely one more.
+pub fn room_for_digits(words: Size) -> Int { decimal.room_for_digits(words) }
+
+// Returns how many words a number of this many digits can have, or very rarely one more.
+pub fn room_for_words(digits: Size) -> Size { decimal.room_for_words(digits) }
+
 // Returns a number's digits, with no zeros in front, using several threads if it's long. Besides
 // the result, it allocates no more than a Converter for its size keeps and needs as scratch.
 pub fn to_decimal(words: [u64]) -> Text {
@@ -24,37 +31,6 @@ pub fn to_decimal(words: [u64]) -> Text {
   var digits = List.filled(decimal.digits_in(rows, count), u8(0))
   decimal.store_digits(rows, count, edit digits)
   digits.into_text() else panic("digits are ASCII")
-}
-
-// How many digits are in a line, which is 1 or more.
-pub type LineWidth = lines.Width
-
-// An ending is ASCII, isn't empty, and has no digits. A call that's given any other panics.
-pub fn is_line_ending(ending: [u8]) -> Bool { lines.is_ending(ending) }
-
-// Returns the same digits as `to_decimal`, with `ending` after every `width` of them and after the
-// last. It uses threads and memory in the same way.
-pub fn to_decimal_lines(words: [u64], width: LineWidth, ending: [u8]) -> Text {
-  require words.size <= max_factor_words, is_line_ending(ending)
-
-  claim are_lines(result.bytes, width, ending)
-
-  (rows, count) = decimal_limbs(words)
-  digits = decimal.digits_in(rows, count)
-  var text = List.filled(lines.size_in_lines(digits, width, ending), u8(0))
-  decimal.store_digits(rows, count, edit text[..digits])
-  proof lines.digits_make_lines(text[..digits], width, ending)
-  lines.break_into_lines(edit text, digits, width, ending)
-  text.into_text() else panic("digits and endings are ASCII")
-}
-
-fn decimal_limbs(words: [u64]) -> (List<Row>, Size) {
-  require words.size <= max_factor_words
-
-  number = decimal.significant_words(words)
-  convert_once(:decimal, decimal.groups_in_words(number.size), (powers, edit scratch) => {
-    decimal.convert_words<any_threads>(number, powers, edit scratch)
-  })
 }
 
 // Returns the number that a text spells, with no zero words on top. It uses threads and memory as
@@ -75,33 +51,14 @@ pub fn from_decimal(text: [u8]) -> List<u64> fails BadText {
   words_of(rows, count)
 }
 
-// Returns what `from_decimal` would if each byte of `ending` were taken out of the text, wherever
-// it stands. A bad byte's position counts those too. It makes no copy of the text.
-pub fn from_decimal_lines(text: [u8], ending: [u8]) -> List<u64> fails BadText {
-  require is_line_ending(ending)
+// Returns what `convert_once` does, for a number that's to be written.
+fn decimal_limbs(words: [u64]) -> (List<Row>, Size) {
+  require words.size <= max_factor_words
 
-  claim succeeds == is_number_in_lines(text, ending)
-  claim (fails :empty) == is_all_skipped(text, ending)
-  claim if fails :not_digit(at) { is_first_bad_byte_in_lines(text, ending, at) }
-
-  // As a `require`, this loop would give each caller a warning.
-  if lines.count_digits(text) > room_for_digits(max_factor_words) {
-    panic("the text has no more digits than the longest number")
-  }
-
-  number = lines.significant_lines(text, ending)
-  groups = decimal.groups_in_digits(lines.count_digits(number))
-  (rows, count) = convert_once(:binary, groups, (powers, edit scratch) => {
-    lines.convert<any_threads>(number, groups, powers, edit scratch)
+  number = decimal.significant_words(words)
+  convert_once(:decimal, decimal.groups_in_words(number.size), (powers, edit scratch) => {
+    decimal.convert_words<any_threads>(number, powers, edit scratch)
   })
-
-  words_of(rows, count)
-}
-
-fn words_of(rows: [Row], count: Size) -> List<u64> {
-  var words = List.filled(decimal.words_in(rows, count), u64(0))
-  decimal.store_words(rows, count, edit words)
-  words
 }
 
 // Makes the powers and the scratch for one conversion, and passes them to `convert`. Returns that
@@ -118,19 +75,11 @@ fn convert_once(
   (rows, count)
 }
 
-// Returns how many digits a number of this many words can have, or very rarely one more.
-pub fn room_for_digits(words: Size) -> Int { decimal.room_for_digits(words) }
-
-// Returns how many bytes a number of this many words can take in lines, or very rarely one digit
-// and one ending more.
-pub fn room_for_lines(words: Size, width: LineWidth, ending: [u8]) -> Int {
-  require is_line_ending(ending)
-
-  lines.size_in_lines(room_for_digits(words), width, ending)
+fn words_of(rows: [Row], count: Size) -> List<u64> {
+  var words = List.filled(decimal.words_in(rows, count), u64(0))
+  decimal.store_words(rows, count, edit words)
+  words
 }
-
-// Returns how many words a number of this many digits can have, or very rarely one more.
-pub fn room_for_words(digits: Size) -> Size { decimal.room_for_words(digits) }
 
 // Writes numbers of up to `max_words`, and reads texts of up to `room_for_digits(max_words)`. It
 // never changes, so threads can share it, each with its own scratch.
@@ -193,8 +142,6 @@ pub fn Converter.new(max_words: FactorWords) -> Converter {
 
 pub fn Converter.scratch_bytes(self) -> Size { Converter.scratch_bytes_for(@max_words) }
 
-fn Converter.scratch_rows(self) -> Size { levels.scratch_rows(most_tiles(@max_words)) }
-
 // Puts a number's digits at the start of `digits`, on this thread and without allocating. It
 // returns how many there are, and leaves the rest as it was.
 pub fn Converter.to_decimal_into(
@@ -217,33 +164,6 @@ pub fn Converter.to_decimal_into(
   count = decimal.convert_words<this_thread>(number, @decimal_powers, edit rows)
   size = decimal.digits_in(rows, count)
   decimal.store_digits(rows, count, edit digits[..size])
-  size
-}
-
-// Puts a number's lines at the start of `text`, on this thread and without allocating. It returns
-// how many bytes they take, and leaves the rest as it was.
-pub fn Converter.to_decimal_lines_into(
-  self,
-  words: [u64],
-  width: LineWidth,
-  ending: [u8],
-  edit text: [u8],
-  edit scratch: Scratch,
-) -> Size {
-  require is_line_ending(ending)
-  require words.size <= @max_words, text.size >= room_for_lines(words.size, width, ending)
-  require scratch.bytes() >= @scratch_bytes()
-
-  claim 1 <= result <= text.size and are_lines(text[..result], width, ending)
-  claim text[result..] == (old text)[result..]
-  claim never allocates
-  claim scratch.bytes() == (old scratch).bytes()
-  claim scratch.is_untouched_beyond(@scratch_bytes(), old scratch)
-
-  digits = @to_decimal_into(words, edit text, edit scratch)
-  size = lines.size_in_lines(digits, width, ending)
-  proof lines.digits_make_lines(text[..digits], width, ending)
-  lines.break_into_lines(edit text[..size], digits, width, ending)
   size
 }
 
@@ -272,36 +192,7 @@ pub fn Converter.from_decimal_into(self, text: [u8], edit words: [u64], edit scr
   fill_words(rows, count, edit words)
 }
 
-// The same for a text in lines, which is read as `from_decimal_lines` reads it. Only its digits
-// count against the converter's limit and the room in `words`.
-pub fn Converter.from_decimal_lines_into(
-  self,
-  text: [u8],
-  ending: [u8],
-  edit words: [u64],
-  edit scratch: Scratch,
-) fails BadText | TooLong {
-  require is_line_ending(ending), scratch.bytes() >= @scratch_bytes()
-
-  spec digits = lines.digits_of(text).size
-  spec fits = digits <= room_for_digits(@max_words) and room_for_words(digits) <= words.size
-  claim succeeds == (is_number_in_lines(text, ending) and fits)
-  claim (fails :too_long) == (is_number_in_lines(text, ending) and not fits)
-  claim (fails :empty) == is_all_skipped(text, ending)
-  claim if fails :not_digit(at) { is_first_bad_byte_in_lines(text, ending, at) }
-  claim if fails { words == old words }
-  claim never allocates
-  claim scratch.bytes() == (old scratch).bytes()
-  claim scratch.is_untouched_beyond(@scratch_bytes(), old scratch)
-
-  number = lines.significant_lines(text, ending)
-  if not @can_read(lines.count_digits(text), words.size) { fail :too_long }
-
-  groups = decimal.groups_in_digits(lines.count_digits(number))
-  edit rows = scratch.rows[..@scratch_rows()]
-  count = lines.convert<this_thread>(number, groups, @binary_powers, edit rows)
-  fill_words(rows, count, edit words)
-}
+fn Converter.scratch_rows(self) -> Size { levels.scratch_rows(most_tiles(@max_words)) }
 
 // `digits` counts the zeros in front too.
 fn Converter.can_read(self, digits: Size, output_words: Size) -> Bool {

@@ -5,7 +5,7 @@
 
 pub module
 
-part converting
+part converting, converting_lines
 
 import ./core/decimal { are_digits, is_first_bad_byte, is_number }
 import ./core/layout { Layout, has_room, is_within_allowance, longest_slice }
