@@ -12,7 +12,7 @@ import ./core/layout { Layout, has_room, is_within_allowance, longest_slice }
 import ./core/levels { Groups, Tiles }
 import ./core/limbs { Radix }
 import ./core/lines { are_lines, is_all_skipped, is_first_bad_byte_in_lines, is_number_in_lines }
-import ./core/planner
+import ./core/planner { Use }
 import ./core/primes
 import ./core/residues { any_threads, this_thread }
 import ./core/rows { Row, row_bytes, zero_row }
@@ -44,6 +44,14 @@ pub fn multiply(a: [u64], b: [u64]) -> List<u64> {
   claim if Plan.new(a.size, b.size).shape() is none { value(result) == value(a) * value(b) }
 
   chosen = Plan.new(a.size, b.size).layout else return schoolbook.product_of(a, b)
+  transformed_product(a, b, chosen)
+}
+
+fn transformed_product(a: [u64], b: [u64], chosen: Layout) -> List<u64> {
+  require min(a.size, b.size) <= chosen.factor_words
+
+  claim result.size == a.size + b.size
+
   if a.size <= b.size { threaded.multiply(a, b, chosen) } else { threaded.multiply(b, a, chosen) }
 }
 
@@ -138,34 +146,86 @@ pub fn Plan.multiply_into(self, a: [u64], b: [u64], edit product: [u64], edit sc
   claim before slices.multiply(_, _, running, _, _) { running == due }
   claim before schoolbook.multiply(_, _, _) { due is none }
   claim if due is none { value(product) == value(a) * value(b) }
+  claim before slices.multiply(_, sliced, running, _, _) { slices_least(a, b, sliced, running) }
 
-  // Each slice costs a whole transform, so no more is sliced than the layout makes necessary.
-  claim before slices.multiply(_, sliced, running, _, _) {
-    (a.size > running.factor_words or sliced.size <= b.size)
-      and (b.size > running.factor_words or sliced.size <= a.size)
+  match @method_for(min(a.size, b.size), max(a.size, b.size), :once) {
+    :schoolbook => schoolbook.multiply(a, b, edit product)
+    :planned(chosen) | :fresh(chosen) =>
+      transformed_product_into(a, b, chosen, edit product, edit scratch)
   }
+}
 
-  (short, long) = if a.size <= b.size { (a, b) } else { (b, a) }
-  chosen = @layout_for(short.size, long.size) else return schoolbook.multiply(a, b, edit product)
+fn transformed_product_into(
+  a: [u64],
+  b: [u64],
+  chosen: Layout,
+  edit product: [u64],
+  edit scratch: Scratch,
+) {
+  proved require min(a.size, b.size) <= chosen.factor_words, product.size == a.size + b.size
+  proved require scratch.rows.size >= 2 * chosen.operand_rows()
 
   // The longer operand is transformed whole if it can be, since that leaves the fewest slices.
+  (short, long) = if a.size <= b.size { (a, b) } else { (b, a) }
   (factor, other) = if long.size <= chosen.factor_words { (long, short) } else { (short, long) }
-  slices.multiply(factor, other, chosen, edit product, edit scratch.rows[..2 * @operand_rows()])
+  edit rows = scratch.rows[..2 * chosen.operand_rows()]
+  slices.multiply(factor, other, chosen, edit product, edit rows)
 }
 
-// Returns the layout to run on operands of these sizes, or none for the schoolbook method.
-fn Plan.layout_for(self, short_words: FactorWords, long_words: Size) -> Layout? {
-  if @origin is :with_shape { return @layout }
+// Each slice costs a whole transform, so no more is sliced than the layout makes necessary.
+spec fn slices_least(a: [u64], b: [u64], sliced: [u64], running: Layout) -> Bool {
+  (a.size > running.factor_words or sliced.size <= b.size)
+    and (b.size > running.factor_words or sliced.size <= a.size)
+}
+
+// How one product is worked out. `planned` has the plan's layout, which a Factor's spectra are in.
+// `fresh` has the layout that the operands would get by themselves.
+type Method = schoolbook | planned(Layout) | fresh(Layout)
+
+// Returns the method that's likely to be fastest within what this plan or its Factor announces.
+// Unless the factor is kept, it has to be the shorter operand.
+fn Plan.method_for(self, factor_size: FactorWords, other_size: Size, use: Use) -> Method {
+  require factor_size <= @factor_words
+
+  spec own_plan = Plan.new(factor_size, other_size)
+  claim if use is :kept and result is :fresh(chosen) {
+    @origin is not :with_shape
+      and chosen == own_plan.layout
+      and 2 * own_plan.scratch_bytes() <= @scratch_bytes()
+  }
+
+  if @origin is not :with_shape and @own_method(factor_size, other_size, use) is some(own) {
+    // A fresh product needs room for two operands, and a Factor announces room for only one.
+    needed_rows = if own is :fresh(chosen) { 2 * chosen.operand_rows() } else { 0 }
+    announced_rows = if use is :kept { @operand_rows() } else { 2 * @operand_rows() }
+    if needed_rows <= announced_rows { return own }
+  }
+
+  planned = @layout else return :schoolbook
+  if use is :once or planner.beats_schoolbook(planned, factor_size, other_size) {
+    :planned(planned)
+  } else {
+    :schoolbook
+  }
+}
+
+// Returns the method of the operands' own plan, or none if it has nothing to add to this one.
+fn Plan.own_method(self, factor_size: FactorWords, other_size: Size, use: Use) -> Method? {
+  require factor_size <= @factor_words
+
+  if use is :kept {
+    return :fresh(try planner.faster_fresh_layout(try @layout, factor_size, other_size))
+  }
 
   // At the plan's own sizes, planning again would only find the same layout.
-  if short_words == @factor_words and @origin == :new(long_words) { return @layout }
+  if factor_size == @factor_words and @origin == :new(other_size) { return none }
 
-  own = Plan.new(short_words, long_words)
-  if own.scratch_bytes() <= @scratch_bytes() { own.layout } else { @layout }
+  :fresh(planner.choose(factor_size, other_size, :once) else return :schoolbook)
 }
 
-// A number that has been transformed once, to save a third of the work in each of its products. It
-// never changes, so threads can share it, each with its own scratch.
+// A number that has been transformed once, which saves up to a third of the work in a product that
+// uses its spectra. On short operands another method may be faster, and it then uses that. It never
+// changes, so threads can share it, each with its own scratch.
 pub type Factor { pub readonly words: List<u64>, plan: Plan, spectra: List<Row> }
   claim @words.size <= @plan.factor_words and @spectra.size == @plan.operand_rows()
 
@@ -190,13 +250,14 @@ pub fn Factor.scratch_bytes(self) -> Size { @plan.operand_rows() * row_bytes }
 // Returns the factor times `other`, using several threads if it's long. Besides the result, it
 // allocates at most `scratch_bytes()`.
 pub fn Factor.multiply(self, other: [u64]) -> List<u64> {
+  spec method = @plan.method_for(@words.size, other.size, :kept)
   claim result.size == @words.size + other.size
-  claim if @method_for(other) is :schoolbook { value(result) == value(@words) * value(other) }
+  claim if method is :schoolbook { value(result) == value(@words) * value(other) }
 
-  match @method_for(other) {
+  match @plan.method_for(@words.size, other.size, :kept) {
     :schoolbook => schoolbook.product_of(@words, other)
-    :spectra(chosen) => threaded.multiply_kept(@spectra, @words.size, other, chosen)
-    :fresh => multiply(@words, other)
+    :planned(chosen) => threaded.multiply_kept(@spectra, @words.size, other, chosen)
+    :fresh(chosen) => transformed_product(@words, other, chosen)
   }
 }
 
@@ -206,42 +267,28 @@ pub fn Factor.multiply_into(self, other: [u64], edit product: [u64], edit scratc
 
   claim never allocates
   claim scratch.bytes() == (old scratch).bytes()
-  claim if @method_for(other) is :schoolbook { value(product) == value(@words) * value(other) }
-  claim before Plan.multiply_into(own, _, _, _, _) { own.scratch_bytes() <= @scratch_bytes() }
 
-  match @method_for(other) {
+  spec method = @plan.method_for(@words.size, other.size, :kept)
+  claim if method is :schoolbook { value(product) == value(@words) * value(other) }
+
+  // A fresh product runs as it would under the operands' own plan, which announces no more scratch.
+  spec own = Plan.new(@words.size, other.size)
+  claim before slices.multiply(_, sliced, running, _, _) {
+    running == own.layout
+      and own.scratch_bytes() <= @scratch_bytes()
+      and slices_least(@words, other, sliced, running)
+  }
+
+  claim if method is :fresh(_) {
+    scratch.is_untouched_beyond(own.scratch_bytes(), old scratch)
+  }
+
+  match @plan.method_for(@words.size, other.size, :kept) {
     :schoolbook => schoolbook.multiply(@words, other, edit product)
-    :spectra(chosen) =>
+    :planned(chosen) =>
       slices.multiply_kept(@spectra, @words.size, other, chosen, edit product, edit scratch.rows)
-    :fresh =>
-      Plan.new(@words.size, other.size).multiply_into(@words, other, edit product, edit scratch)
+    :fresh(chosen) => transformed_product_into(@words, other, chosen, edit product, edit scratch)
   }
-}
-
-// How a kept factor works out one product. With `fresh`, it's as if it hadn't been kept.
-type KeptMethod = schoolbook | spectra(Layout) | fresh
-
-fn Factor.method_for(self, other: [u64]) -> KeptMethod {
-  @plan.kept_method(@words.size, other.size)
-}
-
-// Returns the method that's likely to be fastest for a factor that was kept under this plan.
-fn Plan.kept_method(self, factor_size: FactorWords, other_size: Size) -> KeptMethod {
-  require factor_size <= @factor_words
-
-  claim if result is :fresh {
-    @origin is not :with_shape
-      and 2 * Plan.new(factor_size, other_size).scratch_bytes() <= @scratch_bytes()
-  }
-
-  kept = @layout else return :schoolbook
-  if @origin is not :with_shape
-      and planner.faster_than_kept(kept, factor_size, other_size) is some(fresh) {
-    // A Factor announces room for one operand, and a fresh product needs room for two.
-    if 2 * fresh.operand_rows() <= kept.operand_rows() { return :fresh }
-  }
-
-  if planner.beats_schoolbook(kept, factor_size, other_size) { :spectra(kept) } else { :schoolbook }
 }
 
 // Working memory, which can be used again with any plan or converter that needs no more.

@@ -300,13 +300,11 @@ test "a factor that was kept for short operands multiplies a long one too" {
 }
 
 test "a factor that's far shorter than was planned uses the schoolbook method" {
-  factor = Factor.new(operand(:noise, 1), Plan.for_keeping(50_000, 50_000))
-  expect factor.method_for(operand(:noise, each(100, 100_000))) is :schoolbook
+  expect Plan.for_keeping(50_000, 50_000).method_for(1, each(100, 100_000), :kept) is :schoolbook
 }
 
 test "a factor with a small transform uses it on a long operand" {
-  factor = Factor.new(operand(:noise, 100), Plan.new(100, 100))
-  expect factor.method_for(operand(:noise, 100_000)) is :spectra(_)
+  expect Plan.new(100, 100).method_for(100, 100_000, :kept) is :planned(_)
 }
 
 // Counts the steps on rows that the slices' transforms take. Each is about as slow as one of the
@@ -326,11 +324,11 @@ test "a kept factor never picks a method that's many times the work of the other
   shape = Shape { piece_bits, primes: primes_for(2 * piece_bits + log_length - 1), log_length }
   plan = plan_or_none(words, shape) else return
   chosen = plan.layout else panic("a plan with a shape has a layout")
-  factor = Factor.new(List.filled(words >> (halvings % 12), full), plan)
+  factor_size = words >> (halvings % 12)
   for size in [1, 10, 100, 1000, 10_000, 100_000] {
-    by_schoolbook = factor.words.size * size
-    by_transform = transform_steps(chosen, factor.words.size, size)
-    picked = if factor.method_for(List.filled(size, full)) is :schoolbook {
+    by_schoolbook = factor_size * size
+    by_transform = transform_steps(chosen, factor_size, size)
+    picked = if plan.method_for(factor_size, size, :kept) is :schoolbook {
       by_schoolbook
     } else {
       by_transform
@@ -348,10 +346,10 @@ fn fresh_steps(a_size: Size, b_size: Size) -> Int {
 }
 
 fn kept_steps(plan: Plan, factor_size: Size, other_size: Size) -> Int {
-  match plan.kept_method(factor_size, other_size) {
+  match plan.method_for(factor_size, other_size, :kept) {
     :schoolbook => factor_size * other_size
-    :spectra(chosen) => transform_steps(chosen, factor_size, other_size)
-    :fresh => fresh_steps(factor_size, other_size)
+    :planned(chosen) => transform_steps(chosen, factor_size, other_size)
+    :fresh(_) => fresh_steps(factor_size, other_size)
   }
 }
 
@@ -416,11 +414,11 @@ test "a kept factor's scratch is enough even where the operands' own plan would 
 test "a kept factor leaves its spectra aside on short operands, and not at its plan's sizes" {
   plan = Plan.for_keeping(52_000, 5_200_000)
   (factor_size, other_size) = each((5000, 30_000), (5000, 1000), (52_000, 100), (71, 71))
-  expect plan.kept_method(factor_size, other_size) is :fresh
-  expect plan.kept_method(52_000, 5_200_000) is :spectra(_)
+  expect plan.method_for(factor_size, other_size, :kept) is :fresh(_)
+  expect plan.method_for(52_000, 5_200_000, :kept) is :planned(_)
 
   own_shape = Plan.with_shape(52_000, plan.shape() else panic("the plan has a shape"))
-  expect own_shape.kept_method(factor_size, other_size) is not :fresh
+  expect own_shape.method_for(factor_size, other_size, :kept) is not :fresh(_)
 }
 
 test "a kept factor of any size is exact, within the scratch that it announced" (

@@ -56,9 +56,7 @@ pub fn choose(factor_words: FactorWords, other_words: Size, use: Use) -> Layout?
       // A kept factor has its whole spectrum, to be ready for longer operands than were expected.
       candidate = if use is :kept { whole } else { whole.fitted_to(longest) }
       proof slices_stay_long(whole, candidate, longest)
-      time = slices_time(candidate, factor_words, other_words)
-        + waits_time(candidate, other_words)
-        + if use is :once { factor_time(candidate) } else { 0.0 }
+      time = product_time(candidate, factor_words, other_words, use)
       proof if is_long(factor_words) and best is none {
         long_slices_beat_schoolbook(candidate, other_words)
       }
@@ -86,17 +84,16 @@ pub fn beats_schoolbook(chosen: Layout, factor_size: Size, other_words: Size) ->
 
 // Returns the layout of a fresh product, if it's faster than using a kept factor's spectra. It can
 // be, as those cost at least half of their transform however short the operands are.
-pub fn faster_than_kept(kept: Layout, factor_size: FactorWords, other_words: Size) -> Layout? {
+pub fn faster_fresh_layout(kept: Layout, factor_size: FactorWords, other_words: Size) -> Layout? {
   require factor_size <= kept.factor_words
 
   if schoolbook_time(factor_size, other_words) <= least_transform_time { return none }
-  kept_time = slices_time(kept, factor_size, other_words) + waits_time(kept, other_words)
+  kept_time = product_time(kept, factor_size, other_words, :kept)
   if kept_time <= least_replanned_time { return none }
 
   (short, long) = (min(factor_size, other_words), max(factor_size, other_words))
   fresh = try choose(short, long, :once)
-  fresh_time = slices_time(fresh, short, long) + waits_time(fresh, long) + factor_time(fresh)
-  if fresh_time < kept_time { fresh } else { none }
+  if product_time(fresh, short, long, :once) < kept_time { fresh } else { none }
 }
 
 // Wider pieces are fewer, so they cost less, unless they're too wide for the quick code.
@@ -138,6 +135,14 @@ const least_replanned_time = 6000.0
 const waiting_time = 20_000.0
 
 fn schoolbook_time(a_words: Size, b_words: Size) -> F64 { 1.1 * F64(a_words) * F64(b_words) }
+
+fn product_time(chosen: Layout, factor_size: Size, other_words: Size, use: Use) -> F64 {
+  require factor_size <= chosen.factor_words
+
+  slices_time(chosen, factor_size, other_words)
+    + waits_time(chosen, other_words)
+    + if use is :once { factor_time(chosen) } else { 0.0 }
+}
 
 fn factor_time(chosen: Layout) -> F64 { transform_time(chosen, chosen.rows) }
 
