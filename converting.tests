@@ -3,6 +3,7 @@ import cores
 import random
 import sim
 import tasks
+import ./hugemul { spoiled_scratch }
 import ./plain { Pattern, operand, trimmed }
 
 const full = u64.max_value()
@@ -35,12 +36,6 @@ fn fewest_words(digits: Size) -> Size {
   var words = room_for_words(digits)
   while words > 0 and room_for_digits(words - 1) >= digits { words -= 1 }
   words
-}
-
-fn spoiled_scratch(bytes: Size) -> Scratch {
-  var scratch = Scratch.new(bytes)
-  scratch.rows.fill(Row.filled(F64.nan()))
-  scratch
 }
 
 fn expect_written(converter: Converter, words: [u64], text: [u8], edit scratch: Scratch) {
@@ -90,16 +85,16 @@ test "any words are written as on paper, and read back" (words: List<u64>) {
   expect parsed(plain.decimal(words)) == trimmed(words)
 }
 
-type Words = Int where 0 <= it <= 1300
+type UpTo1300Words = Int where 0 <= it <= 1300
 
-test "so are longer ones of every pattern" (pattern: Pattern, size: Words, seed: Int) {
+test "so are longer ones of every pattern" (pattern: Pattern, size: UpTo1300Words, seed: Int) {
   words = operand(pattern, size, seed)
   digits = plain.decimal(words)
   expect written(words) == digits
   expect parsed(digits) == trimmed(words)
 }
 
-test "long runs of zeros and nines are read, and written back" (size: Words, seed: Int) {
+test "long runs of zeros and nines are read, and written back" (size: UpTo1300Words, seed: Int) {
   var rng = random.new(seed), text = "1"
   while text.size < 19 * size {
     text.add(["0", "9", "5", "4"][rng.below(4)].repeat(1 << rng.below(11)))
@@ -237,11 +232,11 @@ test "a scratch that a converter has written in serves a plan, and then a kept f
   }
 }
 
-type Number { pattern: Pattern, size: Words }
+type Number { pattern: Pattern, size: UpTo1300Words }
 type Numbers = List<Number> where it.size <= 4
 
 test "one converter serves any run of numbers, and keeps to the scratch that it announced" (
-  spare_words: Words,
+  spare_words: UpTo1300Words,
   numbers: Numbers,
 ) {
   converter = Converter.new((numbers.map(number => number.size).max() else 0) + spare_words / 8)
@@ -367,7 +362,7 @@ test "every line has its ending, and only the last may be short" {
   expect converter.written_lines([1204], 1, "\r\n") == "1\r\n2\r\n0\r\n4\r\n"
 }
 
-type ShortWords = Int where 0 <= it <= 300
+type UpTo300Words = Int where 0 <= it <= 300
 type ShortWidth = Int where 1 <= it <= 2000
 
 table Ending | text: Str {
@@ -380,7 +375,7 @@ table Ending | text: Str {
 
 test "any number is written in lines as on paper, and its converter reads it back" (
   pattern: Pattern,
-  size: ShortWords,
+  size: UpTo300Words,
   width: ShortWidth,
   ending: Ending,
 ) {
@@ -531,7 +526,7 @@ test "a refusal leaves a longer output alone, and a number fills it" {
 }
 
 test "lines of any lengths are read, after any zeros and between any runs of the ending" (
-  size: Words,
+  size: UpTo1300Words,
   ending: Ending,
   seed: Int,
 ) {
@@ -678,7 +673,7 @@ test "one zero too many, or one word too few, makes a text too long" {
   expect converter.reading("x" + zero.repeat(most + 1), 100, ending) fails :not_digit(0)
 }
 
-type FewWords = Int where 0 <= it <= 100
+type UpTo100Words = Int where 0 <= it <= 100
 
 // Returns the limit, one either side of it, or any size up to three times as large.
 fn size_around(limit: Size, edit rng: random.Rng) -> Size {
@@ -686,7 +681,7 @@ fn size_around(limit: Size, edit rng: random.Rng) -> Size {
 }
 
 test "a converter reads or refuses any text, whatever its size and the output's" (
-  max_words: FewWords,
+  max_words: UpTo100Words,
   ending: Ending?,
   stray_byte: u8?,
   seed: Int,

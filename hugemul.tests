@@ -6,6 +6,13 @@ import ./plain { Pattern, operand }
 
 const full = u64.max_value()
 
+// A NaN spoils any answer that it's read into, and shows which rows were never written.
+pub fn spoiled_scratch(bytes: Size) -> Scratch {
+  var scratch = Scratch.new(bytes)
+  scratch.rows.fill(Row.filled(F64.nan()))
+  scratch
+}
+
 test multiply {
   [], []                     => []
   [], [7, 8]                 => [0, 0]
@@ -27,14 +34,9 @@ test "short operands of every pattern" {
 
 // Starts with rubbish in the output and in the scratch, which is just the size that was announced.
 fn by_plan(plan: Plan, a: [u64], b: [u64]) -> List<u64> {
-  var product = operand(:noise, a.size + b.size), scratch = Scratch.new(plan.scratch_bytes())
-  scratch.rows.fill(Row.filled(F64.nan()))
+  var product = operand(:noise, a.size + b.size), scratch = spoiled_scratch(plan.scratch_bytes())
   plan.multiply_into(a, b, edit product, edit scratch)
   product
-}
-
-fn plan_or_none(factor_words: FactorWords, shape: Shape) -> Plan? {
-  Plan.with_shape(factor_words, shape) catch _ { none }
 }
 
 // README.md's table of the bits that a column may have, under 2 to 7 primes.
@@ -56,7 +58,7 @@ test "every shape of the shortest transform is exact if it's accepted" {
   for piece_bits in 24..=171 {
     a = operand(pattern, piece_bits / 2, seed: 1)
     b = operand(pattern, piece_bits + 3, seed: 2)
-    plan = plan_or_none(a.size, Shape { piece_bits, primes, log_length: 6 }) else continue
+    plan = shaped(a.size, piece_bits, primes, 6) catch _ { continue }
     expect by_plan(plan, a, b) == plain.product(a, b)
     accepted += 1
   }
@@ -124,11 +126,11 @@ test "narrower pieces or another prime make room for the same factor" {
   expect by_plan(plan, ones, ones) == [u64(1)] + operand(:zeros, 51_999) + [full - 1] + ones[1..]
 }
 
-type Words = Int where 0 <= it <= 400
+type UpTo400Words = Int where 0 <= it <= 400
 
 test "any accepted plan is exact for any operands that it takes" (
   piece_bits: layout.PieceBits,
-  sizes: (Words, Words, Words),
+  sizes: (UpTo400Words, UpTo400Words, UpTo400Words),
   patterns: (Pattern, Pattern),
   spare: (Bool, Bool),
 ) {
@@ -141,7 +143,7 @@ test "any accepted plan is exact for any operands that it takes" (
     log_length: max((64 * factor_words / piece_bits + 3).bit_width(), 6) + Int(spare.1),
   }
 
-  plan = plan_or_none(factor_words, shape) else return
+  plan = Plan.with_shape(factor_words, shape) catch _ { return }
   expect by_plan(plan, a, b) == plain.product(a, b)
 }
 
@@ -179,7 +181,7 @@ test "every bit is set, and the primes have no bit to spare" {
 
 test "each width of piece that has code of its own is exact" (
   piece_bits: layout.QuickBits,
-  sizes: (Words, Words),
+  sizes: (UpTo400Words, UpTo400Words),
   patterns: (Pattern, Pattern),
 ) {
   a = operand(patterns.0, sizes.0, seed: piece_bits)
@@ -239,7 +241,7 @@ test "the planner's products, on both sides of each change of plan" {
 }
 
 test "the planner's products, for any sizes and patterns" (
-  sizes: (Words, Words),
+  sizes: (UpTo400Words, UpTo400Words),
   patterns: (Pattern, Pattern),
   seed: Int,
 ) {
@@ -262,12 +264,12 @@ test "a million digits of noise" {
   expect plain.checksum(multiply(a, b)) == expected
 }
 
-type Operand { pattern: Pattern, size: Words }
+type Operand { pattern: Pattern, size: UpTo400Words }
 type Operands = List<Operand> where it.size <= 6
 
 test "a kept factor multiplies any run of operands, in one scratch" (
   kept: Operand,
-  expected_size: Words,
+  expected_size: UpTo400Words,
   others: Operands,
 ) {
   words = operand(kept.pattern, kept.size)
@@ -322,7 +324,7 @@ test "a kept factor never picks a method that's many times the work of the other
 ) {
   words = (piece_bits << log_length) / 64 * (Int(sixty_fourths) % 64) / 64
   shape = Shape { piece_bits, primes: primes_for(2 * piece_bits + log_length - 1), log_length }
-  plan = plan_or_none(words, shape) else return
+  plan = Plan.with_shape(words, shape) catch _ { return }
   chosen = plan.layout else panic("a plan with a shape has a layout")
   factor_size = words >> (halvings % 12)
   for size in [1, 10, 100, 1000, 10_000, 100_000] {
@@ -386,8 +388,7 @@ test "a kept factor does at most twice the work of a fresh product that fits in 
 // Starts with rubbish in the output and in the scratch, which is just the size that was announced.
 fn by_factor(factor: Factor, other: [u64]) -> List<u64> {
   var product = operand(:noise, factor.words.size + other.size)
-  var scratch = Scratch.new(factor.scratch_bytes())
-  scratch.rows.fill(Row.filled(F64.nan()))
+  var scratch = spoiled_scratch(factor.scratch_bytes())
   expect sim.bytes_allocated(() => factor.multiply_into(other, edit product, edit scratch)) == 0
   product
 }
@@ -422,7 +423,7 @@ test "a kept factor leaves its spectra aside on short operands, and not at its p
 }
 
 test "a kept factor of any size is exact, within the scratch that it announced" (
-  planned: (Words, Words),
+  planned: (UpTo400Words, UpTo400Words),
   is_kept: Bool,
   patterns: (Pattern, Pattern),
   seed: Int,
@@ -492,8 +493,7 @@ test "a plan's scratch is enough even where the operands' own plan would announc
 // Checks a product, and returns how far it reached into a scratch that has plenty to spare.
 fn bytes_reached(plan: Plan, a: [u64], b: [u64]) -> Int {
   var product = operand(:noise, a.size + b.size)
-  var scratch = Scratch.new(plan.scratch_bytes() + (1 << 20))
-  scratch.rows.fill(Row.filled(F64.nan()))
+  var scratch = spoiled_scratch(plan.scratch_bytes() + (1 << 20))
   plan.multiply_into(a, b, edit product, edit scratch)
   expect product == plain.product(a, b)
 
@@ -503,9 +503,9 @@ fn bytes_reached(plan: Plan, a: [u64], b: [u64]) -> Int {
 
 // How far a product reaches shows how long its transform was.
 test "under one plan, any operands take the scratch of their own plan, or at most the announced" (
-  planned: (Words, Words),
+  planned: (UpTo400Words, UpTo400Words),
   is_kept: Bool,
-  sizes: (Words, Words),
+  sizes: (UpTo400Words, UpTo400Words),
   patterns: (Pattern, Pattern),
 ) {
   plan = if is_kept {
@@ -628,7 +628,7 @@ test "under any shape, no call allocates more than was announced" (
   // The factor fills up to three quarters of the transform, and the other up to four of them.
   words = (piece_bits << log_length) / 64
   shape = Shape { piece_bits, primes: primes_for(2 * piece_bits + log_length - 1), log_length }
-  plan = plan_or_none(words * (sixty_fourths.0 % 49) / 64, shape) else return
+  plan = Plan.with_shape(words * (sixty_fourths.0 % 49) / 64, shape) catch _ { return }
   chosen = plan.layout else panic("a plan with a shape has a layout")
   a = operand(:noise, max(plan.factor_words - sixty_fourths.1 % 4 * words / 8, 0), seed: 1)
   b = operand(:noise, min(words * sixty_fourths.2 / 64, 9 * chosen.slice_words), seed: 2)
