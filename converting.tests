@@ -8,47 +8,102 @@ import ./plain { Pattern, operand, trimmed }
 
 const full = u64.max_value()
 
-// Converts the simple way, and checks that the smallest converter that takes the input agrees.
-fn written(words: [u64]) -> Text {
-  text = to_decimal(words)
-  converter = Converter.new(words.size)
-  var scratch = spoiled_scratch(converter.scratch_bytes())
-  expect_written(converter, words, text, edit scratch)
+// What an output holds before a call.
+const old_byte = u8('x')
+const old_word = u64(0x7777_7777_7777_7777)
+
+// A width and an ending. A helper makes the call for lines if it's given these, or an ending alone.
+type Lines = (LineWidth, Str)
+
+fn room_for(words: Size, in_lines: Lines?) -> Int {
+  (width, ending) = in_lines else return room_for_digits(words)
+  room_for_lines(words, width, ending)
+}
+
+fn write_simply(words: [u64], in_lines: Lines?) -> Text {
+  (width, ending) = in_lines else return to_decimal(words)
+  to_decimal_lines(words, width, ending)
+}
+
+fn read_simply(text: [u8], ending: Str?) -> List<u64> fails BadText {
+  from_decimal_lines(text, ending else return from_decimal(text))
+}
+
+fn Converter.write_into(
+  self,
+  words: [u64],
+  in_lines: Lines?,
+  edit out: [u8],
+  edit scratch: Scratch,
+) -> Size {
+  (width, ending) = in_lines else return @to_decimal_into(words, edit out, edit scratch)
+  @to_decimal_lines_into(words, width, ending, edit out, edit scratch)
+}
+
+fn Converter.read_into(self, text: [u8], ending: Str?, edit out: [u64], edit scratch: Scratch)
+    fails BadText | TooLong {
+  skipped = ending else return @from_decimal_into(text, edit out, edit scratch)
+  @from_decimal_lines_into(text, skipped, edit out, edit scratch)
+}
+
+// Writes the simple way, and checks that the converter agrees, given just the room for the number.
+fn Converter.checked_write(self, words: [u64], in_lines: Lines?, edit scratch: Scratch) -> Text {
+  text = write_simply(words, in_lines)
+  var out = List.filled(room_for(words.size, in_lines), old_byte)
+  expect @write_into(words, in_lines, edit out, edit scratch) == text.size
+  expect out.starts_with(text) and out[text.size..].all(byte => byte == old_byte)
   text
 }
 
-fn parsed(text: [u8]) -> List<u64> fails BadText | TooLong {
-  converter = Converter.new(fewest_words(text.size))
-  var scratch = spoiled_scratch(converter.scratch_bytes())
-  words = from_decimal(text) catch refusal {
-    var out = List.filled(room_for_words(text.size), full)
-    expect converter.from_decimal_into(text, edit out, edit scratch) fails BadText(same)
-      and same == refusal
-    expect out.all(word => word == full)
+// Reads the simple way, and checks that the converter gives the same refusal, or else fills the
+// output with the same number or finds it too long. A refusal has to leave the output alone. Unless
+// it's given a size, the output has just the room for the text's digits.
+fn Converter.checked_read(
+  self,
+  text: [u8],
+  ending: Str?,
+  output_words: Size?,
+  edit scratch: Scratch,
+) -> List<u64> fails BadText | TooLong {
+  var out = List.filled(output_words else room_for_words(digit_count(text)), old_word)
+  words = read_simply(text, ending) catch refusal {
+    expect @read_into(text, ending, edit out, edit scratch) fails BadText(same) and same == refusal
+    expect out.all(word => word == old_word)
     fail refusal
   }
 
-  expect_parsed(converter, text, words, edit scratch)
+  @read_into(text, ending, edit out, edit scratch) catch refusal {
+    expect refusal is TooLong(_) and out.all(word => word == old_word)
+    fail refusal
+  }
+
+  expect out[..words.size] == words and out[words.size..].all(word => word == 0)
   words
 }
 
-fn fewest_words(digits: Size) -> Size {
+// These two make those checks in a spoiled scratch of just the announced size.
+fn Converter.written(self, words: [u64], in_lines: Lines? = none) -> Text {
+  var scratch = spoiled_scratch(@scratch_bytes())
+  @checked_write(words, in_lines, edit scratch)
+}
+
+fn Converter.parsed(self, text: [u8], ending: Str? = none, output_words: Size? = none) -> List<u64>
+    fails BadText | TooLong {
+  var scratch = spoiled_scratch(@scratch_bytes())
+  @checked_read(text, ending, output_words, edit scratch)
+}
+
+// These two use the smallest converter that takes their input.
+fn written(words: [u64]) -> Text { Converter.new(words.size).written(words) }
+
+fn parsed(text: [u8], ending: Str? = none) -> List<u64> fails BadText | TooLong {
+  digits = digit_count(text)
   var words = room_for_words(digits)
   while words > 0 and room_for_digits(words - 1) >= digits { words -= 1 }
-  words
+  Converter.new(words).parsed(text, ending)
 }
 
-fn expect_written(converter: Converter, words: [u64], text: [u8], edit scratch: Scratch) {
-  var out = List.filled(room_for_digits(words.size), u8('x'))
-  expect converter.to_decimal_into(words, edit out, edit scratch) == text.size
-  expect out.starts_with(text) and out[text.size..].all(byte => byte == 'x')
-}
-
-fn expect_parsed(converter: Converter, text: [u8], words: [u64], edit scratch: Scratch) {
-  var out = List.filled(room_for_words(text.size), full)
-  converter.from_decimal_into(text, edit out, edit scratch)
-  expect out[..words.size] == words and out[words.size..].all(word => word == 0)
-}
+fn digit_count(text: [u8]) -> Size { text.count(byte => byte is '0'..='9') }
 
 test written {
   []                           => "0"
@@ -159,19 +214,17 @@ test "10^1,000,000 and its neighbors" {
 }
 
 test "a converter for one word reads twenty nines, and fills a longer output" {
-  converter = Converter.new(1)
-  var words = [full; 4], scratch = Scratch.new(converter.scratch_bytes())
-  converter.from_decimal_into("9".repeat(20), edit words, edit scratch)
-  expect words == [7_766_279_631_452_241_919, 5, 0, 0]
+  expect Converter.new(1).parsed("9".repeat(20), output_words: 4) == [7_766_279_631_452_241_919, 5]
 }
 
 test "a converter for no words writes zero, and reads one digit" {
   converter = Converter.new(0)
   expect Converter.kept_bytes_for(0) == 0 and converter.scratch_bytes() == 512
-  expect room_for_digits(0) == 1 and written([]) == "0"
-  expect converter.reading("7", 1) == [7] and converter.reading("0", 1) == [0]
-  expect converter.reading(each("00", "10"), 1) fails :too_long
-  expect converter.reading("0", 0) fails :too_long
+  expect room_for_digits(0) == 1 and converter.written([]) == "0"
+  expect converter.parsed("7", output_words: 1) == [7]
+  expect converter.parsed("0", output_words: 1) == []
+  expect converter.parsed(each("00", "10"), output_words: 1) fails :too_long
+  expect converter.parsed("0", output_words: 0) fails :too_long
 }
 
 test "52,000 words with every bit set take all of their room" {
@@ -243,9 +296,8 @@ test "one converter serves any run of numbers, and keeps to the scratch that it 
   var scratch = spoiled_scratch(converter.scratch_bytes() + 4096)
   for seed, number in numbers {
     words = operand(number.pattern, number.size, seed)
-    text = to_decimal(words)
-    expect_written(converter, words, text, edit scratch)
-    expect_parsed(converter, text, trimmed(words), edit scratch)
+    text = converter.checked_write(words, none, edit scratch)
+    expect converter.checked_read(text, none, none, edit scratch) == trimmed(words)
   }
 
   beyond = scratch.rows[converter.scratch_bytes() / row_bytes..]
@@ -271,11 +323,12 @@ type Misuse = long_input | short_output | short_scratch
 test "writing with sizes that don't match the converter panics, even if the number is zero" {
   sim.allow_panics(1)
   (misuse, converter) = (each(Misuse.all), Converter.new(100))
+  in_lines: Lines? = each(none, some((8, "\n")))
   words = operand(:zeros, 100 + Int(misuse is :long_input))
   expect tasks.isolated(() => {
     var scratch = Scratch.new(converter.scratch_bytes() - Int(misuse is :short_scratch))
-    var out = List.filled(room_for_digits(words.size) - Int(misuse is :short_output), u8(0))
-    _ = converter.to_decimal_into(words, edit out, edit scratch)
+    var out = List.filled(room_for(words.size, in_lines) - Int(misuse is :short_output), u8(0))
+    _ = converter.write_into(words, in_lines, edit out, edit scratch)
   }) fails tasks.StopReport { reason: :panic, .. }
 }
 
@@ -339,27 +392,17 @@ test "a room is enough, and at most one too many, where it's hardest to tell" {
   expect words_needed <= room_for_words(digits) <= words_needed + 1
 }
 
-// Writes lines the simple way, and checks that the converter agrees, given just the room for them.
-fn Converter.written_lines(self, words: [u64], width: LineWidth, ending: Str) -> Text {
-  text = to_decimal_lines(words, width, ending)
-  var out = List.filled(room_for_lines(words.size, width, ending), u8('x'))
-  var scratch = spoiled_scratch(@scratch_bytes())
-  expect @to_decimal_lines_into(words, width, ending, edit out, edit scratch) == text.size
-  expect out.starts_with(text) and out[text.size..].all(byte => byte == 'x')
-  text
-}
-
 test "every line has its ending, and only the last may be short" {
   converter = Converter.new(100_000)
-  expect converter.written_lines([0, 1], 8, "\n") == "18446744\n07370955\n1616\n"
-  expect converter.written_lines([0, 1], 10, ";") == "1844674407;3709551616;"
+  expect converter.written([0, 1], (8, "\n")) == "18446744\n07370955\n1616\n"
+  expect converter.written([0, 1], (10, ";")) == "1844674407;3709551616;"
   for width in [20, 1000, Int.max_value()] {
-    expect converter.written_lines([0, 1], width, "\n") == "18446744073709551616\n"
+    expect converter.written([0, 1], (width, "\n")) == "18446744073709551616\n"
   }
 
-  expect converter.written_lines([], 5, "\n") == "0\n"
-  expect converter.written_lines([0, 0], 5, "\n") == "0\n"
-  expect converter.written_lines([1204], 1, "\r\n") == "1\r\n2\r\n0\r\n4\r\n"
+  expect converter.written([], (5, "\n")) == "0\n"
+  expect converter.written([0, 0], (5, "\n")) == "0\n"
+  expect converter.written([1204], (1, "\r\n")) == "1\r\n2\r\n0\r\n4\r\n"
 }
 
 type UpTo300Words = Int where 0 <= it <= 300
@@ -380,32 +423,32 @@ test "any number is written in lines as on paper, and its converter reads it bac
   ending: Ending,
 ) {
   (words, converter) = (operand(pattern, size), Converter.new(size))
-  text = converter.written_lines(words, width, ending.text)
+  text = converter.written(words, (width, ending.text))
   expect text == plain.in_lines(plain.decimal(words), width, ending.text)
-  expect converter.parsed_lines(text, ending.text) == trimmed(words)
+  expect converter.parsed(text, ending.text) == trimmed(words)
 }
 
 test "a power of 3 with a million digits, in lines" {
   set_time_limit(120s)
   (words, converter) = (power(3, 2_095_903), Converter.new(100_000))
-  hundreds = converter.written_lines(words, 100, "\n")
+  hundreds = converter.written(words, (100, "\n"))
   expect hundreds.size == 1_010_000 and hundreds.lines().size == 10_000
   expect hundreds.starts_with("739827899128") and hundreds.lines()[1].starts_with("366945409714")
   expect hundreds.ends_with("145495146027\n") and hundreds.lines().all(line => line.size == 100)
 
-  seventies = converter.written_lines(words, 70, "\r\n")
+  seventies = converter.written(words, (70, "\r\n"))
   expect seventies.size == 1_028_572 and seventies.lines().size == 14_286
   expect seventies.lines().last() is some(last)
     and last.size == 50
     and last.starts_with("819288050968")
 
-  expect words.size == 51_906 and converter.parsed_lines(hundreds, "\n") == words
-  expect converter.parsed_lines(seventies, "\r\n") == words
+  expect words.size == 51_906 and converter.parsed(hundreds, "\n") == words
+  expect converter.parsed(seventies, "\r\n") == words
 }
 
 test "52,000 words with every bit set take all of their room in lines" {
   expect room_for_lines(52_000, 100, "\n") == 1_011_847
-  expect Converter.new(52_000).written_lines(operand(:ones, 52_000), 100, "\n").size == 1_011_847
+  expect Converter.new(52_000).written(operand(:ones, 52_000), (100, "\n")).size == 1_011_847
 }
 
 test "each small room for lines is just what the largest number needs" {
@@ -456,73 +499,37 @@ test "writing in lines panics on a width or an ending that isn't allowed" {
   }) fails tasks.StopReport { reason: :panic, .. }
 }
 
-test "so does writing lines with sizes that don't match the converter, even for zero" {
-  sim.allow_panics(1)
-  (misuse, converter) = (each(Misuse.all), Converter.new(100))
-  words = operand(:zeros, 100 + Int(misuse is :long_input))
-  expect tasks.isolated(() => {
-    var scratch = Scratch.new(converter.scratch_bytes() - Int(misuse is :short_scratch))
-    var out = List.filled(room_for_lines(words.size, 8, "\n") - Int(misuse is :short_output), u8(0))
-    _ = converter.to_decimal_lines_into(words, 8, "\n", edit out, edit scratch)
-  }) fails tasks.StopReport { reason: :panic, .. }
-}
-
-// Reads lines the simple way, and checks that the converter agrees, given just the room for their
-// digits.
-fn Converter.parsed_lines(self, text: [u8], ending: Str) -> List<u64> fails BadText | TooLong {
-  var out = List.filled(room_for_words(text.count(byte => byte is '0'..='9')), full)
-  var scratch = spoiled_scratch(@scratch_bytes())
-  words = from_decimal_lines(text, ending) catch refusal {
-    expect @from_decimal_lines_into(text, ending, edit out, edit scratch) fails BadText(same)
-      and same == refusal
-    expect out.all(word => word == full)
-    fail refusal
-  }
-
-  @from_decimal_lines_into(text, ending, edit out, edit scratch)
-  expect out[..words.size] == words and out[words.size..].all(word => word == 0)
-  words
-}
-
 test "what's written in lines reads back" {
   converter = Converter.new(100_000)
-  expect converter.parsed_lines("18446744\n07370955\n1616\n", "\n") == [0, 1]
-  expect converter.parsed_lines("1844674407;3709551616;", ";") == [0, 1]
-  expect converter.parsed_lines("18446744073709551616\n", "\n") == [0, 1]
-  expect converter.parsed_lines("0\n", "\n") == []
-  expect converter.parsed_lines("1\r\n2\r\n0\r\n4\r\n", "\r\n") == [1204]
+  expect converter.parsed("18446744\n07370955\n1616\n", "\n") == [0, 1]
+  expect converter.parsed("1844674407;3709551616;", ";") == [0, 1]
+  expect converter.parsed("18446744073709551616\n", "\n") == [0, 1]
+  expect converter.parsed("0\n", "\n") == []
+  expect converter.parsed("1\r\n2\r\n0\r\n4\r\n", "\r\n") == [1204]
 }
 
 test "each byte of the ending is skipped wherever it stands" {
   converter = Converter.new(100_000)
-  expect converter.parsed_lines("\n000\r\n\r\n01844674407\n37095\r51616", "\r\n") == [0, 1]
-  expect converter.parsed_lines("0\r\n0\r\n", "\r\n") == []
-  expect converter.parsed_lines("1204", "\r\n") == [1204]
+  expect converter.parsed("\n000\r\n\r\n01844674407\n37095\r51616", "\r\n") == [0, 1]
+  expect converter.parsed("0\r\n0\r\n", "\r\n") == []
+  expect converter.parsed("1204", "\r\n") == [1204]
 }
 
 test "lines that aren't a number are refused, at a position that counts the endings" {
   converter = Converter.new(100_000)
-  expect converter.parsed_lines("", "\n") fails :empty
-  expect converter.parsed_lines("\n\n", "\n") fails :empty
-  expect converter.parsed_lines("12\n3x\n", "\n") fails :not_digit(4)
-  expect converter.parsed_lines("12\r\n", "\n") fails :not_digit(2)
-  expect converter.parsed_lines("\n\n-5", "\n") fails :not_digit(2)
-  expect converter.parsed_lines("\nx\n", "\n") fails :not_digit(1)
-  expect converter.parsed_lines("1\n".bytes + [u8(128 + '\n')], "\n") fails :not_digit(2)
+  expect converter.parsed("", "\n") fails :empty
+  expect converter.parsed("\n\n", "\n") fails :empty
+  expect converter.parsed("12\n3x\n", "\n") fails :not_digit(4)
+  expect converter.parsed("12\r\n", "\n") fails :not_digit(2)
+  expect converter.parsed("\n\n-5", "\n") fails :not_digit(2)
+  expect converter.parsed("\nx\n", "\n") fails :not_digit(1)
+  expect converter.parsed("1\n".bytes + [u8(128 + '\n')], "\n") fails :not_digit(2)
 }
 
 test "a refusal leaves a longer output alone, and a number fills it" {
   converter = Converter.new(1)
-  var words = [full; 3], scratch = Scratch.new(converter.scratch_bytes())
-  expect converter.from_decimal_lines_into(
-    each("", "\n\n"),
-    "\n",
-    edit words,
-    edit scratch,
-  ) fails :empty
-  expect words == [full; 3]
-  converter.from_decimal_lines_into("12\n04\n", "\n", edit words, edit scratch)
-  expect words == [1204, 0, 0]
+  expect converter.parsed(each("", "\n\n"), "\n", output_words: 3) fails :empty
+  expect converter.parsed("12\n04\n", "\n", output_words: 3) == [1204]
 }
 
 test "lines of any lengths are read, after any zeros and between any runs of the ending" (
@@ -540,23 +547,21 @@ test "lines of any lengths are read, after any zeros and between any runs of the
     at = end
   }
 
-  expect Converter.new(fewest_words(digits.size)).parsed_lines(text, ending.text) == trimmed(words)
+  expect parsed(text, ending.text) == trimmed(words)
 }
 
 // A tile takes 924 digits, and threads share more than 16 tiles.
 test "lines are read at and around the end of a tile" {
   (size, width) = (924 * each(1, 2, 3, 17) + each(-1, 0, 1), each(1, 923, 924, 925))
   digits = to_decimal(operand(:noise, 900)).first_bytes(size)
-  expect Converter.new(fewest_words(size))
-      .parsed_lines(plain.in_lines(digits, width, "\r\n"), "\r\n")
-    == from_decimal(digits)
+  expect parsed(plain.in_lines(digits, width, "\r\n"), "\r\n") == from_decimal(digits)
 }
 
 test "only digits count against a converter's limit" {
   converter = Converter.new(1)
-  expect converter.parsed_lines("9\r\n".repeat(20), "\r\n") == [7_766_279_631_452_241_919, 5]
-  expect converter.parsed_lines("9\r\n".repeat(20), "\n") fails :not_digit(1)
-  expect converter.parsed_lines("\n".repeat(1000), "\n") fails :empty
+  expect converter.parsed("9\r\n".repeat(20), "\r\n") == [7_766_279_631_452_241_919, 5]
+  expect converter.parsed("9\r\n".repeat(20), "\n") fails :not_digit(1)
+  expect converter.parsed("\n".repeat(1000), "\n") fails :empty
 }
 
 test "reading lines panics on an ending that isn't allowed, whatever the text" {
@@ -575,16 +580,12 @@ test "reading lines panics on an ending that isn't allowed, whatever the text" {
 
 test "so does reading with too small a scratch, whatever the text" {
   sim.allow_panics(1)
-  (text, is_in_lines) = (each("12", "", "12x", "184467440737095516160"), each(true, false))
+  (text, ending) = (each("12", "", "12x", "184467440737095516160"), each(none, some("\n")))
   converter = Converter.new(1)
   bytes = each(0, converter.scratch_bytes() - 1)
   expect tasks.isolated(() => {
     var out = [full; 2], scratch = Scratch.new(bytes)
-    if is_in_lines {
-      converter.from_decimal_lines_into(text, "\n", edit out, edit scratch)
-    } else {
-      converter.from_decimal_into(text, edit out, edit scratch)
-    }
+    converter.read_into(text, ending, edit out, edit scratch)
   }) fails tasks.StopReport { reason: :panic, .. }
 }
 
@@ -607,70 +608,48 @@ test "lines take no more memory than was announced, and a converter allocates no
   expect trimmed(back) == words
 }
 
-// Reads a text into an output of this many sevens, which a refusal has to leave alone. The text is
-// in lines if there's an ending.
-fn Converter.reading(self, text: [u8], output_words: Size, ending: Str? = none) -> List<u64>
-    fails BadText | TooLong {
-  var out = List.filled(output_words, u64(7)), scratch = spoiled_scratch(@scratch_bytes())
-  {
-    if ending is some(skipped) {
-      @from_decimal_lines_into(text, skipped, edit out, edit scratch)
-    } else {
-      @from_decimal_into(text, edit out, edit scratch)
-    }
-  } catch refusal {
-    expect out.all(word => word == 7)
-    fail refusal
-  }
-
-  out
-}
-
 test "a bad text is refused as the simple way does, whatever its size and the output's" {
   converter = Converter.new(1)
-  expect converter.reading("18446744073709551615\n", 2) fails :not_digit(20)
-  expect converter.reading("x" + "9".repeat(30), 2) fails :not_digit(0)
-  expect converter.reading("9".repeat(30) + "x", 2) fails :not_digit(30)
-  expect converter.reading("1234567890123456789\n", 1) fails :not_digit(19)
-  expect converter.reading("12x", 0) fails :not_digit(2)
-  expect converter.reading("", 0) fails :empty
+  expect converter.parsed("18446744073709551615\n", output_words: 2) fails :not_digit(20)
+  expect converter.parsed("x" + "9".repeat(30), output_words: 2) fails :not_digit(0)
+  expect converter.parsed("9".repeat(30) + "x", output_words: 2) fails :not_digit(30)
+  expect converter.parsed("1234567890123456789\n", output_words: 1) fails :not_digit(19)
+  expect converter.parsed("12x", output_words: 0) fails :not_digit(2)
+  expect converter.parsed("", output_words: 0) fails :empty
 }
 
 test "so is a bad text in lines" {
   converter = Converter.new(1)
-  expect converter.reading("1844674407\n37095516160\nx", 2, "\n") fails :not_digit(23)
-  expect converter.reading(
-    "<html>404 404 404 404 404 404 404 404</html>\n",
-    2,
-    "\n",
-  ) fails :not_digit(0)
-  expect converter.reading("\n".repeat(1000), 0, "\n") fails :empty
+  expect converter.parsed("1844674407\n37095516160\nx", "\n", output_words: 2) fails :not_digit(23)
+  page = "<html>404 404 404 404 404 404 404 404</html>\n"
+  expect converter.parsed(page, "\n", output_words: 2) fails :not_digit(0)
+  expect converter.parsed("\n".repeat(1000), "\n", output_words: 0) fails :empty
 }
 
 test "a number is too long if the converter or the output has no room for its digits" {
   converter = Converter.new(1)
-  expect converter.reading("184467440737095516160", 2) fails :too_long
-  expect converter.reading("000000000000000000001", 2) fails :too_long
-  expect converter.reading("18446744073709551616", 2) == [0, 1]
-  expect converter.reading("18446744073709551615", 1) fails :too_long
-  expect converter.reading("1234567890123456789", 1) == [1_234_567_890_123_456_789]
+  expect converter.parsed("184467440737095516160", output_words: 2) fails :too_long
+  expect converter.parsed("000000000000000000001", output_words: 2) fails :too_long
+  expect converter.parsed("18446744073709551616", output_words: 2) == [0, 1]
+  expect converter.parsed("18446744073709551615", output_words: 1) fails :too_long
+  expect converter.parsed("1234567890123456789", output_words: 1) == [1_234_567_890_123_456_789]
   expect from_decimal("184467440737095516160") == [0, 10]
 }
 
 test "the bytes that are skipped don't make lines too long" {
   (converter, padded) = (Converter.new(1), "1844674407\n3709551616" + "\n".repeat(1000))
-  expect converter.reading("1844674407\n37095516160\n", 2, "\n") fails :too_long
-  expect converter.reading(padded, 2, "\n") == [0, 1]
-  expect converter.reading(padded, 1, "\n") fails :too_long
+  expect converter.parsed("1844674407\n37095516160\n", "\n", output_words: 2) fails :too_long
+  expect converter.parsed(padded, "\n", output_words: 2) == [0, 1]
+  expect converter.parsed(padded, "\n", output_words: 1) fails :too_long
 }
 
 test "one zero too many, or one word too few, makes a text too long" {
-  (converter, most) = (Converter.new(100), room_for_digits(100))
   (zero, ending) = each(("0", none), ("0\n", some("\n")))
-  expect converter.reading(zero.repeat(most), 101, ending) == operand(:zeros, 101)
-  expect converter.reading(zero.repeat(most + 1), 101, ending) fails :too_long
-  expect converter.reading(zero.repeat(most), 100, ending) fails :too_long
-  expect converter.reading("x" + zero.repeat(most + 1), 100, ending) fails :not_digit(0)
+  (converter, longest) = (Converter.new(100), zero.repeat(room_for_digits(100)))
+  expect converter.parsed(longest, ending, output_words: 101) == []
+  expect converter.parsed(longest + zero, ending, output_words: 101) fails :too_long
+  expect converter.parsed(longest, ending, output_words: 100) fails :too_long
+  expect converter.parsed("x" + longest + zero, ending, output_words: 100) fails :not_digit(0)
 }
 
 type UpTo100Words = Int where 0 <= it <= 100
@@ -697,23 +676,13 @@ test "a converter reads or refuses any text, whatever its size and the output's"
   for byte in skipped.repeat(rng.below(40)).bytes { text.insert(rng.below(text.size + 1), byte) }
   if stray_byte is some(byte) { text.insert(rng.below(text.size + 1), byte) }
 
-  digits = text.count(byte => byte is '0'..='9')
+  digits = digit_count(text)
   output_words = size_around(room_for_words(digits), edit rng)
-  converter = Converter.new(max_words)
-  number = (if ending is none {
-    from_decimal(text)
-  } else {
-    from_decimal_lines(text, skipped)
-  }) catch refusal {
-    expect converter.reading(text, output_words, ending?.text) fails BadText(same)
-      and same == refusal
+  is_too_long = digits > room_for_digits(max_words) or output_words < room_for_words(digits)
+  _ = Converter.new(max_words).parsed(text, ending?.text, output_words) catch refusal {
+    expect refusal is BadText(_) or is_too_long
     return
   }
 
-  if digits > room_for_digits(max_words) or output_words < room_for_words(digits) {
-    expect converter.reading(text, output_words, ending?.text) fails :too_long
-  } else {
-    expect converter.reading(text, output_words, ending?.text)
-      == number + operand(:zeros, output_words - number.size)
-  }
+  expect not is_too_long
 }
