@@ -12,6 +12,19 @@ const full = u64.max_value()
 const old_byte = u8('x')
 const old_word = u64(0x7777_7777_7777_7777)
 
+type UpTo100Words = Int where 0 <= it <= 100
+type UpTo300Words = Int where 0 <= it <= 300
+type ShortWidth = Int where 1 <= it <= 2000
+type UpTo1300Words = Int where 0 <= it <= 1300
+
+table Ending | text: Str {
+  line_feed  | "\n"
+  two_bytes  | "\r\n"
+  space      | " "
+  continued  | " \\\n    "
+  neighbors  | "/:\u{0}\u{7f}"
+}
+
 // A width and an ending. A helper makes the call for lines if it's given these, or an ending alone.
 type Lines = (LineWidth, Str)
 
@@ -105,6 +118,20 @@ fn parsed(text: [u8], ending: Str? = none) -> List<u64> fails BadText | TooLong 
 
 fn digit_count(text: [u8]) -> Size { text.count(byte => byte is '0'..='9') }
 
+fn digit_sum(digits: [u8]) -> Int { digits.sum(digit => Int(digit - '0')) }
+
+fn power(base: u64, exponent: Size) -> List<u64> {
+  var total: List<u64> = [1]
+  for bit in reverse 0..exponent.bit_width() {
+    total = trimmed(multiply(total, total))
+    if (exponent >> bit) & 1 == 1 { total = trimmed(multiply(total, [base])) }
+  }
+
+  total
+}
+
+// Writing and reading.
+
 test written {
   []                           => "0"
   [0, 0, 0]                    => "0"
@@ -120,29 +147,16 @@ test parsed {
   "99999999999999999999"    => [7_766_279_631_452_241_919, 5]
 }
 
-test "a text that isn't a number is refused" {
-  expect parsed("") fails :empty
-  expect parsed("-5") fails :not_digit(0)
-  expect parsed("1/") fails :not_digit(1)
-  expect parsed("1:") fails :not_digit(1)
-  expect parsed("12a4x") fails :not_digit(2)
-  expect parsed("12\n") fails :not_digit(2)
-  expect parsed(List.filled(1_000_000, u8('7')) + [u8(255)]) fails :not_digit(1_000_000)
-}
-
-test "an empty text, and one that's too long, are refused in plain words" {
-  expect "{BadText.empty}" == "the text is empty"
-  expect "{TooLong.too_long}" == "the text has too many digits for the converter or its output"
-}
-
 test "any words are written as on paper, and read back" (words: List<u64>) {
   expect written(words) == plain.decimal(words)
   expect parsed(plain.decimal(words)) == trimmed(words)
 }
 
-type UpTo1300Words = Int where 0 <= it <= 1300
-
-test "so are longer ones of every pattern" (pattern: Pattern, size: UpTo1300Words, seed: Int) {
+test "longer numbers of every pattern are written as on paper, and read back" (
+  pattern: Pattern,
+  size: UpTo1300Words,
+  seed: Int,
+) {
   words = operand(pattern, size, seed)
   digits = plain.decimal(words)
   expect written(words) == digits
@@ -160,16 +174,6 @@ test "long runs of zeros and nines are read, and written back" (size: UpTo1300Wo
   expect written(words + operand(:zeros, size)) == text
 }
 
-test "each power of ten up to three tiles, and the number before it" {
-  set_time_limit(120s)
-  var power: List<u64> = [1]
-  for zeros in 1..2900 {
-    power = trimmed(plain.product(power, [10]))
-    expect_both_ways(power, "1" + "0".repeat(zeros))
-    expect_both_ways(plus(power, -1), "9".repeat(zeros))
-  }
-}
-
 fn expect_both_ways(words: [u64], text: Str) {
   expect written(words) == text
   expect parsed(text) == words
@@ -181,19 +185,17 @@ fn plus(take words: List<u64>, small: Int) -> List<u64> {
   trimmed(sum)
 }
 
-fn power(base: u64, exponent: Size) -> List<u64> {
-  var total: List<u64> = [1]
-  for bit in reverse 0..exponent.bit_width() {
-    total = trimmed(multiply(total, total))
-    if (exponent >> bit) & 1 == 1 { total = trimmed(multiply(total, [base])) }
+test "each power of ten up to three tiles, and the number before it, is written and read" {
+  set_time_limit(120s)
+  var power: List<u64> = [1]
+  for zeros in 1..2900 {
+    power = trimmed(plain.product(power, [10]))
+    expect_both_ways(power, "1" + "0".repeat(zeros))
+    expect_both_ways(plus(power, -1), "9".repeat(zeros))
   }
-
-  total
 }
 
-fn digit_sum(digits: [u8]) -> Int { digits.sum(digit => Int(digit - '0')) }
-
-test "a power of 3 with a million digits" {
+test "a power of 3 with a million digits is written and read back" {
   set_time_limit(120s)
   words = power(3, 2_095_903)
   text = written(words)
@@ -202,7 +204,7 @@ test "a power of 3 with a million digits" {
   expect parsed(text) == words
 }
 
-test "10^1,000,000 and its neighbors" {
+test "10^1,000,000 and its neighbors are written and read" {
   set_time_limit(120s)
   (step, text) = match each(-1, 0, 1) {
     -1 => (-1, "9".repeat(1_000_000))
@@ -227,8 +229,184 @@ test "a converter for no words writes zero, and reads one digit" {
   expect converter.parsed("0", output_words: 0) fails :too_long
 }
 
+// Writing and reading in lines.
+
+test is_line_ending {
+  "\n"   => true
+  "\r\n" => true
+  ""     => false
+  "0"    => false
+  "\n9"  => false
+  "é"    => false
+}
+
+test "every line has its ending, and only the last may be short" {
+  converter = Converter.new(100_000)
+  expect converter.written([0, 1], (8, "\n")) == "18446744\n07370955\n1616\n"
+  expect converter.written([0, 1], (10, ";")) == "1844674407;3709551616;"
+  for width in [20, 1000, Int.max_value()] {
+    expect converter.written([0, 1], (width, "\n")) == "18446744073709551616\n"
+  }
+
+  expect converter.written([], (5, "\n")) == "0\n"
+  expect converter.written([0, 0], (5, "\n")) == "0\n"
+  expect converter.written([1204], (1, "\r\n")) == "1\r\n2\r\n0\r\n4\r\n"
+}
+
+test "a converter leaves the output after its lines as it was" {
+  converter = Converter.new(2)
+  var out = List.filled(60, u8('x')), scratch = Scratch.new(converter.scratch_bytes())
+  expect converter.to_decimal_lines_into([0, 1], 8, "\n", edit out, edit scratch) == 23
+  expect out.utf8_lossy() == "18446744\n07370955\n1616\n" + "x".repeat(37)
+}
+
+test "what's written in lines reads back" {
+  converter = Converter.new(100_000)
+  expect converter.parsed("18446744\n07370955\n1616\n", "\n") == [0, 1]
+  expect converter.parsed("1844674407;3709551616;", ";") == [0, 1]
+  expect converter.parsed("18446744073709551616\n", "\n") == [0, 1]
+  expect converter.parsed("0\n", "\n") == []
+  expect converter.parsed("1\r\n2\r\n0\r\n4\r\n", "\r\n") == [1204]
+}
+
+test "each byte of the ending is skipped wherever it stands" {
+  converter = Converter.new(100_000)
+  expect converter.parsed("\n000\r\n\r\n01844674407\n37095\r51616", "\r\n") == [0, 1]
+  expect converter.parsed("0\r\n0\r\n", "\r\n") == []
+  expect converter.parsed("1204", "\r\n") == [1204]
+}
+
+test "any number is written in lines as on paper, and its converter reads it back" (
+  pattern: Pattern,
+  size: UpTo300Words,
+  width: ShortWidth,
+  ending: Ending,
+) {
+  (words, converter) = (operand(pattern, size), Converter.new(size))
+  text = converter.written(words, (width, ending.text))
+  expect text == plain.in_lines(plain.decimal(words), width, ending.text)
+  expect converter.parsed(text, ending.text) == trimmed(words)
+}
+
+test "lines of any lengths are read, after any zeros and between any runs of the ending" (
+  size: UpTo1300Words,
+  ending: Ending,
+  seed: Int,
+) {
+  (words, skipped) = (operand(:noise, size, seed), ending.text.bytes)
+  var rng = random.new(seed), text = List<u8>(), at = 0
+  digits = "0".repeat(rng.below(1 << rng.below(12))) + to_decimal(words)
+  while at < digits.size {
+    for _ in 0..rng.below(1 << rng.below(12)) { text.push(skipped[rng.below(skipped.size)]) }
+    end = min(at + (1 << rng.below(12)), digits.size)
+    text.extend(digits[at..end])
+    at = end
+  }
+
+  expect parsed(text, ending.text) == trimmed(words)
+}
+
+// A tile takes 924 digits, and threads share more than 16 tiles.
+test "lines are read at and around the end of a tile" {
+  (size, width) = (924 * each(1, 2, 3, 17) + each(-1, 0, 1), each(1, 923, 924, 925))
+  digits = to_decimal(operand(:noise, 900)).first_bytes(size)
+  expect parsed(plain.in_lines(digits, width, "\r\n"), "\r\n") == from_decimal(digits)
+}
+
+test "a power of 3 with a million digits is written in lines and read back" {
+  set_time_limit(120s)
+  (words, converter) = (power(3, 2_095_903), Converter.new(100_000))
+  hundreds = converter.written(words, (100, "\n"))
+  expect hundreds.size == 1_010_000 and hundreds.lines().size == 10_000
+  expect hundreds.starts_with("739827899128") and hundreds.lines()[1].starts_with("366945409714")
+  expect hundreds.ends_with("145495146027\n") and hundreds.lines().all(line => line.size == 100)
+
+  seventies = converter.written(words, (70, "\r\n"))
+  expect seventies.size == 1_028_572 and seventies.lines().size == 14_286
+  expect seventies.lines().last() is some(last)
+    and last.size == 50
+    and last.starts_with("819288050968")
+
+  expect words.size == 51_906 and converter.parsed(hundreds, "\n") == words
+  expect converter.parsed(seventies, "\r\n") == words
+}
+
+// Rooms.
+
+test room_for_digits {
+  0      => 1
+  1      => 20
+  52_000 => 1_001_828
+}
+
+test room_for_words {
+  0         => 0
+  19        => 1
+  20        => 2
+  1_000_000 => 51_906
+}
+
+test "each small room is just what the largest number needs" {
+  var nines = big.Nat.zero()
+  for size in 1..=300 {
+    ones = big.Nat.from_limbs(List.filled(size, u64.max_value()))
+    expect room_for_digits(size) == ones.decimal().size
+
+    nines = nines.mul(big.Nat.from_u64(10)).add(big.Nat.from_u64(9))
+    expect room_for_words(size) == nines.limbs.size
+  }
+}
+
+// A power of 2^64 is closer to a power of 10 at these sizes than at any smaller ones. What they
+// need was worked out separately, by logarithms of 100 digits.
+test "a room is enough, and at most one too many, where it's hardest to tell" {
+  (words, digits_needed, digits, words_needed) = each(
+    (517_754, 9_975_008, 9_975_007, 517_754),
+    (17_471_096, 336_596_733, 336_596_733, 17_471_097),
+    (4_847_040_787, 93_382_698_695, 93_382_698_694, 4_847_040_787),
+    (7_751_411_263, 149_338_067_129, 149_338_067_129, 7_751_411_264),
+    (1_099_453_352_488_400, 21_181_980_027_669_290, 21_181_980_027_669_289, 1_099_453_352_488_400),
+    (1_543_237_730_015_991, 29_731_894_219_213_181, 29_731_894_219_213_181, 1_543_237_730_015_992),
+    (1 << 56, 1_388_255_822_130_839_284, 1 << 56, 3_740_158_532_571_577),
+  )
+  expect digits_needed <= room_for_digits(words) <= digits_needed + 1
+  expect words_needed <= room_for_words(digits) <= words_needed + 1
+}
+
 test "52,000 words with every bit set take all of their room" {
   expect written(operand(:ones, 52_000)).size == 1_001_828
+}
+
+test "each small room for lines is just what the largest number needs" {
+  (size, width, ending) = (each(0..=12), each(1, 2, 19, 20, 21, 39, 1000), each(Ending.all))
+  expect room_for_lines(size, width, ending.text)
+    == plain.in_lines(plain.decimal(operand(:ones, size)), width, ending.text).size
+}
+
+test "52,000 words with every bit set take all of their room in lines" {
+  expect room_for_lines(52_000, 100, "\n") == 1_011_847
+  expect Converter.new(52_000).written(operand(:ones, 52_000), (100, "\n")).size == 1_011_847
+}
+
+// Using a converter or its scratch again.
+
+type Number { pattern: Pattern, size: UpTo1300Words }
+type Numbers = List<Number> where it.size <= 4
+
+test "one converter serves any run of numbers, and keeps to the scratch that it announced" (
+  spare_words: UpTo1300Words,
+  numbers: Numbers,
+) {
+  converter = Converter.new((numbers.map(number => number.size).max() else 0) + spare_words / 8)
+  var scratch = spoiled_scratch(converter.scratch_bytes() + 4096)
+  for seed, number in numbers {
+    words = operand(number.pattern, number.size, seed)
+    text = converter.checked_write(words, none, edit scratch)
+    expect converter.checked_read(text, none, none, edit scratch) == trimmed(words)
+  }
+
+  beyond = scratch.rows[converter.scratch_bytes() / row_bytes..]
+  expect beyond.size == 64 and beyond.all(row => row.lane.all(x => x.is_nan()))
 }
 
 // Returns the product of the numbers from `low` to `high`.
@@ -285,25 +463,6 @@ test "a scratch that a converter has written in serves a plan, and then a kept f
   }
 }
 
-type Number { pattern: Pattern, size: UpTo1300Words }
-type Numbers = List<Number> where it.size <= 4
-
-test "one converter serves any run of numbers, and keeps to the scratch that it announced" (
-  spare_words: UpTo1300Words,
-  numbers: Numbers,
-) {
-  converter = Converter.new((numbers.map(number => number.size).max() else 0) + spare_words / 8)
-  var scratch = spoiled_scratch(converter.scratch_bytes() + 4096)
-  for seed, number in numbers {
-    words = operand(number.pattern, number.size, seed)
-    text = converter.checked_write(words, none, edit scratch)
-    expect converter.checked_read(text, none, none, edit scratch) == trimmed(words)
-  }
-
-  beyond = scratch.rows[converter.scratch_bytes() / row_bytes..]
-  expect beyond.size == 64 and beyond.all(row => row.lane.all(x => x.is_nan()))
-}
-
 test "several threads use one converter at the same time" {
   converter = Converter.new(800)
   numbers = List.filled_by(8, seed => operand(:noise, 100 * seed, seed))
@@ -318,19 +477,7 @@ test "several threads use one converter at the same time" {
   expect texts == numbers.map(words => (plain.decimal(words), words))
 }
 
-type Misuse = long_input | short_output | short_scratch
-
-test "writing with sizes that don't match the converter panics, even if the number is zero" {
-  sim.allow_panics(1)
-  (misuse, converter) = (each(Misuse.all), Converter.new(100))
-  in_lines: Lines? = each(none, some((8, "\n")))
-  words = operand(:zeros, 100 + Int(misuse is :long_input))
-  expect tasks.isolated(() => {
-    var scratch = Scratch.new(converter.scratch_bytes() - Int(misuse is :short_scratch))
-    var out = List.filled(room_for(words.size, in_lines) - Int(misuse is :short_output), u8(0))
-    _ = converter.write_into(words, in_lines, edit out, edit scratch)
-  }) fails tasks.StopReport { reason: :panic, .. }
-}
+// Memory.
 
 fn total_bytes(words: FactorWords) -> Int {
   Converter.kept_bytes_for(words) + Converter.scratch_bytes_for(words)
@@ -352,243 +499,6 @@ test "making a converter, and the simple way, allocate no more than was announce
   expect sim.bytes_allocated(() => { _ = from_decimal(nines) }) <= answer_bytes + total_bytes(size)
 }
 
-test room_for_digits {
-  0      => 1
-  1      => 20
-  52_000 => 1_001_828
-}
-
-test room_for_words {
-  0         => 0
-  19        => 1
-  20        => 2
-  1_000_000 => 51_906
-}
-
-test "each small room is just what the largest number needs" {
-  var nines = big.Nat.zero()
-  for size in 1..=300 {
-    ones = big.Nat.from_limbs(List.filled(size, u64.max_value()))
-    expect room_for_digits(size) == ones.decimal().size
-
-    nines = nines.mul(big.Nat.from_u64(10)).add(big.Nat.from_u64(9))
-    expect room_for_words(size) == nines.limbs.size
-  }
-}
-
-// A power of 2^64 is closer to a power of 10 at these sizes than at any smaller ones. What they
-// need was worked out separately, by logarithms of 100 digits.
-test "a room is enough, and at most one too many, where it's hardest to tell" {
-  (words, digits_needed, digits, words_needed) = each(
-    (517_754, 9_975_008, 9_975_007, 517_754),
-    (17_471_096, 336_596_733, 336_596_733, 17_471_097),
-    (4_847_040_787, 93_382_698_695, 93_382_698_694, 4_847_040_787),
-    (7_751_411_263, 149_338_067_129, 149_338_067_129, 7_751_411_264),
-    (1_099_453_352_488_400, 21_181_980_027_669_290, 21_181_980_027_669_289, 1_099_453_352_488_400),
-    (1_543_237_730_015_991, 29_731_894_219_213_181, 29_731_894_219_213_181, 1_543_237_730_015_992),
-    (1 << 56, 1_388_255_822_130_839_284, 1 << 56, 3_740_158_532_571_577),
-  )
-  expect digits_needed <= room_for_digits(words) <= digits_needed + 1
-  expect words_needed <= room_for_words(digits) <= words_needed + 1
-}
-
-test "every line has its ending, and only the last may be short" {
-  converter = Converter.new(100_000)
-  expect converter.written([0, 1], (8, "\n")) == "18446744\n07370955\n1616\n"
-  expect converter.written([0, 1], (10, ";")) == "1844674407;3709551616;"
-  for width in [20, 1000, Int.max_value()] {
-    expect converter.written([0, 1], (width, "\n")) == "18446744073709551616\n"
-  }
-
-  expect converter.written([], (5, "\n")) == "0\n"
-  expect converter.written([0, 0], (5, "\n")) == "0\n"
-  expect converter.written([1204], (1, "\r\n")) == "1\r\n2\r\n0\r\n4\r\n"
-}
-
-type UpTo300Words = Int where 0 <= it <= 300
-type ShortWidth = Int where 1 <= it <= 2000
-
-table Ending | text: Str {
-  line_feed  | "\n"
-  two_bytes  | "\r\n"
-  space      | " "
-  continued  | " \\\n    "
-  neighbors  | "/:\u{0}\u{7f}"
-}
-
-test "any number is written in lines as on paper, and its converter reads it back" (
-  pattern: Pattern,
-  size: UpTo300Words,
-  width: ShortWidth,
-  ending: Ending,
-) {
-  (words, converter) = (operand(pattern, size), Converter.new(size))
-  text = converter.written(words, (width, ending.text))
-  expect text == plain.in_lines(plain.decimal(words), width, ending.text)
-  expect converter.parsed(text, ending.text) == trimmed(words)
-}
-
-test "a power of 3 with a million digits, in lines" {
-  set_time_limit(120s)
-  (words, converter) = (power(3, 2_095_903), Converter.new(100_000))
-  hundreds = converter.written(words, (100, "\n"))
-  expect hundreds.size == 1_010_000 and hundreds.lines().size == 10_000
-  expect hundreds.starts_with("739827899128") and hundreds.lines()[1].starts_with("366945409714")
-  expect hundreds.ends_with("145495146027\n") and hundreds.lines().all(line => line.size == 100)
-
-  seventies = converter.written(words, (70, "\r\n"))
-  expect seventies.size == 1_028_572 and seventies.lines().size == 14_286
-  expect seventies.lines().last() is some(last)
-    and last.size == 50
-    and last.starts_with("819288050968")
-
-  expect words.size == 51_906 and converter.parsed(hundreds, "\n") == words
-  expect converter.parsed(seventies, "\r\n") == words
-}
-
-test "52,000 words with every bit set take all of their room in lines" {
-  expect room_for_lines(52_000, 100, "\n") == 1_011_847
-  expect Converter.new(52_000).written(operand(:ones, 52_000), (100, "\n")).size == 1_011_847
-}
-
-test "each small room for lines is just what the largest number needs" {
-  (size, width, ending) = (each(0..=12), each(1, 2, 19, 20, 21, 39, 1000), each(Ending.all))
-  expect room_for_lines(size, width, ending.text)
-    == plain.in_lines(plain.decimal(operand(:ones, size)), width, ending.text).size
-}
-
-test "asking for a room for lines that doesn't fit in an Int panics" {
-  sim.allow_panics(1)
-  expect room_for_lines(1 << 56, 1, " ".repeat(5)) == 8_329_534_932_785_035_704
-  expect tasks.isolated(() => room_for_lines(1 << 56, 1, " ".repeat(6))) fails tasks.StopReport {
-    reason: :panic,
-    ..,
-  }
-}
-
-test "a converter leaves the output after its lines as it was" {
-  converter = Converter.new(2)
-  var out = List.filled(60, u8('x')), scratch = Scratch.new(converter.scratch_bytes())
-  expect converter.to_decimal_lines_into([0, 1], 8, "\n", edit out, edit scratch) == 23
-  expect out.utf8_lossy() == "18446744\n07370955\n1616\n" + "x".repeat(37)
-}
-
-test is_line_ending {
-  "\n"   => true
-  "\r\n" => true
-  ""     => false
-  "0"    => false
-  "\n9"  => false
-  "é"    => false
-}
-
-test "writing in lines panics on a width or an ending that isn't allowed" {
-  sim.allow_panics(1)
-  (width, ending) =
-    each((0, "\n"), (-1, "\n"), (5, ""), (5, "0"), (5, "\n7"), (5, "<h1>"), (5, "é"))
-  (call, converter) = (each(0..3), Converter.new(1))
-  expect tasks.isolated(() => {
-    var out = List.filled(100, u8(0)), scratch = Scratch.new(converter.scratch_bytes())
-    match call {
-      0 => { _ = room_for_lines(1, width, ending) }
-      1 => { _ = to_decimal_lines([1204], width, ending) }
-      else => {
-        _ = converter.to_decimal_lines_into([1204], width, ending, edit out, edit scratch)
-      }
-    }
-  }) fails tasks.StopReport { reason: :panic, .. }
-}
-
-test "what's written in lines reads back" {
-  converter = Converter.new(100_000)
-  expect converter.parsed("18446744\n07370955\n1616\n", "\n") == [0, 1]
-  expect converter.parsed("1844674407;3709551616;", ";") == [0, 1]
-  expect converter.parsed("18446744073709551616\n", "\n") == [0, 1]
-  expect converter.parsed("0\n", "\n") == []
-  expect converter.parsed("1\r\n2\r\n0\r\n4\r\n", "\r\n") == [1204]
-}
-
-test "each byte of the ending is skipped wherever it stands" {
-  converter = Converter.new(100_000)
-  expect converter.parsed("\n000\r\n\r\n01844674407\n37095\r51616", "\r\n") == [0, 1]
-  expect converter.parsed("0\r\n0\r\n", "\r\n") == []
-  expect converter.parsed("1204", "\r\n") == [1204]
-}
-
-test "lines that aren't a number are refused, at a position that counts the endings" {
-  converter = Converter.new(100_000)
-  expect converter.parsed("", "\n") fails :empty
-  expect converter.parsed("\n\n", "\n") fails :empty
-  expect converter.parsed("12\n3x\n", "\n") fails :not_digit(4)
-  expect converter.parsed("12\r\n", "\n") fails :not_digit(2)
-  expect converter.parsed("\n\n-5", "\n") fails :not_digit(2)
-  expect converter.parsed("\nx\n", "\n") fails :not_digit(1)
-  expect converter.parsed("1\n".bytes + [u8(128 + '\n')], "\n") fails :not_digit(2)
-}
-
-test "a refusal leaves a longer output alone, and a number fills it" {
-  converter = Converter.new(1)
-  expect converter.parsed(each("", "\n\n"), "\n", output_words: 3) fails :empty
-  expect converter.parsed("12\n04\n", "\n", output_words: 3) == [1204]
-}
-
-test "lines of any lengths are read, after any zeros and between any runs of the ending" (
-  size: UpTo1300Words,
-  ending: Ending,
-  seed: Int,
-) {
-  (words, skipped) = (operand(:noise, size, seed), ending.text.bytes)
-  var rng = random.new(seed), text = List<u8>(), at = 0
-  digits = "0".repeat(rng.below(1 << rng.below(12))) + to_decimal(words)
-  while at < digits.size {
-    for _ in 0..rng.below(1 << rng.below(12)) { text.push(skipped[rng.below(skipped.size)]) }
-    end = min(at + (1 << rng.below(12)), digits.size)
-    text.extend(digits[at..end])
-    at = end
-  }
-
-  expect parsed(text, ending.text) == trimmed(words)
-}
-
-// A tile takes 924 digits, and threads share more than 16 tiles.
-test "lines are read at and around the end of a tile" {
-  (size, width) = (924 * each(1, 2, 3, 17) + each(-1, 0, 1), each(1, 923, 924, 925))
-  digits = to_decimal(operand(:noise, 900)).first_bytes(size)
-  expect parsed(plain.in_lines(digits, width, "\r\n"), "\r\n") == from_decimal(digits)
-}
-
-test "only digits count against a converter's limit" {
-  converter = Converter.new(1)
-  expect converter.parsed("9\r\n".repeat(20), "\r\n") == [7_766_279_631_452_241_919, 5]
-  expect converter.parsed("9\r\n".repeat(20), "\n") fails :not_digit(1)
-  expect converter.parsed("\n".repeat(1000), "\n") fails :empty
-}
-
-test "reading lines panics on an ending that isn't allowed, whatever the text" {
-  sim.allow_panics(1)
-  (ending, is_simple) = (each("", "0", "\n7", "<h1>", "é"), each(true, false))
-  (text, converter) = (each("12", "1204", "", "12x", "184467440737095516160"), Converter.new(1))
-  expect tasks.isolated(() => {
-    var out = [full; 2], scratch = Scratch.new(converter.scratch_bytes())
-    if is_simple {
-      _ = from_decimal_lines(text, ending)
-    } else {
-      converter.from_decimal_lines_into(text, ending, edit out, edit scratch)
-    }
-  }) fails tasks.StopReport { reason: :panic, .. }
-}
-
-test "so does reading with too small a scratch, whatever the text" {
-  sim.allow_panics(1)
-  (text, ending) = (each("12", "", "12x", "184467440737095516160"), each(none, some("\n")))
-  converter = Converter.new(1)
-  bytes = each(0, converter.scratch_bytes() - 1)
-  expect tasks.isolated(() => {
-    var out = [full; 2], scratch = Scratch.new(bytes)
-    converter.read_into(text, ending, edit out, edit scratch)
-  }) fails tasks.StopReport { reason: :panic, .. }
-}
-
 test "lines take no more memory than was announced, and a converter allocates none for them" {
   (size, width) = (each(0, 1, 48, 49, 144, 1000, 4700), each(1, 100))
   (words, converter) = (operand(:ones, size), Converter.new(size))
@@ -608,6 +518,40 @@ test "lines take no more memory than was announced, and a converter allocates no
   expect trimmed(back) == words
 }
 
+// Texts that are refused.
+
+test "an empty text, and one that's too long, are refused in plain words" {
+  expect "{BadText.empty}" == "the text is empty"
+  expect "{TooLong.too_long}" == "the text has too many digits for the converter or its output"
+}
+
+test "a text that isn't a number is refused" {
+  expect parsed("") fails :empty
+  expect parsed("-5") fails :not_digit(0)
+  expect parsed("1/") fails :not_digit(1)
+  expect parsed("1:") fails :not_digit(1)
+  expect parsed("12a4x") fails :not_digit(2)
+  expect parsed("12\n") fails :not_digit(2)
+  expect parsed(List.filled(1_000_000, u8('7')) + [u8(255)]) fails :not_digit(1_000_000)
+}
+
+test "lines that aren't a number are refused, at a position that counts the endings" {
+  converter = Converter.new(100_000)
+  expect converter.parsed("", "\n") fails :empty
+  expect converter.parsed("\n\n", "\n") fails :empty
+  expect converter.parsed("12\n3x\n", "\n") fails :not_digit(4)
+  expect converter.parsed("12\r\n", "\n") fails :not_digit(2)
+  expect converter.parsed("\n\n-5", "\n") fails :not_digit(2)
+  expect converter.parsed("\nx\n", "\n") fails :not_digit(1)
+  expect converter.parsed("1\n".bytes + [u8(128 + '\n')], "\n") fails :not_digit(2)
+}
+
+test "refused lines leave a longer output alone, and a number in lines fills it" {
+  converter = Converter.new(1)
+  expect converter.parsed(each("", "\n\n"), "\n", output_words: 3) fails :empty
+  expect converter.parsed("12\n04\n", "\n", output_words: 3) == [1204]
+}
+
 test "a bad text is refused as the simple way does, whatever its size and the output's" {
   converter = Converter.new(1)
   expect converter.parsed("18446744073709551615\n", output_words: 2) fails :not_digit(20)
@@ -618,7 +562,7 @@ test "a bad text is refused as the simple way does, whatever its size and the ou
   expect converter.parsed("", output_words: 0) fails :empty
 }
 
-test "so is a bad text in lines" {
+test "a bad text in lines is refused as the simple way does, whatever its size and the output's" {
   converter = Converter.new(1)
   expect converter.parsed("1844674407\n37095516160\nx", "\n", output_words: 2) fails :not_digit(23)
   page = "<html>404 404 404 404 404 404 404 404</html>\n"
@@ -636,13 +580,6 @@ test "a number is too long if the converter or the output has no room for its di
   expect from_decimal("184467440737095516160") == [0, 10]
 }
 
-test "the bytes that are skipped don't make lines too long" {
-  (converter, padded) = (Converter.new(1), "1844674407\n3709551616" + "\n".repeat(1000))
-  expect converter.parsed("1844674407\n37095516160\n", "\n", output_words: 2) fails :too_long
-  expect converter.parsed(padded, "\n", output_words: 2) == [0, 1]
-  expect converter.parsed(padded, "\n", output_words: 1) fails :too_long
-}
-
 test "one zero too many, or one word too few, makes a text too long" {
   (zero, ending) = each(("0", none), ("0\n", some("\n")))
   (converter, longest) = (Converter.new(100), zero.repeat(room_for_digits(100)))
@@ -652,7 +589,19 @@ test "one zero too many, or one word too few, makes a text too long" {
   expect converter.parsed("x" + longest + zero, ending, output_words: 100) fails :not_digit(0)
 }
 
-type UpTo100Words = Int where 0 <= it <= 100
+test "only digits count against a converter's limit" {
+  converter = Converter.new(1)
+  expect converter.parsed("9\r\n".repeat(20), "\r\n") == [7_766_279_631_452_241_919, 5]
+  expect converter.parsed("9\r\n".repeat(20), "\n") fails :not_digit(1)
+  expect converter.parsed("\n".repeat(1000), "\n") fails :empty
+}
+
+test "the bytes that are skipped don't make lines too long" {
+  (converter, padded) = (Converter.new(1), "1844674407\n3709551616" + "\n".repeat(1000))
+  expect converter.parsed("1844674407\n37095516160\n", "\n", output_words: 2) fails :too_long
+  expect converter.parsed(padded, "\n", output_words: 2) == [0, 1]
+  expect converter.parsed(padded, "\n", output_words: 1) fails :too_long
+}
 
 // Returns the limit, one either side of it, or any size up to three times as large.
 fn size_around(limit: Size, edit rng: random.Rng) -> Size {
@@ -685,4 +634,71 @@ test "a converter reads or refuses any text, whatever its size and the output's"
   }
 
   expect not is_too_long
+}
+
+// A caller's mistakes.
+
+type Misuse = long_input | short_output | short_scratch
+
+test "writing with sizes that don't match the converter panics, even if the number is zero" {
+  sim.allow_panics(1)
+  (misuse, converter) = (each(Misuse.all), Converter.new(100))
+  in_lines: Lines? = each(none, some((8, "\n")))
+  words = operand(:zeros, 100 + Int(misuse is :long_input))
+  expect tasks.isolated(() => {
+    var scratch = Scratch.new(converter.scratch_bytes() - Int(misuse is :short_scratch))
+    var out = List.filled(room_for(words.size, in_lines) - Int(misuse is :short_output), u8(0))
+    _ = converter.write_into(words, in_lines, edit out, edit scratch)
+  }) fails tasks.StopReport { reason: :panic, .. }
+}
+
+test "writing in lines panics on a width or an ending that isn't allowed" {
+  sim.allow_panics(1)
+  (width, ending) =
+    each((0, "\n"), (-1, "\n"), (5, ""), (5, "0"), (5, "\n7"), (5, "<h1>"), (5, "é"))
+  (call, converter) = (each(0..3), Converter.new(1))
+  expect tasks.isolated(() => {
+    var out = List.filled(100, u8(0)), scratch = Scratch.new(converter.scratch_bytes())
+    match call {
+      0 => { _ = room_for_lines(1, width, ending) }
+      1 => { _ = to_decimal_lines([1204], width, ending) }
+      else => {
+        _ = converter.to_decimal_lines_into([1204], width, ending, edit out, edit scratch)
+      }
+    }
+  }) fails tasks.StopReport { reason: :panic, .. }
+}
+
+test "reading lines panics on an ending that isn't allowed, whatever the text" {
+  sim.allow_panics(1)
+  (ending, is_simple) = (each("", "0", "\n7", "<h1>", "é"), each(true, false))
+  (text, converter) = (each("12", "1204", "", "12x", "184467440737095516160"), Converter.new(1))
+  expect tasks.isolated(() => {
+    var out = [full; 2], scratch = Scratch.new(converter.scratch_bytes())
+    if is_simple {
+      _ = from_decimal_lines(text, ending)
+    } else {
+      converter.from_decimal_lines_into(text, ending, edit out, edit scratch)
+    }
+  }) fails tasks.StopReport { reason: :panic, .. }
+}
+
+test "reading with too small a scratch panics, whatever the text" {
+  sim.allow_panics(1)
+  (text, ending) = (each("12", "", "12x", "184467440737095516160"), each(none, some("\n")))
+  converter = Converter.new(1)
+  bytes = each(0, converter.scratch_bytes() - 1)
+  expect tasks.isolated(() => {
+    var out = [full; 2], scratch = Scratch.new(bytes)
+    converter.read_into(text, ending, edit out, edit scratch)
+  }) fails tasks.StopReport { reason: :panic, .. }
+}
+
+test "asking for a room for lines that doesn't fit in an Int panics" {
+  sim.allow_panics(1)
+  expect room_for_lines(1 << 56, 1, " ".repeat(5)) == 8_329_534_932_785_035_704
+  expect tasks.isolated(() => room_for_lines(1 << 56, 1, " ".repeat(6))) fails tasks.StopReport {
+    reason: :panic,
+    ..,
+  }
 }

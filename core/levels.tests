@@ -31,7 +31,7 @@ test "a number keeps its value, at and just past the end of each tile" {
   expect converted<this_thread>(radix, groups) == horner(groups, radix.group_base)
 }
 
-test "so does one that's shared out in runs, whether or not the last is whole" {
+test "a number that's shared out in runs keeps its value, whether or not the last is whole" {
   radix = each(Radix.all)
   var rng = random.new(1)
   groups = List.filled_by(
