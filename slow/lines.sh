@@ -2,10 +2,6 @@
 # Checks and times conversions in lines of 100, of up to 100 million digits. It fails if one takes over
 # half as long again as without lines. It needs a quiet machine and about two minutes, so the gate
 # leaves it out. Run it from the project's top.
-set -e
+. ./test/common.sh
 
-folder=$(mktemp -d)
-trap 'rm -rf "$folder"' EXIT
-
-stet build bench/lines.stet -o "$folder/lines"
-"$folder/lines" 100000000
+run bench/lines.stet 100000000

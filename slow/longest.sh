@@ -1,10 +1,6 @@
 #!/bin/sh
 # Fills the columns of the planner's shapes for up to 800 million digits. It takes 8 GB and about a
 # minute, so the gate leaves it out. Run it from the project's top.
-set -e
+. ./test/common.sh
 
-folder=$(mktemp -d)
-trap 'rm -rf "$folder"' EXIT
-
-stet build checks/shapes.stet -o "$folder/shapes"
-"$folder/shapes" --longest
+run checks/shapes.stet --longest

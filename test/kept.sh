@@ -1,10 +1,6 @@
 #!/bin/sh
 # Times kept factors under plans for longer operands, on one thread and on several. It fails if one
 # takes over twice as long as a fresh product.
-set -e
+. ./test/common.sh
 
-folder=$(mktemp -d)
-trap 'rm -rf "$folder"' EXIT
-
-stet build checks/kept.stet -o "$folder/kept"
-"$folder/kept"
+run checks/kept.stet

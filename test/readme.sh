@@ -1,12 +1,9 @@
 #!/bin/sh
 # Builds and runs each of README.md's examples in a project that adds this package, as a user would.
 # It fails if one gets a warning, or silences one.
-set -e
+. ./test/common.sh
 
 package=$(pwd)
-folder=$(mktemp -d)
-trap 'rm -rf "$folder"' EXIT
-
 cd "$folder"
 stet new . tool empty
 stet add "$package" local/hugemul
