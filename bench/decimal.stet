@@ -3,7 +3,8 @@
 // million digits up it takes more products' time than it's allowed.
 
 import hugemul { Converter, Plan, Scratch }
-import ./numbers { best_time, check_digits, noise }
+import ./numbers { check_digits, noise }
+import ./timing { best_time, most_digits }
 
 data Disagreement { digits: Int }
 data TooSlow { digits: Int }
@@ -57,12 +58,7 @@ fn measure(digits: Int) {
 }
 
 fn main() -> u8 {
-  most = if Env.args().first() is some(arg) { arg.to_int() else 0 } else { 10_000_000 }
-  if most < 10_000 {
-    Log.line("usage: decimal [DIGITS], with at least 10000 digits")
-    return 2
-  }
-
+  most = most_digits("decimal") else return 2
   for exponent in 4..=most.ilog10() { measure(10.pow(exponent)) }
   if most != 10.pow(most.ilog10()) { measure(most) }
   0

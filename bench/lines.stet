@@ -3,7 +3,8 @@
 // million digits up they take over half as long again.
 
 import hugemul { Converter, Scratch }
-import ./numbers { best_time, check_digits, check_lines, noise }
+import ./numbers { check_digits, check_lines, noise }
+import ./timing { Race, milliseconds, most_digits, runs_for }
 
 data Disagreement { digits: Int }
 data TooSlow { digits: Int }
@@ -11,18 +12,15 @@ data TooSlow { digits: Int }
 const width = 100
 const most_ratio = 1.5
 
-// `work` is told whether to use lines. The two ways take turns, so that a change in the host's load
-// falls on both.
+// `work` is told whether to use lines.
 fn compare<E>(digits: Int, job: Str, work: fn(Bool) fails E) {
-  var plain = F64.infinity(), lined = F64.infinity()
-  for _ in 0..5 {
-    plain = min(plain, best_time(digits, () => work(false)))
-    lined = min(lined, best_time(digits, () => work(true)))
-  }
+  var race = Race {}
+  race.run(turns: 5, runs: runs_for(digits), work: side => work(side is :trial))
 
+  (plain, lined) = (milliseconds(race.baseline), milliseconds(race.trial))
   times = "{plain.to_fixed(3)} ms, and {(lined / plain).to_fixed(2)} times that in lines"
   Console.print("{digits.with_commas()} digits, {job}: {times}")
-  if digits >= 1_000_000 and lined > most_ratio * plain { fail TooSlow { digits } }
+  if digits >= 1_000_000 and race.is_lost(times: most_ratio) { fail TooSlow { digits } }
 }
 
 fn simple_way(digits: Int, number: [u64]) {
@@ -76,12 +74,7 @@ fn with_converter(digits: Int, number: [u64]) {
 }
 
 fn main() -> u8 {
-  most = if Env.args().first() is some(arg) { arg.to_int() else 0 } else { 10_000_000 }
-  if most < 10_000 {
-    Log.line("usage: lines [DIGITS], with at least 10000 digits")
-    return 2
-  }
-
+  most = most_digits("lines") else return 2
   for exponent in 4..=most.ilog10() {
     digits = 10.pow(exponent)
     number = noise(digits, 1)

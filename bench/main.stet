@@ -2,7 +2,8 @@
 // long for the schoolbook method, so each is checked against its operands modulo two primes.
 
 import hugemul { Factor, Plan, Scratch }
-import ./numbers { best_time, check, noise }
+import ./numbers { check, noise }
+import ./timing { best_time, most_digits }
 
 fn measure(a_digits: Int, b_digits: Int) {
   var a = noise(a_digits, 1), b = noise(b_digits, 2)
@@ -39,12 +40,7 @@ fn measure(a_digits: Int, b_digits: Int) {
 }
 
 fn main() -> u8 {
-  most = if Env.args().first() is some(arg) { arg.to_int() else 0 } else { 10_000_000 }
-  if most < 10_000 {
-    Log.line("usage: bench [DIGITS], with at least 10000 digits")
-    return 2
-  }
-
+  most = most_digits("bench") else return 2
   for exponent in 4..=most.ilog10() { measure(10.pow(exponent), 10.pow(exponent)) }
   measure(10_000, most)
   0

@@ -1,5 +1,4 @@
-// Operands and timing for the benchmarks, and checks of answers that are too long for a plain
-// version.
+// Operands for the benchmarks, and checks of answers that are too long for a plain version.
 
 pub data WrongProduct { a_words: Int, b_words: Int }
 pub data WrongDigits { words: Int }
@@ -64,16 +63,4 @@ pub fn noise_words(size: Size, seed: u64) -> List<u64> {
   }
 
   words
-}
-
-// Returns the best of several runs, in milliseconds.
-pub fn best_time<E>(words: Size, work: fn() fails E) -> F64 fails E {
-  var best = forever
-  for _ in 0..(5_000_000 / words).clamp(1, 200) {
-    start = Clock.monotonic()
-    work()
-    best = min(best, Clock.monotonic() - start)
-  }
-
-  best.float_seconds() * 1000.0
 }

@@ -3,7 +3,8 @@
 
 import hugemul { Converter, Scratch }
 import parallel
-import ../bench/numbers { best_time, check_digits, check_lines, noise_words }
+import ../bench/numbers { check_digits, check_lines, noise_words }
+import ../bench/timing { Race }
 
 data Disagreement { words: Int }
 data WrongPrime {}
@@ -127,19 +128,14 @@ fn short_numbers_under_a_long_converter() {
   for word in numbers { _ = job.round_trip(converter, [word]) }
   if Clock.monotonic() > deadline { fail TooSlow { words: 1 } }
 
-  // The best of many short runs isn't changed much by a busy machine.
   for size in [100, 1000] {
     own = Converter.new(size)
-    var under_own = F64.infinity(), under_long = F64.infinity()
-    for _ in 0..20 {
-      under_own =
-        min(under_own, best_time(500_000, () => { _ = job.round_trip(own, numbers[..size]) }))
-      under_long = min(under_long, best_time(500_000, () => {
-        _ = job.round_trip(converter, numbers[..size])
-      }))
-    }
+    var race = Race {}
+    race.run(turns: 20, runs: 10, work: side => {
+      _ = job.round_trip(if side is :trial { converter } else { own }, numbers[..size])
+    })
 
-    if under_long > 2.0 * under_own { fail TooSlow { words: size } }
+    if race.is_lost(times: 2.0) { fail TooSlow { words: size } }
   }
 }
 

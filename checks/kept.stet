@@ -3,32 +3,25 @@
 
 import hugemul { Factor, Plan, Scratch }
 import ../bench/numbers { check, noise_words }
+import ../bench/timing { Race, Side }
 
 data TooSlow { factor_words: Int, other_words: Int, kept: Duration, fresh: Duration }
 
-type Way = kept | fresh
-
-const least_rounds = 10
-
-// Compares each way's best time. A busy machine may need many rounds to show it.
-fn race(factor_words: Int, other_words: Int, multiply: fn(Way)) {
-  var best = [forever; 2], rounds = 0
+// The kept factor is on trial. A busy machine may need many turns to show its best time.
+fn race_with_fresh(factor_words: Int, other_words: Int, multiply: fn(Side)) {
   deadline = Clock.monotonic() + 20s
-  while rounds < least_rounds or best[0] > best[1] * 2 + 2us {
-    if rounds >= least_rounds and Clock.monotonic() > deadline {
-      fail TooSlow { factor_words, other_words, kept: best[0], fresh: best[1] }
+  var race = Race {}
+  race.run(turns: 10, runs: 1, work: multiply)
+  while race.is_lost(times: 2.0, slack: 2us) {
+    if Clock.monotonic() > deadline {
+      fail TooSlow { factor_words, other_words, kept: race.trial, fresh: race.baseline }
     }
 
-    for way in Way.all {
-      start = Clock.monotonic()
-      multiply(way)
-      best[Int(way)] = min(best[Int(way)], Clock.monotonic() - start)
-    }
-
-    rounds += 1
+    race.run(turns: 1, runs: 1, work: multiply)
   }
 
-  Console.print("{factor_words} by {other_words} words: {best[0]} kept, {best[1]} fresh")
+  times = "{race.trial} kept, {race.baseline} fresh"
+  Console.print("{factor_words} by {other_words} words: {times}")
 }
 
 fn compare(factor: Factor, other_words: Size) {
@@ -39,13 +32,13 @@ fn compare(factor: Factor, other_words: Size) {
   check(a, b, product)
   check(a, b, factor.multiply(b))
 
-  race(a.size, b.size, way => match way {
-    :kept => factor.multiply_into(b, edit product, edit scratch)
-    :fresh => own.multiply_into(a, b, edit product, edit scratch)
+  race_with_fresh(a.size, b.size, side => match side {
+    :trial => factor.multiply_into(b, edit product, edit scratch)
+    :baseline => own.multiply_into(a, b, edit product, edit scratch)
   })
 
-  race(a.size, b.size, way => {
-    product = if way is :kept { factor.multiply(b) } else { hugemul.multiply(a, b) }
+  race_with_fresh(a.size, b.size, side => {
+    product = if side is :trial { factor.multiply(b) } else { hugemul.multiply(a, b) }
   })
 }
 
