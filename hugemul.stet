@@ -14,11 +14,11 @@ import ./core/limbs { Radix }
 import ./core/lines { are_lines, is_all_skipped, is_first_bad_byte_in_lines, is_number_in_lines }
 import ./core/planner { Use }
 import ./core/primes
-import ./core/residues { any_threads, this_thread }
 import ./core/rows { Row, row_bytes, zero_row }
 import ./core/schoolbook
 import ./core/slices
 import ./core/threaded
+import ./core/threading { any_threads, this_thread }
 import ./core/words { value }
 
 // The size of the operand that's transformed whole. It's at most 2^39 words, or 4 TiB, since no

@@ -9,15 +9,20 @@ must only panic explicitly
 
 import parallel
 import ./columns
+import ./garner { inverses }
 import ./layout { Shape, capacity }
 import ./limbs { Radix, is_within, moved_up, tile_rows }
 import ./primes { PrimeIndex, max_log_length, primes }
-import ./quick_recombine { inverses }
-import ./residues { any_threads }
+import ./residues
 import ./rows { Modulus, Row, lanes, size_of, zero_row }
 import ./sixteenths { split_pieces }
+import ./threading { any_threads }
 
 const limb_primes = 3
+
+// A Shape has to give a piece's width, and a limb of 15 digits has 50 bits. Nothing reads it here,
+// since limbs aren't cut from words, and the claims on `shape_at` go by the limbs' own bounds.
+const widest_limb_bits = 50
 
 // Shorter transforms come in enough pairs to keep the threads busy, or are too short to share.
 const least_threaded_rows = 512
@@ -45,7 +50,7 @@ fn shape_at(level: Level) -> Shape {
     100 * slot_limbs * radix.largest_limb() * radix.largest_limb() <= 35 * capacity(result.primes)
   }
 
-  Shape { piece_bits: 50, primes: limb_primes, log_length: level + 7 }
+  Shape { piece_bits: widest_limb_bits, primes: limb_primes, log_length: level + 7 }
 }
 
 // Sets `spectra` to the power's spectrum under each prime in turn.

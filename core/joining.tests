@@ -1,7 +1,7 @@
 import big
 import random
-import ./residues { this_thread }
 import ./rows { lanes }
+import ./threading { this_thread }
 
 fn largest_limb(radix: Radix) -> Int { radix.base * 51 / 100 }
 

@@ -8,8 +8,8 @@ must only panic explicitly
 import parallel
 import ./joining { Level, find_spectra, join, max_level, operand_rows, slot_rows }
 import ./limbs { Radix, evaluate, settle, tile_groups, tile_rows }
-import ./residues { any_threads }
 import ./rows { Row, lanes, zero_row }
+import ./threading { any_threads }
 
 // The top level has up to three slots. So a number that's just over two slots doesn't need a power
 // as long as itself, and the longest transform can convert the longest factor.

@@ -1,6 +1,6 @@
 import big
 import random
-import ./residues { this_thread }
+import ./threading { this_thread }
 
 // Starts with rubbish in a scratch of just the size that's needed.
 fn converted<threads>(radix: Radix, groups: [Int]) -> big.Integer {

@@ -7,7 +7,7 @@ must only panic explicitly
 
 import ./decimal { BadText, are_digits, digit_set, group_of_digits, groups_in_digits, is_number }
 import ./levels { Groups, can_convert }
-import ./limbs { evaluate, settled_limb_at, tile_groups, tile_rows }
+import ./limbs { evaluate, tile_groups, tile_rows }
 import ./rows { Row, lanes }
 
 const tile_digits = tile_groups * decimal.group_digits
@@ -80,21 +80,29 @@ pub fn convert<threads>(text: [u8], groups: Groups, powers: [Row], edit scratch:
   claim result <= lanes * scratch.size
 
   // Lines may have any lengths, so only counting finds a tile's digits. Each tile is first given
-  // the position where they end, as its lowest limb. Then threads can make the tiles in any order.
+  // the position where they end. Then threads can read the tiles in any order.
   tiles = levels.tiles_for(groups)
   var end: Size = text.size
   for at in 0..tiles {
-    scratch[tile_rows * at].lane[0] = F64(end)
+    leave_end(end, edit scratch[tile_rows * at])
     end = start_of_last_digits(text[..end], tile_digits)
   }
 
   levels.convert_tiles<threads>(
     :binary,
     tiles,
-    (_, edit tile) => make_tile(text, edit tile),
+    (_, edit tile) => read_tile(text, edit tile),
     powers,
     edit scratch,
   )
+}
+
+// There's no other memory for a tile's end, so until the tile is read, its first row holds that
+// position in place of limbs. A float holds it exactly, in a text of up to a petabyte.
+inline fn leave_end(end: Size, edit row: Row) { row.lane[0] = F64(end) }
+
+inline fn end_left_in(row: Row) -> Int {
+  row.lane[0].to_int(0, 1 << 50) else panic("the tile was given its end")
 }
 
 // Returns where the last `count` digits start, or 0 if there are fewer.
@@ -116,10 +124,11 @@ fn start_of_last_digits(text: [u8], count: Size) -> Size {
   start
 }
 
-fn make_tile(text: [u8], edit tile: [Row]) {
+// Replaces a tile that was given an end with the number that the digits before that end make.
+fn read_tile(text: [u8], edit tile: [Row]) {
   require tile.size == tile_rows
 
-  before = text.slice(0, Int(settled_limb_at(tile, 0))) else panic("the tile was given its end")
+  before = text.slice(0, end_left_in(tile[0])) else panic("the tile's end is in the text")
   var room = [u8(0); tile_digits]
   first = gather_last_digits(before, edit room)
   digits = room[first..]

@@ -12,9 +12,10 @@
 part proofs/quick_recombine
 
 import ./digits { batch_pieces, batch_rows, low_digit_bits }
+import ./garner { inverses }
 import ./layout { QuickBits }
 import ./primes { primes }
-import ./rows { Modulus, Multiplier, Row, lanes, zero_row }
+import ./rows { Modulus, Row, lanes, zero_row }
 import ./words { place, value, value_after_store, value_of_one_more, word_base }
 
 type Ints = [Int; lanes]
@@ -41,21 +42,6 @@ const no_columns = [zero_row; 4]
 // it are from -456 * 2^41 to 1456 * 2^41.
 const whole_origin = 5 << 50
 const origin = Row.filled(F64(whole_origin))
-
-// `inverses[j][i]` is 1 / primes[i] modulo primes[j].
-pub const inverses = garner_inverses()
-
-fn garner_inverses() -> [[Multiplier; 3]; 4] {
-  var table = [[Multiplier {}; 3]; 4]
-  for j in 1..4 {
-    for i in 0..j {
-      inverse = primes.centered(primes.inverse(primes[i], j), j)
-      table[j][i] = Modulus.of(j).multiplier(Row.filled(inverse))
-    }
-  }
-
-  table
-}
 
 // Like `recombine.add_columns`, but the residues aren't divided by their cofactors.
 pub fn add_columns(

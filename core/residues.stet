@@ -11,12 +11,8 @@ import ./layout { Layout, Shape }
 import ./primes { PrimeIndex }
 import ./rows { Row }
 import ./sixteenths { merge_product, split_number }
+import ./threading { any_threads }
 import ./transform { Part, patch_rows }
-
-// A function's `threads` is one of these. With the second, an idle core can take over some of a
-// prime's blocks. With the first, it's built without a parallel loop, so it never allocates.
-pub const this_thread = 0
-pub const any_threads = 1
 
 // A block that's shorter than this isn't worth moving to another core.
 const least_shared_rows = 8 * patch_rows

@@ -1,5 +1,6 @@
 import ../plain { operand }
 import ./layout { Shape }
+import ./threading { this_thread }
 
 test "a product is the same however few of the factor's blocks there's room for" {
   whole = Layout.new(Shape { piece_bits: each(64, 84), primes: 4, log_length: 13 }, 5000)

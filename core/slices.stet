@@ -6,8 +6,9 @@ must only panic explicitly
 import ./columns
 import ./layout { Layout, shorter_needs_fewer_rows }
 import ./primes { max_primes }
-import ./residues { this_thread }
+import ./residues
 import ./rows { Row }
+import ./threading { this_thread }
 
 // Sets `product` to `factor * other`.
 pub fn multiply(

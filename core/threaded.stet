@@ -12,10 +12,11 @@ import parallel
 import ./columns
 import ./layout { Layout, shorter_is_exact }
 import ./primes { max_primes }
-import ./residues { any_threads }
+import ./residues
 import ./rows { Row, zero_row }
 import ./schoolbook
 import ./slices
+import ./threading { any_threads }
 import ./words { place, places_multiply, value, value_splits }
 
 // For a transform of fewer rows than this, other threads cost more than they save.
