@@ -2,7 +2,7 @@
 
 must only panic explicitly
 
-import ./digits { low_digit_bits }
+import ./bit_fields { low_field_bits }
 import ./layout { Layout, Shape, quick_primes }
 import ./primes { PrimeIndex, primes }
 import ./quick_recombine
@@ -16,8 +16,8 @@ pub fn scale(layout: Layout, prime: PrimeIndex) -> F64 {
   rest = if layout.quick_bits() is none {
     Row.filled(recombine.scale(layout.shape.primes, prime))
   } else {
-    // Cutting divides each operand by its low digit's base.
-    modulus.reduce(Row.filled(F64(1 << low_digit_bits) * F64(1 << low_digit_bits)))
+    // Cutting divides each operand by its low field's base.
+    modulus.reduce(Row.filled(F64(1 << low_field_bits) * F64(1 << low_field_bits)))
   }
 
   modulus.product(Row.filled(over_length(layout.shape, prime)), rest).lane[0]

@@ -1,7 +1,7 @@
 // Cuts a number into pieces, and takes each piece modulo a prime.
 
 import ./butterflies { transposed }
-import ./digits { Digits, batch_rows, digit_in }
+import ./bit_fields { Fields, batch_rows, field_in }
 import ./layout { PieceBits, max_piece_bits }
 import ./primes { PrimeIndex }
 import ./rows { Modulus, Row, lanes, zero_row }
@@ -9,8 +9,8 @@ import ./rows { Modulus, Row, lanes, zero_row }
 // A tile from each sixteenth of a transform.
 pub type Strip = [Row; 16 * batch_rows]
 
-// The words of eight batches, with a batch in each lane, so that a digit is at the same place in
-// every lane. There's at least one more, for the last digit to read past.
+// The words of eight batches, with a batch in each lane, so that a field is at the same place in
+// every lane. There's at least one more, for the last field to read past.
 type Words = [[u64; lanes]; (max_piece_bits / lanes + 1) * lanes]
 
 // Sets the strip's tiles to the residues of batches `first`, `first + step` and so on, each at most
@@ -23,7 +23,7 @@ pub simd fn cut(
   step: Size,
   edit strip: Strip,
 ) {
-  digits = Digits.of(piece_bits)
+  fields = Fields.of(piece_bits)
   modulus = Modulus.of(prime)
   tiles = words.size.ceil_div(step * piece_bits)
   var batches: Words = [[0; lanes]; (max_piece_bits / lanes + 1) * lanes]
@@ -44,15 +44,15 @@ pub simd fn cut(
 
       // Horner's rule. Multiplying by a power of two is exact, and gives at most 2^48 * p.
       var sums = [zero_row; lanes]
-      for j in reverse 0..digits.count {
-        base = Row.filled(F64(1 << digits.widths[j]))
+      for j in reverse 0..fields.count {
+        base = Row.filled(F64(1 << fields.widths[j]))
         for k in 0..lanes {
-          digit = digit_across(
+          field = field_across(
             batches,
-            (lanes * row + k) * piece_bits + digits.starts[j],
-            digits.widths[j],
+            (lanes * row + k) * piece_bits + fields.starts[j],
+            fields.widths[j],
           )
-          sums[k] = modulus.reduce(modulus.reduce(sums[k] * base) + digit)
+          sums[k] = modulus.reduce(modulus.reduce(sums[k] * base) + field)
         }
       }
 
@@ -89,9 +89,9 @@ inline fn load_across(words: [u64], start: Size, stride: Size, edit rows: [[u64;
   for j in 0..lanes { rows[j] = after[j] }
 }
 
-inline fn digit_across(batches: Words, start: Size, width: digits.DigitBits) -> Row {
+inline fn field_across(batches: Words, start: Size, width: bit_fields.FieldBits) -> Row {
   (low, high) = (batches[start / 64], batches[start / 64 + 1])
   var lane = [0.0; lanes]
-  for k in 0..lanes { lane[k] = digit_in(low[k], high[k], start % 64, width) }
+  for k in 0..lanes { lane[k] = field_in(low[k], high[k], start % 64, width) }
   Row { lane }
 }

@@ -3,7 +3,7 @@
 
 must only panic explicitly
 
-import ./digits { digit_in }
+import ./bit_fields { field_in }
 import ./levels { can_convert }
 import ./limbs { settled_limb_at }
 import ./rows { Row, lanes }
@@ -82,7 +82,7 @@ inline fn group_of_words(words: [u64], group: Size) -> F64 {
   require group < groups_in_words(words.size)
 
   (at, shift) = (group_bits * group / 64, group_bits * group % 64)
-  digit_in(words[at], words.get(at + 1) else 0, shift, group_bits)
+  field_in(words[at], words.get(at + 1) else 0, shift, group_bits)
 }
 
 pub inline fn group_of_digits(digits: [u8], group: Size) -> F64 {

@@ -4,12 +4,12 @@
 // just high - k * low. The factor's scale makes up for the division.
 
 import ./cut { Strip }
-import ./digits { batch_rows, is_digit, low_digit_bits }
+import ./bit_fields { batch_rows, is_field, low_field_bits }
 import ./layout { QuickBits, quick_primes }
 import ./primes { PrimeIndex, primes }
 import ./rows { Row, lanes }
 
-// 2^52. A digit is made a float by putting it in this one's low bits.
+// 2^52. A field is made a float by putting it in this one's low bits.
 const origin = 4_503_599_627_370_496.0
 
 // Like `cut.cut`, but each residue is divided by 2^41, and is from -p to 0.2p.
@@ -39,7 +39,7 @@ simd fn cut_batches<bits>(
   step: Size,
   edit strip: Strip,
 ) {
-  k = F64(primes[prime] >> low_digit_bits)
+  k = F64(primes[prime] >> low_field_bits)
   var tile = 0
   while tile * step * bits < words.size {
     rest = words[min((first + tile * step) * bits, words.size)..]
@@ -68,7 +68,7 @@ inline fn cut_batch<bits>(words: [u64], k: F64, edit tile: [Row]) {
     var near = [u64(0); 2 * lanes]
     for at in 0..2 * lanes { near[at] = words[base + at] }
 
-    // A piece lies in three words. Each digit lies in the middle one and one of the others.
+    // A piece lies in three words. Each field lies in the middle one and one of the others.
     var first = [u64(0); lanes], middle = [u64(0); lanes], other = [u64(0); lanes]
     for j in 0..lanes { first[j] = near[(start + j * bits) / 64] }
     for j in 0..lanes { middle[j] = near[(start + j * bits) / 64 + 1] }
@@ -80,8 +80,8 @@ inline fn cut_batch<bits>(words: [u64], k: F64, edit tile: [Row]) {
     var low = [0.0; lanes], high = [0.0; lanes]
     for j in 0..lanes {
       shift = (start + j * bits) % 64
-      low[j] = above_origin(low_digit(first[j], middle[j], shift))
-      high[j] = above_origin(high_digit(other[j], middle[j], shift, bits))
+      low[j] = above_origin(low_field(first[j], middle[j], shift))
+      high[j] = above_origin(high_field(other[j], middle[j], shift, bits))
     }
 
     residues[row] = Row { lane: low }.mul_add(Row.filled(-k), Row.filled((k - 1.0) * origin))
@@ -91,40 +91,40 @@ inline fn cut_batch<bits>(words: [u64], k: F64, edit tile: [Row]) {
   for row in 0..batch_rows { tile[row] = residues[row] }
 }
 
-inline fn above_origin(digit: u64) -> F64 { F64.from_bits(digit | origin.bits()) }
+inline fn above_origin(field: u64) -> F64 { F64.from_bits(field | origin.bits()) }
 
 // The piece starts at bit `shift` of `first`.
-inline fn low_digit(first: u64, middle: u64, shift: Int) -> u64 {
+inline fn low_field(first: u64, middle: u64, shift: Int) -> u64 {
   proved require 0 <= shift < 64
 
-  claim is_digit(result, first, middle, shift, low_digit_bits) by bits
+  claim is_field(result, first, middle, shift, low_field_bits) by bits
 
-  digit(first, middle, u64.max_value() <<% shift, shift, low_digit_bits)
+  field(first, middle, u64.max_value() <<% shift, shift, low_field_bits)
 }
 
 // `other` is the piece's third word if it has one, or else its first.
-inline fn high_digit(other: u64, middle: u64, shift: Int, bits: QuickBits) -> u64 {
+inline fn high_field(other: u64, middle: u64, shift: Int, bits: QuickBits) -> u64 {
   proved require 0 <= shift < 64
 
-  spec start = shift + low_digit_bits
-  spec width = bits - low_digit_bits
-  claim if start < 64 { is_digit(result, other, middle, start, width) } by bits
-  claim if start >= 64 { is_digit(result, middle, other, start - 64, width) } by bits
+  spec start = shift + low_field_bits
+  spec width = bits - low_field_bits
+  claim if start < 64 { is_field(result, other, middle, start, width) } by bits
+  claim if start >= 64 { is_field(result, middle, other, start - 64, width) } by bits
 
   in_other = if shift + bits > 128 {
     (u64(1) << 20) - 1
-  } else if shift + low_digit_bits < 64 {
-    (u64.max_value() <<% shift) <<% low_digit_bits
+  } else if shift + low_field_bits < 64 {
+    (u64.max_value() <<% shift) <<% low_field_bits
   } else {
     0
   }
 
-  digit(other, middle, in_other, (shift + low_digit_bits) % 64, bits - low_digit_bits)
+  field(other, middle, in_other, (shift + low_field_bits) % 64, bits - low_field_bits)
 }
 
 // The bits of `mask` come from `outer` and the rest from `middle`,
-// and the digit starts at bit `shift` and wraps around.
-inline fn digit(outer: u64, middle: u64, mask: u64, shift: Int, width: Int) -> u64 {
+// and the field starts at bit `shift` and wraps around.
+inline fn field(outer: u64, middle: u64, mask: u64, shift: Int, width: Int) -> u64 {
   joined = middle ^ ((outer ^ middle) & mask)
   joined.rotate_right(shift) & ((u64(1) << width) - 1)
 }

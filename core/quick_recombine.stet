@@ -11,7 +11,7 @@
 
 part proofs/quick_recombine
 
-import ./digits { batch_pieces, batch_rows, low_digit_bits }
+import ./bit_fields { batch_pieces, batch_rows, low_field_bits }
 import ./garner { inverses }
 import ./layout { QuickBits }
 import ./primes { primes }
@@ -20,7 +20,7 @@ import ./words { place, value, value_after_store, value_of_one_more, word_base }
 
 type Ints = [Int; lanes]
 
-// A batch's pieces, each as a low digit of 41 bits and a high one, and a row of zeros to read past.
+// A batch's pieces, each as a low field of 41 bits and a high one, and a row of zeros to read past.
 type Pieces {
   low: [Ints; batch_rows + 1] = [[0; lanes]; batch_rows + 1],
   high: [Ints; batch_rows + 1] = [[0; lanes]; batch_rows + 1],
@@ -63,7 +63,7 @@ pub fn add_columns(
 fn add_batches<bits>(residues: [[Row]], first: Size, filled: Size, edit words: [u64]) -> i128 {
   var pieces = Pieces {}, spill = Spill {}, packed = [u64(0); bits], carry = false
   for batch in 0..words.size.ceil_div(bits) {
-    find_digits(residues, first + batch, bits, edit spill, edit pieces)
+    find_fields(residues, first + batch, bits, edit spill, edit pieces)
     edit part = words.chunk_up_to(batch, bits)
     if part.size == bits and batch * bits >= filled and not carry {
       pack<bits>(pieces, edit part)
@@ -74,7 +74,7 @@ fn add_batches<bits>(residues: [[Row]], first: Size, filled: Size, edit words: [
     }
   }
 
-  i128(spill.high[7]) * (1 << low_digit_bits) + spill.low[7] + spill.carry[7] + Int(carry)
+  i128(spill.high[7]) * (1 << low_field_bits) + spill.low[7] + spill.carry[7] + Int(carry)
 }
 
 fn add_words(edit sum: [u64], words: [u64], carry_in: Bool) -> Bool {
@@ -101,8 +101,8 @@ fn add_words(edit sum: [u64], words: [u64], carry_in: Bool) -> Bool {
   carry
 }
 
-// Sets `pieces` to a batch of the product, with every digit in its range.
-simd fn find_digits(
+// Sets `pieces` to a batch of the product, with every field in its range.
+simd fn find_fields(
   residues: [[Row]],
   batch: Size,
   bits: QuickBits,
@@ -135,7 +135,7 @@ simd fn find_digits(
       spec before = strays
       for k in 0..lanes { strays[k] |= low[k] }
       prove every k in 0..lanes {
-        is_low_digit(strays[k]) == (is_low_digit(before[k]) and is_low_digit(low[k]))
+        is_low_field(strays[k]) == (is_low_field(before[k]) and is_low_field(low[k]))
       }
 
       (pieces.low[start + row], pieces.high[start + row], spill) = (low, high, next)
@@ -144,15 +144,15 @@ simd fn find_digits(
 
   var all_strays = 0
   for k in 0..lanes {
-    invariant is_low_digit(all_strays) == every j in 0..k { is_low_digit(strays[j]) }
+    invariant is_low_field(all_strays) == every j in 0..k { is_low_field(strays[j]) }
 
     all_strays |= strays[k]
   }
 
-  if all_strays >> low_digit_bits != 0 { spill.carry[7] += ripple(edit pieces, bits) }
+  if all_strays >> low_field_bits != 0 { spill.carry[7] += ripple(edit pieces, bits) }
 }
 
-// Returns the low and high digits of a row of pieces, and what they spill. A low digit may still be
+// Returns the low and high fields of a row of pieces, and what they spill. A low field may still be
 // a little out of its range. A guard would spoil the vector code, so it wraps in place of one.
 inline fn place_terms(terms: Terms, bits: QuickBits, spill: Spill) -> (Ints, Ints, Spill) {
   spec is_small = terms.are_small() and spill.is_small()
@@ -166,26 +166,26 @@ inline fn place_terms(terms: Terms, bits: QuickBits, spill: Spill) -> (Ints, Int
     }
   }
 
-  claim every digit in result.1 { 0 <= digit <= mask(bits - low_digit_bits) }
+  claim every field in result.1 { 0 <= field <= mask(bits - low_field_bits) }
 
   Terms { sum, second, third, top } = terms
   var next = Spill {}, low = [0; lanes], high = [0; lanes]
   for k in 0..lanes {
     next.low[k] = third[k] *% (12 << (84 - bits))
-    next.high[k] = top[k] *% (2079 << (127 - low_digit_bits - bits))
+    next.high[k] = top[k] *% (2079 << (127 - low_field_bits - bits))
   }
 
   (from_low, from_high) = (moved_up(spill.low, next.low), moved_up(spill.high, next.high))
   for k in 0..lanes {
     low[k] = sum[k] +% from_low[k]
-    high[k] = top[k] +% (second[k] <<% 2) +% from_high[k] +% (low[k] >> low_digit_bits)
-    next.carry[k] = high[k] >> (bits - low_digit_bits)
+    high[k] = top[k] +% (second[k] <<% 2) +% from_high[k] +% (low[k] >> low_field_bits)
+    next.carry[k] = high[k] >> (bits - low_field_bits)
   }
 
   carried = moved_up(spill.carry, next.carry)
   for k in 0..lanes {
-    low[k] = (low[k] & mask(low_digit_bits)) +% carried[k]
-    high[k] &= mask(bits - low_digit_bits)
+    low[k] = (low[k] & mask(low_field_bits)) +% carried[k]
+    high[k] &= mask(bits - low_field_bits)
   }
 
   (low, high, next)
@@ -249,7 +249,7 @@ inline fn moved_up(before: Ints, row: Ints) -> Ints {
 
 inline fn mask(bits: Int) -> Int { (1 << bits) - 1 }
 
-// Finishes the carries that ran further than one digit, and returns the one out of the batch.
+// Finishes the carries that ran further than one field, and returns the one out of the batch.
 fn ripple(edit pieces: Pieces, bits: QuickBits) -> Int {
   claim pieces.are_in_range(bits)
   claim pieces.worth(bits, batch_pieces) + piece_place(bits, batch_pieces) * result
@@ -266,10 +266,10 @@ fn ripple(edit pieces: Pieces, bits: QuickBits) -> Int {
     spec carry_in = carry
     (row, k) = (piece / lanes, piece % lanes)
     low = pieces.low[row][k] + carry
-    high = pieces.high[row][k] + (low >> low_digit_bits)
-    pieces.low[row][k] = low & mask(low_digit_bits)
-    pieces.high[row][k] = high & mask(bits - low_digit_bits)
-    carry = high >> (bits - low_digit_bits)
+    high = pieces.high[row][k] + (low >> low_field_bits)
+    pieces.low[row][k] = low & mask(low_field_bits)
+    pieces.high[row][k] = high & mask(bits - low_field_bits)
+    carry = high >> (bits - low_field_bits)
     proof {
       prove pieces.piece(piece) + (1 << bits) * carry == before.piece(piece) + carry_in by {
         cases bits
@@ -290,7 +290,7 @@ simd fn pack<bits>(pieces: Pieces, edit words: [u64]) {
     start = 64 * min(lanes * row, bits - lanes)
     for later in 0..2 {
       low = placed<bits>(pieces.low, start, later, 0)
-      high = placed<bits>(pieces.high, start, later, low_digit_bits)
+      high = placed<bits>(pieces.high, start, later, low_field_bits)
       for k in 0..lanes { packed[row][k] |= low[k] | high[k] }
     }
   }
@@ -300,31 +300,31 @@ simd fn pack<bits>(pieces: Pieces, edit words: [u64]) {
   }
 }
 
-// For each of eight words from bit `start`, returns what it has of one digit. That's in the piece
+// For each of eight words from bit `start`, returns what it has of one field. That's in the piece
 // where the word starts if `later` is 0, or the next if it's 1, and is `offset` bits into it.
 inline fn placed<bits>(
-  digits: [Ints; batch_rows + 1],
+  fields: [Ints; batch_rows + 1],
   start: Int,
   later: Int,
   offset: Int,
 ) -> [u64; lanes] {
   row = start / bits / lanes
   var near = [0; 2 * lanes], picked = [0; lanes], parts = [u64(0); lanes]
-  for k in 0..lanes { near[k] = digits[row][k] }
-  for k in 0..lanes { near[lanes + k] = digits[row + 1][k] }
+  for k in 0..lanes { near[k] = fields[row][k] }
+  for k in 0..lanes { near[lanes + k] = fields[row + 1][k] }
   for k in 0..lanes {
     picked[k] = near[(start + 64 * k) / bits + later - lanes * row]
   }
 
   for k in 0..lanes {
     shift = later * bits + offset - (start + 64 * k) % bits
-    digit = u64.wrap(picked[k])
+    field = u64.wrap(picked[k])
     parts[k] = if later == 1 {
-      if shift < 64 { digit <<% shift } else { 0 }
+      if shift < 64 { field <<% shift } else { 0 }
     } else if offset == 0 {
-      digit >> min(-shift, 63)
+      field >> min(-shift, 63)
     } else {
-      (digit <<% max(shift, 0)) >> max(-shift, 0)
+      (field <<% max(shift, 0)) >> max(-shift, 0)
     }
   }
 

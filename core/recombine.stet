@@ -3,38 +3,38 @@
 //
 // Let P be the product of the primes, and call P / p the *cofactor* of p. If each residue of a
 // column has been divided by its cofactor, the column is the sum of residue * cofactor, less some
-// multiple of P. That sum is worked out a digit at a time, on the same grid of digits as the
+// multiple of P. That sum is worked out a field at a time, on the same grid of fields as the
 // pieces, so that neighboring columns line up and only the carry pass has to be serial.
 
 part proofs/recombine
 
-import ./digits { Digits, batch_pieces, batch_rows, digit_at, max_piece_digits }
+import ./bit_fields { Fields, batch_pieces, batch_rows, field_at, max_piece_fields }
 import ./layout { PieceBits }
 import ./primes { PrimeCount, PrimeIndex, max_primes, prime_bits, primes }
 import ./rows { Modulus, Row, lanes, rounder, zero_row }
 import ./schoolbook
 import ./words { place, value, value_after_store, word_base }
 
-// P has at most this many digits, so a column reaches no more pieces than that past its own.
-const max_column_digits = 16
+// P has at most this many fields, so a column reaches no more pieces than that past its own.
+const max_column_fields = 16
 
-// P has at most six words, and `digit_at` needs one more.
+// P has at most six words, and `field_at` needs one more.
 type Wide = [u64; 7]
 
 type Basis { product: Wide, cofactors: [Wide; max_primes], inverses: [F64; max_primes] }
 
 const bases: List<Basis> = List.filled_by(max_primes + 1, count => Basis.of(count))
 
-// One digit of P and of each cofactor. Past the cofactors' last digit, `terms` is 0.
+// One field of P and of each cofactor. Past the cofactors' last field, `terms` is 0.
 type Place {
   product: F64 = 0.0,
   cofactors: [F64; max_primes] = [0.0; max_primes],
   terms: Int where 0 <= it <= max_primes = 0,
 }
 
-// `sums[j][i]` is digit j of piece i of a batch, before carrying. It may be negative, and its
+// `sums[j][i]` is field j of piece i of a batch, before carrying. It may be negative, and its
 // magnitude is under 2^56. The pieces past the batch's end belong to the next one.
-type Sums = [[Int; batch_pieces + max_column_digits]; max_piece_digits]
+type Sums = [[Int; batch_pieces + max_column_fields]; max_piece_fields]
 
 // Returns what a prime's residues have to be multiplied by, which is 1 over its cofactor.
 pub fn scale(count: PrimeCount, prime: PrimeIndex) -> F64 { bases[count].inverses[prime] }
@@ -51,28 +51,28 @@ pub simd fn add_columns(
   edit words: [u64],
 ) -> i128 {
   words[filled..].fill(0)
-  digits = Digits.of(piece_bits)
-  var places = [Place {}; max_column_digits]
-  place_count = find_places(residues.size, digits, edit places)
+  fields = Fields.of(piece_bits)
+  var places = [Place {}; max_column_fields]
+  place_count = find_places(residues.size, fields, edit places)
 
   var shares = [[zero_row; batch_rows]; max_primes], carry = 0
-  var sums: Sums = [[0; batch_pieces + max_column_digits]; max_piece_digits]
+  var sums: Sums = [[0; batch_pieces + max_column_fields]; max_piece_fields]
 
   // The columns of the batch before the first reach into these words too.
   for batch in max(first - 1, 0)..first + words.size.ceil_div(piece_bits) {
     // The top of a product can lie past the last column.
     if batch * batch_rows < residues[0].size {
       excess = load_shares(residues, batch, edit shares)
-      add_digits(shares, excess, places[..place_count], digits, edit sums)
+      add_fields(shares, excess, places[..place_count], fields, edit sums)
     }
 
     if batch >= first {
-      carry = carry_into(edit words.chunk_up_to(batch - first, piece_bits), sums, digits, carry)
+      carry = carry_into(edit words.chunk_up_to(batch - first, piece_bits), sums, fields, carry)
     }
 
-    for j in 0..digits.count {
-      for i in 0..max_column_digits { sums[j][i] = sums[j][batch_pieces + i] }
-      sums[j][max_column_digits..].fill(0)
+    for j in 0..fields.count {
+      for i in 0..max_column_fields { sums[j][i] = sums[j][batch_pieces + i] }
+      sums[j][max_column_fields..].fill(0)
     }
   }
 
@@ -106,21 +106,21 @@ inline fn load_shares(
   excess
 }
 
-// Adds the digits of a batch's columns to `sums`.
-inline fn add_digits(
+// Adds the fields of a batch's columns to `sums`.
+inline fn add_fields(
   shares: [[Row; batch_rows]; max_primes],
   excess: [Row; batch_rows],
   places: [Place],
-  digits: Digits,
+  fields: Fields,
   edit sums: Sums,
 ) {
   var passed_up = [[0; lanes]; batch_rows], j = 0, offset = 0
   for place in places {
     // Each product is split between two totals. `high` starts among floats that are 2^width apart,
-    // so it takes whole units of the next digit, and `low` gets exactly what it rounds away. Seven
+    // so it takes whole units of the next field, and `low` gets exactly what it rounds away. Seven
     // shares of under 2^46 move `high` by under 2^49 steps. `low` moves by at most 2^50, and under
     // 2^50 more for the excess. Both stay within the 2^51 steps where floats are evenly spaced.
-    high_start = rounder * F64(1 << digits.widths[j])
+    high_start = rounder * F64(1 << fields.widths[j])
     var high = [Row.filled(high_start); batch_rows], low = [zero_row; batch_rows]
     for row in 0..batch_rows {
       low[row] = excess[row].mul_add(Row.filled(-place.product), Row.filled(rounder))
@@ -140,75 +140,75 @@ inline fn add_digits(
     for row in 0..batch_rows {
       (lows, highs) = (low[row].lane, high[row].lane)
       for k in 0..lanes {
-        digit = passed_up[row][k] +% steps_from(rounder, lows[k])
-        plane[lanes * row + k] = plane[lanes * row + k] +% digit
+        field = passed_up[row][k] +% steps_from(rounder, lows[k])
+        plane[lanes * row + k] = plane[lanes * row + k] +% field
         passed_up[row][k] = steps_from(high_start, highs[k])
       }
     }
 
-    (j, offset) = if j + 1 == digits.count { (0, offset + 1) } else { (j + 1, offset) }
+    (j, offset) = if j + 1 == fields.count { (0, offset + 1) } else { (j + 1, offset) }
   }
 }
 
 // Counts the floats from `start` up or down to `x`.
 inline fn steps_from(start: F64, x: F64) -> Int { Int.wrap(x.bits() -% start.bits()) }
 
-// Adds a batch's digits and `carry` to its words, and returns the carry into the next batch.
-fn carry_into(edit words: [u64], sums: Sums, digits: Digits, carry: Int) -> Int {
-  proved require 1 <= words.size <= digits.piece_bits
+// Adds a batch's fields and `carry` to its words, and returns the carry into the next batch.
+fn carry_into(edit words: [u64], sums: Sums, fields: Fields, carry: Int) -> Int {
+  proved require 1 <= words.size <= fields.piece_bits
 
   claim if are_small(sums) {
     value(words) + place(words.size) * result
-      == value(old words) + carry + digits_below(sums, digits, 64 * words.size)
+      == value(old words) + carry + fields_below(sums, fields, 64 * words.size)
   }
 
   // `low` and `high` are the two words of a signed total that starts at words[at]. At most three
-  // digits start in a word, so the magnitude of `high` stays under 2^57.
+  // fields start in a word, so the magnitude of `high` stays under 2^57.
   var low = u64.wrap(carry), high = carry >> 63, at: Size = 0
   var filled = 0
 
   // This is 64 pieces in all but the last batch. With a constant there, the loop is unrolled, and
   // slower.
-  for piece in 0..(64 * words.size).ceil_div(digits.piece_bits) {
+  for piece in 0..(64 * words.size).ceil_div(fields.piece_bits) {
     invariant if are_small(sums) { has_room_to_add(high, filled) }
 
-    // Each digit so far is either in the words or in the total.
+    // Each field so far is either in the words or in the total.
     invariant if are_small(sums) {
       value(words) + place(at) * (low + word_base * high)
-        == value(old words) + carry + digits_below(sums, digits, 64 * at + filled)
+        == value(old words) + carry + fields_below(sums, fields, 64 * at + filled)
     }
 
-    for j in 0..digits.count {
+    for j in 0..fields.count {
       invariant 64 * at + filled
-        == piece * digits.piece_bits
-          + if j == digits.count { digits.piece_bits } else { digits.starts[j] }
+        == piece * fields.piece_bits
+          + if j == fields.count { fields.piece_bits } else { fields.starts[j] }
       invariant if are_small(sums) {
         value(words) + place(at) * (low + word_base * high)
-          == value(old words) + carry + digits_below(sums, digits, 64 * at + filled)
+          == value(old words) + carry + fields_below(sums, fields, 64 * at + filled)
       }
 
       spec total = low + word_base * high
       spec start = 64 * at + filled
       spec shift = filled
-      digit = sums[j][piece]
-      (low, high) = add_shifted(low, high, digit, filled)
+      field = sums[j][piece]
+      (low, high) = add_shifted(low, high, field, filled)
       prove if are_small(sums) {
-        low + word_base * high == total + digit * (1 << shift) and has_room_to_add(high, shift + 24)
+        low + word_base * high == total + field * (1 << shift) and has_room_to_add(high, shift + 24)
       }
 
       proof {
-        next_digit(sums, digits, piece, j, start + digits.widths[j])
-        next_digit(sums, digits, piece, j, min(start + digits.widths[j], 64 * words.size))
+        next_field(sums, fields, piece, j, start + fields.widths[j])
+        next_field(sums, fields, piece, j, min(start + fields.widths[j], 64 * words.size))
         prove start / 64 == at and start % 64 == shift
       }
 
-      spec reached = min(start + digits.widths[j], 64 * words.size)
-      spec wanted = value(old words) + carry + digits_below(sums, digits, reached)
+      spec reached = min(start + fields.widths[j], 64 * words.size)
+      spec wanted = value(old words) + carry + fields_below(sums, fields, reached)
       prove if are_small(sums) {
         value(words) + place(at) * (low + word_base * high) == wanted
       }
 
-      end = filled + digits.widths[j]
+      end = filled + fields.widths[j]
       filled = end & 63
       if end >= 64 {
         word = words[at] +% low
@@ -225,34 +225,34 @@ fn carry_into(edit words: [u64], sums: Sums, digits: Digits, carry: Int) -> Int 
     }
   }
 
-  panic("a batch has more words than digits")
+  panic("a batch has more words than fields")
 }
 
-// Adds `digit * 2^shift` to the signed number that has these two words.
-inline fn add_shifted(low: u64, high: Int, digit: Int, shift: Int) -> (u64, Int) {
+// Adds `field * 2^shift` to the signed number that has these two words.
+inline fn add_shifted(low: u64, high: Int, field: Int, shift: Int) -> (u64, Int) {
   proved require 0 <= shift < 64
 
-  claim if -(1 << 56) <= digit <= 1 << 56 and -(1 << 62) <= high <= 1 << 62 {
-    result.0 + word_base * result.1 == low + word_base * high + digit * (1 << shift)
+  claim if -(1 << 56) <= field <= 1 << 56 and -(1 << 62) <= high <= 1 << 62 {
+    result.0 + word_base * result.1 == low + word_base * high + field * (1 << shift)
       and -(1 << 56) <= result.1 - high <= 1 << 56
   }
 
-  shifted = u64.wrap(digit) <<% shift
+  shifted = u64.wrap(field) <<% shift
   sum = low +% shifted
-  (sum, high +% ((digit >> 1) >> (63 - shift)) +% Int(sum < shifted))
+  (sum, high +% ((field >> 1) >> (63 - shift)) +% Int(sum < shifted))
 }
 
-// Cuts P and the cofactors into digits, and returns how many P has. No cofactor reaches the last.
-fn find_places(count: PrimeCount, digits: Digits, edit places: [Place; max_column_digits]) -> Int {
+// Cuts P and the cofactors into fields, and returns how many P has. No cofactor reaches the last.
+fn find_places(count: PrimeCount, fields: Fields, edit places: [Place; max_column_fields]) -> Int {
   basis = bases[count]
   var start = 0, found = 0
   while start <= prime_bits * count {
-    width = digits.widths[found % digits.count]
+    width = fields.widths[found % fields.count]
     edit place = places[found]
-    place.product = digit_at(basis.product, start, width)
+    place.product = field_at(basis.product, start, width)
     place.terms = if start < prime_bits * (count - 1) { count } else { 0 }
     for prime in 0..place.terms {
-      place.cofactors[prime] = digit_at(basis.cofactors[prime], start, width)
+      place.cofactors[prime] = field_at(basis.cofactors[prime], start, width)
     }
 
     (start, found) = (start + width, found + 1)

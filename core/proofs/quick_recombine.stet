@@ -1,8 +1,8 @@
-// What quick recombining's digits stand for.
+// What quick recombining's fields stand for.
 
 part of quick_recombine
 
-spec fn piece_of(low: Int, high: Int) -> Int { low + (1 << low_digit_bits) * high }
+spec fn piece_of(low: Int, high: Int) -> Int { low + (1 << low_field_bits) * high }
 
 spec fn Pieces.piece(self, at: Int) -> Int {
   require 0 <= at < batch_pieces
@@ -10,7 +10,7 @@ spec fn Pieces.piece(self, at: Int) -> Int {
   piece_of(@low[at / lanes][at % lanes], @high[at / lanes][at % lanes])
 }
 
-// `pack` needs this, as it puts the digits side by side without adding.
+// `pack` needs this, as it puts the fields side by side without adding.
 spec fn Pieces.are_in_range(self, bits: QuickBits) -> Bool {
   every at in 0..batch_pieces { @is_in_range(at, bits) }
 }
@@ -18,8 +18,8 @@ spec fn Pieces.are_in_range(self, bits: QuickBits) -> Bool {
 spec fn Pieces.is_in_range(self, at: Int, bits: QuickBits) -> Bool {
   require 0 <= at < batch_pieces
 
-  0 <= @low[at / lanes][at % lanes] < 1 << low_digit_bits
-    and 0 <= @high[at / lanes][at % lanes] < 1 << (bits - low_digit_bits)
+  0 <= @low[at / lanes][at % lanes] < 1 << low_field_bits
+    and 0 <= @high[at / lanes][at % lanes] < 1 << (bits - low_field_bits)
 }
 
 // The number that the first `count` pieces make.
@@ -70,19 +70,19 @@ spec fn Spill.is_small(self) -> Bool {
     and -(1 << 30) <= @carry[lanes - 1] <= 1 << 30
 }
 
-spec fn is_low_digit(n: Int) -> Bool { 0 <= n < 1 << low_digit_bits }
+spec fn is_low_field(n: Int) -> Bool { 0 <= n < 1 << low_field_bits }
 
-// A row's digits are in range, except for low ones that show in `strays`.
+// A row's fields are in range, except for low ones that show in `strays`.
 spec fn Pieces.are_watched(self, row: Int, strays: Ints, bits: QuickBits) -> Bool {
   require 0 <= row < batch_rows
 
   every k in 0..lanes {
-    0 <= @high[row][k] < 1 << (bits - low_digit_bits)
-      and (is_low_digit(@low[row][k]) or not is_low_digit(strays[k]))
+    0 <= @high[row][k] < 1 << (bits - low_field_bits)
+      and (is_low_field(@low[row][k]) or not is_low_field(strays[k]))
   }
 }
 
-// Any column that a layout allows is equal to its terms, and they're small enough. The digits have
+// Any column that a layout allows is equal to its terms, and they're small enough. v0 to v3 have
 // the magnitudes that `mixed_radix` gives them, which are only tested.
 pub proof fn terms_make_the_column(v0: Int, v1: Int, v2: Int, v3: Int) {
   spec column = v0 + primes[0] * (v1 + primes[1] * (v2 + primes[2] * v3))
