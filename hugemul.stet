@@ -183,8 +183,9 @@ spec fn slices_least(a: [u64], b: [u64], sliced: [u64], running: Layout) -> Bool
 type Method = schoolbook | planned(Layout) | fresh(Layout)
 
 // Returns the method that's likely to be fastest within what this plan or its Factor announces.
-// Unless the factor is kept, it has to be the shorter operand.
-fn Plan.method_for(self, factor_size: FactorWords, other_size: Size, use: Use) -> Method {
+// Unless the factor is kept, it has to be the shorter operand. It's inline so that each caller has
+// only the code for its own `use`, which shows in the shortest products.
+inline fn Plan.method_for(self, factor_size: FactorWords, other_size: Size, use: Use) -> Method {
   require factor_size <= @factor_words
 
   spec own_plan = Plan.new(factor_size, other_size)
@@ -210,7 +211,7 @@ fn Plan.method_for(self, factor_size: FactorWords, other_size: Size, use: Use) -
 }
 
 // Returns the method of the operands' own plan, or none if it has nothing to add to this one.
-fn Plan.own_method(self, factor_size: FactorWords, other_size: Size, use: Use) -> Method? {
+inline fn Plan.own_method(self, factor_size: FactorWords, other_size: Size, use: Use) -> Method? {
   require factor_size <= @factor_words
 
   if use is :kept {
