@@ -19,8 +19,7 @@ None.
 - Making a long Factor or a long converter uses several threads.
 - The planner takes four primes, unless a factor is too long for them, which takes terabytes.
 - A plan from `Plan.new` may use as little as half of its shape's length, and announces only that. Its `slice_words()` is the longest slice that it really takes, which may be shorter than the same shape would allow as a shape of your own.
-- A plan goes by the operands' sizes in words, and zeros on top count.
-- A plan that uses the schoolbook method has no shape, and announces no scratch.
+- A plan that uses the schoolbook method announces no scratch.
 - Under `Plan.for_keeping`, a factor of more than about 50 words is always transformed, even if only short operands are expected. That takes several times its own memory.
 - A kept factor uses the schoolbook method if it or the other operand is so short that it's faster, whatever its plan's shape.
 - A kept factor chooses between its transform and a fresh product by the planner's estimates of their times, and chooses the same on one thread as on several.
